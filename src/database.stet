@@ -1,0 +1,22 @@
+// The tables, and the constraints that keep contradictory records out of them.
+import server/db
+import server/idempotency_sql
+
+pub type Migrations {}
+
+// At startup the server runs any of these that it hasn't run before. To change a table, add a step
+// at the end, and never edit one that has run.
+pub Migrations is db.Schema {
+  steps = [
+    db.app_id("60a5aa0c58331a44"),
+    idempotency_sql.create_table,
+    db.step(
+      "create_school",
+      """
+        create table school (
+          id bigserial primary key,
+          name text not null constraint school_name_taken unique)
+        """,
+    ),
+  ]
+}

@@ -3,6 +3,7 @@
 import time { Date }
 import ./calendar { Day, Days, Period, Weekday }
 import ./lessons { Assignment, Class, Cover, Duty, Slot }
+import ./progress { Enrolment, Mark, Pupil, Score }
 
 pub const anna = 1
 pub const babken = 2
@@ -35,4 +36,19 @@ pub fn class_with(duties: [Duty], closures: [Days] = [], id: Int = 1) -> Class {
     Slot { days: since(1), weekday: 4, period: 1 },
   ]
   Class { id, slots, closures, duties }
+}
+
+pub fn enrolment(class: Class, during: Days = since(1)) -> Enrolment {
+  Enrolment { days: during, class: Frozen.of(class) }
+}
+
+// They're assessed on the 7th and the 21st, so `class_with` has lessons on the 7th, 10th, 14th and
+// 17th in between.
+pub fn pupil(enrolments: [Enrolment], before: Mark? = 40, after: Mark? = 52, id: Int = 1) -> Pupil {
+  Pupil {
+    id,
+    enrolments,
+    before: before.map(points => Score { taken_on: sept(7), points }),
+    after: after.map(points => Score { taken_on: sept(21), points }),
+  }
 }

@@ -1,0 +1,51 @@
+// Finds the stretches in which pupils went without lessons.
+import json { Json }
+import time { Date }
+import ./lessons { Reason }
+import ./progress { Event }
+
+// `missed_lessons` counts timetabled lessons, so it's 0 with no class or no timetable.
+pub data Stretch {
+  first_day: Date,
+  last_day: Date,
+  class_id: Int?,
+  reason: Reason,
+  missed_lessons: Size,
+}
+
+pub Stretch is Json { writes_null = true }
+
+table lessons_missed_for(reason: Reason) -> Size {
+  :closed or :no_teacher     => 1
+  :no_class or :no_timetable => 0
+}
+
+// A stretch ends at a lesson that was taught, or when its class or its reason changes.
+pub fn stretches(events: [Event]) -> List<Stretch> {
+  // No missed lesson goes unreported, or is reported twice.
+  claim result.sum(stretch => stretch.missed_lessons)
+    == events.count(event => event.outcome is :untaught(:closed) | :untaught(:no_teacher))
+
+  var found = List<Stretch>(), is_open = false
+  for event in events {
+    :untaught(reason) = event.outcome else {
+      is_open = false
+      continue
+    }
+
+    (day, class_id, missed_lessons) = (event.day, event.class_id, lessons_missed_for(reason))
+    if is_open
+        and edit found.last() is some(last)
+        and last.reason == reason
+        and last.class_id == class_id {
+      last.last_day = day
+      last.missed_lessons += missed_lessons
+    } else {
+      found.push(Stretch { first_day: day, last_day: day, class_id, reason, missed_lessons })
+    }
+
+    is_open = true
+  }
+
+  found
+}

@@ -1,4 +1,3 @@
-import ./calendar { Days }
 import ./progress { Enrolment }
 import ./samples { anna, class_with, cover, days, duty, enrolment, pupil, sept, since }
 

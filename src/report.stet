@@ -1,0 +1,85 @@
+// The adviser's reports, worked out from pupils' records.
+import json { Json }
+import ./calendar { Day }
+import ./lessons { Reason }
+import ./progress { Event, Pupil }
+import ./results { Contribution, Result }
+import ./shares { Points, parts_per_lesson }
+
+// The last day of the first assessment and the first day of the second. These stand in for a
+// pupil's own days, where they have no score.
+pub data Span { start: Day, end: Day }
+
+fn history_of(pupil: Pupil, span: Span) -> List<Event> {
+  pupil.history(pupil.before?.taken_on else span.start, pupil.after?.taken_on else span.end)
+}
+
+// A shared lesson counts as a fraction, which is only rounded to be shown.
+type Lessons = Decimal(2)
+
+fn as_lessons(parts: Int) -> Lessons {
+  Lessons.from_ratio(parts, parts_per_lesson, :half_even) else panic("that's fewer than the parts")
+}
+
+// ## Teachers
+
+pub type GroupStatus = reported | too_small
+
+// `lessons` adds up the lessons that each measured pupil had with this teacher.
+pub data TeacherLine {
+  teacher_id: Int,
+  status: GroupStatus,
+  measured_pupils: Int,
+  unmeasured_pupils: Int,
+  lessons: Lessons,
+  result: Result?,
+}
+
+pub TeacherLine is Json { writes_null = true }
+
+type Group { measured: List<Contribution> = [], unmeasured: Int = 0 }
+
+// Has a line for each teacher who gave any of these pupils a lesson, in order of id.
+pub fn by_teacher(pupils: [Pupil], span: Span) -> List<TeacherLine> {
+  claim every line in result { (line.result is none) == (line.measured_pupils < 10) }
+
+  var groups = Map<Int, Group>()
+  for pupil in pupils {
+    if pupil.progress() is some(found) {
+      for share in found.shares {
+        id = share.teacher_id else continue
+        contribution = Contribution {
+          change: found.change,
+          parts: share.parts,
+          points: share.points,
+        }
+
+        groups.get_or_insert(id, Group {}).measured.push(contribution)
+      }
+    } else {
+      for id in teachers_in(history_of(pupil, span)) {
+        groups.get_or_insert(id, Group {}).unmeasured += 1
+      }
+    }
+  }
+
+  groups.keys().sorted().map(id => teacher_line(id, groups[id]))
+}
+
+fn teachers_in(events: [Event]) -> Set<Int> {
+  var ids = Set<Int>()
+  for teachers in progress.taught_lessons(events) { ids.add_all(teachers) }
+  ids
+}
+
+fn teacher_line(teacher_id: Int, group: Group) -> TeacherLine {
+  outcome = results.of_group(group.measured)
+  TeacherLine {
+    teacher_id,
+    status: if outcome is none { :too_small } else { :reported },
+    measured_pupils: group.measured.size,
+    unmeasured_pupils: group.unmeasured,
+    lessons: as_lessons(group.measured.sum(pupil => pupil.parts)),
+    result: outcome,
+  }
+}

@@ -1,0 +1,53 @@
+import ./lessons { Class }
+import ./progress { Mark }
+import ./samples {
+  anna, babken, class_with, cover, days, duty, enrolment, pupil, sept, since, sona,
+}
+
+fn span() -> Span { Span { start: sept(7), end: sept(21) } }
+
+fn pupils_in(class: Class, count: Size, after: Mark?) -> List<Pupil> {
+  List.filled_by(count, id => pupil([enrolment(class)], before: 40, after: after, id: id))
+}
+
+test "a pupil weighs in a teacher's result by the lessons that they had together" {
+  class = class_with([duty(anna)])
+  latecomer = pupil([enrolment(class, since(17))], before: 40, after: 90)
+  [line] = by_teacher(pupils_in(class, 9, 50) + [latecomer], span()) else panic("one teacher")
+
+  // (36 lessons at +10, and 1 at +50) / 37
+  expect line.lessons == 37 and line.result == Result { weighted_change: 11.08, credited: 140 }
+}
+
+test "a substitute is credited for their part, and the teacher for the rest" {
+  class = class_with([duty(anna, [cover(sona, days(10, 10))])])
+  expect by_teacher(pupils_in(class, 10, 52), span()).map(line => (line.teacher_id, line.result))
+    == [
+      (anna, Result { weighted_change: 12, credited: 90 }),
+      (sona, Result { weighted_change: 12, credited: 30 }),
+    ]
+}
+
+test "unmeasured pupils are counted apart, and don't make a group large enough" {
+  class = class_with([duty(anna)])
+  expect by_teacher(pupils_in(class, 9, 50) + pupils_in(class, 5, none), span()) == [
+    TeacherLine {
+      teacher_id: anna,
+      status: :too_small,
+      measured_pupils: 9,
+      unmeasured_pupils: 5,
+      lessons: 36,
+      result: none,
+    },
+  ]
+}
+
+test "a teacher whose pupils are all unmeasured is still listed" {
+  [line] =
+    by_teacher(pupils_in(class_with([duty(babken)]), 12, none), span()) else panic("one teacher")
+  expect (line.status, line.measured_pupils, line.unmeasured_pupils) == (:too_small, 0, 12)
+}
+
+test "a change that nobody taught is in no teacher's result" {
+  expect by_teacher(pupils_in(class_with([]), 12, 50), span()) == []
+}

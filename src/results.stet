@@ -1,0 +1,40 @@
+// Sums up each teacher's pupils, and holds back the results of groups that are too small.
+import json { Json }
+import ./shares { Points }
+
+pub const min_group_size = 10
+
+// What one measured pupil adds to one teacher's result. `points` is that teacher's share of
+// `change`.
+pub data Contribution { change: Points, parts: Int where it > 0, points: Points }
+
+// `weighted_change` is the pupils' mean change, with each weighted by the lessons that they had
+// with this teacher. `credited` is the total of the teacher's shares.
+pub data Result is Json { weighted_change: Points, credited: Points }
+
+// Returns none if the group is too small to report fairly.
+pub fn of_group(group: [Contribution]) -> Result? {
+  claim (result is none) == (group.size < 10)
+  claim if result is some(found) {
+    found.credited.units == group.sum(pupil => pupil.points.units)
+  }
+
+  // The mean is right to the nearest hundredth.
+  spec whole = group.sum(pupil => pupil.parts)
+  spec exact = group.sum(pupil => pupil.change.units * pupil.parts)
+  claim if result is some(found) {
+    -whole <= 2 * (found.weighted_change.units * whole - exact) <= whole
+  }
+
+  // A teacher none of whose pupils fell back is never shown with a loss.
+  claim if result is some(found) and group.all(pupil => pupil.change >= 0) {
+    found.weighted_change >= 0
+  }
+
+  if group.size < min_group_size { return none }
+
+  weight = group.sum(pupil => i128(pupil.parts))
+  weighted = group.sum(pupil => i128(pupil.change.units) * pupil.parts)
+  mean = weighted.div_round(weight, :half_even) else panic("each pupil has some weight")
+  Result { weighted_change: Points.units(Int(mean)), credited: group.sum(pupil => pupil.points) }
+}

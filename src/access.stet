@@ -1,31 +1,44 @@
 // Who is calling, and which rows they may reach. A statement can only take a table from one of
 // these functions, so a handler can't forget the rule.
 
+import json { Json }
 import keys
-import sql
+import sql { Row, Rows }
 import server/auth
-import server/http { Staff }
+import server/http { SignedIn, Staff }
 import server/tables
 
 // ## Callers
 
 // In order of rank, since the library knows a role by its number.
 pub type Role = teacher | clerk | adviser
+pub Role is Json
+pub Role is Row
 
 pub type Adviser = Staff<Text>
 
-// The adviser whose token is the setting ADMIN_TOKEN.
+// A migration adds this account, which is an adviser's.
 const admin_id: Str = "1"
 
+data TokenOwner is Row { id: Int, role: Role }
+
+// The admin's token is a setting. Every other is stored, as its hash.
 pub fn sign_in(request: http.SignInRequest, admin_token: keys.Key) -> auth.SignIn<Text> {
   proof = auth.verify_key("ADMIN_TOKEN", request.bearer(), admin_token) catch e {
     return auth.key_unavailable(e)
   }
 
-  auth.by_proof_lookup(proof, _ => :found(copy admin_id, Int(Role.adviser)))
+  if proof is not none {
+    return auth.by_proof_lookup(proof, _ => :found(copy admin_id, Int(Role.adviser)))
+  }
+
+  auth.by_hash(request.bearer(), hash => {
+    owner = Accounts.whole().find_by_token<TokenOwner>("token_hash", hash) else return :unknown
+    :found("{owner.id}", Int(owner.role))
+  })
 }
 
-// ## Schools
+// ## Schools and accounts
 
 pub type Editable<T> = sql.Writable<T, sql.Everyone>
 
@@ -33,3 +46,21 @@ pub type Schools {}
 Schools is tables.Shared { name = "school" }
 
 pub fn editable_schools(_: Adviser) -> Editable<Schools> { Schools.rows() }
+
+pub fn schools(_: SignedIn<Text>) -> Rows<Schools> { Schools.rows().read_only() }
+
+pub type Accounts {}
+
+Accounts is tables.Shared {
+  name = "account"
+  fixed = ["role", "school_id"]
+}
+
+pub fn editable_accounts(_: Adviser) -> Editable<Accounts> { Accounts.rows() }
+
+pub data Teacher is Json, Row { id: Int, name: Text }
+
+// Teachers travel, so every school needs their names.
+pub fn teachers() -> Rows<Teacher> {
+  "select id, name from {Accounts.rows()} where role = 'teacher'"
+}

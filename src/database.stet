@@ -18,5 +18,18 @@ pub Migrations is db.Schema {
           name text not null constraint school_name_taken unique)
         """,
     ),
+    db.step(
+      "create_account",
+      """
+        create table account (
+          id bigserial primary key,
+          name text not null,
+          role text not null check (role in ('teacher', 'clerk', 'adviser')),
+          school_id bigint references school,
+          token_hash bytea unique,
+          check ((role = 'clerk') = (school_id is not null)));
+        insert into account (name, role) values ('admin', 'adviser')
+        """,
+    ),
   ]
 }

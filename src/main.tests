@@ -1,12 +1,11 @@
 // These tests run the real server beside an empty database, on a simulated network and clock.
 import keys { FakeKeys }
 import server/db { Schema }
-import server/scenarios { TestClient, anonymous, as_user }
+import server/scenarios { anonymous }
 import server/test_db
+import ./clients { add_school, add_teacher, admin_token, adviser, send }
 
 with scenarios
-
-const admin_token: Str = "the admin's token for tests"
 
 // The test database accepts any client, so its password is empty.
 with Keys, KeyChecks =
@@ -14,17 +13,37 @@ with Keys, KeyChecks =
 
 fn with_server(scene: fn()) { test_db.run(main, database.Migrations.steps, scene) }
 
-fn with_token(name: Str, token: Str) -> TestClient {
-  as_user(name).with_header("authorization", "Bearer {token}")
-}
-
-fn adviser() -> TestClient { with_token("adviser", admin_token) }
-
 test "the adviser adds schools, and each has a name of its own" {
   with_server(() => {
     expect anonymous().post("/schools", `{"name":"Գորիս 1"}`).status() == 401
     expect adviser().post("/schools", `{"name":"Գորիս 1"}`).status() == 201
     expect adviser().post("/schools", `{"name":"Գորիս 1"}`).status() == 409
     expect adviser().post("/schools", `{"name":" "}`).status() == 400
+  })
+}
+
+test "only the adviser hands out tokens, and a replaced or revoked one stops working" {
+  with_server(() => {
+    (anna, babken) = (add_teacher("Anna"), add_teacher("Babken"))
+    expect anna.client.get("/schools").status() == 200
+    expect anna.client.post("/accounts/{babken.id}/token", "").status() == 403
+
+    expect adviser().post("/accounts/{anna.id}/token", "").status() == 201
+    expect adviser().delete("/accounts/{babken.id}/token").status() == 204
+    for person in [anna, babken] { expect person.client.get("/schools").status() == 401 }
+  })
+}
+
+test "a clerk belongs to one school, and sees the district's teachers" {
+  with_server(() => {
+    (school, anna) = (add_school("Goris"), add_teacher("Anna"))
+    expect school.clerk.get("/teachers").json_at("items")
+      == "[" + clients.body("'id':{anna.id},'name':'Anna'") + "]"
+    expect school.clerk.get("/accounts").status() == 403
+    expect adviser().get("/accounts").int_at("items.1.school_id") == school.id
+
+    expect send(adviser(), "/accounts", "'name':'C','role':'clerk'").status() == 400
+    expect send(adviser(), "/accounts", "'name':'C','role':'clerk','school_id':99").status() == 404
+    expect send(adviser(), "/accounts", "'name':'T','role':'teacher','school_id':1").status() == 400
   })
 }

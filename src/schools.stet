@@ -1,16 +1,26 @@
 // The district's schools, which the adviser adds.
 import json { Json }
-import server/db { Tx }
-import server/http { Created }
+import sql { Row }
+import server/db { Page, Tx }
+import server/http { Created, SignedIn }
 import server/verbs { Verbs }
 import ./access { Adviser }
-import ./api { Added, Name }
+import ./api { Added, Name, Paging }
 
-pub fn add_routes(edit router: http.Router<Text>) { router.change("POST /schools", add_school) }
+pub fn add_routes(edit router: http.Router<Text>) {
+  router.change("POST /schools", add_school)
+  router.read("GET /schools", list_schools)
+}
 
 data NewSchool is Json { name: Name }
 
 fn add_school(adviser: Adviser, edit tx: Tx, new: NewSchool) -> Created<Added> {
   schools = access.editable_schools(adviser)
   api.add(edit tx, "insert into {schools} (name) values ({new.name}) returning id")
+}
+
+data School is Json, Row { id: Int, name: Text }
+
+fn list_schools(caller: SignedIn<Text>, paging: Paging) -> Page<School> {
+  db.page<School>(access.schools(caller), "id", paging.page())
 }

@@ -1,0 +1,39 @@
+// The people who call the server in main.tests.
+import server/scenarios { Reply, TestClient, as_user }
+
+pub const admin_token: Str = "the admin's token for tests"
+
+pub data Person { id: Int, client: TestClient }
+
+fn with_token(name: Str, token: Str) -> TestClient {
+  as_user(name).with_header("authorization", "Bearer {token}")
+}
+
+pub fn adviser() -> TestClient { with_token("adviser", admin_token) }
+
+// Turns `'a':1` into `{"a":1}`, so that a body can be written in a string that has values in it.
+pub fn body(fields: Str) -> Text { "\{" + fields.replace("'", "\"") + "}" }
+
+pub fn send(client: TestClient, path: Str, fields: Str) -> Reply { client.post(path, body(fields)) }
+
+// Returns the new record's id.
+pub fn add(client: TestClient, path: Str, fields: Str) -> Int {
+  reply = send(client, path, fields)
+  expect reply.status() == 201
+  reply.int_at("id")
+}
+
+fn add_account(name: Str, fields: Str) -> Person {
+  id = add(adviser(), "/accounts", "'name':'{name}',{fields}")
+  token = adviser().post("/accounts/{id}/token", "").text_at("token")
+  Person { id, client: with_token(name, token) }
+}
+
+pub fn add_teacher(name: Str) -> Person { add_account(name, "'role':'teacher'") }
+
+pub data School { id: Int, clerk: TestClient }
+
+pub fn add_school(name: Str) -> School {
+  id = add(adviser(), "/schools", "'name':'{name}'")
+  School { id, clerk: add_account("clerk of {name}", "'role':'clerk','school_id':{id}").client }
+}

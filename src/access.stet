@@ -1,12 +1,16 @@
 // Who is calling, and which rows they may reach. A statement can only take a table from one of
 // these functions, so a handler can't forget the rule.
 
+import error
 import json { Json }
 import keys
 import sql { Row, Rows }
 import server/auth
+import server/db { Tx }
 import server/http { SignedIn, Staff }
+import server/row
 import server/tables
+import server/verbs
 
 // ## Callers
 
@@ -38,6 +42,23 @@ pub fn sign_in(request: http.SignInRequest, admin_token: keys.Key) -> auth.SignI
   })
 }
 
+data Profile is Row { id: Int, role: Role, school_id: Int? }
+
+fn profile_of(edit tx: Tx, caller: SignedIn<Text>) -> Profile {
+  id = caller.id.to_int() else panic("sign_in gave this id")
+  row.required(tx.find<Profile>(Accounts.rows(), id))
+}
+
+pub check Clerk { pub readonly school_id: Int }
+
+pub Clerk is verbs.Caller<Text> {
+  checks = ["clerk"]
+  fn admit(take by: SignedIn<Text>, _given: (), edit tx: Tx) -> Clerk {
+    // Only a clerk's account has a school.
+    Clerk { school_id: profile_of(edit tx, by).school_id else fail error.forbidden() }
+  }
+}
+
 // ## Schools and accounts
 
 pub type Editable<T> = sql.Writable<T, sql.Everyone>
@@ -63,4 +84,19 @@ pub data Teacher is Json, Row { id: Int, name: Text }
 // Teachers travel, so every school needs their names.
 pub fn teachers() -> Rows<Teacher> {
   "select id, name from {Accounts.rows()} where role = 'teacher'"
+}
+
+// ## Classes
+
+pub type Classes {}
+
+Classes is tables.Shared {
+  name = "class"
+  fixed = ["school_id"]
+}
+
+pub fn classes() -> Rows<Classes> { Classes.rows().read_only() }
+
+pub fn own_classes(clerk: Clerk) -> Editable<Classes> {
+  Classes.rows().restrict_to("school_id = {clerk.school_id}")
 }

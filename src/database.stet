@@ -31,5 +31,16 @@ pub Migrations is db.Schema {
         insert into account (name, role) values ('admin', 'adviser')
         """,
     ),
+    db.step(
+      "create_class",
+      """
+        create table class (
+          id bigserial primary key,
+          school_id bigint not null references school,
+          name text not null,
+          constraint class_name_taken unique (school_id, name),
+          unique (school_id, id))
+        """,
+    ),
   ]
 }

@@ -10,12 +10,15 @@ import server/db { Db }
 import server/http
 import ./access { Role }
 import ./accounts
+import ./classes
+import ./conflicts
 import ./database
 import ./schools
 
 fn add_routes(edit router: http.Router<Text>) {
   accounts.add_routes(edit router)
   schools.add_routes(edit router)
+  classes.add_routes(edit router)
   router.health("/healthz", () => true)
 }
 
@@ -48,7 +51,7 @@ fn main() {
         port,
         http_config,
         request => access.sign_in(request, admin_token),
-        http.json_errors,
+        conflicts.error_response,
         add_routes,
       )
     }

@@ -3,7 +3,7 @@ import keys { FakeKeys }
 import server/db { Schema }
 import server/scenarios { anonymous }
 import server/test_db
-import ./clients { add_school, add_teacher, admin_token, adviser, send }
+import ./clients { add, body, add_school, add_teacher, admin_token, adviser, send }
 
 with scenarios
 
@@ -38,12 +38,27 @@ test "a clerk belongs to one school, and sees the district's teachers" {
   with_server(() => {
     (school, anna) = (add_school("Goris"), add_teacher("Anna"))
     expect school.clerk.get("/teachers").json_at("items")
-      == "[" + clients.body("'id':{anna.id},'name':'Anna'") + "]"
+      == "[" + body("'id':{anna.id},'name':'Anna'") + "]"
     expect school.clerk.get("/accounts").status() == 403
     expect adviser().get("/accounts").int_at("items.1.school_id") == school.id
 
     expect send(adviser(), "/accounts", "'name':'C','role':'clerk'").status() == 400
     expect send(adviser(), "/accounts", "'name':'C','role':'clerk','school_id':99").status() == 404
     expect send(adviser(), "/accounts", "'name':'T','role':'teacher','school_id':1").status() == 400
+  })
+}
+
+test "a clerk adds and renames classes in their own school only" {
+  with_server(() => {
+    (goris, sisian) = (add_school("Goris"), add_school("Sisian"))
+    id = add(goris.clerk, "/classes", "'name':'2A'")
+    _ = add(sisian.clerk, "/classes", "'name':'2A'")
+    expect send(goris.clerk, "/classes", "'name':'2A'").text_at("code") == "class_name_taken"
+    expect send(adviser(), "/classes", "'name':'2B'").status() == 403
+
+    expect sisian.clerk.put("/classes/{id}", body("'name':'3A'")).status() == 404
+    expect goris.clerk.put("/classes/{id}", body("'name':'3A'")).status() == 204
+    listed = adviser().get("/classes?school_id={goris.id}")
+    expect listed.int_at("items.size") == 1 and listed.text_at("items.0.name") == "3A"
   })
 }

@@ -1,0 +1,22 @@
+// The database's constraints refuse records that contradict each other. This says why, in words
+// that the person who sent the record can act on.
+import error
+import server/http
+
+// Each case is named after its constraint in database.stet, and that name is the reply's code.
+table Conflict      | message: Literal {
+  school_name_taken | "another school has that name"
+  class_name_taken  | "another class in this school has that name"
+}
+
+fn conflict_in(failure: error.Error) -> Conflict? {
+  match failure.cause {
+    :duplicate(name) | :constraint(name) | :foreign_key(name) => Conflict.from_name(name)
+    else => none
+  }
+}
+
+pub fn error_response(request: http.Request, failure: error.Error) -> http.Response {
+  conflict = conflict_in(failure) else return http.json_errors(request, failure)
+  http.json_errors(request, error.conflict("{conflict.message}", code: "{conflict}"))
+}

@@ -59,6 +59,16 @@ pub Clerk is verbs.Caller<Text> {
   }
 }
 
+// Anyone who is signed in, for a route whose rows depend on their role.
+pub check User { profile: Profile }
+
+pub User is verbs.Caller<Text> {
+  checks = []
+  fn admit(take by: SignedIn<Text>, _given: (), edit tx: Tx) -> User {
+    User { profile: profile_of(edit tx, by) }
+  }
+}
+
 // ## Schools and accounts
 
 pub type Editable<T> = sql.Writable<T, sql.Everyone>
@@ -99,4 +109,58 @@ pub fn classes() -> Rows<Classes> { Classes.rows().read_only() }
 
 pub fn own_classes(clerk: Clerk) -> Editable<Classes> {
   Classes.rows().restrict_to("school_id = {clerk.school_id}")
+}
+
+data Found is Row { id: Int }
+
+// Another school's class gets 404, before a constraint can give away anything about its records.
+pub fn check_own_class(edit tx: Tx, clerk: Clerk, class_id: Int) {
+  _ = tx.find<Found>(own_classes(clerk), class_id)
+    else fail error.not_found("your school has no such class")
+}
+
+// ## Pupils and class lists
+
+pub type Enrolments {}
+
+Enrolments is tables.Shared {
+  name = "enrolment"
+  fixed = ["class_id", "pupil_id"]
+}
+
+pub fn own_enrolments(clerk: Clerk) -> Editable<Enrolments> {
+  Enrolments.rows().restrict_to("class_id in (select id from {own_classes(clerk)})")
+}
+
+pub fn visible_enrolments(user: User) -> Rows<Enrolments> {
+  all = Enrolments.rows().read_only()
+  match user.profile.role {
+    :adviser => all
+    :clerk => all.where(
+      "class_id in (select id from {classes()} where school_id = {user.profile.school_id})"
+    )
+    :teacher => all.where("false")
+  }
+}
+
+pub type Pupils {}
+Pupils is tables.Shared { name = "pupil" }
+
+// Every clerk can read the district's register, so as to enrol a pupil who transfers.
+pub fn register(_: Clerk) -> Rows<Pupils> { Pupils.rows().read_only() }
+
+// Those who are or were in the clerk's school, and those who have yet to be in any.
+pub fn own_pupils(clerk: Clerk) -> Editable<Pupils> {
+  Pupils.rows().where("""
+    exists (select 1 from {own_enrolments(clerk)} own where own.pupil_id = pupil.id)
+    or not exists (select 1 from {Enrolments.rows()} other where other.pupil_id = pupil.id)
+    """)
+}
+
+pub fn visible_pupils(user: User) -> Rows<Pupils> {
+  all = Pupils.rows().read_only()
+  match user.profile.role {
+    :adviser | :clerk => all
+    :teacher => all.where("id in (select pupil_id from {visible_enrolments(user)})")
+  }
 }

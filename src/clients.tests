@@ -37,3 +37,20 @@ pub fn add_school(name: Str) -> School {
   id = add(adviser(), "/schools", "'name':'{name}'")
   School { id, clerk: add_account("clerk of {name}", "'role':'clerk','school_id':{id}").client }
 }
+
+// The fields for a record's days, given as months and days of 2026, such as "09-01".
+pub fn dated(first: Str, last: Str? = none) -> Text {
+  "'first_day':'2026-{first}'" + if last is some(day) { ",'last_day':'2026-{day}'" } else { "" }
+}
+
+pub fn School.add_class(self, name: Str = "2A") -> Int {
+  add(@clerk, "/classes", "'name':'{name}'")
+}
+
+pub fn School.add_pupil(self, name: Str) -> Int {
+  add(@clerk, "/pupils", "'number':'{name.upper_ascii()}','name':'{name}'")
+}
+
+pub fn School.enrol(self, pupil: Int, class: Int, days: Str = dated("09-01")) -> Reply {
+  send(@clerk, "/enrolments", "'class_id':{class},'pupil_id':{pupil},{days}")
+}

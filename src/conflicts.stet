@@ -4,9 +4,11 @@ import error
 import server/http
 
 // Each case is named after its constraint in database.stet, and that name is the reply's code.
-table Conflict      | message: Literal {
-  school_name_taken | "another school has that name"
-  class_name_taken  | "another class in this school has that name"
+table Conflict           | message: Literal {
+  school_name_taken      | "another school has that name"
+  class_name_taken       | "another class in this school has that name"
+  pupil_number_taken     | "another pupil has that number"
+  pupil_already_enrolled | "the pupil is on a class list on some of those days, so end that first"
 }
 
 fn conflict_in(failure: error.Error) -> Conflict? {

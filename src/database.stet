@@ -6,6 +6,9 @@ pub type Migrations {}
 
 // At startup the server runs any of these that it hasn't run before. To change a table, add a step
 // at the end, and never edit one that has run.
+//
+// A dated record has a first_day and a last_day, which is null until it ends. An exclusion
+// constraint compares a number as a range of one, since `=` there would need an extension.
 pub Migrations is db.Schema {
   steps = [
     db.app_id("60a5aa0c58331a44"),
@@ -40,6 +43,31 @@ pub Migrations is db.Schema {
           name text not null,
           constraint class_name_taken unique (school_id, name),
           unique (school_id, id))
+        """,
+    ),
+    db.step(
+      "create_pupil",
+      """
+        create table pupil (
+          id bigserial primary key,
+          number text not null constraint pupil_number_taken unique,
+          name text not null)
+        """,
+    ),
+    db.step(
+      "create_enrolment",
+      """
+        create table enrolment (
+          id bigserial primary key,
+          class_id bigint not null references class,
+          pupil_id bigint not null references pupil,
+          first_day date not null,
+          last_day date check (last_day >= first_day),
+          constraint pupil_already_enrolled exclude using gist (
+            int8range(pupil_id, pupil_id, '[]') with &&,
+            daterange(first_day, last_day, '[]') with &&));
+        create index on enrolment (class_id, id);
+        create index on enrolment (pupil_id)
         """,
     ),
   ]

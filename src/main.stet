@@ -13,12 +13,16 @@ import ./accounts
 import ./classes
 import ./conflicts
 import ./database
+import ./enrolments
+import ./pupils
 import ./schools
 
 fn add_routes(edit router: http.Router<Text>) {
   accounts.add_routes(edit router)
   schools.add_routes(edit router)
   classes.add_routes(edit router)
+  pupils.add_routes(edit router)
+  enrolments.add_routes(edit router)
   router.health("/healthz", () => true)
 }
 

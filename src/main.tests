@@ -1,9 +1,10 @@
 // These tests run the real server beside an empty database, on a simulated network and clock.
 import keys { FakeKeys }
+import tasks
 import server/db { Schema }
 import server/scenarios { anonymous }
 import server/test_db
-import ./clients { add, body, add_school, add_teacher, admin_token, adviser, send }
+import ./clients { dated, add, body, add_school, add_teacher, admin_token, adviser, send }
 
 with scenarios
 
@@ -60,5 +61,62 @@ test "a clerk adds and renames classes in their own school only" {
     expect goris.clerk.put("/classes/{id}", body("'name':'3A'")).status() == 204
     listed = adviser().get("/classes?school_id={goris.id}")
     expect listed.int_at("items.size") == 1 and listed.text_at("items.0.name") == "3A"
+  })
+}
+
+test "a pupil transfers once their old class list has ended" {
+  with_server(() => {
+    (goris, sisian) = (add_school("Goris"), add_school("Sisian"))
+    (old_class, new_class, aram) = (goris.add_class(), sisian.add_class(), goris.add_pupil("Aram"))
+    id = goris.enrol(aram, old_class).int_at("id")
+
+    expect send(sisian.clerk, "/pupils", "'number':'ARAM','name':'A'").text_at("code")
+      == "pupil_number_taken"
+    expect sisian.clerk.get("/pupils?number=ARAM").int_at("items.0.id") == aram
+    expect sisian.enrol(aram, new_class, dated("10-01")).text_at("code") == "pupil_already_enrolled"
+
+    expect goris.clerk.put("/enrolments/{id}/days", body(dated("09-01", "09-30"))).status() == 204
+    expect sisian.enrol(aram, new_class, dated("09-30")).status() == 409
+    expect sisian.enrol(aram, new_class, dated("10-01")).status() == 201
+    expect goris.clerk.put("/enrolments/{id}/days", body(dated("09-01"))).status() == 409
+
+    expect adviser().get("/enrolments?pupil_id={aram}").int_at("items.size") == 2
+    expect adviser().get("/enrolments?on=2026-09-30").json_at("items")
+      == "["
+        + body("'id':{id},'class_id':{old_class},'pupil_id':{aram},{dated("09-01", "09-30")}")
+        + "]"
+  })
+}
+
+test "when two schools enrol a pupil at once, only one gets them" {
+  with_server(() => {
+    both = [add_school("Goris"), add_school("Sisian")]
+    (class_ids, aram) = (both.map(school => school.add_class()), both[0].add_pupil("Aram"))
+    statuses = tasks.map_index(2, i => both[i].enrol(aram, class_ids[i]).status())
+    expect statuses.sorted() == [201, 409]
+  })
+}
+
+test "days that are backwards, impossible or far off are refused" {
+  with_server(() => {
+    school = add_school("Goris")
+    (class, aram) = (school.add_class(), school.add_pupil("Aram"))
+    for days in [dated("09-02", "09-01"), dated("02-30"), "'first_day':'0026-09-01'"] {
+      expect school.enrol(aram, class, days).status() == 400
+    }
+
+    expect school.enrol(aram + 1, class).status() == 404
+    expect school.enrol(aram, class, dated("09-01", "09-01")).status() == 201
+  })
+}
+
+test "a clerk corrects the name of their own pupil, and not another school's" {
+  with_server(() => {
+    (goris, sisian) = (add_school("Goris"), add_school("Sisian"))
+    (aram, fixed) = (goris.add_pupil("Aran"), body("'number':'7','name':'Արամ'"))
+    _ = goris.enrol(aram, goris.add_class())
+    expect sisian.clerk.put("/pupils/{aram}", fixed).status() == 404
+    expect goris.clerk.put("/pupils/{aram}", fixed).status() == 204
+    expect adviser().get("/pupils").text_at("items.0.name") == "Արամ"
   })
 }

@@ -164,3 +164,32 @@ pub fn visible_pupils(user: User) -> Rows<Pupils> {
     :teacher => all.where("id in (select pupil_id from {visible_enrolments(user)})")
   }
 }
+
+// ## Timetables and closures
+// Anyone who is signed in may read these, since teachers travel among the schools.
+
+pub type Slots {}
+
+Slots is tables.Shared {
+  name = "slot"
+  fixed = ["class_id"]
+}
+
+pub fn slots() -> Rows<Slots> { Slots.rows().read_only() }
+
+pub fn own_slots(clerk: Clerk) -> Editable<Slots> {
+  Slots.rows().restrict_to("class_id in (select id from {own_classes(clerk)})")
+}
+
+pub type Closures {}
+
+Closures is tables.Shared {
+  name = "closure"
+  fixed = ["school_id", "class_id"]
+}
+
+pub fn closures() -> Rows<Closures> { Closures.rows().read_only() }
+
+pub fn own_closures(clerk: Clerk) -> Editable<Closures> {
+  Closures.rows().restrict_to("school_id = {clerk.school_id}")
+}

@@ -54,3 +54,13 @@ pub fn School.add_pupil(self, name: Str) -> Int {
 pub fn School.enrol(self, pupil: Int, class: Int, days: Str = dated("09-01")) -> Reply {
   send(@clerk, "/enrolments", "'class_id':{class},'pupil_id':{pupil},{days}")
 }
+
+pub fn School.schedule(
+  self,
+  class: Int,
+  weekday: Int,
+  period: Int = 1,
+  days: Str = dated("09-01"),
+) -> Reply {
+  send(@clerk, "/slots", "'class_id':{class},'weekday':{weekday},'period':{period},{days}")
+}

@@ -9,6 +9,7 @@ table Conflict           | message: Literal {
   class_name_taken       | "another class in this school has that name"
   pupil_number_taken     | "another pupil has that number"
   pupil_already_enrolled | "the pupil is on a class list on some of those days, so end that first"
+  period_taken           | "the class already has a lesson in that period on some of those days"
 }
 
 fn conflict_in(failure: error.Error) -> Conflict? {

@@ -70,5 +70,37 @@ pub Migrations is db.Schema {
         create index on enrolment (pupil_id)
         """,
     ),
+    db.step(
+      "create_slot",
+      """
+        create table slot (
+          id bigserial primary key,
+          class_id bigint not null references class,
+          weekday integer not null check (weekday between 1 and 7),
+          period integer not null check (period between 1 and 12),
+          first_day date not null,
+          last_day date check (last_day >= first_day),
+          constraint period_taken exclude using gist (
+            int8range(class_id, class_id, '[]') with &&,
+            int4range(weekday, weekday, '[]') with &&,
+            int4range(period, period, '[]') with &&,
+            daterange(first_day, last_day, '[]') with &&));
+        create index on slot (class_id, id)
+        """,
+    ),
+    db.step(
+      "create_closure",
+      """
+        create table closure (
+          id bigserial primary key,
+          school_id bigint not null references school,
+          class_id bigint,
+          reason text not null,
+          first_day date not null,
+          last_day date check (last_day >= first_day),
+          foreign key (school_id, class_id) references class (school_id, id));
+        create index on closure (school_id, id)
+        """,
+    ),
   ]
 }

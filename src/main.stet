@@ -11,11 +11,13 @@ import server/http
 import ./access { Role }
 import ./accounts
 import ./classes
+import ./closures
 import ./conflicts
 import ./database
 import ./enrolments
 import ./pupils
 import ./schools
+import ./timetable
 
 fn add_routes(edit router: http.Router<Text>) {
   accounts.add_routes(edit router)
@@ -23,6 +25,8 @@ fn add_routes(edit router: http.Router<Text>) {
   classes.add_routes(edit router)
   pupils.add_routes(edit router)
   enrolments.add_routes(edit router)
+  timetable.add_routes(edit router)
+  closures.add_routes(edit router)
   router.health("/healthz", () => true)
 }
 

@@ -120,3 +120,35 @@ test "a clerk corrects the name of their own pupil, and not another school's" {
     expect adviser().get("/pupils").text_at("items.0.name") == "Արամ"
   })
 }
+
+test "a class has one lesson in a period, and its timetable can change" {
+  with_server(() => {
+    school = add_school("Goris")
+    class = school.add_class()
+    id = school.schedule(class, weekday: 1).int_at("id")
+    expect school.schedule(class, weekday: 1, days: dated("12-01")).text_at("code")
+      == "period_taken"
+    expect school.schedule(class, weekday: 1, period: 2).status() == 201
+    expect school.schedule(class, weekday: 8).status() == 400
+
+    expect school.clerk.put("/slots/{id}/days", body(dated("09-01", "11-30"))).status() == 204
+    expect school.schedule(class, weekday: 1, days: dated("12-01")).status() == 201
+    expect school.clerk.delete("/slots/{id}").status() == 204
+    expect adviser().get("/slots?class_id={class}").int_at("items.size") == 2
+  })
+}
+
+test "a clerk closes their own school, or one of its classes" {
+  with_server(() => {
+    (goris, sisian) = (add_school("Goris"), add_school("Sisian"))
+    trip = "'class_id':{goris.add_class()},'reason':'A trip',{dated("10-05", "10-05")}"
+    expect send(sisian.clerk, "/closures", trip).status() == 404
+    id = add(goris.clerk, "/closures", trip)
+    _ = add(goris.clerk, "/closures", "'reason':'Snow',{dated("12-20")}")
+
+    expect adviser().get("/closures?school_id={goris.id}").int_at("items.size") == 2
+    expect adviser().get("/closures?school_id={sisian.id}").int_at("items.size") == 0
+    expect sisian.clerk.delete("/closures/{id}").status() == 404
+    expect goris.clerk.delete("/closures/{id}").status() == 204
+  })
+}

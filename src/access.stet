@@ -96,6 +96,10 @@ pub fn teachers() -> Rows<Teacher> {
   "select id, name from {Accounts.rows()} where role = 'teacher'"
 }
 
+pub fn check_teacher(edit tx: Tx, id: Int) {
+  _ = tx.find<Teacher>(teachers(), id) else fail error.not_found("there's no such teacher")
+}
+
 // ## Classes
 
 pub type Classes {}
@@ -165,7 +169,7 @@ pub fn visible_pupils(user: User) -> Rows<Pupils> {
   }
 }
 
-// ## Timetables and closures
+// ## Timetables, closures and who teaches
 // Anyone who is signed in may read these, since teachers travel among the schools.
 
 pub type Slots {}
@@ -192,4 +196,17 @@ pub fn closures() -> Rows<Closures> { Closures.rows().read_only() }
 
 pub fn own_closures(clerk: Clerk) -> Editable<Closures> {
   Closures.rows().restrict_to("school_id = {clerk.school_id}")
+}
+
+pub type Assignments {}
+
+Assignments is tables.Shared {
+  name = "assignment"
+  fixed = ["class_id", "teacher_id"]
+}
+
+pub fn assignments() -> Rows<Assignments> { Assignments.rows().read_only() }
+
+pub fn own_assignments(clerk: Clerk) -> Editable<Assignments> {
+  Assignments.rows().restrict_to("class_id in (select id from {own_classes(clerk)})")
 }

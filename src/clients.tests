@@ -64,3 +64,7 @@ pub fn School.schedule(
 ) -> Reply {
   send(@clerk, "/slots", "'class_id':{class},'weekday':{weekday},'period':{period},{days}")
 }
+
+pub fn School.assign(self, teacher: Person, class: Int, terms: Str = dated("09-01")) -> Reply {
+  send(@clerk, "/assignments", "'class_id':{class},'teacher_id':{teacher.id},{terms}")
+}

@@ -4,12 +4,13 @@ import error
 import server/http
 
 // Each case is named after its constraint in database.stet, and that name is the reply's code.
-table Conflict           | message: Literal {
-  school_name_taken      | "another school has that name"
-  class_name_taken       | "another class in this school has that name"
-  pupil_number_taken     | "another pupil has that number"
-  pupil_already_enrolled | "the pupil is on a class list on some of those days, so end that first"
-  period_taken           | "the class already has a lesson in that period on some of those days"
+table Conflict             | message: Literal {
+  school_name_taken        | "another school has that name"
+  class_name_taken         | "another class in this school has that name"
+  pupil_number_taken       | "another pupil has that number"
+  pupil_already_enrolled   | "the pupil is on a class list on some of those days, so end that first"
+  period_taken             | "the class already has a lesson in that period on some of those days"
+  teacher_already_assigned | "the teacher is already assigned to some of those lessons"
 }
 
 fn conflict_in(failure: error.Error) -> Conflict? {

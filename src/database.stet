@@ -1,5 +1,6 @@
 // The tables, and the constraints that keep contradictory records out of them.
 import server/db
+import server/db_rules
 import server/idempotency_sql
 
 pub type Migrations {}
@@ -101,6 +102,41 @@ pub Migrations is db.Schema {
           foreign key (school_id, class_id) references class (school_id, id));
         create index on closure (school_id, id)
         """,
+    ),
+    db.step(
+      "create_assignment",
+      """
+        create table assignment (
+          id bigserial primary key,
+          class_id bigint not null references class,
+          teacher_id bigint not null references account,
+          weekday integer check (weekday between 1 and 7),
+          period integer check (period between 1 and 12),
+          first_day date not null,
+          last_day date check (last_day >= first_day),
+          constraint teacher_already_assigned exclude using gist (
+            int8range(class_id, class_id, '[]') with &&,
+            int8range(teacher_id, teacher_id, '[]') with &&,
+            int4range(weekday, weekday, '[]') with &&,
+            int4range(period, period, '[]') with &&,
+            daterange(first_day, last_day, '[]') with &&));
+        create index on assignment (class_id, id);
+        create index on assignment (teacher_id)
+        """,
+    ),
+    // This keeps a lesson within `shares.max_teachers`. The busiest day is always some assignment's
+    // first, so only those are counted.
+    db_rules.always(
+      "few_assignments_at_once",
+      "class",
+      """
+        not exists (
+          select 1 from assignment a
+          where a.class_id = class.id and 16 < (
+            select count(*) from assignment b
+            where b.class_id = class.id and daterange(b.first_day, b.last_day, '[]') @> a.first_day))
+        """,
+      message: "a class can have at most 16 assignments on one day",
     ),
   ]
 }

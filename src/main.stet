@@ -10,6 +10,7 @@ import server/db { Db }
 import server/http
 import ./access { Role }
 import ./accounts
+import ./assignments
 import ./classes
 import ./closures
 import ./conflicts
@@ -27,6 +28,7 @@ fn add_routes(edit router: http.Router<Text>) {
   enrolments.add_routes(edit router)
   timetable.add_routes(edit router)
   closures.add_routes(edit router)
+  assignments.add_routes(edit router)
   router.health("/healthz", () => true)
 }
 

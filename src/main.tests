@@ -4,6 +4,7 @@ import tasks
 import server/db { Schema }
 import server/scenarios { anonymous }
 import server/test_db
+import ./shares
 import ./clients { dated, add, body, add_school, add_teacher, admin_token, adviser, send }
 
 with scenarios
@@ -150,5 +151,40 @@ test "a clerk closes their own school, or one of its classes" {
     expect adviser().get("/closures?school_id={sisian.id}").int_at("items.size") == 0
     expect sisian.clerk.delete("/closures/{id}").status() == 404
     expect goris.clerk.delete("/closures/{id}").status() == 204
+  })
+}
+
+test "teachers can share a class, but nobody is assigned to a lesson twice" {
+  with_server(() => {
+    (school, anna, babken) = (add_school("Goris"), add_teacher("Anna"), add_teacher("Babken"))
+    class = school.add_class()
+    for weekday in [1, 4] {
+      expect school.assign(anna, class, "'weekday':{weekday},{dated("09-01")}").status() == 201
+    }
+
+    expect school.assign(anna, class).text_at("code") == "teacher_already_assigned"
+    expect school.assign(babken, class).status() == 201
+    expect anna.client.get("/assignments?teacher_id={anna.id}").int_at("items.size") == 2
+
+    not_a_teacher = "'class_id':{class},'teacher_id':1,{dated("09-01")}"
+    expect send(school.clerk, "/assignments", not_a_teacher).status() == 404
+  })
+}
+
+test "a class can't have more teachers at once than a lesson can be divided among" {
+  with_server(() => {
+    school = add_school("Goris")
+    class = school.add_class()
+    for n in 1..shares.max_teachers {
+      expect school.assign(add_teacher("T{n}"), class).status() == 201
+    }
+
+    // Two requests compete for the last place.
+    rivals = [add_teacher("Anna"), add_teacher("Babken")]
+    statuses = tasks.map_index(2, i => school.assign(rivals[i], class, dated("10-01")).status())
+    expect statuses.sorted() == [201, 409]
+
+    id = school.assign(add_teacher("Sona"), class, dated("09-01", "09-30")).int_at("id")
+    expect school.clerk.put("/assignments/{id}/days", body(dated("09-01", "10-01"))).status() == 409
   })
 }

@@ -11,6 +11,7 @@ import server/http { SignedIn, Staff }
 import server/row
 import server/tables
 import server/verbs
+import ./calendar { Days }
 
 // ## Callers
 
@@ -136,6 +137,7 @@ pub fn own_enrolments(clerk: Clerk) -> Editable<Enrolments> {
   Enrolments.rows().restrict_to("class_id in (select id from {own_classes(clerk)})")
 }
 
+// A teacher sees those who were in a class while they had it.
 pub fn visible_enrolments(user: User) -> Rows<Enrolments> {
   all = Enrolments.rows().read_only()
   match user.profile.role {
@@ -143,7 +145,13 @@ pub fn visible_enrolments(user: User) -> Rows<Enrolments> {
     :clerk => all.where(
       "class_id in (select id from {classes()} where school_id = {user.profile.school_id})"
     )
-    :teacher => all.where("false")
+    :teacher => all.where("""
+      exists (
+        select 1 from {postings(user.profile.id)} posting
+        where posting.class_id = enrolment.class_id
+          and daterange(posting.first_day, posting.last_day, '[]')
+            && daterange(enrolment.first_day, enrolment.last_day, '[]'))
+      """)
   }
 }
 
@@ -209,4 +217,30 @@ pub fn assignments() -> Rows<Assignments> { Assignments.rows().read_only() }
 
 pub fn own_assignments(clerk: Clerk) -> Editable<Assignments> {
   Assignments.rows().restrict_to("class_id in (select id from {own_classes(clerk)})")
+}
+
+pub type Covers {}
+
+Covers is tables.Shared {
+  name = "cover"
+  fixed = ["assignment_id", "substitute_id"]
+}
+
+pub fn covers() -> Rows<Covers> { Covers.rows().read_only() }
+
+pub fn own_covers(clerk: Clerk) -> Editable<Covers> {
+  Covers.rows().restrict_to("assignment_id in (select id from {own_assignments(clerk)})")
+}
+
+data Posting is Row { class_id: Int, days: Days }
+
+// When a teacher has had each class, by an assignment or as a substitute.
+fn postings(teacher_id: Int) -> Rows<Posting> {
+  """
+    select class_id, first_day, last_day from {assignments()} where teacher_id = {teacher_id}
+    union all
+    select a.class_id, c.first_day, c.last_day
+    from {covers()} c join {assignments()} a on a.id = c.assignment_id
+    where c.substitute_id = {teacher_id}
+    """
 }

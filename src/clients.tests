@@ -68,3 +68,8 @@ pub fn School.schedule(
 pub fn School.assign(self, teacher: Person, class: Int, terms: Str = dated("09-01")) -> Reply {
   send(@clerk, "/assignments", "'class_id':{class},'teacher_id':{teacher.id},{terms}")
 }
+
+pub fn School.cover(self, assignment: Int, substitute: Person?, terms: Str) -> Reply {
+  who = if substitute is some(person) { "{person.id}" } else { "null" }
+  send(@clerk, "/covers", "'assignment_id':{assignment},'substitute_id':{who},{terms}")
+}

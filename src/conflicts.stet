@@ -11,6 +11,8 @@ table Conflict             | message: Literal {
   pupil_already_enrolled   | "the pupil is on a class list on some of those days, so end that first"
   period_taken             | "the class already has a lesson in that period on some of those days"
   teacher_already_assigned | "the teacher is already assigned to some of those lessons"
+  already_covered          | "the assignment already has cover for some of those lessons"
+  assignment_has_cover     | "the assignment has cover, so delete that first"
 }
 
 fn conflict_in(failure: error.Error) -> Conflict? {

@@ -138,5 +138,36 @@ pub Migrations is db.Schema {
         """,
       message: "a class can have at most 16 assignments on one day",
     ),
+    db.step(
+      "create_cover",
+      """
+        create table cover (
+          id bigserial primary key,
+          assignment_id bigint not null constraint assignment_has_cover references assignment,
+          substitute_id bigint references account,
+          period integer check (period between 1 and 12),
+          first_day date not null,
+          last_day date check (last_day >= first_day),
+          constraint already_covered exclude using gist (
+            int8range(assignment_id, assignment_id, '[]') with &&,
+            int4range(period, period, '[]') with &&,
+            daterange(first_day, last_day, '[]') with &&));
+        create index on cover (assignment_id, id);
+        create index on cover (substitute_id)
+        """,
+    ),
+    // Cover outside its assignment would count for nothing, and the substitute would never know.
+    db_rules.always(
+      "cover_is_within_assignment",
+      "assignment",
+      """
+        not exists (
+          select 1 from cover c
+          where c.assignment_id = assignment.id and not (
+            daterange(c.first_day, c.last_day, '[]')
+              <@ daterange(assignment.first_day, assignment.last_day, '[]')))
+        """,
+      message: "cover has to be within the days of its assignment",
+    ),
   ]
 }

@@ -14,6 +14,7 @@ import ./assignments
 import ./classes
 import ./closures
 import ./conflicts
+import ./covers
 import ./database
 import ./enrolments
 import ./pupils
@@ -29,6 +30,7 @@ fn add_routes(edit router: http.Router<Text>) {
   timetable.add_routes(edit router)
   closures.add_routes(edit router)
   assignments.add_routes(edit router)
+  covers.add_routes(edit router)
   router.health("/healthz", () => true)
 }
 

@@ -188,3 +188,46 @@ test "a class can't have more teachers at once than a lesson can be divided amon
     expect school.clerk.put("/assignments/{id}/days", body(dated("09-01", "10-01"))).status() == 409
   })
 }
+
+test "cover stays within its assignment, and a lesson has one substitute" {
+  with_server(() => {
+    (school, anna, sona) = (add_school("Goris"), add_teacher("Anna"), add_teacher("Sona"))
+    class = school.add_class()
+    assignment = school.assign(anna, class, "'period':1,{dated("09-01", "12-31")}").int_at("id")
+    week = dated("10-05", "10-09")
+
+    expect school.cover(assignment, anna, week).status() == 400
+    expect school.cover(assignment, sona, "'period':2,{week}").status() == 400
+    expect school.cover(assignment, sona, dated("10-05")).status() == 409
+    expect add_school("Sisian").cover(assignment, sona, week).status() == 404
+
+    id = school.cover(assignment, sona, week).int_at("id")
+    expect school.cover(assignment, none, dated("10-09", "10-12")).text_at("code")
+      == "already_covered"
+    expect sona.client.get("/covers?substitute_id={sona.id}").int_at("items.0.id") == id
+
+    ended_early = body(dated("09-01", "10-08"))
+    expect school.clerk.put("/assignments/{assignment}/days", ended_early).status() == 409
+    expect school.clerk.delete("/assignments/{assignment}").text_at("code")
+      == "assignment_has_cover"
+    expect school.clerk.delete("/covers/{id}").status() == 204
+    expect school.clerk.delete("/assignments/{assignment}").status() == 204
+  })
+}
+
+test "a teacher sees only the pupils who were in a class while they had it" {
+  with_server(() => {
+    (school, anna, sona) = (add_school("Goris"), add_teacher("Anna"), add_teacher("Sona"))
+    class = school.add_class()
+    _ = school.enrol(school.add_pupil("Aram"), class)
+    _ = school.enrol(school.add_pupil("Nare"), class, dated("11-01"))
+    assignment = school.assign(anna, class).int_at("id")
+    expect sona.client.get("/pupils").int_at("items.size") == 0
+
+    _ = school.cover(assignment, sona, dated("10-05", "10-09"))
+    for path in ["/pupils", "/enrolments"] {
+      expect anna.client.get(path).int_at("items.size") == 2
+      expect sona.client.get(path).int_at("items.size") == 1
+    }
+  })
+}

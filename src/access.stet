@@ -70,6 +70,20 @@ pub User is verbs.Caller<Text> {
   }
 }
 
+// A teacher or an adviser. Clerks have no business with scores.
+pub check Assessor { profile: Profile }
+
+pub Assessor is verbs.Caller<Text> {
+  checks = ["teacher or adviser"]
+  fn admit(take by: SignedIn<Text>, _given: (), edit tx: Tx) -> Assessor {
+    profile = profile_of(edit tx, by)
+    if profile.role is :clerk { fail error.forbidden() }
+    Assessor { profile }
+  }
+}
+
+pub fn Assessor.id(self) -> Int { @profile.id }
+
 // ## Schools and accounts
 
 pub type Editable<T> = sql.Writable<T, sql.Everyone>
@@ -158,8 +172,9 @@ pub fn visible_enrolments(user: User) -> Rows<Enrolments> {
 pub type Pupils {}
 Pupils is tables.Shared { name = "pupil" }
 
-// Every clerk can read the district's register, so as to enrol a pupil who transfers.
-pub fn register(_: Clerk) -> Rows<Pupils> { Pupils.rows().read_only() }
+pub fn check_pupil(edit tx: Tx, id: Int) {
+  _ = tx.find<Found>(Pupils.rows(), id) else fail error.not_found("there's no such pupil")
+}
 
 // Those who are or were in the clerk's school, and those who have yet to be in any.
 pub fn own_pupils(clerk: Clerk) -> Editable<Pupils> {
@@ -169,6 +184,7 @@ pub fn own_pupils(clerk: Clerk) -> Editable<Pupils> {
     """)
 }
 
+// Every clerk can read the district's register, so as to enrol a pupil who transfers.
 pub fn visible_pupils(user: User) -> Rows<Pupils> {
   all = Pupils.rows().read_only()
   match user.profile.role {
@@ -243,4 +259,35 @@ fn postings(teacher_id: Int) -> Rows<Posting> {
     from {covers()} c join {assignments()} a on a.id = c.assignment_id
     where c.substitute_id = {teacher_id}
     """
+}
+
+// ## Assessments and scores
+
+pub type Assessments {}
+Assessments is tables.Shared { name = "assessment" }
+
+pub fn assessments() -> Rows<Assessments> { Assessments.rows().read_only() }
+
+pub fn editable_assessments(_: Adviser) -> Editable<Assessments> { Assessments.rows() }
+
+pub type Scores {}
+
+Scores is tables.Shared {
+  name = "score"
+  fixed = ["assessment_id", "pupil_id"]
+}
+
+// A teacher has a score if they had the pupil's class on the day that it was taken. So to move a
+// score to another day, they need both days.
+pub fn own_scores(assessor: Assessor) -> Editable<Scores> {
+  if assessor.profile.role is :adviser { return Scores.rows() }
+
+  Scores.rows().restrict_to("""
+    exists (
+      select 1 from {Enrolments.rows()} e
+      join {postings(assessor.id())} posting on posting.class_id = e.class_id
+      where e.pupil_id = score.pupil_id
+        and daterange(e.first_day, e.last_day, '[]') @> score.taken_on
+        and daterange(posting.first_day, posting.last_day, '[]') @> score.taken_on)
+    """)
 }

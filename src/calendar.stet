@@ -19,6 +19,9 @@ pub data Days { first_day: Day, last_day: Day? = none }
 pub Days is Json { writes_null = true }
 pub Days is Row
 
+// Armenia is four hours ahead of UTC all year.
+pub fn today() -> Date { time.date(Clock.now() + 4h) }
+
 pub spec fn is_during(day: Date, days: Days) -> Bool {
   not day < days.first_day and not (days.last_day is some(last) and last < day)
 }

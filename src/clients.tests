@@ -73,3 +73,14 @@ pub fn School.cover(self, assignment: Int, substitute: Person?, terms: Str) -> R
   who = if substitute is some(person) { "{person.id}" } else { "null" }
   send(@clerk, "/covers", "'assignment_id':{assignment},'substitute_id':{who},{terms}")
 }
+
+pub fn add_assessment(name: Str, days: Str) -> Int {
+  add(adviser(), "/assessments", "'name':'{name}',{days}")
+}
+
+pub fn score(client: TestClient, assessment: Int, pupil: Int, day: Str, points: Str) -> Reply {
+  client.put(
+    "/assessments/{assessment}/scores/{pupil}",
+    body("'taken_on':'{day}','points':{points}"),
+  )
+}

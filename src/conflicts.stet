@@ -13,6 +13,9 @@ table Conflict             | message: Literal {
   teacher_already_assigned | "the teacher is already assigned to some of those lessons"
   already_covered          | "the assignment already has cover for some of those lessons"
   assignment_has_cover     | "the assignment has cover, so delete that first"
+  assessment_name_taken    | "another assessment has that name"
+  assessments_overlap      | "another assessment has some of those days"
+  assessment_has_scores    | "the assessment has scores"
 }
 
 fn conflict_in(failure: error.Error) -> Conflict? {

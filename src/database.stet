@@ -169,5 +169,40 @@ pub Migrations is db.Schema {
         """,
       message: "cover has to be within the days of its assignment",
     ),
+    db.step(
+      "create_assessment",
+      """
+        create table assessment (
+          id bigserial primary key,
+          name text not null constraint assessment_name_taken unique,
+          first_day date not null,
+          last_day date not null check (last_day >= first_day),
+          constraint assessments_overlap exclude using gist (
+            daterange(first_day, last_day, '[]') with &&))
+        """,
+    ),
+    db.step(
+      "create_score",
+      """
+        create table score (
+          assessment_id bigint not null constraint assessment_has_scores references assessment,
+          pupil_id bigint not null references pupil,
+          taken_on date not null,
+          points numeric(7, 2) not null check (points between 0 and 10000),
+          entered_by bigint not null references account,
+          primary key (assessment_id, pupil_id))
+        """,
+    ),
+    // As assessments don't overlap, this also puts each pupil's scores in their assessments' order.
+    db_rules.always(
+      "score_is_within_assessment",
+      "score",
+      """
+        exists (
+          select 1 from assessment a
+          where a.id = score.assessment_id and score.taken_on between a.first_day and a.last_day)
+        """,
+      message: "a score has to be taken within the days of its assessment",
+    ),
   ]
 }

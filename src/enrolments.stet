@@ -1,5 +1,4 @@
 // Dated class lists. A transfer is one enrolment that ends, and another that begins.
-import error
 import format { Flat }
 import json { Json }
 import sql { Row }
@@ -21,8 +20,7 @@ data NewEnrolment is Json { class_id: Int, pupil_id: Int, days: Flat<Days> }
 
 fn enrol(clerk: Clerk, edit tx: Tx, new: NewEnrolment) -> Created<Added> {
   access.check_own_class(edit tx, clerk, new.class_id)
-  _ = tx.find<Added>(access.register(clerk), new.pupil_id)
-    else fail error.not_found("there's no such pupil")
+  access.check_pupil(edit tx, new.pupil_id)
 
   days = new.days.value
   api.add(edit tx, """

@@ -10,6 +10,7 @@ import server/db { Db }
 import server/http
 import ./access { Role }
 import ./accounts
+import ./assessments
 import ./assignments
 import ./classes
 import ./closures
@@ -19,6 +20,7 @@ import ./database
 import ./enrolments
 import ./pupils
 import ./schools
+import ./scores
 import ./timetable
 
 fn add_routes(edit router: http.Router<Text>) {
@@ -31,6 +33,8 @@ fn add_routes(edit router: http.Router<Text>) {
   closures.add_routes(edit router)
   assignments.add_routes(edit router)
   covers.add_routes(edit router)
+  assessments.add_routes(edit router)
+  scores.add_routes(edit router)
   router.health("/healthz", () => true)
 }
 

@@ -2,10 +2,12 @@
 import keys { FakeKeys }
 import tasks
 import server/db { Schema }
-import server/scenarios { anonymous }
+import server/scenarios { anonymous, wait }
 import server/test_db
 import ./shares
-import ./clients { dated, add, body, add_school, add_teacher, admin_token, adviser, send }
+import ./clients {
+  add_assessment, score, dated, add, body, add_school, add_teacher, admin_token, adviser, send,
+}
 
 with scenarios
 
@@ -229,5 +231,69 @@ test "a teacher sees only the pupils who were in a class while they had it" {
       expect anna.client.get(path).int_at("items.size") == 2
       expect sona.client.get(path).int_at("items.size") == 1
     }
+  })
+}
+
+test "assessments don't overlap, and keep their scores within their days" {
+  with_server(() => {
+    (autumn, aram) =
+      (add_assessment("Autumn", dated("09-07", "09-11")), add_school("Goris").add_pupil("Aram"))
+    expect send(adviser(), "/assessments", "'name':'B',{dated("09-11", "09-12")}").text_at("code")
+      == "assessments_overlap"
+    expect send(adviser(), "/assessments", "'name':'B',{dated("12-01")}").status() == 400
+
+    expect score(adviser(), autumn, aram, "2026-09-12", "40").status() == 409
+    for points in ["-1", "10000.01", "1.234", "null"] {
+      expect score(adviser(), autumn, aram, "2026-09-11", points).status() == 400
+    }
+
+    expect score(adviser(), autumn, aram, "2026-09-11", "40.5").status() == 204
+    expect adviser().put("/assessments/{autumn}/days", body(dated("09-07", "09-10"))).status()
+      == 409
+    expect adviser().put("/assessments/{autumn}/days", body(dated("09-07", "09-18"))).status()
+      == 204
+    expect adviser().delete("/assessments/{autumn}").text_at("code") == "assessment_has_scores"
+    expect adviser().delete("/assessments/{autumn}/scores/{aram}").status() == 204
+    expect adviser().delete("/assessments/{autumn}").status() == 204
+  })
+}
+
+test "a score belongs to whoever had the pupil's class on its day" {
+  with_server(() => {
+    (school, anna, babken) = (add_school("Goris"), add_teacher("Anna"), add_teacher("Babken"))
+    (class, aram) = (school.add_class(), school.add_pupil("Aram"))
+    _ = school.enrol(aram, class, dated("09-08"))
+    _ = school.cover(school.assign(anna, class).int_at("id"), babken, dated("09-10", "09-10"))
+    autumn = add_assessment("Autumn", dated("09-07", "09-11"))
+    path = "/assessments/{autumn}/scores"
+
+    expect score(school.clerk, autumn, aram, "2026-09-09", "1").status() == 403
+    expect score(anna.client, autumn, aram, "2026-09-07", "1").status() == 403
+    expect score(babken.client, autumn, aram, "2026-09-09", "1").status() == 403
+    expect score(anna.client, autumn, aram, "2026-09-09", "40").status() == 204
+
+    // Babken had the class on the 10th, but that doesn't give him the score from the 9th.
+    expect score(babken.client, autumn, aram, "2026-09-10", "1").status() == 403
+    expect babken.client.delete("{path}/{aram}").status() == 404
+    expect babken.client.get(path).int_at("items.size") == 0
+    expect school.clerk.get(path).status() == 403
+
+    expect score(anna.client, autumn, aram, "2026-09-10", "41").status() == 204
+    expect score(babken.client, autumn, aram, "2026-09-09", "1").status() == 403
+    expect score(babken.client, autumn, aram, "2026-09-10", "42").status() == 204
+    expect adviser().get(path).json_at("items.0")
+      == body("'pupil_id':{aram},'taken_on':'2026-09-10','points':42.00,'entered_by':{babken.id}")
+  })
+}
+
+// The clock starts at 09:00 UTC on 2027-03-01, so midnight in Armenia is 11 hours later.
+test "a score can't be entered before its day has begun in Armenia" {
+  with_server(() => {
+    spring = add_assessment("Spring", "'first_day':'2027-03-01','last_day':'2027-03-05'")
+    aram = add_school("Goris").add_pupil("Aram")
+    wait(10h + 50m)
+    expect score(adviser(), spring, aram, "2027-03-02", "40").status() == 400
+    wait(10m)
+    expect score(adviser(), spring, aram, "2027-03-02", "40").status() == 204
   })
 }

@@ -1,0 +1,55 @@
+// Pupils' scores, which their teachers enter. The adviser can enter or correct any of them.
+import error
+import json { Json }
+import sql { Row }
+import server/db { Page, Tx }
+import server/http
+import server/verbs { Verbs }
+import ./access { Assessor }
+import ./api { Paging }
+import ./assessments
+import ./calendar { Day }
+import ./progress { Mark }
+
+pub fn add_routes(edit router: http.Router<Text>) {
+  router.change("PUT /assessments/:id/scores/:pupil_id", enter)
+  router.change("DELETE /assessments/:id/scores/:pupil_id", remove)
+  router.query("GET /assessments/:id/scores", list_scores)
+}
+
+data NewScore is Json { taken_on: Day, points: Mark }
+
+fn enter(assessor: Assessor, edit tx: Tx, id: Int, pupil_id: Int, new: NewScore) {
+  _ = assessments.find(edit tx, id)
+  access.check_pupil(edit tx, pupil_id)
+  error.check(new.taken_on <= calendar.today(), "a score can't be taken in the future")
+
+  scores = access.own_scores(assessor)
+  added = tx.execute_and_count("""
+    insert into {scores} (assessment_id, pupil_id, taken_on, points, entered_by)
+    values ({id}, {pupil_id}, {new.taken_on}, {new.points}, {assessor.id()})
+    on conflict (assessment_id, pupil_id) do nothing
+    """)
+  if added > 0 { return }
+
+  corrected = tx.execute_and_count("""
+    update {scores} set taken_on = {new.taken_on}, points = {new.points}, entered_by = {assessor.id()}
+    where assessment_id = {id} and pupil_id = {pupil_id}
+    """)
+  if corrected == 0 {
+    fail error.forbidden("only the adviser or that day's teacher can change this score")
+  }
+}
+
+fn remove(assessor: Assessor, edit tx: Tx, id: Int, pupil_id: Int) {
+  scores = access.own_scores(assessor)
+  tx.must_change("delete from {scores} where assessment_id = {id} and pupil_id = {pupil_id}")
+}
+
+data ListedScore is Json, Row { pupil_id: Int, taken_on: Day, points: Mark, entered_by: Int }
+
+fn list_scores(assessor: Assessor, edit tx: Tx, id: Int, paging: Paging) -> Page<ListedScore> {
+  _ = assessments.find(edit tx, id)
+  rows = access.own_scores(assessor).where("assessment_id = {id}")
+  tx.page<ListedScore>(rows, "pupil_id", paging.page())
+}

@@ -291,3 +291,11 @@ pub fn own_scores(assessor: Assessor) -> Editable<Scores> {
         and daterange(posting.first_day, posting.last_day, '[]') @> score.taken_on)
     """)
 }
+
+// ## For reports
+
+pub fn all_pupils(_: Adviser) -> Rows<Pupils> { Pupils.rows().read_only() }
+
+pub fn all_enrolments(_: Adviser) -> Rows<Enrolments> { Enrolments.rows().read_only() }
+
+pub fn all_scores(_: Adviser) -> Rows<Scores> { Scores.rows().read_only() }

@@ -19,6 +19,7 @@ import ./covers
 import ./database
 import ./enrolments
 import ./pupils
+import ./report_routes
 import ./schools
 import ./scores
 import ./timetable
@@ -35,6 +36,7 @@ fn add_routes(edit router: http.Router<Text>) {
   covers.add_routes(edit router)
   assessments.add_routes(edit router)
   scores.add_routes(edit router)
+  report_routes.add_routes(edit router)
   router.health("/healthz", () => true)
 }
 

@@ -6,7 +6,8 @@ import server/scenarios { anonymous, wait }
 import server/test_db
 import ./shares
 import ./clients {
-  add_assessment, score, dated, add, body, add_school, add_teacher, admin_token, adviser, send,
+  Person, School, add_assessment, score, dated, add, body, add_school, add_teacher, admin_token,
+  adviser, send,
 }
 
 with scenarios
@@ -295,5 +296,82 @@ test "a score can't be entered before its day has begun in Armenia" {
     expect score(adviser(), spring, aram, "2027-03-02", "40").status() == 400
     wait(10m)
     expect score(adviser(), spring, aram, "2027-03-02", "40").status() == 204
+  })
+}
+
+// ## Reports
+
+data Term {
+  between: Text,
+  school: School,
+  anna: Person,
+  sona: Person,
+  cover_id: Int,
+  pupils: List<Int>,
+}
+
+// Anna's class has chess on Mondays, and is assessed on 7 September and 19 October. Of the six
+// lessons in between, the school is closed for one, Sona takes one, and nobody takes one. Ten
+// pupils go from 40 to 52, an eleventh joins late and does the same, and a twelfth misses a test.
+fn set_up_term() -> Term {
+  (school, anna, sona) = (add_school("Goris"), add_teacher("Anna"), add_teacher("Sona"))
+  class = school.add_class()
+  _ = school.schedule(class, weekday: 1)
+  _ = add(school.clerk, "/closures", "'reason':'Independence Day',{dated("09-21", "09-21")}")
+  assignment = school.assign(anna, class).int_at("id")
+  cover_id = school.cover(assignment, sona, dated("09-14", "09-14")).int_at("id")
+  _ = school.cover(assignment, none, dated("10-05", "10-09"))
+
+  first = add_assessment("September", dated("09-07", "09-11"))
+  second = add_assessment("October", dated("10-19", "10-23"))
+  pupils = List.filled_by(12, n => school.add_pupil("P{n}"))
+  for n, id in pupils {
+    _ = school.enrol(id, class, dated(if n == 10 { "09-28" } else { "09-01" }))
+    expect score(adviser(), first, id, "2026-09-07", "40").status() == 204
+    if n != 11 {
+      expect score(anna.client, second, id, "2026-10-19", "52").status() == 204
+    }
+  }
+
+  Term { between: "from={first}&to={second}", school, anna, sona, cover_id, pupils }
+}
+
+test "the adviser sees each teacher's result, and corrections show at once" {
+  with_server(() => {
+    term = set_up_term()
+    path = "/reports/teachers?{term.between}"
+    reply = adviser().get(path)
+    expect (reply.int_at("measured_pupils"), reply.int_at("unmeasured_pupils")) == (11, 1)
+    expect reply.json_at("teachers.0") == body(
+      "'name':'Anna','teacher_id':{term.anna.id},'status':'reported','measured_pupils':11,"
+        + "'unmeasured_pupils':1,'lessons':32.00,'result':"
+        + body("'weighted_change':12.00,'credited':102.00")
+    )
+    expect reply.json_at("teachers.1.result") == body("'weighted_change':12.00,'credited':30.00")
+
+    _ = adviser().delete("/assessments/1/scores/{term.pupils[0]}")
+    expect adviser().get(path).text_at("teachers.1.status") == "too_small"
+    expect adviser().get(path).json_at("teachers.1.result") == "null"
+
+    _ = term.school.clerk.delete("/covers/{term.cover_id}")
+    expect adviser().get(path).int_at("teachers.size") == 1
+    for client in [term.anna.client, term.school.clerk] { expect client.get(path).status() == 403 }
+  })
+}
+
+test "a report needs two assessments in order, which have both begun" {
+  with_server(() => {
+    (first, second) =
+      (add_assessment("A", dated("09-07", "09-11")), add_assessment("B", dated("10-19", "10-23")))
+    future = add_assessment("C", "'first_day':'2027-05-17','last_day':'2027-05-21'")
+    for (from, to, status) in [
+      (first, second, 200),
+      (second, first, 400),
+      (first, first, 400),
+      (first, 99, 404),
+      (first, future, 409),
+    ] {
+      expect adviser().get("/reports/teachers?from={from}&to={to}").status() == status
+    }
   })
 }

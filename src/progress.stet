@@ -83,6 +83,8 @@ pub fn taught_lessons(events: [Event]) -> List<Teachers> {
   events.filter_map(event => if event.outcome is :taught(teachers) { teachers } else { none })
 }
 
+pub fn Pupil.is_measured(self) -> Bool { @before is not none and @after is not none }
+
 // Returns none if the pupil is unmeasured.
 pub fn Pupil.progress(self) -> Progress? {
   claim (result is none) == (@before is none or @after is none)

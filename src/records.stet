@@ -1,0 +1,114 @@
+// Loads what a report needs from the database, as the plain values that progress.stet works on.
+import sql { Row, Rows }
+import server/db { Tx }
+import ./access { Adviser }
+import ./assessments { Assessment }
+import ./calendar { Days }
+import ./lessons { Assignment, Class, Cover, Duty, Slot }
+import ./progress { Enrolment, Pupil, Score }
+import ./report { Span }
+
+// The two assessments that a report compares, of which `from` is the earlier.
+pub data Pair { from: Assessment, to: Assessment }
+
+pub fn Pair.span(self) -> Span { Span { start: @from.last_day, end: @to.first_day } }
+
+type Dated {}
+
+// Picks the dated records that were in force at some time during or between the assessments.
+fn Pair.in_force(self) -> sql.Fragment<Dated> {
+  "first_day <= {@to.last_day} and (last_day is null or last_day >= {@from.first_day})"
+}
+
+pub data RegisterEntry is Row { id: Int, number: Text, name: Text }
+
+// A report is about every pupil who has either score, or who was on a class list at the time.
+pub fn roll(adviser: Adviser, pair: Pair) -> Rows<RegisterEntry> {
+  """
+    select id, number, name from {access.all_pupils(adviser)}
+    where id in (
+      select pupil_id from {access.all_enrolments(adviser)} where {pair.in_force()}
+      union
+      select pupil_id from {access.all_scores(adviser)}
+      where assessment_id in ({pair.from.id}, {pair.to.id}))
+    """
+}
+
+data EnrolmentRow is Row { pupil_id: Int, class_id: Int, days: Days }
+
+// Returns the pupils in the order of `ids`.
+pub fn load_pupils(edit tx: Tx, adviser: Adviser, pair: Pair, ids: [Int]) -> List<Pupil> {
+  rows = tx.all<EnrolmentRow>("""
+    select pupil_id, class_id, first_day, last_day from {access.all_enrolments(adviser)}
+    where pupil_id = any({ids}) and {pair.in_force()} order by first_day
+    """)
+  classes = load_classes(edit tx, pair, Set.of(rows.map(row => row.class_id)).keys())
+  before = load_scores(edit tx, adviser, pair.from, ids)
+  after = load_scores(edit tx, adviser, pair.to, ids)
+
+  var pupils = Map.of(
+    ids,
+    id => (id, Pupil { id, enrolments: [], before: before.get(id), after: after.get(id) }),
+  )
+  for row in rows {
+    pupils[row.pupil_id].enrolments.push(Enrolment { days: row.days, class: classes[row.class_id] })
+  }
+
+  pupils.values()
+}
+
+data ScoreRow is Row { pupil_id: Int, score: Score }
+
+fn load_scores(
+  edit tx: Tx,
+  adviser: Adviser,
+  assessment: Assessment,
+  pupil_ids: [Int],
+) -> Map<Int, Score> {
+  rows = tx.all<ScoreRow>("""
+    select pupil_id, taken_on, points from {access.all_scores(adviser)}
+    where assessment_id = {assessment.id} and pupil_id = any({pupil_ids})
+    """)
+  Map.of(rows, row => (row.pupil_id, row.score))
+}
+
+data SlotRow is Row { class_id: Int, slot: Slot }
+data ClosureRow is Row { class_id: Int, days: Days }
+data AssignmentRow is Row { id: Int, class_id: Int, assignment: Assignment }
+data CoverRow is Row { assignment_id: Int, cover: Cover }
+
+fn load_classes(edit tx: Tx, pair: Pair, ids: [Int]) -> Map<Int, Frozen<Class>> {
+  slots = tx.all<SlotRow>("""
+    select class_id, weekday, period, first_day, last_day from {access.slots()}
+    where class_id = any({ids}) and {pair.in_force()} order by period
+    """)
+  closures = tx.all<ClosureRow>("""
+    select k.id as class_id, first_day, last_day
+    from {access.classes()} k join {access.closures()} c
+      on c.school_id = k.school_id and (c.class_id is null or c.class_id = k.id)
+    where k.id = any({ids}) and {pair.in_force()}
+    """)
+  assignments = tx.all<AssignmentRow>("""
+    select id, class_id, teacher_id, weekday, period, first_day, last_day from {access.assignments()}
+    where class_id = any({ids}) and {pair.in_force()} order by id
+    """)
+  covers = tx.all<CoverRow>("""
+    select assignment_id, substitute_id, period, first_day, last_day from {access.covers()}
+    where assignment_id = any({assignments.map(row => row.id)}) and {pair.in_force()}
+    """)
+
+  var covers_of = Map.of(assignments, row => (row.id, List<Cover>()))
+  for row in covers { covers_of[row.assignment_id].push(row.cover) }
+
+  var classes = Map.of(ids, id => (id, Class { id, slots: [], closures: [], duties: [] }))
+  for row in slots { classes[row.class_id].slots.push(row.slot) }
+  for row in closures { classes[row.class_id].closures.push(row.days) }
+  for row in assignments {
+    classes[row.class_id].duties.push(Duty {
+      assignment: row.assignment,
+      covers: covers_of[row.id],
+    })
+  }
+
+  Map.of(ids, id => (id, Frozen.of(classes[id])))
+}

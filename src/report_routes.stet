@@ -1,0 +1,67 @@
+// The adviser's reports. Each is worked out afresh from one snapshot of the records, so a late
+// correction shows at once.
+import error
+import format { Flat }
+import json { Json }
+import server/db { Tx }
+import server/http
+import server/verbs { Verbs }
+import ./access { Adviser, Teacher }
+import ./assessments
+import ./calendar
+import ./progress { Pupil }
+import ./records { Pair }
+import ./report { TeacherLine }
+import ./results
+
+// These are `read` routes that take their own snapshot, so that they don't hold a connection to
+// the database while they compute.
+pub fn add_routes(edit router: http.Router<Text>) {
+  router.with(http.Options { time_limit: 2m, cpu: 10s }, group => {
+    group.read("GET /reports/teachers", report_teachers)
+  })
+}
+
+// The ids of two assessments.
+data Between is http.Query { from: Int, to: Int }
+
+fn find_pair(edit tx: Tx, between: Between) -> Pair {
+  (from, to) = (assessments.find(edit tx, between.from), assessments.find(edit tx, between.to))
+  error.check(from.last_day < to.first_day, "`from` has to be an earlier assessment than `to`")
+  if calendar.today() < to.first_day { fail error.conflict("the second assessment hasn't begun") }
+  Pair { from, to }
+}
+
+fn load_district(edit tx: Tx, adviser: Adviser, between: Between) -> (Pair, List<Pupil>) {
+  pair = find_pair(edit tx, between)
+  ids = tx.all<Int>("select id from {records.roll(adviser, pair)} roll order by id")
+  (pair, records.load_pupils(edit tx, adviser, pair, ids))
+}
+
+data NamedLine is Json { name: Text, line: Flat<TeacherLine> }
+
+data TeachersReport is Json {
+  measured_pupils: Int,
+  unmeasured_pupils: Int,
+  min_group_size: Int,
+  teachers: List<NamedLine>,
+}
+
+fn report_teachers(adviser: Adviser, request: http.Request, between: Between) -> TeachersReport {
+  ((pair, pupils), teachers) = db.snapshot(tx => {
+    (
+      load_district(edit tx, adviser, between),
+      tx.all<Teacher>("select * from {access.teachers()} t"),
+    )
+  })
+
+  lines = request.compute(() => report.by_teacher(pupils, pair.span()))
+  names = Map.of(teachers, teacher => (teacher.id, teacher.name))
+  measured_pupils = pupils.count(pupil => pupil.is_measured())
+  TeachersReport {
+    measured_pupils,
+    unmeasured_pupils: pupils.size - measured_pupils,
+    min_group_size: results.min_group_size,
+    teachers: lines.map(line => NamedLine { name: names[line.teacher_id], line: Flat(line) }),
+  }
+}

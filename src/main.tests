@@ -375,3 +375,42 @@ test "a report needs two assessments in order, which have both begun" {
     }
   })
 }
+
+test "the adviser sees each pupil's shares, and who is unmeasured" {
+  with_server(() => {
+    term = set_up_term()
+    path = "/reports/pupils?{term.between}"
+    first = adviser().get("{path}&limit=10")
+    expect first.text_at("items.0.change") == "12.00" and first.int_at("items.0.shares.size") == 2
+    expect first.json_at("items.0.shares.0")
+      == body("'teacher_id':{term.anna.id},'lessons':3.00,'points':9.00")
+    expect first.json_at("items.0.shares.1")
+      == body("'teacher_id':{term.sona.id},'lessons':1.00,'points':3.00")
+
+    rest = adviser().get("{path}&after={first.text_at("next")}")
+    expect rest.text_at("items.0.name") == "P10"
+      and rest.text_at("items.0.shares.0.points") == "12.00"
+    expect rest.text_at("items.1.status") == "unmeasured" and rest.json_at("items.1.shares") == "[]"
+    expect rest.json_at("items.1.change") == "null"
+    expect adviser().get("{path}&pupil_id={term.pupils[3]}").int_at("items.size") == 1
+  })
+}
+
+test "the adviser sees the untaught stretches, and the pupils in each" {
+  with_server(() => {
+    term = set_up_term()
+    path = "/reports/untaught?{term.between}"
+    reply = adviser().get(path)
+    expect reply.int_at("stretches.size") == 3
+    expect reply.json_at("stretches.0") == body(
+      "{dated("09-07", "09-27")},'class_id':null,'reason':'no_class','missed_lessons':0,'pupil_ids':[{term.pupils[10]}]"
+    )
+    expect (reply.text_at("stretches.1.reason"), reply.int_at("stretches.1.pupil_ids.size"))
+      == ("closed", 11)
+
+    absences = adviser().get("{path}&reason=no_teacher")
+    expect absences.int_at("stretches.size") == 1
+      and absences.int_at("stretches.0.pupil_ids.size") == 12
+    expect absences.text_at("stretches.0.first_day") == "2026-10-05"
+  })
+}

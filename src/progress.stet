@@ -1,4 +1,5 @@
 // Follows one pupil from class to class between two assessments, and attributes their progress.
+import json { Json }
 import sql { Row }
 import time { Date }
 import ./calendar { Day, Days, is_during }
@@ -8,7 +9,7 @@ import ./shares { Points, Share, Teachers }
 // This is wide enough for a mark out of 10, a percentage or a rating.
 pub type Mark = Points where 0 <= it <= 10_000
 
-pub data Score is Row { taken_on: Day, points: Mark }
+pub data Score is Json, Row { taken_on: Day, points: Mark }
 
 // A class's records are shared by all of its pupils.
 pub data Enrolment { days: Days, class: Frozen<Class> }

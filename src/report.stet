@@ -1,10 +1,12 @@
 // The adviser's reports, worked out from pupils' records.
+import format { Flat }
 import json { Json }
 import ./calendar { Day }
 import ./lessons { Reason }
-import ./progress { Event, Pupil }
+import ./progress { Event, Pupil, Score }
 import ./results { Contribution, Result }
 import ./shares { Points, parts_per_lesson }
+import ./untaught { Stretch }
 
 // The last day of the first assessment and the first day of the second. These stand in for a
 // pupil's own days, where they have no score.
@@ -19,6 +21,75 @@ type Lessons = Decimal(2)
 
 fn as_lessons(parts: Int) -> Lessons {
   Lessons.from_ratio(parts, parts_per_lesson, :half_even) else panic("that's fewer than the parts")
+}
+
+// ## Pupils
+
+pub type PupilStatus = measured | unmeasured
+
+pub data ShareLine { teacher_id: Int?, lessons: Lessons, points: Points }
+pub ShareLine is Json { writes_null = true }
+
+pub data PupilLine {
+  status: PupilStatus,
+  before: Score?,
+  after: Score?,
+  change: Points?,
+  shares: List<ShareLine>,
+  untaught: List<Stretch>,
+}
+
+pub PupilLine is Json { writes_null = true }
+
+pub fn of_pupil(pupil: Pupil, span: Span) -> PupilLine {
+  claim if pupil.before is some(before) and pupil.after is some(after) {
+    result.status == :measured
+      and result.change is some(change)
+      and change.units == after.points.units - before.points.units
+      and result.shares.sum(share => share.points.units) == change.units
+  } else {
+    result.status == :unmeasured and result.change is none and result.shares.is_empty()
+  }
+
+  var line = PupilLine {
+    status: :unmeasured,
+    before: pupil.before,
+    after: pupil.after,
+    change: none,
+    shares: [],
+    untaught: untaught.stretches(history_of(pupil, span)),
+  }
+
+  if pupil.progress() is some(found) {
+    line.status = :measured
+    line.change = found.change
+    line.shares = found.shares.map(share => {
+      ShareLine {
+        teacher_id: share.teacher_id,
+        lessons: as_lessons(share.parts),
+        points: share.points,
+      }
+    })
+  }
+
+  line
+}
+
+// ## Untaught stretches
+
+pub data StretchLine is Json { stretch: Flat<Stretch>, pupil_ids: List<Int> }
+
+// Pupils who had the very same stretch share a line. The earliest comes first.
+pub fn by_stretch(pupils: [Pupil], span: Span) -> List<StretchLine> {
+  var affected = Map<Stretch, List<Int>>()
+  for pupil in pupils {
+    for stretch in untaught.stretches(history_of(pupil, span)) {
+      affected.get_or_insert(stretch, []).push(pupil.id)
+    }
+  }
+
+  lines = affected.map((stretch, pupil_ids) => StretchLine { stretch: Flat(stretch), pupil_ids })
+  lines.sorted_by(line => line.stretch.value.first_day)
 }
 
 // ## Teachers

@@ -51,3 +51,9 @@ test "a teacher whose pupils are all unmeasured is still listed" {
 test "a change that nobody taught is in no teacher's result" {
   expect by_teacher(pupils_in(class_with([]), 12, 50), span()) == []
 }
+
+test "a class with no teacher is shown as untaught, though nobody assessed it" {
+  unassessed = pupil([enrolment(class_with([]))], before: none, after: none, id: 7)
+  [line] = by_stretch([unassessed], span()) else panic("one stretch")
+  expect line.pupil_ids == [7] and line.stretch.value.missed_lessons == 4
+}

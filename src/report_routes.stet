@@ -3,15 +3,17 @@
 import error
 import format { Flat }
 import json { Json }
-import server/db { Tx }
+import server/db { Page, Tx }
 import server/http
 import server/verbs { Verbs }
 import ./access { Adviser, Teacher }
+import ./api { Paging }
 import ./assessments
 import ./calendar
+import ./lessons { Reason }
 import ./progress { Pupil }
-import ./records { Pair }
-import ./report { TeacherLine }
+import ./records { Pair, RegisterEntry }
+import ./report { PupilLine, StretchLine, TeacherLine }
 import ./results
 
 // These are `read` routes that take their own snapshot, so that they don't hold a connection to
@@ -19,6 +21,8 @@ import ./results
 pub fn add_routes(edit router: http.Router<Text>) {
   router.with(http.Options { time_limit: 2m, cpu: 10s }, group => {
     group.read("GET /reports/teachers", report_teachers)
+    group.read("GET /reports/pupils", report_pupils)
+    group.read("GET /reports/untaught", report_untaught)
   })
 }
 
@@ -38,13 +42,13 @@ fn load_district(edit tx: Tx, adviser: Adviser, between: Between) -> (Pair, List
   (pair, records.load_pupils(edit tx, adviser, pair, ids))
 }
 
-data NamedLine is Json { name: Text, line: Flat<TeacherLine> }
+data NamedTeacher is Json { name: Text, line: Flat<TeacherLine> }
 
 data TeachersReport is Json {
   measured_pupils: Int,
   unmeasured_pupils: Int,
   min_group_size: Int,
-  teachers: List<NamedLine>,
+  teachers: List<NamedTeacher>,
 }
 
 fn report_teachers(adviser: Adviser, request: http.Request, between: Between) -> TeachersReport {
@@ -62,6 +66,55 @@ fn report_teachers(adviser: Adviser, request: http.Request, between: Between) ->
     measured_pupils,
     unmeasured_pupils: pupils.size - measured_pupils,
     min_group_size: results.min_group_size,
-    teachers: lines.map(line => NamedLine { name: names[line.teacher_id], line: Flat(line) }),
+    teachers: lines.map(line => NamedTeacher { name: names[line.teacher_id], line: Flat(line) }),
   }
+}
+
+data PupilFilter is http.Query { pupil_id: Int? }
+data NamedPupil is Json { pupil_id: Int, number: Text, name: Text, line: Flat<PupilLine> }
+
+fn report_pupils(
+  adviser: Adviser,
+  request: http.Request,
+  between: Between,
+  filter: PupilFilter,
+  paging: Paging,
+) -> Page<NamedPupil> {
+  (pair, page, pupils) = db.snapshot(tx => {
+    found = find_pair(edit tx, between)
+    var roll = records.roll(adviser, found)
+    if filter.pupil_id is some(id) { roll = roll.where("id = {id}") }
+    entries = tx.page<RegisterEntry>(roll, "id", paging.page())
+    (
+      found,
+      entries,
+      records.load_pupils(edit tx, adviser, found, entries.items.map(entry => entry.id)),
+    )
+  })
+
+  lines = request.compute(() => pupils.map(pupil => report.of_pupil(pupil, pair.span())))
+  items = List.filled_by(lines.size, i => {
+    entry = page.items[i]
+    NamedPupil { pupil_id: entry.id, number: entry.number, name: entry.name, line: Flat(lines[i]) }
+  })
+
+  Page { items, next: page.next }
+}
+
+data StretchFilter is http.Query { reason: Reason? }
+data UntaughtReport is Json { stretches: List<StretchLine> }
+
+fn report_untaught(
+  adviser: Adviser,
+  request: http.Request,
+  between: Between,
+  filter: StretchFilter,
+) -> UntaughtReport {
+  (pair, pupils) = db.snapshot(tx => load_district(edit tx, adviser, between))
+  var stretches = request.compute(() => report.by_stretch(pupils, pair.span()))
+  if filter.reason is some(reason) {
+    stretches.retain(line => line.stretch.value.reason == reason)
+  }
+
+  UntaughtReport { stretches }
 }

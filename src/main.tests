@@ -4,6 +4,7 @@ import tasks
 import server/db { Schema }
 import server/scenarios { anonymous, wait }
 import server/test_db
+import ./random_district
 import ./shares
 import ./clients {
   Person, School, add_assessment, score, dated, add, body, add_school, add_teacher, admin_token,
@@ -413,4 +414,10 @@ test "the adviser sees the untaught stretches, and the pupils in each" {
       and absences.int_at("stretches.0.pupil_ids.size") == 12
     expect absences.text_at("stretches.0.first_day") == "2026-10-05"
   })
+}
+
+test "the reports agree with a plain model of a random district" {
+  set_time_limit(5m)
+  seed = each(0..20)
+  with_server(() => random_district.check_reports(random_district.set_up(seed)))
 }

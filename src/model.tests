@@ -1,0 +1,141 @@
+// A plain model of a district, written from SPEC.md and NOTES.md. It shares no code with the
+// server. A day is a number, and day 1 is Tuesday, 2026-09-01. A score is in hundredths.
+
+pub data Range { first: Int, last: Int? }
+
+pub data Listing { pupil: Int, class: Int, range: Range }
+pub data Weekly { class: Int, weekday: Int, period: Int, range: Range }
+pub data Shut { school: Int, class: Int?, range: Range }
+pub data Post { id: Int, class: Int, teacher: Int, weekday: Int?, period: Int?, range: Range }
+pub data Absence { post: Int, substitute: Int?, period: Int?, range: Range }
+pub data Sitting { day: Int, hundredths: Int }
+
+pub data District {
+  school_of: Map<Int, Int> = Map(),
+  pupils: List<Int> = [],
+  listings: List<Listing> = [],
+  timetable: List<Weekly> = [],
+  closures: List<Shut> = [],
+  posts: List<Post> = [],
+  absences: List<Absence> = [],
+  first_sittings: Map<Int, Sitting> = Map(),
+  second_sittings: Map<Int, Sitting> = Map(),
+}
+
+// The two assessments' days.
+pub const first_opens = 8
+pub const first_closes = 12
+pub const second_opens = 43
+pub const second_closes = 47
+
+pub fn date(day: Int) -> Text {
+  if day <= 30 { "2026-09-{day.zero_pad(2)}" } else { "2026-10-{(day - 30).zero_pad(2)}" }
+}
+
+fn Range.has(self, day: Int) -> Bool { @first <= day <= (@last else 999) }
+
+pub fn District.is_reported(self, pupil: Int) -> Bool {
+  for day in first_opens..=second_closes {
+    if @class_on(pupil, day) is not none { return true }
+  }
+
+  @first_sittings.has(pupil) or @second_sittings.has(pupil)
+}
+
+pub fn District.change(self, pupil: Int) -> Int? {
+  (try @second_sittings.get(pupil)).hundredths - (try @first_sittings.get(pupil)).hundredths
+}
+
+fn District.class_on(self, pupil: Int, day: Int) -> Int? {
+  @listings.first_where(listing => listing.pupil == pupil and listing.range.has(day))?.class
+}
+
+fn District.in_the_room(self, class: Int, day: Int, period: Int) -> List<Int> {
+  var present = List<Int>(), absent = List<Int>()
+  for post in @posts {
+    if post.class != class or not post.range.has(day) { continue }
+    if post.weekday is some(weekday) and weekday != day % 7 + 1 { continue }
+    if post.period is some(only) and only != period { continue }
+
+    absence = @absences.first_where(away => {
+      away.post == post.id
+        and away.range.has(day)
+        and (away.period is none or away.period == period)
+    })
+
+    if absence is some(away) {
+      absent.push(post.teacher)
+      if away.substitute is some(substitute) { present.push_unique(substitute) }
+    } else {
+      present.push_unique(post.teacher)
+    }
+  }
+
+  present.filter(teacher => not absent.has(teacher))
+}
+
+// `why_not` is empty for a lesson that was taught.
+pub data Entry { day: Int, class: Int?, teachers: List<Int> = [], why_not: Text = "" }
+
+pub fn District.diary(self, pupil: Int) -> List<Entry> {
+  start = @first_sittings.get(pupil)?.day else first_closes
+  end = @second_sittings.get(pupil)?.day else second_opens
+
+  var diary = List<Entry>()
+  for day in start..end {
+    class = @class_on(pupil, day) else {
+      diary.push(Entry { day, class: none, why_not: "no_class" })
+      continue
+    }
+
+    timetable = @timetable.filter(weekly => weekly.class == class and weekly.range.has(day))
+    if timetable.is_empty() { diary.push(Entry { day, class, why_not: "no_timetable" }) }
+
+    is_closed = @closures.any(shut => {
+      shut.school == @school_of[class] and (shut.class else class) == class and shut.range.has(day)
+    })
+
+    for period in 1..=12 {
+      if not timetable.any(weekly => weekly.weekday == day % 7 + 1 and weekly.period == period) {
+        continue
+      }
+
+      teachers = if is_closed { List<Int>() } else { @in_the_room(class, day, period) }
+      why_not = if is_closed { "closed" } else if teachers.is_empty() { "no_teacher" } else { "" }
+      diary.push(Entry { day, class, teachers, why_not })
+    }
+  }
+
+  diary
+}
+
+// Each teacher's lessons with the pupil, in twelfths, which is exact for up to four teachers.
+pub fn District.twelfths(self, pupil: Int) -> Map<Int, Int> {
+  var counts = Map<Int, Int>()
+  for entry in @diary(pupil) {
+    for teacher in entry.teachers { counts.get_or_insert(teacher, 0) += 12 / entry.teachers.size }
+  }
+
+  counts
+}
+
+pub data Gap { first_day: Text, last_day: Text, class_id: Int?, reason: Text, missed_lessons: Int }
+
+pub fn District.gaps(self, pupil: Int) -> List<Gap> {
+  diary = @diary(pupil)
+  var gaps = List<Gap>()
+  for run in diary.chunks_by(entry => (entry.class, copy entry.why_not)) {
+    if run[0].why_not == "" { continue }
+    gaps.push(Gap {
+      first_day: date(run[0].day),
+      last_day: date(run[run.size - 1].day),
+      class_id: run[0].class,
+      reason: run[0].why_not,
+      missed_lessons: run.count(
+        entry => entry.why_not == "closed" or entry.why_not == "no_teacher"
+      ),
+    })
+  }
+
+  gaps
+}

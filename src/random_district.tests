@@ -1,0 +1,245 @@
+// Sends the server a random district's records, and checks its reports against model.tests.
+import format
+import json { Json }
+import random { Rng }
+import server/scenarios { Reply }
+import ./clients { Person, School, add_assessment, adviser, send }
+import ./model { Absence, District, Gap, Listing, Post, Range, Shut, Sitting, Weekly, date }
+
+type Amount = Decimal(2)
+
+// ## Making a district
+
+fn random_range(edit rng: Rng, longest: Int) -> Range {
+  first = 1 + rng.below(45)
+  Range { first, last: min(first + rng.below(longest), 61) }
+}
+
+fn maybe(edit rng: Rng, value: Int) -> Int? {
+  if rng.below(3) == 0 { value } else { none }
+}
+
+fn field(name: Str, value: Int?) -> Text { "'{name}':{json.encode(value)}" }
+
+fn fields(range: Range) -> Text {
+  "'first_day':'{date(range.first)}'"
+    + if range.last is some(day) { ",'last_day':'{date(day)}'" } else { "" }
+}
+
+// Random records often clash, and the model keeps only those that the server took.
+fn is_taken(reply: Reply) -> Bool {
+  expect reply.status() is 201 | 409
+  reply.status() == 201
+}
+
+fn add_class(edit district: District, edit rng: Rng, school: School, teachers: [Person]) {
+  class = school.add_class("{district.school_of.size}")
+  district.school_of[class] = school.id
+
+  // Few weekdays and periods are used, so that records meet.
+  for n in 0..4 {
+    range = if n == 0 {
+      Range { first: 1 + rng.below(15), last: none }
+    } else {
+      random_range(edit rng, 40)
+    }
+
+    (weekday, period) = (1 + rng.below(3), 1 + rng.below(2))
+    if is_taken(school.schedule(class, weekday, period, fields(range))) {
+      district.timetable.push(Weekly { class, weekday, period, range })
+    }
+  }
+
+  shut = Shut { school: school.id, class: maybe(edit rng, class), range: random_range(edit rng, 5) }
+  _ = clients.add(
+    school.clerk,
+    "/closures",
+    "{field("class_id", shut.class)},'reason':'R',{fields(shut.range)}",
+  )
+  district.closures.push(shut)
+
+  for n in 0..3 {
+    range = if n == 0 { Range { first: 1, last: none } } else { random_range(edit rng, 40) }
+    (some_weekday, some_period) = (1 + rng.below(3), 1 + rng.below(2))
+    (weekday, period) = (maybe(edit rng, some_weekday), maybe(edit rng, some_period))
+    teacher = teachers[rng.below(teachers.size)]
+    reply = school.assign(
+      teacher,
+      class,
+      "{field("weekday", weekday)},{field("period", period)},{fields(range)}",
+    )
+    if not is_taken(reply) { continue }
+
+    post = Post { id: reply.int_at("id"), class, teacher: teacher.id, weekday, period, range }
+    for _ in 0..3 { add_absence(edit district, edit rng, school, post, teachers) }
+    district.posts.push(post)
+  }
+}
+
+fn add_absence(
+  edit district: District,
+  edit rng: Rng,
+  school: School,
+  post: Post,
+  teachers: [Person],
+) {
+  drawn = teachers[rng.below(teachers.size)]
+  substitute: Person? = if drawn.id == post.teacher { none } else { drawn }
+  (period, range) = (maybe(edit rng, post.period else 1), random_range(edit rng, 10))
+  if is_taken(school.cover(post.id, substitute, "{field("period", period)},{fields(range)}")) {
+    district.absences.push(Absence { post: post.id, substitute: substitute?.id, period, range })
+  }
+}
+
+fn sit(edit rng: Rng, assessment: Int, pupil: Int, opens: Int) -> Sitting? {
+  if rng.below(8) == 0 { return none }
+
+  sitting = Sitting { day: opens + rng.below(5), hundredths: rng.below(10_001) }
+  points = Amount.units(sitting.hundredths).text()
+  expect clients.score(adviser(), assessment, pupil, date(sitting.day), points).status() == 204
+  sitting
+}
+
+fn add_pupil(edit district: District, edit rng: Rng, schools: [School]) {
+  pupil = schools[0].add_pupil("P{district.pupils.size}")
+  district.pupils.push(pupil)
+
+  var first = 1 + rng.below(12)
+  while first <= 55 and rng.below(8) > 0 {
+    class = district.school_of.keys()[rng.below(district.school_of.size)]
+    school = schools.first_where(each_school => each_school.id == district.school_of[class])
+      else panic("its school")
+    range = Range { first, last: min(first + rng.below(50), 61) }
+    expect school.enrol(pupil, class, fields(range)).status() == 201
+    district.listings.push(Listing { pupil, class, range })
+    first = (range.last else 61) + 1 + rng.below(3)
+  }
+
+  if sit(edit rng, 1, pupil, model.first_opens) is some(sitting) {
+    district.first_sittings[pupil] = sitting
+  }
+
+  if sit(edit rng, 2, pupil, model.second_opens) is some(sitting) {
+    district.second_sittings[pupil] = sitting
+  }
+}
+
+// Its assessments have the ids 1 and 2.
+pub fn set_up(seed: Int) -> District {
+  for (opens, closes) in [
+    (model.first_opens, model.first_closes),
+    (model.second_opens, model.second_closes),
+  ] {
+    _ = add_assessment("From {opens}", fields(Range { first: opens, last: closes }))
+  }
+
+  teachers = List.filled_by(4, n => clients.add_teacher("T{n}"))
+  schools = List.filled_by(2, n => clients.add_school("S{n}"))
+  var rng = random.new(u64(seed)), district = District {}
+  for n in 0..3 { add_class(edit district, edit rng, schools[n % 2], teachers) }
+  for _ in 0..20 { add_pupil(edit district, edit rng, schools) }
+  district
+}
+
+// ## Checking the reports
+
+data SentShare { teacher_id: Int?, lessons: Amount, points: Amount }
+
+data SentPupil {
+  pupil_id: Int,
+  status: Text,
+  change: Amount?,
+  shares: List<SentShare>,
+  untaught: List<Gap>,
+}
+
+data SentPupils is Json { items: List<SentPupil> }
+
+data SentResult { weighted_change: Amount, credited: Amount }
+
+data SentTeacher {
+  teacher_id: Int,
+  measured_pupils: Int,
+  unmeasured_pupils: Int,
+  lessons: Amount,
+  result: SentResult?,
+}
+
+data SentTeachers is Json { teachers: List<SentTeacher> }
+
+data SentStretch { gap: format.Flat<Gap>, pupil_ids: List<Int> }
+data SentStretches is Json { stretches: List<SentStretch> }
+
+fn fetch<T: Json + Owned>(report: Str) -> T {
+  json.decode<T>(adviser().get("/reports/{report}?from=1&to=2").body)
+}
+
+// Whether `sent` is `hundredths / divisor`, to the nearest hundredth.
+fn is_nearest(sent: Amount, hundredths: Int, divisor: Int) -> Bool {
+  2 * (sent.units * divisor - hundredths).abs() <= divisor
+}
+
+fn check_pupil(district: District, sent: SentPupil) {
+  expect sent.untaught == district.gaps(sent.pupil_id)
+  change = district.change(sent.pupil_id) else {
+    expect sent.status == "unmeasured" and sent.change is none and sent.shares.is_empty()
+    return
+  }
+
+  expect sent.status == "measured" and sent.change == Amount.units(change)
+  expect sent.shares.sum(share => share.points.units) == change
+
+  twelfths = district.twelfths(sent.pupil_id)
+  expect sent.shares.size == max(twelfths.size, 1)
+  expect sent.shares.filter_map(share => share.teacher_id).sorted() == twelfths.keys().sorted()
+  whole = twelfths.values().sum()
+  for share in sent.shares {
+    theirs = twelfths[share.teacher_id else continue]
+    expect is_nearest(share.lessons, 100 * theirs, 12)
+    expect (share.points.units * whole - change * theirs).abs() < whole
+  }
+}
+
+fn check_teacher(district: District, sent: SentTeacher, sent_pupils: [SentPupil]) {
+  var measured = 0, unmeasured = 0, weight = 0, weighted = 0
+  for pupil in district.pupils {
+    twelfths = district.twelfths(pupil).get(sent.teacher_id) else continue
+    change = district.change(pupil) else {
+      unmeasured += 1
+      continue
+    }
+
+    measured += 1
+    weight += twelfths
+    weighted += twelfths * change
+  }
+
+  expect (sent.measured_pupils, sent.unmeasured_pupils) == (measured, unmeasured)
+  expect is_nearest(sent.lessons, 100 * weight, 12)
+  expect (sent.result is none) == (measured < 10)
+  if sent.result is some(found) {
+    expect is_nearest(found.weighted_change, weighted, weight)
+    theirs = sent_pupils.flat_map(
+      pupil => pupil.shares.filter(share => share.teacher_id == sent.teacher_id)
+    )
+    expect found.credited == theirs.sum(share => share.points)
+  }
+}
+
+pub fn check_reports(district: District) {
+  reported = district.pupils.filter(pupil => district.is_reported(pupil))
+  pupils = fetch<SentPupils>("pupils").items
+  expect pupils.map(pupil => pupil.pupil_id) == reported
+  for pupil in pupils { check_pupil(district, pupil) }
+
+  teachers = fetch<SentTeachers>("teachers").teachers
+  taught = Set.of(reported.flat_map(pupil => district.twelfths(pupil).keys()))
+  expect teachers.map(teacher => teacher.teacher_id) == taught.keys().sorted()
+  for teacher in teachers { check_teacher(district, teacher, pupils) }
+
+  stretches = fetch<SentStretches>("untaught").stretches
+  for pupil in reported {
+    theirs = stretches.filter(line => line.pupil_ids.has(pupil)).map(line => line.gap.value)
+    expect Set.of(theirs) == Set.of(district.gaps(pupil))
+  }
+}

@@ -1,7 +1,9 @@
 // These tests run the real server beside an empty database, on a simulated network and clock.
 import keys { FakeKeys }
 import tasks
+import server/access_test { Customer }
 import server/db { Schema }
+import server/request_search
 import server/scenarios { anonymous, wait }
 import server/test_db
 import ./random_district
@@ -420,4 +422,99 @@ test "the reports agree with a plain model of a random district" {
   set_time_limit(5m)
   seed = each(0..20)
   with_server(() => random_district.check_reports(random_district.set_up(seed)))
+}
+
+// ## Access and faults
+
+// Assessments belong to the whole district, so they're added before any school.
+fn with_assessments(scene: fn()) {
+  with_server(() => {
+    _ = add_assessment("September", dated("09-07", "09-11"))
+    _ = add_assessment("October", dated("10-19", "10-23"))
+    scene()
+  })
+}
+
+// A school with one of every record.
+fn set_up_school(name: Str) -> Customer {
+  (school, teacher, substitute) = (add_school(name), add_teacher(name), add_teacher("{name} 2"))
+  (class, pupil) = (school.add_class(name), school.add_pupil(name))
+  days = dated("09-01", "12-31")
+
+  _ = school.enrol(pupil, class, days)
+  _ = school.schedule(class, weekday: 1, days: days)
+  _ = add(school.clerk, "/closures", "'class_id':{class},'reason':'{name}',{days}")
+  _ = add(school.clerk, "/closures", "'reason':'{name}',{days}")
+  cover = school.cover(school.assign(teacher, class, days).int_at("id"), substitute, days)
+  _ = school.clerk.put("/covers/{cover.int_at("id")}/days", body(days))
+  _ = score(teacher.client, 1, pupil, "2026-09-07", "40")
+  _ = score(teacher.client, 2, pupil, "2026-10-19", "52")
+  for report in ["teachers", "pupils", "untaught"] {
+    _ = adviser().get("/reports/{report}?from=1&to=2")
+  }
+
+  // The tests copy these, as they can't make up days that are free.
+  spare_days = "'first_day':'{2030 + school.id}-05-01','last_day':'{2030 + school.id}-05-02'"
+  _ = adviser().put("/assessments/{add_assessment(name, spare_days)}/days", body(spare_days))
+  _ = add(adviser(), "/accounts", "'name':'{name}','role':'adviser'")
+
+  clerk = school.clerk
+  Customer {
+    people: [clerk, teacher.client],
+    staff: [adviser()],
+    staff_only: [
+      "/accounts/*",
+      "/reports/*",
+      "POST /schools",
+      "POST /assessments",
+      "PUT /assessments/:id/days",
+      "DELETE /assessments/:id",
+    ],
+    refused: [
+      (clerk, "/assessments/:id/scores/*"),
+      (teacher.client, "POST PUT DELETE /* except /assessments/:id/scores/*"),
+    ],
+    never_changes: [([clerk], "select * from score")],
+  }
+}
+
+// This finds each route by itself, and fails if one school's people can see or change another's
+// records. The exceptions are what README.md says is open to the whole district.
+test "each route keeps schools apart" {
+  set_time_limit(10m)
+  access_test.run(
+    with_assessments,
+    set_up_school,
+    [
+      :shared("GET /schools"),
+      :shared("GET /teachers"),
+      :shared("GET /classes"),
+      :shared("GET /slots"),
+      :shared("GET /closures"),
+      :shared("GET /assignments"),
+      :shared("GET /covers"),
+      :shared("GET /assessments"),
+      :shared("GET /pupils"),
+      :shared_input("GET /assessments/:id/scores", "id"),
+      :shared_input("POST /enrolments", "pupil_id"),
+      :shared_input("POST /assignments", "teacher_id"),
+      :shared_input("POST /covers", "substitute_id"),
+    ],
+    read_rows: test_db.rows,
+  )
+}
+
+test "no request makes the server fail" (seed: request_search.Seed) {
+  set_time_limit(10m)
+  request_search.run(with_assessments, seed, set_up_school)
+}
+
+test "a retry doesn't add a record twice, even if a reply is lost" {
+  with_server(() => {
+    clerk = add_school("Goris").clerk.with_header("idempotency-key", "k")
+    snow = "'reason':'Snow',{dated("12-20", "12-24")}"
+    _ = simulate(only: [:lost_reply], () => send(clerk, "/closures", snow))
+    expect send(clerk, "/closures", snow).status() == 201
+    expect adviser().get("/closures").int_at("items.size") == 1
+  })
 }

@@ -1,0 +1,134 @@
+#!/usr/bin/env python3
+"""Runs a district's school year through the built program, restarts it, and checks the reports.
+
+SCHOOLS sets the size. Each school has 6 classes of 25 pupils.
+"""
+import http.client
+import json
+import os
+import subprocess
+import threading
+import time
+from concurrent.futures import ThreadPoolExecutor
+from decimal import Decimal
+
+SCHOOLS = int(os.environ.get("SCHOOLS", "10"))
+CLASSES, PUPILS = 6, 25
+ADVISER = "a token that is only for this test"
+YEAR = {"first_day": "2024-09-02", "last_day": "2025-05-30"}
+
+local = threading.local()
+
+
+def call(token, method, path, body=None):
+    if not hasattr(local, "connection"):
+        local.connection = http.client.HTTPConnection("127.0.0.1", int(os.environ["PORT"]))
+    headers = {"authorization": f"Bearer {token}", "content-type": "application/json"}
+    local.connection.request(method, path, body and json.dumps(body), headers)
+    reply = local.connection.getresponse()
+    text = reply.read()
+    assert reply.status < 300, (method, path, reply.status, text)
+    return json.loads(text, parse_float=Decimal) if text else None
+
+
+def add(token, path, **fields):
+    return call(token, "POST", path, fields)["id"]
+
+
+def add_account(**fields):
+    account = add(ADVISER, "/accounts", **fields)
+    return account, call(ADVISER, "POST", f"/accounts/{account}/token")["token"]
+
+
+def start():
+    server = subprocess.Popen(
+        [os.environ["PROGRAM"]], env={**os.environ, "ADMIN_TOKEN": ADVISER}, stderr=open("log", "a"))
+    for _ in range(600):
+        vars(local).clear()
+        try:
+            call(ADVISER, "GET", "/schools")
+            return server
+        except OSError:
+            time.sleep(0.1)
+    server.kill()
+    raise SystemExit("the server didn't start:\n" + open("log").read())
+
+
+def add_school(number, autumn, spring, substitute):
+    """Returns each pupil's change in score, which is None for one who misses the spring."""
+    school = add(ADVISER, "/schools", name=f"Դպրոց {number}")
+    _, clerk = add_account(name="Clerk", role="clerk", school_id=school)
+    teacher, teacher_token = add_account(name=f"Teacher {number}", role="teacher")
+    add(clerk, "/closures", reason="Winter", first_day="2024-12-28", last_day="2025-01-08")
+
+    changes = {}
+    for room in range(CLASSES):
+        class_id = add(clerk, "/classes", name=f"Class {room}")
+        for weekday in (1, 4):
+            add(clerk, "/slots", class_id=class_id, weekday=weekday, period=room + 1, **YEAR)
+        assignment = add(clerk, "/assignments", class_id=class_id, teacher_id=teacher, **YEAR)
+        add(clerk, "/covers", assignment_id=assignment, substitute_id=substitute,
+            first_day="2025-02-03", last_day="2025-02-14")
+
+        for seat in range(PUPILS):
+            pupil = add(clerk, "/pupils", number=f"{number}-{room}-{seat}", name="Արամ Սարգսյան")
+            add(clerk, "/enrolments", class_id=class_id, pupil_id=pupil, **YEAR)
+            changes[pupil] = seat - 5 if seat else None
+            call(teacher_token, "PUT", f"/assessments/{autumn}/scores/{pupil}",
+                 {"taken_on": "2024-09-09", "points": 40})
+            if seat:
+                call(teacher_token, "PUT", f"/assessments/{spring}/scores/{pupil}",
+                     {"taken_on": "2025-05-19", "points": 40 + changes[pupil]})
+    return changes
+
+
+def report(path):
+    began = time.monotonic()
+    reply = call(ADVISER, "GET", f"/reports/{path}")
+    return reply, time.monotonic() - began
+
+
+def check_reports(between, changes):
+    summary, seconds = report(f"teachers?{between}")
+    print(f"{len(changes)} pupils: the teachers' report took {seconds:.2f} s")
+    assert summary["unmeasured_pupils"] == SCHOOLS * CLASSES
+    assert len(summary["teachers"]) == SCHOOLS + 1
+    results = [teacher["result"] for teacher in summary["teachers"]]
+    assert all(result["weighted_change"] == Decimal("7.5") for result in results)
+    assert sum(result["credited"] for result in results) == sum(c or 0 for c in changes.values())
+
+    untaught, seconds = report(f"untaught?{between}")
+    print(f"the untaught stretches took {seconds:.2f} s")
+    assert len(untaught["stretches"]) == SCHOOLS * CLASSES
+    assert all((s["reason"], s["missed_lessons"]) == ("closed", 3) for s in untaught["stretches"])
+
+    seen, after = {}, ""
+    while after is not None:
+        page, _ = report(f"pupils?{between}&after={after}")
+        after = page.get("next")
+        for pupil in page["items"]:
+            seen[pupil["pupil_id"]] = pupil["change"]
+            if pupil["status"] == "measured":
+                assert [share["lessons"] for share in pupil["shares"]] == [65, 4]
+                assert sum(share["points"] for share in pupil["shares"]) == pupil["change"]
+    assert seen == changes
+
+
+server = start()
+try:
+    autumn = add(ADVISER, "/assessments", name="Autumn", first_day="2024-09-09", last_day="2024-09-13")
+    spring = add(ADVISER, "/assessments", name="Spring", first_day="2025-05-19", last_day="2025-05-23")
+    substitute, _ = add_account(name="Substitute", role="teacher")
+
+    changes = {}
+    with ThreadPoolExecutor(4) as pool:
+        for school in pool.map(lambda n: add_school(n, autumn, spring, substitute), range(SCHOOLS)):
+            changes.update(school)
+
+    server.kill()
+    server.wait()
+    server = start()
+    check_reports(f"from={autumn}&to={spring}", changes)
+finally:
+    server.kill()
+    server.wait()

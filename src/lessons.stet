@@ -74,11 +74,11 @@ pub spec fn took_lesson(class: Class, teacher_id: Int, slot: Slot, day: Date) ->
     and not was_away(class.duties, teacher_id, day, slot.period)
 }
 
-// ## The code
-
-pub fn Outcome.credits(self, teacher_id: Int) -> Bool {
+pub spec fn Outcome.credits(self, teacher_id: Int) -> Bool {
   self is :taught(teachers) and teachers.has(teacher_id)
 }
+
+// ## The code
 
 fn Assignment.includes(self, day: Date, period: Period) -> Bool {
   @days.has(day)

@@ -18,3 +18,19 @@ SPEC.md is a short brief, so these were decided here. Each changes what the advi
 5. No result is given for a teacher whose group is too small.
 6. No lesson is counted twice. A pupil is in one class at a time, and a class has one lesson in a period.
 7. Only a school's own clerks change its records. Only a pupil's own teachers and the adviser see or change their scores.
+
+## Other rules
+- A hundredth that's left over goes to the share that lost most in rounding, and in a tie to whoever taught the pupil first. A count of lessons is only rounded to be shown.
+- Scores are compared as they are, so both assessments have to use one scale.
+- A report is about every pupil who has either score, or was on a class list at some time from the first assessment's first day to the second's last. It's refused until the second has begun.
+- Where a pupil has no score, their lessons and stretches run from the first assessment's last day, or up to the second's first day.
+- A stretch ends at a taught lesson, or when its class or reason changes. Holidays are `closed` stretches, and a weekend between two class lists is a `no_class` one.
+- A small group's result is held back for fairness and not for secrecy. The adviser still sees each pupil's shares.
+- A substitute takes only the lessons of the assignment that they cover. If the substitute is away in turn, the clerk shortens their cover and adds another.
+- A teacher who is recorded as away from a lesson gets nothing for it, even if they're also named as a colleague's substitute in it.
+- A teacher may be recorded in two classes in the same period, as when classes are merged, and is credited in both. Clashes between schools aren't detected.
+- A teacher who is away may still enter scores for their class. A score can't be dated after today in Armenia.
+- A class may have at most 16 assignments in force on one day. Days are in the years 2000 to 2099, and names have up to 200 characters.
+- A clerk may correct the name or number of a pupil who is or was on their school's lists, or who has never been on any.
+- Accounts, schools, classes and pupils are never deleted, and an account's role and school never change. Revoking account 1's token doesn't affect ADMIN_TOKEN.
+- Corrections replace what was there, so an old report changes when its records do.

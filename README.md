@@ -1,3 +1,88 @@
 # Whose Chess Pupils Improved
 
-An HTTP service on Postgres that divides each pupil's progress between two chess assessments among the teachers who taught them.
+An HTTP service on Postgres for a school district. Clerks record class lists, timetables, closures and who teaches, and teachers enter scores. The service counts the lessons that each pupil had with each teacher between two assessments, and divides the change in score accordingly. The adviser sees each teacher's weighted result, the untaught stretches, and the groups that are too small to report. NOTES.md has the rules, and the questions that the brief left open.
+
+## Running it
+
+Build it with `stet build`, and give it a database on Postgres 14 or later. It creates its own tables, and listens on 127.0.0.1:8080 unless HOST and PORT say otherwise. ADMIN_TOKEN signs in the first adviser.
+
+    export ADMIN_TOKEN=$(openssl rand -hex 16)
+    DATABASE_URL=postgres://localhost/chess tmp/main
+
+To try it on a development database, run `kit/bin/with-database tmp/main` in place of the second line. Then, with the same ADMIN_TOKEN and an empty database:
+
+```sh
+call() { curl -s "127.0.0.1:8080$3" -X "$2" -H "Authorization: Bearer $1" ${4:+--json "$4"}; echo; }
+token() { call $ADMIN_TOKEN POST /accounts/$1/token | cut -d '"' -f 4; }
+
+call $ADMIN_TOKEN POST /schools '{"name":"Goris 1"}'
+call $ADMIN_TOKEN POST /accounts '{"name":"Karine","role":"clerk","school_id":1}'
+call $ADMIN_TOKEN POST /accounts '{"name":"Anna","role":"teacher"}'
+call $ADMIN_TOKEN POST /accounts '{"name":"Sona","role":"teacher"}'
+call $ADMIN_TOKEN POST /assessments '{"name":"September","first_day":"2026-09-07","last_day":"2026-09-11"}'
+call $ADMIN_TOKEN POST /assessments '{"name":"October","first_day":"2026-10-05","last_day":"2026-10-09"}'
+CLERK=$(token 2) ANNA=$(token 3)
+
+call $CLERK POST /classes '{"name":"2A"}'
+call $CLERK POST /pupils '{"number":"1001","name":"Aram"}'
+call $CLERK POST /enrolments '{"class_id":1,"pupil_id":1,"first_day":"2026-09-01"}'
+call $CLERK POST /slots '{"class_id":1,"weekday":1,"period":2,"first_day":"2026-09-01"}'
+call $CLERK POST /assignments '{"class_id":1,"teacher_id":3,"first_day":"2026-09-01"}'
+call $CLERK POST /covers '{"assignment_id":1,"substitute_id":4,"first_day":"2026-09-14","last_day":"2026-09-18"}'
+
+call $ANNA PUT /assessments/1/scores/1 '{"taken_on":"2026-09-07","points":40}'
+call $ANNA PUT /assessments/2/scores/1 '{"taken_on":"2026-10-05","points":52}'
+call $ADMIN_TOKEN GET '/reports/pupils?from=1&to=2'
+```
+
+Aram gained 12 points over four Mondays, so the report gives 9 to Anna and 3 to Sona.
+
+## Routes
+
+Bodies are JSON, and `?` marks a field that may be left out. *Days* are `first_day` and `last_day?`, both included, and with no last day a record lasts until further notice.
+
+| `POST` to | With | By | `GET` lists them for | Filtered by |
+|-|-|-|-|-|
+| /schools | `name` | An adviser | Everyone | |
+| /accounts | `name`, `role` (`adviser`, `clerk` or `teacher`), and a clerk's `school_id` | An adviser | Advisers. /teachers is for everyone | |
+| /assessments | `name`, days, which have to end and can't overlap another's | An adviser | Everyone | |
+| /classes | `name` | A clerk | Everyone | `school_id` |
+| /pupils | `number` (the district's own), `name` | A clerk | Advisers, clerks and their teachers | `number` |
+| /enrolments | `class_id`, `pupil_id`, days | The school's clerk | Advisers, the school's clerks and their teachers | `class_id`, `pupil_id`, `on` (a day) |
+| /slots | `class_id`, `weekday` (Monday is 1), `period` (1 to 12), days | The school's clerk | Everyone | `class_id` |
+| /closures | `class_id?` (else the whole school), `reason`, days | The school's clerk | Everyone | `school_id` |
+| /assignments | `class_id`, `teacher_id`, `weekday?`, `period?`, days | The school's clerk | Everyone | `class_id`, `teacher_id` |
+| /covers | `assignment_id`, `substitute_id?` (else nobody stood in), `period?`, days | The school's clerk | Everyone | `assignment_id`, `substitute_id` |
+
+- **Signing in.** Every route but `GET /healthz` needs a bearer token. An adviser issues or replaces one by `POST /accounts/:id/token`, and revokes it by `DELETE`.
+- **Corrections.** For a record that has days, `PUT /…/:id/days` replaces them both, and `DELETE /…/:id` removes it. `PUT /classes/:id` and `PUT /pupils/:id` take the fields of their `POST`.
+- **A transfer** is two steps: the old enrolment is given a last day, and then the new one is added.
+- **A shared class** has an assignment for each teacher. **An extra lesson** is a slot that lasts one day.
+- **Scores.** `PUT /assessments/:id/scores/:pupil_id` takes `taken_on` and `points` (0 to 10,000, with two decimals). `DELETE` removes one, and `GET /assessments/:id/scores` lists them. A score is open to advisers, and to teachers who had the pupil's class on its day.
+- **Lists** have up to 200 `items`. If there's a `next`, pass it as `after`. `limit` asks for fewer.
+- **Replies.** A `POST` returns the new `id`, and is safe to retry with an `idempotency-key` header. A record that contradicts another gets 409, with an `error` that says why.
+
+The reports are for advisers, and take the ids of two assessments as `from` and `to`.
+
+| `GET` | Shows |
+|-|-|
+| /reports/teachers | Each teacher's measured and unmeasured pupils, the `lessons` that the measured ones had with them, and a `result`. That has `weighted_change`, the pupils' mean change weighted by those lessons, and `credited`, the total of the teacher's shares. With fewer than 10 measured pupils, the `status` is `too_small` and the result is null |
+| /reports/pupils | A list of pupils, each `measured` or `unmeasured`, with their scores, `change`, `shares` and `untaught` stretches. `pupil_id` picks one |
+| /reports/untaught | Each stretch, with its days, class, missed lessons and pupils. Its `reason` is `no_teacher`, `closed`, `no_timetable` or `no_class`, and you can filter by that |
+
+## What's proved, and what isn't
+
+**Proved,** for any records that the calculation is given:
+- A pupil's reported shares add up to exactly their change in score.
+- A pupil is reported as unmeasured, with no change and no shares, exactly when they lack a score.
+- The calculation gives a teacher a share exactly when they gave the pupil a lesson between the two scores: the pupil was on the class list, the lesson was timetabled, the class was open, and the teacher was assigned or standing in, and not away.
+- Given a pupil's lessons, each share is less than 0.01 from its exact proportion, and is never a loss for a pupil who gained, or a gain for one who lost.
+- A teacher's line has a result exactly when it counts 10 or more measured pupils. Given those pupils, the total is exact and the weighted mean is right to the nearest hundredth.
+- A pupil's stretches count as many missed lessons as their history has.
+
+**Checked by the database** at each write: a pupil is on one class list at a time, a class has one lesson in a period, a lesson of an assignment has one cover, cover lies within its assignment, assessments don't overlap, and a score lies within its assessment. Tests try to break each of these.
+
+**Only tested:**
+- Loading the records, joining the proved steps, gathering each teacher's pupils, the days and reasons of stretches, and the JSON that's sent. All three reports are compared with a separate model on random districts.
+- Who may see and change what, by examples and by a search that tries one school's requests on another's records.
+- Retries, restarts and size. test/district.py runs a school year through the built program. With 30,000 pupils, a report on a year took about a second, and one on 27 years took 12.

@@ -290,6 +290,22 @@ test "a score belongs to whoever had the pupil's class on its day" {
   })
 }
 
+test "a teacher can't see or change the scores of another class" {
+  with_server(() => {
+    (school, anna, babken) = (add_school("Goris"), add_teacher("Anna"), add_teacher("Babken"))
+    (hers, his, aram) = (school.add_class("2A"), school.add_class("2B"), school.add_pupil("Aram"))
+    _ = school.assign(anna, hers)
+    _ = school.assign(babken, his)
+    _ = school.enrol(aram, hers)
+    autumn = add_assessment("Autumn", dated("09-07", "09-11"))
+    expect score(anna.client, autumn, aram, "2026-09-09", "40").status() == 204
+
+    expect score(babken.client, autumn, aram, "2026-09-09", "1").status() == 403
+    expect babken.client.get("/assessments/{autumn}/scores").int_at("items.size") == 0
+    expect anna.client.get("/assessments/{autumn}/scores").text_at("items.0.points") == "40.00"
+  })
+}
+
 // The clock starts at 09:00 UTC on 2027-03-01, so midnight in Armenia is 11 hours later.
 test "a score can't be entered before its day has begun in Armenia" {
   with_server(() => {

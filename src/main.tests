@@ -117,6 +117,18 @@ test "days that are backwards, impossible or far off are refused" {
   })
 }
 
+test "only a clerk registers a pupil" {
+  with_server(() => {
+    aram = "'number':'7','name':'Aram'"
+    for client in [adviser(), add_teacher("Anna").client] {
+      expect send(client, "/pupils", aram).status() == 403
+    }
+
+    expect send(anonymous(), "/pupils", aram).status() == 401
+    expect send(add_school("Goris").clerk, "/pupils", aram).status() == 201
+  })
+}
+
 test "a clerk corrects the name of their own pupil, and not another school's" {
   with_server(() => {
     (goris, sisian) = (add_school("Goris"), add_school("Sisian"))
@@ -517,6 +529,7 @@ test "each route keeps schools apart" {
       :shared_input("POST /enrolments", "pupil_id"),
       :shared_input("POST /assignments", "teacher_id"),
       :shared_input("POST /covers", "substitute_id"),
+      :untested("POST /pupils"),  // A number can't be sent twice, so a scene tests this route.
     ],
     read_rows: test_db.rows,
   )

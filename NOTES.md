@@ -1,7 +1,7 @@
 # Notes
 
 ## Open questions
-SPEC.md is a short brief, so these were decided here. Each changes what the adviser sees.
+SPEC.md is a short brief, so these were decided here.
 
 1. **What is a shared class?** Either teachers who take different lessons of one class, or teachers who take the same lesson together. Both can be recorded, and a lesson taught together is divided equally.
 2. **Does an untaught stretch take part of the change?** No. The change is divided over the lessons that the pupil did have. If there were none, all of it is one share that belongs to no teacher.
@@ -9,6 +9,7 @@ SPEC.md is a short brief, so these were decided here. Each changes what the advi
 4. **How small is too small?** Fewer than 10 measured pupils. This counts heads, so a substitute who took one lesson of a large class does get a result, with their few lessons shown beside it.
 5. **Is a lesson on the day of an assessment before it or after it?** After. A lesson on the day of the first assessment counts, and one on the day of the second doesn't.
 6. **Is attendance recorded?** No. A pupil on the class list is taken to have had the lesson.
+7. **May a teacher learn that a colleague has scored a pupil whom they both had during one assessment?** Yes. A pupil has one score in it, so the second teacher's is refused. They aren't told its points or its day.
 
 ## Rules that must always hold
 1. A pupil's shares add up to exactly the change in their score, and follow the lessons that they had with each teacher.
@@ -17,7 +18,7 @@ SPEC.md is a short brief, so these were decided here. Each changes what the advi
 4. A pupil who lacks either score is reported as unmeasured, and moves nobody's result.
 5. No result is given for a teacher whose group is too small.
 6. No lesson is counted twice. A pupil is in one class at a time, and a class has one lesson in a period.
-7. Only a school's own clerks change its records. Only a pupil's own teachers and the adviser see or change their scores.
+7. Only a school's own clerks change its records. Only a pupil's own teachers and the adviser see or change their scores. Someone who didn't have the pupil during an assessment can't tell whether there's a score in it.
 
 ## Other rules
 - A hundredth that's left over goes to the share that lost most in rounding, and in a tie to whoever taught the pupil first. A count of lessons is only rounded to be shown.

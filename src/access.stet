@@ -11,7 +11,7 @@ import server/http { SignedIn, Staff }
 import server/row
 import server/tables
 import server/verbs
-import ./calendar { Days }
+import ./calendar { Day, Days }
 
 // ## Callers
 
@@ -277,6 +277,17 @@ Scores is tables.Shared {
   fixed = ["assessment_id", "pupil_id"]
 }
 
+data Contact is Row { pupil_id: Int, days: Text }
+
+// The days, as a daterange, on which a teacher has had each pupil's class.
+fn contacts(teacher_id: Int) -> Rows<Contact> {
+  """
+    select e.pupil_id,
+      daterange(e.first_day, e.last_day, '[]') * daterange(p.first_day, p.last_day, '[]') as days
+    from {Enrolments.rows()} e join {postings(teacher_id)} p on p.class_id = e.class_id
+    """
+}
+
 // A teacher has a score if they had the pupil's class on the day that it was taken. So to move a
 // score to another day, they need both days.
 pub fn own_scores(assessor: Assessor) -> Editable<Scores> {
@@ -284,12 +295,21 @@ pub fn own_scores(assessor: Assessor) -> Editable<Scores> {
 
   Scores.rows().restrict_to("""
     exists (
-      select 1 from {Enrolments.rows()} e
-      join {postings(assessor.id())} posting on posting.class_id = e.class_id
-      where e.pupil_id = score.pupil_id
-        and daterange(e.first_day, e.last_day, '[]') @> score.taken_on
-        and daterange(posting.first_day, posting.last_day, '[]') @> score.taken_on)
+      select 1 from {contacts(assessor.id())} contact
+      where contact.pupil_id = score.pupil_id and contact.days @> score.taken_on)
     """)
+}
+
+// Fails unless a score on this day would be one of `own_scores`. It reads no score, so its refusal
+// can't tell whether there is one.
+pub fn check_may_assess(edit tx: Tx, assessor: Assessor, pupil_id: Int, day: Day) {
+  if assessor.profile.role is :adviser { return }
+
+  _ = tx.one<Int>("""
+    select pupil_id from {contacts(assessor.id())} contact
+    where pupil_id = {pupil_id} and days @> {day}::date limit 1
+    """)
+    else fail error.forbidden("you didn't have this pupil's class on that day")
 }
 
 // ## For reports

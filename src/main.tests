@@ -4,8 +4,9 @@ import tasks
 import server/access_test { Customer }
 import server/db { Schema }
 import server/request_search
-import server/scenarios { anonymous, wait }
+import server/scenarios { TestClient, anonymous, wait }
 import server/test_db
+import server/two_worlds
 import ./random_district
 import ./shares
 import ./clients {
@@ -550,5 +551,68 @@ test "a retry doesn't add a record twice, even if a reply is lost" {
     _ = simulate(only: [:lost_reply], () => send(clerk, "/closures", snow))
     expect send(clerk, "/closures", snow).status() == 201
     expect adviser().get("/closures").int_at("items.size") == 1
+  })
+}
+
+// ## Private scores
+
+data Neighbours { aram: Int, anna: TestClient, babken: TestClient, clerk: TestClient }
+
+// Anna has Aram during the first assessment, while Babken has another class. Babken has him on the
+// day before it, as a substitute on the day after it, and again once he transfers in October.
+fn set_up_neighbours() -> Neighbours {
+  (school, anna, babken) = (add_school("Goris"), add_teacher("Anna"), add_teacher("Babken"))
+  (hers, his, aram) = (school.add_class("2A"), school.add_class("2B"), school.add_pupil("Aram"))
+  expect school.enrol(aram, hers, dated("09-01", "09-30")).status() == 201
+  expect school.enrol(aram, his, dated("10-01")).status() == 201
+
+  assignment = school.assign(anna, hers, dated("09-07")).int_at("id")
+  expect school.assign(babken, hers, dated("09-01", "09-06")).status() == 201
+  expect school.cover(assignment, babken, dated("09-12", "09-12")).status() == 201
+  expect school.assign(babken, his).status() == 201
+  Neighbours { aram, anna: anna.client, babken: babken.client, clerk: school.clerk }
+}
+
+// Tries to enter a first score on one of Anna's days and on each of Babken's, and then to delete
+// it.
+fn probe_score(client: TestClient, pupil: Int) -> List<(Int, Text)> {
+  days = ["09-09", "09-06", "09-12", "10-19"]
+  var replies = days.map(day => score(client, 1, pupil, "2026-{day}", "1"))
+  replies.push(client.delete("/assessments/1/scores/{pupil}"))
+  replies.map(reply => (reply.status(), copy reply.body))
+}
+
+test "a refusal is the same whether or not the pupil has a score" {
+  who = each(0..3)
+  with_assessments(() => {
+    Neighbours { aram, anna, babken, clerk } = set_up_neighbours()
+    (outsider, statuses) = [
+      (babken, [403, 409, 409, 409, 404]),
+      (add_teacher("Stranger").client, [403, 403, 403, 403, 404]),
+      (clerk, [403, 403, 403, 403, 403]),
+    ][who]
+
+    without_score = probe_score(outsider, aram)
+    expect without_score.map(reply => reply.0) == statuses
+    expect score(anna, 1, aram, "2026-09-09", "40").status() == 204
+    expect probe_score(outsider, aram) == without_score
+    expect anna.get("/assessments/1/scores").text_at("items.0.points") == "40.00"
+  })
+}
+
+// This also tries every other route, including any that's added later.
+test "nobody else can tell whether a pupil has a score" {
+  set_time_limit(10m)
+  two_worlds.run(with_assessments, worlds => {
+    Neighbours { aram, anna, babken, clerk } = set_up_neighbours()
+    outsiders = [babken, clerk]
+    _ = worlds.secretly(anna, outsiders, () => score(anna, 1, aram, "2026-09-09", "40"))
+    for outsider in outsiders {
+      _ = probe_score(outsider, aram)
+
+      // This takes Aram off the list for the day of the score, which the search doesn't think of.
+      _ = outsider.put("/enrolments/1/days", body(dated("09-01", "09-08")))
+      _ = outsider.put("/enrolments/1/days", body(dated("09-01", "09-30")))
+    }
   })
 }

@@ -20,9 +20,21 @@ pub fn add_routes(edit router: http.Router<Text>) {
 data NewScore is Json { taken_on: Day, points: Mark }
 
 fn enter(assessor: Assessor, edit tx: Tx, id: Int, pupil_id: Int, new: NewScore) {
-  _ = assessments.find(edit tx, id)
+  // No score is touched until the caller has been checked against this pupil and day.
+  claim before access.own_scores(who) {
+    access.check_may_assess(assessor: who, pupil_id: pupil_id, day: new.taken_on) returned _
+  }
+
+  assessment = assessments.find(edit tx, id)
   access.check_pupil(edit tx, pupil_id)
   error.check(new.taken_on <= calendar.today(), "a score can't be taken in the future")
+  access.check_may_assess(edit tx, assessor, pupil_id, new.taken_on)
+
+  // The database refuses this too, but only if a row is written. So its refusal would tell someone
+  // who had the pupil at another time that there's no score.
+  if not assessment.first_day <= new.taken_on <= assessment.last_day {
+    fail error.conflict("a score has to be taken within the days of its assessment")
+  }
 
   scores = access.own_scores(assessor)
   added = tx.execute_and_count("""

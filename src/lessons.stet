@@ -3,7 +3,7 @@ import json { Json }
 import sql { Row }
 import time { Date }
 import ./calendar { Days, Period, Weekday, is_during }
-import ./shares { Teachers }
+import ./shares { Teachers, parts_per_lesson, portion }
 
 // One weekly lesson of a timetable.
 pub data Slot is Row { days: Days, weekday: Weekday, period: Period }
@@ -74,6 +74,52 @@ pub spec fn took_lesson(class: Class, teacher_id: Int, slot: Slot, day: Date) ->
     and not was_away(class.duties, teacher_id, day, slot.period)
 }
 
+// Everyone who taught this slot's lesson on this day.
+pub spec fn team(class: Class, slot: Slot, day: Date) -> SpecSet<Int> {
+  opaque
+
+  claim every id: Int { result.has(id) == took_lesson(class, id, slot, day) }
+
+  named = class.duties.flat_map(duty => named_in(duty))
+  SpecSet.of(named).filter(id => took_lesson(class, id, slot, day))
+}
+
+spec fn named_in(duty: Duty) -> [Int] {
+  claim result.has(duty.assignment.teacher_id)
+  claim every cover in duty.covers {
+    if cover.substitute_id is some(id) { result.has(id) }
+  }
+
+  own = duty.assignment.teacher_id
+  [own] + duty.covers.map(cover => cover.substitute_id else own)
+}
+
+// A lesson is divided equally among those who taught it.
+spec fn part_taken(class: Class, teacher_id: Int, slot: Slot, day: Date) -> Int {
+  opaque
+  teachers = team(class, slot, day)
+  if teachers.has(teacher_id) { parts_per_lesson / teachers.size() } else { 0 }
+}
+
+spec fn was_taught(class: Class, slot: Slot, day: Date) -> Bool {
+  is_held(class, slot, day) and team(class, slot, day).size() > 0
+}
+
+// How many lessons were taught on this day, by anyone.
+pub spec fn Class.lessons_given(self, day: Date) -> Int {
+  @slots.count(slot => was_taught(self, slot, day))
+}
+
+// How much of them one teacher taught.
+pub spec fn Class.parts_given(self, teacher_id: Int, day: Date) -> Int {
+  opaque
+  @slots.sum(slot => part_taken(self, teacher_id, slot, day))
+}
+
+pub spec fn Outcome.part_of(self, teacher_id: Int) -> Int {
+  if self is :taught(teachers) { portion(teachers, teacher_id) } else { 0 }
+}
+
 pub spec fn Outcome.credits(self, teacher_id: Int) -> Bool {
   self is :taught(teachers) and teachers.has(teacher_id)
 }
@@ -123,10 +169,20 @@ fn Class.teachers_at(self, day: Date, period: Period) -> Set<Int> {
   due.difference(away)
 }
 
-fn Class.outcome_at(self, day: Date, period: Period) -> Outcome {
+fn Class.outcome_of(self, slot: Slot, day: Date) -> Outcome {
+  proved require is_during(day, slot.days) and slot.weekday == day.weekday()
+  claim every id: Int { result.credits(id) == took_lesson(self, id, slot, day) }
+  claim every id: Int { result.part_of(id) == part_taken(self, id, slot, day) }
+  claim (result is :taught(_)) == was_taught(self, slot, day)
+
   if @closures.any(closure => closure.has(day)) { return :untaught(:closed) }
 
-  teachers = @teachers_at(day, period)
+  teachers = @teachers_at(day, slot.period)
+  prove teachers.size == team(self, slot, day).size() by {
+    pigeonhole(teachers.keys(), id => id, team(self, slot, day).keys())
+    pigeonhole(team(self, slot, day).keys(), id => id, teachers.keys())
+  }
+
   if teachers.is_empty() { return :untaught(:no_teacher) }
   :taught(Teachers.of(teachers) else panic("the database limits a class's assignments"))
 }
@@ -138,14 +194,26 @@ pub fn Class.outcomes_on(self, day: Date) -> List<Outcome> {
       == @slots.count(slot => took_lesson(self, id, slot, day))
   }
 
+  claim every id: Int {
+    result.sum(outcome => outcome.part_of(id)) == @parts_given(id, day)
+  }
+
+  claim result.count(outcome => outcome is :taught(_)) == @lessons_given(day)
+
   if not @slots.any(slot => slot.days.has(day)) { return [:untaught(:no_timetable)] }
 
   weekday = day.weekday()
   var outcomes = List<Outcome>()
-  for slot in @slots {
-    if slot.weekday == weekday and slot.days.has(day) {
-      outcomes.push(@outcome_at(day, slot.period))
+  for at, slot in @slots {
+    invariant every id: Int {
+      outcomes.sum(outcome => outcome.part_of(id))
+        == @slots[..at].sum(done => part_taken(self, id, done, day))
     }
+
+    invariant outcomes.count(outcome => outcome is :taught(_))
+      == @slots[..at].count(done => was_taught(self, done, day))
+
+    if slot.weekday == weekday and slot.days.has(day) { outcomes.push(@outcome_of(slot, day)) }
   }
 
   outcomes

@@ -4,7 +4,7 @@ import sql { Row }
 import time { Date }
 import ./calendar { Day, Days, is_during }
 import ./lessons { Class, Outcome, took_lesson }
-import ./shares { Points, Share, Teachers }
+import ./shares { Points, Share, Teachers, parts_per_lesson, parts_taught }
 
 // This is wide enough for a mark out of 10, a percentage or a rating.
 pub type Mark = Points where 0 <= it <= 10_000
@@ -24,6 +24,8 @@ pub data Progress { change: Points, shares: List<Share> }
 
 // How many lessons a pupil with these enrolments had with a teacher on this day.
 spec fn lessons_with(enrolments: [Enrolment], teacher_id: Int, day: Date) -> Int {
+  claim result >= 0
+
   enrolments.sum(enrolment => {
     class = enrolment.class
     if is_during(day, enrolment.days) {
@@ -34,7 +36,41 @@ spec fn lessons_with(enrolments: [Enrolment], teacher_id: Int, day: Date) -> Int
   })
 }
 
+// The same in parts of a lesson, so that one taught together counts as a fraction.
+spec fn parts_on(enrolments: [Enrolment], teacher_id: Int, day: Date) -> Int {
+  enrolments.sum(enrolment => {
+    if is_during(day, enrolment.days) { enrolment.class.parts_given(teacher_id, day) } else { 0 }
+  })
+}
+
+// How many lessons they had on this day, with anyone.
+spec fn lessons_on(enrolments: [Enrolment], day: Date) -> Int {
+  enrolments.sum(enrolment => {
+    if is_during(day, enrolment.days) { enrolment.class.lessons_given(day) } else { 0 }
+  })
+}
+
+// These three are about the days from `start` to the one before `end`.
+pub spec fn Pupil.was_taught_by(self, teacher_id: Int, start: Date, end: Date) -> Bool {
+  any day in start.through(end) {
+    day != end and lessons_with(@enrolments, teacher_id, day) > 0
+  }
+}
+
+pub spec fn Pupil.parts_with(self, teacher_id: Int, start: Date, end: Date) -> Int {
+  start.through(end).sum(day => if day == end { 0 } else { parts_on(@enrolments, teacher_id, day) })
+}
+
+pub spec fn Pupil.lessons_had(self, start: Date, end: Date) -> Int {
+  start.through(end).sum(day => if day == end { 0 } else { lessons_on(@enrolments, day) })
+}
+
 fn events_on(enrolments: [Enrolment], day: Date) -> List<Event> {
+  claim result.count(event => event.outcome is :taught(_)) == lessons_on(enrolments, day)
+  claim every id: Int {
+    result.sum(event => event.outcome.part_of(id)) == parts_on(enrolments, id, day)
+  }
+
   claim every id: Int {
     result.count(event => event.outcome.credits(id)) == lessons_with(enrolments, id, day)
   }
@@ -44,7 +80,17 @@ fn events_on(enrolments: [Enrolment], day: Date) -> List<Event> {
   }
 
   var events = List<Event>()
-  for enrolment in enrolments {
+  for at, enrolment in enrolments {
+    invariant events.count(event => event.outcome is :taught(_))
+      == lessons_on(enrolments[..at], day)
+    invariant every id: Int {
+      events.sum(event => event.outcome.part_of(id)) == parts_on(enrolments[..at], id, day)
+    }
+
+    invariant every id: Int {
+      events.count(event => event.outcome.credits(id)) == lessons_with(enrolments[..at], id, day)
+    }
+
     if enrolment.days.has(day) { events.append(events_in(enrolment.class, day)) }
   }
 
@@ -52,16 +98,32 @@ fn events_on(enrolments: [Enrolment], day: Date) -> List<Event> {
 }
 
 fn events_in(class: Class, day: Date) -> List<Event> {
+  claim result.count(event => event.outcome is :taught(_)) == class.lessons_given(day)
+  claim every id: Int {
+    result.sum(event => event.outcome.part_of(id)) == class.parts_given(id, day)
+  }
+
   claim every id: Int {
     result.count(event => event.outcome.credits(id))
       == class.slots.count(slot => took_lesson(class, id, slot, day))
   }
 
-  class.outcomes_on(day).map(outcome => Event { day, class_id: class.id, outcome })
+  outcomes = class.outcomes_on(day)
+  events = outcomes.map(outcome => Event { day, class_id: class.id, outcome })
+  prove every id: Int {
+    events.sum(event => event.outcome.part_of(id)) == outcomes.sum(outcome => outcome.part_of(id))
+  }
+
+  events
 }
 
 // `end` is left out, so that a lesson on the day of an assessment belongs to one span only.
 pub fn Pupil.history(self, start: Date, end: Date) -> List<Event> {
+  claim result.count(event => event.outcome is :taught(_)) == @lessons_had(start, end)
+  claim every id: Int {
+    result.sum(event => event.outcome.part_of(id)) == @parts_with(id, start, end)
+  }
+
   claim every id: Int {
     result.count(event => event.outcome.credits(id)) == start.through(end).sum(day => {
       if day == end { 0 } else { lessons_with(@enrolments, id, day) }
@@ -76,12 +138,33 @@ pub fn Pupil.history(self, start: Date, end: Date) -> List<Event> {
   events
 }
 
-pub fn taught_lessons(events: [Event]) -> List<Teachers> {
+fn taught_lessons(events: [Event]) -> List<Teachers> {
+  claim result.size == events.count(event => event.outcome is :taught(_))
+  claim every id: Int {
+    parts_taught(result, id) == events.sum(event => event.outcome.part_of(id))
+  }
+
   claim every id: Int {
     result.count(teachers => teachers.has(id)) == events.count(event => event.outcome.credits(id))
   }
 
   events.filter_map(event => if event.outcome is :taught(teachers) { teachers } else { none })
+}
+
+// Who taught each of the lessons in the pupil's history.
+pub fn Pupil.lessons_between(self, start: Date, end: Date) -> List<Teachers> {
+  claim result.size == @lessons_had(start, end)
+  claim every id: Int { parts_taught(result, id) == @parts_with(id, start, end) }
+  claim every id: Int {
+    result.any(teachers => teachers.has(id)) == @was_taught_by(id, start, end)
+  }
+
+  taught = taught_lessons(@history(start, end))
+  prove every id: Int {
+    (taught.count(teachers => teachers.has(id)) > 0) == @was_taught_by(id, start, end)
+  }
+
+  taught
 }
 
 pub fn Pupil.is_measured(self) -> Bool { @before is not none and @after is not none }
@@ -98,14 +181,26 @@ pub fn Pupil.progress(self) -> Progress? {
   claim if result is some(progress) and @before is some(before) and @after is some(after) {
     every id: Int {
       progress.shares.any(share => share.teacher_id == id)
-        == any day in before.taken_on.through(after.taken_on) {
-          day != after.taken_on and lessons_with(@enrolments, id, day) > 0
-        }
+        == @was_taught_by(id, before.taken_on, after.taken_on)
+    }
+  }
+
+  // They have only one, and it follows their part of the pupil's lessons.
+  claim if result is some(progress) { progress.shares.all_distinct(share => share.teacher_id) }
+  claim if result is some(progress) and @before is some(before) and @after is some(after) {
+    had = @lessons_had(before.taken_on, after.taken_on)
+    every share in progress.shares {
+      if share.teacher_id is some(id) {
+        share.parts == @parts_with(id, before.taken_on, after.taken_on)
+          and shares.is_in_proportion(share.points, progress.change, share.parts, had)
+      } else {
+        had == 0 and share.parts == 0
+      }
     }
   }
 
   (before, after) = (try @before, try @after)
   change: Points = after.points - before.points
-  taught = taught_lessons(@history(before.taken_on, after.taken_on))
+  taught = @lessons_between(before.taken_on, after.taken_on)
   Progress { change, shares: shares.divide(change, taught) }
 }

@@ -12,14 +12,33 @@ import ./untaught { Stretch }
 // pupil's own days, where they have no score.
 pub data Span { start: Day, end: Day }
 
+fn Span.start_for(self, pupil: Pupil) -> Day {
+  claim result == if pupil.before is some(score) { score.taken_on } else { @start }
+
+  pupil.before?.taken_on else @start
+}
+
+fn Span.end_for(self, pupil: Pupil) -> Day {
+  claim result == if pupil.after is some(score) { score.taken_on } else { @end }
+
+  pupil.after?.taken_on else @end
+}
+
 fn history_of(pupil: Pupil, span: Span) -> List<Event> {
-  pupil.history(pupil.before?.taken_on else span.start, pupil.after?.taken_on else span.end)
+  pupil.history(span.start_for(pupil), span.end_for(pupil))
 }
 
 // A shared lesson counts as a fraction, which is only rounded to be shown.
 type Lessons = Decimal(2)
 
+// `lessons` is this many parts, to the nearest hundredth of a lesson.
+spec fn shows(lessons: Lessons, parts: Int) -> Bool {
+  -parts_per_lesson <= 2 * (lessons.units * parts_per_lesson - 100 * parts) <= parts_per_lesson
+}
+
 fn as_lessons(parts: Int) -> Lessons {
+  claim shows(result, parts)
+
   Lessons.from_ratio(parts, parts_per_lesson, :half_even) else panic("that's fewer than the parts")
 }
 
@@ -49,6 +68,30 @@ pub fn of_pupil(pupil: Pupil, span: Span) -> PupilLine {
       and result.shares.sum(share => share.points.units) == change.units
   } else {
     result.status == :unmeasured and result.change is none and result.shares.is_empty()
+  }
+
+  // Each teacher who gave the pupil a lesson between their scores has one share, and no other has.
+  claim result.shares.all_distinct(share => share.teacher_id)
+  claim if pupil.before is some(before) and pupil.after is some(after) {
+    every id: Int {
+      result.shares.any(share => share.teacher_id == id)
+        == pupil.was_taught_by(id, before.taken_on, after.taken_on)
+    }
+  }
+
+  // It follows their part of those lessons. A share is nobody's only if there were no lessons.
+  claim if pupil.before is some(before)
+      and pupil.after is some(after)
+      and result.change is some(change) {
+    had = pupil.lessons_had(before.taken_on, after.taken_on)
+    every share in result.shares {
+      if share.teacher_id is some(id) {
+        parts = pupil.parts_with(id, before.taken_on, after.taken_on)
+        shows(share.lessons, parts) and shares.is_in_proportion(share.points, change, parts, had)
+      } else {
+        had == 0 and share.lessons == 0
+      }
+    }
   }
 
   var line = PupilLine {
@@ -128,18 +171,19 @@ pub fn by_teacher(pupils: [Pupil], span: Span) -> List<TeacherLine> {
         groups.get_or_insert(id, Group {}).measured.push(contribution)
       }
     } else {
-      for id in teachers_in(history_of(pupil, span)) {
-        groups.get_or_insert(id, Group {}).unmeasured += 1
-      }
+      for id in teachers_of(pupil, span) { groups.get_or_insert(id, Group {}).unmeasured += 1 }
     }
   }
 
   groups.keys().sorted().map(id => teacher_line(id, groups[id]))
 }
 
-fn teachers_in(events: [Event]) -> Set<Int> {
+fn teachers_of(pupil: Pupil, span: Span) -> Set<Int> {
   var ids = Set<Int>()
-  for teachers in progress.taught_lessons(events) { ids.add_all(teachers) }
+  for teachers in pupil.lessons_between(span.start_for(pupil), span.end_for(pupil)) {
+    ids.add_all(teachers)
+  }
+
   ids
 }
 

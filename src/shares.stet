@@ -14,13 +14,21 @@ pub const parts_per_lesson = 720_720
 // A share has no teacher only when the pupil had no lessons at all.
 pub data Share { teacher_id: Int?, parts: Size, points: Points }
 
-spec fn portion(teachers: Teachers, teacher_id: Int) -> Int {
+pub spec fn portion(teachers: Teachers, teacher_id: Int) -> Int {
   if teachers.has(teacher_id) { parts_per_lesson / teachers.size } else { 0 }
 }
 
 // How much of these lessons one teacher taught.
 pub spec fn parts_taught(lessons: [Teachers], teacher_id: Int) -> Int {
   lessons.sum(teachers => portion(teachers, teacher_id))
+}
+
+// `points` is less than 0.01 from the exact share of `change` for teaching `parts` of `lessons`.
+pub spec fn is_in_proportion(points: Points, change: Points, parts: Int, lessons: Int) -> Bool {
+  opaque
+  whole = lessons * parts_per_lesson
+  miss = points.units * whole - change.units * parts
+  -whole < miss < whole
 }
 
 // The teachers are in the order in which they first taught.
@@ -64,6 +72,8 @@ fn add_lesson(edit parts: Map<Int, Size>, teachers: Teachers) {
 pub fn divide(change: Points, lessons: [Teachers]) -> List<Share> {
   claim result.sum(share => share.points.units) == change.units
 
+  claim result.all_distinct(share => share.teacher_id)
+
   // Those who taught have a share, and nobody else does.
   claim every id: Int {
     result.any(share => share.teacher_id == id) == lessons.any(teachers => teachers.has(id))
@@ -73,14 +83,12 @@ pub fn divide(change: Points, lessons: [Teachers]) -> List<Share> {
     if share.teacher_id is some(id) {
       share.parts == parts_taught(lessons, id)
     } else {
-      lessons.is_empty()
+      lessons.is_empty() and share.parts == 0
     }
   }
 
-  // A share is less than 0.01 from its exact proportion of the change.
-  spec whole = lessons.size * parts_per_lesson
   claim every share in result {
-    lessons.is_empty() or -whole < share.points.units * whole - change.units * share.parts < whole
+    lessons.is_empty() or is_in_proportion(share.points, change, share.parts, lessons.size)
   }
 
   // Nobody is blamed for a gain, or praised for a loss.

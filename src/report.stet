@@ -60,6 +60,17 @@ pub data PupilLine {
 
 pub PupilLine is Json { writes_null = true }
 
+// How many hundredths of the pupil's change go to this teacher. Both reports agree with it.
+spec fn credit(pupil: Pupil, teacher_id: Int) -> Int {
+  opaque
+  found = pupil.progress() else return 0
+  found.shares.sum(share => if share.teacher_id == teacher_id { share.points.units } else { 0 })
+}
+
+spec fn PupilLine.credit_to(self, teacher_id: Int) -> Int {
+  @shares.sum(share => if share.teacher_id == teacher_id { share.points.units } else { 0 })
+}
+
 pub fn of_pupil(pupil: Pupil, span: Span) -> PupilLine {
   claim if pupil.before is some(before) and pupil.after is some(after) {
     result.status == :measured
@@ -93,6 +104,8 @@ pub fn of_pupil(pupil: Pupil, span: Span) -> PupilLine {
       }
     }
   }
+
+  claim every id: Int { result.credit_to(id) == credit(pupil, id) }
 
   var line = PupilLine {
     status: :unmeasured,
@@ -153,34 +166,180 @@ pub TeacherLine is Json { writes_null = true }
 
 type Group { measured: List<Contribution> = [], unmeasured: Int = 0 }
 
-// Has a line for each teacher who gave any of these pupils a lesson, in order of id.
+// What some pupils add up to for one teacher. Only `unmeasured` counts those who lack a score.
+spec data Tally {
+  measured: Int = 0,
+  unmeasured: Int = 0,
+  parts: Int = 0,
+  weighted: Int = 0,
+  credited: Int = 0,
+}
+
+spec fn Tally.plus(self, other: Tally) -> Tally {
+  Tally {
+    measured: @measured + other.measured,
+    unmeasured: @unmeasured + other.unmeasured,
+    parts: @parts + other.parts,
+    weighted: @weighted + other.weighted,
+    credited: @credited + other.credited,
+  }
+}
+
+spec fn taught(teacher_id: Int, pupil: Pupil, span: Span) -> Bool {
+  pupil.was_taught_by(teacher_id, span.start_for(pupil), span.end_for(pupil))
+}
+
+spec fn tally_of(pupil: Pupil, span: Span, teacher_id: Int) -> Tally {
+  opaque
+
+  if not taught(teacher_id, pupil, span) { return Tally {} }
+
+  if pupil.before is some(before) and pupil.after is some(after) {
+    parts = pupil.parts_with(teacher_id, before.taken_on, after.taken_on)
+    weighted = (after.points.units - before.points.units) * parts
+    Tally { measured: 1, parts, weighted, credited: credit(pupil, teacher_id) }
+  } else {
+    Tally { unmeasured: 1 }
+  }
+}
+
+spec fn tally(pupils: [Pupil], span: Span, teacher_id: Int) -> Tally {
+  Tally {
+    measured: pupils.sum(pupil => tally_of(pupil, span, teacher_id).measured),
+    unmeasured: pupils.sum(pupil => tally_of(pupil, span, teacher_id).unmeasured),
+    parts: pupils.sum(pupil => tally_of(pupil, span, teacher_id).parts),
+    weighted: pupils.sum(pupil => tally_of(pupil, span, teacher_id).weighted),
+    credited: pupils.sum(pupil => tally_of(pupil, span, teacher_id).credited),
+  }
+}
+
+spec fn Group.tally(self) -> Tally {
+  Tally {
+    measured: @measured.size,
+    unmeasured: @unmeasured,
+    parts: @measured.sum(pupil => pupil.parts),
+    weighted: @measured.sum(pupil => pupil.change.units * pupil.parts),
+    credited: @measured.sum(pupil => pupil.points.units),
+  }
+}
+
+spec fn tally_in(groups: Map<Int, Group>, teacher_id: Int) -> Tally {
+  if groups.get(teacher_id) is some(group) { group.tally() } else { Tally {} }
+}
+
+spec fn TeacherLine.reports(self, pupils: Tally) -> Bool {
+  opaque
+  @measured_pupils == pupils.measured
+    and @unmeasured_pupils == pupils.unmeasured
+    and shows(@lessons, pupils.parts)
+    and if @result is some(found) {
+      @status == :reported
+        and pupils.measured >= 10
+        and found.credited.units == pupils.credited
+        and results.is_rounded(found.weighted_change, pupils.weighted, pupils.parts)
+    } else {
+      @status == :too_small and pupils.measured < 10
+    }
+}
+
+// The lines are in order of id.
 pub fn by_teacher(pupils: [Pupil], span: Span) -> List<TeacherLine> {
   claim every line in result { (line.result is none) == (line.measured_pupils < 10) }
 
-  var groups = Map<Int, Group>()
-  for pupil in pupils {
-    if pupil.progress() is some(found) {
-      for share in found.shares {
-        id = share.teacher_id else continue
-        contribution = Contribution {
-          change: found.change,
-          parts: share.parts,
-          points: share.points,
-        }
-
-        groups.get_or_insert(id, Group {}).measured.push(contribution)
-      }
-    } else {
-      for id in teachers_of(pupil, span) { groups.get_or_insert(id, Group {}).unmeasured += 1 }
-    }
+  // There's one line for each teacher who gave any of these pupils a lesson.
+  claim result.all_distinct(line => line.teacher_id)
+  claim every id: Int {
+    result.any(line => line.teacher_id == id) == pupils.any(pupil => taught(id, pupil, span))
   }
 
+  // Each of its numbers comes from the pupils whom that teacher taught.
+  claim every line in result { line.reports(tally(pupils, span, line.teacher_id)) }
+
+  groups = group_by_teacher(pupils, span)
   groups.keys().sorted().map(id => teacher_line(id, groups[id]))
 }
 
+fn group_by_teacher(pupils: [Pupil], span: Span) -> Map<Int, Group> {
+  claim every id: Int {
+    result.has(id) == pupils.any(pupil => taught(id, pupil, span))
+  }
+
+  claim every id: Int { tally_in(result, id) == tally(pupils, span, id) }
+
+  var groups = Map<Int, Group>()
+  for at, pupil in pupils {
+    invariant every id: Int {
+      groups.has(id) == pupils[..at].any(done => taught(id, done, span))
+    }
+
+    invariant every id: Int { tally_in(groups, id) == tally(pupils[..at], span, id) }
+
+    add_pupil(edit groups, pupil, span)
+  }
+
+  groups
+}
+
+fn add_pupil(edit groups: Map<Int, Group>, pupil: Pupil, span: Span) {
+  claim every id: Int {
+    groups.has(id) == ((old groups).has(id) or taught(id, pupil, span))
+  }
+
+  claim every id: Int {
+    tally_in(groups, id) == tally_in(old groups, id).plus(tally_of(pupil, span, id))
+  }
+
+  if pupil.progress() is some(found) {
+    for at, share in found.shares {
+      invariant every id: Int {
+        groups.has(id)
+          == ((old groups).has(id) or found.shares[..at].any(done => done.teacher_id == id))
+      }
+
+      invariant every id: Int {
+        tally_in(groups, id)
+          == if found.shares[..at].any(done => done.teacher_id == id) {
+            tally_in(old groups, id).plus(tally_of(pupil, span, id))
+          } else {
+            tally_in(old groups, id)
+          }
+      }
+
+      id = share.teacher_id else continue
+      contribution = Contribution { change: found.change, parts: share.parts, points: share.points }
+      prove not found.shares[..at].any(done => done.teacher_id == id)
+      prove credit(pupil, id) == share.points.units
+      groups.get_or_insert(id, Group {}).measured.push(contribution)
+    }
+  } else {
+    ids = teachers_of(pupil, span)
+    for id in ids {
+      invariant every other: Int {
+        groups.has(other) == ((old groups).has(other) or (ids.has(other) and not _rest.has(other)))
+      }
+
+      invariant every other: Int {
+        tally_in(groups, other)
+          == if ids.has(other) and not _rest.has(other) {
+            tally_in(old groups, other).plus(tally_of(pupil, span, other))
+          } else {
+            tally_in(old groups, other)
+          }
+      }
+
+      groups.get_or_insert(id, Group {}).unmeasured += 1
+    }
+  }
+}
+
 fn teachers_of(pupil: Pupil, span: Span) -> Set<Int> {
+  claim every id: Int { result.has(id) == taught(id, pupil, span) }
+
+  had = pupil.lessons_between(span.start_for(pupil), span.end_for(pupil))
   var ids = Set<Int>()
-  for teachers in pupil.lessons_between(span.start_for(pupil), span.end_for(pupil)) {
+  for at, teachers in had {
+    invariant every id: Int { ids.has(id) == had[..at].any(done => done.has(id)) }
+
     ids.add_all(teachers)
   }
 
@@ -188,6 +347,8 @@ fn teachers_of(pupil: Pupil, span: Span) -> Set<Int> {
 }
 
 fn teacher_line(teacher_id: Int, group: Group) -> TeacherLine {
+  claim result.teacher_id == teacher_id and result.reports(group.tally())
+
   outcome = results.of_group(group.measured)
   TeacherLine {
     teacher_id,

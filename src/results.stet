@@ -12,6 +12,13 @@ pub data Contribution { change: Points, parts: Int where it > 0, points: Points 
 // with this teacher. `credited` is the total of the teacher's shares.
 pub data Result is Json { weighted_change: Points, credited: Points }
 
+// `mean` is `total / weights` hundredths, to the nearest one, and in a tie to the even one.
+pub spec fn is_rounded(mean: Points, total: Int, weights: Int) -> Bool {
+  opaque
+  miss = 2 * (mean.units * weights - total)
+  weights > 0 and -weights <= miss <= weights and (-weights < miss < weights or mean.units % 2 == 0)
+}
+
 // Returns none if the group is too small to report fairly.
 pub fn of_group(group: [Contribution]) -> Result? {
   claim (result is none) == (group.size < 10)
@@ -19,12 +26,9 @@ pub fn of_group(group: [Contribution]) -> Result? {
     found.credited.units == group.sum(pupil => pupil.points.units)
   }
 
-  // The mean is right to the nearest hundredth.
-  spec whole = group.sum(pupil => pupil.parts)
-  spec exact = group.sum(pupil => pupil.change.units * pupil.parts)
-  claim if result is some(found) {
-    -whole <= 2 * (found.weighted_change.units * whole - exact) <= whole
-  }
+  spec weights = group.sum(pupil => pupil.parts)
+  spec total = group.sum(pupil => pupil.change.units * pupil.parts)
+  claim if result is some(found) { is_rounded(found.weighted_change, total, weights) }
 
   // A teacher none of whose pupils fell back is never shown with a loss.
   claim if result is some(found) and group.all(pupil => pupil.change >= 0) {

@@ -23,7 +23,7 @@ pub data Event { day: Date, class_id: Int?, outcome: Outcome }
 pub data Progress { change: Points, shares: List<Share> }
 
 // How many lessons a pupil with these enrolments had with a teacher on this day.
-spec fn lessons_with(enrolments: [Enrolment], teacher_id: Int, day: Date) -> Int {
+pub spec fn lessons_with(enrolments: [Enrolment], teacher_id: Int, day: Date) -> Int {
   claim result >= 0
 
   enrolments.sum(enrolment => {

@@ -1,9 +1,12 @@
 // The adviser's reports, worked out from pupils' records.
+part fairness
+
 import format { Flat }
 import json { Json }
-import ./calendar { Day }
-import ./lessons { Reason }
-import ./progress { Event, Pupil, Score }
+import time { Date }
+import ./calendar { Day, is_during }
+import ./lessons { Duty, Reason }
+import ./progress { Enrolment, Event, Pupil, Score }
 import ./results { Contribution, Result }
 import ./shares { Points, parts_per_lesson }
 import ./untaught { Stretch }

@@ -1,0 +1,125 @@
+// What must never happen to a teacher, proved of the reports themselves. These claims don't use the
+// spec functions that restate the rules, so they would catch a slip that the code and those share.
+part of report
+
+spec fn is_named_on(duty: Duty, teacher_id: Int, day: Date) -> Bool {
+  (duty.assignment.teacher_id == teacher_id and is_during(day, duty.assignment.days))
+    or any cover in duty.covers {
+      cover.substitute_id == teacher_id and is_during(day, cover.days)
+    }
+}
+
+// Their assignment is for every lesson of the day, and so is its cover.
+spec fn is_replaced_on(duty: Duty, teacher_id: Int, day: Date) -> Bool {
+  assignment = duty.assignment
+  assignment.teacher_id == teacher_id
+    and is_during(day, assignment.days)
+    and assignment.weekday is none
+    and assignment.period is none
+    and any cover in duty.covers { cover.period is none and is_during(day, cover.days) }
+}
+
+spec fn could_not_meet(enrolment: Enrolment, teacher_id: Int, day: Date) -> Bool {
+  class = enrolment.class
+  day < enrolment.days.first_day
+    or (enrolment.days.last_day is some(left) and left < day)
+    or class.closures.any(closure => is_during(day, closure))
+    or class.duties.any(duty => is_replaced_on(duty, teacher_id, day))
+    or not class.duties.any(duty => is_named_on(duty, teacher_id, day))
+}
+
+// A teacher gets no share if, whenever they had a class between a pupil's two scores, the pupil
+// hadn't joined it or had left, or it was closed, or a substitute had taken over.
+pub proof fn no_credit_without_meeting(pupil: Pupil, span: Span, teacher_id: Int) {
+  require every day: Date {
+    if span.start_for(pupil) <= day < span.end_for(pupil) {
+      every enrolment in pupil.enrolments { could_not_meet(enrolment, teacher_id, day) }
+    }
+  }
+
+  claim if of_pupil(pupil, span) returns line {
+    not line.shares.any(share => share.teacher_id == teacher_id)
+  }
+
+  (start, end) = (span.start_for(pupil), span.end_for(pupil))
+  prove every day in start.through(end) {
+    if day != end {
+      progress.lessons_with(pupil.enrolments, teacher_id, day) == 0
+    }
+  } by {
+    prove start <= day < end
+    prove every enrolment in pupil.enrolments {
+      if is_during(day, enrolment.days) {
+        every slot in enrolment.class.slots {
+          not lessons.took_lesson(enrolment.class, teacher_id, slot, day)
+        }
+      }
+    }
+  }
+
+  prove not taught(teacher_id, pupil, span)
+}
+
+spec fn gives(lines: [TeacherLine], teacher_id: Int, found: Result) -> Bool {
+  lines.any(line => line.teacher_id == teacher_id and line.result == found)
+}
+
+// Leaving out a pupil who lacks a score changes nobody's result, and gives or costs nobody one.
+pub proof fn unmeasured_pupil_moves_no_result(
+  pupils: [Pupil],
+  span: Span,
+  at: Size,
+  teacher_id: Int,
+  found: Result,
+) {
+  require at < pupils.size and (pupils[at].before is none or pupils[at].after is none)
+
+  spec others = pupils.without(at)
+  claim if by_teacher(pupils, span) returns lines and by_teacher(others, span) returns other_lines {
+    gives(lines, teacher_id, found) == gives(other_lines, teacher_id, found)
+  }
+
+  (all, rest) = (tally(pupils, span, teacher_id), tally(others, span, teacher_id))
+  prove all == Tally { ..rest, unmeasured: all.unmeasured }
+  tally_decides_result(pupils, span, teacher_id, found)
+  tally_decides_result(others, span, teacher_id, found)
+}
+
+proof fn tally_decides_result(pupils: [Pupil], span: Span, teacher_id: Int, found: Result) {
+  require pupils.size <= 1 << 48  // No list in the code is longer.
+
+  spec theirs = tally(pupils, span, teacher_id)
+  claim if by_teacher(pupils, span) returns lines {
+    gives(lines, teacher_id, found)
+      == (theirs.measured >= 10
+        and found.credited.units == theirs.credited
+        and results.is_rounded(found.weighted_change, theirs.weighted, theirs.parts))
+  }
+
+  prove if theirs.measured >= 10 { pupils.any(pupil => taught(teacher_id, pupil, span)) }
+  prove every mean: Points {
+    if results.is_rounded(mean, theirs.weighted, theirs.parts)
+        and results.is_rounded(found.weighted_change, theirs.weighted, theirs.parts) {
+      mean == found.weighted_change
+    }
+  } by {
+    results.rounding_is_unique(mean, found.weighted_change, theirs.weighted, theirs.parts)
+  }
+}
+
+// A teacher is credited with just what the pupils' report shows as their shares.
+pub proof fn reports_agree(pupils: [Pupil], span: Span) {
+  require every pupil in pupils { of_pupil(pupil, span) returns _ }
+
+  claim every line in by_teacher(pupils, span) {
+    if line.result is some(found) {
+      found.credited.units == pupils.sum(pupil => of_pupil(pupil, span).credit_to(line.teacher_id))
+    }
+  }
+
+  prove every id: Int {
+    tally(pupils, span, id).credited == pupils.sum(pupil => of_pupil(pupil, span).credit_to(id))
+  } by {
+    prove every pupil in pupils { tally_of(pupil, span, id).credited == credit(pupil, id) }
+  }
+}

@@ -240,6 +240,17 @@ pub fn check_reports(district: District) {
   stretches = fetch<SentStretches>("untaught").stretches
   for pupil in reported {
     theirs = stretches.filter(line => line.pupil_ids.has(pupil)).map(line => line.gap.value)
-    expect Set.of(theirs) == Set.of(district.gaps(pupil))
+    gaps = district.gaps(pupil)
+    for gap in theirs + gaps {
+      expect theirs.count(other => other == gap) == gaps.count(other => other == gap)
+    }
   }
+
+  // A line lists at least one pupil, and none twice or from outside the report.
+  for line in stretches {
+    expect not line.pupil_ids.is_empty()
+    expect line.pupil_ids == reported.filter(pupil => line.pupil_ids.has(pupil))
+  }
+
+  expect stretches.map(line => line.gap.value.first_day).is_sorted()
 }

@@ -6,7 +6,7 @@ import json { Json }
 import time { Date }
 import ./calendar { Day, is_during }
 import ./lessons { Duty, Reason }
-import ./progress { Enrolment, Event, Pupil, Score }
+import ./progress { Enrolment, Pupil, Score }
 import ./results { Contribution, Result }
 import ./shares { Points, parts_per_lesson }
 import ./untaught { Stretch }
@@ -27,8 +27,8 @@ fn Span.end_for(self, pupil: Pupil) -> Day {
   pupil.after?.taken_on else @end
 }
 
-fn history_of(pupil: Pupil, span: Span) -> List<Event> {
-  pupil.history(span.start_for(pupil), span.end_for(pupil))
+fn stretches_of(pupil: Pupil, span: Span) -> List<Stretch> {
+  untaught.stretches(pupil.history(span.start_for(pupil), span.end_for(pupil)))
 }
 
 // A shared lesson counts as a fraction, which is only rounded to be shown.
@@ -116,7 +116,7 @@ pub fn of_pupil(pupil: Pupil, span: Span) -> PupilLine {
     after: pupil.after,
     change: none,
     shares: [],
-    untaught: untaught.stretches(history_of(pupil, span)),
+    untaught: stretches_of(pupil, span),
   }
 
   if pupil.progress() is some(found) {
@@ -136,19 +136,33 @@ pub fn of_pupil(pupil: Pupil, span: Span) -> PupilLine {
 
 // ## Untaught stretches
 
-pub data StretchLine is Json { stretch: Flat<Stretch>, pupil_ids: List<Int> }
+// A pupil can have the very same stretch twice, by missing a day's first and third lessons.
+// `repeat` tells those apart, and is 0 for the first.
+pub data StretchLine { stretch: Flat<Stretch>, repeat: Int = 0, pupil_ids: List<Int> }
+pub StretchLine is Json { skip repeat }
 
 // Pupils who had the very same stretch share a line. The earliest comes first.
 pub fn by_stretch(pupils: [Pupil], span: Span) -> List<StretchLine> {
-  var affected = Map<Stretch, List<Int>>()
+  var affected = Map<(Stretch, Int), List<Int>>()
   for pupil in pupils {
-    for stretch in untaught.stretches(history_of(pupil, span)) {
-      affected.get_or_insert(stretch, []).push(pupil.id)
+    for stretch, times in count_each(stretches_of(pupil, span)) {
+      for repeat in 0..times { affected.get_or_insert((stretch, repeat), []).push(pupil.id) }
     }
   }
 
-  lines = affected.map((stretch, pupil_ids) => StretchLine { stretch: Flat(stretch), pupil_ids })
+  lines = affected.map(((stretch, repeat), pupil_ids) => StretchLine {
+    stretch: Flat(stretch),
+    repeat,
+    pupil_ids,
+  })
+
   lines.sorted_by(line => line.stretch.value.first_day)
+}
+
+fn count_each(stretches: [Stretch]) -> Map<Stretch, Int> {
+  var times = Map<Stretch, Int>()
+  for stretch in stretches { times.increment(stretch) }
+  times
 }
 
 // ## Teachers

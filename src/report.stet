@@ -108,6 +108,10 @@ pub fn of_pupil(pupil: Pupil, span: Span) -> PupilLine {
     }
   }
 
+  claim result.before == pupil.before and result.after == pupil.after
+
+  // The other two reports are claimed in these same terms.
+  claim result.untaught == stretches_of(pupil, span)
   claim every id: Int { result.credit_to(id) == credit(pupil, id) }
 
   var line = PupilLine {
@@ -141,16 +145,32 @@ pub fn of_pupil(pupil: Pupil, span: Span) -> PupilLine {
 pub data StretchLine { stretch: Flat<Stretch>, repeat: Int = 0, pupil_ids: List<Int> }
 pub StretchLine is Json { skip repeat }
 
+spec fn had_stretch(pupil: Pupil, span: Span, stretch: Stretch, repeat: Int) -> Bool {
+  opaque
+  0 <= repeat < stretches_of(pupil, span).count_of(stretch)
+}
+
+spec fn ids_with(pupils: [Pupil], span: Span, stretch: Stretch, repeat: Int) -> [Int] {
+  pupils.filter(pupil => had_stretch(pupil, span, stretch, repeat)).map(pupil => pupil.id)
+}
+
 // Pupils who had the very same stretch share a line. The earliest comes first.
 pub fn by_stretch(pupils: [Pupil], span: Span) -> List<StretchLine> {
-  var affected = Map<(Stretch, Int), List<Int>>()
-  for pupil in pupils {
-    for stretch, times in count_each(stretches_of(pupil, span)) {
-      for repeat in 0..times { affected.get_or_insert((stretch, repeat), []).push(pupil.id) }
+  // There's one line for each stretch that any pupil had, and no other.
+  claim result.all_distinct(line => (line.stretch.value, line.repeat))
+  claim every stretch: Stretch {
+    every repeat: Int {
+      result.any(line => line.stretch.value == stretch and line.repeat == repeat)
+        == (ids_with(pupils, span, stretch, repeat).size > 0)
     }
   }
 
-  lines = affected.map(((stretch, repeat), pupil_ids) => StretchLine {
+  // It lists just the pupils who had it.
+  claim every line in result {
+    line.pupil_ids == ids_with(pupils, span, line.stretch.value, line.repeat)
+  }
+
+  lines = group_by_stretch(pupils, span).map(((stretch, repeat), pupil_ids) => StretchLine {
     stretch: Flat(stretch),
     repeat,
     pupil_ids,
@@ -159,10 +179,73 @@ pub fn by_stretch(pupils: [Pupil], span: Span) -> List<StretchLine> {
   lines.sorted_by(line => line.stretch.value.first_day)
 }
 
-fn count_each(stretches: [Stretch]) -> Map<Stretch, Int> {
-  var times = Map<Stretch, Int>()
-  for stretch in stretches { times.increment(stretch) }
-  times
+// The pupils' ids for each stretch and repeat.
+type Affected = Map<(Stretch, Int), List<Int>>
+
+spec fn ids_in(affected: Affected, key: (Stretch, Int)) -> [Int] {
+  if affected.get(key) is some(ids) { ids } else { [] }
+}
+
+fn group_by_stretch(pupils: [Pupil], span: Span) -> Affected {
+  claim every key: (Stretch, Int) { ids_in(result, key) == ids_with(pupils, span, key.0, key.1) }
+  claim every _, ids in result { ids.size > 0 }
+
+  var affected = Affected()
+  for at, pupil in pupils {
+    invariant every key: (Stretch, Int) {
+      ids_in(affected, key) == ids_with(pupils[..at], span, key.0, key.1)
+    }
+
+    invariant every _, ids in affected { ids.size > 0 }
+
+    add_to_each(edit affected, number_repeats(stretches_of(pupil, span)), pupil.id)
+  }
+
+  affected
+}
+
+fn add_to_each(edit affected: Affected, keys: Set<(Stretch, Int)>, id: Int) {
+  proved require every _, ids in affected { ids.size > 0 }
+  claim every _, ids in affected { ids.size > 0 }
+  claim every key: (Stretch, Int) {
+    ids_in(affected, key)
+      == if keys.has(key) { ids_in(old affected, key) + [id] } else { ids_in(old affected, key) }
+  }
+
+  for key in keys {
+    invariant every other: (Stretch, Int) {
+      ids_in(affected, other)
+        == if keys.has(other) and not _rest.has(other) {
+          ids_in(old affected, other) + [id]
+        } else {
+          ids_in(old affected, other)
+        }
+    }
+
+    affected.get_or_insert(key, []).push(id)
+  }
+}
+
+fn number_repeats(stretches: [Stretch]) -> Set<(Stretch, Int)> {
+  claim every key: (Stretch, Int) { result.has(key) == (0 <= key.1 < stretches.count_of(key.0)) }
+
+  var keys = Set<(Stretch, Int)>()
+  for at, stretch in stretches {
+    invariant every key: (Stretch, Int) {
+      keys.has(key) == (0 <= key.1 < stretches[..at].count_of(key.0))
+    }
+
+    var repeat = 0
+    while keys.has((stretch, repeat)) {
+      invariant 0 <= repeat <= stretches[..at].count_of(stretch)
+
+      repeat += 1
+    }
+
+    keys.add((stretch, repeat))
+  }
+
+  keys
 }
 
 // ## Teachers

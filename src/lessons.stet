@@ -61,10 +61,12 @@ spec fn was_away(duties: [Duty], teacher_id: Int, day: Date, period: Period) -> 
   }
 }
 
+spec fn is_timetabled(slot: Slot, day: Date) -> Bool {
+  is_during(day, slot.days) and slot.weekday == day.weekday()
+}
+
 spec fn is_held(class: Class, slot: Slot, day: Date) -> Bool {
-  is_during(day, slot.days)
-    and slot.weekday == day.weekday()
-    and every closure in class.closures { not is_during(day, closure) }
+  is_timetabled(slot, day) and every closure in class.closures { not is_during(day, closure) }
 }
 
 // The teacher taught this slot's lesson on this day, alone or with others.
@@ -110,11 +112,18 @@ pub spec fn Class.lessons_given(self, day: Date) -> Int {
   @slots.count(slot => was_taught(self, slot, day))
 }
 
-// How much of them one teacher taught.
+// How many were on the timetable, but weren't taught.
+pub spec fn Class.lessons_missed(self, day: Date) -> Int {
+  @slots.count(slot => is_timetabled(slot, day) and not was_taught(self, slot, day))
+}
+
+// How much of this day's lessons one teacher taught.
 pub spec fn Class.parts_given(self, teacher_id: Int, day: Date) -> Int {
   opaque
   @slots.sum(slot => part_taken(self, teacher_id, slot, day))
 }
+
+pub spec fn Outcome.is_missed(self) -> Bool { self is :untaught(:closed) | :untaught(:no_teacher) }
 
 pub spec fn Outcome.part_of(self, teacher_id: Int) -> Int {
   if self is :taught(teachers) { portion(teachers, teacher_id) } else { 0 }
@@ -170,10 +179,11 @@ fn Class.teachers_at(self, day: Date, period: Period) -> Set<Int> {
 }
 
 fn Class.outcome_of(self, slot: Slot, day: Date) -> Outcome {
-  proved require is_during(day, slot.days) and slot.weekday == day.weekday()
+  proved require is_timetabled(slot, day)
   claim every id: Int { result.credits(id) == took_lesson(self, id, slot, day) }
   claim every id: Int { result.part_of(id) == part_taken(self, id, slot, day) }
   claim (result is :taught(_)) == was_taught(self, slot, day)
+  claim result.is_missed() == not was_taught(self, slot, day)
 
   if @closures.any(closure => closure.has(day)) { return :untaught(:closed) }
 
@@ -199,12 +209,15 @@ pub fn Class.outcomes_on(self, day: Date) -> List<Outcome> {
   }
 
   claim result.count(outcome => outcome is :taught(_)) == @lessons_given(day)
+  claim result.count(outcome => outcome.is_missed()) == @lessons_missed(day)
 
   if not @slots.any(slot => slot.days.has(day)) { return [:untaught(:no_timetable)] }
 
   weekday = day.weekday()
   var outcomes = List<Outcome>()
   for at, slot in @slots {
+    invariant outcomes.count(outcome => outcome.is_missed())
+      == @slots[..at].count(done => is_timetabled(done, day) and not was_taught(self, done, day))
     invariant every id: Int {
       outcomes.sum(outcome => outcome.part_of(id))
         == @slots[..at].sum(done => part_taken(self, id, done, day))

@@ -50,7 +50,13 @@ spec fn lessons_on(enrolments: [Enrolment], day: Date) -> Int {
   })
 }
 
-// These three are about the days from `start` to the one before `end`.
+spec fn missed_on(enrolments: [Enrolment], day: Date) -> Int {
+  enrolments.sum(enrolment => {
+    if is_during(day, enrolment.days) { enrolment.class.lessons_missed(day) } else { 0 }
+  })
+}
+
+// These four are about the days from `start` to the one before `end`.
 pub spec fn Pupil.was_taught_by(self, teacher_id: Int, start: Date, end: Date) -> Bool {
   any day in start.through(end) {
     day != end and lessons_with(@enrolments, teacher_id, day) > 0
@@ -65,7 +71,12 @@ pub spec fn Pupil.lessons_had(self, start: Date, end: Date) -> Int {
   start.through(end).sum(day => if day == end { 0 } else { lessons_on(@enrolments, day) })
 }
 
+pub spec fn Pupil.lessons_missed(self, start: Date, end: Date) -> Int {
+  start.through(end).sum(day => if day == end { 0 } else { missed_on(@enrolments, day) })
+}
+
 fn events_on(enrolments: [Enrolment], day: Date) -> List<Event> {
+  claim result.count(event => event.outcome.is_missed()) == missed_on(enrolments, day)
   claim result.count(event => event.outcome is :taught(_)) == lessons_on(enrolments, day)
   claim every id: Int {
     result.sum(event => event.outcome.part_of(id)) == parts_on(enrolments, id, day)
@@ -81,6 +92,7 @@ fn events_on(enrolments: [Enrolment], day: Date) -> List<Event> {
 
   var events = List<Event>()
   for at, enrolment in enrolments {
+    invariant events.count(event => event.outcome.is_missed()) == missed_on(enrolments[..at], day)
     invariant events.count(event => event.outcome is :taught(_))
       == lessons_on(enrolments[..at], day)
     invariant every id: Int {
@@ -99,6 +111,7 @@ fn events_on(enrolments: [Enrolment], day: Date) -> List<Event> {
 
 fn events_in(class: Class, day: Date) -> List<Event> {
   claim result.count(event => event.outcome is :taught(_)) == class.lessons_given(day)
+  claim result.count(event => event.outcome.is_missed()) == class.lessons_missed(day)
   claim every id: Int {
     result.sum(event => event.outcome.part_of(id)) == class.parts_given(id, day)
   }
@@ -120,6 +133,7 @@ fn events_in(class: Class, day: Date) -> List<Event> {
 // `end` is left out, so that a lesson on the day of an assessment belongs to one span only.
 pub fn Pupil.history(self, start: Date, end: Date) -> List<Event> {
   claim result.count(event => event.outcome is :taught(_)) == @lessons_had(start, end)
+  claim result.count(event => event.outcome.is_missed()) == @lessons_missed(start, end)
   claim every id: Int {
     result.sum(event => event.outcome.part_of(id)) == @parts_with(id, start, end)
   }

@@ -108,6 +108,10 @@ pub fn of_pupil(pupil: Pupil, span: Span) -> PupilLine {
     }
   }
 
+  // The stretches count each lesson that was on the pupil's timetable and that nobody taught.
+  claim result.untaught.sum(stretch => stretch.missed_lessons)
+    == pupil.lessons_missed(span.start_for(pupil), span.end_for(pupil))
+
   claim result.before == pupil.before and result.after == pupil.after
 
   // The other two reports are claimed in these same terms.

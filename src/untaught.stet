@@ -24,7 +24,7 @@ table lessons_missed_for(reason: Reason) -> Size {
 pub fn stretches(events: [Event]) -> List<Stretch> {
   // No missed lesson goes unreported, or is reported twice.
   claim result.sum(stretch => stretch.missed_lessons)
-    == events.count(event => event.outcome is :untaught(:closed) | :untaught(:no_teacher))
+    == events.count(event => event.outcome.is_missed())
 
   var found = List<Stretch>(), is_open = false
   for event in events {

@@ -290,7 +290,10 @@ test "a score belongs to whoever had the pupil's class on its day" {
     expect score(anna.client, autumn, aram, "2026-09-09", "40").status() == 204
 
     // Babken had the class on the 10th, but that doesn't give him the score from the 9th.
-    expect score(babken.client, autumn, aram, "2026-09-10", "1").status() == 403
+    refusal = score(babken.client, autumn, aram, "2026-09-10", "1")
+    expect refusal.status() == 403
+    expect refusal.body
+      == `{"error":"only the adviser or that day's teacher can change this score"}`
     expect babken.client.delete("{path}/{aram}").status() == 404
     expect babken.client.get(path).int_at("items.size") == 0
     expect school.clerk.get(path).status() == 403
@@ -316,6 +319,38 @@ test "a teacher can't see or change the scores of another class" {
     expect score(babken.client, autumn, aram, "2026-09-09", "1").status() == 403
     expect babken.client.get("/assessments/{autumn}/scores").int_at("items.size") == 0
     expect anna.client.get("/assessments/{autumn}/scores").text_at("items.0.points") == "40.00"
+  })
+}
+
+test "when two teachers score a pupil at once, on days of their own, neither overwrites the other" {
+  with_assessments(() => {
+    (school, both) = (add_school("Goris"), [add_teacher("Anna"), add_teacher("Babken")])
+    (class, aram, days) = (school.add_class(), school.add_pupil("Aram"), ["09-07", "09-08"])
+    _ = school.enrol(aram, class)
+    for i, teacher in both { _ = school.assign(teacher, class, dated(days[i], days[i])) }
+
+    statuses = simulate(only: [], () => {
+      tasks.map_index(2, i => score(both[i].client, 1, aram, "2026-{days[i]}", "40").status())
+    })
+
+    expect statuses.sorted() == [204, 403]
+    winner = both[if statuses[0] == 204 { 0 } else { 1 }]
+    expect adviser().get("/assessments/1/scores").int_at("items.0.entered_by") == winner.id
+  })
+}
+
+test "a score can't slip in while its day is taken out of the assessment" {
+  with_assessments(() => {
+    aram = add_school("Goris").add_pupil("Aram")
+    statuses = simulate(only: [], () => tasks.map_index(2, i => {
+      if i == 0 {
+        return score(adviser(), 1, aram, "2026-09-11", "40").status()
+      }
+
+      adviser().put("/assessments/1/days", body(dated("09-07", "09-10"))).status()
+    }))
+
+    expect statuses.sorted() == [204, 409]
   })
 }
 
@@ -447,10 +482,15 @@ test "the adviser sees the untaught stretches, and the pupils in each" {
   })
 }
 
-test "the reports agree with a plain model of a random district" {
+test "the reports, and who has each score, agree with a plain model of a random district" {
   set_time_limit(5m)
   seed = each(0..20)
-  with_server(() => random_district.check_reports(random_district.set_up(seed)))
+  with_server(() => {
+    var (district, teachers) = random_district.set_up(seed)
+    random_district.check_reports(district)
+    random_district.check_scores(edit district, teachers, seed)
+    random_district.check_reports(district)
+  })
 }
 
 // ## Access and faults

@@ -50,6 +50,17 @@ fn District.class_on(self, pupil: Int, day: Int) -> Int? {
   @listings.first_where(listing => listing.pupil == pupil and listing.range.has(day))?.class
 }
 
+// The teacher had the pupil's class on this day, whether or not it had a lesson.
+pub fn District.has_pupil(self, teacher: Int, pupil: Int, day: Int) -> Bool {
+  class = @class_on(pupil, day) else return false
+  @posts.filter(post => post.class == class).any(post => {
+    (post.teacher == teacher and post.range.has(day))
+      or @absences.any(
+        away => away.post == post.id and away.substitute == teacher and away.range.has(day)
+      )
+  })
+}
+
 fn District.in_the_room(self, class: Int, day: Int, period: Int) -> List<Int> {
   var present = List<Int>(), absent = List<Int>()
   for post in @posts {

@@ -1,4 +1,4 @@
-// Sends the server a random district's records, and checks its reports against model.tests.
+// Sends the server a random district's records, and checks its replies against model.tests.
 import format
 import json { Json }
 import random { Rng }
@@ -124,8 +124,8 @@ fn add_pupil(edit district: District, edit rng: Rng, schools: [School]) {
   }
 }
 
-// Its assessments have the ids 1 and 2.
-pub fn set_up(seed: Int) -> District {
+// Returns the district and its teachers. Its assessments have the ids 1 and 2.
+pub fn set_up(seed: Int) -> (District, List<Person>) {
   for (opens, closes) in [
     (model.first_opens, model.first_closes),
     (model.second_opens, model.second_closes),
@@ -138,7 +138,7 @@ pub fn set_up(seed: Int) -> District {
   var rng = random.new(u64(seed)), district = District {}
   for n in 0..3 { add_class(edit district, edit rng, schools[n % 2], teachers) }
   for _ in 0..20 { add_pupil(edit district, edit rng, schools) }
-  district
+  (district, teachers)
 }
 
 // ## Checking the reports
@@ -165,7 +165,11 @@ data SentTeacher {
   result: SentResult?,
 }
 
-data SentTeachers is Json { teachers: List<SentTeacher> }
+data SentTeachers is Json {
+  measured_pupils: Int,
+  unmeasured_pupils: Int,
+  teachers: List<SentTeacher>,
+}
 
 data SentStretch { gap: format.Flat<Gap>, pupil_ids: List<Int> }
 data SentStretches is Json { stretches: List<SentStretch> }
@@ -232,7 +236,9 @@ pub fn check_reports(district: District) {
   expect pupils.map(pupil => pupil.pupil_id) == reported
   for pupil in pupils { check_pupil(district, pupil) }
 
-  teachers = fetch<SentTeachers>("teachers").teachers
+  SentTeachers { measured_pupils, unmeasured_pupils, teachers } = fetch<SentTeachers>("teachers")
+  expect measured_pupils == reported.count(pupil => district.change(pupil) is not none)
+  expect unmeasured_pupils == reported.count(pupil => district.change(pupil) is none)
   taught = Set.of(reported.flat_map(pupil => district.twelfths(pupil).keys()))
   expect teachers.map(teacher => teacher.teacher_id) == taught.keys().sorted()
   for teacher in teachers { check_teacher(district, teacher, pupils) }
@@ -253,4 +259,62 @@ pub fn check_reports(district: District) {
   }
 
   expect stretches.map(line => line.gap.value.first_day).is_sorted()
+}
+
+// ## Checking who has each score
+
+fn is_theirs(district: District, teacher: Person, pupil: Int) -> Bool {
+  district.first_sittings.get(pupil) is some(sitting)
+    and district.has_pupil(teacher.id, pupil, sitting.day)
+}
+
+fn try_to_score(edit district: District, teacher: Person, pupil: Int, sitting: Sitting) {
+  status = if not district.has_pupil(teacher.id, pupil, sitting.day) {
+    403
+  } else if sitting.day < model.first_opens or sitting.day > model.first_closes {
+    409
+  } else if district.first_sittings.has(pupil) and not is_theirs(district, teacher, pupil) {
+    403
+  } else {
+    204
+  }
+
+  points = Amount.units(sitting.hundredths).text()
+  expect clients.score(teacher.client, 1, pupil, date(sitting.day), points).status() == status
+  if status == 204 { district.first_sittings[pupil] = sitting }
+}
+
+fn try_to_delete(edit district: District, teacher: Person, pupil: Int) {
+  status = if is_theirs(district, teacher, pupil) { 204 } else { 404 }
+  expect teacher.client.delete("/assessments/1/scores/{pupil}").status() == status
+  if status == 204 { _ = district.first_sittings.swap_remove(pupil) }
+}
+
+data SentScore { pupil_id: Int, taken_on: Text, points: Amount }
+data SentScores is Json { items: List<SentScore> }
+
+fn check_list_of_scores(district: District, teacher: Person) {
+  theirs = district.pupils.filter(pupil => is_theirs(district, teacher, pupil)).map(pupil_id => {
+    sitting = district.first_sittings[pupil_id]
+    SentScore { pupil_id, taken_on: date(sitting.day), points: Amount.units(sitting.hundredths) }
+  })
+
+  expect json.decode<SentScores>(teacher.client.get("/assessments/1/scores").body).items == theirs
+}
+
+// Each teacher lists the first assessment's scores, and tries to enter or delete every pupil's.
+pub fn check_scores(edit district: District, teachers: [Person], seed: Int) {
+  var rng = random.new(u64(seed))
+  for teacher in teachers {
+    check_list_of_scores(district, teacher)
+    for pupil in copy district.pupils {
+      if rng.below(4) == 0 {
+        try_to_delete(edit district, teacher, pupil)
+      } else {
+        // This runs from the day before the assessment to the day after it.
+        day = model.first_opens - 1 + rng.below(7)
+        try_to_score(edit district, teacher, pupil, Sitting { day, hundredths: rng.below(10_001) })
+      }
+    }
+  }
 }

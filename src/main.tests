@@ -251,6 +251,26 @@ test "a teacher sees only the pupils who were in a class while they had it" {
   })
 }
 
+test "one day together shows a teacher a pupil, and the day before or after doesn't" {
+  with_server(() => {
+    (school, anna) = (add_school("Goris"), add_teacher("Anna"))
+    (hers, other) = (school.add_class("2A"), school.add_class("2B"))
+    _ = school.assign(anna, hers, dated("10-05", "10-09"))
+    for n, (class, days, seen) in [
+      (hers, dated("09-01", "10-04"), 0),
+      (hers, dated("09-01", "10-05"), 1),
+      (hers, dated("10-09"), 1),
+      (hers, dated("10-10"), 0),
+      (other, dated("09-01"), 0),
+    ] {
+      pupil = school.add_pupil("P{n}")
+      expect school.enrol(pupil, class, days).status() == 201
+      expect anna.client.get("/pupils?number=P{n}").int_at("items.size") == seen
+      expect anna.client.get("/enrolments?pupil_id={pupil}").int_at("items.size") == seen
+    }
+  })
+}
+
 test "assessments don't overlap, and keep their scores within their days" {
   with_server(() => {
     (autumn, aram) =
@@ -439,6 +459,23 @@ test "a report needs two assessments in order, which have both begun" {
       (first, future, 409),
     ] {
       expect adviser().get("/reports/teachers?from={from}&to={to}").status() == status
+    }
+  })
+}
+
+test "a pupil who was listed on only the first or the last day is reported as unmeasured" {
+  with_assessments(() => {
+    school = add_school("Goris")
+    class = school.add_class()
+    for day in ["09-06", "09-07", "10-23", "10-24"] {
+      expect school.enrol(school.add_pupil(day), class, dated(day, day)).status() == 201
+    }
+
+    reply = adviser().get("/reports/pupils?from=1&to=2")
+    expect reply.int_at("items.size") == 2
+    for i, name in ["09-07", "10-23"] {
+      expect reply.text_at("items.{i}.name") == name
+      expect reply.text_at("items.{i}.status") == "unmeasured"
     }
   })
 }

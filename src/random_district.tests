@@ -302,10 +302,22 @@ fn check_list_of_scores(district: District, teacher: Person) {
   expect json.decode<SentScores>(teacher.client.get("/assessments/1/scores").body).items == theirs
 }
 
-// Each teacher lists the first assessment's scores, and tries to enter or delete every pupil's.
+data SentEntry { id: Int }
+data SentRegister is Json { items: List<SentEntry> }
+
+fn check_list_of_pupils(district: District, teacher: Person) {
+  days = List.filled_by(61, n => n + 1)
+  theirs =
+    district.pupils.filter(pupil => days.any(day => district.has_pupil(teacher.id, pupil, day)))
+  expect json.decode<SentRegister>(teacher.client.get("/pupils").body).items.map(pupil => pupil.id)
+    == theirs
+}
+
+// Each teacher lists their pupils and first scores, and tries to enter or delete every pupil's.
 pub fn check_scores(edit district: District, teachers: [Person], seed: Int) {
   var rng = random.new(u64(seed))
   for teacher in teachers {
+    check_list_of_pupils(district, teacher)
     check_list_of_scores(district, teacher)
     for pupil in copy district.pupils {
       if rng.below(4) == 0 {

@@ -1,5 +1,6 @@
 // What must never happen to a teacher, proved of the reports themselves. These claims don't use the
-// spec functions that restate the rules, so they would catch a slip that the code and those share.
+// spec functions that count lessons and pupils, so they'd catch a slip that those share with the
+// code.
 part of report
 
 spec fn is_named_on(duty: Duty, teacher_id: Int, day: Date) -> Bool {
@@ -81,8 +82,10 @@ pub proof fn unmeasured_pupil_moves_no_result(
 
   (all, rest) = (tally(pupils, span, teacher_id), tally(others, span, teacher_id))
   prove all == Tally { ..rest, unmeasured: all.unmeasured }
+
+  // Each side's result follows from the part of the tally that they have in common.
   tally_decides_result(pupils, span, teacher_id, found)
-  tally_decides_result(others, span, teacher_id, found)
+  tally_decides_result(others, span, teacher_id, found)  // This is the side without the pupil.
 }
 
 proof fn tally_decides_result(pupils: [Pupil], span: Span, teacher_id: Int, found: Result) {
@@ -96,14 +99,12 @@ proof fn tally_decides_result(pupils: [Pupil], span: Span, teacher_id: Int, foun
         and results.is_rounded(found.weighted_change, theirs.weighted, theirs.parts))
   }
 
-  prove if theirs.measured >= 10 { pupils.any(pupil => taught(teacher_id, pupil, span)) }
+  // Only one mean is rounded rightly.
   prove every mean: Points {
     if results.is_rounded(mean, theirs.weighted, theirs.parts)
         and results.is_rounded(found.weighted_change, theirs.weighted, theirs.parts) {
       mean == found.weighted_change
     }
-  } by {
-    results.rounding_is_unique(mean, found.weighted_change, theirs.weighted, theirs.parts)
   }
 }
 
@@ -119,7 +120,5 @@ pub proof fn reports_agree(pupils: [Pupil], span: Span) {
 
   prove every id: Int {
     tally(pupils, span, id).credited == pupils.sum(pupil => of_pupil(pupil, span).credit_to(id))
-  } by {
-    prove every pupil in pupils { tally_of(pupil, span, id).credited == credit(pupil, id) }
   }
 }

@@ -95,13 +95,6 @@ fn events_on(enrolments: [Enrolment], day: Date) -> List<Event> {
     invariant events.count(event => event.outcome.is_missed()) == missed_on(enrolments[..at], day)
     invariant events.count(event => event.outcome is :taught(_))
       == lessons_on(enrolments[..at], day)
-    invariant every id: Int {
-      events.sum(event => event.outcome.part_of(id)) == parts_on(enrolments[..at], id, day)
-    }
-
-    invariant every id: Int {
-      events.count(event => event.outcome.credits(id)) == lessons_with(enrolments[..at], id, day)
-    }
 
     if enrolment.days.has(day) { events.append(events_in(enrolment.class, day)) }
   }
@@ -121,13 +114,7 @@ fn events_in(class: Class, day: Date) -> List<Event> {
       == class.slots.count(slot => took_lesson(class, id, slot, day))
   }
 
-  outcomes = class.outcomes_on(day)
-  events = outcomes.map(outcome => Event { day, class_id: class.id, outcome })
-  prove every id: Int {
-    events.sum(event => event.outcome.part_of(id)) == outcomes.sum(outcome => outcome.part_of(id))
-  }
-
-  events
+  class.outcomes_on(day).map(outcome => Event { day, class_id: class.id, outcome })
 }
 
 // `end` is left out, so that a lesson on the day of an assessment belongs to one span only.
@@ -144,8 +131,14 @@ pub fn Pupil.history(self, start: Date, end: Date) -> List<Event> {
     })
   }
 
+  days = start.through(end)
   var events = List<Event>()
-  for day in start.through(end) {
+  for at, day in days {
+    invariant every id: Int {
+      events.sum(event => event.outcome.part_of(id))
+        == days[..at].sum(done => if done == end { 0 } else { parts_on(@enrolments, id, done) })
+    }
+
     if day != end { events.append(events_on(@enrolments, day)) }
   }
 

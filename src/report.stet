@@ -230,6 +230,7 @@ fn add_to_each(edit affected: Affected, keys: Set<(Stretch, Int)>, id: Int) {
   }
 }
 
+// Pairs each stretch with how often it has come before.
 fn number_repeats(stretches: [Stretch]) -> Set<(Stretch, Int)> {
   claim every key: (Stretch, Int) { result.has(key) == (0 <= key.1 < stretches.count_of(key.0)) }
 
@@ -271,6 +272,8 @@ pub TeacherLine is Json { writes_null = true }
 type Group { measured: List<Contribution> = [], unmeasured: Int = 0 }
 
 // What some pupils add up to for one teacher. Only `unmeasured` counts those who lack a score.
+// `weighted` is the total of each one's change times their `parts`. It and `credited` are in
+// hundredths.
 spec data Tally {
   measured: Int = 0,
   unmeasured: Int = 0,
@@ -375,8 +378,6 @@ fn group_by_teacher(pupils: [Pupil], span: Span) -> Map<Int, Group> {
     invariant every id: Int {
       groups.has(id) == pupils[..at].any(done => taught(id, done, span))
     }
-
-    invariant every id: Int { tally_in(groups, id) == tally(pupils[..at], span, id) }
 
     add_pupil(edit groups, pupil, span)
   }

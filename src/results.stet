@@ -19,10 +19,6 @@ pub spec fn is_rounded(mean: Points, total: Int, weights: Int) -> Bool {
   weights > 0 and -weights <= miss <= weights and (-weights < miss < weights or mean.units % 2 == 0)
 }
 
-pub proof fn rounding_is_unique(a: Points, b: Points, total: Int, weights: Int) {
-  claim if is_rounded(a, total, weights) and is_rounded(b, total, weights) { a == b }
-}
-
 // Returns none if the group is too small to report fairly.
 pub fn of_group(group: [Contribution]) -> Result? {
   claim (result is none) == (group.size < 10)

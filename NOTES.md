@@ -10,6 +10,7 @@ SPEC.md is a short brief, so these were decided here.
 5. **Is a lesson on the day of an assessment before it or after it?** After. A lesson on the day of the first assessment counts, and one on the day of the second doesn't.
 6. **Is attendance recorded?** No. A pupil on the class list is taken to have had the lesson.
 7. **May a teacher learn that a colleague has scored a pupil whom they both had during one assessment?** Yes. A pupil has one score in it, so the second teacher's is refused. They aren't told its points or its day.
+8. **Whose is a pupil's entry in the register?** Any school's that has ever listed them. A clerk may enrol any pupil on days when they're on no list, however long ago, and may then correct their name and number.
 
 ## Rules that must always hold
 1. A pupil's shares add up to exactly the change in their score, and follow the lessons that they had with each teacher.
@@ -21,7 +22,7 @@ SPEC.md is a short brief, so these were decided here.
 7. Only a school's own clerks change its records. Only a pupil's own teachers and the adviser see or change their scores. Someone who didn't have the pupil during an assessment can't tell whether there's a score in it.
 
 ## Other rules
-- A hundredth that's left over goes to the share that lost most in rounding, and in a tie to whoever taught the pupil first. A count of lessons is only rounded to be shown.
+- A hundredth that's left over goes to the share that lost most in rounding, and in a tie to whoever taught the pupil first. A count of lessons is only rounded to be shown. It and a weighted mean go to the even hundredth in a tie.
 - Scores are compared as they are, so both assessments have to use one scale.
 - A report is about every pupil who has either score, or was on a class list at some time from the first assessment's first day to the second's last. It's refused until the second has begun.
 - Where a pupil has no score, their lessons and stretches run from the first assessment's last day, or up to the second's first day.

@@ -72,17 +72,27 @@ The reports are for advisers, and take the ids of two assessments as `from` and 
 
 ## What's proved, and what isn't
 
-**Proved,** for any records that the calculation is given:
-- A pupil's reported shares add up to exactly their change in score.
-- A pupil is reported as unmeasured, with no change and no shares, exactly when they lack a score.
-- The calculation gives a teacher a share exactly when they gave the pupil a lesson between the two scores: the pupil was on the class list, the lesson was timetabled, the class was open, and the teacher was assigned or standing in, and not away.
-- Given a pupil's lessons, each share is less than 0.01 from its exact proportion, and is never a loss for a pupil who gained, or a gain for one who lost.
-- A teacher's line has a result exactly when it counts 10 or more measured pupils. Given those pupils, the total is exact and the weighted mean is right to the nearest hundredth.
-- A pupil's stretches count as many missed lessons as their history has.
+**Proved,** for any records that the calculation is given, whenever it gives an answer. Here a teacher *gave a pupil a lesson* if the pupil was on the class list, the lesson was timetabled, the class was open, and the teacher was assigned or standing in, and not away.
 
-**Checked by the database** at each write: a pupil is on one class list at a time, a class has one lesson in a period, a lesson of an assignment has one cover, cover lies within its assignment, assessments don't overlap, and a score lies within its assessment. Tests try to break each of these.
+In the pupils' report:
+- A pupil is unmeasured, with no change and no shares, exactly when they lack a score. Otherwise their shares add up to exactly their change in score.
+- Each teacher who gave a measured pupil a lesson between the two scores has one share, and no other teacher has any. A share is nobody's only if there were no lessons.
+- Each share is less than 0.01 from that teacher's exact proportion of the pupil's lessons, with a lesson taught together divided equally. The lessons beside it are right to the nearest hundredth.
+- A pupil's stretches count as many missed lessons as were on their timetable and weren't taught.
+
+In the teachers' report:
+- There's one line for each teacher who gave any pupil a lesson. It counts just the measured and unmeasured pupils whom they taught, and the measured ones' lessons with them.
+- It has a result exactly when 10 or more of those pupils are measured. `weighted_change` is their weighted mean to the nearest hundredth, and `credited` is exactly the total of the teacher's shares in the pupils' report.
+- Leaving out an unmeasured pupil changes nobody's result.
+
+In the untaught report, each stretch in the pupils' report has a line, which lists just the pupils who had it, and there are no other lines.
+
+These proofs start from the loaded records, and stop at the reports' lines. They don't rule out a panic, which would fail that request. It's also proved that entering a score asks for the table of scores only after the caller's check for that pupil and day has passed. What that check's SQL finds is only tested.
+
+**Checked by the database** at each write: a pupil is on one class list at a time, a class has one lesson in a period, a lesson of an assignment has one cover, cover lies within its assignment, a class has at most 16 assignments on a day, assessments don't overlap, and a score lies within its assessment. Tests try to break each of these. It's the first two, and no proof, that keep a lesson from being counted twice.
 
 **Only tested:**
-- Loading the records, joining the proved steps, gathering each teacher's pupils, the days and reasons of stretches, and the JSON that's sent. All three reports are compared with a separate model on random districts.
-- Who may see and change what, by examples and by a search that tries one school's requests on another's records.
-- Retries, restarts and size. test/district.py runs a school year through the built program. With 30,000 pupils, a report on a year took about a second, and one on 27 years took 12.
+- Choosing a report's pupils, loading their records, where a pupil's stretches begin and end and their classes and reasons, the order of lines, and the JSON that's sent, with the district's counts of pupils. All three reports are compared with a separate model on random districts. Examples test who gets a hundredth that's left over.
+- Who may see and change what. A teacher's pupils and scores are compared with that model, and a search tries one school's requests on another's records.
+- That a clerk, or a teacher who didn't have a pupil during an assessment, can't tell whether the pupil has a score in it. Their replies from each route are compared with and without the score. How long a reply takes isn't compared.
+- Races, retries, restarts and size. test/district.py runs a school year through the built program. With 30,000 pupils, a report on a year took about a second, and one on 27 years took 12.

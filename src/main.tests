@@ -141,6 +141,18 @@ test "a clerk corrects the name of their own pupil, and not another school's" {
   })
 }
 
+test "listing another school's pupil on a day long ago doesn't let a clerk rename them" {
+  with_server(() => {
+    (goris, sisian) = (add_school("Goris"), add_school("Sisian"))
+    aram = goris.add_pupil("Aram")
+    expect goris.enrol(aram, goris.add_class()).status() == 201
+    expect sisian.enrol(aram, sisian.add_class(), dated("01-01", "01-01")).status() == 201
+
+    expect sisian.clerk.put("/pupils/{aram}", body("'number':'9','name':'X'")).status() == 404
+    expect goris.clerk.get("/pupils?number=ARAM").text_at("items.0.name") == "Aram"
+  })
+}
+
 test "a class has one lesson in a period, and its timetable can change" {
   with_server(() => {
     school = add_school("Goris")

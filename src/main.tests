@@ -153,6 +153,36 @@ test "listing another school's pupil on a day long ago doesn't let a clerk renam
   })
 }
 
+// This tries every way to put a pupil on either school's list, or on neither, on each of four days.
+// Today is 2027-03-01.
+test "whatever the lists say of other days, a pupil's entry is their school's alone" {
+  with_server(() => {
+    both = [add_school("Goris"), add_school("Sisian")]
+    class_ids = both.map(school => school.add_class())
+    (days, today, neither) = (["2000-01-01", "2027-02-28", "2027-03-01", "2027-03-02"], 2, 2)
+    for way in 0..81 {
+      pupil = both[0].add_pupil("P{way}")
+      listed_by = List.filled_by(days.size, at => way / 3.pow(at) % 3)
+      for at, i in listed_by {
+        if i == neither { continue }
+        one_day = "'first_day':'{days[at]}','last_day':'{days[at]}'"
+        expect both[i].enrol(pupil, class_ids[i], one_day).status() == 201
+      }
+
+      for i, school in both {
+        may_correct = if listed_by[today] == neither {
+          listed_by.has(i) or listed_by.all(who => who == neither)
+        } else {
+          listed_by[today] == i
+        }
+
+        reply = school.clerk.put("/pupils/{pupil}", body("'number':'{way}-{i}','name':'X'"))
+        expect reply.status() == if may_correct { 204 } else { 404 }
+      }
+    }
+  })
+}
+
 test "a class has one lesson in a period, and its timetable can change" {
   with_server(() => {
     school = add_school("Goris")

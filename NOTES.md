@@ -10,7 +10,7 @@ SPEC.md is a short brief, so these were decided here.
 5. **Is a lesson on the day of an assessment before it or after it?** After. A lesson on the day of the first assessment counts, and one on the day of the second doesn't.
 6. **Is attendance recorded?** No. A pupil on the class list is taken to have had the lesson.
 7. **May a teacher learn that a colleague has scored a pupil whom they both had during one assessment?** Yes. A pupil has one score in it, so the second teacher's is refused. They aren't told its points or its day.
-8. **Whose is a pupil's entry in the register?** Any school's that has ever listed them. A clerk may enrol any pupil on days when they're on no list, however long ago, and may then correct their name and number.
+8. **Who may correct the name and number of a pupil who is on no list today, as in the summer?** Any school that has them on a list for some other day, and every school if none has. A clerk may enrol any pupil on a free day, so any clerk can get that right. The alternative is for the adviser to approve each move between schools.
 
 ## Rules that must always hold
 1. A pupil's shares add up to exactly the change in their score, and follow the lessons that they had with each teacher.
@@ -19,7 +19,7 @@ SPEC.md is a short brief, so these were decided here.
 4. A pupil who lacks either score is reported as unmeasured, and moves nobody's result.
 5. No result is given for a teacher whose group is too small.
 6. No lesson is counted twice. A pupil is in one class at a time, and a class has one lesson in a period.
-7. Only a school's own clerks change its records. Only a pupil's own teachers and the adviser see or change their scores. Someone who didn't have the pupil during an assessment can't tell whether there's a score in it.
+7. Only a school's own clerks change its records, or the name or number of a pupil who is on its lists today. Only a pupil's own teachers and the adviser see or change their scores. Someone who didn't have the pupil during an assessment can't tell whether there's a score in it.
 
 ## Other rules
 - A hundredth that's left over goes to the share that lost most in rounding, and in a tie to whoever taught the pupil first. A count of lessons is only rounded to be shown. It and a weighted mean go to the even hundredth in a tie.
@@ -34,6 +34,5 @@ SPEC.md is a short brief, so these were decided here.
 - A teacher may be recorded in two classes in the same period, as when classes are merged, and is credited in both. Clashes between schools aren't detected.
 - A teacher who is away may still enter scores for their class. A score can't be dated after today in Armenia.
 - A class may have at most 16 assignments in force on one day. Days are in the years 2000 to 2099, and names have up to 200 characters.
-- A clerk may correct the name or number of a pupil who is or was on their school's lists, or who has never been on any.
 - Accounts, schools, classes and pupils are never deleted, and an account's role and school never change. Revoking account 1's token doesn't affect ADMIN_TOKEN.
 - Corrections replace what was there, so an old report changes when its records do.

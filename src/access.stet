@@ -176,9 +176,16 @@ pub fn check_pupil(edit tx: Tx, id: Int) {
   _ = tx.find<Found>(Pupils.rows(), id) else fail error.not_found("there's no such pupil")
 }
 
-// Those who are or were in the clerk's school, and those who have yet to be in any.
+// Those whom the clerk's school has listed, and those who have yet to be on any list. Any clerk can
+// list a pupil on a free day, so that gives no right to one who is in another school today.
 pub fn own_pupils(clerk: Clerk) -> Editable<Pupils> {
-  Pupils.rows().where("""
+  not_elsewhere = Pupils.rows().where("""
+    not exists (
+      select 1 from {Enrolments.rows()} e join {classes()} k on k.id = e.class_id
+      where e.pupil_id = pupil.id and k.school_id <> {clerk.school_id}
+        and daterange(e.first_day, e.last_day, '[]') @> {calendar.today()}::date)
+    """)
+  not_elsewhere.where("""
     exists (select 1 from {own_enrolments(clerk)} own where own.pupil_id = pupil.id)
     or not exists (select 1 from {Enrolments.rows()} other where other.pupil_id = pupil.id)
     """)

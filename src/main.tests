@@ -276,6 +276,18 @@ test "cover stays within its assignment, and a lesson has one substitute" {
   })
 }
 
+test "cover for a Thursday is refused on the teacher's assignment for Mondays" {
+  with_server(() => {
+    (school, anna, sona) = (add_school("Goris"), add_teacher("Anna"), add_teacher("Sona"))
+    class = school.add_class()
+    mondays = school.assign(anna, class, "'weekday':1,{dated("09-01")}").int_at("id")
+    thursdays = school.assign(anna, class, "'weekday':4,{dated("09-01")}").int_at("id")
+
+    expect school.cover(mondays, sona, dated("09-10", "09-10")).status() == 409
+    expect school.cover(thursdays, sona, dated("09-10", "09-10")).status() == 201
+  })
+}
+
 test "a teacher sees only the pupils who were in a class while they had it" {
   with_server(() => {
     (school, anna, sona) = (add_school("Goris"), add_teacher("Anna"), add_teacher("Sona"))

@@ -288,6 +288,40 @@ test "cover for a Thursday is refused on the teacher's assignment for Mondays" {
   })
 }
 
+// Each span of up to a week is sent as a new record's days, and as a correction of another's.
+test "a record for one weekday is taken exactly when its days include that weekday" {
+  path = each("/slots", "/assignments", "/covers")
+  weekday = each(1, 4, 7)
+  with_server(() => {
+    (school, anna) = (add_school("Goris"), add_teacher("Anna"))
+    (clerk, class) = (school.clerk, school.add_class())
+    slot = "'class_id':{class},'weekday':{weekday},'period':1"
+    assignment = "{slot},'teacher_id':{anna.id}"
+    terms = match path {
+      "/slots" => slot
+      "/assignments" => assignment
+      else => "'assignment_id':{add(clerk, "/assignments", "{assignment},{dated("09-01")}")}"
+    }
+
+    // The 14th is a Monday.
+    for first in 14..=20 {
+      for last in first..first + 7 {
+        days = dated("09-{first}", "09-{last}")
+        has_weekday = first <= 13 + weekday <= last or first <= 20 + weekday <= last
+
+        added = send(clerk, path, "{terms},{days}")
+        expect added.status() == if has_weekday { 201 } else { 409 }
+        if has_weekday { _ = clerk.delete("{path}/{added.int_at("id")}") }
+
+        id = add(clerk, path, "{terms},{dated("09-{first}")}")
+        corrected = clerk.put("{path}/{id}/days", body(days))
+        expect corrected.status() == if has_weekday { 204 } else { 409 }
+        _ = clerk.delete("{path}/{id}")
+      }
+    }
+  })
+}
+
 test "a teacher sees only the pupils who were in a class while they had it" {
   with_server(() => {
     (school, anna, sona) = (add_school("Goris"), add_teacher("Anna"), add_teacher("Sona"))

@@ -30,6 +30,7 @@ SPEC.md is a short brief, so these were decided here.
 - Pupils who had the very same stretch share a line, which lists each of them once. If they had it twice, by missing two lessons of one day with a taught one between, there are two such lines.
 - A small group's result is held back for fairness and not for secrecy. The adviser still sees each pupil's shares.
 - A substitute takes only the lessons of the assignment that they cover. If the substitute is away in turn, the clerk shortens their cover and adds another.
+- A slot, an assignment or its cover is refused if it's for one weekday and none of its days is on that. So one that ends before that weekday first comes has to be deleted.
 - A teacher who is recorded as away from a lesson gets nothing for it, even if they're also named as a colleague's substitute in it.
 - A teacher may be recorded in two classes in the same period, as when classes are merged, and is credited in both. Clashes between schools aren't detected.
 - A teacher who is away may still enter scores for their class. A score can't be dated after today in Armenia.

@@ -233,7 +233,7 @@ pub type Assignments {}
 
 Assignments is tables.Shared {
   name = "assignment"
-  fixed = ["class_id", "teacher_id"]
+  fixed = ["class_id", "teacher_id", "weekday"]
 }
 
 pub fn assignments() -> Rows<Assignments> { Assignments.rows().read_only() }

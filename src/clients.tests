@@ -31,11 +31,15 @@ fn add_account(name: Str, fields: Str) -> Person {
 
 pub fn add_teacher(name: Str) -> Person { add_account(name, "'role':'teacher'") }
 
+pub fn add_clerk(name: Str, school_id: Int) -> TestClient {
+  add_account(name, "'role':'clerk','school_id':{school_id}").client
+}
+
 pub data School { id: Int, clerk: TestClient }
 
 pub fn add_school(name: Str) -> School {
   id = add(adviser(), "/schools", "'name':'{name}'")
-  School { id, clerk: add_account("clerk of {name}", "'role':'clerk','school_id':{id}").client }
+  School { id, clerk: add_clerk("clerk of {name}", id) }
 }
 
 // The fields for a record's days, given as months and days of 2026, such as "09-01".

@@ -10,6 +10,7 @@ table Conflict             | message: Literal {
   pupil_number_taken       | "another pupil has that number"
   pupil_already_enrolled   | "the pupil is on a class list on some of those days, so end that first"
   period_taken             | "the class already has a lesson in that period on some of those days"
+  days_lack_weekday        | "none of those days is on the record's weekday"
   teacher_already_assigned | "the teacher is already assigned to some of those lessons"
   already_covered          | "the assignment already has cover for some of those lessons"
   assignment_has_cover     | "the assignment has cover, so delete that first"

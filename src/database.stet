@@ -5,6 +5,15 @@ import server/idempotency_sql
 
 pub type Migrations {}
 
+const cover_has_weekday: Literal = """
+  not exists (
+    select 1 from assignment a
+    where a.id = new.assignment_id
+      and (a.weekday - extract(isodow from new.first_day)::int + 7) % 7 > new.last_day - new.first_day)
+  """
+
+const cover_lacks_weekday: Literal = "none of those days is on the assignment's weekday"
+
 // At startup the server runs any of these that it hasn't run before. To change a table, add a step
 // at the end, and never edit one that has run.
 //
@@ -204,5 +213,24 @@ pub Migrations is db.Schema {
         """,
       message: "a score has to be taken within the days of its assessment",
     ),
+    // A record with no day on its weekday would count for nothing. These compare the wait for that
+    // weekday with the record's length. They only check writes, so that a row which was stored
+    // before them can't stop the server from starting.
+    db.step(
+      "slot_has_weekday",
+      """
+        alter table slot add constraint days_lack_weekday check (
+          (weekday - extract(isodow from first_day)::int + 7) % 7 <= last_day - first_day) not valid
+        """,
+    ),
+    db.step(
+      "assignment_has_weekday",
+      """
+        alter table assignment add constraint days_lack_weekday check (
+          (weekday - extract(isodow from first_day)::int + 7) % 7 <= last_day - first_day) not valid
+        """,
+    ),
+    db_rules.on_insert("new_cover_has_weekday", "cover", cover_has_weekday, cover_lacks_weekday),
+    db_rules.on_update("cover_keeps_weekday", "cover", cover_has_weekday, cover_lacks_weekday),
   ]
 }

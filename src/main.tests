@@ -1,5 +1,6 @@
 // These tests run the real server beside an empty database, on a simulated network and clock.
 import keys { FakeKeys }
+import sql
 import tasks
 import server/access_test { Customer }
 import server/db { Schema }
@@ -322,6 +323,28 @@ test "a record for one weekday is taken exactly when its days include that weekd
   })
 }
 
+test "stored records that lack their weekday don't stop an upgrade, and can be corrected" {
+  // The 10th is a Thursday, and these are all for Mondays.
+  stored: Sql = """
+    insert into school (name) values ('Goris');
+    insert into class (school_id, name) values (1, '2A');
+    insert into account (name, role) values ('Anna', 'teacher');
+    insert into slot (class_id, weekday, period, first_day, last_day)
+      values (1, 1, 1, '2026-09-10', '2026-09-10');
+    insert into assignment (class_id, teacher_id, weekday, first_day, last_day)
+      values (1, 2, 1, '2026-09-10', '2026-09-10');
+    insert into cover (assignment_id, first_day, last_day) values (1, '2026-09-10', '2026-09-10')
+    """
+  test_db.run(main, database.Migrations.steps[..16], inserts: [stored], () => {
+    clerk = clients.add_clerk("Karine", 1)
+    expect clerk.put("/slots/1/days", body(dated("09-10", "09-13"))).text_at("code")
+      == "days_lack_weekday"
+    for path in ["/slots", "/assignments", "/covers"] {
+      expect clerk.put("{path}/1/days", body(dated("09-10", "09-14"))).status() == 204
+    }
+  })
+}
+
 test "a teacher sees only the pupils who were in a class while they had it" {
   with_server(() => {
     (school, anna, sona) = (add_school("Goris"), add_teacher("Anna"), add_teacher("Sona"))
@@ -636,7 +659,8 @@ fn set_up_school(name: Str) -> Customer {
   days = dated("09-01", "12-31")
 
   _ = school.enrol(pupil, class, days)
-  _ = school.schedule(class, weekday: 1, days: days)
+  slot = school.schedule(class, weekday: 1, days: days)
+  _ = school.clerk.put("/slots/{slot.int_at("id")}/days", body(days))
   _ = add(school.clerk, "/closures", "'class_id':{class},'reason':'{name}',{days}")
   _ = add(school.clerk, "/closures", "'reason':'{name}',{days}")
   cover = school.cover(school.assign(teacher, class, days).int_at("id"), substitute, days)

@@ -43,3 +43,8 @@ test "a stretch doesn't run from one class into another" {
   expect stretches_of(enrolments)
     == [stretch(7, 10, 1, :no_teacher, 2), stretch(14, 24, 2, :no_teacher, 4)]
 }
+
+test "days on a class list aren't reported as days on none, even if they had no lesson" {
+  expect stretches_of([enrolment(class_with([duty(anna)]), days(18, 20))])
+    == [stretch(7, 17, none, :no_class, 0), stretch(21, 27, none, :no_class, 0)]
+}

@@ -107,6 +107,10 @@ spec fn was_taught(class: Class, slot: Slot, day: Date) -> Bool {
   is_held(class, slot, day) and team(class, slot, day).size() > 0
 }
 
+pub spec fn Class.has_timetable(self, day: Date) -> Bool {
+  any slot in @slots { is_during(day, slot.days) }
+}
+
 // How many lessons were taught on this day, by anyone.
 pub spec fn Class.lessons_given(self, day: Date) -> Int {
   @slots.count(slot => was_taught(self, slot, day))
@@ -210,6 +214,10 @@ pub fn Class.outcomes_on(self, day: Date) -> List<Outcome> {
 
   claim result.count(outcome => outcome is :taught(_)) == @lessons_given(day)
   claim result.count(outcome => outcome.is_missed()) == @lessons_missed(day)
+  claim every outcome in result {
+    outcome is not :untaught(:no_class)
+      and (outcome is :untaught(:no_timetable)) == not @has_timetable(day)
+  }
 
   if not @slots.any(slot => slot.days.has(day)) { return [:untaught(:no_timetable)] }
 

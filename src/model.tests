@@ -85,22 +85,33 @@ fn District.in_the_room(self, class: Int, day: Int, period: Int) -> List<Int> {
   present.filter(teacher => not absent.has(teacher))
 }
 
-// `why_not` is empty for a lesson that was taught.
-pub data Entry { day: Int, class: Int?, teachers: List<Int> = [], why_not: Text = "" }
+// `why_not` is empty for a lesson that was taught. On a day with no class or no timetable, `since`
+// is the last day on which the pupil had both.
+pub data Entry {
+  day: Int,
+  class: Int?,
+  teachers: List<Int> = [],
+  why_not: Text = "",
+  since: Int = 0,
+}
 
 pub fn District.diary(self, pupil: Int) -> List<Entry> {
   start = @first_sittings.get(pupil)?.day else first_closes
   end = @second_sittings.get(pupil)?.day else second_opens
 
-  var diary = List<Entry>()
+  var diary = List<Entry>(), since = 0
   for day in start..end {
     class = @class_on(pupil, day) else {
-      diary.push(Entry { day, class: none, why_not: "no_class" })
+      diary.push(Entry { day, class: none, why_not: "no_class", since })
       continue
     }
 
     timetable = @timetable.filter(weekly => weekly.class == class and weekly.range.has(day))
-    if timetable.is_empty() { diary.push(Entry { day, class, why_not: "no_timetable" }) }
+    if timetable.is_empty() {
+      diary.push(Entry { day, class, why_not: "no_timetable", since })
+    } else {
+      since = day
+    }
 
     is_closed = @closures.any(shut => {
       shut.school == @school_of[class] and (shut.class else class) == class and shut.range.has(day)
@@ -135,7 +146,7 @@ pub data Gap { first_day: Text, last_day: Text, class_id: Int?, reason: Text, mi
 pub fn District.gaps(self, pupil: Int) -> List<Gap> {
   diary = @diary(pupil)
   var gaps = List<Gap>()
-  for run in diary.chunks_by(entry => (entry.class, copy entry.why_not)) {
+  for run in diary.chunks_by(entry => (entry.class, copy entry.why_not, entry.since)) {
     if run[0].why_not == "" { continue }
     gaps.push(Gap {
       first_day: date(run[0].day),

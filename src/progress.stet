@@ -56,6 +56,24 @@ spec fn missed_on(enrolments: [Enrolment], day: Date) -> Int {
   })
 }
 
+// If `outcome` says that the pupil had no class or no timetable on this day, their records agree.
+pub spec fn is_borne_out(
+  enrolments: [Enrolment],
+  day: Date,
+  class_id: Int?,
+  outcome: Outcome,
+) -> Bool {
+  match outcome {
+    :untaught(:no_class) => every enrolment in enrolments { not is_during(day, enrolment.days) }
+    :untaught(:no_timetable) => any enrolment in enrolments {
+      is_during(day, enrolment.days)
+        and class_id == enrolment.class.id
+        and not enrolment.class.has_timetable(day)
+    }
+    else => true
+  }
+}
+
 // These four are about the days from `start` to the one before `end`.
 pub spec fn Pupil.was_taught_by(self, teacher_id: Int, start: Date, end: Date) -> Bool {
   any day in start.through(end) {
@@ -76,6 +94,10 @@ pub spec fn Pupil.lessons_missed(self, start: Date, end: Date) -> Int {
 }
 
 fn events_on(enrolments: [Enrolment], day: Date) -> List<Event> {
+  claim every event in result {
+    is_borne_out(enrolments, event.day, event.class_id, event.outcome)
+  }
+
   claim result.count(event => event.outcome.is_missed()) == missed_on(enrolments, day)
   claim result.count(event => event.outcome is :taught(_)) == lessons_on(enrolments, day)
   claim every id: Int {
@@ -119,6 +141,10 @@ fn events_in(class: Class, day: Date) -> List<Event> {
 
 // `end` is left out, so that a lesson on the day of an assessment belongs to one span only.
 pub fn Pupil.history(self, start: Date, end: Date) -> List<Event> {
+  claim every event in result {
+    is_borne_out(@enrolments, event.day, event.class_id, event.outcome)
+  }
+
   claim result.count(event => event.outcome is :taught(_)) == @lessons_had(start, end)
   claim result.count(event => event.outcome.is_missed()) == @lessons_missed(start, end)
   claim every id: Int {

@@ -112,6 +112,15 @@ pub fn of_pupil(pupil: Pupil, span: Span) -> PupilLine {
   claim result.untaught.sum(stretch => stretch.missed_lessons)
     == pupil.lessons_missed(span.start_for(pupil), span.end_for(pupil))
 
+  // A pupil is never shown without a class or a timetable on a day when they had one.
+  claim every stretch in result.untaught {
+    every day: Date {
+      if stretch.first_day <= day <= stretch.last_day {
+        progress.is_borne_out(pupil.enrolments, day, stretch.class_id, :untaught(stretch.reason))
+      }
+    }
+  }
+
   claim result.before == pupil.before and result.after == pupil.after
 
   // The other two reports are claimed in these same terms.

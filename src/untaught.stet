@@ -15,6 +15,19 @@ pub data Stretch {
 
 pub Stretch is Json { writes_null = true }
 
+spec fn Stretch.is_unbroken_in(self, events: [Event]) -> Bool {
+  every day: Date {
+    if @first_day <= day <= @last_day {
+      any event in events {
+        event.day == day
+          and event.class_id == @class_id
+          and event.outcome is :untaught(reason)
+          and reason == @reason
+      }
+    }
+  }
+}
+
 table lessons_missed_for(reason: Reason) -> Size {
   :closed or :no_teacher     => 1
   :no_class or :no_timetable => 0
@@ -25,6 +38,11 @@ pub fn stretches(events: [Event]) -> List<Stretch> {
   // No missed lesson goes unreported, or is reported twice.
   claim result.sum(stretch => stretch.missed_lessons)
     == events.count(event => event.outcome.is_missed())
+
+  // A stretch that's of days, and not of missed lessons, has no day that wasn't like that.
+  claim every stretch in result {
+    if stretch.reason is :no_class | :no_timetable { stretch.is_unbroken_in(events) }
+  }
 
   var found = List<Stretch>(), is_open = false
   for event in events {

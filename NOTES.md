@@ -26,7 +26,7 @@ SPEC.md is a short brief, so these were decided here.
 - Scores are compared as they are, so both assessments have to use one scale.
 - A report is about every pupil who has either score, or was on a class list at some time from the first assessment's first day to the second's last. It's refused until the second has begun.
 - Where a pupil has no score, their lessons and stretches run from the first assessment's last day, or up to the second's first day.
-- A stretch ends at a taught lesson, or when its class or reason changes. Holidays are `closed` stretches, and a weekend between two class lists is a `no_class` one.
+- A stretch ends at a taught lesson, or when its class or reason changes. One of missed lessons runs over days when the pupil had none due, whatever list they were on. Holidays are `closed` stretches, and a weekend between two class lists is a `no_class` one.
 - Pupils who had the very same stretch share a line, which lists each of them once. If they had it twice, by missing two lessons of one day with a taught one between, there are two such lines.
 - A small group's result is held back for fairness and not for secrecy. The adviser still sees each pupil's shares.
 - A substitute takes only the lessons of the assignment that they cover. If the substitute is away in turn, the clerk shortens their cover and adds another.

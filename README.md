@@ -79,6 +79,7 @@ In the pupils' report:
 - Each teacher who gave a measured pupil a lesson between the two scores has one share, and no other teacher has any. A share is nobody's only if there were no lessons.
 - Each share is less than 0.01 from that teacher's exact proportion of the pupil's lessons, with a lesson taught together divided equally. The lessons beside it are right to the nearest hundredth.
 - A pupil's stretches count as many missed lessons as were on their timetable and weren't taught.
+- On every day of a `no_class` stretch the pupil was on no list, and on every day of a `no_timetable` one they were in that class and it had no timetable.
 
 In the teachers' report:
 - There's one line for each teacher who gave any pupil a lesson. It counts just the measured and unmeasured pupils whom they taught, and the measured ones' lessons with them.
@@ -92,7 +93,7 @@ These proofs start from the loaded records, and stop at the reports' lines. They
 **Checked by the database** at each write: a pupil is on one class list at a time, a class has one lesson in a period, a lesson of an assignment has one cover, cover lies within its assignment, a slot, an assignment or cover that's for one weekday has a day on it, a class has at most 16 assignments on a day, assessments don't overlap, and a score lies within its assessment. Tests try to break each of these. It's the first two, and no proof, that keep a lesson from being counted twice.
 
 **Only tested:**
-- Choosing a report's pupils, loading their records, where a pupil's stretches begin and end and their classes and reasons, the order of lines, and the JSON that's sent, with the district's counts of pupils. All three reports are compared with a separate model on random districts. Examples test who gets a hundredth that's left over.
+- Choosing a report's pupils, loading their records, the rest of where a pupil's stretches begin and end and of their classes and reasons, the order of lines, and the JSON that's sent, with the district's counts of pupils. All three reports are compared with a separate model on random districts. Examples test who gets a hundredth that's left over.
 - Who may see and change what. A teacher's pupils and scores are compared with that model, and a search tries one school's requests on another's records. Correcting a pupil is tried with two schools' past, present and future lists.
 - That a clerk, or a teacher who didn't have a pupil during an assessment, can't tell whether the pupil has a score in it. Their replies from each route are compared with and without the score. How long a reply takes isn't compared.
 - Races, retries, restarts and size. test/district.py runs a school year through the built program. With 30,000 pupils, a report on a year took about a second, and one on 27 years took 12.

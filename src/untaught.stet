@@ -33,6 +33,14 @@ table lessons_missed_for(reason: Reason) -> Size {
   :no_class or :no_timetable => 0
 }
 
+// On a day with no event, the pupil had a class and a timetable, but no lesson was due. So only a
+// stretch of missed lessons can run over one.
+fn Stretch.runs_on_to(self, day: Date, class_id: Int?, reason: Reason) -> Bool {
+  @reason == reason
+    and @class_id == class_id
+    and (reason is :closed | :no_teacher or day.day_number() == @last_day.day_number() + 1)
+}
+
 // A stretch ends at a lesson that was taught, or when its class or its reason changes.
 pub fn stretches(events: [Event]) -> List<Stretch> {
   // No missed lesson goes unreported, or is reported twice.
@@ -52,10 +60,7 @@ pub fn stretches(events: [Event]) -> List<Stretch> {
     }
 
     (day, class_id, missed_lessons) = (event.day, event.class_id, lessons_missed_for(reason))
-    if is_open
-        and edit found.last() is some(last)
-        and last.reason == reason
-        and last.class_id == class_id {
+    if is_open and edit found.last() is some(last) and last.runs_on_to(day, class_id, reason) {
       last.last_day = day
       last.missed_lessons += missed_lessons
     } else {

@@ -630,6 +630,24 @@ test "the adviser sees the untaught stretches, and the pupils in each" {
   })
 }
 
+test "a school with thousands of classes and closures doesn't stop the district's reports" {
+  crowd: Sql = """
+    insert into school (name) values ('Goris');
+    insert into class (school_id, name) select 1, n from generate_series(1, 2000) n;
+    insert into pupil (number, name) select n, 'P' from generate_series(1, 2000) n;
+    insert into enrolment (class_id, pupil_id, first_day) select id, id, '2026-09-01' from pupil;
+    insert into closure (school_id, reason, first_day, last_day)
+      select 1, 'Snow', '2026-09-21', '2026-09-21' from generate_series(1, 2000)
+    """
+  test_db.run(main, database.Migrations.steps, inserts: [crowd], () => {
+    _ = add_assessment("September", dated("09-07", "09-11"))
+    _ = add_assessment("October", dated("10-19", "10-23"))
+    for report in ["teachers", "pupils", "untaught"] {
+      expect adviser().get("/reports/{report}?from=1&to=2").status() == 200
+    }
+  })
+}
+
 test "the reports, and who has each score, agree with a plain model of a random district" {
   set_time_limit(5m)
   seed = each(0..20)

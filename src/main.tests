@@ -630,21 +630,47 @@ test "the adviser sees the untaught stretches, and the pupils in each" {
   })
 }
 
+// Closures are the only records that can pile up on one day, since constraints limit the others.
 test "a school with thousands of classes and closures doesn't stop the district's reports" {
-  crowd: Sql = """
+  set_time_limit(2m)
+  school: Sql = """
     insert into school (name) values ('Goris');
+    insert into account (name, role) values ('Anna', 'teacher');
     insert into class (school_id, name) select 1, n from generate_series(1, 2000) n;
     insert into pupil (number, name) select n, 'P' from generate_series(1, 2000) n;
     insert into enrolment (class_id, pupil_id, first_day) select id, id, '2026-09-01' from pupil;
-    insert into closure (school_id, reason, first_day, last_day)
-      select 1, 'Snow', '2026-09-21', '2026-09-21' from generate_series(1, 2000)
+    insert into slot (class_id, weekday, period, first_day) select id, 1, 1, '2026-09-01' from class;
+    insert into assignment (class_id, teacher_id, first_day) select id, 2, '2026-09-01' from class
     """
-  test_db.run(main, database.Migrations.steps, inserts: [crowd], () => {
+  the_same: Sql = """
+    insert into closure (school_id, reason, first_day, last_day)
+    select 1, 'Snow', '2026-09-21', '2026-09-21' from generate_series(1, 2000)
+    """
+  overlapping: Sql = """
+    insert into closure (school_id, reason, first_day, last_day)
+    select 1, 'Snow', date '2026-09-27' - n, '2026-09-27' from generate_series(1, 2000) n
+    """
+  endless: Sql = """
+    insert into closure (school_id, reason, first_day)
+    select 1, 'Snow', date '2026-09-27' - n from generate_series(1, 2000) n
+    """
+  one_each: Sql = """
+    insert into closure (school_id, class_id, reason, first_day)
+    select 1, id, 'Snow', '2026-09-22' from class
+    """
+
+  // There are five Mondays from 14 September to 12 October.
+  (pile, missed) = [(the_same, 1), (overlapping, 2), (endless, 5), (one_each, 3)][each(0..4)]
+  test_db.run(main, database.Migrations.steps, inserts: [school, pile], () => {
     _ = add_assessment("September", dated("09-07", "09-11"))
     _ = add_assessment("October", dated("10-19", "10-23"))
-    for report in ["teachers", "pupils", "untaught"] {
+    for report in ["teachers", "pupils"] {
       expect adviser().get("/reports/{report}?from=1&to=2").status() == 200
     }
+
+    reply = adviser().get("/reports/untaught?from=1&to=2")
+    expect reply.int_at("stretches.size") == 2000
+    expect reply.int_at("stretches.1999.missed_lessons") == missed
   })
 }
 

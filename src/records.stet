@@ -72,6 +72,19 @@ fn load_scores(
   Map.of(rows, row => (row.pupil_id, row.score))
 }
 
+data Closed is Row { school_id: Int, class_id: Int?, days: Days }
+
+// Any number of closures may overlap, and each class gets a copy of its school's. Merging them
+// leaves it no more of those than the report has days.
+fn closed_days(pair: Pair) -> Rows<Closed> {
+  """
+    select school_id, class_id, lower(days) as first_day, upper(days) - 1 as last_day
+    from (
+      select school_id, class_id, unnest(range_agg(daterange(first_day, last_day, '[]'))) as days
+      from {access.closures()} where {pair.in_force()} group by school_id, class_id) merged
+    """
+}
+
 data SlotRow is Row { class_id: Int, slot: Slot }
 data ClosureRow is Row { class_id: Int, days: Days }
 data AssignmentRow is Row { id: Int, class_id: Int, assignment: Assignment }
@@ -84,9 +97,9 @@ fn load_classes(edit tx: Tx, pair: Pair, ids: [Int]) -> Map<Int, Frozen<Class>> 
     """)
   closures = tx.all<ClosureRow>("""
     select k.id as class_id, first_day, last_day
-    from {access.classes()} k join {access.closures()} c
+    from {access.classes()} k join {closed_days(pair)} c
       on c.school_id = k.school_id and (c.class_id is null or c.class_id = k.id)
-    where k.id = any({ids}) and {pair.in_force()}
+    where k.id = any({ids})
     """)
   assignments = tx.all<AssignmentRow>("""
     select id, class_id, teacher_id, weekday, period, first_day, last_day from {access.assignments()}

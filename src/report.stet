@@ -34,9 +34,11 @@ fn stretches_of(pupil: Pupil, span: Span) -> List<Stretch> {
 // A shared lesson counts as a fraction, which is only rounded to be shown.
 type Lessons = Decimal(2)
 
-// `lessons` is this many parts, to the nearest hundredth of a lesson.
+// `lessons` is this many parts, to the nearest hundredth of a lesson, and in a tie to the even one.
 spec fn shows(lessons: Lessons, parts: Int) -> Bool {
-  -parts_per_lesson <= 2 * (lessons.units * parts_per_lesson - 100 * parts) <= parts_per_lesson
+  miss = 2 * (lessons.units * parts_per_lesson - 100 * parts)
+  -parts_per_lesson <= miss <= parts_per_lesson
+    and (-parts_per_lesson < miss < parts_per_lesson or lessons.units % 2 == 0)
 }
 
 fn as_lessons(parts: Int) -> Lessons {

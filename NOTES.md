@@ -9,8 +9,11 @@ SPEC.md is a short brief, so these were decided here.
 4. **How small is too small?** Fewer than 10 measured pupils. This counts heads, so a substitute who took one lesson of a large class does get a result, with their few lessons shown beside it.
 5. **Is a lesson on the day of an assessment before it or after it?** After. A lesson on the day of the first assessment counts, and one on the day of the second doesn't.
 6. **Is attendance recorded?** No. A pupil on the class list is taken to have had the lesson.
-7. **May a teacher learn that a colleague has scored a pupil whom they both had during one assessment?** Yes. A pupil has one score in it, so the second teacher's is refused. They aren't told its points or its day.
+7. **May a teacher learn that a colleague has scored a pupil whom they both had during one assessment?** Yes. A pupil has one score in it, so the second teacher's is refused. They aren't told its points or its day. The alternative is to keep a score for each teacher, and have the adviser choose.
 8. **Who may correct the name and number of a pupil who is on no list today, as in the summer?** Any school that has them on a list for some other day, and every school if none has. A clerk may enrol any pupil on a free day, so any clerk can get that right. The alternative is for the adviser to approve each move between schools.
+9. **Should there be a limit on what one school may record?** There's none, so clerks are trusted. One who made up 12,000 pupils, each missing every other lesson of a full timetable, would make the untaught report fail with 507 until they were taken off the lists. A limit needs the size of the largest real school.
+10. **Should a teacher be refused in two schools in the same period?** They aren't, since schools may number their periods differently. So if a clerk forgets to record that a teacher was away at another school, the teacher is credited in both.
+11. **Should a teacher who is away keep their class's scores?** They do, however long the cover lasts, and may enter and change them. The alternative is to leave those days' scores to the substitute and the adviser.
 
 ## Rules that must always hold
 1. A pupil's shares add up to exactly the change in their score, and follow the lessons that they had with each teacher.
@@ -19,7 +22,7 @@ SPEC.md is a short brief, so these were decided here.
 4. A pupil who lacks either score is reported as unmeasured, and moves nobody's result.
 5. No result is given for a teacher whose group is too small.
 6. No lesson is counted twice. A pupil is in one class at a time, and a class has one lesson in a period.
-7. Only a school's own clerks change its records, or the name or number of a pupil who is on its lists today. Only a pupil's own teachers and the adviser see or change their scores. Someone who didn't have the pupil during an assessment can't tell whether there's a score in it.
+7. Only a school's own clerks change its records, or the name or number of a pupil who is on its lists today. Only a pupil's own teachers and the adviser see or change their scores. Someone who didn't have the pupil during an assessment gets the same replies whether or not there's a score in it.
 
 ## Other rules
 - A hundredth that's left over goes to the share that lost most in rounding, and in a tie to whoever taught the pupil first. A count of lessons is only rounded to be shown. It and a weighted mean go to the even hundredth in a tie.
@@ -32,8 +35,8 @@ SPEC.md is a short brief, so these were decided here.
 - A substitute takes only the lessons of the assignment that they cover. If the substitute is away in turn, the clerk shortens their cover and adds another.
 - A slot, an assignment or its cover is refused if it's for one weekday and none of its days is on that. So one that ends before that weekday first comes has to be deleted.
 - A teacher who is recorded as away from a lesson gets nothing for it, even if they're also named as a colleague's substitute in it.
-- A teacher may be recorded in two classes in the same period, as when classes are merged, and is credited in both. Clashes between schools aren't detected.
-- A teacher who is away may still enter scores for their class. A score can't be dated after today in Armenia.
+- A teacher may be recorded in two classes in the same period, as when classes are merged, and is credited in both.
+- A score can't be dated after today in Armenia.
 - A class may have at most 16 assignments in force on one day. Days are in the years 2000 to 2099, and names have up to 200 characters.
 - Accounts, schools, classes and pupils are never deleted, and an account's role and school never change. Revoking account 1's token doesn't affect ADMIN_TOKEN.
 - Corrections replace what was there, so an old report changes when its records do.

@@ -95,5 +95,5 @@ These proofs start from the loaded records, and stop at the reports' lines. They
 **Only tested:**
 - Choosing a report's pupils, loading their records, the rest of where a pupil's stretches begin and end and of their classes and reasons, the order of lines, and the JSON that's sent, with the district's counts of pupils. All three reports are compared with a separate model on random districts. Examples test who gets a hundredth that's left over.
 - Who may see and change what. A teacher's pupils and scores are compared with that model, and a search tries one school's requests on another's records. Correcting a pupil is tried with two schools' past, present and future lists.
-- That a clerk, or a teacher who didn't have a pupil during an assessment, can't tell whether the pupil has a score in it. Their replies from each route are compared with and without the score. How long a reply takes isn't compared.
+- That a clerk, or a teacher who didn't have a pupil during an assessment, can't tell whether the pupil has a score in it. Their replies from each route are compared with and without the score. How long a reply takes isn't compared, and over many tries that may give it away.
 - Races, retries, restarts and size. test/district.py runs a school year through the built program. With 30,000 pupils, a report on a year took about a second, and one on 27 years took 12. A scene tries one school with 2,000 classes and as many closures.

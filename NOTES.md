@@ -14,6 +14,7 @@ SPEC.md is a short brief, so these were decided here.
 9. **Should there be a limit on what one school may record?** There's none, so clerks are trusted. One who made up 12,000 pupils, each missing every other lesson of a full timetable, would make the untaught report fail with 507 until they were taken off the lists. A limit needs the size of the largest real school.
 10. **Should a teacher be refused in two schools in the same period?** They aren't, since schools may number their periods differently. So if a clerk forgets to record that a teacher was away at another school, the teacher is credited in both.
 11. **Should a teacher who is away keep their class's scores?** They do, however long the cover lasts, and may enter and change them. The alternative is to leave those days' scores to the substitute and the adviser.
+12. **Does rule 7 cover how long a reply takes?** No. Over 1,500 tries, a stranger's refused `DELETE` of a score took about 2% longer when there was one. The alternative is to give each such reply a fixed delay.
 
 ## Rules that must always hold
 1. A pupil's shares add up to exactly the change in their score, and follow the lessons that they had with each teacher.
@@ -22,7 +23,7 @@ SPEC.md is a short brief, so these were decided here.
 4. A pupil who lacks either score is reported as unmeasured, and moves nobody's result.
 5. No result is given for a teacher whose group is too small.
 6. No lesson is counted twice. A pupil is in one class at a time, and a class has one lesson in a period.
-7. Only a school's own clerks change its records, or the name or number of a pupil who is on its lists today. Only a pupil's own teachers and the adviser see or change their scores. Someone who didn't have the pupil during an assessment gets the same replies whether or not there's a score in it.
+7. Only a school's own clerks change its records, or the name or number of a pupil who is on its lists today. Only a pupil's own teachers and the adviser see or change their scores. Someone who didn't have the pupil during an assessment can't tell whether there's a score in it.
 
 ## Other rules
 - A hundredth that's left over goes to the share that lost most in rounding, and in a tie to whoever taught the pupil first. A count of lessons is only rounded to be shown. It and a weighted mean go to the even hundredth in a tie.

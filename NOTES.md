@@ -1,31 +1,32 @@
 # Notes
 
 ## Open questions
-SPEC.md is a short brief, so these were decided here.
-
-1. **What is a shared class?** Either teachers who take different lessons of one class, or teachers who take the same lesson together. Both can be recorded, and a lesson taught together is divided equally.
-2. **Does an untaught stretch take part of the change?** No. The change is divided over the lessons that the pupil did have. If there were none, all of it is one share that belongs to no teacher.
-3. **How are results weighted?** A teacher's result is the mean change of their measured pupils, each weighted by the lessons that they had with that teacher.
-4. **How small is too small?** Fewer than 10 measured pupils. This counts heads, so a substitute who took one lesson of a large class does get a result, with their few lessons shown beside it.
-5. **Is a lesson on the day of an assessment before it or after it?** After. A lesson on the day of the first assessment counts, and one on the day of the second doesn't.
-6. **Is attendance recorded?** No. A pupil on the class list is taken to have had the lesson.
-7. **May a teacher learn that a colleague has scored a pupil whom they both had during one assessment?** Yes. A pupil has one score in it, so the second teacher's is refused. They aren't told its points or its day. The alternative is to keep a score for each teacher, and have the adviser choose.
-8. **Who may correct the name and number of a pupil who is on no list today, as in the summer?** Any school that has them on a list for some other day, and every school if none has. A clerk may enrol any pupil on a free day, so any clerk can get that right. The alternative is for the adviser to approve each move between schools.
-9. **Should there be a limit on what one school may record?** There's none, so clerks are trusted. One who made up 12,000 pupils, each missing every other lesson of a full timetable, would make the untaught report fail with 507 until they were taken off the lists. A limit needs the size of the largest real school.
-10. **Should a teacher be refused in two schools in the same period?** They aren't, since schools may number their periods differently. So if a clerk forgets to record that a teacher was away at another school, the teacher is credited in both.
-11. **Should a teacher who is away keep their class's scores?** They do, however long the cover lasts, and may enter and change them. The alternative is to leave those days' scores to the substitute and the adviser.
-12. **Does rule 7 cover how long a reply takes?** No. Over 1,500 tries, a stranger's refused `DELETE` of a score took about 2% longer when there was one. The alternative is to give each such reply a fixed delay.
+1. **Should a teacher who is away keep their class's scores?** They do, however long the cover lasts, and may enter and change them. The alternative is to leave those days' scores to the substitute and the adviser.
 
 ## Rules that must always hold
 1. A pupil's shares add up to exactly the change in their score, and follow the lessons that they had with each teacher.
 2. A teacher gets no credit for a lesson held before the pupil joined the class or after they left, on a day when it was closed, or outside the two assessments.
 3. A teacher gets no credit for a lesson that a substitute took over. The substitute gets it.
 4. A pupil who lacks either score is reported as unmeasured, and moves nobody's result.
-5. No result is given for a teacher whose group is too small.
+5. No result is given for a teacher whose group is too small. A teacher has one exactly when they gave at least a fifth of the lessons of each of 10 or more measured pupils.
 6. No lesson is counted twice. A pupil is in one class at a time, and a class has one lesson in a period.
 7. Only a school's own clerks change its records, or the name or number of a pupil who is on its lists today. Only a pupil's own teachers and the adviser see or change their scores. Someone who didn't have the pupil during an assessment can't tell whether there's a score in it.
 
 ## Other rules
+The owner has decided these:
+- A shared class has teachers who take different lessons of it, or who take the same lesson together. A lesson taught together is divided equally.
+- An untaught stretch takes no part of the change, which is divided over the lessons that the pupil did have. If there were none, all of it is one share that belongs to no teacher.
+- A measured pupil *counts* for a teacher who gave at least a fifth of the lessons that the pupil had between their two scores. The exact amounts are compared, and not the rounded ones that are shown.
+- A teacher's result is the mean change of all their measured pupils, whether they count or not, each weighted by the lessons that they had with that teacher.
+- A lesson on the day of a pupil's first score is between their scores, and one on the day of the second isn't.
+- Attendance isn't recorded. A pupil on the class list is taken to have had the lesson.
+- A pupil has one score in an assessment. So a teacher whose score is refused may learn that a colleague has scored a pupil whom they both had during it, but not the points or the day.
+- A pupil who is on no list today may be corrected by any school that lists them on some other day, and by every school if none does.
+- Clerks are trusted, and there's no limit on what a school may record. One who made up 12,000 pupils, each missing every other lesson of a full timetable, would make the untaught report fail with 507 until they were taken off the lists.
+- A teacher may be recorded in two schools in the same period, since schools may number their periods differently.
+- Rule 7 doesn't cover how long a reply takes.
+
+These were settled here:
 - A hundredth that's left over goes to the share that lost most in rounding, and in a tie to whoever taught the pupil first. A count of lessons is only rounded to be shown. It and a weighted mean go to the even hundredth in a tie.
 - Scores are compared as they are, so both assessments have to use one scale.
 - A report is about every pupil who has either score, or was on a class list at some time from the first assessment's first day to the second's last. It's refused until the second has begun.

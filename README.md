@@ -1,6 +1,6 @@
 # Whose Chess Pupils Improved
 
-An HTTP service on Postgres for a school district. Clerks record class lists, timetables, closures and who teaches, and teachers enter scores. The service counts the lessons that each pupil had with each teacher between two assessments, and divides the change in score accordingly. The adviser sees each teacher's weighted result, the untaught stretches, and the groups that are too small to report. NOTES.md has the rules, and the questions that the brief left open.
+An HTTP service on Postgres for a school district. Clerks record class lists, timetables, closures and who teaches, and teachers enter scores. The service counts the lessons that each pupil had with each teacher between two assessments, and divides the change in score accordingly. The adviser sees each teacher's weighted result, the untaught stretches, and the groups that are too small to report. NOTES.md has the rules, and what was decided where the brief was silent.
 
 ## Running it
 
@@ -69,6 +69,12 @@ The reports are for advisers, and take the ids of two assessments as `from` and 
 | /reports/teachers | Each teacher's measured and unmeasured pupils, the `lessons` that the measured ones had with them, and a `result`. That has `weighted_change`, the pupils' mean change weighted by those lessons, and `credited`, the total of the teacher's shares. With fewer than 10 measured pupils, the `status` is `too_small` and the result is null |
 | /reports/pupils | A list of pupils, each `measured` or `unmeasured`, with their scores, `change`, `shares` and `untaught` stretches. `pupil_id` picks one |
 | /reports/untaught | Each stretch, with its days, class, missed lessons and pupils. Its `reason` is `no_teacher`, `closed`, `no_timetable` or `no_class`, and you can filter by that |
+
+## Limits
+
+- Clerks are trusted. Any clerk can gain the right to correct the name and number of a pupil who is on no list today, as in the summer, by enrolling them on a free day.
+- A teacher who is recorded in two schools at once is credited in both, so a clerk has to record that they were away.
+- `/healthz` doesn't check the database. It answers 200 while that is down.
 
 ## What's proved, and what isn't
 

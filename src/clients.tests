@@ -42,9 +42,9 @@ pub fn add_school(name: Str) -> School {
   School { id, clerk: add_clerk("clerk of {name}", id) }
 }
 
-// The fields for a record's days, given as months and days of 2026, such as "09-01".
-pub fn dated(first: Str, last: Str? = none) -> Text {
-  "'first_day':'2026-{first}'" + if last is some(day) { ",'last_day':'2026-{day}'" } else { "" }
+// The fields for a record's days, given as months and days of one year, such as "09-01".
+pub fn dated(first: Str, last: Str? = none, year: Int = 2026) -> Text {
+  "'first_day':'{year}-{first}'" + if last is some(day) { ",'last_day':'{year}-{day}'" } else { "" }
 }
 
 pub fn School.add_class(self, name: Str = "2A") -> Int {

@@ -849,3 +849,60 @@ test "nobody else can tell whether a pupil has a score" {
     }
   })
 }
+
+// ## Absent teachers and their substitutes
+
+fn in_2025(first: Str, last: Str? = none) -> Text { dated(first, last, year: 2025) }
+
+data Room { school: School, class: Int, assignment: Int, pupils: List<Int> }
+
+// Adds a class with chess on Mondays in period 2. Its pupils score 30 on 8 September and `after` on
+// 17 November, and have ten lessons in between.
+fn add_room(school: School, teacher: Person, terms: Str, size: Size, after: Str) -> Room {
+  class = school.add_class("{teacher.id}")
+  expect school.schedule(class, weekday: 1, period: 2, days: in_2025("09-01")).status() == 201
+  assignment = school.assign(teacher, class, terms).int_at("id")
+
+  pupils = List.filled_by(size, n => school.add_pupil("{class}-{n}"))
+  for id in pupils {
+    expect school.enrol(id, class, in_2025("09-01")).status() == 201
+    expect score(adviser(), 1, id, "2025-09-08", "30").status() == 204
+    expect score(adviser(), 2, id, "2025-11-17", after).status() == 204
+  }
+
+  Room { school, class, assignment, pupils }
+}
+
+// Returns the cover's id.
+fn Room.cover(self, substitute: Person?, terms: Str) -> Int {
+  @school.cover(@assignment, substitute, terms).int_at("id")
+}
+
+data Autumn { anna: Person, sona: Person, room: Room }
+
+// Anna is assigned on these terms to a class of ten, who go from 30 to 60.
+fn set_up_autumn(terms: Str = in_2025("09-01")) -> Autumn {
+  _ = add_assessment("September", in_2025("09-08", "09-12"))
+  _ = add_assessment("November", in_2025("11-17", "11-21"))
+  (anna, sona) = (add_teacher("Anna"), add_teacher("Sona"))
+  room = add_room(add_school("Goris"), anna, terms, size: 10, after: "60")
+  Autumn { anna, sona, room }
+}
+
+test "a teacher on leave sees the substitute's scores, but can't change or delete them" {
+  with_server(() => {
+    Autumn { anna, sona, room } = set_up_autumn()
+    _ = room.cover(sona, in_2025("10-01"))
+    aram = room.pupils[0]
+
+    refusal = score(anna.client, 2, aram, "2025-11-17", "10")
+    expect refusal.status() == 403
+    expect refusal.body == score(add_teacher("Stranger").client, 2, aram, "2025-11-17", "10").body
+    expect anna.client.delete("/assessments/2/scores/{aram}").status() == 404
+    expect anna.client.get("/assessments/2/scores").text_at("items.0.points") == "60.00"
+
+    expect score(anna.client, 1, aram, "2025-09-08", "31").status() == 204
+    expect score(sona.client, 2, aram, "2025-11-17", "61").status() == 204
+    expect score(adviser(), 2, aram, "2025-11-17", "62").status() == 204
+  })
+}

@@ -906,3 +906,45 @@ test "a teacher on leave sees the substitute's scores, but can't change or delet
     expect score(adviser(), 2, aram, "2025-11-17", "62").status() == 204
   })
 }
+
+// What else Anna does while her assignment for period 2 is wholly covered.
+table Besides     | is_here: Bool | gives_scores: Bool {
+  assigned        | true          | true
+  assigned_away   | true          | false
+  standing_in     | true          | true
+  stood_in_before | true          | false
+  other_class     | false         | false
+  other_cover     | false         | false
+}
+
+// A random district seldom gives one teacher two ways into a class.
+test "an absent teacher keeps a class's scores only by other work in it on that day" {
+  besides = each(Besides.all)
+  period = each("null", "2")
+  with_server(() => {
+    Autumn { anna, sona, room } = set_up_autumn("'period':2,{in_2025("09-01")}")
+    _ = room.cover(sona, "'period':{period},{in_2025("10-01")}")
+
+    (school, aram) = (room.school, room.pupils[0])
+    class = if besides.is_here { room.class } else { school.add_class() }
+    teacher = match besides {
+      :assigned | :assigned_away | :other_class => anna
+      :standing_in | :stood_in_before | :other_cover => add_teacher("Gor")
+    }
+
+    second = school.assign(teacher, class, "'period':3,{in_2025("09-01")}").int_at("id")
+    if teacher.id != anna.id {
+      days = if besides is :stood_in_before { in_2025("10-01", "11-16") } else { in_2025("11-17") }
+      expect school.cover(second, anna, days).status() == 201
+    } else if besides is :assigned_away {
+      expect school.cover(second, none, in_2025("11-17", "11-17")).status() == 201
+    }
+
+    statuses = [
+      score(anna.client, 2, aram, "2025-11-17", "10").status(),
+      anna.client.delete("/assessments/2/scores/{aram}").status(),
+      score(anna.client, 2, aram, "2025-11-17", "10").status(),
+    ]
+    expect statuses == if besides.gives_scores { [204, 204, 204] } else { [403, 404, 403] }
+  })
+}

@@ -61,6 +61,23 @@ pub fn District.has_pupil(self, teacher: Int, pupil: Int, day: Int) -> Bool {
   })
 }
 
+// The teacher stood in for someone in the pupil's class on this day, or had an assignment there
+// that wasn't wholly covered.
+pub fn District.may_score(self, teacher: Int, pupil: Int, day: Int) -> Bool {
+  class = @class_on(pupil, day) else return false
+  for post in @posts {
+    if post.class != class or not post.range.has(day) { continue }
+
+    absences = @absences.filter(away => away.post == post.id and away.range.has(day))
+    if absences.any(away => away.substitute == teacher) { return true }
+
+    is_wholly_covered = absences.any(away => away.period is none or away.period == post.period)
+    if post.teacher == teacher and not is_wholly_covered { return true }
+  }
+
+  false
+}
+
 fn District.in_the_room(self, class: Int, day: Int, period: Int) -> List<Int> {
   var present = List<Int>(), absent = List<Int>()
   for post in @posts {

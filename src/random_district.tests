@@ -263,17 +263,22 @@ pub fn check_reports(district: District) {
 
 // ## Checking who has each score
 
-fn is_theirs(district: District, teacher: Person, pupil: Int) -> Bool {
+fn may_see(district: District, teacher: Person, pupil: Int) -> Bool {
   district.first_sittings.get(pupil) is some(sitting)
     and district.has_pupil(teacher.id, pupil, sitting.day)
 }
 
+fn may_change(district: District, teacher: Person, pupil: Int) -> Bool {
+  district.first_sittings.get(pupil) is some(sitting)
+    and district.may_score(teacher.id, pupil, sitting.day)
+}
+
 fn try_to_score(edit district: District, teacher: Person, pupil: Int, sitting: Sitting) {
-  status = if not district.has_pupil(teacher.id, pupil, sitting.day) {
+  status = if not district.may_score(teacher.id, pupil, sitting.day) {
     403
   } else if sitting.day < model.first_opens or sitting.day > model.first_closes {
     409
-  } else if district.first_sittings.has(pupil) and not is_theirs(district, teacher, pupil) {
+  } else if district.first_sittings.has(pupil) and not may_change(district, teacher, pupil) {
     403
   } else {
     204
@@ -285,7 +290,7 @@ fn try_to_score(edit district: District, teacher: Person, pupil: Int, sitting: S
 }
 
 fn try_to_delete(edit district: District, teacher: Person, pupil: Int) {
-  status = if is_theirs(district, teacher, pupil) { 204 } else { 404 }
+  status = if may_change(district, teacher, pupil) { 204 } else { 404 }
   expect teacher.client.delete("/assessments/1/scores/{pupil}").status() == status
   if status == 204 { _ = district.first_sittings.swap_remove(pupil) }
 }
@@ -294,7 +299,7 @@ data SentScore { pupil_id: Int, taken_on: Text, points: Amount }
 data SentScores is Json { items: List<SentScore> }
 
 fn check_list_of_scores(district: District, teacher: Person) {
-  theirs = district.pupils.filter(pupil => is_theirs(district, teacher, pupil)).map(pupil_id => {
+  theirs = district.pupils.filter(pupil => may_see(district, teacher, pupil)).map(pupil_id => {
     sitting = district.first_sittings[pupil_id]
     SentScore { pupil_id, taken_on: date(sitting.day), points: Amount.units(sitting.hundredths) }
   })

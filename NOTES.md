@@ -1,7 +1,7 @@
 # Notes
 
 ## Open questions
-1. **Should a teacher who is away keep their class's scores?** They do, however long the cover lasts, and may enter and change them. The alternative is to leave those days' scores to the substitute and the adviser.
+None.
 
 ## Rules that must always hold
 1. A pupil's shares add up to exactly the change in their score, and follow the lessons that they had with each teacher.
@@ -11,6 +11,7 @@
 5. No result is given for a teacher whose group is too small. A teacher has one exactly when they gave at least a fifth of the lessons of each of 10 or more measured pupils.
 6. No lesson is counted twice. A pupil is in one class at a time, and a class has one lesson in a period.
 7. Only a school's own clerks change its records, or the name or number of a pupil who is on its lists today. Only a pupil's own teachers and the adviser see or change their scores. Someone who didn't have the pupil during an assessment can't tell whether there's a score in it.
+8. A teacher whose every assignment in a class was wholly covered on a day, and who wasn't standing in there, can't enter, change or delete its scores of that day.
 
 ## Other rules
 The owner has decided these:

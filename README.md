@@ -58,7 +58,8 @@ Bodies are JSON, and `?` marks a field that may be left out. *Days* are `first_d
 - **Corrections.** For a record that has days, `PUT /…/:id/days` replaces them both, and `DELETE /…/:id` removes it. `PUT /classes/:id` and `PUT /pupils/:id` take the fields of their `POST`.
 - **A transfer** is two steps: the old enrolment is given a last day, and then the new one is added.
 - **A shared class** has an assignment for each teacher. **An extra lesson** is a slot that lasts one day.
-- **Scores.** `PUT /assessments/:id/scores/:pupil_id` takes `taken_on` and `points` (0 to 10,000, with two decimals). `DELETE` removes one, and `GET /assessments/:id/scores` lists them. A score is open to advisers, and to teachers who had the pupil's class on its day.
+- **Scores.** `PUT /assessments/:id/scores/:pupil_id` takes `taken_on` and `points` (0 to 10,000, with two decimals). `DELETE` removes one, and `GET /assessments/:id/scores` lists them. A score is open to advisers, and to teachers who had the pupil's class on its day. Moving it to another day needs the right on both days.
+- **An absent teacher** still sees their pupils and scores. But an assignment gives no right to enter, change or delete the scores of a day when it's *wholly covered*: by cover with no period or with the assignment's own, with or without a substitute. The teacher is refused as a stranger is, with 403 for `PUT` and 404 for `DELETE`, unless they have another assignment in that class or are standing in there.
 - **Lists** have up to 200 `items`. If there's a `next`, pass it as `after`. `limit` asks for fewer.
 - **Replies.** A `POST` returns the new `id`, and is safe to retry with an `idempotency-key` header. A record that contradicts another gets 409, with an `error` that says why.
 
@@ -72,6 +73,8 @@ The reports are for advisers, and take the ids of two assessments as `from` and 
 
 ## Limits
 
+- Cover for one period of an assignment that names no period leaves the teacher's right to the scores, whatever the timetable is, and so even if that was the day's only lesson. To take the right away, record cover with no period.
+- An assignment for one weekday gives the right to the scores on all of its days. So a teacher who has one for Mondays and one for Thursdays loses a day's scores only if both are covered on it.
 - Clerks are trusted. Any clerk can gain the right to correct the name and number of a pupil who is on no list today, as in the summer, by enrolling them on a free day.
 - A teacher who is recorded in two schools at once is credited in both, so a clerk has to record that they were away.
 - `/healthz` doesn't check the database. It answers 200 while that is down.
@@ -100,6 +103,6 @@ These proofs start from the loaded records, and stop at the reports' lines. They
 
 **Only tested:**
 - Choosing a report's pupils, loading their records, the rest of where a pupil's stretches begin and end and of their classes and reasons, the order of lines, and the JSON that's sent, with the district's counts of pupils. All three reports are compared with a separate model on random districts. Examples test who gets a hundredth that's left over.
-- Who may see and change what. A teacher's pupils and scores are compared with that model, and a search tries one school's requests on another's records. Correcting a pupil is tried with two schools' past, present and future lists.
+- Who may see and change what. A teacher's pupils, the scores that they see and those that they may change, with or without cover, are compared with that model, and a search tries one school's requests on another's records. Correcting a pupil is tried with two schools' past, present and future lists.
 - That a clerk, or a teacher who didn't have a pupil during an assessment, can't tell whether the pupil has a score in it. Their replies from each route are compared with and without the score. How long a reply takes isn't compared, and over many tries that may give it away.
 - Races, retries, restarts and size. test/district.py runs a school year through the built program. With 30,000 pupils, a report on a year took about a second, and one on 27 years took 12. A scene tries one school with 2,000 classes and as many closures.

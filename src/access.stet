@@ -255,14 +255,19 @@ pub fn own_covers(clerk: Clerk) -> Editable<Covers> {
   Covers.rows().restrict_to("assignment_id in (select id from {own_assignments(clerk)})")
 }
 
-data Posting is Row { class_id: Int, days: Days }
+// `away` is a datemultirange of the days on which the whole of an assignment was covered.
+data Posting is Row { class_id: Int, days: Days, away: Text }
 
 // When a teacher has had each class, by an assignment or as a substitute.
 fn postings(teacher_id: Int) -> Rows<Posting> {
   """
-    select class_id, first_day, last_day from {assignments()} where teacher_id = {teacher_id}
+    select a.class_id, a.first_day, a.last_day, (
+      select coalesce(range_agg(daterange(c.first_day, c.last_day, '[]')), datemultirange())
+      from {covers()} c
+      where c.assignment_id = a.id and (c.period is null or c.period = a.period)) as away
+    from {assignments()} a where a.teacher_id = {teacher_id}
     union all
-    select a.class_id, c.first_day, c.last_day
+    select a.class_id, c.first_day, c.last_day, datemultirange()
     from {covers()} c join {assignments()} a on a.id = c.assignment_id
     where c.substitute_id = {teacher_id}
     """
@@ -284,18 +289,31 @@ Scores is tables.Shared {
   fixed = ["assessment_id", "pupil_id"]
 }
 
-data Contact is Row { pupil_id: Int, days: Text }
+data Contact is Row { pupil_id: Int, days: Text, away: Text }
 
 // The days, as a daterange, on which a teacher has had each pupil's class.
 fn contacts(teacher_id: Int) -> Rows<Contact> {
   """
-    select e.pupil_id,
+    select e.pupil_id, p.away,
       daterange(e.first_day, e.last_day, '[]') * daterange(p.first_day, p.last_day, '[]') as days
     from {Enrolments.rows()} e join {postings(teacher_id)} p on p.class_id = e.class_id
     """
 }
 
-// A teacher has a score if they had the pupil's class on the day that it was taken. So to move a
+// A teacher sees a score if they had the pupil's class on the day that it was taken, even if they
+// were away.
+pub fn visible_scores(assessor: Assessor) -> Rows<Scores> {
+  all = Scores.rows().read_only()
+  if assessor.profile.role is :adviser { return all }
+
+  all.where("""
+    exists (
+      select 1 from {contacts(assessor.id())} contact
+      where contact.pupil_id = score.pupil_id and contact.days @> score.taken_on)
+    """)
+}
+
+// A teacher may change a score if they had the class on its day, and weren't away. So to move a
 // score to another day, they need both days.
 pub fn own_scores(assessor: Assessor) -> Editable<Scores> {
   if assessor.profile.role is :adviser { return Scores.rows() }
@@ -303,7 +321,8 @@ pub fn own_scores(assessor: Assessor) -> Editable<Scores> {
   Scores.rows().restrict_to("""
     exists (
       select 1 from {contacts(assessor.id())} contact
-      where contact.pupil_id = score.pupil_id and contact.days @> score.taken_on)
+      where contact.pupil_id = score.pupil_id and contact.days @> score.taken_on
+        and not contact.away @> score.taken_on)
     """)
 }
 
@@ -314,7 +333,7 @@ pub fn check_may_assess(edit tx: Tx, assessor: Assessor, pupil_id: Int, day: Day
 
   _ = tx.one<Int>("""
     select pupil_id from {contacts(assessor.id())} contact
-    where pupil_id = {pupil_id} and days @> {day}::date limit 1
+    where pupil_id = {pupil_id} and days @> {day}::date and not away @> {day}::date limit 1
     """)
     else fail error.forbidden("you didn't have this pupil's class on that day")
 }

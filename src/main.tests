@@ -411,7 +411,8 @@ test "a score belongs to whoever had the pupil's class on its day" {
     (school, anna, babken) = (add_school("Goris"), add_teacher("Anna"), add_teacher("Babken"))
     (class, aram) = (school.add_class(), school.add_pupil("Aram"))
     _ = school.enrol(aram, class, dated("09-08"))
-    _ = school.cover(school.assign(anna, class).int_at("id"), babken, dated("09-10", "09-10"))
+    one_lesson = "'period':1,{dated("09-10", "09-10")}"
+    _ = school.cover(school.assign(anna, class).int_at("id"), babken, one_lesson)
     autumn = add_assessment("Autumn", dated("09-07", "09-11"))
     path = "/assessments/{autumn}/scores"
 
@@ -707,10 +708,11 @@ fn set_up_school(name: Str) -> Customer {
   _ = school.clerk.put("/slots/{slot.int_at("id")}/days", body(days))
   _ = add(school.clerk, "/closures", "'class_id':{class},'reason':'{name}',{days}")
   _ = add(school.clerk, "/closures", "'reason':'{name}',{days}")
-  cover = school.cover(school.assign(teacher, class, days).int_at("id"), substitute, days)
+  assignment = school.assign(teacher, class, days).int_at("id")
+  cover = school.cover(assignment, substitute, "'period':1,{days}")
   _ = school.clerk.put("/covers/{cover.int_at("id")}/days", body(days))
-  _ = score(teacher.client, 1, pupil, "2026-09-07", "40")
-  _ = score(teacher.client, 2, pupil, "2026-10-19", "52")
+  expect score(teacher.client, 1, pupil, "2026-09-07", "40").status() == 204
+  expect score(teacher.client, 2, pupil, "2026-10-19", "52").status() == 204
   for report in ["teachers", "pupils", "untaught"] {
     _ = adviser().get("/reports/{report}?from=1&to=2")
   }
@@ -904,6 +906,32 @@ test "a teacher on leave sees the substitute's scores, but can't change or delet
     expect score(anna.client, 1, aram, "2025-09-08", "31").status() == 204
     expect score(sona.client, 2, aram, "2025-11-17", "61").status() == 204
     expect score(adviser(), 2, aram, "2025-11-17", "62").status() == 204
+  })
+}
+
+test "a score can't be moved to or from a day when its teacher was away, with nobody standing in" {
+  with_server(() => {
+    Autumn { anna, room, .. } = set_up_autumn()
+    _ = room.cover(none, in_2025("11-17", "11-17"))
+    aram = room.pupils[0]
+    for day in ["2025-11-17", "2025-11-18"] {
+      expect score(anna.client, 2, aram, day, "10").status() == 403
+    }
+
+    expect adviser().delete("/assessments/2/scores/{aram}").status() == 204
+    expect score(anna.client, 2, aram, "2025-11-17", "10").status() == 403
+    expect score(anna.client, 2, aram, "2025-11-18", "10").status() == 204
+    expect score(anna.client, 2, aram, "2025-11-17", "10").status() == 403
+    expect adviser().get("/assessments/2/scores").text_at("items.0.taken_on") == "2025-11-18"
+  })
+}
+
+test "cover for one period takes the scores only from an assignment for that period" {
+  (period, status) = each(("null", 204), ("2", 403))
+  with_server(() => {
+    Autumn { anna, sona, room } = set_up_autumn("'period':{period},{in_2025("09-01")}")
+    _ = room.cover(sona, "'period':2,{in_2025("10-01")}")
+    expect score(anna.client, 2, room.pupils[0], "2025-11-17", "10").status() == status
   })
 }
 

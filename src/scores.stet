@@ -62,6 +62,6 @@ data ListedScore is Json, Row { pupil_id: Int, taken_on: Day, points: Mark, ente
 
 fn list_scores(assessor: Assessor, edit tx: Tx, id: Int, paging: Paging) -> Page<ListedScore> {
   _ = assessments.find(edit tx, id)
-  rows = access.own_scores(assessor).where("assessment_id = {id}")
+  rows = access.visible_scores(assessor).where("assessment_id = {id}")
   tx.page<ListedScore>(rows, "pupil_id", paging.page())
 }

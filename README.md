@@ -67,7 +67,7 @@ The reports are for advisers, and take the ids of two assessments as `from` and 
 
 | `GET` | Shows |
 |-|-|
-| /reports/teachers | Each teacher's measured and unmeasured pupils, the `lessons` that the measured ones had with them, and a `result`. That has `weighted_change`, the pupils' mean change weighted by those lessons, and `credited`, the total of the teacher's shares. With fewer than 10 measured pupils, the `status` is `too_small` and the result is null |
+| /reports/teachers | Each teacher's measured and unmeasured pupils, the `lessons` that the measured ones had with them, and a `result`. That has `weighted_change`, all the measured pupils' mean change weighted by those lessons, and `credited`, the total of the teacher's shares. `counted_pupils` are the measured ones who had at least a fifth of their lessons with that teacher. With fewer than 10 of those, the `status` is `too_small` and the result is null |
 | /reports/pupils | A list of pupils, each `measured` or `unmeasured`, with their scores, `change`, `shares` and `untaught` stretches. `pupil_id` picks one |
 | /reports/untaught | Each stretch, with its days, class, missed lessons and pupils. Its `reason` is `no_teacher`, `closed`, `no_timetable` or `no_class`, and you can filter by that |
 
@@ -92,7 +92,8 @@ In the pupils' report:
 
 In the teachers' report:
 - There's one line for each teacher who gave any pupil a lesson. It counts just the measured and unmeasured pupils whom they taught, and the measured ones' lessons with them.
-- It has a result exactly when 10 or more of those pupils are measured. `weighted_change` is their weighted mean to the nearest hundredth, and `credited` is exactly the total of the teacher's shares in the pupils' report.
+- Its `counted_pupils` are just the measured ones of whose lessons the teacher gave at least a fifth, by the exact amounts, and it has a result exactly when there are 10 or more.
+- `weighted_change` is the weighted mean of all its measured pupils to the nearest hundredth, and `credited` is exactly the total of the teacher's shares in the pupils' report.
 - Leaving out an unmeasured pupil changes nobody's result.
 
 In the untaught report, each stretch in the pupils' report has a line, which lists just the pupils who had it, and there are no other lines.

@@ -94,7 +94,7 @@ proof fn tally_decides_result(pupils: [Pupil], span: Span, teacher_id: Int, foun
   spec theirs = tally(pupils, span, teacher_id)
   claim if by_teacher(pupils, span) returns lines {
     gives(lines, teacher_id, found)
-      == (theirs.measured >= 10
+      == (theirs.counted >= 10
         and found.credited.units == theirs.credited
         and results.is_rounded(found.weighted_change, theirs.weighted, theirs.parts))
   }

@@ -543,7 +543,7 @@ test "the adviser sees each teacher's result, and corrections show at once" {
     expect (reply.int_at("measured_pupils"), reply.int_at("unmeasured_pupils")) == (11, 1)
     expect reply.json_at("teachers.0") == body(
       "'name':'Anna','teacher_id':{term.anna.id},'status':'reported','measured_pupils':11,"
-        + "'unmeasured_pupils':1,'lessons':32.00,'result':"
+        + "'counted_pupils':11,'unmeasured_pupils':1,'lessons':32.00,'result':"
         + body("'weighted_change':12.00,'credited':102.00")
     )
     expect reply.json_at("teachers.1.result") == body("'weighted_change':12.00,'credited':30.00")
@@ -974,5 +974,77 @@ test "an absent teacher keeps a class's scores only by other work in it on that 
       score(anna.client, 2, aram, "2025-11-17", "10").status(),
     ]
     expect statuses == if besides.gives_scores { [204, 204, 204] } else { [403, 404, 403] }
+  })
+}
+
+// A teacher's line in the report: their status, measured and counted pupils, lessons and result.
+fn line_of(teacher: Person) -> Text {
+  reply = adviser().get("/reports/teachers?from=1&to=2")
+  for at in 0..reply.int_at("teachers.size") {
+    if reply.int_at("teachers.{at}.teacher_id") != teacher.id { continue }
+
+    fields = ["status", "measured_pupils", "counted_pupils", "lessons", "result"]
+    return fields.map(field => reply.json_at("teachers.{at}.{field}")).join(" ")
+  }
+
+  panic("the teacher gave a lesson")
+}
+
+fn too_small(measured: Int, counted: Int, lessons: Str) -> Text {
+  "\"too_small\" {measured} {counted} {lessons} null"
+}
+
+fn reported(measured: Int, counted: Int, lessons: Str, change: Str, credited: Str) -> Text {
+  result = body("'weighted_change':{change},'credited':{credited}")
+  "\"reported\" {measured} {counted} {lessons} {result}"
+}
+
+test "one lesson in ten gives a substitute a share of each pupil, but no result" {
+  with_server(() => {
+    Autumn { anna, sona, room } = set_up_autumn()
+    _ = room.cover(sona, in_2025("10-06", "10-06"))
+    expect line_of(sona) == too_small(measured: 10, counted: 0, lessons: "10.00")
+    expect line_of(anna) == reported(10, 10, "90.00", change: "30.00", credited: "270.00")
+
+    reply = adviser().get("/reports/pupils?from=1&to=2")
+    for at in 0..10 {
+      expect [0, 1].map(n => reply.text_at("items.{at}.shares.{n}.points")) == ["27.00", "3.00"]
+    }
+  })
+}
+
+test "exactly a fifth of a pupil's lessons counts, and two in eleven don't" {
+  with_server(() => {
+    Autumn { sona, room, .. } = set_up_autumn()
+    _ = room.cover(sona, in_2025("10-06", "10-13"))
+    expect line_of(sona) == reported(10, 10, "20.00", change: "30.00", credited: "60.00")
+
+    extra = room.school.schedule(room.class, weekday: 2, days: in_2025("10-21", "10-21"))
+    expect extra.status() == 201
+    expect line_of(sona) == too_small(measured: 10, counted: 0, lessons: "20.00")
+  })
+}
+
+test "a result that's given includes the pupils who don't count" {
+  with_server(() => {
+    (Autumn { sona, room, .. }, gor) = (set_up_autumn(), add_teacher("Gor"))
+    _ = room.cover(sona, in_2025("10-06", "10-13"))
+    his = add_room(room.school, gor, in_2025("09-01"), size: 1, after: "39")
+    _ = his.cover(sona, in_2025("10-20", "10-20"))
+
+    expect line_of(sona) == reported(11, 10, "21.00", change: "29.00", credited: "60.90")
+    expect line_of(gor) == too_small(measured: 1, counted: 1, lessons: "9.00")
+  })
+}
+
+test "a lesson taught with a colleague is half a lesson toward the fifth" {
+  with_server(() => {
+    Autumn { sona, room, .. } = set_up_autumn()
+    expect room.school.assign(add_teacher("Gor"), room.class, in_2025("09-01")).status() == 201
+    id = room.cover(sona, in_2025("10-06", "10-20"))
+    expect line_of(sona) == too_small(measured: 10, counted: 0, lessons: "15.00")
+
+    _ = room.school.clerk.put("/covers/{id}/days", body(in_2025("10-06", "10-27")))
+    expect line_of(sona) == reported(10, 10, "20.00", change: "30.00", credited: "60.00")
   })
 }

@@ -158,6 +158,13 @@ pub fn District.twelfths(self, pupil: Int) -> Map<Int, Int> {
   counts
 }
 
+// The pupil is measured, and the teacher gave at least a fifth of their lessons.
+pub fn District.counts_for(self, teacher: Int, pupil: Int) -> Bool {
+  twelfths = @twelfths(pupil)
+  theirs = twelfths.get(teacher) else return false
+  @change(pupil) is not none and 5 * theirs >= twelfths.values().sum()
+}
+
 pub data Gap { first_day: Text, last_day: Text, class_id: Int?, reason: Text, missed_lessons: Int }
 
 pub fn District.gaps(self, pupil: Int) -> List<Gap> {

@@ -20,7 +20,8 @@ pub data Pupil { id: Int, enrolments: List<Enrolment>, before: Score?, after: Sc
 // One of a pupil's lessons, or a day on which they could have none.
 pub data Event { day: Date, class_id: Int?, outcome: Outcome }
 
-pub data Progress { change: Points, shares: List<Share> }
+// `lessons` is how many the pupil had between their two scores, with anyone.
+pub data Progress { change: Points, lessons: Size, shares: List<Share> }
 
 // How many lessons a pupil with these enrolments had with a teacher on this day.
 pub spec fn lessons_with(enrolments: [Enrolment], teacher_id: Int, day: Date) -> Int {
@@ -222,7 +223,7 @@ pub fn Pupil.progress(self) -> Progress? {
   claim if result is some(progress) { progress.shares.all_distinct(share => share.teacher_id) }
   claim if result is some(progress) and @before is some(before) and @after is some(after) {
     had = @lessons_had(before.taken_on, after.taken_on)
-    every share in progress.shares {
+    progress.lessons == had and every share in progress.shares {
       if share.teacher_id is some(id) {
         share.parts == @parts_with(id, before.taken_on, after.taken_on)
           and shares.is_in_proportion(share.points, progress.change, share.parts, had)
@@ -235,5 +236,5 @@ pub fn Pupil.progress(self) -> Progress? {
   (before, after) = (try @before, try @after)
   change: Points = after.points - before.points
   taught = @lessons_between(before.taken_on, after.taken_on)
-  Progress { change, shares: shares.divide(change, taught) }
+  Progress { change, lessons: taught.size, shares: shares.divide(change, taught) }
 }

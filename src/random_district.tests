@@ -160,6 +160,7 @@ data SentResult { weighted_change: Amount, credited: Amount }
 data SentTeacher {
   teacher_id: Int,
   measured_pupils: Int,
+  counted_pupils: Int,
   unmeasured_pupils: Int,
   lessons: Amount,
   result: SentResult?,
@@ -220,7 +221,10 @@ fn check_teacher(district: District, sent: SentTeacher, sent_pupils: [SentPupil]
 
   expect (sent.measured_pupils, sent.unmeasured_pupils) == (measured, unmeasured)
   expect is_nearest(sent.lessons, 100 * weight, 12)
-  expect (sent.result is none) == (measured < 10)
+
+  counted = district.pupils.count(pupil => district.counts_for(sent.teacher_id, pupil))
+  expect sent.counted_pupils == counted
+  expect (sent.result is none) == (counted < 10)
   if sent.result is some(found) {
     expect is_nearest(found.weighted_change, weighted, weight)
     theirs = sent_pupils.flat_map(

@@ -268,11 +268,13 @@ fn number_repeats(stretches: [Stretch]) -> Set<(Stretch, Int)> {
 
 pub type GroupStatus = reported | too_small
 
-// `lessons` adds up the lessons that each measured pupil had with this teacher.
+// `counted_pupils` are the measured ones who had at least a fifth of their lessons with this
+// teacher. `lessons` adds up the lessons that each measured pupil had with them.
 pub data TeacherLine {
   teacher_id: Int,
   status: GroupStatus,
   measured_pupils: Int,
+  counted_pupils: Int,
   unmeasured_pupils: Int,
   lessons: Lessons,
   result: Result?,
@@ -287,6 +289,7 @@ type Group { measured: List<Contribution> = [], unmeasured: Int = 0 }
 // hundredths.
 spec data Tally {
   measured: Int = 0,
+  counted: Int = 0,
   unmeasured: Int = 0,
   parts: Int = 0,
   weighted: Int = 0,
@@ -296,6 +299,7 @@ spec data Tally {
 spec fn Tally.plus(self, other: Tally) -> Tally {
   Tally {
     measured: @measured + other.measured,
+    counted: @counted + other.counted,
     unmeasured: @unmeasured + other.unmeasured,
     parts: @parts + other.parts,
     weighted: @weighted + other.weighted,
@@ -315,7 +319,9 @@ spec fn tally_of(pupil: Pupil, span: Span, teacher_id: Int) -> Tally {
   if pupil.before is some(before) and pupil.after is some(after) {
     parts = pupil.parts_with(teacher_id, before.taken_on, after.taken_on)
     weighted = (after.points.units - before.points.units) * parts
-    Tally { measured: 1, parts, weighted, credited: credit(pupil, teacher_id) }
+    had = pupil.lessons_had(before.taken_on, after.taken_on)
+    counted = if 5 * parts >= had * parts_per_lesson { 1 } else { 0 }
+    Tally { measured: 1, counted, parts, weighted, credited: credit(pupil, teacher_id) }
   } else {
     Tally { unmeasured: 1 }
   }
@@ -324,6 +330,7 @@ spec fn tally_of(pupil: Pupil, span: Span, teacher_id: Int) -> Tally {
 spec fn tally(pupils: [Pupil], span: Span, teacher_id: Int) -> Tally {
   Tally {
     measured: pupils.sum(pupil => tally_of(pupil, span, teacher_id).measured),
+    counted: pupils.sum(pupil => tally_of(pupil, span, teacher_id).counted),
     unmeasured: pupils.sum(pupil => tally_of(pupil, span, teacher_id).unmeasured),
     parts: pupils.sum(pupil => tally_of(pupil, span, teacher_id).parts),
     weighted: pupils.sum(pupil => tally_of(pupil, span, teacher_id).weighted),
@@ -334,6 +341,7 @@ spec fn tally(pupils: [Pupil], span: Span, teacher_id: Int) -> Tally {
 spec fn Group.tally(self) -> Tally {
   Tally {
     measured: @measured.size,
+    counted: @measured.count(pupil => pupil.counts()),
     unmeasured: @unmeasured,
     parts: @measured.sum(pupil => pupil.parts),
     weighted: @measured.sum(pupil => pupil.change.units * pupil.parts),
@@ -348,21 +356,22 @@ spec fn tally_in(groups: Map<Int, Group>, teacher_id: Int) -> Tally {
 spec fn TeacherLine.reports(self, pupils: Tally) -> Bool {
   opaque
   @measured_pupils == pupils.measured
+    and @counted_pupils == pupils.counted
     and @unmeasured_pupils == pupils.unmeasured
     and shows(@lessons, pupils.parts)
     and if @result is some(found) {
       @status == :reported
-        and pupils.measured >= 10
+        and pupils.counted >= 10
         and found.credited.units == pupils.credited
         and results.is_rounded(found.weighted_change, pupils.weighted, pupils.parts)
     } else {
-      @status == :too_small and pupils.measured < 10
+      @status == :too_small and pupils.counted < 10
     }
 }
 
 // The lines are in order of id.
 pub fn by_teacher(pupils: [Pupil], span: Span) -> List<TeacherLine> {
-  claim every line in result { (line.result is none) == (line.measured_pupils < 10) }
+  claim every line in result { (line.result is none) == (line.counted_pupils < 10) }
 
   // There's one line for each teacher who gave any of these pupils a lesson.
   claim result.all_distinct(line => line.teacher_id)
@@ -422,7 +431,13 @@ fn add_pupil(edit groups: Map<Int, Group>, pupil: Pupil, span: Span) {
       }
 
       id = share.teacher_id else continue
-      contribution = Contribution { change: found.change, parts: share.parts, points: share.points }
+      contribution = Contribution {
+        change: found.change,
+        lessons: found.lessons,
+        parts: share.parts,
+        points: share.points,
+      }
+
       prove not found.shares[..at].any(done => done.teacher_id == id)
       prove credit(pupil, id) == share.points.units
       groups.get_or_insert(id, Group {}).measured.push(contribution)
@@ -470,6 +485,7 @@ fn teacher_line(teacher_id: Int, group: Group) -> TeacherLine {
     teacher_id,
     status: if outcome is none { :too_small } else { :reported },
     measured_pupils: group.measured.size,
+    counted_pupils: group.measured.count(pupil => pupil.counts()),
     unmeasured_pupils: group.unmeasured,
     lessons: as_lessons(group.measured.sum(pupil => pupil.parts)),
     result: outcome,

@@ -35,11 +35,31 @@ test "unmeasured pupils are counted apart, and don't make a group large enough" 
       teacher_id: anna,
       status: :too_small,
       measured_pupils: 9,
+      counted_pupils: 9,
       unmeasured_pupils: 5,
       lessons: 36,
       result: none,
     },
   ]
+}
+
+test "a pupil doesn't count for a teacher whose lessons only round to a fifth" {
+  var duties: List<Duty> = [duty(anna)]
+  for (day, team_size) in [(7, 2), (10, 8), (14, 11), (17, 12)] {
+    for n in 1..team_size { duties.push(duty(100 * day + n, during: days(day, day))) }
+  }
+
+  // Of four lessons, Anna gave 1/2 + 1/8 + 1/11 + 1/12, which is 0.7992.
+  line = by_teacher(pupils_in(class_with(duties), 1, 50), span())[0]
+  expect (line.teacher_id, line.lessons, line.counted_pupils) == (anna, 0.80, 0)
+}
+
+test "a lesson that nobody taught isn't one that the pupil had" {
+  var class = class_with([duty(anna, [cover(sona, days(7, 7), 1), cover(none, days(14, 14))])])
+  class.slots.push(Slot { days: since(1), weekday: 4, period: 2 })
+
+  // Sona gave one of the five lessons that were taught, and a sixth was missed.
+  expect by_teacher(pupils_in(class, 10, 50), span()).map(line => line.counted_pupils) == [10, 10]
 }
 
 test "a teacher whose pupils are all unmeasured is still listed" {

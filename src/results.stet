@@ -1,12 +1,15 @@
 // Sums up each teacher's pupils, and holds back the results of groups that are too small.
 import json { Json }
-import ./shares { Points }
+import ./shares { Points, parts_per_lesson }
 
 pub const min_group_size = 10
 
-// What one measured pupil adds to one teacher's result. `points` is that teacher's share of
-// `change`.
-pub data Contribution { change: Points, parts: Int where it > 0, points: Points }
+// What one measured pupil adds to one teacher's result. That teacher gave `parts` of the pupil's
+// `lessons`, and `points` is their share of `change`.
+pub data Contribution { change: Points, lessons: Size, parts: Int where it > 0, points: Points }
+
+// A pupil counts toward the size of a group if its teacher gave at least a fifth of their lessons.
+pub fn Contribution.counts(self) -> Bool { 5 * i128(@parts) >= i128(@lessons) * parts_per_lesson }
 
 // `weighted_change` is the pupils' mean change, with each weighted by the lessons that they had
 // with this teacher. `credited` is the total of the teacher's shares.
@@ -19,9 +22,9 @@ pub spec fn is_rounded(mean: Points, total: Int, weights: Int) -> Bool {
   weights > 0 and -weights <= miss <= weights and (-weights < miss < weights or mean.units % 2 == 0)
 }
 
-// Returns none if the group is too small to report fairly.
+// Returns none if too few of the group count to report it fairly. A result is from all of them.
 pub fn of_group(group: [Contribution]) -> Result? {
-  claim (result is none) == (group.size < 10)
+  claim (result is none) == (group.count(pupil => pupil.counts()) < 10)
   claim if result is some(found) {
     found.credited.units == group.sum(pupil => pupil.points.units)
   }
@@ -35,7 +38,7 @@ pub fn of_group(group: [Contribution]) -> Result? {
     found.weighted_change >= 0
   }
 
-  if group.size < min_group_size { return none }
+  if group.count(pupil => pupil.counts()) < min_group_size { return none }
 
   weight = group.sum(pupil => i128(pupil.parts))
   weighted = group.sum(pupil => i128(pupil.change.units) * pupil.parts)

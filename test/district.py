@@ -93,16 +93,21 @@ def check_reports(between, changes):
     print(f"{len(changes)} pupils: the teachers' report took {seconds:.2f} s")
     assert summary["unmeasured_pupils"] == SCHOOLS * CLASSES
     assert len(summary["teachers"]) == SCHOOLS + 1
-    results = [teacher["result"] for teacher in summary["teachers"]]
+
+    # The substitute gave each pupil 4 lessons of 69, which is less than a fifth.
+    stand_in, *regulars = summary["teachers"]
+    assert stand_in["measured_pupils"] == SCHOOLS * CLASSES * (PUPILS - 1)
+    assert (stand_in["counted_pupils"], stand_in["status"], stand_in["result"]) == (0, "too_small", None)
+    assert all(teacher["counted_pupils"] == CLASSES * (PUPILS - 1) for teacher in regulars)
+    results = [teacher["result"] for teacher in regulars]
     assert all(result["weighted_change"] == Decimal("7.5") for result in results)
-    assert sum(result["credited"] for result in results) == sum(c or 0 for c in changes.values())
 
     untaught, seconds = report(f"untaught?{between}")
     print(f"the untaught stretches took {seconds:.2f} s")
     assert len(untaught["stretches"]) == SCHOOLS * CLASSES
     assert all((s["reason"], s["missed_lessons"]) == ("closed", 3) for s in untaught["stretches"])
 
-    seen, after = {}, ""
+    seen, after, stand_in_share = {}, "", 0
     while after is not None:
         page, _ = report(f"pupils?{between}&after={after}")
         after = page.get("next")
@@ -111,7 +116,10 @@ def check_reports(between, changes):
             if pupil["status"] == "measured":
                 assert [share["lessons"] for share in pupil["shares"]] == [65, 4]
                 assert sum(share["points"] for share in pupil["shares"]) == pupil["change"]
+                stand_in_share += pupil["shares"][1]["points"]
     assert seen == changes
+    credited = sum(result["credited"] for result in results)
+    assert credited + stand_in_share == sum(c or 0 for c in changes.values())
 
 
 server = start()

@@ -95,6 +95,8 @@ In the teachers' report:
 - Its `counted_pupils` are just the measured ones of whose lessons the teacher gave at least a fifth, by the exact amounts, and it has a result exactly when there are 10 or more.
 - `weighted_change` is the weighted mean of all its measured pupils to the nearest hundredth, and `credited` is exactly the total of the teacher's shares in the pupils' report.
 - Leaving out an unmeasured pupil changes nobody's result.
+- One more pupil may change a teacher's result, but never leaves them without one.
+- A teacher has no result if each of their shares is for one lesson at most, beside a colleague's for six or more.
 
 In the untaught report, each stretch in the pupils' report has a line, which lists just the pupils who had it, and there are no other lines.
 

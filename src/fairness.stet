@@ -108,6 +108,43 @@ proof fn tally_decides_result(pupils: [Pupil], span: Span, teacher_id: Int, foun
   }
 }
 
+spec fn has_result(lines: [TeacherLine], teacher_id: Int) -> Bool {
+  lines.any(line => line.teacher_id == teacher_id and line.result is not none)
+}
+
+// One more pupil never costs a teacher their result, however little they taught that pupil.
+pub proof fn extra_pupil_costs_no_result(pupils: [Pupil], span: Span, at: Size, teacher_id: Int) {
+  require at < pupils.size
+
+  spec others = pupils.without(at)
+  claim if by_teacher(pupils, span) returns lines and by_teacher(others, span) returns other_lines {
+    if has_result(other_lines, teacher_id) { has_result(lines, teacher_id) }
+  }
+
+  prove tally(others, span, teacher_id).counted <= tally(pupils, span, teacher_id).counted
+}
+
+// The teacher has one lesson at most, if they have a share, and a colleague has six or more.
+spec fn PupilLine.hardly_had(self, teacher_id: Int) -> Bool {
+  every share in @shares {
+    if share.teacher_id == teacher_id {
+      share.lessons <= 1 and @shares.any(other => other.lessons >= 6)
+    }
+  }
+}
+
+// Standing in for one lesson of each pupil gives no result, however many pupils there are.
+pub proof fn no_result_from_one_lesson(pupils: [Pupil], span: Span, teacher_id: Int) {
+  require every pupil in pupils {
+    of_pupil(pupil, span) returns _ and of_pupil(pupil, span).hardly_had(teacher_id)
+  }
+
+  claim if by_teacher(pupils, span) returns lines { not has_result(lines, teacher_id) }
+
+  prove every pupil in pupils { tally_of(pupil, span, teacher_id).counted == 0 }
+  prove tally(pupils, span, teacher_id).counted == 0
+}
+
 // A teacher is credited with just what the pupils' report shows as their shares.
 pub proof fn reports_agree(pupils: [Pupil], span: Span) {
   require every pupil in pupils { of_pupil(pupil, span) returns _ }

@@ -221,6 +221,10 @@ pub fn Pupil.progress(self) -> Progress? {
 
   // They have only one, and it follows their part of the pupil's lessons.
   claim if result is some(progress) { progress.shares.all_distinct(share => share.teacher_id) }
+  claim if result is some(progress) {
+    every share in progress.shares { share.parts <= progress.lessons * parts_per_lesson }
+  }
+
   claim if result is some(progress) and @before is some(before) and @after is some(after) {
     had = @lessons_had(before.taken_on, after.taken_on)
     progress.lessons == had and every share in progress.shares {

@@ -73,6 +73,7 @@ pub fn divide(change: Points, lessons: [Teachers]) -> List<Share> {
   claim result.sum(share => share.points.units) == change.units
 
   claim result.all_distinct(share => share.teacher_id)
+  claim every share in result { share.parts <= lessons.size * parts_per_lesson }
 
   // Those who taught have a share, and nobody else does.
   claim every id: Int {

@@ -80,6 +80,7 @@ pub proof fn unmeasured_pupil_moves_no_result(
     gives(lines, teacher_id, found) == gives(other_lines, teacher_id, found)
   }
 
+  // The pupil is only in the count of those who are unmeasured.
   (all, rest) = (tally(pupils, span, teacher_id), tally(others, span, teacher_id))
   prove all == Tally { ..rest, unmeasured: all.unmeasured }
 
@@ -142,7 +143,6 @@ pub proof fn no_result_from_one_lesson(pupils: [Pupil], span: Span, teacher_id: 
   claim if by_teacher(pupils, span) returns lines { not has_result(lines, teacher_id) }
 
   prove every pupil in pupils { tally_of(pupil, span, teacher_id).counted == 0 }
-  prove tally(pupils, span, teacher_id).counted == 0
 }
 
 // A teacher is credited with just what the pupils' report shows as their shares.

@@ -394,13 +394,7 @@ fn group_by_teacher(pupils: [Pupil], span: Span) -> Map<Int, Group> {
   claim every id: Int { tally_in(result, id) == tally(pupils, span, id) }
 
   var groups = Map<Int, Group>()
-  for at, pupil in pupils {
-    invariant every id: Int {
-      groups.has(id) == pupils[..at].any(done => taught(id, done, span))
-    }
-
-    add_pupil(edit groups, pupil, span)
-  }
+  for pupil in pupils { add_pupil(edit groups, pupil, span) }
 
   groups
 }

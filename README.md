@@ -59,7 +59,7 @@ Bodies are JSON, and `?` marks a field that may be left out. *Days* are `first_d
 - **A transfer** is two steps: the old enrolment is given a last day, and then the new one is added.
 - **A shared class** has an assignment for each teacher. **An extra lesson** is a slot that lasts one day.
 - **Scores.** `PUT /assessments/:id/scores/:pupil_id` takes `taken_on` and `points` (0 to 10,000, with two decimals). `DELETE` removes one, and `GET /assessments/:id/scores` lists them. A score is open to advisers, and to teachers who had the pupil's class on its day. Moving it to another day needs the right on both days.
-- **An absent teacher** still sees their pupils and scores. But an assignment gives no right to enter, change or delete the scores of a day when it's *wholly covered*: by cover with no period or with the assignment's own, with or without a substitute. The teacher is refused as a stranger is, with 403 for `PUT` and 404 for `DELETE`, unless they have another assignment in that class or are standing in there.
+- **An absent teacher** still sees their pupils and scores. But an assignment gives no right to enter, change or delete the scores of a day when it's *wholly covered*: by cover with no period or with the assignment's own, with or without a substitute. The teacher is refused as a stranger is, with 403 for `PUT` and 404 for `DELETE`, unless on that day they're standing in for someone in that class, or have another assignment in it that isn't wholly covered.
 - **Lists** have up to 200 `items`. If there's a `next`, pass it as `after`. `limit` asks for fewer.
 - **Replies.** A `POST` returns the new `id`, and is safe to retry with an `idempotency-key` header. A record that contradicts another gets 409, with an `error` that says why.
 
@@ -74,7 +74,7 @@ The reports are for advisers, and take the ids of two assessments as `from` and 
 ## Limits
 
 - Cover for one period of an assignment that names no period leaves the teacher's right to the scores, whatever the timetable is, and so even if that was the day's only lesson. To take the right away, record cover with no period.
-- An assignment for one weekday gives the right to the scores on all of its days. So a teacher who has one for Mondays and one for Thursdays loses a day's scores only if both are covered on it.
+- An assignment for one weekday gives the right to the scores on all of its days. So a teacher who has one for Mondays and one for Thursdays loses a day's scores only if both are covered on it, and keeps them when away for a Monday alone.
 - Clerks are trusted. Any clerk can gain the right to correct the name and number of a pupil who is on no list today, as in the summer, by enrolling them on a free day.
 - A teacher who is recorded in two schools at once is credited in both, so a clerk has to record that they were away.
 - `/healthz` doesn't check the database. It answers 200 while that is down.

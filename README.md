@@ -49,6 +49,7 @@ Bodies are JSON, and `?` marks a field that may be left out. *Days* are `first_d
 | /classes | `name` | A clerk | Everyone | `school_id` |
 | /pupils | `number` (the district's own), `name` | A clerk | Advisers, clerks and their teachers | `number` |
 | /enrolments | `class_id`, `pupil_id`, days | The school's clerk | Advisers, the school's clerks and their teachers | `class_id`, `pupil_id`, `on` (a day) |
+| /absences | `enrolment_id`, `period?` (else all of the day's lessons), days | The school's clerk | | |
 | /slots | `class_id`, `weekday` (Monday is 1), `period` (1 to 12), days | The school's clerk | Everyone | `class_id` |
 | /closures | `class_id?` (else the whole school), `reason`, days | The school's clerk | Everyone | `school_id` |
 | /assignments | `class_id`, `teacher_id`, `weekday?`, `period?`, days | The school's clerk | Everyone | `class_id`, `teacher_id` |
@@ -102,7 +103,7 @@ In the untaught report, each stretch in the pupils' report has a line, which lis
 
 These proofs start from the loaded records, and stop at the reports' lines. They don't rule out a panic, which would fail that request. It's also proved that entering a score asks for the table of scores only after the caller's check for that pupil and day has passed. What that check's SQL finds is only tested.
 
-**Checked by the database** at each write: a pupil is on one class list at a time, a class has one lesson in a period, a lesson of an assignment has one cover, cover lies within its assignment, a slot, an assignment or cover that's for one weekday has a day on it, a class has at most 16 assignments on a day, assessments don't overlap, and a score lies within its assessment. Tests try to break each of these. It's the first two, and no proof, that keep a lesson from being counted twice.
+**Checked by the database** at each write: a pupil is on one class list at a time, a class has one lesson in a period, a lesson of an assignment has one cover, cover lies within its assignment, an absence lies within its enrolment and shares a day with another only for different periods, a slot, an assignment or cover that's for one weekday has a day on it, a class has at most 16 assignments on a day, assessments don't overlap, and a score lies within its assessment. Tests try to break each of these. It's the first two, and no proof, that keep a lesson from being counted twice.
 
 **Only tested:**
 - Choosing a report's pupils, loading their records, the rest of where a pupil's stretches begin and end and of their classes and reasons, the order of lines, and the JSON that's sent, with the district's counts of pupils. All three reports are compared with a separate model on random districts. Examples test who gets a hundredth that's left over.

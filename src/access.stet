@@ -151,6 +151,11 @@ pub fn own_enrolments(clerk: Clerk) -> Editable<Enrolments> {
   Enrolments.rows().restrict_to("class_id in (select id from {own_classes(clerk)})")
 }
 
+pub fn check_own_enrolment(edit tx: Tx, clerk: Clerk, id: Int) {
+  _ = tx.find<Found>(own_enrolments(clerk), id)
+    else fail error.not_found("your school has no such enrolment")
+}
+
 // A teacher sees those who were in a class while they had it.
 pub fn visible_enrolments(user: User) -> Rows<Enrolments> {
   all = Enrolments.rows().read_only()
@@ -198,6 +203,20 @@ pub fn visible_pupils(user: User) -> Rows<Pupils> {
     :adviser | :clerk => all
     :teacher => all.where("id in (select pupil_id from {visible_enrolments(user)})")
   }
+}
+
+// ## Pupils' absences
+
+pub type Absences {}
+
+Absences is tables.Shared {
+  name = "absence"
+  fixed = ["enrolment_id"]
+}
+
+// Only a clerk writes these, so that teachers can't choose which pupils weigh on their results.
+pub fn own_absences(clerk: Clerk) -> Editable<Absences> {
+  Absences.rows().restrict_to("enrolment_id in (select id from {own_enrolments(clerk)})")
 }
 
 // ## Timetables, closures and who teaches

@@ -59,6 +59,10 @@ pub fn School.enrol(self, pupil: Int, class: Int, days: Str = dated("09-01")) ->
   send(@clerk, "/enrolments", "'class_id':{class},'pupil_id':{pupil},{days}")
 }
 
+pub fn School.mark_absent(self, enrolment: Int, terms: Str) -> Reply {
+  send(@clerk, "/absences", "'enrolment_id':{enrolment},{terms}")
+}
+
 pub fn School.schedule(
   self,
   class: Int,

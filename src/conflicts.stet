@@ -9,6 +9,8 @@ table Conflict             | message: Literal {
   class_name_taken         | "another class in this school has that name"
   pupil_number_taken       | "another pupil has that number"
   pupil_already_enrolled   | "the pupil is on a class list on some of those days, so end that first"
+  already_absent           | "the pupil already has an absence for some of those lessons"
+  enrolment_has_absences   | "the enrolment has absences, so delete those first"
   period_taken             | "the class already has a lesson in that period on some of those days"
   days_lack_weekday        | "none of those days is on the record's weekday"
   teacher_already_assigned | "the teacher is already assigned to some of those lessons"

@@ -232,5 +232,33 @@ pub Migrations is db.Schema {
     ),
     db_rules.on_insert("new_cover_has_weekday", "cover", cover_has_weekday, cover_lacks_weekday),
     db_rules.on_update("cover_keeps_weekday", "cover", cover_has_weekday, cover_lacks_weekday),
+    db.step(
+      "create_absence",
+      """
+        create table absence (
+          id bigserial primary key,
+          enrolment_id bigint not null constraint enrolment_has_absences references enrolment,
+          period integer check (period between 1 and 12),
+          first_day date not null,
+          last_day date check (last_day >= first_day),
+          constraint already_absent exclude using gist (
+            int8range(enrolment_id, enrolment_id, '[]') with &&,
+            int4range(period, period, '[]') with &&,
+            daterange(first_day, last_day, '[]') with &&));
+        create index on absence (enrolment_id, id)
+        """,
+    ),
+    db_rules.always(
+      "absence_is_within_enrolment",
+      "enrolment",
+      """
+        not exists (
+          select 1 from absence a
+          where a.enrolment_id = enrolment.id and not (
+            daterange(a.first_day, a.last_day, '[]')
+              <@ daterange(enrolment.first_day, enrolment.last_day, '[]')))
+        """,
+      message: "an absence has to be within the days of its enrolment",
+    ),
   ]
 }

@@ -8,6 +8,7 @@ import system
 import server/config
 import server/db { Db }
 import server/http
+import ./absences
 import ./access { Role }
 import ./accounts
 import ./assessments
@@ -30,6 +31,7 @@ fn add_routes(edit router: http.Router<Text>) {
   classes.add_routes(edit router)
   pupils.add_routes(edit router)
   enrolments.add_routes(edit router)
+  absences.add_routes(edit router)
   timetable.add_routes(edit router)
   closures.add_routes(edit router)
   assignments.add_routes(edit router)

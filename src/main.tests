@@ -703,7 +703,8 @@ fn set_up_school(name: Str) -> Customer {
   (class, pupil) = (school.add_class(name), school.add_pupil(name))
   days = dated("09-01", "12-31")
 
-  _ = school.enrol(pupil, class, days)
+  absence = school.mark_absent(school.enrol(pupil, class, days).int_at("id"), "'period':2,{days}")
+  _ = school.clerk.put("/absences/{absence.int_at("id")}/days", body(days))
   slot = school.schedule(class, weekday: 1, days: days)
   _ = school.clerk.put("/slots/{slot.int_at("id")}/days", body(days))
   _ = add(school.clerk, "/closures", "'class_id':{class},'reason':'{name}',{days}")
@@ -720,6 +721,8 @@ fn set_up_school(name: Str) -> Customer {
   // The tests copy these, as they can't make up days that are free.
   spare = school.assign(substitute, class, dated("08-01", "08-02")).int_at("id")
   _ = school.clerk.delete("/assignments/{spare}")
+  spare_listing = school.enrol(pupil, class, dated("08-01", "08-02")).int_at("id")
+  _ = school.clerk.delete("/enrolments/{spare_listing}")
   spare_days = "'first_day':'{2030 + school.id}-05-01','last_day':'{2030 + school.id}-05-02'"
   _ = adviser().put("/assessments/{add_assessment(name, spare_days)}/days", body(spare_days))
   _ = add(adviser(), "/accounts", "'name':'{name}','role':'adviser'")
@@ -856,7 +859,7 @@ test "nobody else can tell whether a pupil has a score" {
 
 fn in_2025(first: Str, last: Str? = none) -> Text { dated(first, last, year: 2025) }
 
-data Room { school: School, class: Int, assignment: Int, pupils: List<Int> }
+data Room { school: School, class: Int, assignment: Int, pupils: List<Int>, enrolments: List<Int> }
 
 // Adds a class with chess on Mondays in period 2. Its pupils score 30 on 8 September and `after` on
 // 17 November, and have ten lessons in between.
@@ -866,13 +869,13 @@ fn add_room(school: School, teacher: Person, terms: Str, size: Size, after: Str)
   assignment = school.assign(teacher, class, terms).int_at("id")
 
   pupils = List.filled_by(size, n => school.add_pupil("{class}-{n}"))
+  enrolments = pupils.map(id => school.enrol(id, class, in_2025("09-01")).int_at("id"))
   for id in pupils {
-    expect school.enrol(id, class, in_2025("09-01")).status() == 201
     expect score(adviser(), 1, id, "2025-09-08", "30").status() == 204
     expect score(adviser(), 2, id, "2025-11-17", after).status() == 204
   }
 
-  Room { school, class, assignment, pupils }
+  Room { school, class, assignment, pupils, enrolments }
 }
 
 // Returns the cover's id.
@@ -1046,5 +1049,155 @@ test "a lesson taught with a colleague is half a lesson toward the fifth" {
 
     _ = room.school.clerk.put("/covers/{id}/days", body(in_2025("10-06", "10-27")))
     expect line_of(sona) == reported(10, 10, "20.00", change: "30.00", credited: "60.00")
+  })
+}
+
+// ## Pupils' absences
+
+// Aram is the room's first pupil. Returns the absence's id.
+fn Room.mark_aram_absent(self, terms: Str) -> Int {
+  @school.mark_absent(@enrolments[0], terms).int_at("id")
+}
+
+fn School.redate(self, path: Str, days: Str) -> Int {
+  @clerk.put("{path}/days", body(days)).status()
+}
+
+test "an absence stays within its enrolment, whichever of them changes" {
+  with_server(() => {
+    room = set_up_autumn().room
+    (school, enrolment) = (room.school, room.enrolments[0])
+    absence = "/absences/{room.mark_aram_absent(in_2025("10-06", "10-20"))}"
+    listing = "/enrolments/{enrolment}"
+
+    expect school.redate(listing, in_2025("09-01", "10-13")) == 409
+    expect school.redate(listing, in_2025("10-07")) == 409
+    refusal = school.clerk.delete(listing)
+    expect (refusal.status(), refusal.text_at("code")) == (409, "enrolment_has_absences")
+
+    expect school.redate(absence, in_2025("10-06", "10-13")) == 204
+    expect school.redate(listing, in_2025("09-01", "10-13")) == 204
+    for days in [in_2025("10-14", "10-14"), in_2025("08-31", "09-01"), in_2025("10-14")] {
+      expect school.mark_absent(enrolment, days).status() == 409
+      expect school.redate(absence, days) == 409
+    }
+
+    expect school.redate(absence, in_2025("10-06")) == 409
+    expect school.redate(absence, in_2025("09-01", "10-13")) == 204
+    expect school.clerk.delete(absence).status() == 204
+    expect school.clerk.delete(listing).status() == 204
+  })
+}
+
+test "two absences share a day only if they name different periods" {
+  (first, second) = (each("null", "2"), each("null", "2", "3"))
+  with_server(() => {
+    room = set_up_autumn().room
+    (school, enrolment) = (room.school, room.enrolments[0])
+    _ = room.mark_aram_absent("'period':{first},{in_2025("10-06", "10-13")}")
+    terms = "'period':{second},{in_2025("10-13", "10-20")}"
+    may_share = first == "2" and second == "3"
+
+    added = school.mark_absent(enrolment, terms)
+    if may_share {
+      expect school.clerk.delete("/absences/{added.int_at("id")}").status() == 204
+    } else {
+      expect (added.status(), added.text_at("code")) == (409, "already_absent")
+    }
+
+    later = room.mark_aram_absent("'period':{second},{in_2025("10-14")}")
+    expect school.redate("/absences/{later}", in_2025("10-13")) == if may_share { 204 } else { 409 }
+    expect school.mark_absent(room.enrolments[1], terms).status() == 201
+  })
+}
+
+test "an absence with impossible days, period or enrolment is refused" {
+  with_server(() => {
+    room = set_up_autumn().room
+    day = in_2025("10-06", "10-06")
+    for terms in [
+      in_2025("10-07", "10-06"),
+      "'period':0,{day}",
+      "'period':13,{day}",
+      "'period':2",
+    ] {
+      expect room.school.mark_absent(room.enrolments[0], terms).status() == 400
+    }
+
+    expect room.school.mark_absent(99, day).status() == 404
+    expect room.school.redate("/absences/99", day) == 404
+  })
+}
+
+test "only the school's clerk writes an absence" {
+  with_server(() => {
+    Autumn { anna, room, .. } = set_up_autumn()
+    path = "/absences/{room.mark_aram_absent(in_2025("10-06", "10-06"))}"
+    for (client, status) in [
+      (add_school("Sisian").clerk, 404),
+      (anna.client, 403),
+      (adviser(), 403),
+    ] {
+      // A clash with the first absence would give it away.
+      for days in [in_2025("10-06"), in_2025("10-20")] {
+        expect send(client, "/absences", "'enrolment_id':{room.enrolments[0]},{days}").status()
+          == status
+      }
+
+      expect client.put("{path}/days", body(in_2025("10-20"))).status() == status
+      expect client.delete(path).status() == status
+    }
+  })
+}
+
+test "an absence can't slip in while its enrolment is ended or deleted, or beside its twin" {
+  rival = each("end", "delete", "twin")
+  with_server(() => {
+    school = add_school("Goris")
+    enrolment = school.enrol(school.add_pupil("Aram"), school.add_class()).int_at("id")
+    statuses = simulate(only: [], () => tasks.map_index(2, i => {
+      if i == 0 or rival == "twin" {
+        return school.mark_absent(enrolment, dated("10-05")).status()
+      }
+
+      if rival == "end" {
+        return school.redate("/enrolments/{enrolment}", dated("09-01", "09-30"))
+      }
+
+      school.clerk.delete("/enrolments/{enrolment}").status()
+    }))
+
+    expect statuses == [201, 409]
+      or statuses == match rival {
+        "end" => [409, 204]
+        "delete" => [404, 204]
+        else => [409, 201]
+      }
+  })
+}
+
+test "a retry of an absence gets its id, and no clash with itself" {
+  with_server(() => {
+    school = add_school("Goris")
+    enrolment = school.enrol(school.add_pupil("Aram"), school.add_class()).int_at("id")
+    clerk = school.clerk.with_header("idempotency-key", "k")
+    absence = "'enrolment_id':{enrolment},{dated("10-05")}"
+    _ = simulate(only: [:lost_reply], () => send(clerk, "/absences", absence))
+    expect school.clerk.delete("/absences/{add(clerk, "/absences", absence)}").status() == 204
+    expect school.clerk.delete("/enrolments/{enrolment}").status() == 204
+  })
+}
+
+test "an enrolment that was stored before absences can have one" {
+  stored: Sql = """
+    insert into school (name) values ('Goris');
+    insert into class (school_id, name) values (1, '2A');
+    insert into pupil (number, name) values ('1', 'Aram');
+    insert into enrolment (class_id, pupil_id, first_day) values (1, 1, '2026-09-01')
+    """
+  test_db.run(main, database.Migrations.steps[..20], inserts: [stored], () => {
+    school = School { id: 1, clerk: clients.add_clerk("Karine", 1) }
+    expect school.mark_absent(1, dated("10-05")).status() == 201
+    expect school.redate("/enrolments/1", dated("09-01", "09-30")) == 409
   })
 }

@@ -49,7 +49,7 @@ Bodies are JSON, and `?` marks a field that may be left out. *Days* are `first_d
 | /classes | `name` | A clerk | Everyone | `school_id` |
 | /pupils | `number` (the district's own), `name` | A clerk | Advisers, clerks and their teachers | `number` |
 | /enrolments | `class_id`, `pupil_id`, days | The school's clerk | Advisers, the school's clerks and their teachers | `class_id`, `pupil_id`, `on` (a day) |
-| /absences | `enrolment_id`, `period?` (else all of the day's lessons), days | The school's clerk | | |
+| /absences | `enrolment_id`, `period?` (else all of the day's lessons), days | The school's clerk | Advisers, the school's clerks, and teachers who had the class on one of its days | `class_id`, `pupil_id`, `on` |
 | /slots | `class_id`, `weekday` (Monday is 1), `period` (1 to 12), days | The school's clerk | Everyone | `class_id` |
 | /closures | `class_id?` (else the whole school), `reason`, days | The school's clerk | Everyone | `school_id` |
 | /assignments | `class_id`, `teacher_id`, `weekday?`, `period?`, days | The school's clerk | Everyone | `class_id`, `teacher_id` |

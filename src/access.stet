@@ -2,6 +2,7 @@
 // these functions, so a handler can't forget the rule.
 
 import error
+import format { Flat }
 import json { Json }
 import keys
 import sql { Row, Rows }
@@ -11,7 +12,7 @@ import server/http { SignedIn, Staff }
 import server/row
 import server/tables
 import server/verbs
-import ./calendar { Day, Days }
+import ./calendar { Day, Days, Period }
 
 // ## Callers
 
@@ -217,6 +218,35 @@ Absences is tables.Shared {
 // Only a clerk writes these, so that teachers can't choose which pupils weigh on their results.
 pub fn own_absences(clerk: Clerk) -> Editable<Absences> {
   Absences.rows().restrict_to("enrolment_id in (select id from {own_enrolments(clerk)})")
+}
+
+pub data ListedAbsence is Row {
+  id: Int,
+  enrolment_id: Int,
+  class_id: Int,
+  pupil_id: Int,
+  period: Period?,
+  days: Flat<Days>,
+}
+
+pub ListedAbsence is Json { writes_null = true }
+
+// A teacher sees those that include a day when they had the class, even if they were away.
+pub fn visible_absences(user: User) -> Rows<ListedAbsence> {
+  listed: Rows<ListedAbsence> = """
+    select a.id, a.enrolment_id, e.class_id, e.pupil_id, a.period, a.first_day, a.last_day
+    from {Absences.rows()} a join {visible_enrolments(user)} e on e.id = a.enrolment_id
+    """
+  if user.profile.role is not :teacher { return listed }
+
+  """
+    select * from {listed} listed
+    where exists (
+      select 1 from {postings(user.profile.id)} posting
+      where posting.class_id = listed.class_id
+        and daterange(posting.first_day, posting.last_day, '[]')
+          && daterange(listed.first_day, listed.last_day, '[]'))
+    """
 }
 
 // ## Timetables, closures and who teaches

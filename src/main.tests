@@ -710,6 +710,7 @@ fn set_up_school(name: Str) -> Customer {
   _ = add(school.clerk, "/closures", "'class_id':{class},'reason':'{name}',{days}")
   _ = add(school.clerk, "/closures", "'reason':'{name}',{days}")
   assignment = school.assign(teacher, class, days).int_at("id")
+  _ = school.clerk.put("/assignments/{assignment}/days", body(days))
   cover = school.cover(assignment, substitute, "'period':1,{days}")
   _ = school.clerk.put("/covers/{cover.int_at("id")}/days", body(days))
   expect score(teacher.client, 1, pupil, "2026-09-07", "40").status() == 204
@@ -1199,5 +1200,61 @@ test "an enrolment that was stored before absences can have one" {
     school = School { id: 1, clerk: clients.add_clerk("Karine", 1) }
     expect school.mark_absent(1, dated("10-05")).status() == 201
     expect school.redate("/enrolments/1", dated("09-01", "09-30")) == 409
+  })
+}
+
+fn absences_listed(client: TestClient, query: Str = "") -> List<Int> {
+  reply = client.get("/absences?{query}")
+  List.filled_by(reply.int_at("items.size"), at => reply.int_at("items.{at}.id"))
+}
+
+test "a teacher lists the absences that include a day when they had the class" {
+  with_server(() => {
+    (Autumn { anna, sona, room }, gor) = (set_up_autumn(), add_teacher("Gor"))
+    _ = room.cover(sona, in_2025("10-06", "10-06"))
+    expect room.school.assign(gor, room.school.add_class(), in_2025("09-01")).status() == 201
+    first = room.mark_aram_absent(in_2025("10-06", "10-06"))
+    second = room.mark_aram_absent(in_2025("10-20", "10-20"))
+
+    for client in [adviser(), room.school.clerk, anna.client] {
+      expect absences_listed(client) == [first, second]
+    }
+
+    expect absences_listed(sona.client) == [first]
+    for client in [gor.client, add_school("Sisian").clerk] { expect absences_listed(client) == [] }
+
+    for (days, is_seen) in [
+      (in_2025("10-01", "10-05"), false),
+      (in_2025("10-01", "10-06"), true),
+      (in_2025("10-06", "10-19"), true),
+      (in_2025("10-07", "10-19"), false),
+    ] {
+      expect room.school.redate("/absences/{first}", days) == 204
+      expect absences_listed(sona.client).has(first) == is_seen
+    }
+  })
+}
+
+test "absences are listed in pages, by class, pupil and day" {
+  with_server(() => {
+    room = set_up_autumn().room
+    other = add_room(room.school, add_teacher("Gor"), in_2025("09-01"), size: 1, after: "60")
+    arams = room.mark_aram_absent(in_2025("10-06"))
+    nares = room.school.mark_absent(room.enrolments[1], "'period':2,{in_2025("10-01", "10-06")}")
+      .int_at("id")
+    elsewhere = other.mark_aram_absent(in_2025("10-07", "10-07"))
+
+    first = adviser().get("/absences?limit=2")
+    expect first.json_at("items.0") == body(
+      "'id':{arams},'enrolment_id':{room.enrolments[0]},'class_id':{room.class},"
+        + "'pupil_id':{room.pupils[0]},'period':null,{in_2025("10-06")},'last_day':null"
+    )
+    expect (first.int_at("items.1.period"), first.text_at("items.1.last_day")) == (2, "2025-10-06")
+
+    expect absences_listed(adviser(), "after={first.text_at("next")}") == [elsewhere]
+    expect absences_listed(adviser(), "class_id={room.class}") == [arams, nares]
+    expect absences_listed(adviser(), "pupil_id={room.pupils[1]}") == [nares]
+    expect absences_listed(adviser(), "on=2025-10-06") == [arams, nares]
+    expect absences_listed(adviser(), "on=2025-10-07&class_id={room.class}") == [arams]
   })
 }

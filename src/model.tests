@@ -7,7 +7,7 @@ pub data Listing { pupil: Int, class: Int, range: Range }
 pub data Weekly { class: Int, weekday: Int, period: Int, range: Range }
 pub data Shut { school: Int, class: Int?, range: Range }
 pub data Post { id: Int, class: Int, teacher: Int, weekday: Int?, period: Int?, range: Range }
-pub data Absence { post: Int, substitute: Int?, period: Int?, range: Range }
+pub data Leave { post: Int, substitute: Int?, period: Int?, range: Range }
 pub data Sitting { day: Int, hundredths: Int }
 
 pub data District {
@@ -17,7 +17,7 @@ pub data District {
   timetable: List<Weekly> = [],
   closures: List<Shut> = [],
   posts: List<Post> = [],
-  absences: List<Absence> = [],
+  leaves: List<Leave> = [],
   first_sittings: Map<Int, Sitting> = Map(),
   second_sittings: Map<Int, Sitting> = Map(),
 }
@@ -55,7 +55,7 @@ pub fn District.has_pupil(self, teacher: Int, pupil: Int, day: Int) -> Bool {
   class = @class_on(pupil, day) else return false
   @posts.filter(post => post.class == class).any(post => {
     (post.teacher == teacher and post.range.has(day))
-      or @absences.any(
+      or @leaves.any(
         away => away.post == post.id and away.substitute == teacher and away.range.has(day)
       )
   })
@@ -68,10 +68,10 @@ pub fn District.may_score(self, teacher: Int, pupil: Int, day: Int) -> Bool {
   for post in @posts {
     if post.class != class or not post.range.has(day) { continue }
 
-    absences = @absences.filter(away => away.post == post.id and away.range.has(day))
-    if absences.any(away => away.substitute == teacher) { return true }
+    leaves = @leaves.filter(away => away.post == post.id and away.range.has(day))
+    if leaves.any(away => away.substitute == teacher) { return true }
 
-    is_wholly_covered = absences.any(away => away.period is none or away.period == post.period)
+    is_wholly_covered = leaves.any(away => away.period is none or away.period == post.period)
     if post.teacher == teacher and not is_wholly_covered { return true }
   }
 
@@ -85,13 +85,13 @@ fn District.in_the_room(self, class: Int, day: Int, period: Int) -> List<Int> {
     if post.weekday is some(weekday) and weekday != day % 7 + 1 { continue }
     if post.period is some(only) and only != period { continue }
 
-    absence = @absences.first_where(away => {
+    leave = @leaves.first_where(away => {
       away.post == post.id
         and away.range.has(day)
         and (away.period is none or away.period == period)
     })
 
-    if absence is some(away) {
+    if leave is some(away) {
       absent.push(post.teacher)
       if away.substitute is some(substitute) { present.push_unique(substitute) }
     } else {

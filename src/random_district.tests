@@ -4,7 +4,7 @@ import json { Json }
 import random { Rng }
 import server/scenarios { Reply }
 import ./clients { Person, School, add_assessment, adviser, send }
-import ./model { Absence, District, Gap, Listing, Post, Range, Shut, Sitting, Weekly, date }
+import ./model { Leave, District, Gap, Listing, Post, Range, Shut, Sitting, Weekly, date }
 
 type Amount = Decimal(2)
 
@@ -71,12 +71,12 @@ fn add_class(edit district: District, edit rng: Rng, school: School, teachers: [
     if not is_taken(reply) { continue }
 
     post = Post { id: reply.int_at("id"), class, teacher: teacher.id, weekday, period, range }
-    for _ in 0..3 { add_absence(edit district, edit rng, school, post, teachers) }
+    for _ in 0..3 { add_leave(edit district, edit rng, school, post, teachers) }
     district.posts.push(post)
   }
 }
 
-fn add_absence(
+fn add_leave(
   edit district: District,
   edit rng: Rng,
   school: School,
@@ -87,7 +87,7 @@ fn add_absence(
   substitute: Person? = if drawn.id == post.teacher { none } else { drawn }
   (period, range) = (maybe(edit rng, post.period else 1), random_range(edit rng, 10))
   if is_taken(school.cover(post.id, substitute, "{field("period", period)},{fields(range)}")) {
-    district.absences.push(Absence { post: post.id, substitute: substitute?.id, period, range })
+    district.leaves.push(Leave { post: post.id, substitute: substitute?.id, period, range })
   }
 }
 

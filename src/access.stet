@@ -393,4 +393,6 @@ pub fn all_pupils(_: Adviser) -> Rows<Pupils> { Pupils.rows().read_only() }
 
 pub fn all_enrolments(_: Adviser) -> Rows<Enrolments> { Enrolments.rows().read_only() }
 
+pub fn all_absences(_: Adviser) -> Rows<Absences> { Absences.rows().read_only() }
+
 pub fn all_scores(_: Adviser) -> Rows<Scores> { Scores.rows().read_only() }

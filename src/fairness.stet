@@ -45,7 +45,7 @@ pub proof fn no_credit_without_meeting(pupil: Pupil, span: Span, teacher_id: Int
   (start, end) = (span.start_for(pupil), span.end_for(pupil))
   prove every day in start.through(end) {
     if day != end {
-      progress.lessons_with(pupil.enrolments, teacher_id, day) == 0
+      progress.lessons_with(pupil.enrolments, teacher_id, day, :present) == 0
     }
   } by {
     prove start <= day < end

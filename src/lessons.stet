@@ -1,4 +1,5 @@
-// What happened in one class on one day: which lessons were due, and who taught them.
+// What happened in one class on one day: which lessons were due, who taught them, and whether a
+// pupil was there.
 import json { Json }
 import sql { Row }
 import time { Date }
@@ -19,11 +20,18 @@ pub data Duty { assignment: Assignment, covers: List<Cover> }
 // Its closures include those of the whole school.
 pub data Class { id: Int, slots: List<Slot>, closures: List<Days>, duties: List<Duty> }
 
-pub type Reason = no_class | no_timetable | closed | no_teacher
+// A pupil is away from the class's lessons on these days, or from just those in this period.
+pub data Absence is Row { days: Days, period: Period? }
+
+pub type Attendance = present | absent
+
+pub type Reason = no_class | no_timetable | closed | no_teacher | absent
 pub Reason is Json
 
-// What became of a lesson, or of a day on which none could be due.
-pub type Outcome = taught(Teachers) | untaught(Reason)
+// What became of a pupil's lesson, or of a day on which none could be due. A lesson that they were
+// absent from was still `taught`.
+pub type Outcome = taught(Teachers, Attendance) | untaught(WhyUntaught)
+pub type WhyUntaught = Reason where it != :absent
 
 // ## The rules, for claims
 
@@ -107,13 +115,53 @@ spec fn was_taught(class: Class, slot: Slot, day: Date) -> Bool {
   is_held(class, slot, day) and team(class, slot, day).size() > 0
 }
 
+pub spec fn attendance_at(absences: [Absence], slot: Slot, day: Date) -> Attendance {
+  is_away = any absence in absences {
+    is_during(day, absence.days) and (absence.period is none or absence.period == slot.period)
+  }
+
+  if is_away { :absent } else { :present }
+}
+
 pub spec fn Class.has_timetable(self, day: Date) -> Bool {
   any slot in @slots { is_during(day, slot.days) }
 }
 
-// How many lessons were taught on this day, by anyone.
-pub spec fn Class.lessons_given(self, day: Date) -> Int {
-  @slots.count(slot => was_taught(self, slot, day))
+// How many lessons anyone taught on this day, while a pupil with these absences was present, or
+// while they were absent.
+pub spec fn Class.lessons_given(self, day: Date, absences: [Absence], pupil: Attendance) -> Int {
+  @slots.count(slot => was_taught(self, slot, day) and attendance_at(absences, slot, day) == pupil)
+}
+
+// How many of those one teacher taught, alone or with others.
+pub spec fn Class.lessons_given_by(
+  self,
+  teacher_id: Int,
+  day: Date,
+  absences: [Absence],
+  pupil: Attendance,
+) -> Int {
+  @slots.count(
+    slot => took_lesson(self, teacher_id, slot, day) and attendance_at(absences, slot, day) == pupil
+  )
+}
+
+// The same in parts of a lesson, so that one taught together counts as a fraction.
+pub spec fn Class.parts_given(
+  self,
+  teacher_id: Int,
+  day: Date,
+  absences: [Absence],
+  pupil: Attendance,
+) -> Int {
+  opaque
+  @slots.sum(slot => {
+    if attendance_at(absences, slot, day) == pupil {
+      part_taken(self, teacher_id, slot, day)
+    } else {
+      0
+    }
+  })
 }
 
 // How many were on the timetable, but weren't taught.
@@ -121,20 +169,22 @@ pub spec fn Class.lessons_missed(self, day: Date) -> Int {
   @slots.count(slot => is_timetabled(slot, day) and not was_taught(self, slot, day))
 }
 
-// How much of this day's lessons one teacher taught.
-pub spec fn Class.parts_given(self, teacher_id: Int, day: Date) -> Int {
-  opaque
-  @slots.sum(slot => part_taken(self, teacher_id, slot, day))
-}
-
 pub spec fn Outcome.is_missed(self) -> Bool { self is :untaught(:closed) | :untaught(:no_teacher) }
 
-pub spec fn Outcome.part_of(self, teacher_id: Int) -> Int {
-  if self is :taught(teachers) { portion(teachers, teacher_id) } else { 0 }
+pub spec fn Outcome.is_taught(self, pupil: Attendance) -> Bool {
+  self is :taught(_, attendance) and attendance == pupil
 }
 
-pub spec fn Outcome.credits(self, teacher_id: Int) -> Bool {
-  self is :taught(teachers) and teachers.has(teacher_id)
+pub spec fn Outcome.is_taught_by(self, teacher_id: Int, pupil: Attendance) -> Bool {
+  self is :taught(teachers, attendance) and attendance == pupil and teachers.has(teacher_id)
+}
+
+pub spec fn Outcome.part_of(self, teacher_id: Int, pupil: Attendance) -> Int {
+  if self is :taught(teachers, attendance) and attendance == pupil {
+    portion(teachers, teacher_id)
+  } else {
+    0
+  }
 }
 
 // ## The code
@@ -146,6 +196,10 @@ fn Assignment.includes(self, day: Date, period: Period) -> Bool {
 }
 
 fn Cover.includes(self, day: Date, period: Period) -> Bool {
+  @days.has(day) and (@period else period) == period
+}
+
+fn Absence.includes(self, day: Date, period: Period) -> Bool {
   @days.has(day) and (@period else period) == period
 }
 
@@ -182,11 +236,17 @@ fn Class.teachers_at(self, day: Date, period: Period) -> Set<Int> {
   due.difference(away)
 }
 
-fn Class.outcome_of(self, slot: Slot, day: Date) -> Outcome {
+fn Class.outcome_of(self, slot: Slot, day: Date, absences: [Absence]) -> Outcome {
   proved require is_timetabled(slot, day)
-  claim every id: Int { result.credits(id) == took_lesson(self, id, slot, day) }
-  claim every id: Int { result.part_of(id) == part_taken(self, id, slot, day) }
-  claim (result is :taught(_)) == was_taught(self, slot, day)
+
+  spec pupil = attendance_at(absences, slot, day)
+  claim if result is :taught(_, attendance) { attendance == pupil }
+  claim every id: Int {
+    result.is_taught_by(id, pupil) == took_lesson(self, id, slot, day)
+  }
+
+  claim every id: Int { result.part_of(id, pupil) == part_taken(self, id, slot, day) }
+  claim result.is_taught(pupil) == was_taught(self, slot, day)
   claim result.is_missed() == not was_taught(self, slot, day)
 
   if @closures.any(closure => closure.has(day)) { return :untaught(:closed) }
@@ -198,21 +258,29 @@ fn Class.outcome_of(self, slot: Slot, day: Date) -> Outcome {
   }
 
   if teachers.is_empty() { return :untaught(:no_teacher) }
-  :taught(Teachers.of(teachers) else panic("the database limits a class's assignments"))
+
+  is_absent = absences.any(absence => absence.includes(day, slot.period))
+  :taught(
+    Teachers.of(teachers) else panic("the database limits a class's assignments"),
+    if is_absent { :absent } else { :present },
+  )
 }
 
 // Has an outcome for each lesson that the timetable has on this day, in the order of `slots`.
-pub fn Class.outcomes_on(self, day: Date) -> List<Outcome> {
-  claim every id: Int {
-    result.count(outcome => outcome.credits(id))
-      == @slots.count(slot => took_lesson(self, id, slot, day))
+pub fn Class.outcomes_on(self, day: Date, absences: [Absence] = []) -> List<Outcome> {
+  claim every id: Int, pupil: Attendance {
+    result.count(outcome => outcome.is_taught_by(id, pupil))
+      == @lessons_given_by(id, day, absences, pupil)
   }
 
-  claim every id: Int {
-    result.sum(outcome => outcome.part_of(id)) == @parts_given(id, day)
+  claim every id: Int, pupil: Attendance {
+    result.sum(outcome => outcome.part_of(id, pupil)) == @parts_given(id, day, absences, pupil)
   }
 
-  claim result.count(outcome => outcome is :taught(_)) == @lessons_given(day)
+  claim every pupil: Attendance {
+    result.count(outcome => outcome.is_taught(pupil)) == @lessons_given(day, absences, pupil)
+  }
+
   claim result.count(outcome => outcome.is_missed()) == @lessons_missed(day)
   claim every outcome in result {
     outcome is not :untaught(:no_class)
@@ -226,15 +294,25 @@ pub fn Class.outcomes_on(self, day: Date) -> List<Outcome> {
   for at, slot in @slots {
     invariant outcomes.count(outcome => outcome.is_missed())
       == @slots[..at].count(done => is_timetabled(done, day) and not was_taught(self, done, day))
-    invariant every id: Int {
-      outcomes.sum(outcome => outcome.part_of(id))
-        == @slots[..at].sum(done => part_taken(self, id, done, day))
+    invariant every id: Int, pupil: Attendance {
+      outcomes.sum(outcome => outcome.part_of(id, pupil)) == @slots[..at].sum(done => {
+        if attendance_at(absences, done, day) == pupil {
+          part_taken(self, id, done, day)
+        } else {
+          0
+        }
+      })
     }
 
-    invariant outcomes.count(outcome => outcome is :taught(_))
-      == @slots[..at].count(done => was_taught(self, done, day))
+    invariant every pupil: Attendance {
+      outcomes.count(outcome => outcome.is_taught(pupil)) == @slots[..at].count(
+        done => was_taught(self, done, day) and attendance_at(absences, done, day) == pupil
+      )
+    }
 
-    if slot.weekday == weekday and slot.days.has(day) { outcomes.push(@outcome_of(slot, day)) }
+    if slot.weekday == weekday and slot.days.has(day) {
+      outcomes.push(@outcome_of(slot, day, absences))
+    }
   }
 
   outcomes

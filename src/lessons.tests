@@ -1,6 +1,8 @@
-import ./samples { anna, babken, class_with, cover, days, duty, sept, since, sona }
+import ./samples { absence, anna, babken, class_with, cover, days, duty, sept, since, sona }
 
-fn taught_by(ids: [Int]) -> Outcome { :taught(Teachers.of(Set.of(ids)) else panic("1 to 16")) }
+fn taught_by(ids: [Int], pupil: Attendance = :present) -> Outcome {
+  :taught(Teachers.of(Set.of(ids)) else panic("1 to 16"), pupil)
+}
 
 test "a lesson is due only on its weekday, while its timetable is in force" {
   var class = class_with([duty(anna)])
@@ -46,4 +48,19 @@ test "a teacher who covers for a colleague in the same room counts once, unless 
   class = class_with([absent, duty(babken, [cover(none, days(10, 10))])])
   expect class.outcomes_on(sept(7)) == [taught_by([babken])]
   expect class.outcomes_on(sept(10)) == [:untaught(:no_teacher)]
+}
+
+test "a pupil is absent from all of a day's lessons, or from one period's" {
+  var class = class_with([duty(anna)])
+  class.slots.push(Slot { days: since(1), weekday: 1, period: 2 })
+  (had, missed) = (taught_by([anna]), taught_by([anna], :absent))
+  expect class.outcomes_on(sept(7), [absence(days(7, 7))]) == [missed, missed]
+  expect class.outcomes_on(sept(7), [absence(since(1), period: 2)]) == [had, missed]
+  expect class.outcomes_on(sept(7), [absence(days(1, 6)), absence(since(8))]) == [had, had]
+}
+
+test "a lesson that was closed or had no teacher keeps that reason, whoever was absent" {
+  class = class_with([], closures: [days(7, 7)])
+  expect class.outcomes_on(sept(7), [absence(since(1))]) == [:untaught(:closed)]
+  expect class.outcomes_on(sept(10), [absence(since(1))]) == [:untaught(:no_teacher)]
 }

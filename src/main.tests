@@ -5,7 +5,7 @@ import tasks
 import server/access_test { Customer }
 import server/db { Schema }
 import server/request_search
-import server/scenarios { TestClient, anonymous, wait }
+import server/scenarios { Reply, TestClient, anonymous, wait }
 import server/test_db
 import server/two_worlds
 import ./random_district
@@ -679,7 +679,9 @@ test "the reports, and who has each score, agree with a plain model of a random 
   set_time_limit(5m)
   seed = each(0..20)
   with_server(() => {
-    var (district, teachers) = random_district.set_up(seed)
+    var (district, teachers, schools) = random_district.set_up(seed)
+    random_district.check_reports(district)
+    random_district.add_absences(edit district, schools, seed)
     random_district.check_reports(district)
     random_district.check_scores(edit district, teachers, seed)
     random_district.check_reports(district)
@@ -1256,5 +1258,109 @@ test "absences are listed in pages, by class, pupil and day" {
     expect absences_listed(adviser(), "pupil_id={room.pupils[1]}") == [nares]
     expect absences_listed(adviser(), "on=2025-10-06") == [arams, nares]
     expect absences_listed(adviser(), "on=2025-10-07&class_id={room.class}") == [arams]
+  })
+}
+
+fn report(name: Str, query: Str = "") -> Reply {
+  adviser().get("/reports/{name}?from=1&to=2{query}")
+}
+
+// Each item of the list at `path`, as the values of these fields.
+fn rows_at(reply: Reply, path: Str, fields: [Str]) -> List<Text> {
+  List.filled_by(reply.int_at("{path}.size"), at => {
+    fields.map(field => reply.json_at("{path}.{at}.{field}").replace("\"", "")).join(" ")
+  })
+}
+
+fn arams_shares() -> List<Text> {
+  rows_at(report("pupils"), "items.0.shares", ["teacher_id", "lessons", "points"])
+}
+
+fn arams_stretches() -> List<Text> {
+  rows_at(report("pupils"), "items.0.untaught", [
+    "reason", "first_day", "last_day", "missed_lessons",
+  ])
+}
+
+test "a substitute gets no credit for a pupil who was ill throughout her cover" {
+  with_server(() => {
+    Autumn { anna, sona, room } = set_up_autumn()
+    _ = room.cover(sona, in_2025("10-06", "10-20"))
+    id = room.mark_aram_absent(in_2025("10-04", "10-21"))
+
+    expect arams_shares() == ["{anna.id} 7.00 30.00"]
+    expect arams_stretches() == ["absent 2025-10-06 2025-10-20 3"]
+    expect line_of(sona) == too_small(measured: 9, counted: 9, lessons: "27.00")
+    expect line_of(anna) == reported(10, 10, "70.00", change: "30.00", credited: "219.00")
+    expect report("untaught").json_at("stretches") == "[]"
+    expect rows_at(report("untaught", "&reason=absent"), "stretches", ["reason", "pupil_ids"])
+      == ["absent [{room.pupils[0]}]"]
+
+    expect room.school.clerk.delete("/absences/{id}").status() == 204
+    expect line_of(sona) == reported(10, 10, "30.00", change: "30.00", credited: "90.00")
+  })
+}
+
+test "a closure and a missing teacher keep their reasons within an absence" {
+  with_server(() => {
+    Autumn { anna, room, .. } = set_up_autumn()
+    _ = room.mark_aram_absent(in_2025("10-06", "10-27"))
+    _ = add(
+      room.school.clerk,
+      "/closures",
+      "'class_id':{room.class},'reason':'A trip',{in_2025("10-13", "10-13")}",
+    )
+    _ = room.cover(none, in_2025("10-20", "10-20"))
+
+    expect arams_stretches() == [
+      "absent 2025-10-06 2025-10-06 1",
+      "closed 2025-10-13 2025-10-13 1",
+      "no_teacher 2025-10-20 2025-10-20 1",
+      "absent 2025-10-27 2025-10-27 1",
+    ]
+    expect rows_at(report("untaught"), "stretches", ["reason", "pupil_ids.size"])
+      == ["closed 10", "no_teacher 10"]
+    expect line_of(anna) == reported(10, 10, "78.00", change: "30.00", credited: "300.00")
+  })
+}
+
+test "an absence from one period leaves the pupil the day's other lesson" {
+  with_server(() => {
+    (Autumn { anna, room, .. }, gor) = (set_up_autumn(), add_teacher("Gor"))
+    (school, day) = (room.school, in_2025("10-06", "10-06"))
+    expect school.schedule(room.class, weekday: 1, period: 3, days: day).status() == 201
+    expect school.assign(gor, room.class, "'period':3,{in_2025("09-01")}").status() == 201
+    _ = room.mark_aram_absent("'period':3,{day}")
+
+    expect arams_shares() == ["{anna.id} 10.00 30.00"]
+    expect line_of(gor) == too_small(measured: 9, counted: 0, lessons: "4.50")
+    expect line_of(anna) == reported(10, 10, "104.50", change: "30.00", credited: "287.76")
+    expect school.mark_absent(room.enrolments[0], day).status() == 409
+    expect school.mark_absent(room.enrolments[0], "'period':2,{day}").status() == 201
+  })
+}
+
+test "an absence ends with its enrolment, and doesn't follow the pupil to another class" {
+  with_server(() => {
+    (Autumn { anna, room, .. }, gor) = (set_up_autumn(), add_teacher("Gor"))
+    _ = room.mark_aram_absent(in_2025("10-06", "10-13"))
+    expect room.school.redate("/enrolments/{room.enrolments[0]}", in_2025("09-01", "10-13")) == 204
+    his = add_room(room.school, gor, in_2025("09-01"), size: 0, after: "60")
+    expect room.school.enrol(room.pupils[0], his.class, in_2025("10-14")).status() == 201
+
+    expect arams_shares() == ["{anna.id} 4.00 15.00", "{gor.id} 4.00 15.00"]
+  })
+}
+
+test "an absence from no lesson between the scores changes no report, and no right to a score" {
+  with_server(() => {
+    Autumn { anna, room, .. } = set_up_autumn()
+    asked = [("teachers", ""), ("pupils", ""), ("untaught", ""), ("untaught", "&reason=absent")]
+    before = asked.map(((name, query)) => report(name, query).body)
+    _ = room.mark_aram_absent(in_2025("10-07", "10-10"))
+    _ = room.mark_aram_absent(in_2025("11-17", "11-17"))
+
+    expect asked.map(((name, query)) => report(name, query).body) == before
+    expect score(anna.client, 2, room.pupils[0], "2025-11-17", "61").status() == 204
   })
 }

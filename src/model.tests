@@ -3,11 +3,12 @@
 
 pub data Range { first: Int, last: Int? }
 
-pub data Listing { pupil: Int, class: Int, range: Range }
+pub data Listing { id: Int, pupil: Int, class: Int, range: Range }
 pub data Weekly { class: Int, weekday: Int, period: Int, range: Range }
 pub data Shut { school: Int, class: Int?, range: Range }
 pub data Post { id: Int, class: Int, teacher: Int, weekday: Int?, period: Int?, range: Range }
 pub data Leave { post: Int, substitute: Int?, period: Int?, range: Range }
+pub data Absence { id: Int, listing: Listing, period: Int?, range: Range }
 pub data Sitting { day: Int, hundredths: Int }
 
 pub data District {
@@ -18,6 +19,7 @@ pub data District {
   closures: List<Shut> = [],
   posts: List<Post> = [],
   leaves: List<Leave> = [],
+  absences: List<Absence> = [],
   first_sittings: Map<Int, Sitting> = Map(),
   second_sittings: Map<Int, Sitting> = Map(),
 }
@@ -61,6 +63,15 @@ pub fn District.has_pupil(self, teacher: Int, pupil: Int, day: Int) -> Bool {
   })
 }
 
+// The absence includes a day when the teacher was assigned to its class, or stood in there.
+pub fn District.may_see(self, teacher: Int, absence: Absence) -> Bool {
+  for day in absence.range.first..=(absence.range.last else 61) {
+    if @has_pupil(teacher, absence.listing.pupil, day) { return true }
+  }
+
+  false
+}
+
 // The teacher stood in for someone in the pupil's class on this day, or had an assignment there
 // that wasn't wholly covered.
 pub fn District.may_score(self, teacher: Int, pupil: Int, day: Int) -> Bool {
@@ -102,8 +113,16 @@ fn District.in_the_room(self, class: Int, day: Int, period: Int) -> List<Int> {
   present.filter(teacher => not absent.has(teacher))
 }
 
-// `why_not` is empty for a lesson that was taught. On a day with no class or no timetable, `since`
-// is the last day on which the pupil had both.
+fn District.is_absent(self, pupil: Int, day: Int, period: Int) -> Bool {
+  @absences.any(absence => {
+    absence.listing.pupil == pupil
+      and absence.range.has(day)
+      and (absence.period is none or absence.period == period)
+  })
+}
+
+// `why_not` is empty for a lesson that the pupil had. On a day with no class or no timetable,
+// `since` is the last day on which the pupil had both.
 pub data Entry {
   day: Int,
   class: Int?,
@@ -140,7 +159,16 @@ pub fn District.diary(self, pupil: Int) -> List<Entry> {
       }
 
       teachers = if is_closed { List<Int>() } else { @in_the_room(class, day, period) }
-      why_not = if is_closed { "closed" } else if teachers.is_empty() { "no_teacher" } else { "" }
+      why_not = if is_closed {
+        "closed"
+      } else if teachers.is_empty() {
+        "no_teacher"
+      } else if @is_absent(pupil, day, period) {
+        "absent"
+      } else {
+        ""
+      }
+
       diary.push(Entry { day, class, teachers, why_not })
     }
   }
@@ -152,6 +180,7 @@ pub fn District.diary(self, pupil: Int) -> List<Entry> {
 pub fn District.twelfths(self, pupil: Int) -> Map<Int, Int> {
   var counts = Map<Int, Int>()
   for entry in @diary(pupil) {
+    if entry.why_not != "" { continue }
     for teacher in entry.teachers { counts.get_or_insert(teacher, 0) += 12 / entry.teachers.size }
   }
 
@@ -177,9 +206,7 @@ pub fn District.gaps(self, pupil: Int) -> List<Gap> {
       last_day: date(run[run.size - 1].day),
       class_id: run[0].class,
       reason: run[0].why_not,
-      missed_lessons: run.count(
-        entry => entry.why_not == "closed" or entry.why_not == "no_teacher"
-      ),
+      missed_lessons: run.count(entry => entry.why_not is "closed" | "no_teacher" | "absent"),
     })
   }
 

@@ -3,7 +3,7 @@ import json { Json }
 import sql { Row }
 import time { Date }
 import ./calendar { Day, Days, is_during }
-import ./lessons { Class, Outcome, took_lesson }
+import ./lessons { Absence, Attendance, Class, Outcome }
 import ./shares { Points, Share, Teachers, parts_per_lesson, parts_taught }
 
 // This is wide enough for a mark out of 10, a percentage or a rating.
@@ -12,7 +12,7 @@ pub type Mark = Points where 0 <= it <= 10_000
 pub data Score is Json, Row { taken_on: Day, points: Mark }
 
 // A class's records are shared by all of its pupils.
-pub data Enrolment { days: Days, class: Frozen<Class> }
+pub data Enrolment { days: Days, class: Frozen<Class>, absences: List<Absence> }
 
 // `before` and `after` are their scores in the two assessments.
 pub data Pupil { id: Int, enrolments: List<Enrolment>, before: Score?, after: Score? }
@@ -23,14 +23,19 @@ pub data Event { day: Date, class_id: Int?, outcome: Outcome }
 // `lessons` is how many the pupil had between their two scores, with anyone.
 pub data Progress { change: Points, lessons: Size, shares: List<Share> }
 
-// How many lessons a pupil with these enrolments had with a teacher on this day.
-pub spec fn lessons_with(enrolments: [Enrolment], teacher_id: Int, day: Date) -> Int {
+// How many lessons a teacher gave on this day, while a pupil with these enrolments was present, or
+// while they were absent.
+pub spec fn lessons_with(
+  enrolments: [Enrolment],
+  teacher_id: Int,
+  day: Date,
+  pupil: Attendance,
+) -> Int {
   claim result >= 0
 
   enrolments.sum(enrolment => {
-    class = enrolment.class
     if is_during(day, enrolment.days) {
-      class.slots.count(slot => took_lesson(class, teacher_id, slot, day))
+      enrolment.class.lessons_given_by(teacher_id, day, enrolment.absences, pupil)
     } else {
       0
     }
@@ -38,16 +43,24 @@ pub spec fn lessons_with(enrolments: [Enrolment], teacher_id: Int, day: Date) ->
 }
 
 // The same in parts of a lesson, so that one taught together counts as a fraction.
-spec fn parts_on(enrolments: [Enrolment], teacher_id: Int, day: Date) -> Int {
+spec fn parts_on(enrolments: [Enrolment], teacher_id: Int, day: Date, pupil: Attendance) -> Int {
   enrolments.sum(enrolment => {
-    if is_during(day, enrolment.days) { enrolment.class.parts_given(teacher_id, day) } else { 0 }
+    if is_during(day, enrolment.days) {
+      enrolment.class.parts_given(teacher_id, day, enrolment.absences, pupil)
+    } else {
+      0
+    }
   })
 }
 
-// How many lessons they had on this day, with anyone.
-spec fn lessons_on(enrolments: [Enrolment], day: Date) -> Int {
+// How many anyone gave.
+spec fn lessons_on(enrolments: [Enrolment], day: Date, pupil: Attendance) -> Int {
   enrolments.sum(enrolment => {
-    if is_during(day, enrolment.days) { enrolment.class.lessons_given(day) } else { 0 }
+    if is_during(day, enrolment.days) {
+      enrolment.class.lessons_given(day, enrolment.absences, pupil)
+    } else {
+      0
+    }
   })
 }
 
@@ -75,19 +88,33 @@ pub spec fn is_borne_out(
   }
 }
 
-// These four are about the days from `start` to the one before `end`.
-pub spec fn Pupil.was_taught_by(self, teacher_id: Int, start: Date, end: Date) -> Bool {
+// These four are about the days from `start` to the one before `end`. The lessons that a pupil had
+// are those that were given while they were `:present`.
+pub spec fn Pupil.was_taught_by(
+  self,
+  teacher_id: Int,
+  start: Date,
+  end: Date,
+  pupil: Attendance,
+) -> Bool {
   any day in start.through(end) {
-    day != end and lessons_with(@enrolments, teacher_id, day) > 0
+    day != end and lessons_with(@enrolments, teacher_id, day, pupil) > 0
   }
 }
 
-pub spec fn Pupil.parts_with(self, teacher_id: Int, start: Date, end: Date) -> Int {
-  start.through(end).sum(day => if day == end { 0 } else { parts_on(@enrolments, teacher_id, day) })
+pub spec fn Pupil.parts_with(
+  self,
+  teacher_id: Int,
+  start: Date,
+  end: Date,
+  pupil: Attendance,
+) -> Int {
+  start.through(end)
+    .sum(day => if day == end { 0 } else { parts_on(@enrolments, teacher_id, day, pupil) })
 }
 
-pub spec fn Pupil.lessons_had(self, start: Date, end: Date) -> Int {
-  start.through(end).sum(day => if day == end { 0 } else { lessons_on(@enrolments, day) })
+pub spec fn Pupil.lessons_given(self, start: Date, end: Date, pupil: Attendance) -> Int {
+  start.through(end).sum(day => if day == end { 0 } else { lessons_on(@enrolments, day, pupil) })
 }
 
 pub spec fn Pupil.lessons_missed(self, start: Date, end: Date) -> Int {
@@ -100,13 +127,17 @@ fn events_on(enrolments: [Enrolment], day: Date) -> List<Event> {
   }
 
   claim result.count(event => event.outcome.is_missed()) == missed_on(enrolments, day)
-  claim result.count(event => event.outcome is :taught(_)) == lessons_on(enrolments, day)
-  claim every id: Int {
-    result.sum(event => event.outcome.part_of(id)) == parts_on(enrolments, id, day)
+  claim every pupil: Attendance {
+    result.count(event => event.outcome.is_taught(pupil)) == lessons_on(enrolments, day, pupil)
   }
 
-  claim every id: Int {
-    result.count(event => event.outcome.credits(id)) == lessons_with(enrolments, id, day)
+  claim every id: Int, pupil: Attendance {
+    result.sum(event => event.outcome.part_of(id, pupil)) == parts_on(enrolments, id, day, pupil)
+  }
+
+  claim every id: Int, pupil: Attendance {
+    result.count(event => event.outcome.is_taught_by(id, pupil))
+      == lessons_with(enrolments, id, day, pupil)
   }
 
   if not enrolments.any(enrolment => enrolment.days.has(day)) {
@@ -116,28 +147,37 @@ fn events_on(enrolments: [Enrolment], day: Date) -> List<Event> {
   var events = List<Event>()
   for at, enrolment in enrolments {
     invariant events.count(event => event.outcome.is_missed()) == missed_on(enrolments[..at], day)
-    invariant events.count(event => event.outcome is :taught(_))
-      == lessons_on(enrolments[..at], day)
+    invariant every pupil: Attendance {
+      events.count(event => event.outcome.is_taught(pupil))
+        == lessons_on(enrolments[..at], day, pupil)
+    }
 
-    if enrolment.days.has(day) { events.append(events_in(enrolment.class, day)) }
+    if enrolment.days.has(day) {
+      events.append(events_in(enrolment.class, day, enrolment.absences))
+    }
   }
 
   events
 }
 
-fn events_in(class: Class, day: Date) -> List<Event> {
-  claim result.count(event => event.outcome is :taught(_)) == class.lessons_given(day)
+fn events_in(class: Class, day: Date, absences: [Absence]) -> List<Event> {
   claim result.count(event => event.outcome.is_missed()) == class.lessons_missed(day)
-  claim every id: Int {
-    result.sum(event => event.outcome.part_of(id)) == class.parts_given(id, day)
+  claim every pupil: Attendance {
+    result.count(event => event.outcome.is_taught(pupil))
+      == class.lessons_given(day, absences, pupil)
   }
 
-  claim every id: Int {
-    result.count(event => event.outcome.credits(id))
-      == class.slots.count(slot => took_lesson(class, id, slot, day))
+  claim every id: Int, pupil: Attendance {
+    result.sum(event => event.outcome.part_of(id, pupil))
+      == class.parts_given(id, day, absences, pupil)
   }
 
-  class.outcomes_on(day).map(outcome => Event { day, class_id: class.id, outcome })
+  claim every id: Int, pupil: Attendance {
+    result.count(event => event.outcome.is_taught_by(id, pupil))
+      == class.lessons_given_by(id, day, absences, pupil)
+  }
+
+  class.outcomes_on(day, absences).map(outcome => Event { day, class_id: class.id, outcome })
 }
 
 // `end` is left out, so that a lesson on the day of an assessment belongs to one span only.
@@ -146,24 +186,31 @@ pub fn Pupil.history(self, start: Date, end: Date) -> List<Event> {
     is_borne_out(@enrolments, event.day, event.class_id, event.outcome)
   }
 
-  claim result.count(event => event.outcome is :taught(_)) == @lessons_had(start, end)
   claim result.count(event => event.outcome.is_missed()) == @lessons_missed(start, end)
-  claim every id: Int {
-    result.sum(event => event.outcome.part_of(id)) == @parts_with(id, start, end)
+  claim every pupil: Attendance {
+    result.count(event => event.outcome.is_taught(pupil)) == @lessons_given(start, end, pupil)
   }
 
-  claim every id: Int {
-    result.count(event => event.outcome.credits(id)) == start.through(end).sum(day => {
-      if day == end { 0 } else { lessons_with(@enrolments, id, day) }
+  claim every id: Int, pupil: Attendance {
+    result.sum(event => event.outcome.part_of(id, pupil)) == @parts_with(id, start, end, pupil)
+  }
+
+  claim every id: Int, pupil: Attendance {
+    result.count(event => event.outcome.is_taught_by(id, pupil)) == start.through(end).sum(day => {
+      if day == end { 0 } else { lessons_with(@enrolments, id, day, pupil) }
     })
   }
 
   days = start.through(end)
   var events = List<Event>()
   for at, day in days {
-    invariant every id: Int {
-      events.sum(event => event.outcome.part_of(id))
-        == days[..at].sum(done => if done == end { 0 } else { parts_on(@enrolments, id, done) })
+    invariant every id: Int, pupil: Attendance {
+      events.sum(event => event.outcome.part_of(id, pupil))
+        == days[..at].sum(done => if done == end {
+          0
+        } else {
+          parts_on(@enrolments, id, done, pupil)
+        })
     }
 
     if day != end { events.append(events_on(@enrolments, day)) }
@@ -172,30 +219,40 @@ pub fn Pupil.history(self, start: Date, end: Date) -> List<Event> {
   events
 }
 
-fn taught_lessons(events: [Event]) -> List<Teachers> {
-  claim result.size == events.count(event => event.outcome is :taught(_))
+fn taught_lessons(events: [Event], pupil: Attendance) -> List<Teachers> {
+  claim result.size == events.count(event => event.outcome.is_taught(pupil))
   claim every id: Int {
-    parts_taught(result, id) == events.sum(event => event.outcome.part_of(id))
+    parts_taught(result, id) == events.sum(event => event.outcome.part_of(id, pupil))
   }
 
   claim every id: Int {
-    result.count(teachers => teachers.has(id)) == events.count(event => event.outcome.credits(id))
+    result.count(teachers => teachers.has(id))
+      == events.count(event => event.outcome.is_taught_by(id, pupil))
   }
 
-  events.filter_map(event => if event.outcome is :taught(teachers) { teachers } else { none })
+  events.filter_map(event => {
+    if event.outcome is :taught(teachers, attendance) and attendance == pupil {
+      teachers
+    } else {
+      none
+    }
+  })
 }
 
-// Who taught each of the lessons in the pupil's history.
+// Who taught each of the lessons that the pupil had.
 pub fn Pupil.lessons_between(self, start: Date, end: Date) -> List<Teachers> {
-  claim result.size == @lessons_had(start, end)
-  claim every id: Int { parts_taught(result, id) == @parts_with(id, start, end) }
+  claim result.size == @lessons_given(start, end, :present)
   claim every id: Int {
-    result.any(teachers => teachers.has(id)) == @was_taught_by(id, start, end)
+    parts_taught(result, id) == @parts_with(id, start, end, :present)
   }
 
-  taught = taught_lessons(@history(start, end))
+  claim every id: Int {
+    result.any(teachers => teachers.has(id)) == @was_taught_by(id, start, end, :present)
+  }
+
+  taught = taught_lessons(@history(start, end), :present)
   prove every id: Int {
-    (taught.count(teachers => teachers.has(id)) > 0) == @was_taught_by(id, start, end)
+    (taught.count(teachers => teachers.has(id)) > 0) == @was_taught_by(id, start, end, :present)
   }
 
   taught
@@ -215,7 +272,7 @@ pub fn Pupil.progress(self) -> Progress? {
   claim if result is some(progress) and @before is some(before) and @after is some(after) {
     every id: Int {
       progress.shares.any(share => share.teacher_id == id)
-        == @was_taught_by(id, before.taken_on, after.taken_on)
+        == @was_taught_by(id, before.taken_on, after.taken_on, :present)
     }
   }
 
@@ -226,10 +283,10 @@ pub fn Pupil.progress(self) -> Progress? {
   }
 
   claim if result is some(progress) and @before is some(before) and @after is some(after) {
-    had = @lessons_had(before.taken_on, after.taken_on)
+    had = @lessons_given(before.taken_on, after.taken_on, :present)
     progress.lessons == had and every share in progress.shares {
       if share.teacher_id is some(id) {
-        share.parts == @parts_with(id, before.taken_on, after.taken_on)
+        share.parts == @parts_with(id, before.taken_on, after.taken_on, :present)
           and shares.is_in_proportion(share.points, progress.change, share.parts, had)
       } else {
         had == 0 and share.parts == 0

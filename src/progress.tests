@@ -1,4 +1,6 @@
-import ./samples { anna, babken, class_with, cover, days, duty, enrolment, pupil, since, sona }
+import ./samples {
+  absence, anna, babken, class_with, cover, days, duty, enrolment, pupil, since, sona,
+}
 
 fn points_of(child: Pupil) -> List<(Int?, Points)> {
   progress = child.progress() else panic("the pupil has both scores")
@@ -37,4 +39,12 @@ test "a pupil who lacks either score is unmeasured, but zero is a score" {
   expect pupil(enrolments, before: none).progress() is none
   expect pupil(enrolments, after: none).progress() is none
   expect points_of(pupil(enrolments, before: 0, after: 0)) == [(anna, 0)]
+}
+
+test "the whole change is divided over the lessons that the pupil wasn't absent from" {
+  class = class_with([duty(anna, [cover(sona, days(10, 13))])])
+  expect points_of(pupil([enrolment(class, absences: [absence(days(9, 11))])])) == [(anna, 12)]
+  expect points_of(pupil([enrolment(class, absences: [absence(since(14))])]))
+    == [(anna, 6), (sona, 6)]
+  expect points_of(pupil([enrolment(class, absences: [absence(since(1))])])) == [(none, 12)]
 }

@@ -4,7 +4,7 @@ import json { Json }
 import random { Rng }
 import server/scenarios { Reply }
 import ./clients { Person, School, add_assessment, adviser, send }
-import ./model { Leave, District, Gap, Listing, Post, Range, Shut, Sitting, Weekly, date }
+import ./model { Absence, Leave, District, Gap, Listing, Post, Range, Shut, Sitting, Weekly, date }
 
 type Amount = Decimal(2)
 
@@ -110,8 +110,8 @@ fn add_pupil(edit district: District, edit rng: Rng, schools: [School]) {
     school = schools.first_where(each_school => each_school.id == district.school_of[class])
       else panic("its school")
     range = Range { first, last: min(first + rng.below(50), 61) }
-    expect school.enrol(pupil, class, fields(range)).status() == 201
-    district.listings.push(Listing { pupil, class, range })
+    id = school.enrol(pupil, class, fields(range)).int_at("id")
+    district.listings.push(Listing { id, pupil, class, range })
     first = (range.last else 61) + 1 + rng.below(3)
   }
 
@@ -124,8 +124,9 @@ fn add_pupil(edit district: District, edit rng: Rng, schools: [School]) {
   }
 }
 
-// Returns the district and its teachers. Its assessments have the ids 1 and 2.
-pub fn set_up(seed: Int) -> (District, List<Person>) {
+// Returns the district, which has no absences yet, with its teachers and schools. Its assessments
+// have the ids 1 and 2.
+pub fn set_up(seed: Int) -> (District, List<Person>, List<School>) {
   for (opens, closes) in [
     (model.first_opens, model.first_closes),
     (model.second_opens, model.second_closes),
@@ -138,7 +139,31 @@ pub fn set_up(seed: Int) -> (District, List<Person>) {
   var rng = random.new(u64(seed)), district = District {}
   for n in 0..3 { add_class(edit district, edit rng, schools[n % 2], teachers) }
   for _ in 0..20 { add_pupil(edit district, edit rng, schools) }
-  (district, teachers)
+  (district, teachers, schools)
+}
+
+// Tries up to three absences on each of the class lists' entries, and now and then a long one.
+pub fn add_absences(edit district: District, schools: [School], seed: Int) {
+  var rng = random.new(u64(1000 + seed))
+  for listing in copy district.listings {
+    school = schools.first_where(each_school => each_school.id == district.school_of[listing.class])
+      else panic("its school")
+    (joined, left) = (listing.range.first, listing.range.last else 61)
+    for _ in 0..rng.below(4) {
+      first = joined + rng.below(left - joined + 1)
+      range = Range {
+        first,
+        last: min(first + rng.below(if rng.below(4) == 0 { 50 } else { 8 }), left),
+      }
+
+      some_period = 1 + rng.below(2)
+      period = maybe(edit rng, some_period)
+      reply = school.mark_absent(listing.id, "{field("period", period)},{fields(range)}")
+      if is_taken(reply) {
+        district.absences.push(Absence { id: reply.int_at("id"), listing, period, range })
+      }
+    }
+  }
 }
 
 // ## Checking the reports
@@ -175,8 +200,8 @@ data SentTeachers is Json {
 data SentStretch { gap: format.Flat<Gap>, pupil_ids: List<Int> }
 data SentStretches is Json { stretches: List<SentStretch> }
 
-fn fetch<T: Json + Owned>(report: Str) -> T {
-  json.decode<T>(adviser().get("/reports/{report}?from=1&to=2").body)
+fn fetch<T: Json + Owned>(report: Str, query: Str = "") -> T {
+  json.decode<T>(adviser().get("/reports/{report}?from=1&to=2{query}").body)
 }
 
 // Whether `sent` is `hundredths / divisor`, to the nearest hundredth.
@@ -247,10 +272,15 @@ pub fn check_reports(district: District) {
   expect teachers.map(teacher => teacher.teacher_id) == taught.keys().sorted()
   for teacher in teachers { check_teacher(district, teacher, pupils) }
 
-  stretches = fetch<SentStretches>("untaught").stretches
+  for is_absent in [false, true] { check_stretches(district, reported, is_absent) }
+}
+
+fn check_stretches(district: District, reported: [Int], is_absent: Bool) {
+  stretches =
+    fetch<SentStretches>("untaught", if is_absent { "&reason=absent" } else { "" }).stretches
   for pupil in reported {
     theirs = stretches.filter(line => line.pupil_ids.has(pupil)).map(line => line.gap.value)
-    gaps = district.gaps(pupil)
+    gaps = district.gaps(pupil).filter(gap => (gap.reason == "absent") == is_absent)
     for gap in theirs + gaps {
       expect theirs.count(other => other == gap) == gaps.count(other => other == gap)
     }
@@ -322,11 +352,20 @@ fn check_list_of_pupils(district: District, teacher: Person) {
     == theirs
 }
 
-// Each teacher lists their pupils and first scores, and tries to enter or delete every pupil's.
+fn check_list_of_absences(district: District, teacher: Person) {
+  theirs = district.absences.filter(absence => district.may_see(teacher.id, absence))
+  expect json.decode<SentRegister>(teacher.client.get("/absences").body).items
+      .map(absence => absence.id)
+    == theirs.map(absence => absence.id)
+}
+
+// Each teacher lists their pupils, absences and first scores, and tries to enter or delete every
+// pupil's.
 pub fn check_scores(edit district: District, teachers: [Person], seed: Int) {
   var rng = random.new(u64(seed))
   for teacher in teachers {
     check_list_of_pupils(district, teacher)
+    check_list_of_absences(district, teacher)
     check_list_of_scores(district, teacher)
     for pupil in copy district.pupils {
       if rng.below(4) == 0 {

@@ -4,7 +4,7 @@ import server/db { Tx }
 import ./access { Adviser }
 import ./assessments { Assessment }
 import ./calendar { Days }
-import ./lessons { Assignment, Class, Cover, Duty, Slot }
+import ./lessons { Absence, Assignment, Class, Cover, Duty, Slot }
 import ./progress { Enrolment, Pupil, Score }
 import ./report { Span }
 
@@ -34,15 +34,16 @@ pub fn roll(adviser: Adviser, pair: Pair) -> Rows<RegisterEntry> {
     """
 }
 
-data EnrolmentRow is Row { pupil_id: Int, class_id: Int, days: Days }
+data EnrolmentRow is Row { id: Int, pupil_id: Int, class_id: Int, days: Days }
 
 // Returns the pupils in the order of `ids`.
 pub fn load_pupils(edit tx: Tx, adviser: Adviser, pair: Pair, ids: [Int]) -> List<Pupil> {
   rows = tx.all<EnrolmentRow>("""
-    select pupil_id, class_id, first_day, last_day from {access.all_enrolments(adviser)}
+    select id, pupil_id, class_id, first_day, last_day from {access.all_enrolments(adviser)}
     where pupil_id = any({ids}) and {pair.in_force()} order by first_day
     """)
   classes = load_classes(edit tx, pair, Set.of(rows.map(row => row.class_id)).keys())
+  absences = load_absences(edit tx, adviser, pair, rows.map(row => row.id))
   before = load_scores(edit tx, adviser, pair.from, ids)
   after = load_scores(edit tx, adviser, pair.to, ids)
 
@@ -51,10 +52,32 @@ pub fn load_pupils(edit tx: Tx, adviser: Adviser, pair: Pair, ids: [Int]) -> Lis
     id => (id, Pupil { id, enrolments: [], before: before.get(id), after: after.get(id) }),
   )
   for row in rows {
-    pupils[row.pupil_id].enrolments.push(Enrolment { days: row.days, class: classes[row.class_id] })
+    pupils[row.pupil_id].enrolments.push(Enrolment {
+      days: row.days,
+      class: classes[row.class_id],
+      absences: absences[row.id],
+    })
   }
 
   pupils.values()
+}
+
+data AbsenceRow is Row { enrolment_id: Int, absence: Absence }
+
+fn load_absences(
+  edit tx: Tx,
+  adviser: Adviser,
+  pair: Pair,
+  enrolment_ids: [Int],
+) -> Map<Int, List<Absence>> {
+  rows = tx.all<AbsenceRow>("""
+    select enrolment_id, period, first_day, last_day from {access.all_absences(adviser)}
+    where enrolment_id = any({enrolment_ids}) and {pair.in_force()}
+    """)
+
+  var absences = Map.of(enrolment_ids, id => (id, List<Absence>()))
+  for row in rows { absences[row.enrolment_id].push(row.absence) }
+  absences
 }
 
 data ScoreRow is Row { pupil_id: Int, score: Score }

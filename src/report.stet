@@ -91,7 +91,7 @@ pub fn of_pupil(pupil: Pupil, span: Span) -> PupilLine {
   claim if pupil.before is some(before) and pupil.after is some(after) {
     every id: Int {
       result.shares.any(share => share.teacher_id == id)
-        == pupil.was_taught_by(id, before.taken_on, after.taken_on)
+        == pupil.was_taught_by(id, before.taken_on, after.taken_on, :present)
     }
   }
 
@@ -99,10 +99,10 @@ pub fn of_pupil(pupil: Pupil, span: Span) -> PupilLine {
   claim if pupil.before is some(before)
       and pupil.after is some(after)
       and result.change is some(change) {
-    had = pupil.lessons_had(before.taken_on, after.taken_on)
+    had = pupil.lessons_given(before.taken_on, after.taken_on, :present)
     every share in result.shares {
       if share.teacher_id is some(id) {
-        parts = pupil.parts_with(id, before.taken_on, after.taken_on)
+        parts = pupil.parts_with(id, before.taken_on, after.taken_on, :present)
         shows(share.lessons, parts) and shares.is_in_proportion(share.points, change, parts, had)
       } else {
         had == 0 and share.lessons == 0
@@ -110,14 +110,17 @@ pub fn of_pupil(pupil: Pupil, span: Span) -> PupilLine {
     }
   }
 
-  // The stretches count each lesson that was on the pupil's timetable and that nobody taught.
-  claim result.untaught.sum(stretch => stretch.missed_lessons)
-    == pupil.lessons_missed(span.start_for(pupil), span.end_for(pupil))
+  // The `absent` stretches count each lesson that was taught without the pupil, and the others each
+  // one that was on their timetable and that nobody taught.
+  spec start = span.start_for(pupil)
+  spec end = span.end_for(pupil)
+  claim untaught.absent_lessons(result.untaught) == pupil.lessons_given(start, end, :absent)
+  claim untaught.untaught_lessons(result.untaught) == pupil.lessons_missed(start, end)
 
   // A pupil is never shown without a class or a timetable on a day when they had one.
   claim every stretch in result.untaught {
     every day: Date {
-      if stretch.first_day <= day <= stretch.last_day {
+      if stretch.reason != :absent and stretch.first_day <= day <= stretch.last_day {
         progress.is_borne_out(pupil.enrolments, day, stretch.class_id, :untaught(stretch.reason))
       }
     }
@@ -169,14 +172,21 @@ spec fn ids_with(pupils: [Pupil], span: Span, stretch: Stretch, repeat: Int) -> 
   pupils.filter(pupil => had_stretch(pupil, span, stretch, repeat)).map(pupil => pupil.id)
 }
 
+// Everyday colds would bury the staffing gaps, so `absent` stretches have to be asked for.
+fn is_shown(stretch: Stretch, asked: Reason?) -> Bool {
+  claim result == (stretch.reason == asked or (asked is none and stretch.reason != :absent))
+
+  if asked is some(reason) { stretch.reason == reason } else { stretch.reason != :absent }
+}
+
 // Pupils who had the very same stretch share a line. The earliest comes first.
-pub fn by_stretch(pupils: [Pupil], span: Span) -> List<StretchLine> {
-  // There's one line for each stretch that any pupil had, and no other.
+pub fn by_stretch(pupils: [Pupil], span: Span, asked: Reason? = none) -> List<StretchLine> {
+  // There's one line for each stretch that's shown and that any pupil had, and no other.
   claim result.all_distinct(line => (line.stretch.value, line.repeat))
   claim every stretch: Stretch {
     every repeat: Int {
       result.any(line => line.stretch.value == stretch and line.repeat == repeat)
-        == (ids_with(pupils, span, stretch, repeat).size > 0)
+        == (is_shown(stretch, asked) and ids_with(pupils, span, stretch, repeat).size > 0)
     }
   }
 
@@ -185,7 +195,7 @@ pub fn by_stretch(pupils: [Pupil], span: Span) -> List<StretchLine> {
     line.pupil_ids == ids_with(pupils, span, line.stretch.value, line.repeat)
   }
 
-  lines = group_by_stretch(pupils, span).map(((stretch, repeat), pupil_ids) => StretchLine {
+  lines = group_by_stretch(pupils, span, asked).map(((stretch, repeat), pupil_ids) => StretchLine {
     stretch: Flat(stretch),
     repeat,
     pupil_ids,
@@ -201,19 +211,25 @@ spec fn ids_in(affected: Affected, key: (Stretch, Int)) -> [Int] {
   if affected.get(key) is some(ids) { ids } else { [] }
 }
 
-fn group_by_stretch(pupils: [Pupil], span: Span) -> Affected {
-  claim every key: (Stretch, Int) { ids_in(result, key) == ids_with(pupils, span, key.0, key.1) }
+fn group_by_stretch(pupils: [Pupil], span: Span, asked: Reason?) -> Affected {
+  claim every key: (Stretch, Int) {
+    ids_in(result, key)
+      == if is_shown(key.0, asked) { ids_with(pupils, span, key.0, key.1) } else { [] }
+  }
+
   claim every _, ids in result { ids.size > 0 }
 
   var affected = Affected()
   for at, pupil in pupils {
     invariant every key: (Stretch, Int) {
-      ids_in(affected, key) == ids_with(pupils[..at], span, key.0, key.1)
+      ids_in(affected, key)
+        == if is_shown(key.0, asked) { ids_with(pupils[..at], span, key.0, key.1) } else { [] }
     }
 
     invariant every _, ids in affected { ids.size > 0 }
 
-    add_to_each(edit affected, number_repeats(stretches_of(pupil, span)), pupil.id)
+    shown = stretches_of(pupil, span).filter(stretch => is_shown(stretch, asked))
+    add_to_each(edit affected, number_repeats(shown), pupil.id)
   }
 
   affected
@@ -308,7 +324,7 @@ spec fn Tally.plus(self, other: Tally) -> Tally {
 }
 
 spec fn taught(teacher_id: Int, pupil: Pupil, span: Span) -> Bool {
-  pupil.was_taught_by(teacher_id, span.start_for(pupil), span.end_for(pupil))
+  pupil.was_taught_by(teacher_id, span.start_for(pupil), span.end_for(pupil), :present)
 }
 
 spec fn tally_of(pupil: Pupil, span: Span, teacher_id: Int) -> Tally {
@@ -317,9 +333,9 @@ spec fn tally_of(pupil: Pupil, span: Span, teacher_id: Int) -> Tally {
   if not taught(teacher_id, pupil, span) { return Tally {} }
 
   if pupil.before is some(before) and pupil.after is some(after) {
-    parts = pupil.parts_with(teacher_id, before.taken_on, after.taken_on)
+    parts = pupil.parts_with(teacher_id, before.taken_on, after.taken_on, :present)
     weighted = (after.points.units - before.points.units) * parts
-    had = pupil.lessons_had(before.taken_on, after.taken_on)
+    had = pupil.lessons_given(before.taken_on, after.taken_on, :present)
     counted = if 5 * parts >= had * parts_per_lesson { 1 } else { 0 }
     Tally { measured: 1, counted, parts, weighted, credited: credit(pupil, teacher_id) }
   } else {

@@ -111,10 +111,6 @@ fn report_untaught(
   filter: StretchFilter,
 ) -> UntaughtReport {
   (pair, pupils) = db.snapshot(tx => load_district(edit tx, adviser, between))
-  var stretches = request.compute(() => report.by_stretch(pupils, pair.span()))
-  if filter.reason is some(reason) {
-    stretches.retain(line => line.stretch.value.reason == reason)
-  }
-
+  stretches = request.compute(() => report.by_stretch(pupils, pair.span(), filter.reason))
   UntaughtReport { stretches }
 }

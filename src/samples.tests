@@ -2,7 +2,7 @@
 // 7th, 14th, 21st and 28th.
 import time { Date }
 import ./calendar { Day, Days, Period, Weekday }
-import ./lessons { Assignment, Class, Cover, Duty, Slot }
+import ./lessons { Absence, Assignment, Class, Cover, Duty, Slot }
 import ./progress { Enrolment, Mark, Pupil, Score }
 
 pub const anna = 1
@@ -38,8 +38,10 @@ pub fn class_with(duties: [Duty], closures: [Days] = [], id: Int = 1) -> Class {
   Class { id, slots, closures, duties }
 }
 
-pub fn enrolment(class: Class, during: Days = since(1)) -> Enrolment {
-  Enrolment { days: during, class: Frozen.of(class) }
+pub fn absence(during: Days, period: Period? = none) -> Absence { Absence { days: during, period } }
+
+pub fn enrolment(class: Class, during: Days = since(1), absences: [Absence] = []) -> Enrolment {
+  Enrolment { days: during, class: Frozen.of(class), absences }
 }
 
 // They're assessed on the 7th and the 21st, so `class_with` has lessons on the 7th, 10th, 14th and

@@ -1,7 +1,7 @@
 // Finds the stretches in which pupils went without lessons.
 import json { Json }
 import time { Date }
-import ./lessons { Reason }
+import ./lessons { Outcome, Reason }
 import ./progress { Event }
 
 // `missed_lessons` counts timetabled lessons, so it's 0 with no class or no timetable.
@@ -28,9 +28,26 @@ spec fn Stretch.is_unbroken_in(self, events: [Event]) -> Bool {
   }
 }
 
+pub spec fn absent_lessons(stretches: [Stretch]) -> Int {
+  stretches.sum(stretch => if stretch.reason is :absent { stretch.missed_lessons } else { 0 })
+}
+
+pub spec fn untaught_lessons(stretches: [Stretch]) -> Int {
+  stretches.sum(stretch => if stretch.reason is :absent { 0 } else { stretch.missed_lessons })
+}
+
+// Returns none for a lesson that the pupil had.
+fn reason_for(outcome: Outcome) -> Reason? {
+  match outcome {
+    :taught(_, :present) => none
+    :taught(_, :absent) => :absent
+    :untaught(reason) => reason
+  }
+}
+
 table lessons_missed_for(reason: Reason) -> Size {
-  :closed or :no_teacher     => 1
-  :no_class or :no_timetable => 0
+  :closed or :no_teacher or :absent => 1
+  :no_class or :no_timetable        => 0
 }
 
 // On a day with no event, the pupil had a class and a timetable, but no lesson was due. So only a
@@ -38,14 +55,15 @@ table lessons_missed_for(reason: Reason) -> Size {
 fn Stretch.runs_on_to(self, day: Date, class_id: Int?, reason: Reason) -> Bool {
   @reason == reason
     and @class_id == class_id
-    and (reason is :closed | :no_teacher or day.day_number() == @last_day.day_number() + 1)
+    and (reason is :closed | :no_teacher | :absent
+      or day.day_number() == @last_day.day_number() + 1)
 }
 
-// A stretch ends at a lesson that was taught, or when its class or its reason changes.
+// A stretch ends at a lesson that the pupil had, or when its class or its reason changes.
 pub fn stretches(events: [Event]) -> List<Stretch> {
   // No missed lesson goes unreported, or is reported twice.
-  claim result.sum(stretch => stretch.missed_lessons)
-    == events.count(event => event.outcome.is_missed())
+  claim untaught_lessons(result) == events.count(event => event.outcome.is_missed())
+  claim absent_lessons(result) == events.count(event => event.outcome.is_taught(:absent))
 
   // A stretch that's of days, and not of missed lessons, has no day that wasn't like that.
   claim every stretch in result {
@@ -54,7 +72,7 @@ pub fn stretches(events: [Event]) -> List<Stretch> {
 
   var found = List<Stretch>(), is_open = false
   for event in events {
-    :untaught(reason) = event.outcome else {
+    reason = reason_for(event.outcome) else {
       is_open = false
       continue
     }

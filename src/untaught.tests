@@ -1,5 +1,5 @@
 import ./progress { Enrolment }
-import ./samples { anna, class_with, cover, days, duty, enrolment, pupil, sept, since }
+import ./samples { absence, anna, class_with, cover, days, duty, enrolment, pupil, sept, since }
 
 // From the 7th to the 27th.
 fn stretches_of(enrolments: [Enrolment]) -> List<Stretch> {
@@ -47,4 +47,19 @@ test "a stretch doesn't run from one class into another" {
 test "days on a class list aren't reported as days on none, even if they had no lesson" {
   expect stretches_of([enrolment(class_with([duty(anna)]), days(18, 20))])
     == [stretch(7, 17, none, :no_class, 0), stretch(21, 27, none, :no_class, 0)]
+}
+
+test "an absent stretch runs over two absences, and ends at a lesson that the pupil had" {
+  absences = [absence(days(5, 7)), absence(days(10, 12)), absence(since(15))]
+  expect stretches_of([enrolment(class_with([duty(anna)]), absences: absences)])
+    == [stretch(7, 10, 1, :absent, 2), stretch(17, 24, 1, :absent, 3)]
+}
+
+test "a lesson that was taught without the pupil still parts two that had no teacher" {
+  class = class_with([duty(anna, during: days(10, 10))])
+  expect stretches_of([enrolment(class, absences: [absence(since(1))])]) == [
+    stretch(7, 7, 1, :no_teacher, 1),
+    stretch(10, 10, 1, :absent, 1),
+    stretch(14, 24, 1, :no_teacher, 4),
+  ]
 }

@@ -68,7 +68,7 @@ The reports are for advisers, and take the ids of two assessments as `from` and 
 
 | `GET` | Shows |
 |-|-|
-| /reports/teachers | Each teacher's measured and unmeasured pupils, the `lessons` that the measured ones had with them, and a `result`. That has `weighted_change`, all the measured pupils' mean change weighted by those lessons, and `credited`, the total of the teacher's shares. `counted_pupils` are the measured ones who had at least a fifth of their lessons with that teacher. With fewer than 10 of those, the `status` is `too_small` and the result is null |
+| /reports/teachers | Each teacher's measured and unmeasured pupils, the `lessons` that the measured ones had with them, the `absent_lessons` that they gave while a pupil with both scores was away, and a `result`. That has `weighted_change`, all the measured pupils' mean change weighted by those lessons, and `credited`, the total of the teacher's shares. `counted_pupils` are the measured ones whose lessons with that teacher are at least a fifth of those that they had or were absent from. With fewer than 10 of those, the `status` is `too_small` and the result is null |
 | /reports/pupils | A list of pupils, each `measured` or `unmeasured`, with their scores, `change`, `shares` and `untaught` stretches. `pupil_id` picks one |
 | /reports/untaught | Each stretch, with its days, class, missed lessons and pupils. Its `reason` is `no_teacher`, `closed`, `no_timetable`, `no_class` or `absent`, and you can filter by that. `absent` ones, of lessons that were taught while the pupil was away, are shown only with `reason=absent` |
 

@@ -543,7 +543,7 @@ test "the adviser sees each teacher's result, and corrections show at once" {
     expect (reply.int_at("measured_pupils"), reply.int_at("unmeasured_pupils")) == (11, 1)
     expect reply.json_at("teachers.0") == body(
       "'name':'Anna','teacher_id':{term.anna.id},'status':'reported','measured_pupils':11,"
-        + "'counted_pupils':11,'unmeasured_pupils':1,'lessons':32.00,'result':"
+        + "'counted_pupils':11,'unmeasured_pupils':1,'lessons':32.00,'absent_lessons':0.00,'result':"
         + body("'weighted_change':12.00,'credited':102.00")
     )
     expect reply.json_at("teachers.1.result") == body("'weighted_change':12.00,'credited':30.00")
@@ -983,26 +983,34 @@ test "an absent teacher keeps a class's scores only by other work in it on that 
   })
 }
 
-// A teacher's line in the report: their status, measured and counted pupils, lessons and result.
+// A teacher's line in the report: their status, measured and counted pupils, lessons, absent
+// lessons and result.
 fn line_of(teacher: Person) -> Text {
   reply = adviser().get("/reports/teachers?from=1&to=2")
   for at in 0..reply.int_at("teachers.size") {
     if reply.int_at("teachers.{at}.teacher_id") != teacher.id { continue }
 
-    fields = ["status", "measured_pupils", "counted_pupils", "lessons", "result"]
+    fields = ["status", "measured_pupils", "counted_pupils", "lessons", "absent_lessons", "result"]
     return fields.map(field => reply.json_at("teachers.{at}.{field}")).join(" ")
   }
 
   panic("the teacher gave a lesson")
 }
 
-fn too_small(measured: Int, counted: Int, lessons: Str) -> Text {
-  "\"too_small\" {measured} {counted} {lessons} null"
+fn too_small(measured: Int, counted: Int, lessons: Str, absent: Str = "0.00") -> Text {
+  "\"too_small\" {measured} {counted} {lessons} {absent} null"
 }
 
-fn reported(measured: Int, counted: Int, lessons: Str, change: Str, credited: Str) -> Text {
+fn reported(
+  measured: Int,
+  counted: Int,
+  lessons: Str,
+  change: Str,
+  credited: Str,
+  absent: Str = "0.00",
+) -> Text {
   result = body("'weighted_change':{change},'credited':{credited}")
-  "\"reported\" {measured} {counted} {lessons} {result}"
+  "\"reported\" {measured} {counted} {lessons} {absent} {result}"
 }
 
 test "one lesson in ten gives a substitute a share of each pupil, but no result" {
@@ -1290,7 +1298,7 @@ test "a substitute gets no credit for a pupil who was ill throughout her cover" 
 
     expect arams_shares() == ["{anna.id} 7.00 30.00"]
     expect arams_stretches() == ["absent 2025-10-06 2025-10-20 3"]
-    expect line_of(sona) == too_small(measured: 9, counted: 9, lessons: "27.00")
+    expect line_of(sona) == too_small(measured: 9, counted: 9, lessons: "27.00", absent: "3.00")
     expect line_of(anna) == reported(10, 10, "70.00", change: "30.00", credited: "219.00")
     expect report("untaught").json_at("stretches") == "[]"
     expect rows_at(report("untaught", "&reason=absent"), "stretches", ["reason", "pupil_ids"])
@@ -1298,6 +1306,35 @@ test "a substitute gets no credit for a pupil who was ill throughout her cover" 
 
     expect room.school.clerk.delete("/absences/{id}").status() == 204
     expect line_of(sona) == reported(10, 10, "30.00", change: "30.00", credited: "90.00")
+  })
+}
+
+test "a pupil who stopped coming weighs by the lessons that they had, and counts if it's a fifth" {
+  with_server(() => {
+    Autumn { anna, room, .. } = set_up_autumn()
+    expect score(adviser(), 2, room.pupils[0], "2025-11-17", "30").status() == 204
+    id = room.mark_aram_absent(in_2025("09-22"))
+    expect line_of(anna)
+      == reported(10, 10, "92.00", change: "29.35", credited: "270.00", absent: "8.00")
+
+    expect room.school.redate("/absences/{id}", in_2025("09-15")) == 204
+    expect line_of(anna) == too_small(measured: 10, counted: 9, lessons: "91.00", absent: "9.00")
+  })
+}
+
+test "a pupil who never came is no teacher's, and a teacher of only such pupils still has a line" {
+  with_server(() => {
+    Autumn { anna, room, .. } = set_up_autumn()
+    _ = room.mark_aram_absent(in_2025("09-01"))
+    expect report("pupils").text_at("items.0.status") == "measured"
+    expect arams_shares() == ["null 0.00 30.00"]
+    expect line_of(anna) == too_small(measured: 9, counted: 9, lessons: "90.00", absent: "10.00")
+
+    for id in room.enrolments[1..] {
+      expect room.school.mark_absent(id, in_2025("09-01")).status() == 201
+    }
+
+    expect line_of(anna) == too_small(measured: 0, counted: 0, lessons: "0.00", absent: "100.00")
   })
 }
 
@@ -1320,7 +1357,8 @@ test "a closure and a missing teacher keep their reasons within an absence" {
     ]
     expect rows_at(report("untaught"), "stretches", ["reason", "pupil_ids.size"])
       == ["closed 10", "no_teacher 10"]
-    expect line_of(anna) == reported(10, 10, "78.00", change: "30.00", credited: "300.00")
+    expect line_of(anna)
+      == reported(10, 10, "78.00", change: "30.00", credited: "300.00", absent: "2.00")
   })
 }
 
@@ -1333,8 +1371,9 @@ test "an absence from one period leaves the pupil the day's other lesson" {
     _ = room.mark_aram_absent("'period':3,{day}")
 
     expect arams_shares() == ["{anna.id} 10.00 30.00"]
-    expect line_of(gor) == too_small(measured: 9, counted: 0, lessons: "4.50")
-    expect line_of(anna) == reported(10, 10, "104.50", change: "30.00", credited: "287.76")
+    expect line_of(gor) == too_small(measured: 9, counted: 0, lessons: "4.50", absent: "0.50")
+    expect line_of(anna)
+      == reported(10, 10, "104.50", change: "30.00", credited: "287.76", absent: "0.50")
     expect school.mark_absent(room.enrolments[0], day).status() == 409
     expect school.mark_absent(room.enrolments[0], "'period':2,{day}").status() == 201
   })

@@ -177,21 +177,24 @@ pub fn District.diary(self, pupil: Int) -> List<Entry> {
 }
 
 // Each teacher's lessons with the pupil, in twelfths, which is exact for up to four teachers.
-pub fn District.twelfths(self, pupil: Int) -> Map<Int, Int> {
+// With "absent", it's those that they gave while the pupil was away.
+pub fn District.twelfths(self, pupil: Int, why_not: Str = "") -> Map<Int, Int> {
   var counts = Map<Int, Int>()
   for entry in @diary(pupil) {
-    if entry.why_not != "" { continue }
+    if entry.why_not != why_not { continue }
     for teacher in entry.teachers { counts.get_or_insert(teacher, 0) += 12 / entry.teachers.size }
   }
 
   counts
 }
 
-// The pupil is measured, and the teacher gave at least a fifth of their lessons.
+// The pupil is measured, and their lessons with the teacher are at least a fifth of those that they
+// had plus those that they were absent from.
 pub fn District.counts_for(self, teacher: Int, pupil: Int) -> Bool {
   twelfths = @twelfths(pupil)
   theirs = twelfths.get(teacher) else return false
-  @change(pupil) is not none and 5 * theirs >= twelfths.values().sum()
+  absent = @twelfths(pupil, "absent").values().sum()
+  @change(pupil) is not none and 5 * theirs >= twelfths.values().sum() + absent
 }
 
 pub data Gap { first_day: Text, last_day: Text, class_id: Int?, reason: Text, missed_lessons: Int }

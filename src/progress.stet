@@ -20,8 +20,16 @@ pub data Pupil { id: Int, enrolments: List<Enrolment>, before: Score?, after: Sc
 // One of a pupil's lessons, or a day on which they could have none.
 pub data Event { day: Date, class_id: Int?, outcome: Outcome }
 
+// Who taught each of the lessons that a pupil had, and each that they were absent from.
+pub data Register { had: List<Teachers>, absent_from: List<Teachers> }
+
 // `lessons` is how many the pupil had between their two scores, with anyone.
-pub data Progress { change: Points, lessons: Size, shares: List<Share> }
+pub data Progress {
+  change: Points,
+  lessons: Size,
+  shares: List<Share>,
+  absent_from: List<Teachers>,
+}
 
 // How many lessons a teacher gave on this day, while a pupil with these enrolments was present, or
 // while they were absent.
@@ -239,23 +247,38 @@ fn taught_lessons(events: [Event], pupil: Attendance) -> List<Teachers> {
   })
 }
 
-// Who taught each of the lessons that the pupil had.
-pub fn Pupil.lessons_between(self, start: Date, end: Date) -> List<Teachers> {
-  claim result.size == @lessons_given(start, end, :present)
-  claim every id: Int {
-    parts_taught(result, id) == @parts_with(id, start, end, :present)
-  }
+// These are just the lessons that were given in those days while the pupil was present, or absent.
+spec fn Pupil.are_lessons(
+  self,
+  lessons: [Teachers],
+  start: Date,
+  end: Date,
+  pupil: Attendance,
+) -> Bool {
+  lessons.size == @lessons_given(start, end, pupil)
+    and every id: Int {
+      parts_taught(lessons, id) == @parts_with(id, start, end, pupil)
+    }
+    and every id: Int {
+      lessons.any(teachers => teachers.has(id)) == @was_taught_by(id, start, end, pupil)
+    }
+}
 
-  claim every id: Int {
-    result.any(teachers => teachers.has(id)) == @was_taught_by(id, start, end, :present)
-  }
+pub fn Pupil.lessons_between(self, start: Date, end: Date) -> Register {
+  claim @are_lessons(result.had, start, end, :present)
+  claim @are_lessons(result.absent_from, start, end, :absent)
 
-  taught = taught_lessons(@history(start, end), :present)
+  events = @history(start, end)
+  (had, absent_from) = (taught_lessons(events, :present), taught_lessons(events, :absent))
   prove every id: Int {
-    (taught.count(teachers => teachers.has(id)) > 0) == @was_taught_by(id, start, end, :present)
+    (had.count(teachers => teachers.has(id)) > 0) == @was_taught_by(id, start, end, :present)
   }
 
-  taught
+  prove every id: Int {
+    (absent_from.count(teachers => teachers.has(id)) > 0) == @was_taught_by(id, start, end, :absent)
+  }
+
+  Register { had, absent_from }
 }
 
 pub fn Pupil.is_measured(self) -> Bool { @before is not none and @after is not none }
@@ -294,8 +317,12 @@ pub fn Pupil.progress(self) -> Progress? {
     }
   }
 
+  claim if result is some(progress) and @before is some(before) and @after is some(after) {
+    @are_lessons(progress.absent_from, before.taken_on, after.taken_on, :absent)
+  }
+
   (before, after) = (try @before, try @after)
   change: Points = after.points - before.points
-  taught = @lessons_between(before.taken_on, after.taken_on)
-  Progress { change, lessons: taught.size, shares: shares.divide(change, taught) }
+  Register { had, absent_from } = @lessons_between(before.taken_on, after.taken_on)
+  Progress { change, lessons: had.size, shares: shares.divide(change, had), absent_from }
 }

@@ -188,6 +188,7 @@ data SentTeacher {
   counted_pupils: Int,
   unmeasured_pupils: Int,
   lessons: Amount,
+  absent_lessons: Amount,
   result: SentResult?,
 }
 
@@ -247,6 +248,11 @@ fn check_teacher(district: District, sent: SentTeacher, sent_pupils: [SentPupil]
   expect (sent.measured_pupils, sent.unmeasured_pupils) == (measured, unmeasured)
   expect is_nearest(sent.lessons, 100 * weight, 12)
 
+  with_both_scores = district.pupils.filter(pupil => district.change(pupil) is not none)
+  absent =
+    with_both_scores.sum(pupil => district.twelfths(pupil, "absent").get(sent.teacher_id) else 0)
+  expect is_nearest(sent.absent_lessons, 100 * absent, 12)
+
   counted = district.pupils.count(pupil => district.counts_for(sent.teacher_id, pupil))
   expect sent.counted_pupils == counted
   expect (sent.result is none) == (counted < 10)
@@ -268,7 +274,11 @@ pub fn check_reports(district: District) {
   SentTeachers { measured_pupils, unmeasured_pupils, teachers } = fetch<SentTeachers>("teachers")
   expect measured_pupils == reported.count(pupil => district.change(pupil) is not none)
   expect unmeasured_pupils == reported.count(pupil => district.change(pupil) is none)
-  taught = Set.of(reported.flat_map(pupil => district.twelfths(pupil).keys()))
+  taught = Set.of(
+    reported.flat_map(
+      pupil => district.twelfths(pupil).keys() + district.twelfths(pupil, "absent").keys()
+    )
+  )
   expect teachers.map(teacher => teacher.teacher_id) == taught.keys().sorted()
   for teacher in teachers { check_teacher(district, teacher, pupils) }
 

@@ -5,10 +5,10 @@ import format { Flat }
 import json { Json }
 import time { Date }
 import ./calendar { Day, is_during }
-import ./lessons { Duty, Reason }
+import ./lessons { Attendance, Duty, Reason }
 import ./progress { Enrolment, Pupil, Score }
 import ./results { Contribution, Result }
-import ./shares { Points, parts_per_lesson }
+import ./shares { Points, Teachers, parts_per_lesson, parts_taught }
 import ./untaught { Stretch }
 
 // The last day of the first assessment and the first day of the second. These stand in for a
@@ -284,8 +284,9 @@ fn number_repeats(stretches: [Stretch]) -> Set<(Stretch, Int)> {
 
 pub type GroupStatus = reported | too_small
 
-// `counted_pupils` are the measured ones who had at least a fifth of their lessons with this
-// teacher. `lessons` adds up the lessons that each measured pupil had with them.
+// `counted_pupils` are the measured ones who had with this teacher at least a fifth of the lessons
+// that they had or were absent from. `lessons` adds up those that each measured pupil had with the
+// teacher, and `absent_lessons` those that the teacher gave without each pupil who has both scores.
 pub data TeacherLine {
   teacher_id: Int,
   status: GroupStatus,
@@ -293,12 +294,13 @@ pub data TeacherLine {
   counted_pupils: Int,
   unmeasured_pupils: Int,
   lessons: Lessons,
+  absent_lessons: Lessons,
   result: Result?,
 }
 
 pub TeacherLine is Json { writes_null = true }
 
-type Group { measured: List<Contribution> = [], unmeasured: Int = 0 }
+type Group { measured: List<Contribution> = [], unmeasured: Int = 0, absent_parts: Int = 0 }
 
 // What some pupils add up to for one teacher. Only `unmeasured` counts those who lack a score.
 // `weighted` is the total of each one's change times their `parts`. It and `credited` are in
@@ -308,6 +310,7 @@ spec data Tally {
   counted: Int = 0,
   unmeasured: Int = 0,
   parts: Int = 0,
+  absent_parts: Int = 0,
   weighted: Int = 0,
   credited: Int = 0,
 }
@@ -318,6 +321,7 @@ spec fn Tally.plus(self, other: Tally) -> Tally {
     counted: @counted + other.counted,
     unmeasured: @unmeasured + other.unmeasured,
     parts: @parts + other.parts,
+    absent_parts: @absent_parts + other.absent_parts,
     weighted: @weighted + other.weighted,
     credited: @credited + other.credited,
   }
@@ -327,6 +331,22 @@ spec fn taught(teacher_id: Int, pupil: Pupil, span: Span) -> Bool {
   pupil.was_taught_by(teacher_id, span.start_for(pupil), span.end_for(pupil), :present)
 }
 
+// The teacher gave one of the pupil's lessons, whether or not the pupil came.
+spec fn held_lesson(teacher_id: Int, pupil: Pupil, span: Span) -> Bool {
+  taught(teacher_id, pupil, span)
+    or pupil.was_taught_by(teacher_id, span.start_for(pupil), span.end_for(pupil), :absent)
+}
+
+spec fn absent_parts_of(pupil: Pupil, teacher_id: Int) -> Int {
+  opaque
+  if pupil.before is some(before) and pupil.after is some(after) {
+    pupil.parts_with(teacher_id, before.taken_on, after.taken_on, :absent)
+  } else {
+    0
+  }
+}
+
+// This leaves out `absent_parts`, which a teacher may have for a pupil whom they never taught.
 spec fn tally_of(pupil: Pupil, span: Span, teacher_id: Int) -> Tally {
   opaque
 
@@ -336,7 +356,8 @@ spec fn tally_of(pupil: Pupil, span: Span, teacher_id: Int) -> Tally {
     parts = pupil.parts_with(teacher_id, before.taken_on, after.taken_on, :present)
     weighted = (after.points.units - before.points.units) * parts
     had = pupil.lessons_given(before.taken_on, after.taken_on, :present)
-    counted = if 5 * parts >= had * parts_per_lesson { 1 } else { 0 }
+    absent = pupil.lessons_given(before.taken_on, after.taken_on, :absent)
+    counted = if 5 * parts >= (had + absent) * parts_per_lesson { 1 } else { 0 }
     Tally { measured: 1, counted, parts, weighted, credited: credit(pupil, teacher_id) }
   } else {
     Tally { unmeasured: 1 }
@@ -349,6 +370,7 @@ spec fn tally(pupils: [Pupil], span: Span, teacher_id: Int) -> Tally {
     counted: pupils.sum(pupil => tally_of(pupil, span, teacher_id).counted),
     unmeasured: pupils.sum(pupil => tally_of(pupil, span, teacher_id).unmeasured),
     parts: pupils.sum(pupil => tally_of(pupil, span, teacher_id).parts),
+    absent_parts: pupils.sum(pupil => absent_parts_of(pupil, teacher_id)),
     weighted: pupils.sum(pupil => tally_of(pupil, span, teacher_id).weighted),
     credited: pupils.sum(pupil => tally_of(pupil, span, teacher_id).credited),
   }
@@ -360,6 +382,7 @@ spec fn Group.tally(self) -> Tally {
     counted: @measured.count(pupil => pupil.counts()),
     unmeasured: @unmeasured,
     parts: @measured.sum(pupil => pupil.parts),
+    absent_parts: @absent_parts,
     weighted: @measured.sum(pupil => pupil.change.units * pupil.parts),
     credited: @measured.sum(pupil => pupil.points.units),
   }
@@ -375,6 +398,7 @@ spec fn TeacherLine.reports(self, pupils: Tally) -> Bool {
     and @counted_pupils == pupils.counted
     and @unmeasured_pupils == pupils.unmeasured
     and shows(@lessons, pupils.parts)
+    and shows(@absent_lessons, pupils.absent_parts)
     and if @result is some(found) {
       @status == :reported
         and pupils.counted >= 10
@@ -389,10 +413,10 @@ spec fn TeacherLine.reports(self, pupils: Tally) -> Bool {
 pub fn by_teacher(pupils: [Pupil], span: Span) -> List<TeacherLine> {
   claim every line in result { (line.result is none) == (line.counted_pupils < 10) }
 
-  // There's one line for each teacher who gave any of these pupils a lesson.
+  // There's one line for each teacher who gave a lesson of any of these pupils, even an absent one.
   claim result.all_distinct(line => line.teacher_id)
   claim every id: Int {
-    result.any(line => line.teacher_id == id) == pupils.any(pupil => taught(id, pupil, span))
+    result.any(line => line.teacher_id == id) == pupils.any(pupil => held_lesson(id, pupil, span))
   }
 
   // Each of its numbers comes from the pupils whom that teacher taught.
@@ -404,7 +428,7 @@ pub fn by_teacher(pupils: [Pupil], span: Span) -> List<TeacherLine> {
 
 fn group_by_teacher(pupils: [Pupil], span: Span) -> Map<Int, Group> {
   claim every id: Int {
-    result.has(id) == pupils.any(pupil => taught(id, pupil, span))
+    result.has(id) == pupils.any(pupil => held_lesson(id, pupil, span))
   }
 
   claim every id: Int { tally_in(result, id) == tally(pupils, span, id) }
@@ -417,11 +441,13 @@ fn group_by_teacher(pupils: [Pupil], span: Span) -> Map<Int, Group> {
 
 fn add_pupil(edit groups: Map<Int, Group>, pupil: Pupil, span: Span) {
   claim every id: Int {
-    groups.has(id) == ((old groups).has(id) or taught(id, pupil, span))
+    groups.has(id) == ((old groups).has(id) or held_lesson(id, pupil, span))
   }
 
   claim every id: Int {
-    tally_in(groups, id) == tally_in(old groups, id).plus(tally_of(pupil, span, id))
+    tally_in(groups, id) == tally_in(old groups, id)
+      .plus(tally_of(pupil, span, id))
+      .plus(Tally { absent_parts: absent_parts_of(pupil, id) })
   }
 
   if pupil.progress() is some(found) {
@@ -443,7 +469,7 @@ fn add_pupil(edit groups: Map<Int, Group>, pupil: Pupil, span: Span) {
       id = share.teacher_id else continue
       contribution = Contribution {
         change: found.change,
-        lessons: found.lessons,
+        lessons: found.lessons + found.absent_from.size,
         parts: share.parts,
         points: share.points,
       }
@@ -452,8 +478,11 @@ fn add_pupil(edit groups: Map<Int, Group>, pupil: Pupil, span: Span) {
       prove credit(pupil, id) == share.points.units
       groups.get_or_insert(id, Group {}).measured.push(contribution)
     }
+
+    add_absences(edit groups, found.absent_from, is_measured: true)
   } else {
-    ids = teachers_of(pupil, span)
+    register = pupil.lessons_between(span.start_for(pupil), span.end_for(pupil))
+    ids = teachers_of(register.had)
     for id in ids {
       invariant every other: Int {
         groups.has(other) == ((old groups).has(other) or (ids.has(other) and not _rest.has(other)))
@@ -470,13 +499,30 @@ fn add_pupil(edit groups: Map<Int, Group>, pupil: Pupil, span: Span) {
 
       groups.get_or_insert(id, Group {}).unmeasured += 1
     }
+
+    add_absences(edit groups, register.absent_from, is_measured: false)
   }
 }
 
-fn teachers_of(pupil: Pupil, span: Span) -> Set<Int> {
-  claim every id: Int { result.has(id) == taught(id, pupil, span) }
+// Whoever gave a lesson that the pupil missed has a line, but it only totals a measured pupil's.
+fn add_absences(edit groups: Map<Int, Group>, missed: [Teachers], is_measured: Bool) {
+  claim every id: Int {
+    groups.has(id) == ((old groups).has(id) or missed.any(teachers => teachers.has(id)))
+  }
 
-  had = pupil.lessons_between(span.start_for(pupil), span.end_for(pupil))
+  claim every id: Int {
+    absent_parts = if is_measured { parts_taught(missed, id) } else { 0 }
+    tally_in(groups, id) == tally_in(old groups, id).plus(Tally { absent_parts })
+  }
+
+  for id, parts in shares.count_parts(missed) {
+    groups.get_or_insert(id, Group {}).absent_parts += if is_measured { parts } else { 0 }
+  }
+}
+
+fn teachers_of(had: [Teachers]) -> Set<Int> {
+  claim every id: Int { result.has(id) == had.any(teachers => teachers.has(id)) }
+
   var ids = Set<Int>()
   for at, teachers in had {
     invariant every id: Int { ids.has(id) == had[..at].any(done => done.has(id)) }
@@ -498,6 +544,7 @@ fn teacher_line(teacher_id: Int, group: Group) -> TeacherLine {
     counted_pupils: group.measured.count(pupil => pupil.counts()),
     unmeasured_pupils: group.unmeasured,
     lessons: as_lessons(group.measured.sum(pupil => pupil.parts)),
+    absent_lessons: as_lessons(group.absent_parts),
     result: outcome,
   }
 }

@@ -1,7 +1,7 @@
 import ./lessons { Class, Slot }
 import ./progress { Mark }
 import ./samples {
-  anna, babken, class_with, cover, days, duty, enrolment, pupil, sept, since, sona,
+  absence, anna, babken, class_with, cover, days, duty, enrolment, pupil, sept, since, sona,
 }
 
 fn span() -> Span { Span { start: sept(7), end: sept(21) } }
@@ -38,6 +38,7 @@ test "unmeasured pupils are counted apart, and don't make a group large enough" 
       counted_pupils: 9,
       unmeasured_pupils: 5,
       lessons: 36,
+      absent_lessons: 0,
       result: none,
     },
   ]
@@ -87,4 +88,23 @@ test "two missed lessons with a taught one between them are two lines, even on o
   lines = by_stretch(pupils_in(class, 2, 50), span())
   expect lines.map(line => line.pupil_ids) == [[0, 1], [0, 1]]
   expect lines.all(line => line.stretch.value.missed_lessons == 1)
+}
+
+test "an unmeasured pupil who was always away leaves their teacher a line, but is in none of its numbers" {
+  away = pupil([enrolment(class_with([duty(anna)]), absences: [absence(since(1))])], after: none)
+  [line] = by_teacher([away], span()) else panic("one teacher")
+  expect (line.measured_pupils, line.unmeasured_pupils, line.lessons, line.absent_lessons)
+    == (0, 0, 0, 0)
+}
+
+test "missing a colleague's lessons doesn't make a pupil count for a substitute" {
+  var class = class_with([duty(anna, [cover(sona, days(7, 7), 1)])])
+  class.slots.push(Slot { days: since(1), weekday: 4, period: 2 })
+
+  // Sona gave one of six lessons, and the pupils came to no other.
+  pupils =
+    List.filled_by(10, id => pupil([enrolment(class, absences: [absence(since(8))])], id: id))
+  expect by_teacher(pupils, span())
+      .map(line => (line.counted_pupils, line.lessons, line.absent_lessons))
+    == [(0, 0, 50), (0, 10, 0)]
 }

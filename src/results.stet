@@ -4,11 +4,11 @@ import ./shares { Points, parts_per_lesson }
 
 pub const min_group_size = 10
 
-// What one measured pupil adds to one teacher's result. That teacher gave `parts` of the pupil's
-// `lessons`, and `points` is their share of `change`.
+// What one measured pupil adds to one teacher's result. The pupil had or was absent from `lessons`,
+// and had `parts` of them with that teacher, whose share of `change` is `points`.
 pub data Contribution { change: Points, lessons: Size, parts: Int where it > 0, points: Points }
 
-// A pupil counts toward the size of a group if its teacher gave at least a fifth of their lessons.
+// A pupil counts toward the size of a group if they had at least a fifth of those with its teacher.
 pub fn Contribution.counts(self) -> Bool { 5 * i128(@parts) >= i128(@lessons) * parts_per_lesson }
 
 // `weighted_change` is the pupils' mean change, with each weighted by the lessons that they had

@@ -32,7 +32,7 @@ pub spec fn is_in_proportion(points: Points, change: Points, parts: Int, lessons
 }
 
 // The teachers are in the order in which they first taught.
-fn count_parts(lessons: [Teachers]) -> Map<Int, Size> {
+pub fn count_parts(lessons: [Teachers]) -> Map<Int, Size> {
   claim every id: Int { (result.get(id) else 0) == parts_taught(lessons, id) }
   claim every id: Int { result.has(id) == lessons.any(teachers => teachers.has(id)) }
   claim result.values().sum() == lessons.size * parts_per_lesson

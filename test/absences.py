@@ -1,0 +1,97 @@
+#!/usr/bin/env python3
+"""Runs the reports on a year of 15,000 pupils with ten absences each, through the built program.
+
+The records are stored by psql, since sending them would take minutes.
+"""
+import json
+import os
+import subprocess
+import time
+import urllib.request
+from decimal import Decimal
+
+PUPILS, TEACHERS = 15_000, 100
+ADVISER = "a token that is only for this test"
+
+# Each school has a teacher, and 6 classes of 25 with lessons on Mondays and Thursdays. There are 72
+# between the scores. Each absence lasts a week, and so is from two of them. They're three weeks
+# apart, and begin on different days for classmates.
+RECORDS = f"""
+insert into school (name) select n from generate_series(1, {TEACHERS}) n;
+insert into account (name, role) select id, 'teacher' from school order by id;
+insert into class (school_id, name) select n / 6 + 1, n from generate_series(0, {PUPILS} / 25 - 1) n;
+insert into slot (class_id, weekday, period, first_day)
+  select id, weekday, 1, '2024-09-02' from class, unnest(array[1, 4]) weekday;
+insert into assignment (class_id, teacher_id, first_day)
+  select id, school_id + 1, '2024-09-02' from class;
+insert into pupil (number, name) select n, 'Արամ Սարգսյան' from generate_series(1, {PUPILS}) n;
+insert into enrolment (class_id, pupil_id, first_day)
+  select (id - 1) / 25 + 1, id, '2024-09-02' from pupil order by id;
+insert into assessment (name, first_day, last_day)
+  values ('Autumn', '2024-09-09', '2024-09-13'), ('Spring', '2025-05-19', '2025-05-23');
+insert into score (assessment_id, pupil_id, taken_on, points, entered_by)
+  select a.id, p.id, a.first_day, 30 * a.id, 1 from assessment a, pupil p;
+insert into absence (enrolment_id, first_day, last_day)
+  select id, day, day + 6
+  from generate_series(0, 9) n, enrolment, lateral (
+    select date '2024-09-09' + 21 * n + (id % 25 * 7 / 4)::int as day) week;
+"""
+
+
+def get(path):
+    request = urllib.request.Request(
+        os.environ["URL"] + path, headers={"authorization": f"Bearer {ADVISER}"})
+    with urllib.request.urlopen(request) as reply:
+        return json.load(reply, parse_float=Decimal)
+
+
+def report(name, query=""):
+    began = time.monotonic()
+    reply = get(f"/reports/{name}?from=1&to=2{query}")
+    seconds = time.monotonic() - began
+    print(f"{name}{query} took {seconds:.2f} s")
+    assert seconds < 10
+    return reply
+
+
+def wait_for_server():
+    for _ in range(600):
+        try:
+            return get("/schools")
+        except OSError:
+            time.sleep(0.1)
+    raise SystemExit("the server didn't start:\n" + open("log").read())
+
+
+def check_reports():
+    teachers = report("teachers")["teachers"]
+    assert len(teachers) == TEACHERS
+    for line in teachers:
+        assert (line["counted_pupils"], line["lessons"], line["absent_lessons"]) == (150, 150 * 52, 150 * 20)
+        assert line["result"] == {"weighted_change": 30, "credited": 150 * 30}
+
+    assert report("untaught")["stretches"] == []
+    stretches = report("untaught", "&reason=absent")["stretches"]
+    assert all(line["missed_lessons"] == 2 for line in stretches)
+    assert sum(len(line["pupil_ids"]) for line in stretches) == 10 * PUPILS
+
+    pupils = report("pupils")["items"]
+    assert len(pupils) == 200
+    for pupil in pupils:
+        assert [(share["lessons"], share["points"]) for share in pupil["shares"]] == [(52, 30)]
+        assert [stretch["reason"] for stretch in pupil["untaught"]] == 10 * ["absent"]
+
+    assert len(get(f"/absences?pupil_id={PUPILS}")["items"]) == 10
+
+
+server = subprocess.Popen(
+    [os.environ["PROGRAM"]], env={**os.environ, "ADMIN_TOKEN": ADVISER}, stderr=open("log", "a"))
+try:
+    wait_for_server()
+    subprocess.run(
+        ["psql", "--quiet", "--set=ON_ERROR_STOP=1", os.environ["DATABASE_URL"]],
+        input=RECORDS.encode(), check=True)
+    check_reports()
+finally:
+    server.kill()
+    server.wait()

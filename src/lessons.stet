@@ -116,11 +116,31 @@ spec fn was_taught(class: Class, slot: Slot, day: Date) -> Bool {
 }
 
 pub spec fn attendance_at(absences: [Absence], slot: Slot, day: Date) -> Attendance {
+  opaque
   is_away = any absence in absences {
     is_during(day, absence.days) and (absence.period is none or absence.period == slot.period)
   }
 
   if is_away { :absent } else { :present }
+}
+
+spec fn part_given(
+  class: Class,
+  teacher_id: Int,
+  slot: Slot,
+  day: Date,
+  absences: [Absence],
+  pupil: Attendance,
+) -> Int {
+  opaque
+
+  claim if not is_timetabled(slot, day) { result == 0 }
+
+  if attendance_at(absences, slot, day) == pupil {
+    part_taken(class, teacher_id, slot, day)
+  } else {
+    0
+  }
 }
 
 pub spec fn Class.has_timetable(self, day: Date) -> Bool {
@@ -155,13 +175,7 @@ pub spec fn Class.parts_given(
   pupil: Attendance,
 ) -> Int {
   opaque
-  @slots.sum(slot => {
-    if attendance_at(absences, slot, day) == pupil {
-      part_taken(self, teacher_id, slot, day)
-    } else {
-      0
-    }
-  })
+  @slots.sum(slot => part_given(self, teacher_id, slot, day, absences, pupil))
 }
 
 // How many were on the timetable, but weren't taught.
@@ -180,6 +194,7 @@ pub spec fn Outcome.is_taught_by(self, teacher_id: Int, pupil: Attendance) -> Bo
 }
 
 pub spec fn Outcome.part_of(self, teacher_id: Int, pupil: Attendance) -> Int {
+  opaque
   if self is :taught(teachers, attendance) and attendance == pupil {
     portion(teachers, teacher_id)
   } else {
@@ -238,15 +253,20 @@ fn Class.teachers_at(self, day: Date, period: Period) -> Set<Int> {
 
 fn Class.outcome_of(self, slot: Slot, day: Date, absences: [Absence]) -> Outcome {
   proved require is_timetabled(slot, day)
-
-  spec pupil = attendance_at(absences, slot, day)
-  claim if result is :taught(_, attendance) { attendance == pupil }
-  claim every id: Int {
-    result.is_taught_by(id, pupil) == took_lesson(self, id, slot, day)
+  claim every id: Int, pupil: Attendance {
+    result.is_taught_by(id, pupil)
+      == (took_lesson(self, id, slot, day) and attendance_at(absences, slot, day) == pupil)
   }
 
-  claim every id: Int { result.part_of(id, pupil) == part_taken(self, id, slot, day) }
-  claim result.is_taught(pupil) == was_taught(self, slot, day)
+  claim every id: Int, pupil: Attendance {
+    result.part_of(id, pupil) == part_given(self, id, slot, day, absences, pupil)
+  }
+
+  claim every pupil: Attendance {
+    result.is_taught(pupil)
+      == (was_taught(self, slot, day) and attendance_at(absences, slot, day) == pupil)
+  }
+
   claim result.is_missed() == not was_taught(self, slot, day)
 
   if @closures.any(closure => closure.has(day)) { return :untaught(:closed) }
@@ -295,13 +315,14 @@ pub fn Class.outcomes_on(self, day: Date, absences: [Absence] = []) -> List<Outc
     invariant outcomes.count(outcome => outcome.is_missed())
       == @slots[..at].count(done => is_timetabled(done, day) and not was_taught(self, done, day))
     invariant every id: Int, pupil: Attendance {
-      outcomes.sum(outcome => outcome.part_of(id, pupil)) == @slots[..at].sum(done => {
-        if attendance_at(absences, done, day) == pupil {
-          part_taken(self, id, done, day)
-        } else {
-          0
-        }
-      })
+      outcomes.sum(outcome => outcome.part_of(id, pupil))
+        == @slots[..at].sum(done => part_given(self, id, done, day, absences, pupil))
+    }
+
+    invariant every id: Int, pupil: Attendance {
+      outcomes.count(outcome => outcome.is_taught_by(id, pupil)) == @slots[..at].count(
+        done => took_lesson(self, id, done, day) and attendance_at(absences, done, day) == pupil
+      )
     }
 
     invariant every pupil: Attendance {

@@ -213,12 +213,15 @@ pub fn Pupil.history(self, start: Date, end: Date) -> List<Event> {
   var events = List<Event>()
   for at, day in days {
     invariant every id: Int, pupil: Attendance {
-      events.sum(event => event.outcome.part_of(id, pupil))
-        == days[..at].sum(done => if done == end {
-          0
-        } else {
-          parts_on(@enrolments, id, done, pupil)
-        })
+      events.sum(event => event.outcome.part_of(id, pupil)) == days[..at].sum(done => {
+        if done == end { 0 } else { parts_on(@enrolments, id, done, pupil) }
+      })
+    }
+
+    invariant every id: Int, pupil: Attendance {
+      events.count(event => event.outcome.is_taught_by(id, pupil)) == days[..at].sum(done => {
+        if done == end { 0 } else { lessons_with(@enrolments, id, done, pupil) }
+      })
     }
 
     if day != end { events.append(events_on(@enrolments, day)) }

@@ -20,17 +20,29 @@ spec fn is_replaced_on(duty: Duty, teacher_id: Int, day: Date) -> Bool {
     and any cover in duty.covers { cover.period is none and is_during(day, cover.days) }
 }
 
+// The pupil was absent from each lesson that the timetable had on this day.
+spec fn stayed_away(enrolment: Enrolment, day: Date) -> Bool {
+  every slot in enrolment.class.slots {
+    if slot.weekday == day.weekday() and is_during(day, slot.days) {
+      any absence in enrolment.absences {
+        is_during(day, absence.days) and (absence.period else slot.period) == slot.period
+      }
+    }
+  }
+}
+
 spec fn could_not_meet(enrolment: Enrolment, teacher_id: Int, day: Date) -> Bool {
   class = enrolment.class
   day < enrolment.days.first_day
     or (enrolment.days.last_day is some(left) and left < day)
+    or stayed_away(enrolment, day)
     or class.closures.any(closure => is_during(day, closure))
     or class.duties.any(duty => is_replaced_on(duty, teacher_id, day))
     or not class.duties.any(duty => is_named_on(duty, teacher_id, day))
 }
 
 // A teacher gets no share if, whenever they had a class between a pupil's two scores, the pupil
-// hadn't joined it or had left, or it was closed, or a substitute had taken over.
+// hadn't joined it, had left or was absent, or it was closed, or a substitute had taken over.
 pub proof fn no_credit_without_meeting(pupil: Pupil, span: Span, teacher_id: Int) {
   require every day: Date {
     if span.start_for(pupil) <= day < span.end_for(pupil) {
@@ -53,12 +65,52 @@ pub proof fn no_credit_without_meeting(pupil: Pupil, span: Span, teacher_id: Int
       if is_during(day, enrolment.days) {
         every slot in enrolment.class.slots {
           not lessons.took_lesson(enrolment.class, teacher_id, slot, day)
+            or lessons.attendance_at(enrolment.absences, slot, day) == :absent
         }
       }
     }
   }
 
   prove not taught(teacher_id, pupil, span)
+}
+
+spec fn lessons_due(enrolments: [Enrolment], day: Date) -> Int {
+  enrolments.sum(enrolment => {
+    if not is_during(day, enrolment.days) { return 0 }
+    enrolment.class.slots.count(slot => is_during(day, slot.days) and slot.weekday == day.weekday())
+  })
+}
+
+// Each lesson on a pupil's timetable is either one that their change is divided over, or is missed
+// in one of their stretches.
+pub proof fn each_lesson_is_counted_once(pupil: Pupil, span: Span) {
+  spec start = span.start_for(pupil)
+  spec end = span.end_for(pupil)
+  spec due =
+    start.through(end).sum(day => if day == end { 0 } else { lessons_due(pupil.enrolments, day) })
+  claim if of_pupil(pupil, span) returns line and pupil.progress() returns some(found) {
+    found.lessons + line.untaught.sum(stretch => stretch.missed_lessons) == due
+  }
+
+  prove every day: Date {
+    lessons_due(pupil.enrolments, day)
+      == progress.lessons_on(pupil.enrolments, day, :present)
+        + progress.lessons_on(pupil.enrolments, day, :absent)
+        + progress.missed_on(pupil.enrolments, day)
+  } by {
+    prove every enrolment in pupil.enrolments {
+      class = enrolment.class
+      class.slots.count(slot => is_during(day, slot.days) and slot.weekday == day.weekday())
+        == class.lessons_given(day, enrolment.absences, :present)
+          + class.lessons_given(day, enrolment.absences, :absent)
+          + class.lessons_missed(day)
+    }
+  }
+
+  prove due
+    == pupil.lessons_given(start, end, :present)
+      + pupil.lessons_given(start, end, :absent)
+      + pupil.lessons_missed(start, end)
 }
 
 spec fn gives(lines: [TeacherLine], teacher_id: Int, found: Result) -> Bool {

@@ -62,7 +62,7 @@ spec fn parts_on(enrolments: [Enrolment], teacher_id: Int, day: Date, pupil: Att
 }
 
 // How many anyone gave.
-spec fn lessons_on(enrolments: [Enrolment], day: Date, pupil: Attendance) -> Int {
+pub spec fn lessons_on(enrolments: [Enrolment], day: Date, pupil: Attendance) -> Int {
   enrolments.sum(enrolment => {
     if is_during(day, enrolment.days) {
       enrolment.class.lessons_given(day, enrolment.absences, pupil)
@@ -72,7 +72,7 @@ spec fn lessons_on(enrolments: [Enrolment], day: Date, pupil: Attendance) -> Int
   })
 }
 
-spec fn missed_on(enrolments: [Enrolment], day: Date) -> Int {
+pub spec fn missed_on(enrolments: [Enrolment], day: Date) -> Int {
   enrolments.sum(enrolment => {
     if is_during(day, enrolment.days) { enrolment.class.lessons_missed(day) } else { 0 }
   })

@@ -57,7 +57,7 @@ pub proof fn no_credit_without_meeting(pupil: Pupil, span: Span, teacher_id: Int
   (start, end) = (span.start_for(pupil), span.end_for(pupil))
   prove every day in start.through(end) {
     if day != end {
-      progress.lessons_with(pupil.enrolments, teacher_id, day, :present) == 0
+      lessons_with(pupil.enrolments, teacher_id, day, :present) == 0
     }
   } by {
     prove start <= day < end
@@ -94,9 +94,9 @@ pub proof fn each_lesson_is_counted_once(pupil: Pupil, span: Span) {
 
   prove every day: Date {
     lessons_due(pupil.enrolments, day)
-      == progress.lessons_on(pupil.enrolments, day, :present)
-        + progress.lessons_on(pupil.enrolments, day, :absent)
-        + progress.missed_on(pupil.enrolments, day)
+      == lessons_on(pupil.enrolments, day, :present)
+        + lessons_on(pupil.enrolments, day, :absent)
+        + missed_on(pupil.enrolments, day)
   } by {
     prove every enrolment in pupil.enrolments {
       class = enrolment.class
@@ -175,6 +175,110 @@ pub proof fn extra_pupil_costs_no_result(pupils: [Pupil], span: Span, at: Size, 
   }
 
   prove tally(others, span, teacher_id).counted <= tally(pupils, span, teacher_id).counted
+}
+
+// These are the same records, except that `marked` may have more absences.
+spec fn is_marked_copy(marked: Enrolment, plain: Enrolment) -> Bool {
+  marked.days == plain.days
+    and identical(marked.class, plain.class)
+    and every absence in plain.absences { marked.absences.has(absence) }
+}
+
+spec fn has_more_absences(marked: Pupil, plain: Pupil) -> Bool {
+  marked.before == plain.before
+    and marked.after == plain.after
+    and marked.enrolments.size == plain.enrolments.size
+    and every i in 0..plain.enrolments.size {
+      is_marked_copy(marked.enrolments[i], plain.enrolments[i])
+    }
+}
+
+// However many absences are added, they give no teacher a result, and give or cost nobody a line.
+pub proof fn absences_give_no_result(marked: [Pupil], plain: [Pupil], span: Span, teacher_id: Int) {
+  require marked.size == plain.size
+  require every i in 0..plain.size { has_more_absences(marked[i], plain[i]) }
+
+  claim if by_teacher(marked, span) returns lines and by_teacher(plain, span) returns plain_lines {
+    if has_result(lines, teacher_id) { has_result(plain_lines, teacher_id) }
+  }
+
+  claim if by_teacher(marked, span) returns lines and by_teacher(plain, span) returns plain_lines {
+    lines.any(line => line.teacher_id == teacher_id)
+      == plain_lines.any(line => line.teacher_id == teacher_id)
+  }
+
+  prove every i in 0..plain.size {
+    tally_of(marked[i], span, teacher_id).counted <= tally_of(plain[i], span, teacher_id).counted
+      and held_lesson(teacher_id, marked[i], span) == held_lesson(teacher_id, plain[i], span)
+  } by {
+    compare_pupils(marked[i], plain[i], span, teacher_id)
+  }
+
+  compare_sums(marked, plain, pupil => tally_of(pupil, span, teacher_id).counted)
+  prove marked.any(pupil => held_lesson(teacher_id, pupil, span))
+    == plain.any(pupil => held_lesson(teacher_id, pupil, span))
+}
+
+proof fn compare_sums<T: Exact>(less: [T], more: [T], amount: fn(T) -> Int) {
+  require less.size == more.size
+  require every i in 0..more.size { amount(less[i]) <= amount(more[i]) }
+
+  claim less.sum(amount) <= more.sum(amount)
+
+  if more.size > 0 {
+    compare_sums(less[..less.size - 1], more[..more.size - 1], amount)
+  }
+}
+
+proof fn compare_pupils(marked: Pupil, plain: Pupil, span: Span, teacher_id: Int) {
+  require has_more_absences(marked, plain)
+
+  claim tally_of(marked, span, teacher_id).counted <= tally_of(plain, span, teacher_id).counted
+  claim held_lesson(teacher_id, marked, span) == held_lesson(teacher_id, plain, span)
+
+  (start, end) = (span.start_for(plain), span.end_for(plain))
+  prove every day: Date {
+    has_no_more(marked.enrolments, plain.enrolments, teacher_id, day)
+  } by {
+    compare_days(marked.enrolments, plain.enrolments, teacher_id, day)
+  }
+
+  prove if taught(teacher_id, marked, span) { taught(teacher_id, plain, span) }
+  prove marked.parts_with(teacher_id, start, end, :present)
+    <= plain.parts_with(teacher_id, start, end, :present)
+  prove marked.lessons_given(start, end, :present) + marked.lessons_given(start, end, :absent)
+    == plain.lessons_given(start, end, :present) + plain.lessons_given(start, end, :absent)
+}
+
+// The same lessons were given on this day, and `marked` had no more of them with the teacher.
+spec fn has_no_more(marked: [Enrolment], plain: [Enrolment], teacher_id: Int, day: Date) -> Bool {
+  lessons_with(marked, teacher_id, day, :present) <= lessons_with(plain, teacher_id, day, :present)
+    and parts_on(marked, teacher_id, day, :present) <= parts_on(plain, teacher_id, day, :present)
+    and lessons_with(marked, teacher_id, day, :present)
+        + lessons_with(marked, teacher_id, day, :absent)
+      == lessons_with(plain, teacher_id, day, :present)
+        + lessons_with(plain, teacher_id, day, :absent)
+    and lessons_on(marked, day, :present) + lessons_on(marked, day, :absent)
+      == lessons_on(plain, day, :present) + lessons_on(plain, day, :absent)
+}
+
+proof fn compare_days(marked: [Enrolment], plain: [Enrolment], teacher_id: Int, day: Date) {
+  require marked.size == plain.size
+  require every i in 0..plain.size { is_marked_copy(marked[i], plain[i]) }
+
+  claim has_no_more(marked, plain, teacher_id, day)
+
+  if plain.size > 0 {
+    last = plain.size - 1
+    compare_days(marked[..last], plain[..last], teacher_id, day)
+    lessons.compare_absences(
+      plain[last].class,
+      marked[last].absences,
+      plain[last].absences,
+      teacher_id,
+      day,
+    )
+  }
 }
 
 // The teacher has one lesson at most, if they have a share, and a colleague has six or more.

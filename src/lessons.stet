@@ -178,6 +178,31 @@ pub spec fn Class.parts_given(
   @slots.sum(slot => part_given(self, teacher_id, slot, day, absences, pupil))
 }
 
+// More absences only move lessons from those that the pupil had to those that they were absent
+// from.
+pub proof fn compare_absences(class: Class, more: [Absence], fewer: [Absence], id: Int, day: Date) {
+  require every absence in fewer { more.has(absence) }
+
+  claim class.lessons_given_by(id, day, more, :present)
+    <= class.lessons_given_by(id, day, fewer, :present)
+  claim class.parts_given(id, day, more, :present) <= class.parts_given(id, day, fewer, :present)
+  claim class.lessons_given_by(id, day, more, :present)
+      + class.lessons_given_by(id, day, more, :absent)
+    == class.lessons_given_by(id, day, fewer, :present)
+      + class.lessons_given_by(id, day, fewer, :absent)
+  claim class.lessons_given(day, more, :present) + class.lessons_given(day, more, :absent)
+    == class.lessons_given(day, fewer, :present) + class.lessons_given(day, fewer, :absent)
+
+  prove every slot in class.slots {
+    if attendance_at(more, slot, day) == :present { attendance_at(fewer, slot, day) == :present }
+  }
+
+  prove every slot in class.slots {
+    part_given(class, id, slot, day, more, :present)
+      <= part_given(class, id, slot, day, fewer, :present)
+  }
+}
+
 // How many were on the timetable, but weren't taught.
 pub spec fn Class.lessons_missed(self, day: Date) -> Int {
   @slots.count(slot => is_timetabled(slot, day) and not was_taught(self, slot, day))

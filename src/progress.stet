@@ -51,7 +51,12 @@ pub spec fn lessons_with(
 }
 
 // The same in parts of a lesson, so that one taught together counts as a fraction.
-spec fn parts_on(enrolments: [Enrolment], teacher_id: Int, day: Date, pupil: Attendance) -> Int {
+pub spec fn parts_on(
+  enrolments: [Enrolment],
+  teacher_id: Int,
+  day: Date,
+  pupil: Attendance,
+) -> Int {
   enrolments.sum(enrolment => {
     if is_during(day, enrolment.days) {
       enrolment.class.parts_given(teacher_id, day, enrolment.absences, pupil)

@@ -6,7 +6,7 @@ import json { Json }
 import time { Date }
 import ./calendar { Day, is_during }
 import ./lessons { Attendance, Duty, Reason }
-import ./progress { Enrolment, Pupil, Score }
+import ./progress { Enrolment, Pupil, Score, lessons_on, lessons_with, missed_on, parts_on }
 import ./results { Contribution, Result }
 import ./shares { Points, Teachers, parts_per_lesson, parts_taught }
 import ./untaught { Stretch }

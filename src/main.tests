@@ -681,7 +681,7 @@ test "the reports, and who has each score, agree with a plain model of a random 
   with_server(() => {
     var (district, teachers, schools) = random_district.set_up(seed)
     random_district.check_reports(district)
-    random_district.add_absences(edit district, schools, seed)
+    random_district.check_adding_absences(edit district, schools, seed)
     random_district.check_reports(district)
     random_district.check_scores(edit district, teachers, seed)
     random_district.check_reports(district)

@@ -143,7 +143,7 @@ pub fn set_up(seed: Int) -> (District, List<Person>, List<School>) {
 }
 
 // Tries up to three absences on each of the class lists' entries, and now and then a long one.
-pub fn add_absences(edit district: District, schools: [School], seed: Int) {
+fn add_absences(edit district: District, schools: [School], seed: Int) {
   var rng = random.new(u64(1000 + seed))
   for listing in copy district.listings {
     school = schools.first_where(each_school => each_school.id == district.school_of[listing.class])
@@ -303,6 +303,23 @@ fn check_stretches(district: District, reported: [Int], is_absent: Bool) {
   }
 
   expect stretches.map(line => line.gap.value.first_day).is_sorted()
+}
+
+// Adds absences, and checks what they mustn't change against the earlier replies, with no model.
+pub fn check_adding_absences(edit district: District, schools: [School], seed: Int) {
+  before = fetch<SentPupils>("pupils").items
+  untaught = adviser().get("/reports/untaught?from=1&to=2").body
+  add_absences(edit district, schools, seed)
+
+  expect adviser().get("/reports/untaught?from=1&to=2").body == untaught
+  after = fetch<SentPupils>("pupils").items
+  expect after.size == before.size
+  for at, pupil in after {
+    expect pupil.untaught.filter(gap => gap.reason != "absent") == before[at].untaught
+    if not district.absences.any(absence => absence.listing.pupil == pupil.pupil_id) {
+      expect pupil == before[at]
+    }
+  }
 }
 
 // ## Checking who has each score

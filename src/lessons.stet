@@ -194,10 +194,6 @@ pub proof fn compare_absences(class: Class, more: [Absence], fewer: [Absence], i
     == class.lessons_given(day, fewer, :present) + class.lessons_given(day, fewer, :absent)
 
   prove every slot in class.slots {
-    if attendance_at(more, slot, day) == :present { attendance_at(fewer, slot, day) == :present }
-  }
-
-  prove every slot in class.slots {
     part_given(class, id, slot, day, more, :present)
       <= part_given(class, id, slot, day, fewer, :present)
   }

@@ -524,11 +524,7 @@ fn teachers_of(had: [Teachers]) -> Set<Int> {
   claim every id: Int { result.has(id) == had.any(teachers => teachers.has(id)) }
 
   var ids = Set<Int>()
-  for at, teachers in had {
-    invariant every id: Int { ids.has(id) == had[..at].any(done => done.has(id)) }
-
-    ids.add_all(teachers)
-  }
+  for teachers in had { ids.add_all(teachers) }
 
   ids
 }

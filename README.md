@@ -1,6 +1,6 @@
 # Whose Chess Pupils Improved
 
-An HTTP service on Postgres for a school district. Clerks record class lists, timetables, closures and who teaches, and teachers enter scores. The service counts the lessons that each pupil had with each teacher between two assessments, and divides the change in score accordingly. The adviser sees each teacher's weighted result, the untaught stretches, and the groups that are too small to report. NOTES.md has the rules, and what was decided where the brief was silent.
+An HTTP service on Postgres for a school district. Clerks record class lists, pupils' absences, timetables, closures and who teaches, and teachers enter scores. The service counts the lessons that each pupil had with each teacher between two assessments, and divides the change in score accordingly. The adviser sees each teacher's weighted result, the untaught stretches, and the groups that are too small to report. NOTES.md has the rules, and what was decided where the brief was silent.
 
 ## Running it
 
@@ -58,6 +58,7 @@ Bodies are JSON, and `?` marks a field that may be left out. *Days* are `first_d
 - **Signing in.** Every route but `GET /healthz` needs a bearer token. An adviser issues or replaces one by `POST /accounts/:id/token`, and revokes it by `DELETE`.
 - **Corrections.** For a record that has days, `PUT /…/:id/days` replaces them both, and `DELETE /…/:id` removes it. `PUT /classes/:id` and `PUT /pupils/:id` take the fields of their `POST`.
 - **A transfer** is two steps: the old enrolment is given a last day, and then the new one is added.
+- **An absent pupil** didn't have the lessons that were taught without them, so their whole change is divided over the rest. An enrolment can't be shortened past one of its absences, or deleted while it has any, so correct those first.
 - **A shared class** has an assignment for each teacher. **An extra lesson** is a slot that lasts one day.
 - **Scores.** `PUT /assessments/:id/scores/:pupil_id` takes `taken_on` and `points` (0 to 10,000, with two decimals). `DELETE` removes one, and `GET /assessments/:id/scores` lists them. A score is open to advisers, and to teachers who had the pupil's class on its day. Moving it to another day needs the right on both days.
 - **An absent teacher** still sees their pupils and scores. But an assignment gives no right to enter, change or delete the scores of a day when it's *wholly covered*: by cover with no period or with the assignment's own, with or without a substitute. The teacher is refused as a stranger is, with 403 for `PUT` and 404 for `DELETE`, unless on that day they're standing in for someone in that class, or have another assignment in it that isn't wholly covered.
@@ -82,31 +83,32 @@ The reports are for advisers, and take the ids of two assessments as `from` and 
 
 ## What's proved, and what isn't
 
-**Proved,** for any records that the calculation is given, whenever it gives an answer. Here a teacher *gave a pupil a lesson* if the pupil was on the class list, the lesson was timetabled, the class was open, and the teacher was assigned or standing in, and not away.
+**Proved,** for any records that the calculation is given, whenever it gives an answer. Here a teacher *gave a pupil a lesson* if the pupil was on the class list and not absent, the lesson was timetabled, the class was open, and the teacher was assigned or standing in, and not away. If all of that holds except that the pupil was absent, it's an *absent lesson*.
 
 In the pupils' report:
 - A pupil is unmeasured, with no change and no shares, exactly when they lack a score. Otherwise their shares add up to exactly their change in score.
 - Each teacher who gave a measured pupil a lesson between the two scores has one share, and no other teacher has any. A share is nobody's only if there were no lessons.
-- Each share is less than 0.01 from that teacher's exact proportion of the pupil's lessons, with a lesson taught together divided equally. The lessons beside it are right to the nearest hundredth.
-- A pupil's stretches count as many missed lessons as were on their timetable and weren't taught.
+- Each share is less than 0.01 from that teacher's exact proportion of the lessons that the pupil had, with a lesson taught together divided equally. The lessons beside it are right to the nearest hundredth.
+- A pupil's `absent` stretches count as many missed lessons as they had absent lessons, and their other stretches as many as were on their timetable and weren't taught. With the lessons that a measured pupil had, those add up to all that were on their timetable between the scores.
 - On every day of a `no_class` stretch the pupil was on no list, and on every day of a `no_timetable` one they were in that class and it had no timetable.
 
 In the teachers' report:
-- There's one line for each teacher who gave any pupil a lesson. It counts just the measured and unmeasured pupils whom they taught, and the measured ones' lessons with them.
-- Its `counted_pupils` are just the measured ones of whose lessons the teacher gave at least a fifth, by the exact amounts, and it has a result exactly when there are 10 or more.
+- There's one line for each teacher who gave any pupil a lesson, or an absent lesson. It counts just the measured and unmeasured pupils to whom they gave a lesson, the measured ones' lessons with them, and the absent lessons that they gave between any pupil's two scores.
+- Its `counted_pupils` are just the measured ones to whom the teacher gave at least a fifth of their lessons and absent lessons together, by the exact amounts, and it has a result exactly when there are 10 or more.
 - `weighted_change` is the weighted mean of all its measured pupils to the nearest hundredth, and `credited` is exactly the total of the teacher's shares in the pupils' report.
 - Leaving out an unmeasured pupil changes nobody's result.
 - One more pupil may change a teacher's result, but never leaves them without one.
+- Adding absences never gives a teacher a result, and the same teachers have lines.
 - A teacher has no result if each of their shares is for one lesson at most, beside a colleague's for six or more.
 
-In the untaught report, each stretch in the pupils' report has a line, which lists just the pupils who had it, and there are no other lines.
+In the untaught report, each stretch in the pupils' report that has the reason asked for, or with no `reason` each that isn't `absent`, has a line. That lists just the pupils who had it, and there are no other lines.
 
 These proofs start from the loaded records, and stop at the reports' lines. They don't rule out a panic, which would fail that request. It's also proved that entering a score asks for the table of scores only after the caller's check for that pupil and day has passed. What that check's SQL finds is only tested.
 
 **Checked by the database** at each write: a pupil is on one class list at a time, a class has one lesson in a period, a lesson of an assignment has one cover, cover lies within its assignment, an absence lies within its enrolment and shares a day with another only for different periods, a slot, an assignment or cover that's for one weekday has a day on it, a class has at most 16 assignments on a day, assessments don't overlap, and a score lies within its assessment. Tests try to break each of these. It's the first two, and no proof, that keep a lesson from being counted twice.
 
 **Only tested:**
-- Choosing a report's pupils, loading their records, the rest of where a pupil's stretches begin and end and of their classes and reasons, the order of lines, and the JSON that's sent, with the district's counts of pupils. All three reports are compared with a separate model on random districts. Examples test who gets a hundredth that's left over.
-- Who may see and change what. A teacher's pupils, the scores that they see and those that they may change, with or without cover, are compared with that model, and a search tries one school's requests on another's records. Correcting a pupil is tried with two schools' past, present and future lists.
+- Choosing a report's pupils, loading their records, the rest of where a pupil's stretches begin and end and of their classes and reasons, the order of lines, and the JSON that's sent, with the district's counts of pupils. All three reports are compared with a separate model on random districts, without absences and then with. Those runs also check that absences change no other pupil's line, and no stretch of another reason. Examples test who gets a hundredth that's left over.
+- Who may see and change what. A teacher's pupils, the absences and scores that they see and the scores that they may change, with or without cover, are compared with that model, and a search tries one school's requests on another's records. Correcting a pupil is tried with two schools' past, present and future lists.
 - That a clerk, or a teacher who didn't have a pupil during an assessment, can't tell whether the pupil has a score in it. Their replies from each route are compared with and without the score. How long a reply takes isn't compared, and over many tries that may give it away.
-- Races, retries, restarts and size. test/district.py runs a school year through the built program. With 30,000 pupils, a report on a year took about a second, and one on 27 years took 12. A scene tries one school with 2,000 classes and as many closures.
+- Races, retries, restarts and size. test/district.py runs a school year through the built program. With 30,000 pupils, a report on a year took about a second, and one on 27 years took 12. test/absences.py has 15,000 pupils with ten absences each, and each report took about a second. A scene tries one school with 2,000 classes and as many closures.

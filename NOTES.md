@@ -1,7 +1,7 @@
 # Notes
 
 ## Open questions
-None.
+- Should a clerk see lessons that were missed during the assessments themselves? The adviser's stretches run between the days of each pupil's scores, so the same lines would tell a clerk who has a score, and from which day. Rule 7 forbids that, so a clerk's run from the first assessment's last day up to the second's first, for every pupil. The adviser may therefore see a stretch in those weeks that the clerk doesn't, or sees cut short. Giving clerks all of both assessments' days would keep rule 7 too, but would show them stretches that aren't in the adviser's report.
 
 ## Rules that must always hold
 1. A pupil's shares add up to exactly the change in their score, and follow the lessons that they had with each teacher.
@@ -15,6 +15,7 @@ None.
 9. No teacher gets credit for a lesson that the pupil was absent from.
 10. An absence changes no other pupil's shares or stretches, and never gives a result to a teacher who had none.
 11. Only the school's clerk writes an absence. It lies within its enrolment's days, and shares a day with another of that enrolment only if they name different periods.
+12. A clerk sees no stretch of another school's class.
 
 ## Other rules
 The owner has decided these:
@@ -25,8 +26,11 @@ The owner has decided these:
 - A lesson on the day of a pupil's first score is between their scores, and one on the day of the second isn't.
 - A pupil on the class list had each lesson that was taught, unless an absence includes it. A teacher's measured and unmeasured pupils are those who had at least one lesson with them, but a teacher whose pupils were all away still has a line.
 - Lessons that were taught while a pupil was absent form `absent` stretches, which the untaught report shows only when it's asked for that reason. A lesson that was closed or had no teacher keeps that reason, whoever was absent.
+- A clerk's untaught report has the stretches in their own school's classes, with the pupils who had them, even those who have since left. A `no_class` stretch is no school's.
+- The untaught report isn't paged.
 - A teacher's `absent_lessons` are those that they gave while a measured pupil was absent, between that pupil's scores, once for each such pupil. They're divided and rounded as `lessons` is, and shown for small groups too.
 - Advisers see every absence, and a clerk their school's. A teacher sees those that include a day when they were assigned to that class or stood in there.
+- For seeing absences, an assignment or cover counts on all of its days, whatever its weekday or period, and even while its teacher is away. One such day shows the teacher the whole absence.
 - Absences don't affect scores, or who may see or change them.
 - A pupil has one score in an assessment. So a teacher whose score is refused may learn that a colleague has scored a pupil whom they both had during it, but not the points or the day.
 - A pupil who is on no list today may be corrected by any school that lists them on some other day, and by every school if none does.
@@ -38,11 +42,10 @@ These were settled here:
 - A hundredth that's left over goes to the share that lost most in rounding, and in a tie to whoever taught the pupil first. A count of lessons is only rounded to be shown. It and a weighted mean go to the even hundredth in a tie.
 - Scores are compared as they are, so both assessments have to use one scale.
 - A report is about every pupil who has either score, or was on a class list at some time from the first assessment's first day to the second's last. It's refused until the second has begun.
-- Where a pupil has no score, their lessons and stretches run from the first assessment's last day, or up to the second's first day.
+- Where a pupil has no score, their lessons and stretches run from the first assessment's last day, or up to the second's first day. In a clerk's report every pupil's do, so its lines are those that the adviser would get for that school if nobody had a score.
 - A stretch ends at a lesson that the pupil had, or when its class or reason changes. One of missed lessons runs over days when the pupil had none due, whatever list they were on. Holidays are `closed` stretches, and a weekend between two class lists is a `no_class` one.
 - Pupils who had the very same stretch share a line, which lists each of them once. If they had it twice, by missing two lessons of one day with another between, there are two such lines.
 - A small group's result is held back for fairness and not for secrecy. The adviser still sees each pupil's shares.
-- For seeing absences, an assignment or cover counts on all of its days, whatever its weekday or period, and even while its teacher is away. One such day shows the teacher the whole absence.
 - A substitute takes only the lessons of the assignment that they cover. If the substitute is away in turn, the clerk shortens their cover and adds another.
 - A slot, an assignment or its cover is refused if it's for one weekday and none of its days is on that. So one that ends before that weekday first comes has to be deleted.
 - A teacher who is recorded as away from a lesson gets nothing for it, even if they're also named as a colleague's substitute in it.

@@ -53,12 +53,14 @@ fn profile_of(edit tx: Tx, caller: SignedIn<Text>) -> Profile {
 
 pub check Clerk { pub readonly school_id: Int }
 
+// Only a clerk's account has a school.
+fn as_clerk(edit tx: Tx, caller: SignedIn<Text>) -> Clerk {
+  Clerk { school_id: profile_of(edit tx, caller).school_id else fail error.forbidden() }
+}
+
 pub Clerk is verbs.Caller<Text> {
   checks = ["clerk"]
-  fn admit(take by: SignedIn<Text>, _given: (), edit tx: Tx) -> Clerk {
-    // Only a clerk's account has a school.
-    Clerk { school_id: profile_of(edit tx, by).school_id else fail error.forbidden() }
-  }
+  fn admit(take by: SignedIn<Text>, _given: (), edit tx: Tx) -> Clerk { as_clerk(edit tx, by) }
 }
 
 // Anyone who is signed in, for a route whose rows depend on their role.
@@ -84,6 +86,19 @@ pub Assessor is verbs.Caller<Text> {
 }
 
 pub fn Assessor.id(self) -> Int { @profile.id }
+
+// Whoever may read the untaught report.
+pub type Reader = adviser(Adviser) | clerk(Clerk)
+
+pub check AdviserOrClerk { pub readonly reader: Reader }
+
+pub AdviserOrClerk is verbs.Caller<Text> {
+  checks = ["adviser or clerk"]
+  fn admit(take by: http.MaybeStaff<Text>, _given: (), edit tx: Tx) -> AdviserOrClerk {
+    if by.staff is some(adviser) { return AdviserOrClerk { reader: :adviser(adviser) } }
+    AdviserOrClerk { reader: :clerk(as_clerk(edit tx, by.caller)) }
+  }
+}
 
 // ## Schools and accounts
 
@@ -391,8 +406,21 @@ pub fn check_may_assess(edit tx: Tx, assessor: Assessor, pupil_id: Int, day: Day
 
 pub fn all_pupils(_: Adviser) -> Rows<Pupils> { Pupils.rows().read_only() }
 
-pub fn all_enrolments(_: Adviser) -> Rows<Enrolments> { Enrolments.rows().read_only() }
+// A clerk's report follows their pupils through other schools too, since a stretch runs over a stay
+// elsewhere unless a lesson was due in it.
+pub fn reported_enrolments(reader: Reader) -> Rows<Enrolments> {
+  all = Enrolments.rows().read_only()
+  match reader {
+    :adviser(_) => all
+    :clerk(clerk) => all.where("pupil_id in (select own.pupil_id from {own_enrolments(clerk)} own)")
+  }
+}
 
-pub fn all_absences(_: Adviser) -> Rows<Absences> { Absences.rows().read_only() }
+pub fn reported_absences(reader: Reader) -> Rows<Absences> {
+  match reader {
+    :adviser(_) => Absences.rows().read_only()
+    :clerk(clerk) => own_absences(clerk).read_only()
+  }
+}
 
 pub fn all_scores(_: Adviser) -> Rows<Scores> { Scores.rows().read_only() }

@@ -1,4 +1,5 @@
 // These tests run the real server beside an empty database, on a simulated network and clock.
+import json
 import keys { FakeKeys }
 import sql
 import tasks
@@ -721,6 +722,8 @@ fn set_up_school(name: Str) -> Customer {
     _ = adviser().get("/reports/{report}?from=1&to=2")
   }
 
+  expect school.clerk.get("/reports/untaught?from=1&to=2").status() == 200
+
   // The tests copy these, as they can't make up days that are free.
   spare = school.assign(substitute, class, dated("08-01", "08-02")).int_at("id")
   _ = school.clerk.delete("/assignments/{spare}")
@@ -736,7 +739,8 @@ fn set_up_school(name: Str) -> Customer {
     staff: [adviser()],
     staff_only: [
       "/accounts/*",
-      "/reports/*",
+      "/reports/teachers",
+      "/reports/pupils",
       "POST /schools",
       "POST /assessments",
       "PUT /assessments/:id/days",
@@ -744,6 +748,7 @@ fn set_up_school(name: Str) -> Customer {
     ],
     refused: [
       (clerk, "/assessments/:id/scores/*"),
+      (teacher.client, "/reports/*"),
       (teacher.client, "POST PUT DELETE /* except /assessments/:id/scores/*"),
     ],
     never_changes: [([clerk], "select * from score")],
@@ -768,6 +773,8 @@ test "each route keeps schools apart" {
       :shared("GET /assessments"),
       :shared("GET /pupils"),
       :shared_input("GET /assessments/:id/scores", "id"),
+      :shared_input("GET /reports/untaught", "from"),
+      :shared_input("GET /reports/untaught", "to"),
       :shared_input("POST /enrolments", "pupil_id"),
       :shared_input("POST /assignments", "teacher_id"),
       :shared_input("POST /covers", "substitute_id"),
@@ -1401,5 +1408,135 @@ test "an absence from no lesson between the scores changes no report, and no rig
 
     expect asked.map(((name, query)) => report(name, query).body) == before
     expect score(anna.client, 2, room.pupils[0], "2025-11-17", "61").status() == 204
+  })
+}
+
+// ## A clerk's untaught report
+
+data TwoSchools { anna: Person, gor: Person, goris: Room, sisian: Room }
+
+// Each has a class of ten. Aram is the first pupil in Goris.
+fn set_up_two_schools() -> TwoSchools {
+  (Autumn { anna, room, .. }, gor) = (set_up_autumn(), add_teacher("Gor"))
+  sisian = add_room(add_school("Sisian"), gor, in_2025("09-01"), size: 10, after: "60")
+  TwoSchools { anna, gor, goris: room, sisian }
+}
+
+fn Room.close(self, day: Str) {
+  _ = add(@school.clerk, "/closures", "'reason':'Snow',{in_2025(day, day)}")
+}
+
+fn untaught_for(client: TestClient, query: Str = "") -> List<Text> {
+  reply = client.get("/reports/untaught?from=1&to=2{query}")
+  expect reply.status() == 200
+  List.filled_by(reply.int_at("stretches.size"), at => reply.json_at("stretches.{at}"))
+}
+
+fn Room.untaught(self, query: Str = "") -> List<Text> { untaught_for(@school.clerk, query) }
+
+fn stretch_line(reason: Str, days: Str, class: Int?, missed: Int, pupils: [Int]) -> Text {
+  body(
+    "{days},'class_id':{json.encode(class)},'reason':'{reason}','missed_lessons':{missed},"
+      + "'pupil_ids':{json.encode(pupils.sorted())}"
+  )
+}
+
+// A line that lists all of the class's first ten.
+fn Room.line(self, reason: Str, first: Str, last: Str, missed: Int) -> Text {
+  stretch_line(reason, in_2025(first, last), @class, missed, @pupils)
+}
+
+test "a clerk sees cover that has no substitute, until they fill one in" {
+  with_server(() => {
+    TwoSchools { gor, goris, sisian, .. } = set_up_two_schools()
+    cover = goris.cover(none, in_2025("10-06", "10-13"))
+    expect goris.untaught() == [goris.line("no_teacher", "10-06", "10-13", missed: 2)]
+    expect sisian.untaught() == []
+
+    expect goris.school.clerk.delete("/covers/{cover}").status() == 204
+    _ = goris.cover(gor, in_2025("10-06", "10-13"))
+    expect goris.untaught() == []
+  })
+}
+
+test "each clerk gets their own school's stretches, and the adviser gets both" {
+  with_server(() => {
+    TwoSchools { goris, sisian, .. } = set_up_two_schools()
+    _ = goris.cover(none, in_2025("10-06", "10-06"))
+    sisian.close("10-20")
+
+    no_teacher = goris.line("no_teacher", "10-06", "10-06", missed: 1)
+    closed = sisian.line("closed", "10-20", "10-20", missed: 1)
+    expect goris.untaught() == [no_teacher] and sisian.untaught() == [closed]
+    expect untaught_for(adviser()) == [no_teacher, closed]
+    expect goris.untaught("&reason=closed") == [] and sisian.untaught("&reason=closed") == [closed]
+  })
+}
+
+test "a clerk sees their pupils' absent stretches only by asking for them" {
+  with_server(() => {
+    TwoSchools { goris, sisian, .. } = set_up_two_schools()
+    _ = goris.mark_aram_absent(in_2025("10-06", "10-20"))
+
+    expect goris.untaught() == []
+    expect goris.untaught("&reason=absent")
+      == [stretch_line("absent", in_2025("10-06", "10-20"), goris.class, 3, [goris.pupils[0]])]
+    expect sisian.untaught("&reason=absent") == []
+  })
+}
+
+test "a pupil who moves is listed by each school for what they missed there, and by neither between" {
+  with_server(() => {
+    TwoSchools { goris, sisian, .. } = set_up_two_schools()
+    aram = goris.pupils[0]
+    expect goris.school.redate("/enrolments/{goris.enrolments[0]}", in_2025("09-01", "10-10"))
+      == 204
+    expect sisian.school.enrol(aram, sisian.class, in_2025("10-15")).status() == 201
+    goris.close("10-06")
+    sisian.close("10-20")
+
+    before = goris.line("closed", "10-06", "10-06", missed: 1)
+    between = stretch_line("no_class", in_2025("10-11", "10-14"), none, 0, [aram])
+    after =
+      stretch_line("closed", in_2025("10-20", "10-20"), sisian.class, 1, sisian.pupils + [aram])
+    expect goris.untaught() == [before] and sisian.untaught() == [after]
+    expect untaught_for(adviser()) == [before, between, after]
+    expect goris.untaught("&reason=no_class") == [] and sisian.untaught("&reason=no_class") == []
+  })
+}
+
+test "a clerk sees a gap between two timetables" {
+  with_server(() => {
+    goris = set_up_two_schools().goris
+    slot = goris.school.clerk.get("/slots?class_id={goris.class}").int_at("items.0.id")
+    expect goris.school.redate("/slots/{slot}", in_2025("09-01", "10-07")) == 204
+    expect goris.school.schedule(goris.class, 1, 2, in_2025("10-15")).status() == 201
+
+    expect goris.untaught() == [goris.line("no_timetable", "10-08", "10-14", missed: 0)]
+  })
+}
+
+test "a clerk gets only the untaught report, and is refused a bad one as the adviser is" {
+  with_server(() => {
+    TwoSchools { anna, goris, .. } = set_up_two_schools()
+    clerk = goris.school.clerk
+    expect anna.client.get("/reports/untaught?from=1&to=2").status() == 403
+    for name in ["teachers", "pupils"] {
+      expect clerk.get("/reports/{name}?from=1&to=2").status() == 403
+    }
+
+    future = add_assessment("May", dated("05-17", "05-21", year: 2027))
+    for (query, status) in [
+      ("from=2&to=1", 400),
+      ("from=1&to=2&reason=ill", 400),
+      ("from=1", 400),
+      ("from=1&to=99", 404),
+      ("from=1&to={future}", 409),
+    ] {
+      path = "/reports/untaught?{query}"
+      reply = clerk.get(path)
+      expect reply.status() == status and reply.body == adviser().get(path).body
+      expect anna.client.get(path).status() == 403
+    }
   })
 }

@@ -1,7 +1,7 @@
 // Loads what a report needs from the database, as the plain values that progress.stet works on.
 import sql { Row, Rows }
 import server/db { Tx }
-import ./access { Adviser }
+import ./access { Adviser, Clerk, Reader }
 import ./assessments { Assessment }
 import ./calendar { Days }
 import ./lessons { Absence, Assignment, Class, Cover, Duty, Slot }
@@ -27,30 +27,48 @@ pub fn roll(adviser: Adviser, pair: Pair) -> Rows<RegisterEntry> {
   """
     select id, number, name from {access.all_pupils(adviser)}
     where id in (
-      select pupil_id from {access.all_enrolments(adviser)} where {pair.in_force()}
+      select pupil_id from {access.reported_enrolments(:adviser(adviser))} where {pair.in_force()}
       union
       select pupil_id from {access.all_scores(adviser)}
       where assessment_id in ({pair.from.id}, {pair.to.id}))
     """
 }
 
-data EnrolmentRow is Row { id: Int, pupil_id: Int, class_id: Int, days: Days }
-
 // Returns the pupils in the order of `ids`.
 pub fn load_pupils(edit tx: Tx, adviser: Adviser, pair: Pair, ids: [Int]) -> List<Pupil> {
+  var pupils = load_without_scores(edit tx, :adviser(adviser), pair, ids)
+  before = load_scores(edit tx, adviser, pair.from, ids)
+  after = load_scores(edit tx, adviser, pair.to, ids)
+  for edit pupil in pupils {
+    pupil.before = before.get(pupil.id)
+    pupil.after = after.get(pupil.id)
+  }
+
+  pupils
+}
+
+// Returns the school's classes, and the pupils who were on their lists at the time. Those have no
+// scores, or the days on which their stretches begin and end would tell the clerk who has one.
+pub fn load_school(edit tx: Tx, clerk: Clerk, pair: Pair) -> (Set<Int>, List<Pupil>) {
+  class_ids = tx.all<Int>("select id from {access.own_classes(clerk)}")
+  ids = tx.all<Int>("""
+    select distinct pupil_id from {access.own_enrolments(clerk)}
+    where {pair.in_force()} order by pupil_id
+    """)
+  (Set.of(class_ids), load_without_scores(edit tx, :clerk(clerk), pair, ids))
+}
+
+data EnrolmentRow is Row { id: Int, pupil_id: Int, class_id: Int, days: Days }
+
+fn load_without_scores(edit tx: Tx, reader: Reader, pair: Pair, ids: [Int]) -> List<Pupil> {
   rows = tx.all<EnrolmentRow>("""
-    select id, pupil_id, class_id, first_day, last_day from {access.all_enrolments(adviser)}
+    select id, pupil_id, class_id, first_day, last_day from {access.reported_enrolments(reader)}
     where pupil_id = any({ids}) and {pair.in_force()} order by first_day
     """)
   classes = load_classes(edit tx, pair, Set.of(rows.map(row => row.class_id)).keys())
-  absences = load_absences(edit tx, adviser, pair, rows.map(row => row.id))
-  before = load_scores(edit tx, adviser, pair.from, ids)
-  after = load_scores(edit tx, adviser, pair.to, ids)
+  absences = load_absences(edit tx, reader, pair, rows.map(row => row.id))
 
-  var pupils = Map.of(
-    ids,
-    id => (id, Pupil { id, enrolments: [], before: before.get(id), after: after.get(id) }),
-  )
+  var pupils = Map.of(ids, id => (id, Pupil { id, enrolments: [], before: none, after: none }))
   for row in rows {
     pupils[row.pupil_id].enrolments.push(Enrolment {
       days: row.days,
@@ -66,12 +84,12 @@ data AbsenceRow is Row { enrolment_id: Int, absence: Absence }
 
 fn load_absences(
   edit tx: Tx,
-  adviser: Adviser,
+  reader: Reader,
   pair: Pair,
   enrolment_ids: [Int],
 ) -> Map<Int, List<Absence>> {
   rows = tx.all<AbsenceRow>("""
-    select enrolment_id, period, first_day, last_day from {access.all_absences(adviser)}
+    select enrolment_id, period, first_day, last_day from {access.reported_absences(reader)}
     where enrolment_id = any({enrolment_ids}) and {pair.in_force()}
     """)
 

@@ -1,4 +1,4 @@
-// The adviser's reports, worked out from pupils' records.
+// The reports, worked out from pupils' records.
 part fairness
 
 import format { Flat }
@@ -202,6 +202,18 @@ pub fn by_stretch(pupils: [Pupil], span: Span, asked: Reason? = none) -> List<St
   })
 
   lines.sorted_by(line => line.stretch.value.first_day)
+}
+
+// The lines of `by_stretch` that are in one of these classes, in the same order.
+pub fn by_stretch_in(
+  class_ids: Set<Int>,
+  pupils: [Pupil],
+  span: Span,
+  asked: Reason?,
+) -> List<StretchLine> {
+  var lines = by_stretch(pupils, span, asked)
+  lines.retain(line => line.stretch.value.class_id is some(id) and class_ids.has(id))
+  lines
 }
 
 // The pupils' ids for each stretch and repeat.

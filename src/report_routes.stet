@@ -1,12 +1,12 @@
-// The adviser's reports. Each is worked out afresh from one snapshot of the records, so a late
-// correction shows at once.
+// The adviser's reports, and a clerk's part of the untaught one. Each is worked out afresh from one
+// snapshot of the records, so a late correction shows at once.
 import error
 import format { Flat }
 import json { Json }
 import server/db { Page, Tx }
 import server/http
 import server/verbs { Verbs }
-import ./access { Adviser, Teacher }
+import ./access { Adviser, AdviserOrClerk, Teacher }
 import ./api { Paging }
 import ./assessments
 import ./calendar
@@ -105,12 +105,25 @@ data StretchFilter is http.Query { reason: Reason? }
 data UntaughtReport is Json { stretches: List<StretchLine> }
 
 fn report_untaught(
-  adviser: Adviser,
+  caller: AdviserOrClerk,
   request: http.Request,
   between: Between,
   filter: StretchFilter,
 ) -> UntaughtReport {
-  (pair, pupils) = db.snapshot(tx => load_district(edit tx, adviser, between))
-  stretches = request.compute(() => report.by_stretch(pupils, pair.span(), filter.reason))
+  stretches = match caller.reader {
+    :adviser(adviser) => {
+      (pair, pupils) = db.snapshot(tx => load_district(edit tx, adviser, between))
+      request.compute(() => report.by_stretch(pupils, pair.span(), filter.reason))
+    }
+    :clerk(clerk) => {
+      (pair, (class_ids, pupils)) = db.snapshot(tx => {
+        found = find_pair(edit tx, between)
+        (found, records.load_school(edit tx, clerk, found))
+      })
+
+      request.compute(() => report.by_stretch_in(class_ids, pupils, pair.span(), filter.reason))
+    }
+  }
+
   UntaughtReport { stretches }
 }

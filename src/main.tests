@@ -681,11 +681,12 @@ test "the reports, and who has each score, agree with a plain model of a random 
   seed = each(0..20)
   with_server(() => {
     var (district, teachers, schools) = random_district.set_up(seed)
-    random_district.check_reports(district)
+    random_district.check_reports(district, schools)
     random_district.check_adding_absences(edit district, schools, seed)
-    random_district.check_reports(district)
+    random_district.check_reports(district, schools)
     random_district.check_scores(edit district, teachers, seed)
-    random_district.check_reports(district)
+    random_district.check_reports(district, schools)
+    random_district.check_deleting_scores(district, schools)
   })
 }
 
@@ -855,6 +856,7 @@ test "nobody else can tell whether a pupil has a score" {
     Neighbours { aram, anna, babken, clerk } = set_up_neighbours()
     outsiders = [babken, clerk]
     _ = worlds.secretly(anna, outsiders, () => score(anna, 1, aram, "2026-09-09", "40"))
+    worlds.also_get(["/reports/untaught?from=1&to=2"])
     for outsider in outsiders {
       _ = probe_score(outsider, aram)
 
@@ -1538,5 +1540,40 @@ test "a clerk gets only the untaught report, and is refused a bad one as the adv
       expect reply.status() == status and reply.body == adviser().get(path).body
       expect anna.client.get(path).status() == 403
     }
+  })
+}
+
+test "a clerk's stretches don't show who has a score, or on which day" {
+  with_server(() => {
+    goris = set_up_two_schools().goris
+    aram = goris.pupils[0]
+    _ = goris.cover(none, in_2025("09-01"))
+    expect untaught_for(adviser()) == [goris.line("no_teacher", "09-08", "11-10", missed: 10)]
+
+    // Each of these gives Aram a line of his own in the adviser's report.
+    for_all = [goris.line("no_teacher", "09-15", "11-10", missed: 9)]
+    expect goris.untaught() == for_all
+    expect score(adviser(), 2, aram, "2025-11-18", "60").status() == 204
+    expect untaught_for(adviser()).size == 2 and goris.untaught() == for_all
+    for assessment in [1, 2] {
+      expect adviser().delete("/assessments/{assessment}/scores/{aram}").status() == 204
+      expect untaught_for(adviser()).size == 2 and goris.untaught() == for_all
+    }
+  })
+}
+
+test "a stay in another school parts a clerk's stretch only if a lesson was due in it" {
+  (last_there, back) = each(("10-09", "10-10"), ("10-13", "10-14"))
+  with_server(() => {
+    TwoSchools { goris, sisian, .. } = set_up_two_schools()
+    aram = goris.pupils[0]
+    expect goris.school.redate("/enrolments/{goris.enrolments[0]}", in_2025("09-01", "10-07"))
+      == 204
+    expect sisian.school.enrol(aram, sisian.class, in_2025("10-08", last_there)).status() == 201
+    expect goris.school.enrol(aram, goris.class, in_2025(back)).status() == 201
+    _ = goris.cover(none, in_2025("10-06", "10-20"))
+
+    expect goris.untaught().size == if last_there == "10-09" { 1 } else { 3 }
+    expect goris.untaught() == untaught_for(adviser()) and sisian.untaught() == []
   })
 }

@@ -215,3 +215,9 @@ pub fn District.gaps(self, pupil: Int) -> List<Gap> {
 
   gaps
 }
+
+// A clerk can't tell who has a score, so they get the pupil's gaps as if there were none.
+pub fn District.gaps_in_school(self, pupil: Int, school: Int) -> List<Gap> {
+  unscored = District { ..self, first_sittings: Map(), second_sittings: Map() }
+  unscored.gaps(pupil).filter(gap => gap.class_id is some(class) and @school_of[class] == school)
+}

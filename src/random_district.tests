@@ -2,7 +2,7 @@
 import format
 import json { Json }
 import random { Rng }
-import server/scenarios { Reply }
+import server/scenarios { Reply, TestClient }
 import ./clients { Person, School, add_assessment, adviser, send }
 import ./model { Absence, Leave, District, Gap, Listing, Post, Range, Shut, Sitting, Weekly, date }
 
@@ -201,8 +201,13 @@ data SentTeachers is Json {
 data SentStretch { gap: format.Flat<Gap>, pupil_ids: List<Int> }
 data SentStretches is Json { stretches: List<SentStretch> }
 
-fn fetch<T: Json + Owned>(report: Str, query: Str = "") -> T {
-  json.decode<T>(adviser().get("/reports/{report}?from=1&to=2{query}").body)
+fn fetch<T: Json + Owned>(report: Str) -> T {
+  json.decode<T>(adviser().get("/reports/{report}?from=1&to=2").body)
+}
+
+fn fetch_stretches(client: TestClient, reason: Str) -> List<SentStretch> {
+  query = if reason.is_empty() { "" } else { "&reason={reason}" }
+  json.decode<SentStretches>(client.get("/reports/untaught?from=1&to=2{query}").body).stretches
 }
 
 // Whether `sent` is `hundredths / divisor`, to the nearest hundredth.
@@ -265,7 +270,7 @@ fn check_teacher(district: District, sent: SentTeacher, sent_pupils: [SentPupil]
   }
 }
 
-pub fn check_reports(district: District) {
+pub fn check_reports(district: District, schools: [School]) {
   reported = district.pupils.filter(pupil => district.is_reported(pupil))
   pupils = fetch<SentPupils>("pupils").items
   expect pupils.map(pupil => pupil.pupil_id) == reported
@@ -282,15 +287,29 @@ pub fn check_reports(district: District) {
   expect teachers.map(teacher => teacher.teacher_id) == taught.keys().sorted()
   for teacher in teachers { check_teacher(district, teacher, pupils) }
 
-  for is_absent in [false, true] { check_stretches(district, reported, is_absent) }
+  for is_absent in [false, true] {
+    check_stretches(adviser(), reported, is_absent, pupil => district.gaps(pupil))
+    for school in schools {
+      check_stretches(
+        school.clerk,
+        reported,
+        is_absent,
+        pupil => district.gaps_in_school(pupil, school.id),
+      )
+    }
+  }
 }
 
-fn check_stretches(district: District, reported: [Int], is_absent: Bool) {
-  stretches =
-    fetch<SentStretches>("untaught", if is_absent { "&reason=absent" } else { "" }).stretches
+fn check_stretches(
+  client: TestClient,
+  reported: [Int],
+  is_absent: Bool,
+  gaps_of: fn(Int) -> List<Gap>,
+) {
+  stretches = fetch_stretches(client, if is_absent { "absent" } else { "" })
   for pupil in reported {
     theirs = stretches.filter(line => line.pupil_ids.has(pupil)).map(line => line.gap.value)
-    gaps = district.gaps(pupil).filter(gap => (gap.reason == "absent") == is_absent)
+    gaps = gaps_of(pupil).filter(gap => (gap.reason == "absent") == is_absent)
     for gap in theirs + gaps {
       expect theirs.count(other => other == gap) == gaps.count(other => other == gap)
     }
@@ -318,6 +337,28 @@ pub fn check_adding_absences(edit district: District, schools: [School], seed: I
     expect pupil.untaught.filter(gap => gap.reason != "absent") == before[at].untaught
     if not district.absences.any(absence => absence.listing.pupil == pupil.pupil_id) {
       expect pupil == before[at]
+    }
+  }
+}
+
+// Deletes every score, and checks with no model that each clerk already had just the lines that the
+// adviser then gets for their school, in the same order.
+pub fn check_deleting_scores(district: District, schools: [School]) {
+  reasons = ["", "no_class", "no_timetable", "closed", "no_teacher", "absent"]
+  before = schools.map(school => reasons.map(reason => fetch_stretches(school.clerk, reason)))
+  for (assessment, sittings) in [(1, district.first_sittings), (2, district.second_sittings)] {
+    for pupil, _ in sittings {
+      expect adviser().delete("/assessments/{assessment}/scores/{pupil}").status() == 204
+    }
+  }
+
+  for r, reason in reasons {
+    all = fetch_stretches(adviser(), reason)
+    for s, school in schools {
+      theirs = all.filter(
+        line => line.gap.value.class_id is some(class) and district.school_of[class] == school.id
+      )
+      expect before[s][r] == theirs and fetch_stretches(school.clerk, reason) == theirs
     }
   }
 }

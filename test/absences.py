@@ -19,6 +19,7 @@ ADVISER = "a token that is only for this test"
 RECORDS = f"""
 insert into school (name) select n from generate_series(1, {TEACHERS}) n;
 insert into account (name, role) select id, 'teacher' from school order by id;
+insert into account (name, role, school_id) values ('Clerk', 'clerk', 1);
 insert into class (school_id, name) select n / 6 + 1, n from generate_series(0, {PUPILS} / 25 - 1) n;
 insert into slot (class_id, weekday, period, first_day)
   select id, weekday, 1, '2024-09-02' from class, unnest(array[1, 4]) weekday;
@@ -38,26 +39,36 @@ insert into absence (enrolment_id, first_day, last_day)
 """
 
 
-def get(path):
+def store(statements):
+    subprocess.run(
+        ["psql", "--quiet", "--set=ON_ERROR_STOP=1", os.environ["DATABASE_URL"]],
+        input=statements.encode(), check=True)
+
+
+def call(path, token=ADVISER, method="GET"):
     request = urllib.request.Request(
-        os.environ["URL"] + path, headers={"authorization": f"Bearer {ADVISER}"})
+        os.environ["URL"] + path, method=method, headers={"authorization": f"Bearer {token}"})
     with urllib.request.urlopen(request) as reply:
         return json.load(reply, parse_float=Decimal)
 
 
-def report(name, query=""):
+def timed_report(name, query, token):
     began = time.monotonic()
-    reply = get(f"/reports/{name}?from=1&to=2{query}")
+    reply = call(f"/reports/{name}?from=1&to=2{query}", token)
     seconds = time.monotonic() - began
-    print(f"{name}{query} took {seconds:.2f} s")
+    print(f"{name}{query} took {seconds:.2f} s for {'the adviser' if token == ADVISER else 'a clerk'}")
     assert seconds < 10
-    return reply
+    return reply, seconds
+
+
+def report(name, query="", token=ADVISER):
+    return timed_report(name, query, token)[0]
 
 
 def wait_for_server():
     for _ in range(600):
         try:
-            return get("/schools")
+            return call("/schools")
         except OSError:
             time.sleep(0.1)
     raise SystemExit("the server didn't start:\n" + open("log").read())
@@ -81,17 +92,34 @@ def check_reports():
         assert [(share["lessons"], share["points"]) for share in pupil["shares"]] == [(52, 30)]
         assert [stretch["reason"] for stretch in pupil["untaught"]] == 10 * ["absent"]
 
-    assert len(get(f"/absences?pupil_id={PUPILS}")["items"]) == 10
+    assert len(call(f"/absences?pupil_id={PUPILS}")["items"]) == 10
+
+
+def check_clerks_report():
+    # One pupil's first absence is from just the lessons of the first assessment's week, and a clerk's
+    # report begins after those.
+    per_class = 10 * 25 - 1
+    clerk = call(f"/accounts/{TEACHERS + 2}/token", method="POST")["token"]
+    _, advisers_seconds = timed_report("untaught", "&reason=absent", ADVISER)
+    reply, seconds = timed_report("untaught", "&reason=absent", clerk)
+    assert seconds < advisers_seconds
+    assert {line["class_id"] for line in reply["stretches"]} == set(range(1, 7))
+    assert sum(len(line["pupil_ids"]) for line in reply["stretches"]) == 6 * per_class
+
+    # The largest school that there could be is the whole district.
+    store("update class set school_id = 1")
+    assert report("untaught", token=clerk)["stretches"] == []
+    stretches = report("untaught", "&reason=absent", clerk)["stretches"]
+    assert sum(len(line["pupil_ids"]) for line in stretches) == PUPILS // 25 * per_class
 
 
 server = subprocess.Popen(
     [os.environ["PROGRAM"]], env={**os.environ, "ADMIN_TOKEN": ADVISER}, stderr=open("log", "a"))
 try:
     wait_for_server()
-    subprocess.run(
-        ["psql", "--quiet", "--set=ON_ERROR_STOP=1", os.environ["DATABASE_URL"]],
-        input=RECORDS.encode(), check=True)
+    store(RECORDS)
     check_reports()
+    check_clerks_report()
 finally:
     server.kill()
     server.wait()

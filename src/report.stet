@@ -211,6 +211,15 @@ pub fn by_stretch_in(
   span: Span,
   asked: Reason?,
 ) -> List<StretchLine> {
+  claim result == by_stretch(pupils, span, asked).filter(line => {
+    any id in class_ids { line.stretch.value.class_id == id }
+  })
+
+  // No line is of another class, or of none.
+  claim every line in result {
+    line.stretch.value.class_id is some(id) and class_ids.has(id)
+  }
+
   var lines = by_stretch(pupils, span, asked)
   lines.retain(line => line.stretch.value.class_id is some(id) and class_ids.has(id))
   lines

@@ -110,6 +110,9 @@ fn report_untaught(
   between: Between,
   filter: StretchFilter,
 ) -> UntaughtReport {
+  // Nothing that a clerk is sent can depend on a score.
+  claim if caller.reader is :clerk(_) { access.all_scores never called }
+
   stretches = match caller.reader {
     :adviser(adviser) => {
       (pair, pupils) = db.snapshot(tx => load_district(edit tx, adviser, between))

@@ -1,6 +1,6 @@
 # Whose Chess Pupils Improved
 
-An HTTP service on Postgres for a school district. Clerks record class lists, pupils' absences, timetables, closures and who teaches, and teachers enter scores. The service counts the lessons that each pupil had with each teacher between two assessments, and divides the change in score accordingly. The adviser sees each teacher's weighted result, the untaught stretches, and the groups that are too small to report. NOTES.md has the rules, and what was decided where the brief was silent.
+An HTTP service on Postgres for a school district. Clerks record class lists, pupils' absences, timetables, closures and who teaches, and teachers enter scores. The service counts the lessons that each pupil had with each teacher between two assessments, and divides the change in score accordingly. The adviser sees each teacher's weighted result, the untaught stretches, and the groups that are too small to report. A clerk sees their own school's untaught stretches. NOTES.md has the rules, and what was decided where the brief was silent.
 
 ## Running it
 
@@ -65,13 +65,18 @@ Bodies are JSON, and `?` marks a field that may be left out. *Days* are `first_d
 - **Lists** have up to 200 `items`. If there's a `next`, pass it as `after`. `limit` asks for fewer.
 - **Replies.** A `POST` returns the new `id`, and is safe to retry with an `idempotency-key` header. A record that contradicts another gets 409, with an `error` that says why.
 
-The reports are for advisers, and take the ids of two assessments as `from` and `to`.
+The reports take the ids of two assessments as `from` and `to`. Advisers get all three, and clerks their school's part of the untaught one.
 
 | `GET` | Shows |
 |-|-|
 | /reports/teachers | Each teacher's measured and unmeasured pupils, the `lessons` that the measured ones had with them, the `absent_lessons` that they gave while a pupil with both scores was away, and a `result`. That has `weighted_change`, all the measured pupils' mean change weighted by those lessons, and `credited`, the total of the teacher's shares. `counted_pupils` are the measured ones whose lessons with that teacher are at least a fifth of those that they had or were absent from. With fewer than 10 of those, the `status` is `too_small` and the result is null |
 | /reports/pupils | A list of pupils, each `measured` or `unmeasured`, with their scores, `change`, `shares` and `untaught` stretches. `pupil_id` picks one |
 | /reports/untaught | Each stretch, with its days, class, missed lessons and pupils. Its `reason` is `no_teacher`, `closed`, `no_timetable`, `no_class` or `absent`, and you can filter by that. `absent` ones, of lessons that were taught while the pupil was away, are shown only with `reason=absent` |
+
+**A clerk's untaught report** takes the same `from`, `to` and `reason`, and has the same form and order.
+- It has just the stretches in their own school's classes, or an empty list. A pupil who has since moved away is still listed for what they missed there.
+- It never has a `no_class` stretch, since those belong to no school.
+- It runs from the first assessment's last day to the day before the second begins, for every pupil. The adviser's runs between the days of each pupil's scores, which would tell a clerk who has one. So a stretch that reaches into an assessment's own days may be shorter for the clerk, or missing, and pupils who have separate lines for the adviser may share one.
 
 ## Limits
 
@@ -101,14 +106,14 @@ In the teachers' report:
 - Adding absences never gives a teacher a result, and the same teachers have lines.
 - A teacher has no result if each of their shares is for one lesson at most, beside a colleague's for six or more.
 
-In the untaught report, each stretch in the pupils' report that has the reason asked for, or with no `reason` each that isn't `absent`, has a line. That lists just the pupils who had it, and there are no other lines.
+In the untaught report, each stretch in the pupils' report that has the reason asked for, or with no `reason` each that isn't `absent`, has a line. That lists just the pupils who had it, and there are no other lines. A clerk's has just those of these lines that are in the classes which were loaded as their school's, in the same order, and their request never asks for the reports' table of scores. Finding the school's classes and pupils is only tested.
 
 These proofs start from the loaded records, and stop at the reports' lines. They don't rule out a panic, which would fail that request. It's also proved that entering a score asks for the table of scores only after the caller's check for that pupil and day has passed. What that check's SQL finds is only tested.
 
 **Checked by the database** at each write: a pupil is on one class list at a time, a class has one lesson in a period, a lesson of an assignment has one cover, cover lies within its assignment, an absence lies within its enrolment and shares a day with another only for different periods, a slot, an assignment or cover that's for one weekday has a day on it, a class has at most 16 assignments on a day, assessments don't overlap, and a score lies within its assessment. Tests try to break each of these. It's the first two, and no proof, that keep a lesson from being counted twice.
 
 **Only tested:**
-- Choosing a report's pupils, loading their records, the rest of where a pupil's stretches begin and end and of their classes and reasons, the order of lines, and the JSON that's sent, with the district's counts of pupils. All three reports are compared with a separate model on random districts, without absences and then with. Those runs also check that absences change no other pupil's line, and no stretch of another reason. Examples test who gets a hundredth that's left over.
+- Choosing a report's pupils, loading their records, the rest of where a pupil's stretches begin and end and of their classes and reasons, the order of lines, and the JSON that's sent, with the district's counts of pupils. All three reports are compared with a separate model on random districts, without absences and then with. Those runs also check that absences change no other pupil's line, and no stretch of another reason. Each clerk's report is compared with the model too, and with the adviser's once every score has been deleted. Examples test who gets a hundredth that's left over.
 - Who may see and change what. A teacher's pupils, the absences and scores that they see and the scores that they may change, with or without cover, are compared with that model, and a search tries one school's requests on another's records. Correcting a pupil is tried with two schools' past, present and future lists.
 - That a clerk, or a teacher who didn't have a pupil during an assessment, can't tell whether the pupil has a score in it. Their replies from each route are compared with and without the score. How long a reply takes isn't compared, and over many tries that may give it away.
-- Races, retries, restarts and size. test/district.py runs a school year through the built program. With 30,000 pupils, a report on a year took about a second, and one on 27 years took 12. test/absences.py has 15,000 pupils with ten absences each, and each report took about a second. A scene tries one school with 2,000 classes and as many closures.
+- Races, retries, restarts and size. test/district.py runs a school year through the built program. With 30,000 pupils, a report on a year took about a second, and one on 27 years took 12. test/absences.py has 15,000 pupils with ten absences each, and each report took about a second. A clerk's took under a tenth of that for a school of 150, and about as long as the adviser's for a school that had them all. A scene tries one school with 2,000 classes and as many closures.

@@ -106,7 +106,7 @@ In the teachers' report:
 - Adding absences never gives a teacher a result, and the same teachers have lines.
 - A teacher has no result if each of their shares is for one lesson at most, beside a colleague's for six or more.
 
-In the untaught report, each stretch in the pupils' report that has the reason asked for, or with no `reason` each that isn't `absent`, has a line. That lists just the pupils who had it, and there are no other lines. A clerk's has just those of these lines that are in the classes which were loaded as their school's, in the same order, and their request never asks for the reports' table of scores. Finding the school's classes and pupils is only tested.
+In the untaught report, each stretch in the pupils' report that has the reason asked for, or with no `reason` each that isn't `absent`, has a line. That lists just the pupils who had it, and there are no other lines. A clerk's is worked out in the same way from their school's pupils, and keeps just the lines that are in the classes which were loaded as the school's, in the same order. Their request never asks for the reports' table of scores. Finding the school's classes and pupils is only tested.
 
 These proofs start from the loaded records, and stop at the reports' lines. They don't rule out a panic, which would fail that request. It's also proved that entering a score asks for the table of scores only after the caller's check for that pupil and day has passed. What that check's SQL finds is only tested.
 

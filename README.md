@@ -88,32 +88,40 @@ The reports take the ids of two assessments as `from` and `to`. Advisers get all
 
 ## What's proved, and what isn't
 
-**Proved,** for any records that the calculation is given, whenever it gives an answer. Here a teacher *gave a pupil a lesson* if the pupil was on the class list and not absent, the lesson was timetabled, the class was open, and the teacher was assigned or standing in, and not away. If all of that holds except that the pupil was absent, it's an *absent lesson*.
+**Proved,** for any records that the calculation is given, whenever it gives an answer. Here a teacher *gave a pupil a lesson* if the pupil was on the class list and not absent, the lesson was timetabled, the class was open, and the teacher was assigned or standing in, and not away. If all of that holds except that the pupil was absent, it's an *absent lesson*. Only lessons from the day of the pupil's first score to the day before their second are counted. Where a score is missing, the first assessment's last day or the second's first day stands in for it.
 
 In the pupils' report:
 - A pupil is unmeasured, with no change and no shares, exactly when they lack a score. Otherwise their shares add up to exactly their change in score.
 - Each teacher who gave a measured pupil a lesson between the two scores has one share, and no other teacher has any. A share is nobody's only if there were no lessons.
 - Each share is less than 0.01 from that teacher's exact proportion of the lessons that the pupil had, with a lesson taught together divided equally. The lessons beside it are right to the nearest hundredth.
-- A pupil's `absent` stretches count as many missed lessons as they had absent lessons, and their other stretches as many as were on their timetable and weren't taught. With the lessons that a measured pupil had, those add up to all that were on their timetable between the scores.
-- On every day of a `no_class` stretch the pupil was on no list, and on every day of a `no_timetable` one they were in that class and it had no timetable.
+- The missed lessons in a pupil's `absent` stretches add up to their absent lessons. Those in their other stretches add up to their timetabled lessons that nobody taught.
+- The lessons that a measured pupil had and those that they missed add up to all that were on their timetable.
+- On every day of a `no_class` stretch the pupil was on no list, and on every day of a `no_timetable` one they were in that class and it had no timetable. That every such day is reported is only tested.
 
 In the teachers' report:
-- There's one line for each teacher who gave any pupil a lesson, or an absent lesson. It counts just the measured and unmeasured pupils to whom they gave a lesson, the measured ones' lessons with them, and the absent lessons that they gave between any pupil's two scores.
-- Its `counted_pupils` are just the measured ones to whom the teacher gave at least a fifth of their lessons and absent lessons together, by the exact amounts, and it has a result exactly when there are 10 or more.
+- There's one line for each teacher who gave any pupil a lesson, or an absent lesson.
+- Its measured and unmeasured pupils are just those to whom the teacher gave a lesson. Its `lessons` and `absent_lessons` are the teacher's totals over the pupils who have both scores.
+- Its `counted_pupils` are just the measured ones to whom the teacher gave at least a fifth of the lessons that they had or were absent from, before any rounding. It has a result exactly when there are 10 or more.
 - `weighted_change` is the weighted mean of all its measured pupils to the nearest hundredth, and `credited` is exactly the total of the teacher's shares in the pupils' report.
 - Leaving out an unmeasured pupil changes nobody's result.
 - One more pupil may change a teacher's result, but never leaves them without one.
-- Adding absences never gives a teacher a result, and the same teachers have lines.
-- A teacher has no result if each of their shares is for one lesson at most, beside a colleague's for six or more.
+- Adding absences may change a teacher's result or take it away, but never gives one to a teacher who had none. The same teachers have lines.
+- A teacher has no result if each of their measured pupils had at most one lesson with them, and six or more with one colleague.
 
-In the untaught report, each stretch in the pupils' report that has the reason asked for, or with no `reason` each that isn't `absent`, has a line. That lists just the pupils who had it, and there are no other lines. A clerk's is worked out in the same way from their school's pupils, and keeps just the lines that are in the classes which were loaded as the school's, in the same order. Their request never asks for the reports' table of scores. Finding the school's classes and pupils is only tested.
+In the untaught report:
+- The adviser gets a line for each stretch in the pupils' report that has the `reason` asked for, or with no `reason`, for each that isn't `absent`. It lists just the pupils who had that stretch, and there are no other lines.
+- A clerk's lines are made in the same way, and then just those in their classes are kept, in the same order. Finding their school's classes and pupils, and sending them no other lines, are only tested.
 
-These proofs start from the loaded records, and stop at the reports' lines. They don't rule out a panic, which would fail that request. It's also proved that entering a score asks for the table of scores only after the caller's check for that pupil and day has passed. What that check's SQL finds is only tested.
+Of scores:
+- A clerk's untaught report never uses the adviser's way of reading scores. That it gives no score away by any other means is only tested.
+- A score is entered or replaced only after the caller has passed the check for that pupil and day. Who passes that check, and who may delete a score, are only tested.
+
+The proofs about reports start from the loaded records, and stop at the reports' lines. They don't rule out a panic, which would fail that request.
 
 **Checked by the database** at each write: a pupil is on one class list at a time, a class has one lesson in a period, a lesson of an assignment has one cover, cover lies within its assignment, an absence lies within its enrolment and shares a day with another only for different periods, a slot, an assignment or cover that's for one weekday has a day on it, a class has at most 16 assignments on a day, assessments don't overlap, and a score lies within its assessment. Tests try to break each of these. It's the first two, and no proof, that keep a lesson from being counted twice.
 
 **Only tested:**
-- Choosing a report's pupils, loading their records, the rest of where a pupil's stretches begin and end and of their classes and reasons, the order of lines, and the JSON that's sent, with the district's counts of pupils. All three reports are compared with a separate model on random districts, without absences and then with. Those runs also check that absences change no other pupil's line, and no stretch of another reason. Each clerk's report is compared with the model too, and with the adviser's once every score has been deleted. Examples test who gets a hundredth that's left over.
+- Choosing a report's pupils, loading their records, the order of lines, the district's counts of pupils, the JSON that's sent, and a stretch's days, class and reason beyond what's said above. All three reports are compared with a separate model on random districts, without absences and then with. Those runs also check that absences change no other pupil's line, and no stretch of another reason. Each clerk's report is compared with the model too, and with the adviser's once every score has been deleted. Examples test who gets a hundredth that's left over.
 - Who may see and change what. A teacher's pupils, the absences and scores that they see and the scores that they may change, with or without cover, are compared with that model, and a search tries one school's requests on another's records. Correcting a pupil is tried with two schools' past, present and future lists.
 - That a clerk, or a teacher who didn't have a pupil during an assessment, can't tell whether the pupil has a score in it. Their replies from each route are compared with and without the score. How long a reply takes isn't compared, and over many tries that may give it away.
 - Races, retries, restarts and size. test/district.py runs a school year through the built program. With 30,000 pupils, a report on a year took about a second, and one on 27 years took 12. test/absences.py has 15,000 pupils with ten absences each, and each report took about a second. A clerk's took under a tenth of that for a school of 150, and about as long as the adviser's for a school that had them all. A scene tries one school with 2,000 classes and as many closures.

@@ -14,10 +14,18 @@ pub fn add_routes(edit router: http.Router<Text>) {
   router.change("POST /assessments", add_assessment)
   router.change("PUT /assessments/:id/days", redate)
   router.change("DELETE /assessments/:id", remove)
+  router.change("PUT /assessments/:id/lock", lock)
+  router.change("DELETE /assessments/:id/lock", unlock)
   router.read("GET /assessments", list_assessments)
 }
 
-pub data Assessment is Json, Row { id: Int, name: Text, first_day: Day, last_day: Day }
+pub data Assessment is Json, Row {
+  id: Int,
+  name: Text,
+  first_day: Day,
+  last_day: Day,
+  locked: Bool,
+}
 
 pub fn find(edit tx: Tx, id: Int) -> Assessment {
   tx.find<Assessment>(access.assessments(), id)
@@ -46,6 +54,14 @@ fn redate(adviser: Adviser, edit tx: Tx, id: Int, days: Days) {
 
 fn remove(adviser: Adviser, edit tx: Tx, id: Int) {
   api.remove(edit tx, access.editable_assessments(adviser), id)
+}
+
+fn lock(adviser: Adviser, edit tx: Tx, id: Int) {
+  tx.must_change("update {access.editable_assessments(adviser)} set locked = true where id = {id}")
+}
+
+fn unlock(adviser: Adviser, edit tx: Tx, id: Int) {
+  tx.must_change("update {access.editable_assessments(adviser)} set locked = false where id = {id}")
 }
 
 fn list_assessments(_: SignedIn<Text>, paging: Paging) -> Page<Assessment> {

@@ -86,6 +86,14 @@ pub fn add_assessment(name: Str, days: Str) -> Int {
   add(adviser(), "/assessments", "'name':'{name}',{days}")
 }
 
+pub fn lock(assessment: Int, by: TestClient = adviser()) -> Int {
+  by.put("/assessments/{assessment}/lock", "").status()
+}
+
+pub fn unlock(assessment: Int, by: TestClient = adviser()) -> Int {
+  by.delete("/assessments/{assessment}/lock").status()
+}
+
 pub fn score(client: TestClient, assessment: Int, pupil: Int, day: Str, points: Str) -> Reply {
   client.put(
     "/assessments/{assessment}/scores/{pupil}",

@@ -260,5 +260,10 @@ pub Migrations is db.Schema {
         """,
       message: "an absence has to be within the days of its enrolment",
     ),
+    // An older build would let teachers change a locked assessment's scores, so it mustn't start.
+    db.step(
+      "add_assessment_locked",
+      "alter table assessment add column locked boolean not null default false",
+    ).block_rollback(),
   ]
 }

@@ -13,7 +13,7 @@ import ./random_district
 import ./shares
 import ./clients {
   Person, School, add_assessment, score, dated, add, body, add_school, add_teacher, admin_token,
-  adviser, send,
+  adviser, send, lock, unlock,
 }
 
 with scenarios
@@ -746,6 +746,7 @@ fn set_up_school(name: Str) -> Customer {
       "POST /assessments",
       "PUT /assessments/:id/days",
       "DELETE /assessments/:id",
+      "/assessments/:id/lock",
     ],
     refused: [
       (clerk, "/assessments/:id/scores/*"),
@@ -1575,5 +1576,37 @@ test "a stay in another school parts a clerk's stretch only if a lesson was due 
 
     expect goris.untaught().size == if last_there == "10-09" { 1 } else { 3 }
     expect goris.untaught() == untaught_for(adviser()) and sisian.untaught() == []
+  })
+}
+
+// ## Locked assessments
+
+fn locks() -> List<Text> {
+  rows_at(adviser().get("/assessments"), "items", ["name", "locked"])
+}
+
+test "only the adviser locks and unlocks an assessment, and may do either twice" {
+  with_server(() => {
+    Autumn { anna, room, .. } = set_up_autumn()
+    others = [anna.client, room.school.clerk]
+    for client in others { expect lock(2, by: client) == 403 }
+    expect locks() == ["September false", "November false"]
+
+    expect [lock(2), lock(2)] == [204, 204]
+    for client in others { expect unlock(2, by: client) == 403 }
+    expect locks() == ["September false", "November true"]
+
+    expect [unlock(2), unlock(2)] == [204, 204]
+    expect locks() == ["September false", "November false"]
+    expect [lock(99), unlock(99)] == [404, 404]
+  })
+}
+
+test "an assessment that was stored before locks is unlocked" {
+  stored: Sql =
+    "insert into assessment (name, first_day, last_day) values ('May', '2026-05-18', '2026-05-22')"
+  test_db.run(main, database.Migrations.steps[..22], inserts: [stored], () => {
+    expect locks() == ["May false"]
+    expect lock(1) == 204 and locks() == ["May true"]
   })
 }

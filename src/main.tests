@@ -1610,3 +1610,61 @@ test "an assessment that was stored before locks is unlocked" {
     expect lock(1) == 204 and locks() == ["May true"]
   })
 }
+
+test "a teacher can't raise their result once the assessment is locked" {
+  with_server(() => {
+    Autumn { anna, room, .. } = set_up_autumn()
+    (aram, worst) = (room.pupils[0], List.filled_by(3, n => room.school.add_pupil("W{n}")))
+    for id in worst {
+      expect room.school.enrol(id, room.class, in_2025("09-01")).status() == 201
+      expect score(anna.client, 1, id, "2025-09-08", "30").status() == 204
+      expect score(anna.client, 2, id, "2025-11-17", "20").status() == 204
+    }
+
+    earned = reported(13, 13, "130.00", change: "20.77", credited: "270.00")
+    expect line_of(anna) == earned
+    expect lock(2) == 204
+    for id in worst {
+      expect anna.client.delete("/assessments/2/scores/{id}").status() == 409
+      expect score(anna.client, 2, id, "2025-11-17", "60").status() == 409
+    }
+
+    expect anna.client.get("/assessments/2/scores").int_at("items.size") == 13
+    expect line_of(anna) == earned
+    expect score(anna.client, 1, aram, "2025-09-08", "30").status() == 204
+    expect score(adviser(), 2, aram, "2025-11-17", "60").status() == 204
+
+    expect unlock(2) == 204
+    for id in worst {
+      expect anna.client.delete("/assessments/2/scores/{id}").status() == 204
+    }
+
+    expect line_of(anna) == reported(10, 10, "100.00", change: "30.00", credited: "300.00")
+  })
+}
+
+test "a lock's refusal is the same for every teacher and pupil, with or without a score" {
+  with_server(() => {
+    (Autumn { anna, room, .. }, gor) = (set_up_autumn(), add_teacher("Gor"))
+    (aram, classmate, nobody) = (room.pupils[0], room.pupils[1], 99)
+    expect adviser().delete("/assessments/2/scores/{aram}").status() == 204
+    expect lock(2) == 204
+
+    for teacher in [anna.client, gor.client] {
+      for pupil in [aram, classmate, nobody] {
+        for reply in [
+          score(teacher, 2, pupil, "2025-11-17", "60"),
+          teacher.delete("/assessments/2/scores/{pupil}"),
+        ] {
+          expect reply.status() == 409
+          expect reply.body
+            == `{"error":"the assessment is locked, so only an adviser can change its scores"}`
+        }
+      }
+    }
+
+    expect score(anna.client, 2, aram, "2025-11-17", "-1").status() == 400
+    expect score(room.school.clerk, 2, aram, "2025-11-17", "60").status() == 403
+    expect adviser().delete("/assessments/2/scores/{classmate}").status() == 204
+  })
+}

@@ -684,7 +684,15 @@ test "the reports, and who has each score, agree with a plain model of a random 
     random_district.check_reports(district, schools)
     random_district.check_adding_absences(edit district, schools, seed)
     random_district.check_reports(district, schools)
+
+    // Teachers try the first assessment's scores while it's locked, and then while the second is.
+    expect [lock(1), lock(2)] == [204, 204]
+    district.is_first_locked = true
     random_district.check_scores(edit district, teachers, seed)
+    expect unlock(1) == 204
+    district.is_first_locked = false
+    random_district.check_scores(edit district, teachers, seed)
+
     random_district.check_reports(district, schools)
     random_district.check_deleting_scores(district, schools)
   })
@@ -1666,5 +1674,32 @@ test "a lock's refusal is the same for every teacher and pupil, with or without 
     expect score(anna.client, 2, aram, "2025-11-17", "-1").status() == 400
     expect score(room.school.clerk, 2, aram, "2025-11-17", "60").status() == 403
     expect adviser().delete("/assessments/2/scores/{classmate}").status() == 204
+  })
+}
+
+test "once a lock has been answered, a teacher's write that was under way isn't saved" {
+  is_delete = each(false, true)
+  with_assessments(() => {
+    Neighbours { aram, anna, .. } = set_up_neighbours()
+    expect score(anna, 1, aram, "2026-09-09", "40").status() == 204
+    before = test_db.rows("select * from score")
+
+    (reply, when_locked) = simulate(
+      only: [],
+      () => tasks.all(
+        () => if is_delete {
+          anna.delete("/assessments/1/scores/{aram}")
+        } else {
+          score(anna, 1, aram, "2026-09-09", "99")
+        },
+        () => {
+          expect lock(1) == 204
+          test_db.rows("select * from score")
+        },
+      ),
+    )
+
+    expect test_db.rows("select * from score") == when_locked
+    expect reply.status() == if when_locked == before { 409 } else { 204 }
   })
 }

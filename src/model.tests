@@ -22,6 +22,7 @@ pub data District {
   absences: List<Absence> = [],
   first_sittings: Map<Int, Sitting> = Map(),
   second_sittings: Map<Int, Sitting> = Map(),
+  is_first_locked: Bool = false,
 }
 
 // The two assessments' days.

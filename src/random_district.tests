@@ -376,7 +376,9 @@ fn may_change(district: District, teacher: Person, pupil: Int) -> Bool {
 }
 
 fn try_to_score(edit district: District, teacher: Person, pupil: Int, sitting: Sitting) {
-  status = if not district.may_score(teacher.id, pupil, sitting.day) {
+  status = if district.is_first_locked {
+    409
+  } else if not district.may_score(teacher.id, pupil, sitting.day) {
     403
   } else if sitting.day < model.first_opens or sitting.day > model.first_closes {
     409
@@ -392,7 +394,14 @@ fn try_to_score(edit district: District, teacher: Person, pupil: Int, sitting: S
 }
 
 fn try_to_delete(edit district: District, teacher: Person, pupil: Int) {
-  status = if may_change(district, teacher, pupil) { 204 } else { 404 }
+  status = if district.is_first_locked {
+    409
+  } else if may_change(district, teacher, pupil) {
+    204
+  } else {
+    404
+  }
+
   expect teacher.client.delete("/assessments/1/scores/{pupil}").status() == status
   if status == 204 { _ = district.first_sittings.swap_remove(pupil) }
 }

@@ -16,6 +16,7 @@
 10. An absence changes no other pupil's shares or stretches, and never gives a result to a teacher who had none.
 11. Only the school's clerk writes an absence. It lies within its enrolment's days, and shares a day with another of that enrolment only if they name different periods.
 12. A clerk sees no stretch of another school's class.
+13. No teacher enters, changes or deletes a score of a locked assessment.
 
 ## Other rules
 The owner has decided these:
@@ -51,6 +52,8 @@ These were settled here:
 - A teacher who is recorded as away from a lesson gets nothing for it, even if they're also named as a colleague's substitute in it.
 - A teacher may be recorded in two classes in the same period, as when classes are merged, and is credited in both.
 - A score can't be dated after today in Armenia.
+- A lock's 409 comes before any refusal for the pupil or the day, even an unknown pupil or a day in the future. Only a body that can't be read gets its 400 first.
+- A lock waits for teachers' writes that are under way, so none is saved after its 204. It doesn't keep the adviser from correcting the assessment's days, or a clerk from correcting their records.
 - A class may have at most 16 assignments in force on one day. Days are in the years 2000 to 2099, and names have up to 200 characters.
 - Accounts, schools, classes and pupils are never deleted, and an account's role and school never change. Revoking account 1's token doesn't affect ADMIN_TOKEN.
 - Corrections replace what was there, so an old report changes when its records do.

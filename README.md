@@ -4,7 +4,7 @@ An HTTP service on Postgres for a school district. Clerks record class lists, pu
 
 ## Running it
 
-Build it with `stet build`, and give it a database on Postgres 14 or later. It creates its own tables, and listens on 127.0.0.1:8080 unless HOST and PORT say otherwise. ADMIN_TOKEN signs in the first adviser.
+Build it with `stet build`, and give it a database on Postgres 14 or later. It creates its own tables, and listens on 127.0.0.1:8080 unless HOST and PORT say otherwise. ADMIN_TOKEN signs in the first adviser. When you upgrade from a build that had no locks, stop its copies, since they'd ignore a lock. They won't start again on the upgraded database.
 
     export ADMIN_TOKEN=$(openssl rand -hex 16)
     DATABASE_URL=postgres://localhost/chess tmp/main
@@ -61,7 +61,7 @@ Bodies are JSON, and `?` marks a field that may be left out. *Days* are `first_d
 - **An absent pupil** didn't have the lessons that were taught without them, so their whole change is divided over the rest. An enrolment can't be shortened past one of its absences, or deleted while it has any, so correct those first.
 - **A shared class** has an assignment for each teacher. **An extra lesson** is a slot that lasts one day.
 - **Scores.** `PUT /assessments/:id/scores/:pupil_id` takes `taken_on` and `points` (0 to 10,000, with two decimals). `DELETE` removes one, and `GET /assessments/:id/scores` lists them. A score is open to advisers, and to teachers who had the pupil's class on its day. Moving it to another day needs the right on both days.
-- **Locking.** An adviser locks an assessment by `PUT /assessments/:id/lock`, with no body, and unlocks it by `DELETE`. `GET /assessments` shows which are `locked`.
+- **Locking.** An adviser locks an assessment by `PUT /assessments/:id/lock`, with no body, and unlocks it by `DELETE`. `GET /assessments` shows which are `locked`. While one is, a teacher's `PUT` or `DELETE` of a score in it gets 409, whoever the pupil is and whether or not there's a score. Advisers still correct its scores, and locking changes no report and nobody's right to see them.
 - **An absent teacher** still sees their pupils and scores. But an assignment gives no right to enter, change or delete the scores of a day when it's *wholly covered*: by cover with no period or with the assignment's own, with or without a substitute. The teacher is refused as a stranger is, with 403 for `PUT` and 404 for `DELETE`, unless on that day they're standing in for someone in that class, or have another assignment in it that isn't wholly covered.
 - **Lists** have up to 200 `items`. If there's a `next`, pass it as `after`. `limit` asks for fewer.
 - **Replies.** A `POST` returns the new `id`, and is safe to retry with an `idempotency-key` header. A record that contradicts another gets 409, with an `error` that says why.

@@ -377,12 +377,31 @@ pub fn visible_scores(assessor: Assessor) -> Rows<Scores> {
     """)
 }
 
+// An adviser, or a teacher who has found that this assessment isn't locked.
+pub check Scorer { pub readonly assessor: Assessor, assessment_id: Int }
+
+// It looks at no pupil and no score, so its refusal is the same for all of them.
+pub fn as_scorer(edit tx: Tx, assessor: Assessor, assessment_id: Int) -> Scorer {
+  if assessor.profile.role is not :adviser {
+    // A lock waits for `for share`, so this write can't be saved after one has been answered.
+    locked =
+      tx.one<Bool>("select locked from {Assessments.rows()} where id = {assessment_id} for share")
+    if locked == true {
+      fail error.conflict("the assessment is locked, so only an adviser can change its scores")
+    }
+  }
+
+  Scorer { assessor, assessment_id }
+}
+
 // A teacher may change a score if they had the class on its day, and weren't away. So to move a
 // score to another day, they need both days.
-pub fn own_scores(assessor: Assessor) -> Editable<Scores> {
-  if assessor.profile.role is :adviser { return Scores.rows() }
+pub fn own_scores(scorer: Scorer) -> Editable<Scores> {
+  assessor = scorer.assessor
+  all = Scores.rows().restrict_to("assessment_id = {scorer.assessment_id}")
+  if assessor.profile.role is :adviser { return all }
 
-  Scores.rows().restrict_to("""
+  all.restrict_to("""
     exists (
       select 1 from {contacts(assessor.id())} contact
       where contact.pupil_id = score.pupil_id and contact.days @> score.taken_on

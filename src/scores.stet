@@ -22,10 +22,15 @@ data NewScore is Json { taken_on: Day, points: Mark }
 fn enter(assessor: Assessor, edit tx: Tx, id: Int, pupil_id: Int, new: NewScore) {
   // No score is touched until the caller has been checked against this pupil and day.
   claim before access.own_scores(who) {
-    access.check_may_assess(assessor: who, pupil_id: pupil_id, day: new.taken_on) returned _
+    access.check_may_assess(
+      assessor: who.assessor,
+      pupil_id: pupil_id,
+      day: new.taken_on,
+    ) returned _
   }
 
   assessment = assessments.find(edit tx, id)
+  scorer = access.as_scorer(edit tx, assessor, id)
   access.check_pupil(edit tx, pupil_id)
   error.check(new.taken_on <= calendar.today(), "a score can't be taken in the future")
   access.check_may_assess(edit tx, assessor, pupil_id, new.taken_on)
@@ -36,7 +41,7 @@ fn enter(assessor: Assessor, edit tx: Tx, id: Int, pupil_id: Int, new: NewScore)
     fail error.conflict("a score has to be taken within the days of its assessment")
   }
 
-  scores = access.own_scores(assessor)
+  scores = access.own_scores(scorer)
   added = tx.execute_and_count("""
     insert into {scores} (assessment_id, pupil_id, taken_on, points, entered_by)
     values ({id}, {pupil_id}, {new.taken_on}, {new.points}, {assessor.id()})
@@ -54,7 +59,7 @@ fn enter(assessor: Assessor, edit tx: Tx, id: Int, pupil_id: Int, new: NewScore)
 }
 
 fn remove(assessor: Assessor, edit tx: Tx, id: Int, pupil_id: Int) {
-  scores = access.own_scores(assessor)
+  scores = access.own_scores(access.as_scorer(edit tx, assessor, id))
   tx.must_change("delete from {scores} where assessment_id = {id} and pupil_id = {pupil_id}")
 }
 

@@ -1081,6 +1081,36 @@ test "a lesson taught with a colleague is half a lesson toward the fifth" {
   })
 }
 
+test "lessons that had no teacher count against a substitute's fifth" {
+  with_server(() => {
+    Autumn { sona, room, .. } = set_up_autumn()
+    (away, hers) =
+      (room.cover(none, in_2025("09-08", "11-03")), room.cover(sona, in_2025("11-10", "11-10")))
+    expect line_of(sona) == too_small(measured: 10, counted: 0, lessons: "10.00")
+    for at in 0..10 {
+      expect rows_at(report("pupils"), "items.{at}.shares", ["teacher_id", "points"])
+        == ["{sona.id} 30.00"]
+    }
+
+    expect room.school.redate("/covers/{away}", in_2025("09-08", "10-27")) == 204
+    expect room.school.redate("/covers/{hers}", in_2025("11-03", "11-10")) == 204
+    expect line_of(sona) == reported(10, 10, "20.00", change: "30.00", credited: "300.00")
+  })
+}
+
+test "closed lessons don't count against the fifth, even if they had no teacher" {
+  with_server(() => {
+    Autumn { sona, room, .. } = set_up_autumn()
+    _ = room.cover(none, in_2025("09-08", "11-03"))
+    _ = room.cover(sona, in_2025("11-10", "11-10"))
+    id = add(room.school.clerk, "/closures", "'reason':'Repairs',{in_2025("09-08", "10-06")}")
+    expect line_of(sona) == reported(10, 10, "10.00", change: "30.00", credited: "300.00")
+
+    expect room.school.redate("/closures/{id}", in_2025("09-08", "09-29")) == 204
+    expect line_of(sona) == too_small(measured: 10, counted: 0, lessons: "10.00")
+  })
+}
+
 // ## Pupils' absences
 
 // Aram is the room's first pupil. Returns the absence's id.

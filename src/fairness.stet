@@ -1,6 +1,6 @@
-// What must never happen to a teacher, proved of the reports themselves. These claims don't use the
-// spec functions that count lessons and pupils, so they'd catch a slip that those share with the
-// code.
+// What must never happen to a teacher, proved of the reports themselves. These claims avoid the
+// spec functions that count lessons and pupils where they can, so as to catch a slip that those
+// share with the code.
 part of report
 
 spec fn is_named_on(duty: Duty, teacher_id: Int, day: Date) -> Bool {
@@ -299,6 +299,35 @@ pub proof fn no_result_from_one_lesson(pupils: [Pupil], span: Span, teacher_id: 
   claim if by_teacher(pupils, span) returns lines { not has_result(lines, teacher_id) }
 
   prove every pupil in pupils { tally_of(pupil, span, teacher_id).counted == 0 }
+}
+
+// The lessons on the pupil's timetable on this day, unless their class was closed.
+spec fn open_lessons(enrolments: [Enrolment], day: Date) -> Int {
+  enrolments.sum(enrolment => {
+    class = enrolment.class
+    if not is_during(day, enrolment.days) { return 0 }
+    if class.closures.any(closure => is_during(day, closure)) { return 0 }
+    class.slots.count(slot => is_during(day, slot.days) and slot.weekday == day.weekday())
+  })
+}
+
+spec fn gave_a_fifth(teacher_id: Int, pupil: Pupil, span: Span) -> Bool {
+  (start, end) = (span.start_for(pupil), span.end_for(pupil))
+  open =
+    start.through(end).sum(day => if day == end { 0 } else { open_lessons(pupil.enrolments, day) })
+  pupil.before is not none
+    and pupil.after is not none
+    and taught(teacher_id, pupil, span)
+    and 5 * pupil.parts_with(teacher_id, start, end, :present) >= open * parts_per_lesson
+}
+
+// A result depends on the teacher's own lessons and the timetable. What became of the other lessons
+// of an open class, such as that nobody taught them, neither gives one nor takes one away.
+pub proof fn result_needs_a_fifth_of_the_timetable(pupils: [Pupil], span: Span, teacher_id: Int) {
+  claim if by_teacher(pupils, span) returns lines {
+    has_result(lines, teacher_id)
+      == (pupils.count(pupil => gave_a_fifth(teacher_id, pupil, span)) >= 10)
+  }
 }
 
 // A teacher is credited with just what the pupils' report shows as their shares.

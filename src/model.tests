@@ -190,12 +190,13 @@ pub fn District.twelfths(self, pupil: Int, why_not: Str = "") -> Map<Int, Int> {
 }
 
 // The pupil is measured, and their lessons with the teacher are at least a fifth of those that they
-// had plus those that they were absent from.
+// had, were absent from, or missed for want of a teacher.
 pub fn District.counts_for(self, teacher: Int, pupil: Int) -> Bool {
   twelfths = @twelfths(pupil)
   theirs = twelfths.get(teacher) else return false
   absent = @twelfths(pupil, "absent").values().sum()
-  @change(pupil) is not none and 5 * theirs >= twelfths.values().sum() + absent
+  no_teacher = 12 * @diary(pupil).count(entry => entry.why_not == "no_teacher")
+  @change(pupil) is not none and 5 * theirs >= twelfths.values().sum() + absent + no_teacher
 }
 
 pub data Gap { first_day: Text, last_day: Text, class_id: Int?, reason: Text, missed_lessons: Int }

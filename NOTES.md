@@ -8,7 +8,7 @@
 2. A teacher gets no credit for a lesson held before the pupil joined the class or after they left, on a day when it was closed, or outside the two assessments.
 3. A teacher gets no credit for a lesson that a substitute took over. The substitute gets it.
 4. A pupil who lacks either score is reported as unmeasured, and moves nobody's result.
-5. No result is given for a teacher whose group is too small. A teacher has one exactly when 10 or more measured pupils each had with them at least a fifth of the lessons that they had or were absent from.
+5. No result is given for a teacher whose group is too small. A teacher has one exactly when 10 or more measured pupils each had with them at least a fifth of the lessons that they had, were absent from, or missed as `no_teacher`.
 6. No lesson is counted twice. A pupil is in one class at a time, and a class has one lesson in a period. Each timetabled lesson between a pupil's scores is counted once: as had, or as missed for one reason.
 7. Only a school's own clerks change its records, or the name or number of a pupil who is on its lists today. Only a pupil's own teachers and the adviser see or change their scores. Someone who didn't have the pupil during an assessment can't tell whether there's a score in it.
 8. A teacher whose every assignment in a class was wholly covered on a day, and who wasn't standing in there, can't enter, change or delete its scores of that day.
@@ -22,7 +22,7 @@
 The owner has decided these:
 - A shared class has teachers who take different lessons of it, or who take the same lesson together. A lesson taught together is divided equally.
 - An untaught stretch takes no part of the change, which is divided over the lessons that the pupil did have. If there were none, all of it is one share that belongs to no teacher.
-- A measured pupil *counts* for a teacher if their lessons together are at least a fifth of those that the pupil had or was absent from between their two scores. The exact amounts are compared, and not the rounded ones that are shown.
+- A measured pupil *counts* for a teacher if their lessons together are at least a fifth of those that the pupil had, was absent from, or missed as `no_teacher` between their two scores. `closed` lessons stay out of that total. The exact amounts are compared, and not the rounded ones that are shown.
 - A teacher's result is the mean change of all their measured pupils, whether they count or not, each weighted by the lessons that they had with that teacher.
 - A lesson on the day of a pupil's first score is between their scores, and one on the day of the second isn't.
 - A pupil on the class list had each lesson that was taught, unless an absence includes it. A teacher's measured and unmeasured pupils are those who had at least one lesson with them, but a teacher whose pupils were all away still has a line.

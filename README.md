@@ -70,7 +70,7 @@ The reports take the ids of two assessments as `from` and `to`. Advisers get all
 
 | `GET` | Shows |
 |-|-|
-| /reports/teachers | Each teacher's measured and unmeasured pupils, the `lessons` that the measured ones had with them, the `absent_lessons` that they gave while a pupil with both scores was away, and a `result`. That has `weighted_change`, all the measured pupils' mean change weighted by those lessons, and `credited`, the total of the teacher's shares. `counted_pupils` are the measured ones whose lessons with that teacher are at least a fifth of those that they had or were absent from. With fewer than 10 of those, the `status` is `too_small` and the result is null |
+| /reports/teachers | Each teacher's measured and unmeasured pupils, the `lessons` that the measured ones had with them, the `absent_lessons` that they gave while a pupil with both scores was away, and a `result`. That has `weighted_change`, all the measured pupils' mean change weighted by those lessons, and `credited`, the total of the teacher's shares. `counted_pupils` are the measured ones whose lessons with that teacher are at least a fifth of those that they had, were absent from, or missed as `no_teacher`. `closed` ones are left out. With fewer than 10 of those, the `status` is `too_small` and the result is null |
 | /reports/pupils | A list of pupils, each `measured` or `unmeasured`, with their scores, `change`, `shares` and `untaught` stretches. `pupil_id` picks one |
 | /reports/untaught | Each stretch, with its days, class, missed lessons and pupils. Its `reason` is `no_teacher`, `closed`, `no_timetable`, `no_class` or `absent`, and you can filter by that. `absent` ones, of lessons that were taught while the pupil was away, are shown only with `reason=absent` |
 
@@ -102,7 +102,8 @@ In the pupils' report:
 In the teachers' report:
 - There's one line for each teacher who gave any pupil a lesson, or an absent lesson.
 - Its measured and unmeasured pupils are just those to whom the teacher gave a lesson. Its `lessons` and `absent_lessons` are the teacher's totals over the pupils who have both scores.
-- Its `counted_pupils` are just the measured ones to whom the teacher gave at least a fifth of the lessons that they had or were absent from, before any rounding. It has a result exactly when there are 10 or more.
+- Its `counted_pupils` are just the measured ones to whom the teacher gave at least a fifth of the lessons that they had, were absent from, or had no teacher for, before any rounding. It has a result exactly when there are 10 or more.
+- So whether a teacher has a result depends only on their own lessons with each measured pupil, and on how many that pupil's timetable had while the class was open. It doesn't matter who gave the others, or whether anyone did.
 - `weighted_change` is the weighted mean of all its measured pupils to the nearest hundredth, and `credited` is exactly the total of the teacher's shares in the pupils' report.
 - Leaving out an unmeasured pupil changes nobody's result.
 - One more pupil may change a teacher's result, but never leaves them without one.

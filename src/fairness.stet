@@ -248,6 +248,7 @@ proof fn compare_pupils(marked: Pupil, plain: Pupil, span: Span, teacher_id: Int
     <= plain.parts_with(teacher_id, start, end, :present)
   prove marked.lessons_given(start, end, :present) + marked.lessons_given(start, end, :absent)
     == plain.lessons_given(start, end, :present) + plain.lessons_given(start, end, :absent)
+  prove marked.lessons_unstaffed(start, end) == plain.lessons_unstaffed(start, end)
 }
 
 // The same lessons were given on this day, and `marked` had no more of them with the teacher.
@@ -260,6 +261,7 @@ spec fn has_no_more(marked: [Enrolment], plain: [Enrolment], teacher_id: Int, da
         + lessons_with(plain, teacher_id, day, :absent)
     and lessons_on(marked, day, :present) + lessons_on(marked, day, :absent)
       == lessons_on(plain, day, :present) + lessons_on(plain, day, :absent)
+    and unstaffed_on(marked, day) == unstaffed_on(plain, day)
 }
 
 proof fn compare_days(marked: [Enrolment], plain: [Enrolment], teacher_id: Int, day: Date) {
@@ -311,10 +313,13 @@ spec fn open_lessons(enrolments: [Enrolment], day: Date) -> Int {
   })
 }
 
+spec fn open_between(pupil: Pupil, start: Date, end: Date) -> Int {
+  start.through(end).sum(day => if day == end { 0 } else { open_lessons(pupil.enrolments, day) })
+}
+
 spec fn gave_a_fifth(teacher_id: Int, pupil: Pupil, span: Span) -> Bool {
   (start, end) = (span.start_for(pupil), span.end_for(pupil))
-  open =
-    start.through(end).sum(day => if day == end { 0 } else { open_lessons(pupil.enrolments, day) })
+  open = open_between(pupil, start, end)
   pupil.before is not none
     and pupil.after is not none
     and taught(teacher_id, pupil, span)
@@ -327,6 +332,42 @@ pub proof fn result_needs_a_fifth_of_the_timetable(pupils: [Pupil], span: Span, 
   claim if by_teacher(pupils, span) returns lines {
     has_result(lines, teacher_id)
       == (pupils.count(pupil => gave_a_fifth(teacher_id, pupil, span)) >= 10)
+  }
+
+  prove every pupil in pupils {
+    tally_of(pupil, span, teacher_id).counted
+      == if gave_a_fifth(teacher_id, pupil, span) { 1 } else { 0 }
+  } by {
+    count_open_lessons(pupil, span.start_for(pupil), span.end_for(pupil))
+  }
+
+  prove tally(pupils, span, teacher_id).counted
+    == pupils.count(pupil => gave_a_fifth(teacher_id, pupil, span))
+}
+
+proof fn count_open_lessons(pupil: Pupil, start: Date, end: Date) {
+  claim open_between(pupil, start, end)
+    == pupil.lessons_given(start, end, :present)
+      + pupil.lessons_given(start, end, :absent)
+      + pupil.lessons_unstaffed(start, end)
+
+  prove every day: Date {
+    open_lessons(pupil.enrolments, day)
+      == lessons_on(pupil.enrolments, day, :present)
+        + lessons_on(pupil.enrolments, day, :absent)
+        + unstaffed_on(pupil.enrolments, day)
+  } by {
+    prove every enrolment in pupil.enrolments {
+      class = enrolment.class
+      class.lessons_given(day, enrolment.absences, :present)
+          + class.lessons_given(day, enrolment.absences, :absent)
+          + class.lessons_unstaffed(day)
+        == if class.closures.any(closure => is_during(day, closure)) {
+          0
+        } else {
+          class.slots.count(slot => is_during(day, slot.days) and slot.weekday == day.weekday())
+        }
+    }
   }
 }
 

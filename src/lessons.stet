@@ -204,6 +204,11 @@ pub spec fn Class.lessons_missed(self, day: Date) -> Int {
   @slots.count(slot => is_timetabled(slot, day) and not was_taught(self, slot, day))
 }
 
+// How many of those were missed although the class was open.
+pub spec fn Class.lessons_unstaffed(self, day: Date) -> Int {
+  @slots.count(slot => is_held(self, slot, day) and not was_taught(self, slot, day))
+}
+
 pub spec fn Outcome.is_missed(self) -> Bool { self is :untaught(:closed) | :untaught(:no_teacher) }
 
 pub spec fn Outcome.is_taught(self, pupil: Attendance) -> Bool {
@@ -224,6 +229,8 @@ pub spec fn Outcome.part_of(self, teacher_id: Int, pupil: Attendance) -> Int {
 }
 
 // ## The code
+
+pub fn Outcome.is_unstaffed(self) -> Bool { self is :untaught(:no_teacher) }
 
 fn Assignment.includes(self, day: Date, period: Period) -> Bool {
   @days.has(day)
@@ -289,6 +296,7 @@ fn Class.outcome_of(self, slot: Slot, day: Date, absences: [Absence]) -> Outcome
   }
 
   claim result.is_missed() == not was_taught(self, slot, day)
+  claim result.is_unstaffed() == (is_held(self, slot, day) and not was_taught(self, slot, day))
 
   if @closures.any(closure => closure.has(day)) { return :untaught(:closed) }
 
@@ -323,6 +331,7 @@ pub fn Class.outcomes_on(self, day: Date, absences: [Absence] = []) -> List<Outc
   }
 
   claim result.count(outcome => outcome.is_missed()) == @lessons_missed(day)
+  claim result.count(outcome => outcome.is_unstaffed()) == @lessons_unstaffed(day)
   claim every outcome in result {
     outcome is not :untaught(:no_class)
       and (outcome is :untaught(:no_timetable)) == not @has_timetable(day)
@@ -335,6 +344,8 @@ pub fn Class.outcomes_on(self, day: Date, absences: [Absence] = []) -> List<Outc
   for at, slot in @slots {
     invariant outcomes.count(outcome => outcome.is_missed())
       == @slots[..at].count(done => is_timetabled(done, day) and not was_taught(self, done, day))
+    invariant outcomes.count(outcome => outcome.is_unstaffed())
+      == @slots[..at].count(done => is_held(self, done, day) and not was_taught(self, done, day))
     invariant every id: Int, pupil: Attendance {
       outcomes.sum(outcome => outcome.part_of(id, pupil))
         == @slots[..at].sum(done => part_given(self, id, done, day, absences, pupil))

@@ -21,7 +21,8 @@ pub data Pupil { id: Int, enrolments: List<Enrolment>, before: Score?, after: Sc
 pub data Event { day: Date, class_id: Int?, outcome: Outcome }
 
 // Who taught each of the lessons that a pupil had, and each that they were absent from.
-pub data Register { had: List<Teachers>, absent_from: List<Teachers> }
+// `unstaffed` is how many they missed because there was no teacher.
+pub data Register { had: List<Teachers>, absent_from: List<Teachers>, unstaffed: Size }
 
 // `lessons` is how many the pupil had between their two scores, with anyone.
 pub data Progress {
@@ -29,6 +30,7 @@ pub data Progress {
   lessons: Size,
   shares: List<Share>,
   absent_from: List<Teachers>,
+  unstaffed: Size,
 }
 
 // How many lessons a teacher gave on this day, while a pupil with these enrolments was present, or
@@ -83,6 +85,14 @@ pub spec fn missed_on(enrolments: [Enrolment], day: Date) -> Int {
   })
 }
 
+pub spec fn unstaffed_on(enrolments: [Enrolment], day: Date) -> Int {
+  claim result >= 0
+
+  enrolments.sum(enrolment => {
+    if is_during(day, enrolment.days) { enrolment.class.lessons_unstaffed(day) } else { 0 }
+  })
+}
+
 // If `outcome` says that the pupil had no class or no timetable on this day, their records agree.
 pub spec fn is_borne_out(
   enrolments: [Enrolment],
@@ -101,7 +111,7 @@ pub spec fn is_borne_out(
   }
 }
 
-// These four are about the days from `start` to the one before `end`. The lessons that a pupil had
+// These five are about the days from `start` to the one before `end`. The lessons that a pupil had
 // are those that were given while they were `:present`.
 pub spec fn Pupil.was_taught_by(
   self,
@@ -134,12 +144,19 @@ pub spec fn Pupil.lessons_missed(self, start: Date, end: Date) -> Int {
   start.through(end).sum(day => if day == end { 0 } else { missed_on(@enrolments, day) })
 }
 
+pub spec fn Pupil.lessons_unstaffed(self, start: Date, end: Date) -> Int {
+  claim result >= 0
+
+  start.through(end).sum(day => if day == end { 0 } else { unstaffed_on(@enrolments, day) })
+}
+
 fn events_on(enrolments: [Enrolment], day: Date) -> List<Event> {
   claim every event in result {
     is_borne_out(enrolments, event.day, event.class_id, event.outcome)
   }
 
   claim result.count(event => event.outcome.is_missed()) == missed_on(enrolments, day)
+  claim result.count(event => event.outcome.is_unstaffed()) == unstaffed_on(enrolments, day)
   claim every pupil: Attendance {
     result.count(event => event.outcome.is_taught(pupil)) == lessons_on(enrolments, day, pupil)
   }
@@ -160,6 +177,8 @@ fn events_on(enrolments: [Enrolment], day: Date) -> List<Event> {
   var events = List<Event>()
   for at, enrolment in enrolments {
     invariant events.count(event => event.outcome.is_missed()) == missed_on(enrolments[..at], day)
+    invariant events.count(event => event.outcome.is_unstaffed())
+      == unstaffed_on(enrolments[..at], day)
     invariant every pupil: Attendance {
       events.count(event => event.outcome.is_taught(pupil))
         == lessons_on(enrolments[..at], day, pupil)
@@ -175,6 +194,7 @@ fn events_on(enrolments: [Enrolment], day: Date) -> List<Event> {
 
 fn events_in(class: Class, day: Date, absences: [Absence]) -> List<Event> {
   claim result.count(event => event.outcome.is_missed()) == class.lessons_missed(day)
+  claim result.count(event => event.outcome.is_unstaffed()) == class.lessons_unstaffed(day)
   claim every pupil: Attendance {
     result.count(event => event.outcome.is_taught(pupil))
       == class.lessons_given(day, absences, pupil)
@@ -200,6 +220,7 @@ pub fn Pupil.history(self, start: Date, end: Date) -> List<Event> {
   }
 
   claim result.count(event => event.outcome.is_missed()) == @lessons_missed(start, end)
+  claim result.count(event => event.outcome.is_unstaffed()) == @lessons_unstaffed(start, end)
   claim every pupil: Attendance {
     result.count(event => event.outcome.is_taught(pupil)) == @lessons_given(start, end, pupil)
   }
@@ -275,6 +296,7 @@ spec fn Pupil.are_lessons(
 pub fn Pupil.lessons_between(self, start: Date, end: Date) -> Register {
   claim @are_lessons(result.had, start, end, :present)
   claim @are_lessons(result.absent_from, start, end, :absent)
+  claim result.unstaffed == @lessons_unstaffed(start, end)
 
   events = @history(start, end)
   (had, absent_from) = (taught_lessons(events, :present), taught_lessons(events, :absent))
@@ -286,7 +308,7 @@ pub fn Pupil.lessons_between(self, start: Date, end: Date) -> Register {
     (absent_from.count(teachers => teachers.has(id)) > 0) == @was_taught_by(id, start, end, :absent)
   }
 
-  Register { had, absent_from }
+  Register { had, absent_from, unstaffed: events.count(event => event.outcome.is_unstaffed()) }
 }
 
 pub fn Pupil.is_measured(self) -> Bool { @before is not none and @after is not none }
@@ -327,10 +349,11 @@ pub fn Pupil.progress(self) -> Progress? {
 
   claim if result is some(progress) and @before is some(before) and @after is some(after) {
     @are_lessons(progress.absent_from, before.taken_on, after.taken_on, :absent)
+      and progress.unstaffed == @lessons_unstaffed(before.taken_on, after.taken_on)
   }
 
   (before, after) = (try @before, try @after)
   change: Points = after.points - before.points
-  Register { had, absent_from } = @lessons_between(before.taken_on, after.taken_on)
-  Progress { change, lessons: had.size, shares: shares.divide(change, had), absent_from }
+  Register { had, absent_from, unstaffed } = @lessons_between(before.taken_on, after.taken_on)
+  Progress { change, lessons: had.size, shares: shares.divide(change, had), absent_from, unstaffed }
 }

@@ -6,7 +6,9 @@ import json { Json }
 import time { Date }
 import ./calendar { Day, is_during }
 import ./lessons { Attendance, Duty, Reason }
-import ./progress { Enrolment, Pupil, Score, lessons_on, lessons_with, missed_on, parts_on }
+import ./progress {
+  Enrolment, Pupil, Score, lessons_on, lessons_with, missed_on, parts_on, unstaffed_on,
+}
 import ./results { Contribution, Result }
 import ./shares { Points, Teachers, parts_per_lesson, parts_taught }
 import ./untaught { Stretch }
@@ -306,8 +308,9 @@ fn number_repeats(stretches: [Stretch]) -> Set<(Stretch, Int)> {
 pub type GroupStatus = reported | too_small
 
 // `counted_pupils` are the measured ones who had with this teacher at least a fifth of the lessons
-// that they had or were absent from. `lessons` adds up those that each measured pupil had with the
-// teacher, and `absent_lessons` those that the teacher gave without each pupil who has both scores.
+// that they had, were absent from or had no teacher for. `lessons` adds up those that each measured
+// pupil had with the teacher, and `absent_lessons` those that the teacher gave without each pupil
+// who has both scores.
 pub data TeacherLine {
   teacher_id: Int,
   status: GroupStatus,
@@ -378,7 +381,8 @@ spec fn tally_of(pupil: Pupil, span: Span, teacher_id: Int) -> Tally {
     weighted = (after.points.units - before.points.units) * parts
     had = pupil.lessons_given(before.taken_on, after.taken_on, :present)
     absent = pupil.lessons_given(before.taken_on, after.taken_on, :absent)
-    counted = if 5 * parts >= (had + absent) * parts_per_lesson { 1 } else { 0 }
+    unstaffed = pupil.lessons_unstaffed(before.taken_on, after.taken_on)
+    counted = if 5 * parts >= (had + absent + unstaffed) * parts_per_lesson { 1 } else { 0 }
     Tally { measured: 1, counted, parts, weighted, credited: credit(pupil, teacher_id) }
   } else {
     Tally { unmeasured: 1 }
@@ -490,7 +494,7 @@ fn add_pupil(edit groups: Map<Int, Group>, pupil: Pupil, span: Span) {
       id = share.teacher_id else continue
       contribution = Contribution {
         change: found.change,
-        lessons: found.lessons + found.absent_from.size,
+        lessons: found.lessons + found.absent_from.size + found.unstaffed,
         parts: share.parts,
         points: share.points,
       }

@@ -55,11 +55,14 @@ test "a pupil doesn't count for a teacher whose lessons only round to a fifth" {
   expect (line.teacher_id, line.lessons, line.counted_pupils) == (anna, 0.80, 0)
 }
 
-test "a lesson that nobody taught isn't one that the pupil had" {
+test "a lesson that had no teacher counts against the fifth, and a closed one doesn't" {
   var class = class_with([duty(anna, [cover(sona, days(7, 7), 1), cover(none, days(14, 14))])])
   class.slots.push(Slot { days: since(1), weekday: 4, period: 2 })
 
   // Sona gave one of the five lessons that were taught, and a sixth was missed.
+  expect by_teacher(pupils_in(class, 10, 50), span()).map(line => line.counted_pupils) == [10, 0]
+
+  class.closures.push(days(14, 14))
   expect by_teacher(pupils_in(class, 10, 50), span()).map(line => line.counted_pupils) == [10, 10]
 }
 

@@ -4,8 +4,9 @@ import ./shares { Points, parts_per_lesson }
 
 pub const min_group_size = 10
 
-// What one measured pupil adds to one teacher's result. The pupil had or was absent from `lessons`,
-// and had `parts` of them with that teacher, whose share of `change` is `points`.
+// What one measured pupil adds to one teacher's result. The pupil had, was absent from or had no
+// teacher for `lessons`, and had `parts` of them with that teacher, whose share of `change` is
+// `points`.
 pub data Contribution { change: Points, lessons: Size, parts: Int where it > 0, points: Points }
 
 // A pupil counts toward the size of a group if they had at least a fifth of those with its teacher.

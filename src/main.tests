@@ -1733,3 +1733,47 @@ test "once a lock has been answered, a teacher's write that was under way isn't 
     expect reply.status() == if when_locked == before { 409 } else { 204 }
   })
 }
+
+// ## Cover for one period
+
+fn in_period(period: Int, first: Str, last: Str) -> Text {
+  "'period':{period},{in_2025(first, last)}"
+}
+
+test "cover for a period in which the class has no lesson is refused" {
+  with_server(() => {
+    Autumn { sona, room, .. } = set_up_autumn()
+    for terms in [in_period(3, "10-06", "10-27"), in_period(2, "10-07", "10-10")] {
+      refusal = room.school.cover(room.assignment, sona, terms)
+      expect refusal.status() == 409
+      expect refusal.text_at("error")
+        == "the assignment's class has no lesson for it in that period on any of those days"
+    }
+
+    expect adviser().get("/covers").json_at("items") == "[]"
+
+    id = room.cover(sona, in_period(2, "10-06", "10-27"))
+    earned = reported(10, 10, "40.00", change: "30.00", credited: "120.00")
+    expect line_of(sona) == earned
+    expect room.school.redate("/covers/{id}", in_2025("10-07", "10-10")) == 409
+    expect line_of(sona) == earned
+    expect room.school.cover(room.assignment, sona, in_2025("11-18", "11-19")).status() == 201
+  })
+}
+
+test "cover needs a lesson on its assignment's weekday, even a closed one, and outlasts its slot" {
+  with_server(() => {
+    (Autumn { sona, room, .. }, gor) = (set_up_autumn(), add_teacher("Gor"))
+    school = room.school
+    thursdays =
+      school.schedule(room.class, weekday: 4, period: 3, days: in_2025("09-01")).int_at("id")
+    mondays = school.assign(gor, room.class, "'weekday':1,{in_2025("09-01")}").int_at("id")
+    _ = add(school.clerk, "/closures", "'reason':'Snow',{in_2025("10-06", "10-12")}")
+
+    week = in_period(3, "10-06", "10-12")
+    expect school.cover(mondays, sona, week).status() == 409
+    id = room.cover(sona, week)
+    expect school.clerk.delete("/slots/{thursdays}").status() == 204
+    expect rows_at(adviser().get("/covers"), "items", ["id"]) == ["{id}"]
+  })
+}

@@ -1777,3 +1777,8 @@ test "cover needs a lesson on its assignment's weekday, even a closed one, and o
     expect rows_at(adviser().get("/covers"), "items", ["id"]) == ["{id}"]
   })
 }
+
+test "cover for one period is taken exactly when a random timetable has a lesson for it" {
+  seed = each(0..12)
+  with_server(() => random_district.check_cover_for_periods(seed))
+}

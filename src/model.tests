@@ -90,6 +90,24 @@ pub fn District.may_score(self, teacher: Int, pupil: Int, day: Int) -> Bool {
   false
 }
 
+// The class has a lesson in this period on one of these days, and on the post's weekday if it has
+// one.
+pub fn District.has_lesson(self, post: Post, period: Int, range: Range) -> Bool {
+  for day in range.first..=(range.last else 99) {
+    weekday = day % 7 + 1
+    if (post.weekday else weekday) != weekday { continue }
+
+    for weekly in @timetable {
+      if (weekly.class, weekly.weekday, weekly.period) == (post.class, weekday, period)
+          and weekly.range.has(day) {
+        return true
+      }
+    }
+  }
+
+  false
+}
+
 fn District.in_the_room(self, class: Int, day: Int, period: Int) -> List<Int> {
   var present = List<Int>(), absent = List<Int>()
   for post in @posts {

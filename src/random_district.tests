@@ -455,3 +455,53 @@ pub fn check_scores(edit district: District, teachers: [Person], seed: Int) {
     }
   }
 }
+
+// ## Checking cover for one period
+
+fn maybe_endless(edit rng: Rng, longest: Int) -> Range {
+  range = random_range(edit rng, longest)
+  Range { ..range, last: if rng.below(5) == 0 { none } else { range.last } }
+}
+
+// Two classes get random timetables. Each cover is sent as a new record and as a correction, with
+// nothing else in its way, so it has to be taken exactly when it has a lesson.
+pub fn check_cover_for_periods(seed: Int) {
+  (school, teacher) = (clients.add_school("Goris"), clients.add_teacher("Anna"))
+  var rng = random.new(u64(seed)), district = District {}
+  always = Range { first: 1, last: none }
+  for name in ["2A", "2B"] {
+    class = school.add_class(name)
+    for _ in 0..8 {
+      (weekday, period, range) = (1 + rng.below(7), 1 + rng.below(2), maybe_endless(edit rng, 25))
+      if is_taken(school.schedule(class, weekday, period, fields(range))) {
+        district.timetable.push(Weekly { class, weekday, period, range })
+      }
+    }
+
+    weekday = if name == "2A" { none } else { district.timetable.last()?.weekday }
+    id = school.assign(teacher, class, "{field("weekday", weekday)},{fields(always)}").int_at("id")
+    district.posts.push(Post {
+      id,
+      class,
+      teacher: teacher.id,
+      weekday,
+      period: none,
+      range: always,
+    })
+  }
+
+  for _ in 0..40 {
+    (post, period, range) =
+      (district.posts[rng.below(2)], 1 + rng.below(2), maybe_endless(edit rng, 9))
+    has_lesson = district.has_lesson(post, period, range)
+    added = school.cover(post.id, none, "'period':{period},{fields(range)}")
+    expect added.status() == if has_lesson { 201 } else { 409 }
+    if has_lesson { _ = school.clerk.delete("/covers/{added.int_at("id")}") }
+
+    if not district.has_lesson(post, period, always) { continue }
+    id = school.cover(post.id, none, "'period':{period},{fields(always)}").int_at("id")
+    corrected = school.clerk.put("/covers/{id}/days", clients.body(fields(range)))
+    expect corrected.status() == if has_lesson { 204 } else { 409 }
+    _ = school.clerk.delete("/covers/{id}")
+  }
+}

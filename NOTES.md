@@ -49,6 +49,7 @@ These were settled here:
 - A small group's result is held back for fairness and not for secrecy. The adviser still sees each pupil's shares.
 - A substitute takes only the lessons of the assignment that they cover. If the substitute is away in turn, the clerk shortens their cover and adds another.
 - A slot, an assignment or its cover is refused if it's for one weekday and none of its days is on that. So one that ends before that weekday first comes has to be deleted.
+- Cover for one period is checked against the timetable whenever its days are sent, even the same ones. So cover that has lost its lesson can be moved to days that have one, or deleted, but not otherwise corrected.
 - A teacher who is recorded as away from a lesson gets nothing for it, even if they're also named as a colleague's substitute in it.
 - A teacher may be recorded in two classes in the same period, as when classes are merged, and is credited in both.
 - A score can't be dated after today in Armenia.

@@ -59,6 +59,7 @@ Bodies are JSON, and `?` marks a field that may be left out. *Days* are `first_d
 - **Corrections.** For a record that has days, `PUT /…/:id/days` replaces them both, and `DELETE /…/:id` removes it. `PUT /classes/:id` and `PUT /pupils/:id` take the fields of their `POST`.
 - **A transfer** is two steps: the old enrolment is given a last day, and then the new one is added.
 - **An absent pupil** didn't have the lessons that were taught without them, so their whole change is divided over the rest. An enrolment can't be shortened past one of its absences, or deleted while it has any, so correct those first.
+- **Cover that names a period** gets 409 unless the class has a lesson timetabled in that period on one of its days, and on the assignment's weekday if it has one. Closures don't matter. That's checked when the cover is added or its days are corrected, and not when the timetable changes later.
 - **A shared class** has an assignment for each teacher. **An extra lesson** is a slot that lasts one day.
 - **Scores.** `PUT /assessments/:id/scores/:pupil_id` takes `taken_on` and `points` (0 to 10,000, with two decimals). `DELETE` removes one, and `GET /assessments/:id/scores` lists them. A score is open to advisers, and to teachers who had the pupil's class on its day. Moving it to another day needs the right on both days.
 - **Locking.** An adviser locks an assessment by `PUT /assessments/:id/lock`, with no body, and unlocks it by `DELETE`. `GET /assessments` shows which are `locked`. While one is, a teacher's `PUT` or `DELETE` of a score in it gets 409, whoever the pupil is and whether or not there's a score. Advisers still correct its scores, and locking changes no report and nobody's right to see them.
@@ -120,7 +121,7 @@ Of scores:
 
 The proofs about reports start from the loaded records, and stop at the reports' lines. They don't rule out a panic, which would fail that request.
 
-**Checked by the database** at each write: a pupil is on one class list at a time, a class has one lesson in a period, a lesson of an assignment has one cover, cover lies within its assignment, an absence lies within its enrolment and shares a day with another only for different periods, a slot, an assignment or cover that's for one weekday has a day on it, a class has at most 16 assignments on a day, assessments don't overlap, and a score lies within its assessment. Tests try to break each of these. It's the first two, and no proof, that keep a lesson from being counted twice.
+**Checked by the database** at each write: a pupil is on one class list at a time, a class has one lesson in a period, a lesson of an assignment has one cover, cover lies within its assignment, an absence lies within its enrolment and shares a day with another only for different periods, a slot, an assignment or cover that's for one weekday has a day on it, cover that's written for one period has a lesson in it, a class has at most 16 assignments on a day, assessments don't overlap, and a score lies within its assessment. Tests try to break each of these. It's the first two, and no proof, that keep a lesson from being counted twice.
 
 **Only tested:**
 - Choosing a report's pupils, loading their records, the order of lines, the district's counts of pupils, the JSON that's sent, and a stretch's days, class and reason beyond what's said above. All three reports are compared with a separate model on random districts, without absences and then with. Those runs also check that absences change no other pupil's line, and no stretch of another reason. Each clerk's report is compared with the model too, and with the adviser's once every score has been deleted. Examples test who gets a hundredth that's left over.

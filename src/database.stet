@@ -14,6 +14,23 @@ const cover_has_weekday: Literal = """
 
 const cover_lacks_weekday: Literal = "none of those days is on the assignment's weekday"
 
+// `first` and `last` bound the days that the cover shares with a slot, and the wait for the slot's
+// weekday has to fit in those.
+const cover_has_lesson: Literal = """
+  new.period is null or exists (
+    select 1 from assignment a
+      join slot s on s.class_id = a.class_id
+      cross join lateral (
+        select greatest(s.first_day, new.first_day) as first, least(s.last_day, new.last_day) as last) shared
+    where a.id = new.assignment_id and s.period = new.period
+      and (a.weekday is null or a.weekday = s.weekday)
+      and (shared.last is null
+        or (s.weekday - extract(isodow from shared.first)::int + 7) % 7 <= shared.last - shared.first))
+  """
+
+const cover_lacks_lesson: Literal =
+  "the class has no lesson in that period on any of those days, or none on the assignment's weekday"
+
 // At startup the server runs any of these that it hasn't run before. To change a table, add a step
 // at the end, and never edit one that has run.
 //
@@ -265,5 +282,18 @@ pub Migrations is db.Schema {
       "add_assessment_locked",
       "alter table assessment add column locked boolean not null default false",
     ).block_rollback(),
+    // These only check a cover as it's written, so a timetable can still be changed under it.
+    db_rules.on_insert(
+      "period_of_new_cover_has_lesson",
+      "cover",
+      cover_has_lesson,
+      cover_lacks_lesson,
+    ),
+    db_rules.on_update(
+      "period_of_cover_keeps_lesson",
+      "cover",
+      cover_has_lesson,
+      cover_lacks_lesson,
+    ),
   ]
 }

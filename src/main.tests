@@ -412,6 +412,7 @@ test "a score belongs to whoever had the pupil's class on its day" {
     (school, anna, babken) = (add_school("Goris"), add_teacher("Anna"), add_teacher("Babken"))
     (class, aram) = (school.add_class(), school.add_pupil("Aram"))
     _ = school.enrol(aram, class, dated("09-08"))
+    _ = school.schedule(class, weekday: 4)
     one_lesson = "'period':1,{dated("09-10", "09-10")}"
     _ = school.cover(school.assign(anna, class).int_at("id"), babken, one_lesson)
     autumn = add_assessment("Autumn", dated("09-07", "09-11"))
@@ -1747,7 +1748,7 @@ test "cover for a period in which the class has no lesson is refused" {
       refusal = room.school.cover(room.assignment, sona, terms)
       expect refusal.status() == 409
       expect refusal.text_at("error")
-        == "the assignment's class has no lesson for it in that period on any of those days"
+        == "the class has no lesson in that period on any of those days, or none on the assignment's weekday"
     }
 
     expect adviser().get("/covers").json_at("items") == "[]"
@@ -1781,4 +1782,36 @@ test "cover needs a lesson on its assignment's weekday, even a closed one, and o
 test "cover for one period is taken exactly when a random timetable has a lesson for it" {
   seed = each(0..12)
   with_server(() => random_district.check_cover_for_periods(seed))
+}
+
+test "cover that has no lesson and another fault is refused for that one, as it was" {
+  with_server(() => {
+    Autumn { anna, sona, room } = set_up_autumn("'weekday':1,{in_2025("09-01", "12-31")}")
+    (school, id, no_lesson) = (room.school, room.assignment, in_period(3, "10-06", "10-27"))
+    expect school.cover(id, anna, no_lesson).status() == 400
+    expect add_school("Sisian").cover(id, sona, no_lesson).status() == 404
+    expect school.cover(id, sona, in_period(3, "10-07", "10-10")).text_at("error")
+      == "none of those days is on the assignment's weekday"
+    expect school.cover(id, sona, in_period(3, "08-25", "09-01")).text_at("error")
+      == "cover has to be within the days of its assignment"
+
+    _ = room.cover(none, in_2025("10-06", "10-06"))
+    expect school.cover(id, sona, no_lesson).text_at("code") == "already_covered"
+  })
+}
+
+test "stored cover that has no lesson doesn't stop an upgrade, and is checked once it's corrected" {
+  stored: Sql = """
+    insert into school (name) values ('Goris');
+    insert into class (school_id, name) values (1, '2A');
+    insert into account (name, role) values ('Anna', 'teacher');
+    insert into assignment (class_id, teacher_id, first_day) values (1, 2, '2025-09-01');
+    insert into cover (assignment_id, period, first_day) values (1, 3, '2025-10-06')
+    """
+  test_db.run(main, database.Migrations.steps[..22], inserts: [stored], () => {
+    school = School { id: 1, clerk: clients.add_clerk("Karine", 1) }
+    expect school.redate("/assignments/1", in_2025("09-02")) == 204
+    expect school.redate("/covers/1", in_2025("10-13")) == 409
+    expect school.clerk.delete("/covers/1").status() == 204
+  })
 }

@@ -1815,3 +1815,30 @@ test "stored cover that has no lesson doesn't stop an upgrade, and is checked on
     expect school.clerk.delete("/covers/1").status() == 204
   })
 }
+
+// ## Query parameters
+
+fn expect_unknown(reply: Reply, name: Str) {
+  expect reply.status() == 400
+  expect reply.text_at("error") == "{name}: isn't a parameter of this route"
+}
+
+test "a misspelt filter is refused by name, and the right ones still work" {
+  with_server(() => {
+    room = set_up_autumn().room
+    (clerk, aram) = (room.school.clerk, room.pupils[0])
+    expect_unknown(report("untaught", "&reson=absent"), "reson")
+    expect_unknown(report("teachers", "&school_id=1"), "school_id")
+    expect_unknown(report("teachers", "&limit=5"), "limit")
+    expect_unknown(clerk.get("/absences?enrolment_id=1"), "enrolment_id")
+    expect_unknown(adviser().get("/reports/teachers?form=1&to=2"), "form")
+
+    expect report("pupils", "&pupil_id={aram}&limit=5").status() == 200
+    expect clerk.get("/absences?class_id={room.class}&pupil_id={aram}&on=2025-10-06&limit=5")
+        .status()
+      == 200
+    expect clerk.get("/reports/teachers?from=1&to=2&school_id=1").status() == 403
+    expect anonymous().get("/schools?name=Goris").status() == 401
+    expect anonymous().get("/healthz?probe=1").status() == 200
+  })
+}

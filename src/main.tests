@@ -1842,3 +1842,50 @@ test "a misspelt filter is refused by name, and the right ones still work" {
     expect anonymous().get("/healthz?probe=1").status() == 200
   })
 }
+
+// Each list and report, with the parameters that README.md gives it.
+const parameters_of: List<(Text, Text)> = [
+  ("/schools?", "after limit"),
+  ("/accounts?", "after limit"),
+  ("/teachers?", "after limit"),
+  ("/assessments?", "after limit"),
+  ("/assessments/1/scores?", "after limit"),
+  ("/classes?", "after limit school_id"),
+  ("/pupils?", "after limit number"),
+  ("/enrolments?", "after limit class_id pupil_id on"),
+  ("/absences?", "after limit class_id pupil_id on"),
+  ("/slots?", "after limit class_id"),
+  ("/closures?", "after limit school_id"),
+  ("/assignments?", "after limit class_id teacher_id"),
+  ("/covers?", "after limit assignment_id substitute_id"),
+  ("/reports/teachers?from=1&to=2&", ""),
+  ("/reports/pupils?from=1&to=2&", "after limit pupil_id"),
+  ("/reports/untaught?from=1&to=2&", "reason"),
+]
+
+test "each list and report takes just its own parameters, however another is written" {
+  var names = Set<Text>.of(["id", "from", "to", "Limit", "limi", "limits", "դպրոց"])
+  for (_, taken) in parameters_of {
+    for name in taken.words() { names.add(name) }
+  }
+
+  with_assessments(() => {
+    for (path, taken) in parameters_of {
+      for name in names {
+        if path.contains("{name}=") { continue }
+
+        encoded = name.percent_encode()
+        if taken.words().has(name) {
+          expect adviser().get("{path}{encoded}=").status() == 200
+          continue
+        }
+
+        for query in ["{encoded}=1", "{encoded}=", encoded] {
+          expect_unknown(adviser().get("{path}{query}"), name)
+        }
+      }
+    }
+
+    expect adviser().get("/assessments?%6Cimit=1&").int_at("items.size") == 1
+  })
+}

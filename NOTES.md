@@ -57,4 +57,5 @@ These were settled here:
 - A lock waits for teachers' writes that are under way, so none is saved after its 204. It doesn't keep the adviser from correcting the assessment's days, or a clerk from correcting their records.
 - A class may have at most 16 assignments in force on one day. Days are in the years 2000 to 2099, and names have up to 200 characters.
 - Accounts, schools, classes and pupils are never deleted, and an account's role and school never change. Revoking account 1's token doesn't affect ADMIN_TOKEN.
+- An unknown query parameter is refused even if it has no value, and after the caller's role is checked. If there are several, the first is named. Routes that write ignore their query.
 - Corrections replace what was there, so an old report changes when its records do.

@@ -65,6 +65,7 @@ Bodies are JSON, and `?` marks a field that may be left out. *Days* are `first_d
 - **Locking.** An adviser locks an assessment by `PUT /assessments/:id/lock`, with no body, and unlocks it by `DELETE`. `GET /assessments` shows which are `locked`. While one is, a teacher's `PUT` or `DELETE` of a score in it gets 409, whoever the pupil is and whether or not there's a score. Advisers still correct its scores, and locking changes no report and nobody's right to see them.
 - **An absent teacher** still sees their pupils and scores. But an assignment gives no right to enter, change or delete the scores of a day when it's *wholly covered*: by cover with no period or with the assignment's own, with or without a substitute. The teacher is refused as a stranger is, with 403 for `PUT` and 404 for `DELETE`, unless on that day they're standing in for someone in that class, or have another assignment in it that isn't wholly covered.
 - **Lists** have up to 200 `items`. If there's a `next`, pass it as `after`. `limit` asks for fewer.
+- **A query parameter** that a list or report doesn't take gets 400, with an `error` that names it. That includes `after` and `limit` on the teachers' and untaught reports, which aren't paged.
 - **Replies.** A `POST` returns the new `id`, and is safe to retry with an `idempotency-key` header. A record that contradicts another gets 409, with an `error` that says why.
 
 The reports take the ids of two assessments as `from` and `to`. Advisers get all three, and clerks their school's part of the untaught one.
@@ -118,6 +119,9 @@ In the untaught report:
 Of scores:
 - A clerk's untaught report never uses the adviser's way of reading scores. That it gives no score away by any other means is only tested.
 - A score is entered or replaced only after the caller has passed the check for that pupil and day. Who passes that check, and who may delete a score, are only tested.
+
+Of queries:
+- No paged list or report is read until the names in its query have been checked. Which names each route takes, and that it refuses the others, are only tested.
 
 The proofs about reports start from the loaded records, and stop at the reports' lines. They don't rule out a panic, which would fail that request.
 

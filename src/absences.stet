@@ -5,7 +5,7 @@ import server/db { Page, Tx }
 import server/http { Created }
 import server/verbs { Verbs }
 import ./access { Clerk, ListedAbsence, User }
-import ./api { Added, Paging }
+import ./api { Added, Only, Paging }
 import ./calendar { Day, Days, Period }
 
 pub fn add_routes(edit router: http.Router<Text>) {
@@ -37,7 +37,13 @@ fn remove(clerk: Clerk, edit tx: Tx, id: Int) {
 
 data Filter is http.Query { class_id: Int?, pupil_id: Int?, on: Day? }
 
-fn list_absences(user: User, edit tx: Tx, filter: Filter, paging: Paging) -> Page<ListedAbsence> {
+fn list_absences(
+  user: User,
+  edit tx: Tx,
+  _only: Only<Filter, Paging>,
+  filter: Filter,
+  paging: Paging,
+) -> Page<ListedAbsence> {
   var rows = access.visible_absences(user)
   if filter.class_id is some(id) { rows = rows.where("class_id = {id}") }
   if filter.pupil_id is some(id) { rows = rows.where("pupil_id = {id}") }

@@ -7,7 +7,7 @@ import server/db { Page, Tx }
 import server/http { Created, SignedIn }
 import server/verbs { Verbs }
 import ./access { Adviser, Role, Teacher }
-import ./api { Added, Name, Paging }
+import ./api { Added, Name, Only, Paging }
 
 pub fn add_routes(edit router: http.Router<Text>) {
   router.change("POST /accounts", add_account)
@@ -37,11 +37,11 @@ fn add_account(adviser: Adviser, edit tx: Tx, new: NewAccount) -> Created<Added>
 data Account is Row { id: Int, name: Text, role: Role, school_id: Int? }
 Account is Json { writes_null = true }
 
-fn list_accounts(adviser: Adviser, paging: Paging) -> Page<Account> {
+fn list_accounts(adviser: Adviser, _only: Only<Paging>, paging: Paging) -> Page<Account> {
   db.page<Account>(access.editable_accounts(adviser), "id", paging.page())
 }
 
-fn list_teachers(_: SignedIn<Text>, paging: Paging) -> Page<Teacher> {
+fn list_teachers(_: SignedIn<Text>, _only: Only<Paging>, paging: Paging) -> Page<Teacher> {
   db.page<Teacher>(access.teachers(), "id", paging.page())
 }
 

@@ -1,6 +1,9 @@
 // What the routes' requests and replies have in common.
+import error
+import format
 import json { Json }
 import sql { Row }
+import url
 import server/db { Tx }
 import server/http { Created }
 import server/owned
@@ -13,6 +16,32 @@ pub type Name = Text
 
 // Reads a list's `after` and `limit` from the query string.
 pub type Paging = owned.Wanted<200>
+
+// The library ignores a query parameter that no input reads. This input refuses one that isn't a
+// field of A, B or C. Put it before those, so that a misspelt name is reported, and not the one
+// that's then missing.
+pub type Only<A, B = NoFields, C = NoFields> {}
+pub data NoFields is http.Query {}
+
+const names_in<T: http.Query>: List<Text> =
+  format.names_of<T, http.InQuery>().map(name => copy name)
+
+pub Only<A: http.Query, B: http.Query, C: http.Query> is http.Input {
+  source = :request
+  fn read(request: http.Request, _name: Str) -> Only<A, B, C> {
+    check_query(request, names_in<A> + names_in<B> + names_in<C>)
+    Only {}
+  }
+}
+
+pub fn check_query(request: http.Request, taken: [Text]) {
+  (_, query) = request.target().cut('?')
+  for param in url.parse_query(query else return) {
+    if not taken.has(param.name) {
+      fail error.with_field(error.bad_request("isn't a parameter of this route"), param.name)
+    }
+  }
+}
 
 pub data Added is Json, Row { id: Int }
 

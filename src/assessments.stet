@@ -7,7 +7,7 @@ import server/db { Page, Tx }
 import server/http { Created, SignedIn }
 import server/verbs { Verbs }
 import ./access { Adviser }
-import ./api { Added, Name, Paging }
+import ./api { Added, Name, Only, Paging }
 import ./calendar { Day, Days }
 
 pub fn add_routes(edit router: http.Router<Text>) {
@@ -64,6 +64,6 @@ fn unlock(adviser: Adviser, edit tx: Tx, id: Int) {
   tx.must_change("update {access.editable_assessments(adviser)} set locked = false where id = {id}")
 }
 
-fn list_assessments(_: SignedIn<Text>, paging: Paging) -> Page<Assessment> {
+fn list_assessments(_: SignedIn<Text>, _only: Only<Paging>, paging: Paging) -> Page<Assessment> {
   db.page<Assessment>(access.assessments(), "first_day, id", paging.page())
 }

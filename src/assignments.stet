@@ -6,7 +6,7 @@ import server/db { Page, Tx }
 import server/http { Created, SignedIn }
 import server/verbs { Verbs }
 import ./access { Clerk }
-import ./api { Added, Paging }
+import ./api { Added, Only, Paging }
 import ./calendar { Days, Period, Weekday }
 
 pub fn add_routes(edit router: http.Router<Text>) {
@@ -51,7 +51,12 @@ fn remove(clerk: Clerk, edit tx: Tx, id: Int) {
 data Filter is http.Query { class_id: Int?, teacher_id: Int? }
 data ListedAssignment is Json, Row { id: Int, terms: Flat<Terms> }
 
-fn list_assignments(_: SignedIn<Text>, filter: Filter, paging: Paging) -> Page<ListedAssignment> {
+fn list_assignments(
+  _: SignedIn<Text>,
+  _only: Only<Filter, Paging>,
+  filter: Filter,
+  paging: Paging,
+) -> Page<ListedAssignment> {
   var rows = access.assignments()
   if filter.class_id is some(id) { rows = rows.where("class_id = {id}") }
   if filter.teacher_id is some(id) { rows = rows.where("teacher_id = {id}") }

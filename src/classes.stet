@@ -5,7 +5,7 @@ import server/db { Page, Tx }
 import server/http { Created, SignedIn }
 import server/verbs { Verbs }
 import ./access { Clerk }
-import ./api { Added, Name, Paging }
+import ./api { Added, Name, Only, Paging }
 
 pub fn add_routes(edit router: http.Router<Text>) {
   router.change("POST /classes", add_class)
@@ -29,7 +29,12 @@ fn rename_class(clerk: Clerk, edit tx: Tx, id: Int, new: ClassName) {
 data Filter is http.Query { school_id: Int? }
 data ListedClass is Json, Row { id: Int, school_id: Int, name: Text }
 
-fn list_classes(_: SignedIn<Text>, filter: Filter, paging: Paging) -> Page<ListedClass> {
+fn list_classes(
+  _: SignedIn<Text>,
+  _only: Only<Filter, Paging>,
+  filter: Filter,
+  paging: Paging,
+) -> Page<ListedClass> {
   var rows = access.classes()
   if filter.school_id is some(id) { rows = rows.where("school_id = {id}") }
   db.page<ListedClass>(rows, "id", paging.page())

@@ -6,7 +6,7 @@ import server/db { Page, Tx }
 import server/http { Created, SignedIn }
 import server/verbs { Verbs }
 import ./access { Clerk }
-import ./api { Added, Name, Paging }
+import ./api { Added, Name, Only, Paging }
 import ./calendar { Days }
 
 pub fn add_routes(edit router: http.Router<Text>) {
@@ -50,7 +50,12 @@ data ListedClosure is Row {
 
 ListedClosure is Json { writes_null = true }
 
-fn list_closures(_: SignedIn<Text>, filter: Filter, paging: Paging) -> Page<ListedClosure> {
+fn list_closures(
+  _: SignedIn<Text>,
+  _only: Only<Filter, Paging>,
+  filter: Filter,
+  paging: Paging,
+) -> Page<ListedClosure> {
   var rows = access.closures()
   if filter.school_id is some(id) { rows = rows.where("school_id = {id}") }
   db.page<ListedClosure>(rows, "id", paging.page())

@@ -7,7 +7,7 @@ import server/db { Page, Tx }
 import server/http { Created, SignedIn }
 import server/verbs { Verbs }
 import ./access { Clerk }
-import ./api { Added, Paging }
+import ./api { Added, Only, Paging }
 import ./calendar { Days, Period }
 
 pub fn add_routes(edit router: http.Router<Text>) {
@@ -52,7 +52,12 @@ fn remove(clerk: Clerk, edit tx: Tx, id: Int) { api.remove(edit tx, access.own_c
 data Filter is http.Query { assignment_id: Int?, substitute_id: Int? }
 data ListedCover is Json, Row { id: Int, terms: Flat<Terms> }
 
-fn list_covers(_: SignedIn<Text>, filter: Filter, paging: Paging) -> Page<ListedCover> {
+fn list_covers(
+  _: SignedIn<Text>,
+  _only: Only<Filter, Paging>,
+  filter: Filter,
+  paging: Paging,
+) -> Page<ListedCover> {
   var rows = access.covers()
   if filter.assignment_id is some(id) { rows = rows.where("assignment_id = {id}") }
   if filter.substitute_id is some(id) { rows = rows.where("substitute_id = {id}") }

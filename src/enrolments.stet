@@ -6,7 +6,7 @@ import server/db { Page, Tx }
 import server/http { Created }
 import server/verbs { Verbs }
 import ./access { Clerk, User }
-import ./api { Added, Paging }
+import ./api { Added, Only, Paging }
 import ./calendar { Day, Days }
 
 pub fn add_routes(edit router: http.Router<Text>) {
@@ -43,6 +43,7 @@ data ListedEnrolment is Json, Row { id: Int, class_id: Int, pupil_id: Int, days:
 fn list_enrolments(
   user: User,
   edit tx: Tx,
+  _only: Only<Filter, Paging>,
   filter: Filter,
   paging: Paging,
 ) -> Page<ListedEnrolment> {

@@ -8,9 +8,11 @@ import system
 import server/config
 import server/db { Db }
 import server/http
+import server/owned
 import ./absences
 import ./access { Role }
 import ./accounts
+import ./api
 import ./assessments
 import ./assignments
 import ./classes
@@ -24,6 +26,10 @@ import ./report_routes
 import ./schools
 import ./scores
 import ./timetable
+
+// No list or report is read until an `api.Only` has checked the names in its query.
+claim before owned.Wanted.page(_) inside http.run_route { api.check_query returned _ }
+claim before report_routes.find_pair(_, _) inside http.run_route { api.check_query returned _ }
 
 fn add_routes(edit router: http.Router<Text>) {
   accounts.add_routes(edit router)

@@ -1876,7 +1876,8 @@ test "each list and report takes just its own parameters, however another is wri
 
         encoded = name.percent_encode()
         if taken.words().has(name) {
-          expect adviser().get("{path}{encoded}=").status() == 200
+          value = if name == "limit" { "1" } else { "" }
+          expect adviser().get("{path}{encoded}={value}").status() == 200
           continue
         }
 

@@ -5,7 +5,7 @@ import server/db { Page, Tx }
 import server/http { Created }
 import server/verbs { Verbs }
 import ./access { Clerk, User }
-import ./api { Added, Name, Paging }
+import ./api { Added, Name, Only, Paging }
 
 pub fn add_routes(edit router: http.Router<Text>) {
   router.change("POST /pupils", add_pupil)
@@ -36,7 +36,13 @@ fn correct_pupil(clerk: Clerk, edit tx: Tx, id: Int, new: Details) {
 data Filter is http.Query { number: Number? }
 data ListedPupil is Json, Row { id: Int, number: Text, name: Text }
 
-fn list_pupils(user: User, edit tx: Tx, filter: Filter, paging: Paging) -> Page<ListedPupil> {
+fn list_pupils(
+  user: User,
+  edit tx: Tx,
+  _only: Only<Filter, Paging>,
+  filter: Filter,
+  paging: Paging,
+) -> Page<ListedPupil> {
   var rows = access.visible_pupils(user)
   if filter.number is some(number) { rows = rows.where("number = {number}") }
   tx.page<ListedPupil>(rows, "id", paging.page())

@@ -7,7 +7,7 @@ import server/db { Page, Tx }
 import server/http
 import server/verbs { Verbs }
 import ./access { Adviser, AdviserOrClerk, Teacher }
-import ./api { Paging }
+import ./api { Only, Paging }
 import ./assessments
 import ./calendar
 import ./lessons { Reason }
@@ -51,7 +51,12 @@ data TeachersReport is Json {
   teachers: List<NamedTeacher>,
 }
 
-fn report_teachers(adviser: Adviser, request: http.Request, between: Between) -> TeachersReport {
+fn report_teachers(
+  adviser: Adviser,
+  request: http.Request,
+  _only: Only<Between>,
+  between: Between,
+) -> TeachersReport {
   ((pair, pupils), teachers) = db.snapshot(tx => {
     (
       load_district(edit tx, adviser, between),
@@ -76,6 +81,7 @@ data NamedPupil is Json { pupil_id: Int, number: Text, name: Text, line: Flat<Pu
 fn report_pupils(
   adviser: Adviser,
   request: http.Request,
+  _only: Only<Between, PupilFilter, Paging>,
   between: Between,
   filter: PupilFilter,
   paging: Paging,
@@ -107,6 +113,7 @@ data UntaughtReport is Json { stretches: List<StretchLine> }
 fn report_untaught(
   caller: AdviserOrClerk,
   request: http.Request,
+  _only: Only<Between, StretchFilter>,
   between: Between,
   filter: StretchFilter,
 ) -> UntaughtReport {

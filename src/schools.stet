@@ -5,7 +5,7 @@ import server/db { Page, Tx }
 import server/http { Created, SignedIn }
 import server/verbs { Verbs }
 import ./access { Adviser }
-import ./api { Added, Name, Paging }
+import ./api { Added, Name, Only, Paging }
 
 pub fn add_routes(edit router: http.Router<Text>) {
   router.change("POST /schools", add_school)
@@ -21,6 +21,6 @@ fn add_school(adviser: Adviser, edit tx: Tx, new: NewSchool) -> Created<Added> {
 
 data School is Json, Row { id: Int, name: Text }
 
-fn list_schools(caller: SignedIn<Text>, paging: Paging) -> Page<School> {
+fn list_schools(caller: SignedIn<Text>, _only: Only<Paging>, paging: Paging) -> Page<School> {
   db.page<School>(access.schools(caller), "id", paging.page())
 }

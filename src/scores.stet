@@ -6,7 +6,7 @@ import server/db { Page, Tx }
 import server/http
 import server/verbs { Verbs }
 import ./access { Assessor }
-import ./api { Paging }
+import ./api { Only, Paging }
 import ./assessments
 import ./calendar { Day }
 import ./progress { Mark }
@@ -65,7 +65,13 @@ fn remove(assessor: Assessor, edit tx: Tx, id: Int, pupil_id: Int) {
 
 data ListedScore is Json, Row { pupil_id: Int, taken_on: Day, points: Mark, entered_by: Int }
 
-fn list_scores(assessor: Assessor, edit tx: Tx, id: Int, paging: Paging) -> Page<ListedScore> {
+fn list_scores(
+  assessor: Assessor,
+  edit tx: Tx,
+  id: Int,
+  _only: Only<Paging>,
+  paging: Paging,
+) -> Page<ListedScore> {
   _ = assessments.find(edit tx, id)
   rows = access.visible_scores(assessor).where("assessment_id = {id}")
   tx.page<ListedScore>(rows, "pupil_id", paging.page())

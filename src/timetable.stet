@@ -6,7 +6,7 @@ import server/db { Page, Tx }
 import server/http { Created, SignedIn }
 import server/verbs { Verbs }
 import ./access { Clerk }
-import ./api { Added, Paging }
+import ./api { Added, Only, Paging }
 import ./calendar { Days, Period, Weekday }
 
 pub fn add_routes(edit router: http.Router<Text>) {
@@ -38,7 +38,12 @@ fn remove(clerk: Clerk, edit tx: Tx, id: Int) { api.remove(edit tx, access.own_s
 data Filter is http.Query { class_id: Int? }
 data ListedSlot is Json, Row { id: Int, class_id: Int, weekday: Int, period: Int, days: Flat<Days> }
 
-fn list_slots(_: SignedIn<Text>, filter: Filter, paging: Paging) -> Page<ListedSlot> {
+fn list_slots(
+  _: SignedIn<Text>,
+  _only: Only<Filter, Paging>,
+  filter: Filter,
+  paging: Paging,
+) -> Page<ListedSlot> {
   var rows = access.slots()
   if filter.class_id is some(id) { rows = rows.where("class_id = {id}") }
   db.page<ListedSlot>(rows, "id", paging.page())

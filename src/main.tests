@@ -1890,3 +1890,42 @@ test "each list and report takes just its own parameters, however another is wri
     expect adviser().get("/assessments?%6Cimit=1&").int_at("items.size") == 1
   })
 }
+
+// ## Correcting names
+
+fn rename(client: TestClient, path: Str, name: Str) -> Int {
+  client.put(path, body("'name':'{name}'")).status()
+}
+
+test "the adviser corrects a teacher's name, and they keep their result and token" {
+  with_server(() => {
+    Autumn { anna, room, .. } = set_up_autumn()
+    (path, earned) = ("/accounts/{anna.id}", line_of(anna))
+    expect rename(adviser(), path, "Աննա") == 204
+
+    expect rename(adviser(), path, " ") == 400
+    expect adviser().put(path, body("'name':'Anna','role':'adviser'")).status() == 400
+    for client in [anna.client, room.school.clerk] { expect rename(client, path, "Anna") == 403 }
+    expect rename(adviser(), "/accounts/99", "Anna") == 404
+
+    expect anna.client.get("/teachers").text_at("items.0.name") == "Աննա"
+    expect report("teachers").text_at("teachers.0.name") == "Աննա" and line_of(anna) == earned
+  })
+}
+
+test "the adviser corrects a school's name, but not to another school's" {
+  with_server(() => {
+    (goris, sisian) = (add_school("Goris"), add_school("Sisian"))
+    for _ in 0..2 {
+      expect rename(adviser(), "/schools/{goris.id}", "Goris 1") == 204
+    }
+
+    expect rename(adviser(), "/schools/{sisian.id}", "Goris 1") == 409
+    for school in [goris, sisian] {
+      expect rename(goris.clerk, "/schools/{school.id}", "X") == 403
+    }
+
+    expect rename(adviser(), "/schools/99", "X") == 404
+    expect rows_at(goris.clerk.get("/schools"), "items", ["name"]) == ["Goris 1", "Sisian"]
+  })
+}

@@ -1929,3 +1929,41 @@ test "the adviser corrects a school's name, but not to another school's" {
     expect rows_at(goris.clerk.get("/schools"), "items", ["name"]) == ["Goris 1", "Sisian"]
   })
 }
+
+// These records are never deleted, so a slip in a name can only be mended in place.
+test "each lasting record can be given just the names that a new one can, and nothing else changes" {
+  (path, others) = each(
+    ("/schools", ""),
+    ("/accounts", ",'role':'teacher'"),
+    ("/accounts", ",'role':'clerk','school_id':1"),
+    ("/accounts", ",'role':'adviser'"),
+    ("/classes", ""),
+    ("/pupils", ",'number':'1'"),
+  )
+  with_server(() => {
+    clerk = add_school("Goris").clerk
+    client = if path is "/schools" | "/accounts" { adviser() } else { clerk }
+    id = add(client, path, "'name':'Misspelt'{others}")
+    kept = if path == "/pupils" { others } else { "" }
+    original = client.get(path).body
+
+    for (name, is_valid) in [
+      ("A", true),
+      (" Աննա ", true),
+      ("ա".repeat(200), true),
+      ("ա".repeat(201), false),
+      ("", false),
+      (" ", false),
+    ] {
+      before = client.get(path).body
+      reply = client.put("{path}/{id}", body("'name':'{name}'{kept}"))
+      if is_valid {
+        expect reply.status() == 204
+        expect client.get(path).body == original.replace("Misspelt", name)
+      } else {
+        expect reply.status() == 400 and client.get(path).body == before
+        expect reply.body == send(client, path, "'name':'{name}'{others}").body
+      }
+    }
+  })
+}

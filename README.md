@@ -56,7 +56,7 @@ Bodies are JSON, and `?` marks a field that may be left out. *Days* are `first_d
 | /covers | `assignment_id`, `substitute_id?` (else nobody stood in), `period?`, days | The school's clerk | Everyone | `assignment_id`, `substitute_id` |
 
 - **Signing in.** Every route but `GET /healthz` needs a bearer token. An adviser issues or replaces one by `POST /accounts/:id/token`, and revokes it by `DELETE`.
-- **Corrections.** For a record that has days, `PUT /…/:id/days` replaces them both, and `DELETE /…/:id` removes it. `PUT /classes/:id` and `PUT /pupils/:id` take the fields of their `POST`.
+- **Corrections.** For a record that has days, `PUT /…/:id/days` replaces them both, and `DELETE /…/:id` removes it. `PUT /classes/:id` and `PUT /pupils/:id` take the fields of their `POST`. An adviser's `PUT /accounts/:id` and `PUT /schools/:id` take `name` alone, and leave tokens, roles and records as they are.
 - **A transfer** is two steps: the old enrolment is given a last day, and then the new one is added.
 - **An absent pupil** didn't have the lessons that were taught without them, so their whole change is divided over the rest. An enrolment can't be shortened past one of its absences, or deleted while it has any, so correct those first.
 - **Cover that names a period** gets 409 unless the class has a lesson timetabled in that period on one of its days, and on the assignment's weekday if it has one. Closures don't matter. That's checked when the cover is added or its days are corrected, and not when the timetable changes later.

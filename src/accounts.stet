@@ -1,4 +1,4 @@
-// The adviser adds accounts, and hands out their tokens.
+// The adviser adds and renames accounts, and hands out their tokens.
 import error
 import json { Json }
 import sql { Row }
@@ -7,10 +7,11 @@ import server/db { Page, Tx }
 import server/http { Created, SignedIn }
 import server/verbs { Verbs }
 import ./access { Adviser, Role, Teacher }
-import ./api { Added, Name, Only, Paging }
+import ./api { Added, Name, NameOnly, Only, Paging }
 
 pub fn add_routes(edit router: http.Router<Text>) {
   router.change("POST /accounts", add_account)
+  router.change("PUT /accounts/:id", rename_account)
   router.read("GET /accounts", list_accounts)
   router.read("GET /teachers", list_teachers)
 
@@ -32,6 +33,10 @@ fn add_account(adviser: Adviser, edit tx: Tx, new: NewAccount) -> Created<Added>
     insert into {access.editable_accounts(adviser)} (name, role, school_id)
     values ({new.name}, {new.role}, {new.school_id}) returning id
     """)
+}
+
+fn rename_account(adviser: Adviser, edit tx: Tx, id: Int, new: NameOnly) {
+  tx.must_change("update {access.editable_accounts(adviser)} set name = {new.name} where id = {id}")
 }
 
 data Account is Row { id: Int, name: Text, role: Role, school_id: Int? }

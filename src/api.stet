@@ -14,6 +14,8 @@ import ./calendar { Days }
 pub type Name = Text
   where not it.is_blank() and it.char_count() <= 200, "must have 1 to 200 characters"
 
+pub data NameOnly is Json { name: Name }
+
 // Reads a list's `after` and `limit` from the query string.
 pub type Paging = owned.Wanted<200>
 

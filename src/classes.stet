@@ -5,7 +5,7 @@ import server/db { Page, Tx }
 import server/http { Created, SignedIn }
 import server/verbs { Verbs }
 import ./access { Clerk }
-import ./api { Added, Name, Only, Paging }
+import ./api { Added, NameOnly, Only, Paging }
 
 pub fn add_routes(edit router: http.Router<Text>) {
   router.change("POST /classes", add_class)
@@ -13,16 +13,14 @@ pub fn add_routes(edit router: http.Router<Text>) {
   router.read("GET /classes", list_classes)
 }
 
-data ClassName is Json { name: Name }
-
-fn add_class(clerk: Clerk, edit tx: Tx, new: ClassName) -> Created<Added> {
+fn add_class(clerk: Clerk, edit tx: Tx, new: NameOnly) -> Created<Added> {
   api.add(edit tx, """
     insert into {access.own_classes(clerk)} (school_id, name)
     values ({clerk.school_id}, {new.name}) returning id
     """)
 }
 
-fn rename_class(clerk: Clerk, edit tx: Tx, id: Int, new: ClassName) {
+fn rename_class(clerk: Clerk, edit tx: Tx, id: Int, new: NameOnly) {
   tx.must_change("update {access.own_classes(clerk)} set name = {new.name} where id = {id}")
 }
 

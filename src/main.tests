@@ -752,6 +752,7 @@ fn set_up_school(name: Str) -> Customer {
       "/reports/teachers",
       "/reports/pupils",
       "POST /schools",
+      "PUT /schools/:id",
       "POST /assessments",
       "PUT /assessments/:id/days",
       "DELETE /assessments/:id",

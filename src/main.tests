@@ -734,6 +734,9 @@ fn set_up_school(name: Str) -> Customer {
 
   expect school.clerk.get("/reports/untaught?from=1&to=2").status() == 200
 
+  // This leaves the tests a lesson to add cover for.
+  _ = school.schedule(class, weekday: 1, period: 2, days: days)
+
   // The tests copy these, as they can't make up days that are free.
   spare = school.assign(substitute, class, dated("08-01", "08-02")).int_at("id")
   _ = school.clerk.delete("/assignments/{spare}")

@@ -1,7 +1,7 @@
 # Notes
 
 ## Open questions
-- Should a clerk see lessons that were missed during the assessments themselves? The adviser's stretches run between the days of each pupil's scores, so the same lines would tell a clerk who has a score, and from which day. Rule 7 forbids that, so a clerk's run from the first assessment's last day up to the second's first, for every pupil. The adviser may therefore see a stretch in those weeks that the clerk doesn't, or sees cut short. Giving clerks all of both assessments' days would keep rule 7 too, but would show them stretches that aren't in the adviser's report.
+- Should the adviser be able to correct an assessment's name too? No route does, and one that has scores can't be deleted and added again. No report shows the name.
 
 ## Rules that must always hold
 1. A pupil's shares add up to exactly the change in their score, and follow the lessons that they had with each teacher.
@@ -28,6 +28,7 @@ The owner has decided these:
 - A pupil on the class list had each lesson that was taught, unless an absence includes it. A teacher's measured and unmeasured pupils are those who had at least one lesson with them, but a teacher whose pupils were all away still has a line.
 - Lessons that were taught while a pupil was absent form `absent` stretches, which the untaught report shows only when it's asked for that reason. A lesson that was closed or had no teacher keeps that reason, whoever was absent.
 - A clerk's untaught report has the stretches in their own school's classes, with the pupils who had them, even those who have since left. A `no_class` stretch is no school's.
+- A clerk's stretches run from the first assessment's last day up to the second's first, for every pupil, since the days of a pupil's scores would tell the clerk who has one.
 - The untaught report isn't paged.
 - A teacher's `absent_lessons` are those that they gave while a measured pupil was absent, between that pupil's scores, once for each such pupil. They're divided and rounded as `lessons` is, and shown for small groups too.
 - Advisers see every absence, and a clerk their school's. A teacher sees those that include a day when they were assigned to that class or stood in there.

@@ -356,18 +356,6 @@ proof fn count_open_lessons(pupil: Pupil, start: Date, end: Date) {
       == lessons_on(pupil.enrolments, day, :present)
         + lessons_on(pupil.enrolments, day, :absent)
         + unstaffed_on(pupil.enrolments, day)
-  } by {
-    prove every enrolment in pupil.enrolments {
-      class = enrolment.class
-      class.lessons_given(day, enrolment.absences, :present)
-          + class.lessons_given(day, enrolment.absences, :absent)
-          + class.lessons_unstaffed(day)
-        == if class.closures.any(closure => is_during(day, closure)) {
-          0
-        } else {
-          class.slots.count(slot => is_during(day, slot.days) and slot.weekday == day.weekday())
-        }
-    }
   }
 }
 

@@ -1,5 +1,6 @@
 #!/usr/bin/env python3
 """Runs the reports on a year of 15,000 pupils with ten absences each, through the built program.
+Then it locks their assessment while teachers are writing to it.
 
 The records are stored by psql, since sending them would take minutes.
 """
@@ -7,7 +8,9 @@ import json
 import os
 import subprocess
 import time
+import urllib.error
 import urllib.request
+from concurrent.futures import ThreadPoolExecutor
 from decimal import Decimal
 
 PUPILS, TEACHERS = 15_000, 100
@@ -45,11 +48,12 @@ def store(statements):
         input=statements.encode(), check=True)
 
 
-def call(path, token=ADVISER, method="GET"):
+def call(path, token=ADVISER, method="GET", body=None):
     request = urllib.request.Request(
-        os.environ["URL"] + path, method=method, headers={"authorization": f"Bearer {token}"})
+        os.environ["URL"] + path, body and json.dumps(body).encode(),
+        {"authorization": f"Bearer {token}"}, method=method)
     with urllib.request.urlopen(request) as reply:
-        return json.load(reply, parse_float=Decimal)
+        return None if reply.status == 204 else json.load(reply, parse_float=Decimal)
 
 
 def timed_report(name, query, token):
@@ -113,6 +117,34 @@ def check_clerks_report():
     assert sum(len(line["pupil_ids"]) for line in stretches) == PUPILS // 25 * per_class
 
 
+def raise_score_until_refused(school):
+    """Has the school's teacher add to one pupil's score. Returns the last that was taken."""
+    token = call(f"/accounts/{school + 1}/token", method="POST")["token"]
+    for points in range(61, 10_001):
+        try:
+            call(f"/assessments/2/scores/{150 * school}", token, "PUT",
+                 {"taken_on": "2025-05-19", "points": points})
+        except urllib.error.HTTPError as refusal:
+            assert refusal.code == 409, refusal.code
+            return points - 1
+
+
+def check_lock():
+    schools = range(1, 31)
+    with ThreadPoolExecutor(len(schools)) as pool:
+        last_taken = pool.map(raise_score_until_refused, schools)
+        time.sleep(2)
+        began = time.monotonic()
+        call("/assessments/2/lock", method="PUT")
+        seconds = time.monotonic() - began
+        print(f"the lock took {seconds:.2f} s")
+        assert seconds < 10
+        when_locked = [
+            report("pupils", f"&pupil_id={150 * school}")["items"][0]["after"]["points"]
+            for school in schools]
+        assert list(last_taken) == when_locked
+
+
 server = subprocess.Popen(
     [os.environ["PROGRAM"]], env={**os.environ, "ADMIN_TOKEN": ADVISER}, stderr=open("log", "a"))
 try:
@@ -120,6 +152,7 @@ try:
     store(RECORDS)
     check_reports()
     check_clerks_report()
+    check_lock()
 finally:
     server.kill()
     server.wait()

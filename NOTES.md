@@ -1,8 +1,5 @@
 # Notes
 
-## Open questions
-- Should the adviser be able to correct an assessment's name too? No route does, and one that has scores can't be deleted and added again. No report shows the name.
-
 ## Rules that must always hold
 1. A pupil's shares add up to exactly the change in their score, and follow the lessons that they had with each teacher.
 2. A teacher gets no credit for a lesson held before the pupil joined the class or after they left, on a day when it was closed, or outside the two assessments.

@@ -88,6 +88,7 @@ The reports take the ids of two assessments as `from` and `to`. Advisers get all
 - A substitute who is also recorded as away keeps the right to the scores, though they get no credit for that lesson.
 - A slot that's ended by mistake shows no stretch while the class has another, since the class still has a timetable.
 - A pupil who is registered twice can't be merged. Their enrolment and score can be entered again by hand, but the spare entry stays.
+- An assessment's name can't be corrected, and one that has scores can't be deleted and added again. No report shows the name.
 - Clerks are trusted. Any clerk can gain the right to correct the name and number of a pupil who is on no list today, as in the summer, by enrolling them on a free day.
 - A teacher who is recorded in two schools at once is credited in both, so a clerk has to record that they were away.
 - A lock waits for teachers' writes that are under way. With 1,300 of those a second it took over a second, and meanwhile some got 503, as Postgres ran out of room for predicate locks. Those can be sent again.

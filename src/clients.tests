@@ -23,6 +23,11 @@ pub fn add(client: TestClient, path: Str, fields: Str) -> Int {
   reply.int_at("id")
 }
 
+// Replaces the days of the record at `path`.
+pub fn redate(client: TestClient, path: Str, days: Str) -> Reply {
+  client.put("{path}/days", body(days))
+}
+
 fn add_account(name: Str, fields: Str) -> Person {
   id = add(adviser(), "/accounts", "'name':'{name}',{fields}")
   token = adviser().post("/accounts/{id}/token", "").text_at("token")
@@ -82,6 +87,14 @@ pub fn School.cover(self, assignment: Int, substitute: Person?, terms: Str) -> R
   send(@clerk, "/covers", "'assignment_id':{assignment},'substitute_id':{who},{terms}")
 }
 
+// Returns the closure's id.
+pub fn School.close(self, terms: Str, reason: Str = "Snow") -> Int {
+  add(@clerk, "/closures", "'reason':'{reason}',{terms}")
+}
+
+// Returns the reply's status.
+pub fn School.redate(self, path: Str, days: Str) -> Int { redate(@clerk, path, days).status() }
+
 pub fn add_assessment(name: Str, days: Str) -> Int {
   add(adviser(), "/assessments", "'name':'{name}',{days}")
 }
@@ -99,4 +112,17 @@ pub fn score(client: TestClient, assessment: Int, pupil: Int, day: Str, points: 
     "/assessments/{assessment}/scores/{pupil}",
     body("'taken_on':'{day}','points':{points}"),
   )
+}
+
+pub fn delete_score(client: TestClient, assessment: Int, pupil: Int) -> Reply {
+  client.delete("/assessments/{assessment}/scores/{pupil}")
+}
+
+pub fn list_scores(client: TestClient, assessment: Int) -> Reply {
+  client.get("/assessments/{assessment}/scores")
+}
+
+// A report on the first two assessments. Each parameter in `query` begins with `&`.
+pub fn report(name: Str, query: Str = "", by: TestClient = adviser()) -> Reply {
+  by.get("/reports/{name}?from=1&to=2{query}")
 }

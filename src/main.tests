@@ -9,12 +9,15 @@ import server/request_search
 import server/scenarios { Reply, TestClient, anonymous, wait }
 import server/test_db
 import server/two_worlds
-import ./random_district
-import ./shares
 import ./clients {
-  Person, School, add_assessment, score, dated, add, body, add_school, add_teacher, admin_token,
-  adviser, send, lock, unlock,
+  Person, School, add, add_assessment, add_school, add_teacher, admin_token, adviser, body, dated,
+  delete_score, list_scores, lock, redate, report, score, send, unlock,
 }
+import ./random_district
+import ./replies {
+  arams_shares, arams_stretches, ids_listed, line_of, reported, rows_at, too_small, untaught_for,
+}
+import ./shares
 
 with scenarios
 
@@ -85,10 +88,10 @@ test "a pupil transfers once their old class list has ended" {
     expect sisian.clerk.get("/pupils?number=ARAM").int_at("items.0.id") == aram
     expect sisian.enrol(aram, new_class, dated("10-01")).text_at("code") == "pupil_already_enrolled"
 
-    expect goris.clerk.put("/enrolments/{id}/days", body(dated("09-01", "09-30"))).status() == 204
+    expect goris.redate("/enrolments/{id}", dated("09-01", "09-30")) == 204
     expect sisian.enrol(aram, new_class, dated("09-30")).status() == 409
     expect sisian.enrol(aram, new_class, dated("10-01")).status() == 201
-    expect goris.clerk.put("/enrolments/{id}/days", body(dated("09-01"))).status() == 409
+    expect goris.redate("/enrolments/{id}", dated("09-01")) == 409
 
     expect adviser().get("/enrolments?pupil_id={aram}").int_at("items.size") == 2
     expect adviser().get("/enrolments?on=2026-09-30").json_at("items")
@@ -195,7 +198,7 @@ test "a class has one lesson in a period, and its timetable can change" {
     expect school.schedule(class, weekday: 1, period: 2).status() == 201
     expect school.schedule(class, weekday: 8).status() == 400
 
-    expect school.clerk.put("/slots/{id}/days", body(dated("09-01", "11-30"))).status() == 204
+    expect school.redate("/slots/{id}", dated("09-01", "11-30")) == 204
     expect school.schedule(class, weekday: 1, days: dated("12-01")).status() == 201
     expect school.clerk.delete("/slots/{id}").status() == 204
     expect adviser().get("/slots?class_id={class}").int_at("items.size") == 2
@@ -205,10 +208,10 @@ test "a class has one lesson in a period, and its timetable can change" {
 test "a clerk closes their own school, or one of its classes" {
   with_server(() => {
     (goris, sisian) = (add_school("Goris"), add_school("Sisian"))
-    trip = "'class_id':{goris.add_class()},'reason':'A trip',{dated("10-05", "10-05")}"
-    expect send(sisian.clerk, "/closures", trip).status() == 404
-    id = add(goris.clerk, "/closures", trip)
-    _ = add(goris.clerk, "/closures", "'reason':'Snow',{dated("12-20")}")
+    trip = "'class_id':{goris.add_class()},{dated("10-05", "10-05")}"
+    expect send(sisian.clerk, "/closures", "'reason':'A trip',{trip}").status() == 404
+    id = goris.close(trip)
+    _ = goris.close(dated("12-20"))
 
     expect adviser().get("/closures?school_id={goris.id}").int_at("items.size") == 2
     expect adviser().get("/closures?school_id={sisian.id}").int_at("items.size") == 0
@@ -248,7 +251,7 @@ test "a class can't have more teachers at once than a lesson can be divided amon
     expect statuses.sorted() == [201, 409]
 
     id = school.assign(add_teacher("Sona"), class, dated("09-01", "09-30")).int_at("id")
-    expect school.clerk.put("/assignments/{id}/days", body(dated("09-01", "10-01"))).status() == 409
+    expect school.redate("/assignments/{id}", dated("09-01", "10-01")) == 409
   })
 }
 
@@ -269,8 +272,7 @@ test "cover stays within its assignment, and a lesson has one substitute" {
       == "already_covered"
     expect sona.client.get("/covers?substitute_id={sona.id}").int_at("items.0.id") == id
 
-    ended_early = body(dated("09-01", "10-08"))
-    expect school.clerk.put("/assignments/{assignment}/days", ended_early).status() == 409
+    expect school.redate("/assignments/{assignment}", dated("09-01", "10-08")) == 409
     expect school.clerk.delete("/assignments/{assignment}").text_at("code")
       == "assignment_has_cover"
     expect school.clerk.delete("/covers/{id}").status() == 204
@@ -316,7 +318,7 @@ test "a record for one weekday is taken exactly when its days include that weekd
         if has_weekday { _ = clerk.delete("{path}/{added.int_at("id")}") }
 
         id = add(clerk, path, "{terms},{dated("09-{first}")}")
-        corrected = clerk.put("{path}/{id}/days", body(days))
+        corrected = redate(clerk, "{path}/{id}", days)
         expect corrected.status() == if has_weekday { 204 } else { 409 }
         _ = clerk.delete("{path}/{id}")
       }
@@ -338,10 +340,9 @@ test "stored records that lack their weekday don't stop an upgrade, and can be c
     """
   test_db.run(main, database.Migrations.steps[..16], inserts: [stored], () => {
     clerk = clients.add_clerk("Karine", 1)
-    expect clerk.put("/slots/1/days", body(dated("09-10", "09-13"))).text_at("code")
-      == "days_lack_weekday"
+    expect redate(clerk, "/slots/1", dated("09-10", "09-13")).text_at("code") == "days_lack_weekday"
     for path in ["/slots", "/assignments", "/covers"] {
-      expect clerk.put("{path}/1/days", body(dated("09-10", "09-14"))).status() == 204
+      expect redate(clerk, "{path}/1", dated("09-10", "09-14")).status() == 204
     }
   })
 }
@@ -397,12 +398,10 @@ test "assessments don't overlap, and keep their scores within their days" {
     }
 
     expect score(adviser(), autumn, aram, "2026-09-11", "40.5").status() == 204
-    expect adviser().put("/assessments/{autumn}/days", body(dated("09-07", "09-10"))).status()
-      == 409
-    expect adviser().put("/assessments/{autumn}/days", body(dated("09-07", "09-18"))).status()
-      == 204
+    expect redate(adviser(), "/assessments/{autumn}", dated("09-07", "09-10")).status() == 409
+    expect redate(adviser(), "/assessments/{autumn}", dated("09-07", "09-18")).status() == 204
     expect adviser().delete("/assessments/{autumn}").text_at("code") == "assessment_has_scores"
-    expect adviser().delete("/assessments/{autumn}/scores/{aram}").status() == 204
+    expect delete_score(adviser(), autumn, aram).status() == 204
     expect adviser().delete("/assessments/{autumn}").status() == 204
   })
 }
@@ -416,7 +415,6 @@ test "a score belongs to whoever had the pupil's class on its day" {
     one_lesson = "'period':1,{dated("09-10", "09-10")}"
     _ = school.cover(school.assign(anna, class).int_at("id"), babken, one_lesson)
     autumn = add_assessment("Autumn", dated("09-07", "09-11"))
-    path = "/assessments/{autumn}/scores"
 
     expect score(school.clerk, autumn, aram, "2026-09-09", "1").status() == 403
     expect score(anna.client, autumn, aram, "2026-09-07", "1").status() == 403
@@ -428,14 +426,14 @@ test "a score belongs to whoever had the pupil's class on its day" {
     expect refusal.status() == 403
     expect refusal.body
       == `{"error":"only the adviser or that day's teacher can change this score"}`
-    expect babken.client.delete("{path}/{aram}").status() == 404
-    expect babken.client.get(path).int_at("items.size") == 0
-    expect school.clerk.get(path).status() == 403
+    expect delete_score(babken.client, autumn, aram).status() == 404
+    expect list_scores(babken.client, autumn).int_at("items.size") == 0
+    expect list_scores(school.clerk, autumn).status() == 403
 
     expect score(anna.client, autumn, aram, "2026-09-10", "41").status() == 204
     expect score(babken.client, autumn, aram, "2026-09-09", "1").status() == 403
     expect score(babken.client, autumn, aram, "2026-09-10", "42").status() == 204
-    expect adviser().get(path).json_at("items.0")
+    expect list_scores(adviser(), autumn).json_at("items.0")
       == body("'pupil_id':{aram},'taken_on':'2026-09-10','points':42.00,'entered_by':{babken.id}")
   })
 }
@@ -451,8 +449,8 @@ test "a teacher can't see or change the scores of another class" {
     expect score(anna.client, autumn, aram, "2026-09-09", "40").status() == 204
 
     expect score(babken.client, autumn, aram, "2026-09-09", "1").status() == 403
-    expect babken.client.get("/assessments/{autumn}/scores").int_at("items.size") == 0
-    expect anna.client.get("/assessments/{autumn}/scores").text_at("items.0.points") == "40.00"
+    expect list_scores(babken.client, autumn).int_at("items.size") == 0
+    expect list_scores(anna.client, autumn).text_at("items.0.points") == "40.00"
   })
 }
 
@@ -469,7 +467,7 @@ test "when two teachers score a pupil at once, on days of their own, neither ove
 
     expect statuses.sorted() == [204, 403]
     winner = both[if statuses[0] == 204 { 0 } else { 1 }]
-    expect adviser().get("/assessments/1/scores").int_at("items.0.entered_by") == winner.id
+    expect list_scores(adviser(), 1).int_at("items.0.entered_by") == winner.id
   })
 }
 
@@ -481,7 +479,7 @@ test "a score can't slip in while its day is taken out of the assessment" {
         return score(adviser(), 1, aram, "2026-09-11", "40").status()
       }
 
-      adviser().put("/assessments/1/days", body(dated("09-07", "09-10"))).status()
+      redate(adviser(), "/assessments/1", dated("09-07", "09-10")).status()
     }))
 
     expect statuses.sorted() == [204, 409]
@@ -502,14 +500,7 @@ test "a score can't be entered before its day has begun in Armenia" {
 
 // ## Reports
 
-data Term {
-  between: Text,
-  school: School,
-  anna: Person,
-  sona: Person,
-  cover_id: Int,
-  pupils: List<Int>,
-}
+data Term { school: School, anna: Person, sona: Person, cover_id: Int, pupils: List<Int> }
 
 // Anna's class has chess on Mondays, and is assessed on 7 September and 19 October. Of the six
 // lessons in between, the school is closed for one, Sona takes one, and nobody takes one. Ten
@@ -518,7 +509,7 @@ fn set_up_term() -> Term {
   (school, anna, sona) = (add_school("Goris"), add_teacher("Anna"), add_teacher("Sona"))
   class = school.add_class()
   _ = school.schedule(class, weekday: 1)
-  _ = add(school.clerk, "/closures", "'reason':'Independence Day',{dated("09-21", "09-21")}")
+  _ = school.close(dated("09-21", "09-21"))
   assignment = school.assign(anna, class).int_at("id")
   cover_id = school.cover(assignment, sona, dated("09-14", "09-14")).int_at("id")
   _ = school.cover(assignment, none, dated("10-05", "10-09"))
@@ -534,14 +525,13 @@ fn set_up_term() -> Term {
     }
   }
 
-  Term { between: "from={first}&to={second}", school, anna, sona, cover_id, pupils }
+  Term { school, anna, sona, cover_id, pupils }
 }
 
 test "the adviser sees each teacher's result, and corrections show at once" {
   with_server(() => {
     term = set_up_term()
-    path = "/reports/teachers?{term.between}"
-    reply = adviser().get(path)
+    reply = report("teachers")
     expect (reply.int_at("measured_pupils"), reply.int_at("unmeasured_pupils")) == (11, 1)
     expect reply.json_at("teachers.0") == body(
       "'name':'Anna','teacher_id':{term.anna.id},'status':'reported','measured_pupils':11,"
@@ -550,13 +540,15 @@ test "the adviser sees each teacher's result, and corrections show at once" {
     )
     expect reply.json_at("teachers.1.result") == body("'weighted_change':12.00,'credited':30.00")
 
-    _ = adviser().delete("/assessments/1/scores/{term.pupils[0]}")
-    expect adviser().get(path).text_at("teachers.1.status") == "too_small"
-    expect adviser().get(path).json_at("teachers.1.result") == "null"
+    _ = delete_score(adviser(), 1, term.pupils[0])
+    expect report("teachers").text_at("teachers.1.status") == "too_small"
+    expect report("teachers").json_at("teachers.1.result") == "null"
 
     _ = term.school.clerk.delete("/covers/{term.cover_id}")
-    expect adviser().get(path).int_at("teachers.size") == 1
-    for client in [term.anna.client, term.school.clerk] { expect client.get(path).status() == 403 }
+    expect report("teachers").int_at("teachers.size") == 1
+    for client in [term.anna.client, term.school.clerk] {
+      expect report("teachers", by: client).status() == 403
+    }
   })
 }
 
@@ -585,7 +577,7 @@ test "a pupil who was listed on only the first or the last day is reported as un
       expect school.enrol(school.add_pupil(day), class, dated(day, day)).status() == 201
     }
 
-    reply = adviser().get("/reports/pupils?from=1&to=2")
+    reply = report("pupils")
     expect reply.int_at("items.size") == 2
     for i, name in ["09-07", "10-23"] {
       expect reply.text_at("items.{i}.name") == name
@@ -597,28 +589,26 @@ test "a pupil who was listed on only the first or the last day is reported as un
 test "the adviser sees each pupil's shares, and who is unmeasured" {
   with_server(() => {
     term = set_up_term()
-    path = "/reports/pupils?{term.between}"
-    first = adviser().get("{path}&limit=10")
+    first = report("pupils", "&limit=10")
     expect first.text_at("items.0.change") == "12.00" and first.int_at("items.0.shares.size") == 2
     expect first.json_at("items.0.shares.0")
       == body("'teacher_id':{term.anna.id},'lessons':3.00,'points':9.00")
     expect first.json_at("items.0.shares.1")
       == body("'teacher_id':{term.sona.id},'lessons':1.00,'points':3.00")
 
-    rest = adviser().get("{path}&after={first.text_at("next")}")
+    rest = report("pupils", "&after={first.text_at("next")}")
     expect rest.text_at("items.0.name") == "P10"
       and rest.text_at("items.0.shares.0.points") == "12.00"
     expect rest.text_at("items.1.status") == "unmeasured" and rest.json_at("items.1.shares") == "[]"
     expect rest.json_at("items.1.change") == "null"
-    expect adviser().get("{path}&pupil_id={term.pupils[3]}").int_at("items.size") == 1
+    expect report("pupils", "&pupil_id={term.pupils[3]}").int_at("items.size") == 1
   })
 }
 
 test "the adviser sees the untaught stretches, and the pupils in each" {
   with_server(() => {
     term = set_up_term()
-    path = "/reports/untaught?{term.between}"
-    reply = adviser().get(path)
+    reply = report("untaught")
     expect reply.int_at("stretches.size") == 3
     expect reply.json_at("stretches.0") == body(
       "{dated("09-07", "09-27")},'class_id':null,'reason':'no_class','missed_lessons':0,'pupil_ids':[{term.pupils[10]}]"
@@ -626,7 +616,7 @@ test "the adviser sees the untaught stretches, and the pupils in each" {
     expect (reply.text_at("stretches.1.reason"), reply.int_at("stretches.1.pupil_ids.size"))
       == ("closed", 11)
 
-    absences = adviser().get("{path}&reason=no_teacher")
+    absences = report("untaught", "&reason=no_teacher")
     expect absences.int_at("stretches.size") == 1
       and absences.int_at("stretches.0.pupil_ids.size") == 12
     expect absences.text_at("stretches.0.first_day") == "2026-10-05"
@@ -667,11 +657,9 @@ test "a school with thousands of classes and closures doesn't stop the district'
   test_db.run(main, database.Migrations.steps, inserts: [school, pile], () => {
     _ = add_assessment("September", dated("09-07", "09-11"))
     _ = add_assessment("October", dated("10-19", "10-23"))
-    for report in ["teachers", "pupils"] {
-      expect adviser().get("/reports/{report}?from=1&to=2").status() == 200
-    }
+    for kind in ["teachers", "pupils"] { expect report(kind).status() == 200 }
 
-    reply = adviser().get("/reports/untaught?from=1&to=2")
+    reply = report("untaught")
     expect reply.int_at("stretches.size") == 2000
     expect reply.int_at("stretches.1999.missed_lessons") == missed
   })
@@ -717,22 +705,20 @@ fn set_up_school(name: Str) -> Customer {
   days = dated("09-01", "12-31")
 
   absence = school.mark_absent(school.enrol(pupil, class, days).int_at("id"), "'period':2,{days}")
-  _ = school.clerk.put("/absences/{absence.int_at("id")}/days", body(days))
+  _ = school.redate("/absences/{absence.int_at("id")}", days)
   slot = school.schedule(class, weekday: 1, days: days)
-  _ = school.clerk.put("/slots/{slot.int_at("id")}/days", body(days))
-  _ = add(school.clerk, "/closures", "'class_id':{class},'reason':'{name}',{days}")
-  _ = add(school.clerk, "/closures", "'reason':'{name}',{days}")
+  _ = school.redate("/slots/{slot.int_at("id")}", days)
+  _ = school.close("'class_id':{class},{days}", reason: name)
+  _ = school.close(days, reason: name)
   assignment = school.assign(teacher, class, days).int_at("id")
-  _ = school.clerk.put("/assignments/{assignment}/days", body(days))
+  _ = school.redate("/assignments/{assignment}", days)
   cover = school.cover(assignment, substitute, "'period':1,{days}")
-  _ = school.clerk.put("/covers/{cover.int_at("id")}/days", body(days))
+  _ = school.redate("/covers/{cover.int_at("id")}", days)
   expect score(teacher.client, 1, pupil, "2026-09-07", "40").status() == 204
   expect score(teacher.client, 2, pupil, "2026-10-19", "52").status() == 204
-  for report in ["teachers", "pupils", "untaught"] {
-    _ = adviser().get("/reports/{report}?from=1&to=2")
-  }
+  for kind in ["teachers", "pupils", "untaught"] { _ = report(kind) }
 
-  expect school.clerk.get("/reports/untaught?from=1&to=2").status() == 200
+  expect report("untaught", by: school.clerk).status() == 200
 
   // This leaves the tests a lesson to add cover for.
   _ = school.schedule(class, weekday: 1, period: 2, days: days)
@@ -743,7 +729,7 @@ fn set_up_school(name: Str) -> Customer {
   spare_listing = school.enrol(pupil, class, dated("08-01", "08-02")).int_at("id")
   _ = school.clerk.delete("/enrolments/{spare_listing}")
   spare_days = "'first_day':'{2030 + school.id}-05-01','last_day':'{2030 + school.id}-05-02'"
-  _ = adviser().put("/assessments/{add_assessment(name, spare_days)}/days", body(spare_days))
+  _ = redate(adviser(), "/assessments/{add_assessment(name, spare_days)}", spare_days)
   _ = add(adviser(), "/accounts", "'name':'{name}','role':'adviser'")
 
   clerk = school.clerk
@@ -841,7 +827,7 @@ fn set_up_neighbours() -> Neighbours {
 fn probe_score(client: TestClient, pupil: Int) -> List<(Int, Text)> {
   days = ["09-09", "09-06", "09-12", "10-19"]
   var replies = days.map(day => score(client, 1, pupil, "2026-{day}", "1"))
-  replies.push(client.delete("/assessments/1/scores/{pupil}"))
+  replies.push(delete_score(client, 1, pupil))
   replies.map(reply => (reply.status(), copy reply.body))
 }
 
@@ -859,7 +845,7 @@ test "a refusal is the same whether or not the pupil has a score" {
     expect without_score.map(reply => reply.0) == statuses
     expect score(anna, 1, aram, "2026-09-09", "40").status() == 204
     expect probe_score(outsider, aram) == without_score
-    expect anna.get("/assessments/1/scores").text_at("items.0.points") == "40.00"
+    expect list_scores(anna, 1).text_at("items.0.points") == "40.00"
   })
 }
 
@@ -875,8 +861,8 @@ test "nobody else can tell whether a pupil has a score" {
       _ = probe_score(outsider, aram)
 
       // This takes Aram off the list for the day of the score, which the search doesn't think of.
-      _ = outsider.put("/enrolments/1/days", body(dated("09-01", "09-08")))
-      _ = outsider.put("/enrolments/1/days", body(dated("09-01", "09-30")))
+      _ = redate(outsider, "/enrolments/1", dated("09-01", "09-08"))
+      _ = redate(outsider, "/enrolments/1", dated("09-01", "09-30"))
     }
   })
 }
@@ -929,8 +915,8 @@ test "a teacher on leave sees the substitute's scores, but can't change or delet
     refusal = score(anna.client, 2, aram, "2025-11-17", "10")
     expect refusal.status() == 403
     expect refusal.body == score(add_teacher("Stranger").client, 2, aram, "2025-11-17", "10").body
-    expect anna.client.delete("/assessments/2/scores/{aram}").status() == 404
-    expect anna.client.get("/assessments/2/scores").text_at("items.0.points") == "60.00"
+    expect delete_score(anna.client, 2, aram).status() == 404
+    expect list_scores(anna.client, 2).text_at("items.0.points") == "60.00"
 
     expect score(anna.client, 1, aram, "2025-09-08", "31").status() == 204
     expect score(sona.client, 2, aram, "2025-11-17", "61").status() == 204
@@ -947,11 +933,11 @@ test "a score can't be moved to or from a day when its teacher was away, with no
       expect score(anna.client, 2, aram, day, "10").status() == 403
     }
 
-    expect adviser().delete("/assessments/2/scores/{aram}").status() == 204
+    expect delete_score(adviser(), 2, aram).status() == 204
     expect score(anna.client, 2, aram, "2025-11-17", "10").status() == 403
     expect score(anna.client, 2, aram, "2025-11-18", "10").status() == 204
     expect score(anna.client, 2, aram, "2025-11-17", "10").status() == 403
-    expect adviser().get("/assessments/2/scores").text_at("items.0.taken_on") == "2025-11-18"
+    expect list_scores(adviser(), 2).text_at("items.0.taken_on") == "2025-11-18"
   })
 }
 
@@ -999,41 +985,11 @@ test "an absent teacher keeps a class's scores only by other work in it on that 
 
     statuses = [
       score(anna.client, 2, aram, "2025-11-17", "10").status(),
-      anna.client.delete("/assessments/2/scores/{aram}").status(),
+      delete_score(anna.client, 2, aram).status(),
       score(anna.client, 2, aram, "2025-11-17", "10").status(),
     ]
     expect statuses == if besides.gives_scores { [204, 204, 204] } else { [403, 404, 403] }
   })
-}
-
-// A teacher's line in the report: their status, measured and counted pupils, lessons, absent
-// lessons and result.
-fn line_of(teacher: Person) -> Text {
-  reply = adviser().get("/reports/teachers?from=1&to=2")
-  for at in 0..reply.int_at("teachers.size") {
-    if reply.int_at("teachers.{at}.teacher_id") != teacher.id { continue }
-
-    fields = ["status", "measured_pupils", "counted_pupils", "lessons", "absent_lessons", "result"]
-    return fields.map(field => reply.json_at("teachers.{at}.{field}")).join(" ")
-  }
-
-  panic("the teacher gave a lesson")
-}
-
-fn too_small(measured: Int, counted: Int, lessons: Str, absent: Str = "0.00") -> Text {
-  "\"too_small\" {measured} {counted} {lessons} {absent} null"
-}
-
-fn reported(
-  measured: Int,
-  counted: Int,
-  lessons: Str,
-  change: Str,
-  credited: Str,
-  absent: Str = "0.00",
-) -> Text {
-  result = body("'weighted_change':{change},'credited':{credited}")
-  "\"reported\" {measured} {counted} {lessons} {absent} {result}"
 }
 
 test "one lesson in ten gives a substitute a share of each pupil, but no result" {
@@ -1043,7 +999,7 @@ test "one lesson in ten gives a substitute a share of each pupil, but no result"
     expect line_of(sona) == too_small(measured: 10, counted: 0, lessons: "10.00")
     expect line_of(anna) == reported(10, 10, "90.00", change: "30.00", credited: "270.00")
 
-    reply = adviser().get("/reports/pupils?from=1&to=2")
+    reply = report("pupils")
     for at in 0..10 {
       expect [0, 1].map(n => reply.text_at("items.{at}.shares.{n}.points")) == ["27.00", "3.00"]
     }
@@ -1081,7 +1037,7 @@ test "a lesson taught with a colleague is half a lesson toward the fifth" {
     id = room.cover(sona, in_2025("10-06", "10-20"))
     expect line_of(sona) == too_small(measured: 10, counted: 0, lessons: "15.00")
 
-    _ = room.school.clerk.put("/covers/{id}/days", body(in_2025("10-06", "10-27")))
+    _ = room.school.redate("/covers/{id}", in_2025("10-06", "10-27"))
     expect line_of(sona) == reported(10, 10, "20.00", change: "30.00", credited: "60.00")
   })
 }
@@ -1108,7 +1064,7 @@ test "closed lessons don't count against the fifth, even if they had no teacher"
     Autumn { sona, room, .. } = set_up_autumn()
     _ = room.cover(none, in_2025("09-08", "11-03"))
     _ = room.cover(sona, in_2025("11-10", "11-10"))
-    id = add(room.school.clerk, "/closures", "'reason':'Repairs',{in_2025("09-08", "10-06")}")
+    id = room.school.close(in_2025("09-08", "10-06"))
     expect line_of(sona) == reported(10, 10, "10.00", change: "30.00", credited: "300.00")
 
     expect room.school.redate("/closures/{id}", in_2025("09-08", "09-29")) == 204
@@ -1121,10 +1077,6 @@ test "closed lessons don't count against the fifth, even if they had no teacher"
 // Aram is the room's first pupil. Returns the absence's id.
 fn Room.mark_aram_absent(self, terms: Str) -> Int {
   @school.mark_absent(@enrolments[0], terms).int_at("id")
-}
-
-fn School.redate(self, path: Str, days: Str) -> Int {
-  @clerk.put("{path}/days", body(days)).status()
 }
 
 test "an absence stays within its enrolment, whichever of them changes" {
@@ -1208,7 +1160,7 @@ test "only the school's clerk writes an absence" {
           == status
       }
 
-      expect client.put("{path}/days", body(in_2025("10-20"))).status() == status
+      expect redate(client, path, in_2025("10-20")).status() == status
       expect client.delete(path).status() == status
     }
   })
@@ -1266,11 +1218,6 @@ test "an enrolment that was stored before absences can have one" {
   })
 }
 
-fn absences_listed(client: TestClient, query: Str = "") -> List<Int> {
-  reply = client.get("/absences?{query}")
-  List.filled_by(reply.int_at("items.size"), at => reply.int_at("items.{at}.id"))
-}
-
 test "a teacher lists the absences that include a day when they had the class" {
   with_server(() => {
     (Autumn { anna, sona, room }, gor) = (set_up_autumn(), add_teacher("Gor"))
@@ -1280,11 +1227,13 @@ test "a teacher lists the absences that include a day when they had the class" {
     second = room.mark_aram_absent(in_2025("10-20", "10-20"))
 
     for client in [adviser(), room.school.clerk, anna.client] {
-      expect absences_listed(client) == [first, second]
+      expect ids_listed(client, "/absences") == [first, second]
     }
 
-    expect absences_listed(sona.client) == [first]
-    for client in [gor.client, add_school("Sisian").clerk] { expect absences_listed(client) == [] }
+    expect ids_listed(sona.client, "/absences") == [first]
+    for client in [gor.client, add_school("Sisian").clerk] {
+      expect ids_listed(client, "/absences") == []
+    }
 
     for (days, is_seen) in [
       (in_2025("10-01", "10-05"), false),
@@ -1293,7 +1242,7 @@ test "a teacher lists the absences that include a day when they had the class" {
       (in_2025("10-07", "10-19"), false),
     ] {
       expect room.school.redate("/absences/{first}", days) == 204
-      expect absences_listed(sona.client).has(first) == is_seen
+      expect ids_listed(sona.client, "/absences").has(first) == is_seen
     }
   })
 }
@@ -1314,33 +1263,12 @@ test "absences are listed in pages, by class, pupil and day" {
     )
     expect (first.int_at("items.1.period"), first.text_at("items.1.last_day")) == (2, "2025-10-06")
 
-    expect absences_listed(adviser(), "after={first.text_at("next")}") == [elsewhere]
-    expect absences_listed(adviser(), "class_id={room.class}") == [arams, nares]
-    expect absences_listed(adviser(), "pupil_id={room.pupils[1]}") == [nares]
-    expect absences_listed(adviser(), "on=2025-10-06") == [arams, nares]
-    expect absences_listed(adviser(), "on=2025-10-07&class_id={room.class}") == [arams]
+    expect ids_listed(adviser(), "/absences?after={first.text_at("next")}") == [elsewhere]
+    expect ids_listed(adviser(), "/absences?class_id={room.class}") == [arams, nares]
+    expect ids_listed(adviser(), "/absences?pupil_id={room.pupils[1]}") == [nares]
+    expect ids_listed(adviser(), "/absences?on=2025-10-06") == [arams, nares]
+    expect ids_listed(adviser(), "/absences?on=2025-10-07&class_id={room.class}") == [arams]
   })
-}
-
-fn report(name: Str, query: Str = "") -> Reply {
-  adviser().get("/reports/{name}?from=1&to=2{query}")
-}
-
-// Each item of the list at `path`, as the values of these fields.
-fn rows_at(reply: Reply, path: Str, fields: [Str]) -> List<Text> {
-  List.filled_by(reply.int_at("{path}.size"), at => {
-    fields.map(field => reply.json_at("{path}.{at}.{field}").replace("\"", "")).join(" ")
-  })
-}
-
-fn arams_shares() -> List<Text> {
-  rows_at(report("pupils"), "items.0.shares", ["teacher_id", "lessons", "points"])
-}
-
-fn arams_stretches() -> List<Text> {
-  rows_at(report("pupils"), "items.0.untaught", [
-    "reason", "first_day", "last_day", "missed_lessons",
-  ])
 }
 
 test "a substitute gets no credit for a pupil who was ill throughout her cover" {
@@ -1395,11 +1323,7 @@ test "a closure and a missing teacher keep their reasons within an absence" {
   with_server(() => {
     Autumn { anna, room, .. } = set_up_autumn()
     _ = room.mark_aram_absent(in_2025("10-06", "10-27"))
-    _ = add(
-      room.school.clerk,
-      "/closures",
-      "'class_id':{room.class},'reason':'A trip',{in_2025("10-13", "10-13")}",
-    )
+    _ = room.school.close("'class_id':{room.class},{in_2025("10-13", "10-13")}")
     _ = room.cover(none, in_2025("10-20", "10-20"))
 
     expect arams_stretches() == [
@@ -1468,16 +1392,6 @@ fn set_up_two_schools() -> TwoSchools {
   TwoSchools { anna, gor, goris: room, sisian }
 }
 
-fn Room.close(self, day: Str) {
-  _ = add(@school.clerk, "/closures", "'reason':'Snow',{in_2025(day, day)}")
-}
-
-fn untaught_for(client: TestClient, query: Str = "") -> List<Text> {
-  reply = client.get("/reports/untaught?from=1&to=2{query}")
-  expect reply.status() == 200
-  List.filled_by(reply.int_at("stretches.size"), at => reply.json_at("stretches.{at}"))
-}
-
 fn Room.untaught(self, query: Str = "") -> List<Text> { untaught_for(@school.clerk, query) }
 
 fn stretch_line(reason: Str, days: Str, class: Int?, missed: Int, pupils: [Int]) -> Text {
@@ -1509,7 +1423,7 @@ test "each clerk gets their own school's stretches, and the adviser gets both" {
   with_server(() => {
     TwoSchools { goris, sisian, .. } = set_up_two_schools()
     _ = goris.cover(none, in_2025("10-06", "10-06"))
-    sisian.close("10-20")
+    _ = sisian.school.close(in_2025("10-20", "10-20"))
 
     no_teacher = goris.line("no_teacher", "10-06", "10-06", missed: 1)
     closed = sisian.line("closed", "10-20", "10-20", missed: 1)
@@ -1538,8 +1452,8 @@ test "a pupil who moves is listed by each school for what they missed there, and
     expect goris.school.redate("/enrolments/{goris.enrolments[0]}", in_2025("09-01", "10-10"))
       == 204
     expect sisian.school.enrol(aram, sisian.class, in_2025("10-15")).status() == 201
-    goris.close("10-06")
-    sisian.close("10-20")
+    _ = goris.school.close(in_2025("10-06", "10-06"))
+    _ = sisian.school.close(in_2025("10-20", "10-20"))
 
     before = goris.line("closed", "10-06", "10-06", missed: 1)
     between = stretch_line("no_class", in_2025("10-11", "10-14"), none, 0, [aram])
@@ -1566,10 +1480,8 @@ test "a clerk gets only the untaught report, and is refused a bad one as the adv
   with_server(() => {
     TwoSchools { anna, goris, .. } = set_up_two_schools()
     clerk = goris.school.clerk
-    expect anna.client.get("/reports/untaught?from=1&to=2").status() == 403
-    for name in ["teachers", "pupils"] {
-      expect clerk.get("/reports/{name}?from=1&to=2").status() == 403
-    }
+    expect report("untaught", by: anna.client).status() == 403
+    for name in ["teachers", "pupils"] { expect report(name, by: clerk).status() == 403 }
 
     future = add_assessment("May", dated("05-17", "05-21", year: 2027))
     for (query, status) in [
@@ -1600,7 +1512,7 @@ test "a clerk's stretches don't show who has a score, or on which day" {
     expect score(adviser(), 2, aram, "2025-11-18", "60").status() == 204
     expect untaught_for(adviser()).size == 2 and goris.untaught() == for_all
     for assessment in [1, 2] {
-      expect adviser().delete("/assessments/{assessment}/scores/{aram}").status() == 204
+      expect delete_score(adviser(), assessment, aram).status() == 204
       expect untaught_for(adviser()).size == 2 and goris.untaught() == for_all
     }
   })
@@ -1668,19 +1580,17 @@ test "a teacher can't raise their result once the assessment is locked" {
     expect line_of(anna) == earned
     expect lock(2) == 204
     for id in worst {
-      expect anna.client.delete("/assessments/2/scores/{id}").status() == 409
+      expect delete_score(anna.client, 2, id).status() == 409
       expect score(anna.client, 2, id, "2025-11-17", "60").status() == 409
     }
 
-    expect anna.client.get("/assessments/2/scores").int_at("items.size") == 13
+    expect list_scores(anna.client, 2).int_at("items.size") == 13
     expect line_of(anna) == earned
     expect score(anna.client, 1, aram, "2025-09-08", "30").status() == 204
     expect score(adviser(), 2, aram, "2025-11-17", "60").status() == 204
 
     expect unlock(2) == 204
-    for id in worst {
-      expect anna.client.delete("/assessments/2/scores/{id}").status() == 204
-    }
+    for id in worst { expect delete_score(anna.client, 2, id).status() == 204 }
 
     expect line_of(anna) == reported(10, 10, "100.00", change: "30.00", credited: "300.00")
   })
@@ -1690,14 +1600,14 @@ test "a lock's refusal is the same for every teacher and pupil, with or without 
   with_server(() => {
     (Autumn { anna, room, .. }, gor) = (set_up_autumn(), add_teacher("Gor"))
     (aram, classmate, nobody) = (room.pupils[0], room.pupils[1], 99)
-    expect adviser().delete("/assessments/2/scores/{aram}").status() == 204
+    expect delete_score(adviser(), 2, aram).status() == 204
     expect lock(2) == 204
 
     for teacher in [anna.client, gor.client] {
       for pupil in [aram, classmate, nobody] {
         for reply in [
           score(teacher, 2, pupil, "2025-11-17", "60"),
-          teacher.delete("/assessments/2/scores/{pupil}"),
+          delete_score(teacher, 2, pupil),
         ] {
           expect reply.status() == 409
           expect reply.body
@@ -1708,7 +1618,7 @@ test "a lock's refusal is the same for every teacher and pupil, with or without 
 
     expect score(anna.client, 2, aram, "2025-11-17", "-1").status() == 400
     expect score(room.school.clerk, 2, aram, "2025-11-17", "60").status() == 403
-    expect adviser().delete("/assessments/2/scores/{classmate}").status() == 204
+    expect delete_score(adviser(), 2, classmate).status() == 204
   })
 }
 
@@ -1723,7 +1633,7 @@ test "once a lock has been answered, a teacher's write that was under way isn't 
       only: [],
       () => tasks.all(
         () => if is_delete {
-          anna.delete("/assessments/1/scores/{aram}")
+          delete_score(anna, 1, aram)
         } else {
           score(anna, 1, aram, "2026-09-09", "99")
         },
@@ -1773,13 +1683,13 @@ test "cover needs a lesson on its assignment's weekday, even a closed one, and o
     thursdays =
       school.schedule(room.class, weekday: 4, period: 3, days: in_2025("09-01")).int_at("id")
     mondays = school.assign(gor, room.class, "'weekday':1,{in_2025("09-01")}").int_at("id")
-    _ = add(school.clerk, "/closures", "'reason':'Snow',{in_2025("10-06", "10-12")}")
+    _ = school.close(in_2025("10-06", "10-12"))
 
     week = in_period(3, "10-06", "10-12")
     expect school.cover(mondays, sona, week).status() == 409
     id = room.cover(sona, week)
     expect school.clerk.delete("/slots/{thursdays}").status() == 204
-    expect rows_at(adviser().get("/covers"), "items", ["id"]) == ["{id}"]
+    expect ids_listed(adviser(), "/covers") == [id]
   })
 }
 
@@ -1841,7 +1751,7 @@ test "a misspelt filter is refused by name, and the right ones still work" {
     expect clerk.get("/absences?class_id={room.class}&pupil_id={aram}&on=2025-10-06&limit=5")
         .status()
       == 200
-    expect clerk.get("/reports/teachers?from=1&to=2&school_id=1").status() == 403
+    expect report("teachers", "&school_id=1", by: clerk).status() == 403
     expect anonymous().get("/schools?name=Goris").status() == 401
     expect anonymous().get("/healthz?probe=1").status() == 200
   })

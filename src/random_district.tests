@@ -3,8 +3,9 @@ import format
 import json { Json }
 import random { Rng }
 import server/scenarios { Reply, TestClient }
-import ./clients { Person, School, add_assessment, adviser, send }
+import ./clients { Person, School, add_assessment, adviser, delete_score, list_scores, report }
 import ./model { Absence, Leave, District, Gap, Listing, Post, Range, Shut, Sitting, Weekly, date }
+import ./replies { ids_listed }
 
 type Amount = Decimal(2)
 
@@ -51,11 +52,7 @@ fn add_class(edit district: District, edit rng: Rng, school: School, teachers: [
   }
 
   shut = Shut { school: school.id, class: maybe(edit rng, class), range: random_range(edit rng, 5) }
-  _ = clients.add(
-    school.clerk,
-    "/closures",
-    "{field("class_id", shut.class)},'reason':'R',{fields(shut.range)}",
-  )
+  _ = school.close("{field("class_id", shut.class)},{fields(shut.range)}")
   district.closures.push(shut)
 
   for n in 0..3 {
@@ -201,13 +198,11 @@ data SentTeachers is Json {
 data SentStretch { gap: format.Flat<Gap>, pupil_ids: List<Int> }
 data SentStretches is Json { stretches: List<SentStretch> }
 
-fn fetch<T: Json + Owned>(report: Str) -> T {
-  json.decode<T>(adviser().get("/reports/{report}?from=1&to=2").body)
-}
+fn fetch<T: Json + Owned>(name: Str) -> T { json.decode<T>(report(name).body) }
 
 fn fetch_stretches(client: TestClient, reason: Str) -> List<SentStretch> {
   query = if reason.is_empty() { "" } else { "&reason={reason}" }
-  json.decode<SentStretches>(client.get("/reports/untaught?from=1&to=2{query}").body).stretches
+  json.decode<SentStretches>(report("untaught", query, by: client).body).stretches
 }
 
 // Whether `sent` is `hundredths / divisor`, to the nearest hundredth.
@@ -327,10 +322,10 @@ fn check_stretches(
 // Adds absences, and checks what they mustn't change against the earlier replies, with no model.
 pub fn check_adding_absences(edit district: District, schools: [School], seed: Int) {
   before = fetch<SentPupils>("pupils").items
-  untaught = adviser().get("/reports/untaught?from=1&to=2").body
+  untaught = report("untaught").body
   add_absences(edit district, schools, seed)
 
-  expect adviser().get("/reports/untaught?from=1&to=2").body == untaught
+  expect report("untaught").body == untaught
   after = fetch<SentPupils>("pupils").items
   expect after.size == before.size
   for at, pupil in after {
@@ -348,7 +343,7 @@ pub fn check_deleting_scores(district: District, schools: [School]) {
   before = schools.map(school => reasons.map(reason => fetch_stretches(school.clerk, reason)))
   for (assessment, sittings) in [(1, district.first_sittings), (2, district.second_sittings)] {
     for pupil, _ in sittings {
-      expect adviser().delete("/assessments/{assessment}/scores/{pupil}").status() == 204
+      expect delete_score(adviser(), assessment, pupil).status() == 204
     }
   }
 
@@ -402,7 +397,7 @@ fn try_to_delete(edit district: District, teacher: Person, pupil: Int) {
     404
   }
 
-  expect teacher.client.delete("/assessments/1/scores/{pupil}").status() == status
+  expect delete_score(teacher.client, 1, pupil).status() == status
   if status == 204 { _ = district.first_sittings.swap_remove(pupil) }
 }
 
@@ -415,25 +410,19 @@ fn check_list_of_scores(district: District, teacher: Person) {
     SentScore { pupil_id, taken_on: date(sitting.day), points: Amount.units(sitting.hundredths) }
   })
 
-  expect json.decode<SentScores>(teacher.client.get("/assessments/1/scores").body).items == theirs
+  expect json.decode<SentScores>(list_scores(teacher.client, 1).body).items == theirs
 }
-
-data SentEntry { id: Int }
-data SentRegister is Json { items: List<SentEntry> }
 
 fn check_list_of_pupils(district: District, teacher: Person) {
   days = List.filled_by(61, n => n + 1)
   theirs =
     district.pupils.filter(pupil => days.any(day => district.has_pupil(teacher.id, pupil, day)))
-  expect json.decode<SentRegister>(teacher.client.get("/pupils").body).items.map(pupil => pupil.id)
-    == theirs
+  expect ids_listed(teacher.client, "/pupils") == theirs
 }
 
 fn check_list_of_absences(district: District, teacher: Person) {
   theirs = district.absences.filter(absence => district.may_see(teacher.id, absence))
-  expect json.decode<SentRegister>(teacher.client.get("/absences").body).items
-      .map(absence => absence.id)
-    == theirs.map(absence => absence.id)
+  expect ids_listed(teacher.client, "/absences") == theirs.map(absence => absence.id)
 }
 
 // Each teacher lists their pupils, absences and first scores, and tries to enter or delete every
@@ -500,8 +489,7 @@ pub fn check_cover_for_periods(seed: Int) {
 
     if not district.has_lesson(post, period, always) { continue }
     id = school.cover(post.id, none, "'period':{period},{fields(always)}").int_at("id")
-    corrected = school.clerk.put("/covers/{id}/days", clients.body(fields(range)))
-    expect corrected.status() == if has_lesson { 204 } else { 409 }
+    expect school.redate("/covers/{id}", fields(range)) == if has_lesson { 204 } else { 409 }
     _ = school.clerk.delete("/covers/{id}")
   }
 }

@@ -48,7 +48,7 @@ pub fn add_school(name: Str) -> School {
 }
 
 // The fields for a record's days, given as months and days of one year, such as "09-01".
-pub fn dated(first: Str, last: Str? = none, year: Int = 2026) -> Text {
+pub fn dated(first: Str, last: Str? = none, year: Int = 2025) -> Text {
   "'first_day':'{year}-{first}'" + if last is some(day) { ",'last_day':'{year}-{day}'" } else { "" }
 }
 

@@ -27,6 +27,21 @@ with Keys, KeyChecks =
 
 fn with_server(scene: fn()) { test_db.run(main, database.Migrations.steps, scene) }
 
+// September's has the id 1, and November's 2. Each runs from a Monday to a Friday, and ten Mondays
+// lie between their first days, counting the first.
+fn add_assessments() {
+  _ = add_assessment("September", dated("09-08", "09-12"))
+  _ = add_assessment("November", dated("11-17", "11-21"))
+}
+
+// Assessments belong to the whole district, so they're added before any school.
+fn with_assessments(scene: fn()) {
+  with_server(() => {
+    add_assessments()
+    scene()
+  })
+}
+
 test "the adviser adds schools, and each has a name of its own" {
   with_server(() => {
     expect anonymous().post("/schools", `{"name":"Գորիս 1"}`).status() == 401
@@ -94,7 +109,7 @@ test "a pupil transfers once their old class list has ended" {
     expect goris.redate("/enrolments/{id}", dated("09-01")) == 409
 
     expect adviser().get("/enrolments?pupil_id={aram}").int_at("items.size") == 2
-    expect adviser().get("/enrolments?on=2026-09-30").json_at("items")
+    expect adviser().get("/enrolments?on=2025-09-30").json_at("items")
       == "["
         + body("'id':{id},'class_id':{old_class},'pupil_id':{aram},{dated("09-01", "09-30")}")
         + "]"
@@ -260,19 +275,19 @@ test "cover stays within its assignment, and a lesson has one substitute" {
     (school, anna, sona) = (add_school("Goris"), add_teacher("Anna"), add_teacher("Sona"))
     class = school.add_class()
     assignment = school.assign(anna, class, "'period':1,{dated("09-01", "12-31")}").int_at("id")
-    week = dated("10-05", "10-09")
+    week = dated("10-06", "10-10")
 
     expect school.cover(assignment, anna, week).status() == 400
     expect school.cover(assignment, sona, "'period':2,{week}").status() == 400
-    expect school.cover(assignment, sona, dated("10-05")).status() == 409
+    expect school.cover(assignment, sona, dated("10-06")).status() == 409
     expect add_school("Sisian").cover(assignment, sona, week).status() == 404
 
     id = school.cover(assignment, sona, week).int_at("id")
-    expect school.cover(assignment, none, dated("10-09", "10-12")).text_at("code")
+    expect school.cover(assignment, none, dated("10-10", "10-13")).text_at("code")
       == "already_covered"
     expect sona.client.get("/covers?substitute_id={sona.id}").int_at("items.0.id") == id
 
-    expect school.redate("/assignments/{assignment}", dated("09-01", "10-08")) == 409
+    expect school.redate("/assignments/{assignment}", dated("09-01", "10-09")) == 409
     expect school.clerk.delete("/assignments/{assignment}").text_at("code")
       == "assignment_has_cover"
     expect school.clerk.delete("/covers/{id}").status() == 204
@@ -287,8 +302,8 @@ test "cover for a Thursday is refused on the teacher's assignment for Mondays" {
     mondays = school.assign(anna, class, "'weekday':1,{dated("09-01")}").int_at("id")
     thursdays = school.assign(anna, class, "'weekday':4,{dated("09-01")}").int_at("id")
 
-    expect school.cover(mondays, sona, dated("09-10", "09-10")).status() == 409
-    expect school.cover(thursdays, sona, dated("09-10", "09-10")).status() == 201
+    expect school.cover(mondays, sona, dated("09-11", "09-11")).status() == 409
+    expect school.cover(thursdays, sona, dated("09-11", "09-11")).status() == 201
   })
 }
 
@@ -307,11 +322,11 @@ test "a record for one weekday is taken exactly when its days include that weekd
       else => "'assignment_id':{add(clerk, "/assignments", "{assignment},{dated("09-01")}")}"
     }
 
-    // The 14th is a Monday.
-    for first in 14..=20 {
+    // The 15th is a Monday.
+    for first in 15..=21 {
       for last in first..first + 7 {
         days = dated("09-{first}", "09-{last}")
-        has_weekday = first <= 13 + weekday <= last or first <= 20 + weekday <= last
+        has_weekday = first <= 14 + weekday <= last or first <= 21 + weekday <= last
 
         added = send(clerk, path, "{terms},{days}")
         expect added.status() == if has_weekday { 201 } else { 409 }
@@ -327,22 +342,22 @@ test "a record for one weekday is taken exactly when its days include that weekd
 }
 
 test "stored records that lack their weekday don't stop an upgrade, and can be corrected" {
-  // The 10th is a Thursday, and these are all for Mondays.
+  // The 11th is a Thursday, and these are all for Mondays.
   stored: Sql = """
     insert into school (name) values ('Goris');
     insert into class (school_id, name) values (1, '2A');
     insert into account (name, role) values ('Anna', 'teacher');
     insert into slot (class_id, weekday, period, first_day, last_day)
-      values (1, 1, 1, '2026-09-10', '2026-09-10');
+      values (1, 1, 1, '2025-09-11', '2025-09-11');
     insert into assignment (class_id, teacher_id, weekday, first_day, last_day)
-      values (1, 2, 1, '2026-09-10', '2026-09-10');
-    insert into cover (assignment_id, first_day, last_day) values (1, '2026-09-10', '2026-09-10')
+      values (1, 2, 1, '2025-09-11', '2025-09-11');
+    insert into cover (assignment_id, first_day, last_day) values (1, '2025-09-11', '2025-09-11')
     """
   test_db.run(main, database.Migrations.steps[..16], inserts: [stored], () => {
     clerk = clients.add_clerk("Karine", 1)
-    expect redate(clerk, "/slots/1", dated("09-10", "09-13")).text_at("code") == "days_lack_weekday"
+    expect redate(clerk, "/slots/1", dated("09-11", "09-14")).text_at("code") == "days_lack_weekday"
     for path in ["/slots", "/assignments", "/covers"] {
-      expect redate(clerk, "{path}/1", dated("09-10", "09-14")).status() == 204
+      expect redate(clerk, "{path}/1", dated("09-11", "09-15")).status() == 204
     }
   })
 }
@@ -356,7 +371,7 @@ test "a teacher sees only the pupils who were in a class while they had it" {
     assignment = school.assign(anna, class).int_at("id")
     expect sona.client.get("/pupils").int_at("items.size") == 0
 
-    _ = school.cover(assignment, sona, dated("10-05", "10-09"))
+    _ = school.cover(assignment, sona, dated("10-06", "10-10"))
     for path in ["/pupils", "/enrolments"] {
       expect anna.client.get(path).int_at("items.size") == 2
       expect sona.client.get(path).int_at("items.size") == 1
@@ -368,12 +383,12 @@ test "one day together shows a teacher a pupil, and the day before or after does
   with_server(() => {
     (school, anna) = (add_school("Goris"), add_teacher("Anna"))
     (hers, other) = (school.add_class("2A"), school.add_class("2B"))
-    _ = school.assign(anna, hers, dated("10-05", "10-09"))
+    _ = school.assign(anna, hers, dated("10-06", "10-10"))
     for n, (class, days, seen) in [
-      (hers, dated("09-01", "10-04"), 0),
-      (hers, dated("09-01", "10-05"), 1),
-      (hers, dated("10-09"), 1),
-      (hers, dated("10-10"), 0),
+      (hers, dated("09-01", "10-05"), 0),
+      (hers, dated("09-01", "10-06"), 1),
+      (hers, dated("10-10"), 1),
+      (hers, dated("10-11"), 0),
       (other, dated("09-01"), 0),
     ] {
       pupil = school.add_pupil("P{n}")
@@ -385,84 +400,81 @@ test "one day together shows a teacher a pupil, and the day before or after does
 }
 
 test "assessments don't overlap, and keep their scores within their days" {
-  with_server(() => {
-    (autumn, aram) =
-      (add_assessment("Autumn", dated("09-07", "09-11")), add_school("Goris").add_pupil("Aram"))
-    expect send(adviser(), "/assessments", "'name':'B',{dated("09-11", "09-12")}").text_at("code")
+  with_assessments(() => {
+    aram = add_school("Goris").add_pupil("Aram")
+    expect send(adviser(), "/assessments", "'name':'B',{dated("09-12", "09-13")}").text_at("code")
       == "assessments_overlap"
     expect send(adviser(), "/assessments", "'name':'B',{dated("12-01")}").status() == 400
 
-    expect score(adviser(), autumn, aram, "2026-09-12", "40").status() == 409
+    expect score(adviser(), 1, aram, "2025-09-13", "40").status() == 409
     for points in ["-1", "10000.01", "1.234", "null"] {
-      expect score(adviser(), autumn, aram, "2026-09-11", points).status() == 400
+      expect score(adviser(), 1, aram, "2025-09-12", points).status() == 400
     }
 
-    expect score(adviser(), autumn, aram, "2026-09-11", "40.5").status() == 204
-    expect redate(adviser(), "/assessments/{autumn}", dated("09-07", "09-10")).status() == 409
-    expect redate(adviser(), "/assessments/{autumn}", dated("09-07", "09-18")).status() == 204
-    expect adviser().delete("/assessments/{autumn}").text_at("code") == "assessment_has_scores"
-    expect delete_score(adviser(), autumn, aram).status() == 204
-    expect adviser().delete("/assessments/{autumn}").status() == 204
+    expect score(adviser(), 1, aram, "2025-09-12", "40.5").status() == 204
+    expect redate(adviser(), "/assessments/1", dated("09-08", "09-11")).status() == 409
+    expect redate(adviser(), "/assessments/1", dated("09-08", "09-19")).status() == 204
+    expect adviser().delete("/assessments/1").text_at("code") == "assessment_has_scores"
+    expect delete_score(adviser(), 1, aram).status() == 204
+    expect adviser().delete("/assessments/1").status() == 204
   })
 }
 
 test "a score belongs to whoever had the pupil's class on its day" {
-  with_server(() => {
+  with_assessments(() => {
     (school, anna, babken) = (add_school("Goris"), add_teacher("Anna"), add_teacher("Babken"))
     (class, aram) = (school.add_class(), school.add_pupil("Aram"))
-    _ = school.enrol(aram, class, dated("09-08"))
+    _ = school.enrol(aram, class, dated("09-09"))
     _ = school.schedule(class, weekday: 4)
-    one_lesson = "'period':1,{dated("09-10", "09-10")}"
+    one_lesson = "'period':1,{dated("09-11", "09-11")}"
     _ = school.cover(school.assign(anna, class).int_at("id"), babken, one_lesson)
-    autumn = add_assessment("Autumn", dated("09-07", "09-11"))
 
-    expect score(school.clerk, autumn, aram, "2026-09-09", "1").status() == 403
-    expect score(anna.client, autumn, aram, "2026-09-07", "1").status() == 403
-    expect score(babken.client, autumn, aram, "2026-09-09", "1").status() == 403
-    expect score(anna.client, autumn, aram, "2026-09-09", "40").status() == 204
+    expect score(school.clerk, 1, aram, "2025-09-10", "1").status() == 403
+    expect score(anna.client, 1, aram, "2025-09-08", "1").status() == 403
+    expect score(babken.client, 1, aram, "2025-09-10", "1").status() == 403
+    expect score(anna.client, 1, aram, "2025-09-10", "40").status() == 204
 
-    // Babken had the class on the 10th, but that doesn't give him the score from the 9th.
-    refusal = score(babken.client, autumn, aram, "2026-09-10", "1")
+    // Babken had the class on the 11th, but that doesn't give him the score from the 10th.
+    refusal = score(babken.client, 1, aram, "2025-09-11", "1")
     expect refusal.status() == 403
     expect refusal.body
       == `{"error":"only the adviser or that day's teacher can change this score"}`
-    expect delete_score(babken.client, autumn, aram).status() == 404
-    expect list_scores(babken.client, autumn).int_at("items.size") == 0
-    expect list_scores(school.clerk, autumn).status() == 403
+    expect delete_score(babken.client, 1, aram).status() == 404
+    expect list_scores(babken.client, 1).int_at("items.size") == 0
+    expect list_scores(school.clerk, 1).status() == 403
 
-    expect score(anna.client, autumn, aram, "2026-09-10", "41").status() == 204
-    expect score(babken.client, autumn, aram, "2026-09-09", "1").status() == 403
-    expect score(babken.client, autumn, aram, "2026-09-10", "42").status() == 204
-    expect list_scores(adviser(), autumn).json_at("items.0")
-      == body("'pupil_id':{aram},'taken_on':'2026-09-10','points':42.00,'entered_by':{babken.id}")
+    expect score(anna.client, 1, aram, "2025-09-11", "41").status() == 204
+    expect score(babken.client, 1, aram, "2025-09-10", "1").status() == 403
+    expect score(babken.client, 1, aram, "2025-09-11", "42").status() == 204
+    expect list_scores(adviser(), 1).json_at("items.0")
+      == body("'pupil_id':{aram},'taken_on':'2025-09-11','points':42.00,'entered_by':{babken.id}")
   })
 }
 
 test "a teacher can't see or change the scores of another class" {
-  with_server(() => {
+  with_assessments(() => {
     (school, anna, babken) = (add_school("Goris"), add_teacher("Anna"), add_teacher("Babken"))
     (hers, his, aram) = (school.add_class("2A"), school.add_class("2B"), school.add_pupil("Aram"))
     _ = school.assign(anna, hers)
     _ = school.assign(babken, his)
     _ = school.enrol(aram, hers)
-    autumn = add_assessment("Autumn", dated("09-07", "09-11"))
-    expect score(anna.client, autumn, aram, "2026-09-09", "40").status() == 204
+    expect score(anna.client, 1, aram, "2025-09-10", "40").status() == 204
 
-    expect score(babken.client, autumn, aram, "2026-09-09", "1").status() == 403
-    expect list_scores(babken.client, autumn).int_at("items.size") == 0
-    expect list_scores(anna.client, autumn).text_at("items.0.points") == "40.00"
+    expect score(babken.client, 1, aram, "2025-09-10", "1").status() == 403
+    expect list_scores(babken.client, 1).int_at("items.size") == 0
+    expect list_scores(anna.client, 1).text_at("items.0.points") == "40.00"
   })
 }
 
 test "when two teachers score a pupil at once, on days of their own, neither overwrites the other" {
   with_assessments(() => {
     (school, both) = (add_school("Goris"), [add_teacher("Anna"), add_teacher("Babken")])
-    (class, aram, days) = (school.add_class(), school.add_pupil("Aram"), ["09-07", "09-08"])
+    (class, aram, days) = (school.add_class(), school.add_pupil("Aram"), ["09-08", "09-09"])
     _ = school.enrol(aram, class)
     for i, teacher in both { _ = school.assign(teacher, class, dated(days[i], days[i])) }
 
     statuses = simulate(only: [], () => {
-      tasks.map_index(2, i => score(both[i].client, 1, aram, "2026-{days[i]}", "40").status())
+      tasks.map_index(2, i => score(both[i].client, 1, aram, "2025-{days[i]}", "40").status())
     })
 
     expect statuses.sorted() == [204, 403]
@@ -476,10 +488,10 @@ test "a score can't slip in while its day is taken out of the assessment" {
     aram = add_school("Goris").add_pupil("Aram")
     statuses = simulate(only: [], () => tasks.map_index(2, i => {
       if i == 0 {
-        return score(adviser(), 1, aram, "2026-09-11", "40").status()
+        return score(adviser(), 1, aram, "2025-09-12", "40").status()
       }
 
-      redate(adviser(), "/assessments/1", dated("09-07", "09-10")).status()
+      redate(adviser(), "/assessments/1", dated("09-08", "09-11")).status()
     }))
 
     expect statuses.sorted() == [204, 409]
@@ -502,26 +514,25 @@ test "a score can't be entered before its day has begun in Armenia" {
 
 data Term { school: School, anna: Person, sona: Person, cover_id: Int, pupils: List<Int> }
 
-// Anna's class has chess on Mondays, and is assessed on 7 September and 19 October. Of the six
-// lessons in between, the school is closed for one, Sona takes one, and nobody takes one. Ten
-// pupils go from 40 to 52, an eleventh joins late and does the same, and a twelfth misses a test.
+// Anna's class has chess on Mondays. Of the ten lessons between its scores, the school is closed
+// for five, Sona takes one, and nobody takes one. Ten pupils go from 40 to 52, an eleventh joins
+// late and does the same, and a twelfth misses a test.
 fn set_up_term() -> Term {
+  add_assessments()
   (school, anna, sona) = (add_school("Goris"), add_teacher("Anna"), add_teacher("Sona"))
   class = school.add_class()
   _ = school.schedule(class, weekday: 1)
-  _ = school.close(dated("09-21", "09-21"))
+  _ = school.close(dated("09-22", "10-20"))
   assignment = school.assign(anna, class).int_at("id")
-  cover_id = school.cover(assignment, sona, dated("09-14", "09-14")).int_at("id")
-  _ = school.cover(assignment, none, dated("10-05", "10-09"))
+  cover_id = school.cover(assignment, sona, dated("09-15", "09-15")).int_at("id")
+  _ = school.cover(assignment, none, dated("11-03", "11-07"))
 
-  first = add_assessment("September", dated("09-07", "09-11"))
-  second = add_assessment("October", dated("10-19", "10-23"))
   pupils = List.filled_by(12, n => school.add_pupil("P{n}"))
   for n, id in pupils {
-    _ = school.enrol(id, class, dated(if n == 10 { "09-28" } else { "09-01" }))
-    expect score(adviser(), first, id, "2026-09-07", "40").status() == 204
+    _ = school.enrol(id, class, dated(if n == 10 { "10-27" } else { "09-01" }))
+    expect score(adviser(), 1, id, "2025-09-08", "40").status() == 204
     if n != 11 {
-      expect score(anna.client, second, id, "2026-10-19", "52").status() == 204
+      expect score(anna.client, 2, id, "2025-11-17", "52").status() == 204
     }
   }
 
@@ -553,16 +564,14 @@ test "the adviser sees each teacher's result, and corrections show at once" {
 }
 
 test "a report needs two assessments in order, which have both begun" {
-  with_server(() => {
-    (first, second) =
-      (add_assessment("A", dated("09-07", "09-11")), add_assessment("B", dated("10-19", "10-23")))
+  with_assessments(() => {
     future = add_assessment("C", "'first_day':'2027-05-17','last_day':'2027-05-21'")
     for (from, to, status) in [
-      (first, second, 200),
-      (second, first, 400),
-      (first, first, 400),
-      (first, 99, 404),
-      (first, future, 409),
+      (1, 2, 200),
+      (2, 1, 400),
+      (1, 1, 400),
+      (1, 99, 404),
+      (1, future, 409),
     ] {
       expect adviser().get("/reports/teachers?from={from}&to={to}").status() == status
     }
@@ -573,13 +582,13 @@ test "a pupil who was listed on only the first or the last day is reported as un
   with_assessments(() => {
     school = add_school("Goris")
     class = school.add_class()
-    for day in ["09-06", "09-07", "10-23", "10-24"] {
+    for day in ["09-07", "09-08", "11-21", "11-22"] {
       expect school.enrol(school.add_pupil(day), class, dated(day, day)).status() == 201
     }
 
     reply = report("pupils")
     expect reply.int_at("items.size") == 2
-    for i, name in ["09-07", "10-23"] {
+    for i, name in ["09-08", "11-21"] {
       expect reply.text_at("items.{i}.name") == name
       expect reply.text_at("items.{i}.status") == "unmeasured"
     }
@@ -611,7 +620,7 @@ test "the adviser sees the untaught stretches, and the pupils in each" {
     reply = report("untaught")
     expect reply.int_at("stretches.size") == 3
     expect reply.json_at("stretches.0") == body(
-      "{dated("09-07", "09-27")},'class_id':null,'reason':'no_class','missed_lessons':0,'pupil_ids':[{term.pupils[10]}]"
+      "{dated("09-08", "10-26")},'class_id':null,'reason':'no_class','missed_lessons':0,'pupil_ids':[{term.pupils[10]}]"
     )
     expect (reply.text_at("stretches.1.reason"), reply.int_at("stretches.1.pupil_ids.size"))
       == ("closed", 11)
@@ -619,7 +628,7 @@ test "the adviser sees the untaught stretches, and the pupils in each" {
     absences = report("untaught", "&reason=no_teacher")
     expect absences.int_at("stretches.size") == 1
       and absences.int_at("stretches.0.pupil_ids.size") == 12
-    expect absences.text_at("stretches.0.first_day") == "2026-10-05"
+    expect absences.text_at("stretches.0.first_day") == "2025-11-03"
   })
 }
 
@@ -631,32 +640,31 @@ test "a school with thousands of classes and closures doesn't stop the district'
     insert into account (name, role) values ('Anna', 'teacher');
     insert into class (school_id, name) select 1, n from generate_series(1, 2000) n;
     insert into pupil (number, name) select n, 'P' from generate_series(1, 2000) n;
-    insert into enrolment (class_id, pupil_id, first_day) select id, id, '2026-09-01' from pupil;
-    insert into slot (class_id, weekday, period, first_day) select id, 1, 1, '2026-09-01' from class;
-    insert into assignment (class_id, teacher_id, first_day) select id, 2, '2026-09-01' from class
+    insert into enrolment (class_id, pupil_id, first_day) select id, id, '2025-09-01' from pupil;
+    insert into slot (class_id, weekday, period, first_day) select id, 1, 1, '2025-09-01' from class;
+    insert into assignment (class_id, teacher_id, first_day) select id, 2, '2025-09-01' from class
     """
   the_same: Sql = """
     insert into closure (school_id, reason, first_day, last_day)
-    select 1, 'Snow', '2026-09-21', '2026-09-21' from generate_series(1, 2000)
+    select 1, 'Snow', '2025-09-22', '2025-09-22' from generate_series(1, 2000)
     """
   overlapping: Sql = """
     insert into closure (school_id, reason, first_day, last_day)
-    select 1, 'Snow', date '2026-09-27' - n, '2026-09-27' from generate_series(1, 2000) n
+    select 1, 'Snow', date '2025-09-28' - n, '2025-09-28' from generate_series(1, 2000) n
     """
   endless: Sql = """
     insert into closure (school_id, reason, first_day)
-    select 1, 'Snow', date '2026-09-27' - n from generate_series(1, 2000) n
+    select 1, 'Snow', date '2025-09-28' - n from generate_series(1, 2000) n
     """
   one_each: Sql = """
     insert into closure (school_id, class_id, reason, first_day)
-    select 1, id, 'Snow', '2026-09-22' from class
+    select 1, id, 'Snow', '2025-09-23' from class
     """
 
-  // There are five Mondays from 14 September to 12 October.
-  (pile, missed) = [(the_same, 1), (overlapping, 2), (endless, 5), (one_each, 3)][each(0..4)]
+  // There are nine Mondays from 15 September to 10 November.
+  (pile, missed) = [(the_same, 1), (overlapping, 2), (endless, 9), (one_each, 7)][each(0..4)]
   test_db.run(main, database.Migrations.steps, inserts: [school, pile], () => {
-    _ = add_assessment("September", dated("09-07", "09-11"))
-    _ = add_assessment("October", dated("10-19", "10-23"))
+    add_assessments()
     for kind in ["teachers", "pupils"] { expect report(kind).status() == 200 }
 
     reply = report("untaught")
@@ -689,15 +697,6 @@ test "the reports, and who has each score, agree with a plain model of a random 
 
 // ## Access and faults
 
-// Assessments belong to the whole district, so they're added before any school.
-fn with_assessments(scene: fn()) {
-  with_server(() => {
-    _ = add_assessment("September", dated("09-07", "09-11"))
-    _ = add_assessment("October", dated("10-19", "10-23"))
-    scene()
-  })
-}
-
 // A school with one of every record.
 fn set_up_school(name: Str) -> Customer {
   (school, teacher, substitute) = (add_school(name), add_teacher(name), add_teacher("{name} 2"))
@@ -714,8 +713,8 @@ fn set_up_school(name: Str) -> Customer {
   _ = school.redate("/assignments/{assignment}", days)
   cover = school.cover(assignment, substitute, "'period':1,{days}")
   _ = school.redate("/covers/{cover.int_at("id")}", days)
-  expect score(teacher.client, 1, pupil, "2026-09-07", "40").status() == 204
-  expect score(teacher.client, 2, pupil, "2026-10-19", "52").status() == 204
+  expect score(teacher.client, 1, pupil, "2025-09-08", "40").status() == 204
+  expect score(teacher.client, 2, pupil, "2025-11-17", "52").status() == 204
   for kind in ["teachers", "pupils", "untaught"] { _ = report(kind) }
 
   expect report("untaught", by: school.clerk).status() == 200
@@ -796,7 +795,7 @@ test "no request makes the server fail" (seed: FewSeeds) {
 test "a retry doesn't add a record twice, even if a reply is lost" {
   with_server(() => {
     clerk = add_school("Goris").clerk.with_header("idempotency-key", "k")
-    snow = "'reason':'Snow',{dated("12-20", "12-24")}"
+    snow = "'reason':'Snow',{dated("12-21", "12-25")}"
     _ = simulate(only: [:lost_reply], () => send(clerk, "/closures", snow))
     expect send(clerk, "/closures", snow).status() == 201
     expect adviser().get("/closures").int_at("items.size") == 1
@@ -815,9 +814,9 @@ fn set_up_neighbours() -> Neighbours {
   expect school.enrol(aram, hers, dated("09-01", "09-30")).status() == 201
   expect school.enrol(aram, his, dated("10-01")).status() == 201
 
-  assignment = school.assign(anna, hers, dated("09-07")).int_at("id")
-  expect school.assign(babken, hers, dated("09-01", "09-06")).status() == 201
-  expect school.cover(assignment, babken, dated("09-12", "09-12")).status() == 201
+  assignment = school.assign(anna, hers, dated("09-08")).int_at("id")
+  expect school.assign(babken, hers, dated("09-01", "09-07")).status() == 201
+  expect school.cover(assignment, babken, dated("09-13", "09-13")).status() == 201
   expect school.assign(babken, his).status() == 201
   Neighbours { aram, anna: anna.client, babken: babken.client, clerk: school.clerk }
 }
@@ -825,8 +824,8 @@ fn set_up_neighbours() -> Neighbours {
 // Tries to enter a first score on one of Anna's days and on each of Babken's, and then to delete
 // it.
 fn probe_score(client: TestClient, pupil: Int) -> List<(Int, Text)> {
-  days = ["09-09", "09-06", "09-12", "10-19"]
-  var replies = days.map(day => score(client, 1, pupil, "2026-{day}", "1"))
+  days = ["09-10", "09-07", "09-13", "11-17"]
+  var replies = days.map(day => score(client, 1, pupil, "2025-{day}", "1"))
   replies.push(delete_score(client, 1, pupil))
   replies.map(reply => (reply.status(), copy reply.body))
 }
@@ -843,7 +842,7 @@ test "a refusal is the same whether or not the pupil has a score" {
 
     without_score = probe_score(outsider, aram)
     expect without_score.map(reply => reply.0) == statuses
-    expect score(anna, 1, aram, "2026-09-09", "40").status() == 204
+    expect score(anna, 1, aram, "2025-09-10", "40").status() == 204
     expect probe_score(outsider, aram) == without_score
     expect list_scores(anna, 1).text_at("items.0.points") == "40.00"
   })
@@ -855,13 +854,13 @@ test "nobody else can tell whether a pupil has a score" {
   two_worlds.run(with_assessments, worlds => {
     Neighbours { aram, anna, babken, clerk } = set_up_neighbours()
     outsiders = [babken, clerk]
-    _ = worlds.secretly(anna, outsiders, () => score(anna, 1, aram, "2026-09-09", "40"))
+    _ = worlds.secretly(anna, outsiders, () => score(anna, 1, aram, "2025-09-10", "40"))
     worlds.also_get(["/reports/untaught?from=1&to=2"])
     for outsider in outsiders {
       _ = probe_score(outsider, aram)
 
       // This takes Aram off the list for the day of the score, which the search doesn't think of.
-      _ = redate(outsider, "/enrolments/1", dated("09-01", "09-08"))
+      _ = redate(outsider, "/enrolments/1", dated("09-01", "09-09"))
       _ = redate(outsider, "/enrolments/1", dated("09-01", "09-30"))
     }
   })
@@ -869,19 +868,17 @@ test "nobody else can tell whether a pupil has a score" {
 
 // ## Absent teachers and their substitutes
 
-fn in_2025(first: Str, last: Str? = none) -> Text { dated(first, last, year: 2025) }
-
 data Room { school: School, class: Int, assignment: Int, pupils: List<Int>, enrolments: List<Int> }
 
 // Adds a class with chess on Mondays in period 2. Its pupils score 30 on 8 September and `after` on
 // 17 November, and have ten lessons in between.
 fn add_room(school: School, teacher: Person, terms: Str, size: Size, after: Str) -> Room {
   class = school.add_class("{teacher.id}")
-  expect school.schedule(class, weekday: 1, period: 2, days: in_2025("09-01")).status() == 201
+  expect school.schedule(class, weekday: 1, period: 2, days: dated("09-01")).status() == 201
   assignment = school.assign(teacher, class, terms).int_at("id")
 
   pupils = List.filled_by(size, n => school.add_pupil("{class}-{n}"))
-  enrolments = pupils.map(id => school.enrol(id, class, in_2025("09-01")).int_at("id"))
+  enrolments = pupils.map(id => school.enrol(id, class, dated("09-01")).int_at("id"))
   for id in pupils {
     expect score(adviser(), 1, id, "2025-09-08", "30").status() == 204
     expect score(adviser(), 2, id, "2025-11-17", after).status() == 204
@@ -898,9 +895,8 @@ fn Room.cover(self, substitute: Person?, terms: Str) -> Int {
 data Autumn { anna: Person, sona: Person, room: Room }
 
 // Anna is assigned on these terms to a class of ten, who go from 30 to 60.
-fn set_up_autumn(terms: Str = in_2025("09-01")) -> Autumn {
-  _ = add_assessment("September", in_2025("09-08", "09-12"))
-  _ = add_assessment("November", in_2025("11-17", "11-21"))
+fn set_up_autumn(terms: Str = dated("09-01")) -> Autumn {
+  add_assessments()
   (anna, sona) = (add_teacher("Anna"), add_teacher("Sona"))
   room = add_room(add_school("Goris"), anna, terms, size: 10, after: "60")
   Autumn { anna, sona, room }
@@ -909,7 +905,7 @@ fn set_up_autumn(terms: Str = in_2025("09-01")) -> Autumn {
 test "a teacher on leave sees the substitute's scores, but can't change or delete them" {
   with_server(() => {
     Autumn { anna, sona, room } = set_up_autumn()
-    _ = room.cover(sona, in_2025("10-01"))
+    _ = room.cover(sona, dated("10-01"))
     aram = room.pupils[0]
 
     refusal = score(anna.client, 2, aram, "2025-11-17", "10")
@@ -927,7 +923,7 @@ test "a teacher on leave sees the substitute's scores, but can't change or delet
 test "a score can't be moved to or from a day when its teacher was away, with nobody standing in" {
   with_server(() => {
     Autumn { anna, room, .. } = set_up_autumn()
-    _ = room.cover(none, in_2025("11-17", "11-17"))
+    _ = room.cover(none, dated("11-17", "11-17"))
     aram = room.pupils[0]
     for day in ["2025-11-17", "2025-11-18"] {
       expect score(anna.client, 2, aram, day, "10").status() == 403
@@ -944,8 +940,8 @@ test "a score can't be moved to or from a day when its teacher was away, with no
 test "cover for one period takes the scores only from an assignment for that period" {
   (period, status) = each(("null", 204), ("2", 403))
   with_server(() => {
-    Autumn { anna, sona, room } = set_up_autumn("'period':{period},{in_2025("09-01")}")
-    _ = room.cover(sona, "'period':2,{in_2025("10-01")}")
+    Autumn { anna, sona, room } = set_up_autumn("'period':{period},{dated("09-01")}")
+    _ = room.cover(sona, "'period':2,{dated("10-01")}")
     expect score(anna.client, 2, room.pupils[0], "2025-11-17", "10").status() == status
   })
 }
@@ -965,8 +961,8 @@ test "an absent teacher keeps a class's scores only by other work in it on that 
   besides = each(Besides.all)
   period = each("null", "2")
   with_server(() => {
-    Autumn { anna, sona, room } = set_up_autumn("'period':2,{in_2025("09-01")}")
-    _ = room.cover(sona, "'period':{period},{in_2025("10-01")}")
+    Autumn { anna, sona, room } = set_up_autumn("'period':2,{dated("09-01")}")
+    _ = room.cover(sona, "'period':{period},{dated("10-01")}")
 
     (school, aram) = (room.school, room.pupils[0])
     class = if besides.is_here { room.class } else { school.add_class() }
@@ -975,12 +971,12 @@ test "an absent teacher keeps a class's scores only by other work in it on that 
       :standing_in | :stood_in_before | :other_cover => add_teacher("Gor")
     }
 
-    second = school.assign(teacher, class, "'period':3,{in_2025("09-01")}").int_at("id")
+    second = school.assign(teacher, class, "'period':3,{dated("09-01")}").int_at("id")
     if teacher.id != anna.id {
-      days = if besides is :stood_in_before { in_2025("10-01", "11-16") } else { in_2025("11-17") }
+      days = if besides is :stood_in_before { dated("10-01", "11-16") } else { dated("11-17") }
       expect school.cover(second, anna, days).status() == 201
     } else if besides is :assigned_away {
-      expect school.cover(second, none, in_2025("11-17", "11-17")).status() == 201
+      expect school.cover(second, none, dated("11-17", "11-17")).status() == 201
     }
 
     statuses = [
@@ -995,7 +991,7 @@ test "an absent teacher keeps a class's scores only by other work in it on that 
 test "one lesson in ten gives a substitute a share of each pupil, but no result" {
   with_server(() => {
     Autumn { anna, sona, room } = set_up_autumn()
-    _ = room.cover(sona, in_2025("10-06", "10-06"))
+    _ = room.cover(sona, dated("10-06", "10-06"))
     expect line_of(sona) == too_small(measured: 10, counted: 0, lessons: "10.00")
     expect line_of(anna) == reported(10, 10, "90.00", change: "30.00", credited: "270.00")
 
@@ -1009,10 +1005,10 @@ test "one lesson in ten gives a substitute a share of each pupil, but no result"
 test "exactly a fifth of a pupil's lessons counts, and two in eleven don't" {
   with_server(() => {
     Autumn { sona, room, .. } = set_up_autumn()
-    _ = room.cover(sona, in_2025("10-06", "10-13"))
+    _ = room.cover(sona, dated("10-06", "10-13"))
     expect line_of(sona) == reported(10, 10, "20.00", change: "30.00", credited: "60.00")
 
-    extra = room.school.schedule(room.class, weekday: 2, days: in_2025("10-21", "10-21"))
+    extra = room.school.schedule(room.class, weekday: 2, days: dated("10-21", "10-21"))
     expect extra.status() == 201
     expect line_of(sona) == too_small(measured: 10, counted: 0, lessons: "20.00")
   })
@@ -1021,9 +1017,9 @@ test "exactly a fifth of a pupil's lessons counts, and two in eleven don't" {
 test "a result that's given includes the pupils who don't count" {
   with_server(() => {
     (Autumn { sona, room, .. }, gor) = (set_up_autumn(), add_teacher("Gor"))
-    _ = room.cover(sona, in_2025("10-06", "10-13"))
-    his = add_room(room.school, gor, in_2025("09-01"), size: 1, after: "39")
-    _ = his.cover(sona, in_2025("10-20", "10-20"))
+    _ = room.cover(sona, dated("10-06", "10-13"))
+    his = add_room(room.school, gor, dated("09-01"), size: 1, after: "39")
+    _ = his.cover(sona, dated("10-20", "10-20"))
 
     expect line_of(sona) == reported(11, 10, "21.00", change: "29.00", credited: "60.90")
     expect line_of(gor) == too_small(measured: 1, counted: 1, lessons: "9.00")
@@ -1033,11 +1029,11 @@ test "a result that's given includes the pupils who don't count" {
 test "a lesson taught with a colleague is half a lesson toward the fifth" {
   with_server(() => {
     Autumn { sona, room, .. } = set_up_autumn()
-    expect room.school.assign(add_teacher("Gor"), room.class, in_2025("09-01")).status() == 201
-    id = room.cover(sona, in_2025("10-06", "10-20"))
+    expect room.school.assign(add_teacher("Gor"), room.class, dated("09-01")).status() == 201
+    id = room.cover(sona, dated("10-06", "10-20"))
     expect line_of(sona) == too_small(measured: 10, counted: 0, lessons: "15.00")
 
-    _ = room.school.redate("/covers/{id}", in_2025("10-06", "10-27"))
+    _ = room.school.redate("/covers/{id}", dated("10-06", "10-27"))
     expect line_of(sona) == reported(10, 10, "20.00", change: "30.00", credited: "60.00")
   })
 }
@@ -1046,15 +1042,15 @@ test "lessons that had no teacher count against a substitute's fifth" {
   with_server(() => {
     Autumn { sona, room, .. } = set_up_autumn()
     (away, hers) =
-      (room.cover(none, in_2025("09-08", "11-03")), room.cover(sona, in_2025("11-10", "11-10")))
+      (room.cover(none, dated("09-08", "11-03")), room.cover(sona, dated("11-10", "11-10")))
     expect line_of(sona) == too_small(measured: 10, counted: 0, lessons: "10.00")
     for at in 0..10 {
       expect rows_at(report("pupils"), "items.{at}.shares", ["teacher_id", "points"])
         == ["{sona.id} 30.00"]
     }
 
-    expect room.school.redate("/covers/{away}", in_2025("09-08", "10-27")) == 204
-    expect room.school.redate("/covers/{hers}", in_2025("11-03", "11-10")) == 204
+    expect room.school.redate("/covers/{away}", dated("09-08", "10-27")) == 204
+    expect room.school.redate("/covers/{hers}", dated("11-03", "11-10")) == 204
     expect line_of(sona) == reported(10, 10, "20.00", change: "30.00", credited: "300.00")
   })
 }
@@ -1062,12 +1058,12 @@ test "lessons that had no teacher count against a substitute's fifth" {
 test "closed lessons don't count against the fifth, even if they had no teacher" {
   with_server(() => {
     Autumn { sona, room, .. } = set_up_autumn()
-    _ = room.cover(none, in_2025("09-08", "11-03"))
-    _ = room.cover(sona, in_2025("11-10", "11-10"))
-    id = room.school.close(in_2025("09-08", "10-06"))
+    _ = room.cover(none, dated("09-08", "11-03"))
+    _ = room.cover(sona, dated("11-10", "11-10"))
+    id = room.school.close(dated("09-08", "10-06"))
     expect line_of(sona) == reported(10, 10, "10.00", change: "30.00", credited: "300.00")
 
-    expect room.school.redate("/closures/{id}", in_2025("09-08", "09-29")) == 204
+    expect room.school.redate("/closures/{id}", dated("09-08", "09-29")) == 204
     expect line_of(sona) == too_small(measured: 10, counted: 0, lessons: "10.00")
   })
 }
@@ -1083,23 +1079,23 @@ test "an absence stays within its enrolment, whichever of them changes" {
   with_server(() => {
     room = set_up_autumn().room
     (school, enrolment) = (room.school, room.enrolments[0])
-    absence = "/absences/{room.mark_aram_absent(in_2025("10-06", "10-20"))}"
+    absence = "/absences/{room.mark_aram_absent(dated("10-06", "10-20"))}"
     listing = "/enrolments/{enrolment}"
 
-    expect school.redate(listing, in_2025("09-01", "10-13")) == 409
-    expect school.redate(listing, in_2025("10-07")) == 409
+    expect school.redate(listing, dated("09-01", "10-13")) == 409
+    expect school.redate(listing, dated("10-07")) == 409
     refusal = school.clerk.delete(listing)
     expect (refusal.status(), refusal.text_at("code")) == (409, "enrolment_has_absences")
 
-    expect school.redate(absence, in_2025("10-06", "10-13")) == 204
-    expect school.redate(listing, in_2025("09-01", "10-13")) == 204
-    for days in [in_2025("10-14", "10-14"), in_2025("08-31", "09-01"), in_2025("10-14")] {
+    expect school.redate(absence, dated("10-06", "10-13")) == 204
+    expect school.redate(listing, dated("09-01", "10-13")) == 204
+    for days in [dated("10-14", "10-14"), dated("08-31", "09-01"), dated("10-14")] {
       expect school.mark_absent(enrolment, days).status() == 409
       expect school.redate(absence, days) == 409
     }
 
-    expect school.redate(absence, in_2025("10-06")) == 409
-    expect school.redate(absence, in_2025("09-01", "10-13")) == 204
+    expect school.redate(absence, dated("10-06")) == 409
+    expect school.redate(absence, dated("09-01", "10-13")) == 204
     expect school.clerk.delete(absence).status() == 204
     expect school.clerk.delete(listing).status() == 204
   })
@@ -1110,8 +1106,8 @@ test "two absences share a day only if they name different periods" {
   with_server(() => {
     room = set_up_autumn().room
     (school, enrolment) = (room.school, room.enrolments[0])
-    _ = room.mark_aram_absent("'period':{first},{in_2025("10-06", "10-13")}")
-    terms = "'period':{second},{in_2025("10-13", "10-20")}"
+    _ = room.mark_aram_absent("'period':{first},{dated("10-06", "10-13")}")
+    terms = "'period':{second},{dated("10-13", "10-20")}"
     may_share = first == "2" and second == "3"
 
     added = school.mark_absent(enrolment, terms)
@@ -1121,8 +1117,8 @@ test "two absences share a day only if they name different periods" {
       expect (added.status(), added.text_at("code")) == (409, "already_absent")
     }
 
-    later = room.mark_aram_absent("'period':{second},{in_2025("10-14")}")
-    expect school.redate("/absences/{later}", in_2025("10-13")) == if may_share { 204 } else { 409 }
+    later = room.mark_aram_absent("'period':{second},{dated("10-14")}")
+    expect school.redate("/absences/{later}", dated("10-13")) == if may_share { 204 } else { 409 }
     expect school.mark_absent(room.enrolments[1], terms).status() == 201
   })
 }
@@ -1130,13 +1126,8 @@ test "two absences share a day only if they name different periods" {
 test "an absence with impossible days, period or enrolment is refused" {
   with_server(() => {
     room = set_up_autumn().room
-    day = in_2025("10-06", "10-06")
-    for terms in [
-      in_2025("10-07", "10-06"),
-      "'period':0,{day}",
-      "'period':13,{day}",
-      "'period':2",
-    ] {
+    day = dated("10-06", "10-06")
+    for terms in [dated("10-07", "10-06"), "'period':0,{day}", "'period':13,{day}", "'period':2"] {
       expect room.school.mark_absent(room.enrolments[0], terms).status() == 400
     }
 
@@ -1148,19 +1139,19 @@ test "an absence with impossible days, period or enrolment is refused" {
 test "only the school's clerk writes an absence" {
   with_server(() => {
     Autumn { anna, room, .. } = set_up_autumn()
-    path = "/absences/{room.mark_aram_absent(in_2025("10-06", "10-06"))}"
+    path = "/absences/{room.mark_aram_absent(dated("10-06", "10-06"))}"
     for (client, status) in [
       (add_school("Sisian").clerk, 404),
       (anna.client, 403),
       (adviser(), 403),
     ] {
       // A clash with the first absence would give it away.
-      for days in [in_2025("10-06"), in_2025("10-20")] {
+      for days in [dated("10-06"), dated("10-20")] {
         expect send(client, "/absences", "'enrolment_id':{room.enrolments[0]},{days}").status()
           == status
       }
 
-      expect redate(client, path, in_2025("10-20")).status() == status
+      expect redate(client, path, dated("10-20")).status() == status
       expect client.delete(path).status() == status
     }
   })
@@ -1173,7 +1164,7 @@ test "an absence can't slip in while its enrolment is ended or deleted, or besid
     enrolment = school.enrol(school.add_pupil("Aram"), school.add_class()).int_at("id")
     statuses = simulate(only: [], () => tasks.map_index(2, i => {
       if i == 0 or rival == "twin" {
-        return school.mark_absent(enrolment, dated("10-05")).status()
+        return school.mark_absent(enrolment, dated("10-06")).status()
       }
 
       if rival == "end" {
@@ -1197,7 +1188,7 @@ test "a retry of an absence gets its id, and no clash with itself" {
     school = add_school("Goris")
     enrolment = school.enrol(school.add_pupil("Aram"), school.add_class()).int_at("id")
     clerk = school.clerk.with_header("idempotency-key", "k")
-    absence = "'enrolment_id':{enrolment},{dated("10-05")}"
+    absence = "'enrolment_id':{enrolment},{dated("10-06")}"
     _ = simulate(only: [:lost_reply], () => send(clerk, "/absences", absence))
     expect school.clerk.delete("/absences/{add(clerk, "/absences", absence)}").status() == 204
     expect school.clerk.delete("/enrolments/{enrolment}").status() == 204
@@ -1209,11 +1200,11 @@ test "an enrolment that was stored before absences can have one" {
     insert into school (name) values ('Goris');
     insert into class (school_id, name) values (1, '2A');
     insert into pupil (number, name) values ('1', 'Aram');
-    insert into enrolment (class_id, pupil_id, first_day) values (1, 1, '2026-09-01')
+    insert into enrolment (class_id, pupil_id, first_day) values (1, 1, '2025-09-01')
     """
   test_db.run(main, database.Migrations.steps[..20], inserts: [stored], () => {
     school = School { id: 1, clerk: clients.add_clerk("Karine", 1) }
-    expect school.mark_absent(1, dated("10-05")).status() == 201
+    expect school.mark_absent(1, dated("10-06")).status() == 201
     expect school.redate("/enrolments/1", dated("09-01", "09-30")) == 409
   })
 }
@@ -1221,10 +1212,10 @@ test "an enrolment that was stored before absences can have one" {
 test "a teacher lists the absences that include a day when they had the class" {
   with_server(() => {
     (Autumn { anna, sona, room }, gor) = (set_up_autumn(), add_teacher("Gor"))
-    _ = room.cover(sona, in_2025("10-06", "10-06"))
-    expect room.school.assign(gor, room.school.add_class(), in_2025("09-01")).status() == 201
-    first = room.mark_aram_absent(in_2025("10-06", "10-06"))
-    second = room.mark_aram_absent(in_2025("10-20", "10-20"))
+    _ = room.cover(sona, dated("10-06", "10-06"))
+    expect room.school.assign(gor, room.school.add_class(), dated("09-01")).status() == 201
+    first = room.mark_aram_absent(dated("10-06", "10-06"))
+    second = room.mark_aram_absent(dated("10-20", "10-20"))
 
     for client in [adviser(), room.school.clerk, anna.client] {
       expect ids_listed(client, "/absences") == [first, second]
@@ -1236,10 +1227,10 @@ test "a teacher lists the absences that include a day when they had the class" {
     }
 
     for (days, is_seen) in [
-      (in_2025("10-01", "10-05"), false),
-      (in_2025("10-01", "10-06"), true),
-      (in_2025("10-06", "10-19"), true),
-      (in_2025("10-07", "10-19"), false),
+      (dated("10-01", "10-05"), false),
+      (dated("10-01", "10-06"), true),
+      (dated("10-06", "10-19"), true),
+      (dated("10-07", "10-19"), false),
     ] {
       expect room.school.redate("/absences/{first}", days) == 204
       expect ids_listed(sona.client, "/absences").has(first) == is_seen
@@ -1250,16 +1241,16 @@ test "a teacher lists the absences that include a day when they had the class" {
 test "absences are listed in pages, by class, pupil and day" {
   with_server(() => {
     room = set_up_autumn().room
-    other = add_room(room.school, add_teacher("Gor"), in_2025("09-01"), size: 1, after: "60")
-    arams = room.mark_aram_absent(in_2025("10-06"))
-    nares = room.school.mark_absent(room.enrolments[1], "'period':2,{in_2025("10-01", "10-06")}")
+    other = add_room(room.school, add_teacher("Gor"), dated("09-01"), size: 1, after: "60")
+    arams = room.mark_aram_absent(dated("10-06"))
+    nares = room.school.mark_absent(room.enrolments[1], "'period':2,{dated("10-01", "10-06")}")
       .int_at("id")
-    elsewhere = other.mark_aram_absent(in_2025("10-07", "10-07"))
+    elsewhere = other.mark_aram_absent(dated("10-07", "10-07"))
 
     first = adviser().get("/absences?limit=2")
     expect first.json_at("items.0") == body(
       "'id':{arams},'enrolment_id':{room.enrolments[0]},'class_id':{room.class},"
-        + "'pupil_id':{room.pupils[0]},'period':null,{in_2025("10-06")},'last_day':null"
+        + "'pupil_id':{room.pupils[0]},'period':null,{dated("10-06")},'last_day':null"
     )
     expect (first.int_at("items.1.period"), first.text_at("items.1.last_day")) == (2, "2025-10-06")
 
@@ -1274,8 +1265,8 @@ test "absences are listed in pages, by class, pupil and day" {
 test "a substitute gets no credit for a pupil who was ill throughout her cover" {
   with_server(() => {
     Autumn { anna, sona, room } = set_up_autumn()
-    _ = room.cover(sona, in_2025("10-06", "10-20"))
-    id = room.mark_aram_absent(in_2025("10-04", "10-21"))
+    _ = room.cover(sona, dated("10-06", "10-20"))
+    id = room.mark_aram_absent(dated("10-04", "10-21"))
 
     expect arams_shares() == ["{anna.id} 7.00 30.00"]
     expect arams_stretches() == ["absent 2025-10-06 2025-10-20 3"]
@@ -1294,11 +1285,11 @@ test "a pupil who stopped coming weighs by the lessons that they had, and counts
   with_server(() => {
     Autumn { anna, room, .. } = set_up_autumn()
     expect score(adviser(), 2, room.pupils[0], "2025-11-17", "30").status() == 204
-    id = room.mark_aram_absent(in_2025("09-22"))
+    id = room.mark_aram_absent(dated("09-22"))
     expect line_of(anna)
       == reported(10, 10, "92.00", change: "29.35", credited: "270.00", absent: "8.00")
 
-    expect room.school.redate("/absences/{id}", in_2025("09-15")) == 204
+    expect room.school.redate("/absences/{id}", dated("09-15")) == 204
     expect line_of(anna) == too_small(measured: 10, counted: 9, lessons: "91.00", absent: "9.00")
   })
 }
@@ -1306,13 +1297,13 @@ test "a pupil who stopped coming weighs by the lessons that they had, and counts
 test "a pupil who never came is no teacher's, and a teacher of only such pupils still has a line" {
   with_server(() => {
     Autumn { anna, room, .. } = set_up_autumn()
-    _ = room.mark_aram_absent(in_2025("09-01"))
+    _ = room.mark_aram_absent(dated("09-01"))
     expect report("pupils").text_at("items.0.status") == "measured"
     expect arams_shares() == ["null 0.00 30.00"]
     expect line_of(anna) == too_small(measured: 9, counted: 9, lessons: "90.00", absent: "10.00")
 
     for id in room.enrolments[1..] {
-      expect room.school.mark_absent(id, in_2025("09-01")).status() == 201
+      expect room.school.mark_absent(id, dated("09-01")).status() == 201
     }
 
     expect line_of(anna) == too_small(measured: 0, counted: 0, lessons: "0.00", absent: "100.00")
@@ -1322,9 +1313,9 @@ test "a pupil who never came is no teacher's, and a teacher of only such pupils 
 test "a closure and a missing teacher keep their reasons within an absence" {
   with_server(() => {
     Autumn { anna, room, .. } = set_up_autumn()
-    _ = room.mark_aram_absent(in_2025("10-06", "10-27"))
-    _ = room.school.close("'class_id':{room.class},{in_2025("10-13", "10-13")}")
-    _ = room.cover(none, in_2025("10-20", "10-20"))
+    _ = room.mark_aram_absent(dated("10-06", "10-27"))
+    _ = room.school.close("'class_id':{room.class},{dated("10-13", "10-13")}")
+    _ = room.cover(none, dated("10-20", "10-20"))
 
     expect arams_stretches() == [
       "absent 2025-10-06 2025-10-06 1",
@@ -1342,9 +1333,9 @@ test "a closure and a missing teacher keep their reasons within an absence" {
 test "an absence from one period leaves the pupil the day's other lesson" {
   with_server(() => {
     (Autumn { anna, room, .. }, gor) = (set_up_autumn(), add_teacher("Gor"))
-    (school, day) = (room.school, in_2025("10-06", "10-06"))
+    (school, day) = (room.school, dated("10-06", "10-06"))
     expect school.schedule(room.class, weekday: 1, period: 3, days: day).status() == 201
-    expect school.assign(gor, room.class, "'period':3,{in_2025("09-01")}").status() == 201
+    expect school.assign(gor, room.class, "'period':3,{dated("09-01")}").status() == 201
     _ = room.mark_aram_absent("'period':3,{day}")
 
     expect arams_shares() == ["{anna.id} 10.00 30.00"]
@@ -1359,10 +1350,10 @@ test "an absence from one period leaves the pupil the day's other lesson" {
 test "an absence ends with its enrolment, and doesn't follow the pupil to another class" {
   with_server(() => {
     (Autumn { anna, room, .. }, gor) = (set_up_autumn(), add_teacher("Gor"))
-    _ = room.mark_aram_absent(in_2025("10-06", "10-13"))
-    expect room.school.redate("/enrolments/{room.enrolments[0]}", in_2025("09-01", "10-13")) == 204
-    his = add_room(room.school, gor, in_2025("09-01"), size: 0, after: "60")
-    expect room.school.enrol(room.pupils[0], his.class, in_2025("10-14")).status() == 201
+    _ = room.mark_aram_absent(dated("10-06", "10-13"))
+    expect room.school.redate("/enrolments/{room.enrolments[0]}", dated("09-01", "10-13")) == 204
+    his = add_room(room.school, gor, dated("09-01"), size: 0, after: "60")
+    expect room.school.enrol(room.pupils[0], his.class, dated("10-14")).status() == 201
 
     expect arams_shares() == ["{anna.id} 4.00 15.00", "{gor.id} 4.00 15.00"]
   })
@@ -1373,8 +1364,8 @@ test "an absence from no lesson between the scores changes no report, and no rig
     Autumn { anna, room, .. } = set_up_autumn()
     asked = [("teachers", ""), ("pupils", ""), ("untaught", ""), ("untaught", "&reason=absent")]
     before = asked.map(((name, query)) => report(name, query).body)
-    _ = room.mark_aram_absent(in_2025("10-07", "10-10"))
-    _ = room.mark_aram_absent(in_2025("11-17", "11-17"))
+    _ = room.mark_aram_absent(dated("10-07", "10-10"))
+    _ = room.mark_aram_absent(dated("11-17", "11-17"))
 
     expect asked.map(((name, query)) => report(name, query).body) == before
     expect score(anna.client, 2, room.pupils[0], "2025-11-17", "61").status() == 204
@@ -1388,7 +1379,7 @@ data TwoSchools { anna: Person, gor: Person, goris: Room, sisian: Room }
 // Each has a class of ten. Aram is the first pupil in Goris.
 fn set_up_two_schools() -> TwoSchools {
   (Autumn { anna, room, .. }, gor) = (set_up_autumn(), add_teacher("Gor"))
-  sisian = add_room(add_school("Sisian"), gor, in_2025("09-01"), size: 10, after: "60")
+  sisian = add_room(add_school("Sisian"), gor, dated("09-01"), size: 10, after: "60")
   TwoSchools { anna, gor, goris: room, sisian }
 }
 
@@ -1403,18 +1394,18 @@ fn stretch_line(reason: Str, days: Str, class: Int?, missed: Int, pupils: [Int])
 
 // A line that lists all of the class's first ten.
 fn Room.line(self, reason: Str, first: Str, last: Str, missed: Int) -> Text {
-  stretch_line(reason, in_2025(first, last), @class, missed, @pupils)
+  stretch_line(reason, dated(first, last), @class, missed, @pupils)
 }
 
 test "a clerk sees cover that has no substitute, until they fill one in" {
   with_server(() => {
     TwoSchools { gor, goris, sisian, .. } = set_up_two_schools()
-    cover = goris.cover(none, in_2025("10-06", "10-13"))
+    cover = goris.cover(none, dated("10-06", "10-13"))
     expect goris.untaught() == [goris.line("no_teacher", "10-06", "10-13", missed: 2)]
     expect sisian.untaught() == []
 
     expect goris.school.clerk.delete("/covers/{cover}").status() == 204
-    _ = goris.cover(gor, in_2025("10-06", "10-13"))
+    _ = goris.cover(gor, dated("10-06", "10-13"))
     expect goris.untaught() == []
   })
 }
@@ -1422,8 +1413,8 @@ test "a clerk sees cover that has no substitute, until they fill one in" {
 test "each clerk gets their own school's stretches, and the adviser gets both" {
   with_server(() => {
     TwoSchools { goris, sisian, .. } = set_up_two_schools()
-    _ = goris.cover(none, in_2025("10-06", "10-06"))
-    _ = sisian.school.close(in_2025("10-20", "10-20"))
+    _ = goris.cover(none, dated("10-06", "10-06"))
+    _ = sisian.school.close(dated("10-20", "10-20"))
 
     no_teacher = goris.line("no_teacher", "10-06", "10-06", missed: 1)
     closed = sisian.line("closed", "10-20", "10-20", missed: 1)
@@ -1436,11 +1427,11 @@ test "each clerk gets their own school's stretches, and the adviser gets both" {
 test "a clerk sees their pupils' absent stretches only by asking for them" {
   with_server(() => {
     TwoSchools { goris, sisian, .. } = set_up_two_schools()
-    _ = goris.mark_aram_absent(in_2025("10-06", "10-20"))
+    _ = goris.mark_aram_absent(dated("10-06", "10-20"))
 
     expect goris.untaught() == []
     expect goris.untaught("&reason=absent")
-      == [stretch_line("absent", in_2025("10-06", "10-20"), goris.class, 3, [goris.pupils[0]])]
+      == [stretch_line("absent", dated("10-06", "10-20"), goris.class, 3, [goris.pupils[0]])]
     expect sisian.untaught("&reason=absent") == []
   })
 }
@@ -1449,16 +1440,14 @@ test "a pupil who moves is listed by each school for what they missed there, and
   with_server(() => {
     TwoSchools { goris, sisian, .. } = set_up_two_schools()
     aram = goris.pupils[0]
-    expect goris.school.redate("/enrolments/{goris.enrolments[0]}", in_2025("09-01", "10-10"))
-      == 204
-    expect sisian.school.enrol(aram, sisian.class, in_2025("10-15")).status() == 201
-    _ = goris.school.close(in_2025("10-06", "10-06"))
-    _ = sisian.school.close(in_2025("10-20", "10-20"))
+    expect goris.school.redate("/enrolments/{goris.enrolments[0]}", dated("09-01", "10-10")) == 204
+    expect sisian.school.enrol(aram, sisian.class, dated("10-15")).status() == 201
+    _ = goris.school.close(dated("10-06", "10-06"))
+    _ = sisian.school.close(dated("10-20", "10-20"))
 
     before = goris.line("closed", "10-06", "10-06", missed: 1)
-    between = stretch_line("no_class", in_2025("10-11", "10-14"), none, 0, [aram])
-    after =
-      stretch_line("closed", in_2025("10-20", "10-20"), sisian.class, 1, sisian.pupils + [aram])
+    between = stretch_line("no_class", dated("10-11", "10-14"), none, 0, [aram])
+    after = stretch_line("closed", dated("10-20", "10-20"), sisian.class, 1, sisian.pupils + [aram])
     expect goris.untaught() == [before] and sisian.untaught() == [after]
     expect untaught_for(adviser()) == [before, between, after]
     expect goris.untaught("&reason=no_class") == [] and sisian.untaught("&reason=no_class") == []
@@ -1469,8 +1458,8 @@ test "a clerk sees a gap between two timetables" {
   with_server(() => {
     goris = set_up_two_schools().goris
     slot = goris.school.clerk.get("/slots?class_id={goris.class}").int_at("items.0.id")
-    expect goris.school.redate("/slots/{slot}", in_2025("09-01", "10-07")) == 204
-    expect goris.school.schedule(goris.class, 1, 2, in_2025("10-15")).status() == 201
+    expect goris.school.redate("/slots/{slot}", dated("09-01", "10-07")) == 204
+    expect goris.school.schedule(goris.class, 1, 2, dated("10-15")).status() == 201
 
     expect goris.untaught() == [goris.line("no_timetable", "10-08", "10-14", missed: 0)]
   })
@@ -1503,7 +1492,7 @@ test "a clerk's stretches don't show who has a score, or on which day" {
   with_server(() => {
     goris = set_up_two_schools().goris
     aram = goris.pupils[0]
-    _ = goris.cover(none, in_2025("09-01"))
+    _ = goris.cover(none, dated("09-01"))
     expect untaught_for(adviser()) == [goris.line("no_teacher", "09-08", "11-10", missed: 10)]
 
     // Each of these gives Aram a line of his own in the adviser's report.
@@ -1523,11 +1512,10 @@ test "a stay in another school parts a clerk's stretch only if a lesson was due 
   with_server(() => {
     TwoSchools { goris, sisian, .. } = set_up_two_schools()
     aram = goris.pupils[0]
-    expect goris.school.redate("/enrolments/{goris.enrolments[0]}", in_2025("09-01", "10-07"))
-      == 204
-    expect sisian.school.enrol(aram, sisian.class, in_2025("10-08", last_there)).status() == 201
-    expect goris.school.enrol(aram, goris.class, in_2025(back)).status() == 201
-    _ = goris.cover(none, in_2025("10-06", "10-20"))
+    expect goris.school.redate("/enrolments/{goris.enrolments[0]}", dated("09-01", "10-07")) == 204
+    expect sisian.school.enrol(aram, sisian.class, dated("10-08", last_there)).status() == 201
+    expect goris.school.enrol(aram, goris.class, dated(back)).status() == 201
+    _ = goris.cover(none, dated("10-06", "10-20"))
 
     expect goris.untaught().size == if last_there == "10-09" { 1 } else { 3 }
     expect goris.untaught() == untaught_for(adviser()) and sisian.untaught() == []
@@ -1559,7 +1547,7 @@ test "only the adviser locks and unlocks an assessment, and may do either twice"
 
 test "an assessment that was stored before locks is unlocked" {
   stored: Sql =
-    "insert into assessment (name, first_day, last_day) values ('May', '2026-05-18', '2026-05-22')"
+    "insert into assessment (name, first_day, last_day) values ('May', '2025-05-19', '2025-05-23')"
   test_db.run(main, database.Migrations.steps[..22], inserts: [stored], () => {
     expect locks() == ["May false"]
     expect lock(1) == 204 and locks() == ["May true"]
@@ -1571,7 +1559,7 @@ test "a teacher can't raise their result once the assessment is locked" {
     Autumn { anna, room, .. } = set_up_autumn()
     (aram, worst) = (room.pupils[0], List.filled_by(3, n => room.school.add_pupil("W{n}")))
     for id in worst {
-      expect room.school.enrol(id, room.class, in_2025("09-01")).status() == 201
+      expect room.school.enrol(id, room.class, dated("09-01")).status() == 201
       expect score(anna.client, 1, id, "2025-09-08", "30").status() == 204
       expect score(anna.client, 2, id, "2025-11-17", "20").status() == 204
     }
@@ -1626,7 +1614,7 @@ test "once a lock has been answered, a teacher's write that was under way isn't 
   is_delete = each(false, true)
   with_assessments(() => {
     Neighbours { aram, anna, .. } = set_up_neighbours()
-    expect score(anna, 1, aram, "2026-09-09", "40").status() == 204
+    expect score(anna, 1, aram, "2025-09-10", "40").status() == 204
     before = test_db.rows("select * from score")
 
     (reply, when_locked) = simulate(
@@ -1635,7 +1623,7 @@ test "once a lock has been answered, a teacher's write that was under way isn't 
         () => if is_delete {
           delete_score(anna, 1, aram)
         } else {
-          score(anna, 1, aram, "2026-09-09", "99")
+          score(anna, 1, aram, "2025-09-10", "99")
         },
         () => {
           expect lock(1) == 204
@@ -1652,7 +1640,7 @@ test "once a lock has been answered, a teacher's write that was under way isn't 
 // ## Cover for one period
 
 fn in_period(period: Int, first: Str, last: Str) -> Text {
-  "'period':{period},{in_2025(first, last)}"
+  "'period':{period},{dated(first, last)}"
 }
 
 test "cover for a period in which the class has no lesson is refused" {
@@ -1670,9 +1658,9 @@ test "cover for a period in which the class has no lesson is refused" {
     id = room.cover(sona, in_period(2, "10-06", "10-27"))
     earned = reported(10, 10, "40.00", change: "30.00", credited: "120.00")
     expect line_of(sona) == earned
-    expect room.school.redate("/covers/{id}", in_2025("10-07", "10-10")) == 409
+    expect room.school.redate("/covers/{id}", dated("10-07", "10-10")) == 409
     expect line_of(sona) == earned
-    expect room.school.cover(room.assignment, sona, in_2025("11-18", "11-19")).status() == 201
+    expect room.school.cover(room.assignment, sona, dated("11-18", "11-19")).status() == 201
   })
 }
 
@@ -1681,9 +1669,9 @@ test "cover needs a lesson on its assignment's weekday, even a closed one, and o
     (Autumn { sona, room, .. }, gor) = (set_up_autumn(), add_teacher("Gor"))
     school = room.school
     thursdays =
-      school.schedule(room.class, weekday: 4, period: 3, days: in_2025("09-01")).int_at("id")
-    mondays = school.assign(gor, room.class, "'weekday':1,{in_2025("09-01")}").int_at("id")
-    _ = school.close(in_2025("10-06", "10-12"))
+      school.schedule(room.class, weekday: 4, period: 3, days: dated("09-01")).int_at("id")
+    mondays = school.assign(gor, room.class, "'weekday':1,{dated("09-01")}").int_at("id")
+    _ = school.close(dated("10-06", "10-12"))
 
     week = in_period(3, "10-06", "10-12")
     expect school.cover(mondays, sona, week).status() == 409
@@ -1700,7 +1688,7 @@ test "cover for one period is taken exactly when a random timetable has a lesson
 
 test "cover that has no lesson and another fault is refused for that one, as it was" {
   with_server(() => {
-    Autumn { anna, sona, room } = set_up_autumn("'weekday':1,{in_2025("09-01", "12-31")}")
+    Autumn { anna, sona, room } = set_up_autumn("'weekday':1,{dated("09-01", "12-31")}")
     (school, id, no_lesson) = (room.school, room.assignment, in_period(3, "10-06", "10-27"))
     expect school.cover(id, anna, no_lesson).status() == 400
     expect add_school("Sisian").cover(id, sona, no_lesson).status() == 404
@@ -1709,7 +1697,7 @@ test "cover that has no lesson and another fault is refused for that one, as it 
     expect school.cover(id, sona, in_period(3, "08-25", "09-01")).text_at("error")
       == "cover has to be within the days of its assignment"
 
-    _ = room.cover(none, in_2025("10-06", "10-06"))
+    _ = room.cover(none, dated("10-06", "10-06"))
     expect school.cover(id, sona, no_lesson).text_at("code") == "already_covered"
   })
 }
@@ -1724,8 +1712,8 @@ test "stored cover that has no lesson doesn't stop an upgrade, and is checked on
     """
   test_db.run(main, database.Migrations.steps[..22], inserts: [stored], () => {
     school = School { id: 1, clerk: clients.add_clerk("Karine", 1) }
-    expect school.redate("/assignments/1", in_2025("09-02")) == 204
-    expect school.redate("/covers/1", in_2025("10-13")) == 409
+    expect school.redate("/assignments/1", dated("09-02")) == 204
+    expect school.redate("/covers/1", dated("10-13")) == 409
     expect school.clerk.delete("/covers/1").status() == 204
   })
 }

@@ -25,7 +25,24 @@ with scenarios
 with Keys, KeyChecks =
   FakeKeys.with_keys([("DATABASE_URL", "".bytes), ("ADMIN_TOKEN", admin_token.bytes)])
 
-fn with_server(scene: fn()) { test_db.run(main, database.Migrations.steps, scene) }
+fn with_server(scene: fn()) { with_rows([], scene) }
+
+// The database starts with what these statements insert.
+fn with_rows(inserts: [Sql], scene: fn()) {
+  test_db.run(main, database.Migrations.steps, inserts: inserts, scene)
+}
+
+// The upgrades that stored rows have to survive, and how many migrations came before each.
+table Upgrade             | steps_before: Size {
+  weekday_checks          | 16  // It begins with "slot_has_weekday".
+  pupils_absences         | 20  // It begins with "create_absence".
+  locks_and_period_checks | 22  // It begins with "add_assessment_locked".
+}
+
+// The server starts on a database from before this upgrade, which holds what `stored` inserts.
+fn with_upgrade(upgrade: Upgrade, stored: Sql, scene: fn()) {
+  test_db.run(main, database.Migrations.steps[..upgrade.steps_before], inserts: [stored], scene)
+}
 
 // September's has the id 1, and November's 2. Each runs from a Monday to a Friday, and ten Mondays
 // lie between their first days, counting the first.
@@ -353,7 +370,7 @@ test "stored records that lack their weekday don't stop an upgrade, and can be c
       values (1, 2, 1, '2025-09-11', '2025-09-11');
     insert into cover (assignment_id, first_day, last_day) values (1, '2025-09-11', '2025-09-11')
     """
-  test_db.run(main, database.Migrations.steps[..16], inserts: [stored], () => {
+  with_upgrade(:weekday_checks, stored, () => {
     clerk = clients.add_clerk("Karine", 1)
     expect redate(clerk, "/slots/1", dated("09-11", "09-14")).text_at("code") == "days_lack_weekday"
     for path in ["/slots", "/assignments", "/covers"] {
@@ -663,7 +680,7 @@ test "a school with thousands of classes and closures doesn't stop the district'
 
   // There are nine Mondays from 15 September to 10 November.
   (pile, missed) = [(the_same, 1), (overlapping, 2), (endless, 9), (one_each, 7)][each(0..4)]
-  test_db.run(main, database.Migrations.steps, inserts: [school, pile], () => {
+  with_rows([school, pile], () => {
     add_assessments()
     for kind in ["teachers", "pupils"] { expect report(kind).status() == 200 }
 
@@ -697,22 +714,28 @@ test "the reports, and who has each score, agree with a plain model of a random 
 
 // ## Access and faults
 
-// A school with one of every record.
+// The searches copy a request that has worked. Days that they make up seldom fit a record's weekday
+// or the records around it, so this corrects one to the days that it already has.
+fn show_a_correction(client: TestClient, path: Str, days: Str) {
+  expect redate(client, path, days).status() == 204
+}
+
+// A school with one of every record, for the searches to start from.
 fn set_up_school(name: Str) -> Customer {
   (school, teacher, substitute) = (add_school(name), add_teacher(name), add_teacher("{name} 2"))
   (class, pupil) = (school.add_class(name), school.add_pupil(name))
   days = dated("09-01", "12-31")
 
   absence = school.mark_absent(school.enrol(pupil, class, days).int_at("id"), "'period':2,{days}")
-  _ = school.redate("/absences/{absence.int_at("id")}", days)
+  show_a_correction(school.clerk, "/absences/{absence.int_at("id")}", days)
   slot = school.schedule(class, weekday: 1, days: days)
-  _ = school.redate("/slots/{slot.int_at("id")}", days)
+  show_a_correction(school.clerk, "/slots/{slot.int_at("id")}", days)
   _ = school.close("'class_id':{class},{days}", reason: name)
   _ = school.close(days, reason: name)
   assignment = school.assign(teacher, class, days).int_at("id")
-  _ = school.redate("/assignments/{assignment}", days)
+  show_a_correction(school.clerk, "/assignments/{assignment}", days)
   cover = school.cover(assignment, substitute, "'period':1,{days}")
-  _ = school.redate("/covers/{cover.int_at("id")}", days)
+  show_a_correction(school.clerk, "/covers/{cover.int_at("id")}", days)
   expect score(teacher.client, 1, pupil, "2025-09-08", "40").status() == 204
   expect score(teacher.client, 2, pupil, "2025-11-17", "52").status() == 204
   for kind in ["teachers", "pupils", "untaught"] { _ = report(kind) }
@@ -728,7 +751,7 @@ fn set_up_school(name: Str) -> Customer {
   spare_listing = school.enrol(pupil, class, dated("08-01", "08-02")).int_at("id")
   _ = school.clerk.delete("/enrolments/{spare_listing}")
   spare_days = "'first_day':'{2030 + school.id}-05-01','last_day':'{2030 + school.id}-05-02'"
-  _ = redate(adviser(), "/assessments/{add_assessment(name, spare_days)}", spare_days)
+  show_a_correction(adviser(), "/assessments/{add_assessment(name, spare_days)}", spare_days)
   _ = add(adviser(), "/accounts", "'name':'{name}','role':'adviser'")
 
   clerk = school.clerk
@@ -1202,7 +1225,7 @@ test "an enrolment that was stored before absences can have one" {
     insert into pupil (number, name) values ('1', 'Aram');
     insert into enrolment (class_id, pupil_id, first_day) values (1, 1, '2025-09-01')
     """
-  test_db.run(main, database.Migrations.steps[..20], inserts: [stored], () => {
+  with_upgrade(:pupils_absences, stored, () => {
     school = School { id: 1, clerk: clients.add_clerk("Karine", 1) }
     expect school.mark_absent(1, dated("10-06")).status() == 201
     expect school.redate("/enrolments/1", dated("09-01", "09-30")) == 409
@@ -1548,7 +1571,7 @@ test "only the adviser locks and unlocks an assessment, and may do either twice"
 test "an assessment that was stored before locks is unlocked" {
   stored: Sql =
     "insert into assessment (name, first_day, last_day) values ('May', '2025-05-19', '2025-05-23')"
-  test_db.run(main, database.Migrations.steps[..22], inserts: [stored], () => {
+  with_upgrade(:locks_and_period_checks, stored, () => {
     expect locks() == ["May false"]
     expect lock(1) == 204 and locks() == ["May true"]
   })
@@ -1710,7 +1733,7 @@ test "stored cover that has no lesson doesn't stop an upgrade, and is checked on
     insert into assignment (class_id, teacher_id, first_day) values (1, 2, '2025-09-01');
     insert into cover (assignment_id, period, first_day) values (1, 3, '2025-10-06')
     """
-  test_db.run(main, database.Migrations.steps[..22], inserts: [stored], () => {
+  with_upgrade(:locks_and_period_checks, stored, () => {
     school = School { id: 1, clerk: clients.add_clerk("Karine", 1) }
     expect school.redate("/assignments/1", dated("09-02")) == 204
     expect school.redate("/covers/1", dated("10-13")) == 409

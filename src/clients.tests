@@ -1,7 +1,6 @@
-// The people who call the server in main.tests.
+// The people who call the server in a scene, and the requests that they send.
 import server/scenarios { Reply, TestClient, as_user }
-
-pub const admin_token: Str = "the admin's token for tests"
+import ./main { admin_token }
 
 pub data Person { id: Int, client: TestClient }
 

@@ -1,17 +1,17 @@
 // These tests run the real server beside an empty database, on a simulated network and clock.
 import json
-import keys { FakeKeys }
 import sql
 import tasks
-import server/access_test { Customer }
 import server/db { Schema }
-import server/request_search
 import server/scenarios { Reply, TestClient, anonymous, wait }
 import server/test_db
-import server/two_worlds
 import ./clients {
-  Person, School, add, add_assessment, add_school, add_teacher, admin_token, adviser, body, dated,
-  delete_score, list_scores, lock, redate, report, score, send, unlock,
+  Person, School, add, add_assessment, add_school, add_teacher, adviser, body, dated, delete_score,
+  list_scores, lock, redate, report, score, send, unlock,
+}
+import ./fixtures {
+  Autumn, Neighbours, Room, add_assessments, add_room, set_up_autumn, set_up_neighbours,
+  with_assessments,
 }
 import ./random_district
 import ./replies {
@@ -19,44 +19,25 @@ import ./replies {
 }
 import ./shares
 
-with scenarios
+with main
 
-// The test database accepts any client, so its password is empty.
-with Keys, KeyChecks =
-  FakeKeys.with_keys([("DATABASE_URL", "".bytes), ("ADMIN_TOKEN", admin_token.bytes)])
-
-fn with_server(scene: fn()) { with_rows([], scene) }
+pub fn with_server(scene: fn()) { with_rows([], scene) }
 
 // The database starts with what these statements insert.
-fn with_rows(inserts: [Sql], scene: fn()) {
+pub fn with_rows(inserts: [Sql], scene: fn()) {
   test_db.run(main, database.Migrations.steps, inserts: inserts, scene)
 }
 
 // The upgrades that stored rows have to survive, and how many migrations came before each.
-table Upgrade             | steps_before: Size {
+pub table Upgrade         | steps_before: Size {
   weekday_checks          | 16  // It begins with "slot_has_weekday".
   pupils_absences         | 20  // It begins with "create_absence".
   locks_and_period_checks | 22  // It begins with "add_assessment_locked".
 }
 
 // The server starts on a database from before this upgrade, which holds what `stored` inserts.
-fn with_upgrade(upgrade: Upgrade, stored: Sql, scene: fn()) {
+pub fn with_upgrade(upgrade: Upgrade, stored: Sql, scene: fn()) {
   test_db.run(main, database.Migrations.steps[..upgrade.steps_before], inserts: [stored], scene)
-}
-
-// September's has the id 1, and November's 2. Each runs from a Monday to a Friday, and ten Mondays
-// lie between their first days, counting the first.
-fn add_assessments() {
-  _ = add_assessment("September", dated("09-08", "09-12"))
-  _ = add_assessment("November", dated("11-17", "11-21"))
-}
-
-// Assessments belong to the whole district, so they're added before any school.
-fn with_assessments(scene: fn()) {
-  with_server(() => {
-    add_assessments()
-    scene()
-  })
 }
 
 test "the adviser adds schools, and each has a name of its own" {
@@ -690,130 +671,7 @@ test "a school with thousands of classes and closures doesn't stop the district'
   })
 }
 
-test "the reports, and who has each score, agree with a plain model of a random district" {
-  set_time_limit(5m)
-  seed = each(0..20)
-  with_server(() => {
-    var (district, teachers, schools) = random_district.set_up(seed)
-    random_district.check_reports(district, schools)
-    random_district.check_adding_absences(edit district, schools, seed)
-    random_district.check_reports(district, schools)
-
-    // Teachers try the first assessment's scores while it's locked, and then while the second is.
-    expect [lock(1), lock(2)] == [204, 204]
-    district.is_first_locked = true
-    random_district.check_scores(edit district, teachers, seed)
-    expect unlock(1) == 204
-    district.is_first_locked = false
-    random_district.check_scores(edit district, teachers, seed)
-
-    random_district.check_reports(district, schools)
-    random_district.check_deleting_scores(district, schools)
-  })
-}
-
 // ## Access and faults
-
-// The searches copy a request that has worked. Days that they make up seldom fit a record's weekday
-// or the records around it, so this corrects one to the days that it already has.
-fn show_a_correction(client: TestClient, path: Str, days: Str) {
-  expect redate(client, path, days).status() == 204
-}
-
-// A school with one of every record, for the searches to start from.
-fn set_up_school(name: Str) -> Customer {
-  (school, teacher, substitute) = (add_school(name), add_teacher(name), add_teacher("{name} 2"))
-  (class, pupil) = (school.add_class(name), school.add_pupil(name))
-  days = dated("09-01", "12-31")
-
-  absence = school.mark_absent(school.enrol(pupil, class, days).int_at("id"), "'period':2,{days}")
-  show_a_correction(school.clerk, "/absences/{absence.int_at("id")}", days)
-  slot = school.schedule(class, weekday: 1, days: days)
-  show_a_correction(school.clerk, "/slots/{slot.int_at("id")}", days)
-  _ = school.close("'class_id':{class},{days}", reason: name)
-  _ = school.close(days, reason: name)
-  assignment = school.assign(teacher, class, days).int_at("id")
-  show_a_correction(school.clerk, "/assignments/{assignment}", days)
-  cover = school.cover(assignment, substitute, "'period':1,{days}")
-  show_a_correction(school.clerk, "/covers/{cover.int_at("id")}", days)
-  expect score(teacher.client, 1, pupil, "2025-09-08", "40").status() == 204
-  expect score(teacher.client, 2, pupil, "2025-11-17", "52").status() == 204
-  for kind in ["teachers", "pupils", "untaught"] { _ = report(kind) }
-
-  expect report("untaught", by: school.clerk).status() == 200
-
-  // This leaves the tests a lesson to add cover for.
-  _ = school.schedule(class, weekday: 1, period: 2, days: days)
-
-  // The tests copy these, as they can't make up days that are free.
-  spare = school.assign(substitute, class, dated("08-01", "08-02")).int_at("id")
-  _ = school.clerk.delete("/assignments/{spare}")
-  spare_listing = school.enrol(pupil, class, dated("08-01", "08-02")).int_at("id")
-  _ = school.clerk.delete("/enrolments/{spare_listing}")
-  spare_days = "'first_day':'{2030 + school.id}-05-01','last_day':'{2030 + school.id}-05-02'"
-  show_a_correction(adviser(), "/assessments/{add_assessment(name, spare_days)}", spare_days)
-  _ = add(adviser(), "/accounts", "'name':'{name}','role':'adviser'")
-
-  clerk = school.clerk
-  Customer {
-    people: [clerk, teacher.client],
-    staff: [adviser()],
-    staff_only: [
-      "/accounts/*",
-      "/reports/teachers",
-      "/reports/pupils",
-      "POST /schools",
-      "PUT /schools/:id",
-      "POST /assessments",
-      "PUT /assessments/:id/days",
-      "DELETE /assessments/:id",
-      "/assessments/:id/lock",
-    ],
-    refused: [
-      (clerk, "/assessments/:id/scores/*"),
-      (teacher.client, "/reports/*"),
-      (teacher.client, "POST PUT DELETE /* except /assessments/:id/scores/*"),
-    ],
-    never_changes: [([clerk], "select * from score")],
-  }
-}
-
-// This finds each route by itself, and fails if one school's people can see or change another's
-// records. The exceptions are what README.md says is open to the whole district.
-test "each route keeps schools apart" {
-  set_time_limit(10m)
-  access_test.run(
-    with_assessments,
-    set_up_school,
-    [
-      :shared("GET /schools"),
-      :shared("GET /teachers"),
-      :shared("GET /classes"),
-      :shared("GET /slots"),
-      :shared("GET /closures"),
-      :shared("GET /assignments"),
-      :shared("GET /covers"),
-      :shared("GET /assessments"),
-      :shared("GET /pupils"),
-      :shared_input("GET /assessments/:id/scores", "id"),
-      :shared_input("GET /reports/untaught", "from"),
-      :shared_input("GET /reports/untaught", "to"),
-      :shared_input("POST /enrolments", "pupil_id"),
-      :shared_input("POST /assignments", "teacher_id"),
-      :shared_input("POST /covers", "substitute_id"),
-      :untested("POST /pupils"),  // A number can't be sent twice, so a scene tests this route.
-    ],
-    read_rows: test_db.rows,
-  )
-}
-
-// Each seed sends thousands of requests, and all 128 would take most of an hour.
-type FewSeeds = request_search.Seed where it < 4
-
-test "no request makes the server fail" (seed: FewSeeds) {
-  set_time_limit(10m)
-  request_search.run(with_assessments, seed, set_up_school)
-}
 
 test "a retry doesn't add a record twice, even if a reply is lost" {
   with_server(() => {
@@ -825,105 +683,7 @@ test "a retry doesn't add a record twice, even if a reply is lost" {
   })
 }
 
-// ## Private scores
-
-data Neighbours { aram: Int, anna: TestClient, babken: TestClient, clerk: TestClient }
-
-// Anna has Aram during the first assessment, while Babken has another class. Babken has him on the
-// day before it, as a substitute on the day after it, and again once he transfers in October.
-fn set_up_neighbours() -> Neighbours {
-  (school, anna, babken) = (add_school("Goris"), add_teacher("Anna"), add_teacher("Babken"))
-  (hers, his, aram) = (school.add_class("2A"), school.add_class("2B"), school.add_pupil("Aram"))
-  expect school.enrol(aram, hers, dated("09-01", "09-30")).status() == 201
-  expect school.enrol(aram, his, dated("10-01")).status() == 201
-
-  assignment = school.assign(anna, hers, dated("09-08")).int_at("id")
-  expect school.assign(babken, hers, dated("09-01", "09-07")).status() == 201
-  expect school.cover(assignment, babken, dated("09-13", "09-13")).status() == 201
-  expect school.assign(babken, his).status() == 201
-  Neighbours { aram, anna: anna.client, babken: babken.client, clerk: school.clerk }
-}
-
-// Tries to enter a first score on one of Anna's days and on each of Babken's, and then to delete
-// it.
-fn probe_score(client: TestClient, pupil: Int) -> List<(Int, Text)> {
-  days = ["09-10", "09-07", "09-13", "11-17"]
-  var replies = days.map(day => score(client, 1, pupil, "2025-{day}", "1"))
-  replies.push(delete_score(client, 1, pupil))
-  replies.map(reply => (reply.status(), copy reply.body))
-}
-
-test "a refusal is the same whether or not the pupil has a score" {
-  who = each(0..3)
-  with_assessments(() => {
-    Neighbours { aram, anna, babken, clerk } = set_up_neighbours()
-    (outsider, statuses) = [
-      (babken, [403, 409, 409, 409, 404]),
-      (add_teacher("Stranger").client, [403, 403, 403, 403, 404]),
-      (clerk, [403, 403, 403, 403, 403]),
-    ][who]
-
-    without_score = probe_score(outsider, aram)
-    expect without_score.map(reply => reply.0) == statuses
-    expect score(anna, 1, aram, "2025-09-10", "40").status() == 204
-    expect probe_score(outsider, aram) == without_score
-    expect list_scores(anna, 1).text_at("items.0.points") == "40.00"
-  })
-}
-
-// This also tries every other route, including any that's added later.
-test "nobody else can tell whether a pupil has a score" {
-  set_time_limit(10m)
-  two_worlds.run(with_assessments, worlds => {
-    Neighbours { aram, anna, babken, clerk } = set_up_neighbours()
-    outsiders = [babken, clerk]
-    _ = worlds.secretly(anna, outsiders, () => score(anna, 1, aram, "2025-09-10", "40"))
-    worlds.also_get(["/reports/untaught?from=1&to=2"])
-    for outsider in outsiders {
-      _ = probe_score(outsider, aram)
-
-      // This takes Aram off the list for the day of the score, which the search doesn't think of.
-      _ = redate(outsider, "/enrolments/1", dated("09-01", "09-09"))
-      _ = redate(outsider, "/enrolments/1", dated("09-01", "09-30"))
-    }
-  })
-}
-
 // ## Absent teachers and their substitutes
-
-data Room { school: School, class: Int, assignment: Int, pupils: List<Int>, enrolments: List<Int> }
-
-// Adds a class with chess on Mondays in period 2. Its pupils score 30 on 8 September and `after` on
-// 17 November, and have ten lessons in between.
-fn add_room(school: School, teacher: Person, terms: Str, size: Size, after: Str) -> Room {
-  class = school.add_class("{teacher.id}")
-  expect school.schedule(class, weekday: 1, period: 2, days: dated("09-01")).status() == 201
-  assignment = school.assign(teacher, class, terms).int_at("id")
-
-  pupils = List.filled_by(size, n => school.add_pupil("{class}-{n}"))
-  enrolments = pupils.map(id => school.enrol(id, class, dated("09-01")).int_at("id"))
-  for id in pupils {
-    expect score(adviser(), 1, id, "2025-09-08", "30").status() == 204
-    expect score(adviser(), 2, id, "2025-11-17", after).status() == 204
-  }
-
-  Room { school, class, assignment, pupils, enrolments }
-}
-
-// Returns the cover's id.
-fn Room.cover(self, substitute: Person?, terms: Str) -> Int {
-  @school.cover(@assignment, substitute, terms).int_at("id")
-}
-
-data Autumn { anna: Person, sona: Person, room: Room }
-
-// Anna is assigned on these terms to a class of ten, who go from 30 to 60.
-fn set_up_autumn(terms: Str = dated("09-01")) -> Autumn {
-  add_assessments()
-  (anna, sona) = (add_teacher("Anna"), add_teacher("Sona"))
-  room = add_room(add_school("Goris"), anna, terms, size: 10, after: "60")
-  Autumn { anna, sona, room }
-}
 
 test "a teacher on leave sees the substitute's scores, but can't change or delete them" {
   with_server(() => {
@@ -1092,11 +852,6 @@ test "closed lessons don't count against the fifth, even if they had no teacher"
 }
 
 // ## Pupils' absences
-
-// Aram is the room's first pupil. Returns the absence's id.
-fn Room.mark_aram_absent(self, terms: Str) -> Int {
-  @school.mark_absent(@enrolments[0], terms).int_at("id")
-}
 
 test "an absence stays within its enrolment, whichever of them changes" {
   with_server(() => {

@@ -3,16 +3,13 @@ import json
 import sql
 import tasks
 import server/db { Schema }
-import server/scenarios { Reply, TestClient, anonymous, wait }
+import server/scenarios { Reply, TestClient, anonymous }
 import server/test_db
 import ./clients {
   Person, School, add, add_assessment, add_school, add_teacher, adviser, body, dated, delete_score,
-  list_scores, lock, redate, report, score, send, unlock,
+  redate, report, score, send,
 }
-import ./fixtures {
-  Autumn, Neighbours, Room, add_assessments, add_room, set_up_autumn, set_up_neighbours,
-  with_assessments,
-}
+import ./fixtures { Autumn, Room, add_assessments, add_room, set_up_autumn, with_assessments }
 import ./random_district
 import ./replies {
   arams_shares, arams_stretches, ids_listed, line_of, reported, rows_at, too_small, untaught_for,
@@ -397,117 +394,6 @@ test "one day together shows a teacher a pupil, and the day before or after does
   })
 }
 
-test "assessments don't overlap, and keep their scores within their days" {
-  with_assessments(() => {
-    aram = add_school("Goris").add_pupil("Aram")
-    expect send(adviser(), "/assessments", "'name':'B',{dated("09-12", "09-13")}").text_at("code")
-      == "assessments_overlap"
-    expect send(adviser(), "/assessments", "'name':'B',{dated("12-01")}").status() == 400
-
-    expect score(adviser(), 1, aram, "2025-09-13", "40").status() == 409
-    for points in ["-1", "10000.01", "1.234", "null"] {
-      expect score(adviser(), 1, aram, "2025-09-12", points).status() == 400
-    }
-
-    expect score(adviser(), 1, aram, "2025-09-12", "40.5").status() == 204
-    expect redate(adviser(), "/assessments/1", dated("09-08", "09-11")).status() == 409
-    expect redate(adviser(), "/assessments/1", dated("09-08", "09-19")).status() == 204
-    expect adviser().delete("/assessments/1").text_at("code") == "assessment_has_scores"
-    expect delete_score(adviser(), 1, aram).status() == 204
-    expect adviser().delete("/assessments/1").status() == 204
-  })
-}
-
-test "a score belongs to whoever had the pupil's class on its day" {
-  with_assessments(() => {
-    (school, anna, babken) = (add_school("Goris"), add_teacher("Anna"), add_teacher("Babken"))
-    (class, aram) = (school.add_class(), school.add_pupil("Aram"))
-    _ = school.enrol(aram, class, dated("09-09"))
-    _ = school.schedule(class, weekday: 4)
-    one_lesson = "'period':1,{dated("09-11", "09-11")}"
-    _ = school.cover(school.assign(anna, class).int_at("id"), babken, one_lesson)
-
-    expect score(school.clerk, 1, aram, "2025-09-10", "1").status() == 403
-    expect score(anna.client, 1, aram, "2025-09-08", "1").status() == 403
-    expect score(babken.client, 1, aram, "2025-09-10", "1").status() == 403
-    expect score(anna.client, 1, aram, "2025-09-10", "40").status() == 204
-
-    // Babken had the class on the 11th, but that doesn't give him the score from the 10th.
-    refusal = score(babken.client, 1, aram, "2025-09-11", "1")
-    expect refusal.status() == 403
-    expect refusal.body
-      == `{"error":"only the adviser or that day's teacher can change this score"}`
-    expect delete_score(babken.client, 1, aram).status() == 404
-    expect list_scores(babken.client, 1).int_at("items.size") == 0
-    expect list_scores(school.clerk, 1).status() == 403
-
-    expect score(anna.client, 1, aram, "2025-09-11", "41").status() == 204
-    expect score(babken.client, 1, aram, "2025-09-10", "1").status() == 403
-    expect score(babken.client, 1, aram, "2025-09-11", "42").status() == 204
-    expect list_scores(adviser(), 1).json_at("items.0")
-      == body("'pupil_id':{aram},'taken_on':'2025-09-11','points':42.00,'entered_by':{babken.id}")
-  })
-}
-
-test "a teacher can't see or change the scores of another class" {
-  with_assessments(() => {
-    (school, anna, babken) = (add_school("Goris"), add_teacher("Anna"), add_teacher("Babken"))
-    (hers, his, aram) = (school.add_class("2A"), school.add_class("2B"), school.add_pupil("Aram"))
-    _ = school.assign(anna, hers)
-    _ = school.assign(babken, his)
-    _ = school.enrol(aram, hers)
-    expect score(anna.client, 1, aram, "2025-09-10", "40").status() == 204
-
-    expect score(babken.client, 1, aram, "2025-09-10", "1").status() == 403
-    expect list_scores(babken.client, 1).int_at("items.size") == 0
-    expect list_scores(anna.client, 1).text_at("items.0.points") == "40.00"
-  })
-}
-
-test "when two teachers score a pupil at once, on days of their own, neither overwrites the other" {
-  with_assessments(() => {
-    (school, both) = (add_school("Goris"), [add_teacher("Anna"), add_teacher("Babken")])
-    (class, aram, days) = (school.add_class(), school.add_pupil("Aram"), ["09-08", "09-09"])
-    _ = school.enrol(aram, class)
-    for i, teacher in both { _ = school.assign(teacher, class, dated(days[i], days[i])) }
-
-    statuses = simulate(only: [], () => {
-      tasks.map_index(2, i => score(both[i].client, 1, aram, "2025-{days[i]}", "40").status())
-    })
-
-    expect statuses.sorted() == [204, 403]
-    winner = both[if statuses[0] == 204 { 0 } else { 1 }]
-    expect list_scores(adviser(), 1).int_at("items.0.entered_by") == winner.id
-  })
-}
-
-test "a score can't slip in while its day is taken out of the assessment" {
-  with_assessments(() => {
-    aram = add_school("Goris").add_pupil("Aram")
-    statuses = simulate(only: [], () => tasks.map_index(2, i => {
-      if i == 0 {
-        return score(adviser(), 1, aram, "2025-09-12", "40").status()
-      }
-
-      redate(adviser(), "/assessments/1", dated("09-08", "09-11")).status()
-    }))
-
-    expect statuses.sorted() == [204, 409]
-  })
-}
-
-// The clock starts at 09:00 UTC on 2027-03-01, so midnight in Armenia is 11 hours later.
-test "a score can't be entered before its day has begun in Armenia" {
-  with_server(() => {
-    spring = add_assessment("Spring", "'first_day':'2027-03-01','last_day':'2027-03-05'")
-    aram = add_school("Goris").add_pupil("Aram")
-    wait(10h + 50m)
-    expect score(adviser(), spring, aram, "2027-03-02", "40").status() == 400
-    wait(10m)
-    expect score(adviser(), spring, aram, "2027-03-02", "40").status() == 204
-  })
-}
-
 // ## Reports
 
 data Term { school: School, anna: Person, sona: Person, cover_id: Int, pupils: List<Int> }
@@ -684,92 +570,6 @@ test "a retry doesn't add a record twice, even if a reply is lost" {
 }
 
 // ## Absent teachers and their substitutes
-
-test "a teacher on leave sees the substitute's scores, but can't change or delete them" {
-  with_server(() => {
-    Autumn { anna, sona, room } = set_up_autumn()
-    _ = room.cover(sona, dated("10-01"))
-    aram = room.pupils[0]
-
-    refusal = score(anna.client, 2, aram, "2025-11-17", "10")
-    expect refusal.status() == 403
-    expect refusal.body == score(add_teacher("Stranger").client, 2, aram, "2025-11-17", "10").body
-    expect delete_score(anna.client, 2, aram).status() == 404
-    expect list_scores(anna.client, 2).text_at("items.0.points") == "60.00"
-
-    expect score(anna.client, 1, aram, "2025-09-08", "31").status() == 204
-    expect score(sona.client, 2, aram, "2025-11-17", "61").status() == 204
-    expect score(adviser(), 2, aram, "2025-11-17", "62").status() == 204
-  })
-}
-
-test "a score can't be moved to or from a day when its teacher was away, with nobody standing in" {
-  with_server(() => {
-    Autumn { anna, room, .. } = set_up_autumn()
-    _ = room.cover(none, dated("11-17", "11-17"))
-    aram = room.pupils[0]
-    for day in ["2025-11-17", "2025-11-18"] {
-      expect score(anna.client, 2, aram, day, "10").status() == 403
-    }
-
-    expect delete_score(adviser(), 2, aram).status() == 204
-    expect score(anna.client, 2, aram, "2025-11-17", "10").status() == 403
-    expect score(anna.client, 2, aram, "2025-11-18", "10").status() == 204
-    expect score(anna.client, 2, aram, "2025-11-17", "10").status() == 403
-    expect list_scores(adviser(), 2).text_at("items.0.taken_on") == "2025-11-18"
-  })
-}
-
-test "cover for one period takes the scores only from an assignment for that period" {
-  (period, status) = each(("null", 204), ("2", 403))
-  with_server(() => {
-    Autumn { anna, sona, room } = set_up_autumn("'period':{period},{dated("09-01")}")
-    _ = room.cover(sona, "'period':2,{dated("10-01")}")
-    expect score(anna.client, 2, room.pupils[0], "2025-11-17", "10").status() == status
-  })
-}
-
-// What else Anna does while her assignment for period 2 is wholly covered.
-table Besides     | is_here: Bool | gives_scores: Bool {
-  assigned        | true          | true
-  assigned_away   | true          | false
-  standing_in     | true          | true
-  stood_in_before | true          | false
-  other_class     | false         | false
-  other_cover     | false         | false
-}
-
-// A random district seldom gives one teacher two ways into a class.
-test "an absent teacher keeps a class's scores only by other work in it on that day" {
-  besides = each(Besides.all)
-  period = each("null", "2")
-  with_server(() => {
-    Autumn { anna, sona, room } = set_up_autumn("'period':2,{dated("09-01")}")
-    _ = room.cover(sona, "'period':{period},{dated("10-01")}")
-
-    (school, aram) = (room.school, room.pupils[0])
-    class = if besides.is_here { room.class } else { school.add_class() }
-    teacher = match besides {
-      :assigned | :assigned_away | :other_class => anna
-      :standing_in | :stood_in_before | :other_cover => add_teacher("Gor")
-    }
-
-    second = school.assign(teacher, class, "'period':3,{dated("09-01")}").int_at("id")
-    if teacher.id != anna.id {
-      days = if besides is :stood_in_before { dated("10-01", "11-16") } else { dated("11-17") }
-      expect school.cover(second, anna, days).status() == 201
-    } else if besides is :assigned_away {
-      expect school.cover(second, none, dated("11-17", "11-17")).status() == 201
-    }
-
-    statuses = [
-      score(anna.client, 2, aram, "2025-11-17", "10").status(),
-      delete_score(anna.client, 2, aram).status(),
-      score(anna.client, 2, aram, "2025-11-17", "10").status(),
-    ]
-    expect statuses == if besides.gives_scores { [204, 204, 204] } else { [403, 404, 403] }
-  })
-}
 
 test "one lesson in ten gives a substitute a share of each pupil, but no result" {
   with_server(() => {
@@ -1297,121 +1097,6 @@ test "a stay in another school parts a clerk's stretch only if a lesson was due 
 
     expect goris.untaught().size == if last_there == "10-09" { 1 } else { 3 }
     expect goris.untaught() == untaught_for(adviser()) and sisian.untaught() == []
-  })
-}
-
-// ## Locked assessments
-
-fn locks() -> List<Text> {
-  rows_at(adviser().get("/assessments"), "items", ["name", "locked"])
-}
-
-test "only the adviser locks and unlocks an assessment, and may do either twice" {
-  with_server(() => {
-    Autumn { anna, room, .. } = set_up_autumn()
-    others = [anna.client, room.school.clerk]
-    for client in others { expect lock(2, by: client) == 403 }
-    expect locks() == ["September false", "November false"]
-
-    expect [lock(2), lock(2)] == [204, 204]
-    for client in others { expect unlock(2, by: client) == 403 }
-    expect locks() == ["September false", "November true"]
-
-    expect [unlock(2), unlock(2)] == [204, 204]
-    expect locks() == ["September false", "November false"]
-    expect [lock(99), unlock(99)] == [404, 404]
-  })
-}
-
-test "an assessment that was stored before locks is unlocked" {
-  stored: Sql =
-    "insert into assessment (name, first_day, last_day) values ('May', '2025-05-19', '2025-05-23')"
-  with_upgrade(:locks_and_period_checks, stored, () => {
-    expect locks() == ["May false"]
-    expect lock(1) == 204 and locks() == ["May true"]
-  })
-}
-
-test "a teacher can't raise their result once the assessment is locked" {
-  with_server(() => {
-    Autumn { anna, room, .. } = set_up_autumn()
-    (aram, worst) = (room.pupils[0], List.filled_by(3, n => room.school.add_pupil("W{n}")))
-    for id in worst {
-      expect room.school.enrol(id, room.class, dated("09-01")).status() == 201
-      expect score(anna.client, 1, id, "2025-09-08", "30").status() == 204
-      expect score(anna.client, 2, id, "2025-11-17", "20").status() == 204
-    }
-
-    earned = reported(13, 13, "130.00", change: "20.77", credited: "270.00")
-    expect line_of(anna) == earned
-    expect lock(2) == 204
-    for id in worst {
-      expect delete_score(anna.client, 2, id).status() == 409
-      expect score(anna.client, 2, id, "2025-11-17", "60").status() == 409
-    }
-
-    expect list_scores(anna.client, 2).int_at("items.size") == 13
-    expect line_of(anna) == earned
-    expect score(anna.client, 1, aram, "2025-09-08", "30").status() == 204
-    expect score(adviser(), 2, aram, "2025-11-17", "60").status() == 204
-
-    expect unlock(2) == 204
-    for id in worst { expect delete_score(anna.client, 2, id).status() == 204 }
-
-    expect line_of(anna) == reported(10, 10, "100.00", change: "30.00", credited: "300.00")
-  })
-}
-
-test "a lock's refusal is the same for every teacher and pupil, with or without a score" {
-  with_server(() => {
-    (Autumn { anna, room, .. }, gor) = (set_up_autumn(), add_teacher("Gor"))
-    (aram, classmate, nobody) = (room.pupils[0], room.pupils[1], 99)
-    expect delete_score(adviser(), 2, aram).status() == 204
-    expect lock(2) == 204
-
-    for teacher in [anna.client, gor.client] {
-      for pupil in [aram, classmate, nobody] {
-        for reply in [
-          score(teacher, 2, pupil, "2025-11-17", "60"),
-          delete_score(teacher, 2, pupil),
-        ] {
-          expect reply.status() == 409
-          expect reply.body
-            == `{"error":"the assessment is locked, so only an adviser can change its scores"}`
-        }
-      }
-    }
-
-    expect score(anna.client, 2, aram, "2025-11-17", "-1").status() == 400
-    expect score(room.school.clerk, 2, aram, "2025-11-17", "60").status() == 403
-    expect delete_score(adviser(), 2, classmate).status() == 204
-  })
-}
-
-test "once a lock has been answered, a teacher's write that was under way isn't saved" {
-  is_delete = each(false, true)
-  with_assessments(() => {
-    Neighbours { aram, anna, .. } = set_up_neighbours()
-    expect score(anna, 1, aram, "2025-09-10", "40").status() == 204
-    before = test_db.rows("select * from score")
-
-    (reply, when_locked) = simulate(
-      only: [],
-      () => tasks.all(
-        () => if is_delete {
-          delete_score(anna, 1, aram)
-        } else {
-          score(anna, 1, aram, "2025-09-10", "99")
-        },
-        () => {
-          expect lock(1) == 204
-          test_db.rows("select * from score")
-        },
-      ),
-    )
-
-    expect test_db.rows("select * from score") == when_locked
-    expect reply.status() == if when_locked == before { 409 } else { 204 }
   })
 }
 

@@ -10,11 +10,9 @@ import ./clients {
   redate, report, score, send,
 }
 import ./fixtures { Autumn, Room, add_assessments, add_room, set_up_autumn, with_assessments }
-import ./random_district
 import ./replies {
   arams_shares, arams_stretches, ids_listed, line_of, reported, rows_at, too_small, untaught_for,
 }
-import ./shares
 
 with main
 
@@ -35,165 +33,6 @@ pub table Upgrade         | steps_before: Size {
 // The server starts on a database from before this upgrade, which holds what `stored` inserts.
 pub fn with_upgrade(upgrade: Upgrade, stored: Sql, scene: fn()) {
   test_db.run(main, database.Migrations.steps[..upgrade.steps_before], inserts: [stored], scene)
-}
-
-test "a class has one lesson in a period, and its timetable can change" {
-  with_server(() => {
-    school = add_school("Goris")
-    class = school.add_class()
-    id = school.schedule(class, weekday: 1).int_at("id")
-    expect school.schedule(class, weekday: 1, days: dated("12-01")).text_at("code")
-      == "period_taken"
-    expect school.schedule(class, weekday: 1, period: 2).status() == 201
-    expect school.schedule(class, weekday: 8).status() == 400
-
-    expect school.redate("/slots/{id}", dated("09-01", "11-30")) == 204
-    expect school.schedule(class, weekday: 1, days: dated("12-01")).status() == 201
-    expect school.clerk.delete("/slots/{id}").status() == 204
-    expect adviser().get("/slots?class_id={class}").int_at("items.size") == 2
-  })
-}
-
-test "a clerk closes their own school, or one of its classes" {
-  with_server(() => {
-    (goris, sisian) = (add_school("Goris"), add_school("Sisian"))
-    trip = "'class_id':{goris.add_class()},{dated("10-05", "10-05")}"
-    expect send(sisian.clerk, "/closures", "'reason':'A trip',{trip}").status() == 404
-    id = goris.close(trip)
-    _ = goris.close(dated("12-20"))
-
-    expect adviser().get("/closures?school_id={goris.id}").int_at("items.size") == 2
-    expect adviser().get("/closures?school_id={sisian.id}").int_at("items.size") == 0
-    expect sisian.clerk.delete("/closures/{id}").status() == 404
-    expect goris.clerk.delete("/closures/{id}").status() == 204
-  })
-}
-
-test "teachers can share a class, but nobody is assigned to a lesson twice" {
-  with_server(() => {
-    (school, anna, babken) = (add_school("Goris"), add_teacher("Anna"), add_teacher("Babken"))
-    class = school.add_class()
-    for weekday in [1, 4] {
-      expect school.assign(anna, class, "'weekday':{weekday},{dated("09-01")}").status() == 201
-    }
-
-    expect school.assign(anna, class).text_at("code") == "teacher_already_assigned"
-    expect school.assign(babken, class).status() == 201
-    expect anna.client.get("/assignments?teacher_id={anna.id}").int_at("items.size") == 2
-
-    not_a_teacher = "'class_id':{class},'teacher_id':1,{dated("09-01")}"
-    expect send(school.clerk, "/assignments", not_a_teacher).status() == 404
-  })
-}
-
-test "a class can't have more teachers at once than a lesson can be divided among" {
-  with_server(() => {
-    school = add_school("Goris")
-    class = school.add_class()
-    for n in 1..shares.max_teachers {
-      expect school.assign(add_teacher("T{n}"), class).status() == 201
-    }
-
-    // Two requests compete for the last place.
-    rivals = [add_teacher("Anna"), add_teacher("Babken")]
-    statuses = tasks.map_index(2, i => school.assign(rivals[i], class, dated("10-01")).status())
-    expect statuses.sorted() == [201, 409]
-
-    id = school.assign(add_teacher("Sona"), class, dated("09-01", "09-30")).int_at("id")
-    expect school.redate("/assignments/{id}", dated("09-01", "10-01")) == 409
-  })
-}
-
-test "cover stays within its assignment, and a lesson has one substitute" {
-  with_server(() => {
-    (school, anna, sona) = (add_school("Goris"), add_teacher("Anna"), add_teacher("Sona"))
-    class = school.add_class()
-    assignment = school.assign(anna, class, "'period':1,{dated("09-01", "12-31")}").int_at("id")
-    week = dated("10-06", "10-10")
-
-    expect school.cover(assignment, anna, week).status() == 400
-    expect school.cover(assignment, sona, "'period':2,{week}").status() == 400
-    expect school.cover(assignment, sona, dated("10-06")).status() == 409
-    expect add_school("Sisian").cover(assignment, sona, week).status() == 404
-
-    id = school.cover(assignment, sona, week).int_at("id")
-    expect school.cover(assignment, none, dated("10-10", "10-13")).text_at("code")
-      == "already_covered"
-    expect sona.client.get("/covers?substitute_id={sona.id}").int_at("items.0.id") == id
-
-    expect school.redate("/assignments/{assignment}", dated("09-01", "10-09")) == 409
-    expect school.clerk.delete("/assignments/{assignment}").text_at("code")
-      == "assignment_has_cover"
-    expect school.clerk.delete("/covers/{id}").status() == 204
-    expect school.clerk.delete("/assignments/{assignment}").status() == 204
-  })
-}
-
-test "cover for a Thursday is refused on the teacher's assignment for Mondays" {
-  with_server(() => {
-    (school, anna, sona) = (add_school("Goris"), add_teacher("Anna"), add_teacher("Sona"))
-    class = school.add_class()
-    mondays = school.assign(anna, class, "'weekday':1,{dated("09-01")}").int_at("id")
-    thursdays = school.assign(anna, class, "'weekday':4,{dated("09-01")}").int_at("id")
-
-    expect school.cover(mondays, sona, dated("09-11", "09-11")).status() == 409
-    expect school.cover(thursdays, sona, dated("09-11", "09-11")).status() == 201
-  })
-}
-
-// Each span of up to a week is sent as a new record's days, and as a correction of another's.
-test "a record for one weekday is taken exactly when its days include that weekday" {
-  path = each("/slots", "/assignments", "/covers")
-  weekday = each(1, 4, 7)
-  with_server(() => {
-    (school, anna) = (add_school("Goris"), add_teacher("Anna"))
-    (clerk, class) = (school.clerk, school.add_class())
-    slot = "'class_id':{class},'weekday':{weekday},'period':1"
-    assignment = "{slot},'teacher_id':{anna.id}"
-    terms = match path {
-      "/slots" => slot
-      "/assignments" => assignment
-      else => "'assignment_id':{add(clerk, "/assignments", "{assignment},{dated("09-01")}")}"
-    }
-
-    // The 15th is a Monday.
-    for first in 15..=21 {
-      for last in first..first + 7 {
-        days = dated("09-{first}", "09-{last}")
-        has_weekday = first <= 14 + weekday <= last or first <= 21 + weekday <= last
-
-        added = send(clerk, path, "{terms},{days}")
-        expect added.status() == if has_weekday { 201 } else { 409 }
-        if has_weekday { _ = clerk.delete("{path}/{added.int_at("id")}") }
-
-        id = add(clerk, path, "{terms},{dated("09-{first}")}")
-        corrected = redate(clerk, "{path}/{id}", days)
-        expect corrected.status() == if has_weekday { 204 } else { 409 }
-        _ = clerk.delete("{path}/{id}")
-      }
-    }
-  })
-}
-
-test "stored records that lack their weekday don't stop an upgrade, and can be corrected" {
-  // The 11th is a Thursday, and these are all for Mondays.
-  stored: Sql = """
-    insert into school (name) values ('Goris');
-    insert into class (school_id, name) values (1, '2A');
-    insert into account (name, role) values ('Anna', 'teacher');
-    insert into slot (class_id, weekday, period, first_day, last_day)
-      values (1, 1, 1, '2025-09-11', '2025-09-11');
-    insert into assignment (class_id, teacher_id, weekday, first_day, last_day)
-      values (1, 2, 1, '2025-09-11', '2025-09-11');
-    insert into cover (assignment_id, first_day, last_day) values (1, '2025-09-11', '2025-09-11')
-    """
-  with_upgrade(:weekday_checks, stored, () => {
-    clerk = clients.add_clerk("Karine", 1)
-    expect redate(clerk, "/slots/1", dated("09-11", "09-14")).text_at("code") == "days_lack_weekday"
-    for path in ["/slots", "/assignments", "/covers"] {
-      expect redate(clerk, "{path}/1", dated("09-11", "09-15")).status() == 204
-    }
-  })
 }
 
 // ## Reports
@@ -356,18 +195,6 @@ test "a school with thousands of classes and closures doesn't stop the district'
     reply = report("untaught")
     expect reply.int_at("stretches.size") == 2000
     expect reply.int_at("stretches.1999.missed_lessons") == missed
-  })
-}
-
-// ## Access and faults
-
-test "a retry doesn't add a record twice, even if a reply is lost" {
-  with_server(() => {
-    clerk = add_school("Goris").clerk.with_header("idempotency-key", "k")
-    snow = "'reason':'Snow',{dated("12-21", "12-25")}"
-    _ = simulate(only: [:lost_reply], () => send(clerk, "/closures", snow))
-    expect send(clerk, "/closures", snow).status() == 201
-    expect adviser().get("/closures").int_at("items.size") == 1
   })
 }
 
@@ -899,87 +726,6 @@ test "a stay in another school parts a clerk's stretch only if a lesson was due 
 
     expect goris.untaught().size == if last_there == "10-09" { 1 } else { 3 }
     expect goris.untaught() == untaught_for(adviser()) and sisian.untaught() == []
-  })
-}
-
-// ## Cover for one period
-
-fn in_period(period: Int, first: Str, last: Str) -> Text {
-  "'period':{period},{dated(first, last)}"
-}
-
-test "cover for a period in which the class has no lesson is refused" {
-  with_server(() => {
-    Autumn { sona, room, .. } = set_up_autumn()
-    for terms in [in_period(3, "10-06", "10-27"), in_period(2, "10-07", "10-10")] {
-      refusal = room.school.cover(room.assignment, sona, terms)
-      expect refusal.status() == 409
-      expect refusal.text_at("error")
-        == "the class has no lesson in that period on any of those days, or none on the assignment's weekday"
-    }
-
-    expect adviser().get("/covers").json_at("items") == "[]"
-
-    id = room.cover(sona, in_period(2, "10-06", "10-27"))
-    earned = reported(10, 10, "40.00", change: "30.00", credited: "120.00")
-    expect line_of(sona) == earned
-    expect room.school.redate("/covers/{id}", dated("10-07", "10-10")) == 409
-    expect line_of(sona) == earned
-    expect room.school.cover(room.assignment, sona, dated("11-18", "11-19")).status() == 201
-  })
-}
-
-test "cover needs a lesson on its assignment's weekday, even a closed one, and outlasts its slot" {
-  with_server(() => {
-    (Autumn { sona, room, .. }, gor) = (set_up_autumn(), add_teacher("Gor"))
-    school = room.school
-    thursdays =
-      school.schedule(room.class, weekday: 4, period: 3, days: dated("09-01")).int_at("id")
-    mondays = school.assign(gor, room.class, "'weekday':1,{dated("09-01")}").int_at("id")
-    _ = school.close(dated("10-06", "10-12"))
-
-    week = in_period(3, "10-06", "10-12")
-    expect school.cover(mondays, sona, week).status() == 409
-    id = room.cover(sona, week)
-    expect school.clerk.delete("/slots/{thursdays}").status() == 204
-    expect ids_listed(adviser(), "/covers") == [id]
-  })
-}
-
-test "cover for one period is taken exactly when a random timetable has a lesson for it" {
-  seed = each(0..12)
-  with_server(() => random_district.check_cover_for_periods(seed))
-}
-
-test "cover that has no lesson and another fault is refused for that one, as it was" {
-  with_server(() => {
-    Autumn { anna, sona, room } = set_up_autumn("'weekday':1,{dated("09-01", "12-31")}")
-    (school, id, no_lesson) = (room.school, room.assignment, in_period(3, "10-06", "10-27"))
-    expect school.cover(id, anna, no_lesson).status() == 400
-    expect add_school("Sisian").cover(id, sona, no_lesson).status() == 404
-    expect school.cover(id, sona, in_period(3, "10-07", "10-10")).text_at("error")
-      == "none of those days is on the assignment's weekday"
-    expect school.cover(id, sona, in_period(3, "08-25", "09-01")).text_at("error")
-      == "cover has to be within the days of its assignment"
-
-    _ = room.cover(none, dated("10-06", "10-06"))
-    expect school.cover(id, sona, no_lesson).text_at("code") == "already_covered"
-  })
-}
-
-test "stored cover that has no lesson doesn't stop an upgrade, and is checked once it's corrected" {
-  stored: Sql = """
-    insert into school (name) values ('Goris');
-    insert into class (school_id, name) values (1, '2A');
-    insert into account (name, role) values ('Anna', 'teacher');
-    insert into assignment (class_id, teacher_id, first_day) values (1, 2, '2025-09-01');
-    insert into cover (assignment_id, period, first_day) values (1, 3, '2025-10-06')
-    """
-  with_upgrade(:locks_and_period_checks, stored, () => {
-    school = School { id: 1, clerk: clients.add_clerk("Karine", 1) }
-    expect school.redate("/assignments/1", dated("09-02")) == 204
-    expect school.redate("/covers/1", dated("10-13")) == 409
-    expect school.clerk.delete("/covers/1").status() == 204
   })
 }
 

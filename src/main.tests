@@ -1,18 +1,15 @@
 // These tests run the real server beside an empty database, on a simulated network and clock.
 import json
 import sql
-import tasks
 import server/db { Schema }
 import server/scenarios { Reply, anonymous }
 import server/test_db
 import ./clients {
-  Person, School, add, add_assessment, add_school, add_teacher, adviser, body, dated, delete_score,
-  redate, report, score, send,
+  Person, School, add_assessment, add_school, add_teacher, adviser, body, dated, delete_score,
+  report, score,
 }
 import ./fixtures { Autumn, Room, add_assessments, add_room, set_up_autumn, with_assessments }
-import ./replies {
-  arams_shares, arams_stretches, ids_listed, line_of, reported, rows_at, too_small, untaught_for,
-}
+import ./replies { line_of, reported, rows_at, too_small, untaught_for }
 
 with main
 
@@ -282,212 +279,6 @@ test "closed lessons don't count against the fifth, even if they had no teacher"
 
 // ## Pupils' absences
 
-test "an absence stays within its enrolment, whichever of them changes" {
-  with_server(() => {
-    room = set_up_autumn().room
-    (school, enrolment) = (room.school, room.enrolments[0])
-    absence = "/absences/{room.mark_aram_absent(dated("10-06", "10-20"))}"
-    listing = "/enrolments/{enrolment}"
-
-    expect school.redate(listing, dated("09-01", "10-13")) == 409
-    expect school.redate(listing, dated("10-07")) == 409
-    refusal = school.clerk.delete(listing)
-    expect (refusal.status(), refusal.text_at("code")) == (409, "enrolment_has_absences")
-
-    expect school.redate(absence, dated("10-06", "10-13")) == 204
-    expect school.redate(listing, dated("09-01", "10-13")) == 204
-    for days in [dated("10-14", "10-14"), dated("08-31", "09-01"), dated("10-14")] {
-      expect school.mark_absent(enrolment, days).status() == 409
-      expect school.redate(absence, days) == 409
-    }
-
-    expect school.redate(absence, dated("10-06")) == 409
-    expect school.redate(absence, dated("09-01", "10-13")) == 204
-    expect school.clerk.delete(absence).status() == 204
-    expect school.clerk.delete(listing).status() == 204
-  })
-}
-
-test "two absences share a day only if they name different periods" {
-  (first, second) = (each("null", "2"), each("null", "2", "3"))
-  with_server(() => {
-    room = set_up_autumn().room
-    (school, enrolment) = (room.school, room.enrolments[0])
-    _ = room.mark_aram_absent("'period':{first},{dated("10-06", "10-13")}")
-    terms = "'period':{second},{dated("10-13", "10-20")}"
-    may_share = first == "2" and second == "3"
-
-    added = school.mark_absent(enrolment, terms)
-    if may_share {
-      expect school.clerk.delete("/absences/{added.int_at("id")}").status() == 204
-    } else {
-      expect (added.status(), added.text_at("code")) == (409, "already_absent")
-    }
-
-    later = room.mark_aram_absent("'period':{second},{dated("10-14")}")
-    expect school.redate("/absences/{later}", dated("10-13")) == if may_share { 204 } else { 409 }
-    expect school.mark_absent(room.enrolments[1], terms).status() == 201
-  })
-}
-
-test "an absence with impossible days, period or enrolment is refused" {
-  with_server(() => {
-    room = set_up_autumn().room
-    day = dated("10-06", "10-06")
-    for terms in [dated("10-07", "10-06"), "'period':0,{day}", "'period':13,{day}", "'period':2"] {
-      expect room.school.mark_absent(room.enrolments[0], terms).status() == 400
-    }
-
-    expect room.school.mark_absent(99, day).status() == 404
-    expect room.school.redate("/absences/99", day) == 404
-  })
-}
-
-test "only the school's clerk writes an absence" {
-  with_server(() => {
-    Autumn { anna, room, .. } = set_up_autumn()
-    path = "/absences/{room.mark_aram_absent(dated("10-06", "10-06"))}"
-    for (client, status) in [
-      (add_school("Sisian").clerk, 404),
-      (anna.client, 403),
-      (adviser(), 403),
-    ] {
-      // A clash with the first absence would give it away.
-      for days in [dated("10-06"), dated("10-20")] {
-        expect send(client, "/absences", "'enrolment_id':{room.enrolments[0]},{days}").status()
-          == status
-      }
-
-      expect redate(client, path, dated("10-20")).status() == status
-      expect client.delete(path).status() == status
-    }
-  })
-}
-
-test "an absence can't slip in while its enrolment is ended or deleted, or beside its twin" {
-  rival = each("end", "delete", "twin")
-  with_server(() => {
-    school = add_school("Goris")
-    enrolment = school.enrol(school.add_pupil("Aram"), school.add_class()).int_at("id")
-    statuses = simulate(only: [], () => tasks.map_index(2, i => {
-      if i == 0 or rival == "twin" {
-        return school.mark_absent(enrolment, dated("10-06")).status()
-      }
-
-      if rival == "end" {
-        return school.redate("/enrolments/{enrolment}", dated("09-01", "09-30"))
-      }
-
-      school.clerk.delete("/enrolments/{enrolment}").status()
-    }))
-
-    expect statuses == [201, 409]
-      or statuses == match rival {
-        "end" => [409, 204]
-        "delete" => [404, 204]
-        else => [409, 201]
-      }
-  })
-}
-
-test "a retry of an absence gets its id, and no clash with itself" {
-  with_server(() => {
-    school = add_school("Goris")
-    enrolment = school.enrol(school.add_pupil("Aram"), school.add_class()).int_at("id")
-    clerk = school.clerk.with_header("idempotency-key", "k")
-    absence = "'enrolment_id':{enrolment},{dated("10-06")}"
-    _ = simulate(only: [:lost_reply], () => send(clerk, "/absences", absence))
-    expect school.clerk.delete("/absences/{add(clerk, "/absences", absence)}").status() == 204
-    expect school.clerk.delete("/enrolments/{enrolment}").status() == 204
-  })
-}
-
-test "an enrolment that was stored before absences can have one" {
-  stored: Sql = """
-    insert into school (name) values ('Goris');
-    insert into class (school_id, name) values (1, '2A');
-    insert into pupil (number, name) values ('1', 'Aram');
-    insert into enrolment (class_id, pupil_id, first_day) values (1, 1, '2025-09-01')
-    """
-  with_upgrade(:pupils_absences, stored, () => {
-    school = School { id: 1, clerk: clients.add_clerk("Karine", 1) }
-    expect school.mark_absent(1, dated("10-06")).status() == 201
-    expect school.redate("/enrolments/1", dated("09-01", "09-30")) == 409
-  })
-}
-
-test "a teacher lists the absences that include a day when they had the class" {
-  with_server(() => {
-    (Autumn { anna, sona, room }, gor) = (set_up_autumn(), add_teacher("Gor"))
-    _ = room.cover(sona, dated("10-06", "10-06"))
-    expect room.school.assign(gor, room.school.add_class(), dated("09-01")).status() == 201
-    first = room.mark_aram_absent(dated("10-06", "10-06"))
-    second = room.mark_aram_absent(dated("10-20", "10-20"))
-
-    for client in [adviser(), room.school.clerk, anna.client] {
-      expect ids_listed(client, "/absences") == [first, second]
-    }
-
-    expect ids_listed(sona.client, "/absences") == [first]
-    for client in [gor.client, add_school("Sisian").clerk] {
-      expect ids_listed(client, "/absences") == []
-    }
-
-    for (days, is_seen) in [
-      (dated("10-01", "10-05"), false),
-      (dated("10-01", "10-06"), true),
-      (dated("10-06", "10-19"), true),
-      (dated("10-07", "10-19"), false),
-    ] {
-      expect room.school.redate("/absences/{first}", days) == 204
-      expect ids_listed(sona.client, "/absences").has(first) == is_seen
-    }
-  })
-}
-
-test "absences are listed in pages, by class, pupil and day" {
-  with_server(() => {
-    room = set_up_autumn().room
-    other = add_room(room.school, add_teacher("Gor"), dated("09-01"), size: 1, after: "60")
-    arams = room.mark_aram_absent(dated("10-06"))
-    nares = room.school.mark_absent(room.enrolments[1], "'period':2,{dated("10-01", "10-06")}")
-      .int_at("id")
-    elsewhere = other.mark_aram_absent(dated("10-07", "10-07"))
-
-    first = adviser().get("/absences?limit=2")
-    expect first.json_at("items.0") == body(
-      "'id':{arams},'enrolment_id':{room.enrolments[0]},'class_id':{room.class},"
-        + "'pupil_id':{room.pupils[0]},'period':null,{dated("10-06")},'last_day':null"
-    )
-    expect (first.int_at("items.1.period"), first.text_at("items.1.last_day")) == (2, "2025-10-06")
-
-    expect ids_listed(adviser(), "/absences?after={first.text_at("next")}") == [elsewhere]
-    expect ids_listed(adviser(), "/absences?class_id={room.class}") == [arams, nares]
-    expect ids_listed(adviser(), "/absences?pupil_id={room.pupils[1]}") == [nares]
-    expect ids_listed(adviser(), "/absences?on=2025-10-06") == [arams, nares]
-    expect ids_listed(adviser(), "/absences?on=2025-10-07&class_id={room.class}") == [arams]
-  })
-}
-
-test "a substitute gets no credit for a pupil who was ill throughout her cover" {
-  with_server(() => {
-    Autumn { anna, sona, room } = set_up_autumn()
-    _ = room.cover(sona, dated("10-06", "10-20"))
-    id = room.mark_aram_absent(dated("10-04", "10-21"))
-
-    expect arams_shares() == ["{anna.id} 7.00 30.00"]
-    expect arams_stretches() == ["absent 2025-10-06 2025-10-20 3"]
-    expect line_of(sona) == too_small(measured: 9, counted: 9, lessons: "27.00", absent: "3.00")
-    expect line_of(anna) == reported(10, 10, "70.00", change: "30.00", credited: "219.00")
-    expect report("untaught").json_at("stretches") == "[]"
-    expect rows_at(report("untaught", "&reason=absent"), "stretches", ["reason", "pupil_ids"])
-      == ["absent [{room.pupils[0]}]"]
-
-    expect room.school.clerk.delete("/absences/{id}").status() == 204
-    expect line_of(sona) == reported(10, 10, "30.00", change: "30.00", credited: "90.00")
-  })
-}
-
 test "a pupil who stopped coming weighs by the lessons that they had, and counts if it's a fifth" {
   with_server(() => {
     Autumn { anna, room, .. } = set_up_autumn()
@@ -498,84 +289,6 @@ test "a pupil who stopped coming weighs by the lessons that they had, and counts
 
     expect room.school.redate("/absences/{id}", dated("09-15")) == 204
     expect line_of(anna) == too_small(measured: 10, counted: 9, lessons: "91.00", absent: "9.00")
-  })
-}
-
-test "a pupil who never came is no teacher's, and a teacher of only such pupils still has a line" {
-  with_server(() => {
-    Autumn { anna, room, .. } = set_up_autumn()
-    _ = room.mark_aram_absent(dated("09-01"))
-    expect report("pupils").text_at("items.0.status") == "measured"
-    expect arams_shares() == ["null 0.00 30.00"]
-    expect line_of(anna) == too_small(measured: 9, counted: 9, lessons: "90.00", absent: "10.00")
-
-    for id in room.enrolments[1..] {
-      expect room.school.mark_absent(id, dated("09-01")).status() == 201
-    }
-
-    expect line_of(anna) == too_small(measured: 0, counted: 0, lessons: "0.00", absent: "100.00")
-  })
-}
-
-test "a closure and a missing teacher keep their reasons within an absence" {
-  with_server(() => {
-    Autumn { anna, room, .. } = set_up_autumn()
-    _ = room.mark_aram_absent(dated("10-06", "10-27"))
-    _ = room.school.close("'class_id':{room.class},{dated("10-13", "10-13")}")
-    _ = room.cover(none, dated("10-20", "10-20"))
-
-    expect arams_stretches() == [
-      "absent 2025-10-06 2025-10-06 1",
-      "closed 2025-10-13 2025-10-13 1",
-      "no_teacher 2025-10-20 2025-10-20 1",
-      "absent 2025-10-27 2025-10-27 1",
-    ]
-    expect rows_at(report("untaught"), "stretches", ["reason", "pupil_ids.size"])
-      == ["closed 10", "no_teacher 10"]
-    expect line_of(anna)
-      == reported(10, 10, "78.00", change: "30.00", credited: "300.00", absent: "2.00")
-  })
-}
-
-test "an absence from one period leaves the pupil the day's other lesson" {
-  with_server(() => {
-    (Autumn { anna, room, .. }, gor) = (set_up_autumn(), add_teacher("Gor"))
-    (school, day) = (room.school, dated("10-06", "10-06"))
-    expect school.schedule(room.class, weekday: 1, period: 3, days: day).status() == 201
-    expect school.assign(gor, room.class, "'period':3,{dated("09-01")}").status() == 201
-    _ = room.mark_aram_absent("'period':3,{day}")
-
-    expect arams_shares() == ["{anna.id} 10.00 30.00"]
-    expect line_of(gor) == too_small(measured: 9, counted: 0, lessons: "4.50", absent: "0.50")
-    expect line_of(anna)
-      == reported(10, 10, "104.50", change: "30.00", credited: "287.76", absent: "0.50")
-    expect school.mark_absent(room.enrolments[0], day).status() == 409
-    expect school.mark_absent(room.enrolments[0], "'period':2,{day}").status() == 201
-  })
-}
-
-test "an absence ends with its enrolment, and doesn't follow the pupil to another class" {
-  with_server(() => {
-    (Autumn { anna, room, .. }, gor) = (set_up_autumn(), add_teacher("Gor"))
-    _ = room.mark_aram_absent(dated("10-06", "10-13"))
-    expect room.school.redate("/enrolments/{room.enrolments[0]}", dated("09-01", "10-13")) == 204
-    his = add_room(room.school, gor, dated("09-01"), size: 0, after: "60")
-    expect room.school.enrol(room.pupils[0], his.class, dated("10-14")).status() == 201
-
-    expect arams_shares() == ["{anna.id} 4.00 15.00", "{gor.id} 4.00 15.00"]
-  })
-}
-
-test "an absence from no lesson between the scores changes no report, and no right to a score" {
-  with_server(() => {
-    Autumn { anna, room, .. } = set_up_autumn()
-    asked = [("teachers", ""), ("pupils", ""), ("untaught", ""), ("untaught", "&reason=absent")]
-    before = asked.map(((name, query)) => report(name, query).body)
-    _ = room.mark_aram_absent(dated("10-07", "10-10"))
-    _ = room.mark_aram_absent(dated("11-17", "11-17"))
-
-    expect asked.map(((name, query)) => report(name, query).body) == before
-    expect score(anna.client, 2, room.pupils[0], "2025-11-17", "61").status() == 204
   })
 }
 

@@ -27,10 +27,14 @@ pub fn redate(client: TestClient, path: Str, days: Str) -> Reply {
   client.put("{path}/days", body(days))
 }
 
+// Returns a client of this name, who signs in with the account's new token.
+pub fn issue_token(account: Int, name: Str) -> TestClient {
+  with_token(name, adviser().post("/accounts/{account}/token", "").text_at("token"))
+}
+
 fn add_account(name: Str, fields: Str) -> Person {
   id = add(adviser(), "/accounts", "'name':'{name}',{fields}")
-  token = adviser().post("/accounts/{id}/token", "").text_at("token")
-  Person { id, client: with_token(name, token) }
+  Person { id, client: issue_token(id, name) }
 }
 
 pub fn add_teacher(name: Str) -> Person { add_account(name, "'role':'teacher'") }

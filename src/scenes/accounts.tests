@@ -1,6 +1,6 @@
 // Schools, accounts and classes, and correcting the names of records that are never deleted.
 import server/scenarios { TestClient, anonymous }
-import ../clients { add, add_school, add_teacher, adviser, body, report, send }
+import ../clients { add, add_school, add_teacher, adviser, body, issue_token, report, send }
 import ../fixtures { Autumn, set_up_autumn }
 import ../main { with_server }
 import ../replies { line_of, rows_at }
@@ -25,6 +25,16 @@ test "only the adviser hands out tokens, and a replaced or revoked one stops wor
     expect adviser().post("/accounts/{anna.id}/token", "").status() == 201
     expect adviser().delete("/accounts/{babken.id}/token").status() == 204
     for person in [anna, babken] { expect person.client.get("/schools").status() == 401 }
+  })
+}
+
+test "revoking the first account's token leaves ADMIN_TOKEN working" {
+  with_server(() => {
+    client = issue_token(1, "admin")
+    expect client.get("/accounts").status() == 200
+    expect adviser().delete("/accounts/1/token").status() == 204
+    expect client.get("/accounts").status() == 401
+    expect adviser().get("/accounts").status() == 200
   })
 }
 

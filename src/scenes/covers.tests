@@ -77,6 +77,18 @@ test "cover needs a lesson on its assignment's weekday, even a closed one, and o
   })
 }
 
+test "cover that has lost its lesson can be moved to days that have one, but not sent again" {
+  with_server(() => {
+    Autumn { sona, room, .. } = set_up_autumn()
+    cover = "/covers/{room.cover(sona, in_period(2, "10-06", "10-27"))}"
+    expect room.school.redate("/slots/1", dated("09-01", "09-30")) == 204
+
+    expect room.school.redate(cover, dated("10-06", "10-27")) == 409
+    expect room.school.redate(cover, dated("09-22", "09-29")) == 204
+    expect line_of(sona) == reported(10, 10, "20.00", change: "30.00", credited: "150.00")
+  })
+}
+
 test "cover for one period is taken exactly when a random timetable has a lesson for it" {
   seed = each(0..12)
   with_server(() => random_district.check_cover_for_periods(seed))

@@ -2,7 +2,9 @@
 import sql
 import tasks
 import server/test_db
-import ../clients { add_teacher, adviser, dated, delete_score, list_scores, lock, score, unlock }
+import ../clients {
+  add_teacher, adviser, dated, delete_score, list_scores, lock, redate, score, unlock,
+}
 import ../fixtures { Autumn, Neighbours, set_up_autumn, set_up_neighbours, with_assessments }
 import ../main { with_server, with_upgrade }
 import ../replies { line_of, reported, rows_at }
@@ -92,6 +94,20 @@ test "a lock's refusal is the same for every teacher and pupil, with or without 
     expect score(anna.client, 2, aram, "2025-11-17", "-1").status() == 400
     expect score(room.school.clerk, 2, aram, "2025-11-17", "60").status() == 403
     expect delete_score(adviser(), 2, classmate).status() == 204
+  })
+}
+
+test "a lock is answered before a day in the future is, and stops no correction of other records" {
+  with_server(() => {
+    Autumn { anna, sona, room } = set_up_autumn()
+    expect lock(2) == 204
+    expect score(anna.client, 2, room.pupils[0], "2099-01-01", "60").status() == 409
+    expect score(adviser(), 2, room.pupils[0], "2099-01-01", "60").status() == 400
+
+    expect redate(adviser(), "/assessments/2", dated("11-17", "11-28")).status() == 204
+    expect locks() == ["September false", "November true"]
+    expect room.school.cover(room.assignment, sona, dated("10-06", "10-13")).status() == 201
+    expect line_of(anna) == reported(10, 10, "80.00", change: "30.00", credited: "240.00")
   })
 }
 

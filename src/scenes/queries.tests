@@ -1,6 +1,6 @@
 // A list or a report refuses a query parameter that it doesn't take.
 import server/scenarios { Reply, anonymous }
-import ../clients { adviser, report }
+import ../clients { add_school, adviser, report, send }
 import ../fixtures { set_up_autumn, with_assessments }
 import ../main { with_server }
 
@@ -28,6 +28,13 @@ test "a misspelt filter is refused by name, and the right ones still work" {
     expect report("teachers", "&school_id=1", by: clerk).status() == 403
     expect anonymous().get("/schools?name=Goris").status() == 401
     expect anonymous().get("/healthz?probe=1").status() == 200
+  })
+}
+
+test "only the first unknown parameter is named, and a route that writes ignores its query" {
+  with_server(() => {
+    expect_unknown(adviser().get("/schools?zone=1&area=2"), "zone")
+    expect send(add_school("Goris").clerk, "/classes?zone=1", "'name':'2A'").status() == 201
   })
 }
 

@@ -4,8 +4,9 @@ import ../clients {
   Person, School, add_assessment, add_school, add_teacher, adviser, body, dated, delete_score,
   report, score,
 }
-import ../fixtures { add_assessments, with_assessments }
+import ../fixtures { Autumn, add_assessments, set_up_autumn, with_assessments }
 import ../main { with_rows, with_server }
+import ../replies { arams_shares, line_of, reported }
 
 with main
 
@@ -76,6 +77,25 @@ test "the adviser sees each pupil's shares, and who is unmeasured" {
     expect rest.text_at("items.1.status") == "unmeasured" and rest.json_at("items.1.shares") == "[]"
     expect rest.json_at("items.1.change") == "null"
     expect report("pupils", "&pupil_id={term.pupils[3]}").int_at("items.size") == 1
+  })
+}
+
+test "a hundredth that's left over goes to the share that lost most in rounding, in a loss too" {
+  (points, annas, sonas) = each(("60.01", "9.00", "21.01"), ("29.99", "0.00", "-0.01"))
+  with_server(() => {
+    Autumn { anna, sona, room } = set_up_autumn()
+    _ = room.cover(sona, dated("09-29"))
+    expect score(adviser(), 2, room.pupils[0], "2025-11-17", points).status() == 204
+    expect arams_shares() == ["{anna.id} 3.00 {annas}", "{sona.id} 7.00 {sonas}"]
+  })
+}
+
+test "a weighted change goes to the even hundredth in a tie" {
+  (points, change, credited) = each(("60.05", "30.00", "300.05"), ("60.15", "30.02", "300.15"))
+  with_server(() => {
+    Autumn { anna, room, .. } = set_up_autumn()
+    expect score(adviser(), 2, room.pupils[0], "2025-11-17", points).status() == 204
+    expect line_of(anna) == reported(10, 10, "100.00", change: change, credited: credited)
   })
 }
 

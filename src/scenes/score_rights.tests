@@ -5,6 +5,7 @@ import ../clients {
 }
 import ../fixtures { Autumn, set_up_autumn, with_assessments }
 import ../main { with_server }
+import ../replies { arams_shares, arams_stretches }
 
 with main
 
@@ -158,5 +159,19 @@ test "an absent teacher keeps a class's scores only by other work in it on that 
       score(anna.client, 2, aram, "2025-11-17", "10").status(),
     ]
     expect statuses == if besides.gives_scores { [204, 204, 204] } else { [403, 404, 403] }
+  })
+}
+
+test "a substitute who is recorded as away too gets no credit, but keeps the right to the scores" {
+  with_server(() => {
+    (Autumn { anna, room, .. }, gor) = (set_up_autumn(), add_teacher("Gor"))
+    his = room.school.assign(gor, room.class).int_at("id")
+    _ = room.cover(gor, dated("11-10", "11-17"))
+    expect room.school.cover(his, none, dated("11-10", "11-17")).status() == 201
+
+    expect arams_stretches() == ["no_teacher 2025-11-10 2025-11-10 1"]
+    expect arams_shares() == ["{anna.id} 4.50 15.00", "{gor.id} 4.50 15.00"]
+    expect score(gor.client, 2, room.pupils[0], "2025-11-17", "60").status() == 204
+    expect score(anna.client, 2, room.pupils[0], "2025-11-17", "60").status() == 403
   })
 }

@@ -1,4 +1,4 @@
-// A school's register: the days, or one period of them, on which a listed pupil was away.
+// The days, or one period of them, on which a listed pupil was away.
 import format { Flat }
 import json { Json }
 import server/db { Page, Tx }

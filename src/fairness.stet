@@ -96,21 +96,21 @@ pub proof fn each_lesson_is_counted_once(pupil: Pupil, span: Span) {
     lessons_due(pupil.enrolments, day)
       == lessons_on(pupil.enrolments, day, :present)
         + lessons_on(pupil.enrolments, day, :absent)
-        + missed_on(pupil.enrolments, day)
+        + untaught_on(pupil.enrolments, day)
   } by {
     prove every enrolment in pupil.enrolments {
       class = enrolment.class
       class.slots.count(slot => is_during(day, slot.days) and slot.weekday == day.weekday())
         == class.lessons_given(day, enrolment.absences, :present)
           + class.lessons_given(day, enrolment.absences, :absent)
-          + class.lessons_missed(day)
+          + class.untaught_lessons(day)
     }
   }
 
   prove due
     == pupil.lessons_given(start, end, :present)
       + pupil.lessons_given(start, end, :absent)
-      + pupil.lessons_missed(start, end)
+      + pupil.untaught_lessons(start, end)
 }
 
 spec fn gives(lines: [TeacherLine], teacher_id: Int, found: Result) -> Bool {
@@ -248,7 +248,7 @@ proof fn compare_pupils(marked: Pupil, plain: Pupil, span: Span, teacher_id: Int
     <= plain.parts_with(teacher_id, start, end, :present)
   prove marked.lessons_given(start, end, :present) + marked.lessons_given(start, end, :absent)
     == plain.lessons_given(start, end, :present) + plain.lessons_given(start, end, :absent)
-  prove marked.lessons_unstaffed(start, end) == plain.lessons_unstaffed(start, end)
+  prove marked.no_teacher_lessons(start, end) == plain.no_teacher_lessons(start, end)
 }
 
 // The same lessons were given on this day, and `marked` had no more of them with the teacher.
@@ -261,7 +261,7 @@ spec fn has_no_more(marked: [Enrolment], plain: [Enrolment], teacher_id: Int, da
         + lessons_with(plain, teacher_id, day, :absent)
     and lessons_on(marked, day, :present) + lessons_on(marked, day, :absent)
       == lessons_on(plain, day, :present) + lessons_on(plain, day, :absent)
-    and unstaffed_on(marked, day) == unstaffed_on(plain, day)
+    and no_teacher_on(marked, day) == no_teacher_on(plain, day)
 }
 
 proof fn compare_days(marked: [Enrolment], plain: [Enrolment], teacher_id: Int, day: Date) {
@@ -349,13 +349,13 @@ proof fn count_open_lessons(pupil: Pupil, start: Date, end: Date) {
   claim open_between(pupil, start, end)
     == pupil.lessons_given(start, end, :present)
       + pupil.lessons_given(start, end, :absent)
-      + pupil.lessons_unstaffed(start, end)
+      + pupil.no_teacher_lessons(start, end)
 
   prove every day: Date {
     open_lessons(pupil.enrolments, day)
       == lessons_on(pupil.enrolments, day, :present)
         + lessons_on(pupil.enrolments, day, :absent)
-        + unstaffed_on(pupil.enrolments, day)
+        + no_teacher_on(pupil.enrolments, day)
   }
 }
 

@@ -1,5 +1,12 @@
 // What happened in one class on one day: which lessons were due, who taught them, and whether a
 // pupil was there.
+//
+// Each lesson on a pupil's timetable is one of four kinds. They *had* it, they were *absent* from
+// it, it had *no teacher*, or the class was *closed*. Three words each stand for several of those:
+// - An *untaught* lesson had no teacher, or was closed.
+// - A *missed* lesson is any that the pupil didn't have, so it includes those they were absent
+//   from.
+// - An *open* lesson is any that wasn't closed.
 import json { Json }
 import sql { Row }
 import time { Date }
@@ -130,13 +137,13 @@ spec fn part_given(
   slot: Slot,
   day: Date,
   absences: [Absence],
-  pupil: Attendance,
+  attendance: Attendance,
 ) -> Int {
   opaque
 
   claim if not is_timetabled(slot, day) { result == 0 }
 
-  if attendance_at(absences, slot, day) == pupil {
+  if attendance_at(absences, slot, day) == attendance {
     part_taken(class, teacher_id, slot, day)
   } else {
     0
@@ -149,8 +156,15 @@ pub spec fn Class.has_timetable(self, day: Date) -> Bool {
 
 // How many lessons anyone taught on this day, while a pupil with these absences was present, or
 // while they were absent.
-pub spec fn Class.lessons_given(self, day: Date, absences: [Absence], pupil: Attendance) -> Int {
-  @slots.count(slot => was_taught(self, slot, day) and attendance_at(absences, slot, day) == pupil)
+pub spec fn Class.lessons_given(
+  self,
+  day: Date,
+  absences: [Absence],
+  attendance: Attendance,
+) -> Int {
+  @slots.count(
+    slot => was_taught(self, slot, day) and attendance_at(absences, slot, day) == attendance
+  )
 }
 
 // How many of those one teacher taught, alone or with others.
@@ -159,10 +173,11 @@ pub spec fn Class.lessons_given_by(
   teacher_id: Int,
   day: Date,
   absences: [Absence],
-  pupil: Attendance,
+  attendance: Attendance,
 ) -> Int {
   @slots.count(
-    slot => took_lesson(self, teacher_id, slot, day) and attendance_at(absences, slot, day) == pupil
+    slot => took_lesson(self, teacher_id, slot, day)
+      and attendance_at(absences, slot, day) == attendance
   )
 }
 
@@ -172,10 +187,10 @@ pub spec fn Class.parts_given(
   teacher_id: Int,
   day: Date,
   absences: [Absence],
-  pupil: Attendance,
+  attendance: Attendance,
 ) -> Int {
   opaque
-  @slots.sum(slot => part_given(self, teacher_id, slot, day, absences, pupil))
+  @slots.sum(slot => part_given(self, teacher_id, slot, day, absences, attendance))
 }
 
 // More absences only move lessons from those that the pupil had to those that they were absent
@@ -200,28 +215,31 @@ pub proof fn compare_absences(class: Class, more: [Absence], fewer: [Absence], i
 }
 
 // How many were on the timetable, but weren't taught.
-pub spec fn Class.lessons_missed(self, day: Date) -> Int {
+pub spec fn Class.untaught_lessons(self, day: Date) -> Int {
   @slots.count(slot => is_timetabled(slot, day) and not was_taught(self, slot, day))
 }
 
-// How many of those were missed although the class was open.
-pub spec fn Class.lessons_unstaffed(self, day: Date) -> Int {
+// How many of those weren't taught although the class was open.
+pub spec fn Class.no_teacher_lessons(self, day: Date) -> Int {
   @slots.count(slot => is_held(self, slot, day) and not was_taught(self, slot, day))
 }
 
-pub spec fn Outcome.is_missed(self) -> Bool { self is :untaught(:closed) | :untaught(:no_teacher) }
-
-pub spec fn Outcome.is_taught(self, pupil: Attendance) -> Bool {
-  self is :taught(_, attendance) and attendance == pupil
+// A day with no class or no timetable is `untaught` too, but has no lesson.
+pub spec fn Outcome.is_untaught_lesson(self) -> Bool {
+  self is :untaught(:closed) | :untaught(:no_teacher)
 }
 
-pub spec fn Outcome.is_taught_by(self, teacher_id: Int, pupil: Attendance) -> Bool {
-  self is :taught(teachers, attendance) and attendance == pupil and teachers.has(teacher_id)
+pub spec fn Outcome.is_taught(self, attendance: Attendance) -> Bool {
+  self is :taught(_, actual) and actual == attendance
 }
 
-pub spec fn Outcome.part_of(self, teacher_id: Int, pupil: Attendance) -> Int {
+pub spec fn Outcome.is_taught_by(self, teacher_id: Int, attendance: Attendance) -> Bool {
+  self is :taught(teachers, actual) and actual == attendance and teachers.has(teacher_id)
+}
+
+pub spec fn Outcome.part_of(self, teacher_id: Int, attendance: Attendance) -> Int {
   opaque
-  if self is :taught(teachers, attendance) and attendance == pupil {
+  if self is :taught(teachers, actual) and actual == attendance {
     portion(teachers, teacher_id)
   } else {
     0
@@ -230,7 +248,7 @@ pub spec fn Outcome.part_of(self, teacher_id: Int, pupil: Attendance) -> Int {
 
 // ## The code
 
-pub fn Outcome.is_unstaffed(self) -> Bool { self is :untaught(:no_teacher) }
+pub fn Outcome.had_no_teacher(self) -> Bool { self is :untaught(:no_teacher) }
 
 fn Assignment.includes(self, day: Date, period: Period) -> Bool {
   @days.has(day)
@@ -281,22 +299,22 @@ fn Class.teachers_at(self, day: Date, period: Period) -> Set<Int> {
 
 fn Class.outcome_of(self, slot: Slot, day: Date, absences: [Absence]) -> Outcome {
   proved require is_timetabled(slot, day)
-  claim every id: Int, pupil: Attendance {
-    result.is_taught_by(id, pupil)
-      == (took_lesson(self, id, slot, day) and attendance_at(absences, slot, day) == pupil)
+  claim every id: Int, attendance: Attendance {
+    result.is_taught_by(id, attendance)
+      == (took_lesson(self, id, slot, day) and attendance_at(absences, slot, day) == attendance)
   }
 
-  claim every id: Int, pupil: Attendance {
-    result.part_of(id, pupil) == part_given(self, id, slot, day, absences, pupil)
+  claim every id: Int, attendance: Attendance {
+    result.part_of(id, attendance) == part_given(self, id, slot, day, absences, attendance)
   }
 
-  claim every pupil: Attendance {
-    result.is_taught(pupil)
-      == (was_taught(self, slot, day) and attendance_at(absences, slot, day) == pupil)
+  claim every attendance: Attendance {
+    result.is_taught(attendance)
+      == (was_taught(self, slot, day) and attendance_at(absences, slot, day) == attendance)
   }
 
-  claim result.is_missed() == not was_taught(self, slot, day)
-  claim result.is_unstaffed() == (is_held(self, slot, day) and not was_taught(self, slot, day))
+  claim result.is_untaught_lesson() == not was_taught(self, slot, day)
+  claim result.had_no_teacher() == (is_held(self, slot, day) and not was_taught(self, slot, day))
 
   if @closures.any(closure => closure.has(day)) { return :untaught(:closed) }
 
@@ -317,21 +335,23 @@ fn Class.outcome_of(self, slot: Slot, day: Date, absences: [Absence]) -> Outcome
 
 // Has an outcome for each lesson that the timetable has on this day, in the order of `slots`.
 pub fn Class.outcomes_on(self, day: Date, absences: [Absence] = []) -> List<Outcome> {
-  claim every id: Int, pupil: Attendance {
-    result.count(outcome => outcome.is_taught_by(id, pupil))
-      == @lessons_given_by(id, day, absences, pupil)
+  claim every id: Int, attendance: Attendance {
+    result.count(outcome => outcome.is_taught_by(id, attendance))
+      == @lessons_given_by(id, day, absences, attendance)
   }
 
-  claim every id: Int, pupil: Attendance {
-    result.sum(outcome => outcome.part_of(id, pupil)) == @parts_given(id, day, absences, pupil)
+  claim every id: Int, attendance: Attendance {
+    result.sum(outcome => outcome.part_of(id, attendance))
+      == @parts_given(id, day, absences, attendance)
   }
 
-  claim every pupil: Attendance {
-    result.count(outcome => outcome.is_taught(pupil)) == @lessons_given(day, absences, pupil)
+  claim every attendance: Attendance {
+    result.count(outcome => outcome.is_taught(attendance))
+      == @lessons_given(day, absences, attendance)
   }
 
-  claim result.count(outcome => outcome.is_missed()) == @lessons_missed(day)
-  claim result.count(outcome => outcome.is_unstaffed()) == @lessons_unstaffed(day)
+  claim result.count(outcome => outcome.is_untaught_lesson()) == @untaught_lessons(day)
+  claim result.count(outcome => outcome.had_no_teacher()) == @no_teacher_lessons(day)
   claim every outcome in result {
     outcome is not :untaught(:no_class)
       and (outcome is :untaught(:no_timetable)) == not @has_timetable(day)
@@ -342,24 +362,25 @@ pub fn Class.outcomes_on(self, day: Date, absences: [Absence] = []) -> List<Outc
   weekday = day.weekday()
   var outcomes = List<Outcome>()
   for at, slot in @slots {
-    invariant outcomes.count(outcome => outcome.is_missed())
+    invariant outcomes.count(outcome => outcome.is_untaught_lesson())
       == @slots[..at].count(done => is_timetabled(done, day) and not was_taught(self, done, day))
-    invariant outcomes.count(outcome => outcome.is_unstaffed())
+    invariant outcomes.count(outcome => outcome.had_no_teacher())
       == @slots[..at].count(done => is_held(self, done, day) and not was_taught(self, done, day))
-    invariant every id: Int, pupil: Attendance {
-      outcomes.sum(outcome => outcome.part_of(id, pupil))
-        == @slots[..at].sum(done => part_given(self, id, done, day, absences, pupil))
+    invariant every id: Int, attendance: Attendance {
+      outcomes.sum(outcome => outcome.part_of(id, attendance))
+        == @slots[..at].sum(done => part_given(self, id, done, day, absences, attendance))
     }
 
-    invariant every id: Int, pupil: Attendance {
-      outcomes.count(outcome => outcome.is_taught_by(id, pupil)) == @slots[..at].count(
-        done => took_lesson(self, id, done, day) and attendance_at(absences, done, day) == pupil
+    invariant every id: Int, attendance: Attendance {
+      outcomes.count(outcome => outcome.is_taught_by(id, attendance)) == @slots[..at].count(
+        done => took_lesson(self, id, done, day)
+          and attendance_at(absences, done, day) == attendance
       )
     }
 
-    invariant every pupil: Attendance {
-      outcomes.count(outcome => outcome.is_taught(pupil)) == @slots[..at].count(
-        done => was_taught(self, done, day) and attendance_at(absences, done, day) == pupil
+    invariant every attendance: Attendance {
+      outcomes.count(outcome => outcome.is_taught(attendance)) == @slots[..at].count(
+        done => was_taught(self, done, day) and attendance_at(absences, done, day) == attendance
       )
     }
 

@@ -1,7 +1,7 @@
 import ./samples { absence, anna, babken, class_with, cover, days, duty, sept, since, sona }
 
-fn taught_by(ids: [Int], pupil: Attendance = :present) -> Outcome {
-  :taught(Teachers.of(Set.of(ids)) else panic("1 to 16"), pupil)
+fn taught_by(ids: [Int], attendance: Attendance = :present) -> Outcome {
+  :taught(Teachers.of(Set.of(ids)) else panic("1 to 16"), attendance)
 }
 
 test "a lesson is due only on its weekday, while its timetable is in force" {
@@ -53,9 +53,9 @@ test "a teacher who covers for a colleague in the same room counts once, unless 
 test "a pupil is absent from all of a day's lessons, or from one period's" {
   var class = class_with([duty(anna)])
   class.slots.push(Slot { days: since(1), weekday: 1, period: 2 })
-  (had, missed) = (taught_by([anna]), taught_by([anna], :absent))
-  expect class.outcomes_on(sept(7), [absence(days(7, 7))]) == [missed, missed]
-  expect class.outcomes_on(sept(7), [absence(since(1), period: 2)]) == [had, missed]
+  (had, absent) = (taught_by([anna]), taught_by([anna], :absent))
+  expect class.outcomes_on(sept(7), [absence(days(7, 7))]) == [absent, absent]
+  expect class.outcomes_on(sept(7), [absence(since(1), period: 2)]) == [had, absent]
   expect class.outcomes_on(sept(7), [absence(days(1, 6)), absence(since(8))]) == [had, had]
 }
 

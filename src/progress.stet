@@ -21,8 +21,8 @@ pub data Pupil { id: Int, enrolments: List<Enrolment>, before: Score?, after: Sc
 pub data Event { day: Date, class_id: Int?, outcome: Outcome }
 
 // Who taught each of the lessons that a pupil had, and each that they were absent from.
-// `unstaffed` is how many they missed because there was no teacher.
-pub data Register { had: List<Teachers>, absent_from: List<Teachers>, unstaffed: Size }
+// `no_teacher` is how many they missed because there was no teacher.
+pub data Register { had: List<Teachers>, absent_from: List<Teachers>, no_teacher: Size }
 
 // `lessons` is how many the pupil had between their two scores, with anyone.
 pub data Progress {
@@ -30,7 +30,7 @@ pub data Progress {
   lessons: Size,
   shares: List<Share>,
   absent_from: List<Teachers>,
-  unstaffed: Size,
+  no_teacher: Size,
 }
 
 // How many lessons a teacher gave on this day, while a pupil with these enrolments was present, or
@@ -39,13 +39,13 @@ pub spec fn lessons_with(
   enrolments: [Enrolment],
   teacher_id: Int,
   day: Date,
-  pupil: Attendance,
+  attendance: Attendance,
 ) -> Int {
   claim result >= 0
 
   enrolments.sum(enrolment => {
     if is_during(day, enrolment.days) {
-      enrolment.class.lessons_given_by(teacher_id, day, enrolment.absences, pupil)
+      enrolment.class.lessons_given_by(teacher_id, day, enrolment.absences, attendance)
     } else {
       0
     }
@@ -57,11 +57,11 @@ pub spec fn parts_on(
   enrolments: [Enrolment],
   teacher_id: Int,
   day: Date,
-  pupil: Attendance,
+  attendance: Attendance,
 ) -> Int {
   enrolments.sum(enrolment => {
     if is_during(day, enrolment.days) {
-      enrolment.class.parts_given(teacher_id, day, enrolment.absences, pupil)
+      enrolment.class.parts_given(teacher_id, day, enrolment.absences, attendance)
     } else {
       0
     }
@@ -69,27 +69,27 @@ pub spec fn parts_on(
 }
 
 // How many anyone gave.
-pub spec fn lessons_on(enrolments: [Enrolment], day: Date, pupil: Attendance) -> Int {
+pub spec fn lessons_on(enrolments: [Enrolment], day: Date, attendance: Attendance) -> Int {
   enrolments.sum(enrolment => {
     if is_during(day, enrolment.days) {
-      enrolment.class.lessons_given(day, enrolment.absences, pupil)
+      enrolment.class.lessons_given(day, enrolment.absences, attendance)
     } else {
       0
     }
   })
 }
 
-pub spec fn missed_on(enrolments: [Enrolment], day: Date) -> Int {
+pub spec fn untaught_on(enrolments: [Enrolment], day: Date) -> Int {
   enrolments.sum(enrolment => {
-    if is_during(day, enrolment.days) { enrolment.class.lessons_missed(day) } else { 0 }
+    if is_during(day, enrolment.days) { enrolment.class.untaught_lessons(day) } else { 0 }
   })
 }
 
-pub spec fn unstaffed_on(enrolments: [Enrolment], day: Date) -> Int {
+pub spec fn no_teacher_on(enrolments: [Enrolment], day: Date) -> Int {
   claim result >= 0
 
   enrolments.sum(enrolment => {
-    if is_during(day, enrolment.days) { enrolment.class.lessons_unstaffed(day) } else { 0 }
+    if is_during(day, enrolment.days) { enrolment.class.no_teacher_lessons(day) } else { 0 }
   })
 }
 
@@ -118,10 +118,10 @@ pub spec fn Pupil.was_taught_by(
   teacher_id: Int,
   start: Date,
   end: Date,
-  pupil: Attendance,
+  attendance: Attendance,
 ) -> Bool {
   any day in start.through(end) {
-    day != end and lessons_with(@enrolments, teacher_id, day, pupil) > 0
+    day != end and lessons_with(@enrolments, teacher_id, day, attendance) > 0
   }
 }
 
@@ -130,24 +130,25 @@ pub spec fn Pupil.parts_with(
   teacher_id: Int,
   start: Date,
   end: Date,
-  pupil: Attendance,
+  attendance: Attendance,
 ) -> Int {
   start.through(end)
-    .sum(day => if day == end { 0 } else { parts_on(@enrolments, teacher_id, day, pupil) })
+    .sum(day => if day == end { 0 } else { parts_on(@enrolments, teacher_id, day, attendance) })
 }
 
-pub spec fn Pupil.lessons_given(self, start: Date, end: Date, pupil: Attendance) -> Int {
-  start.through(end).sum(day => if day == end { 0 } else { lessons_on(@enrolments, day, pupil) })
+pub spec fn Pupil.lessons_given(self, start: Date, end: Date, attendance: Attendance) -> Int {
+  start.through(end)
+    .sum(day => if day == end { 0 } else { lessons_on(@enrolments, day, attendance) })
 }
 
-pub spec fn Pupil.lessons_missed(self, start: Date, end: Date) -> Int {
-  start.through(end).sum(day => if day == end { 0 } else { missed_on(@enrolments, day) })
+pub spec fn Pupil.untaught_lessons(self, start: Date, end: Date) -> Int {
+  start.through(end).sum(day => if day == end { 0 } else { untaught_on(@enrolments, day) })
 }
 
-pub spec fn Pupil.lessons_unstaffed(self, start: Date, end: Date) -> Int {
+pub spec fn Pupil.no_teacher_lessons(self, start: Date, end: Date) -> Int {
   claim result >= 0
 
-  start.through(end).sum(day => if day == end { 0 } else { unstaffed_on(@enrolments, day) })
+  start.through(end).sum(day => if day == end { 0 } else { no_teacher_on(@enrolments, day) })
 }
 
 fn events_on(enrolments: [Enrolment], day: Date) -> List<Event> {
@@ -155,19 +156,21 @@ fn events_on(enrolments: [Enrolment], day: Date) -> List<Event> {
     is_borne_out(enrolments, event.day, event.class_id, event.outcome)
   }
 
-  claim result.count(event => event.outcome.is_missed()) == missed_on(enrolments, day)
-  claim result.count(event => event.outcome.is_unstaffed()) == unstaffed_on(enrolments, day)
-  claim every pupil: Attendance {
-    result.count(event => event.outcome.is_taught(pupil)) == lessons_on(enrolments, day, pupil)
+  claim result.count(event => event.outcome.is_untaught_lesson()) == untaught_on(enrolments, day)
+  claim result.count(event => event.outcome.had_no_teacher()) == no_teacher_on(enrolments, day)
+  claim every attendance: Attendance {
+    result.count(event => event.outcome.is_taught(attendance))
+      == lessons_on(enrolments, day, attendance)
   }
 
-  claim every id: Int, pupil: Attendance {
-    result.sum(event => event.outcome.part_of(id, pupil)) == parts_on(enrolments, id, day, pupil)
+  claim every id: Int, attendance: Attendance {
+    result.sum(event => event.outcome.part_of(id, attendance))
+      == parts_on(enrolments, id, day, attendance)
   }
 
-  claim every id: Int, pupil: Attendance {
-    result.count(event => event.outcome.is_taught_by(id, pupil))
-      == lessons_with(enrolments, id, day, pupil)
+  claim every id: Int, attendance: Attendance {
+    result.count(event => event.outcome.is_taught_by(id, attendance))
+      == lessons_with(enrolments, id, day, attendance)
   }
 
   if not enrolments.any(enrolment => enrolment.days.has(day)) {
@@ -176,12 +179,13 @@ fn events_on(enrolments: [Enrolment], day: Date) -> List<Event> {
 
   var events = List<Event>()
   for at, enrolment in enrolments {
-    invariant events.count(event => event.outcome.is_missed()) == missed_on(enrolments[..at], day)
-    invariant events.count(event => event.outcome.is_unstaffed())
-      == unstaffed_on(enrolments[..at], day)
-    invariant every pupil: Attendance {
-      events.count(event => event.outcome.is_taught(pupil))
-        == lessons_on(enrolments[..at], day, pupil)
+    invariant events.count(event => event.outcome.is_untaught_lesson())
+      == untaught_on(enrolments[..at], day)
+    invariant events.count(event => event.outcome.had_no_teacher())
+      == no_teacher_on(enrolments[..at], day)
+    invariant every attendance: Attendance {
+      events.count(event => event.outcome.is_taught(attendance))
+        == lessons_on(enrolments[..at], day, attendance)
     }
 
     if enrolment.days.has(day) {
@@ -193,21 +197,21 @@ fn events_on(enrolments: [Enrolment], day: Date) -> List<Event> {
 }
 
 fn events_in(class: Class, day: Date, absences: [Absence]) -> List<Event> {
-  claim result.count(event => event.outcome.is_missed()) == class.lessons_missed(day)
-  claim result.count(event => event.outcome.is_unstaffed()) == class.lessons_unstaffed(day)
-  claim every pupil: Attendance {
-    result.count(event => event.outcome.is_taught(pupil))
-      == class.lessons_given(day, absences, pupil)
+  claim result.count(event => event.outcome.is_untaught_lesson()) == class.untaught_lessons(day)
+  claim result.count(event => event.outcome.had_no_teacher()) == class.no_teacher_lessons(day)
+  claim every attendance: Attendance {
+    result.count(event => event.outcome.is_taught(attendance))
+      == class.lessons_given(day, absences, attendance)
   }
 
-  claim every id: Int, pupil: Attendance {
-    result.sum(event => event.outcome.part_of(id, pupil))
-      == class.parts_given(id, day, absences, pupil)
+  claim every id: Int, attendance: Attendance {
+    result.sum(event => event.outcome.part_of(id, attendance))
+      == class.parts_given(id, day, absences, attendance)
   }
 
-  claim every id: Int, pupil: Attendance {
-    result.count(event => event.outcome.is_taught_by(id, pupil))
-      == class.lessons_given_by(id, day, absences, pupil)
+  claim every id: Int, attendance: Attendance {
+    result.count(event => event.outcome.is_taught_by(id, attendance))
+      == class.lessons_given_by(id, day, absences, attendance)
   }
 
   class.outcomes_on(day, absences).map(outcome => Event { day, class_id: class.id, outcome })
@@ -219,34 +223,37 @@ pub fn Pupil.history(self, start: Date, end: Date) -> List<Event> {
     is_borne_out(@enrolments, event.day, event.class_id, event.outcome)
   }
 
-  claim result.count(event => event.outcome.is_missed()) == @lessons_missed(start, end)
-  claim result.count(event => event.outcome.is_unstaffed()) == @lessons_unstaffed(start, end)
-  claim every pupil: Attendance {
-    result.count(event => event.outcome.is_taught(pupil)) == @lessons_given(start, end, pupil)
+  claim result.count(event => event.outcome.is_untaught_lesson()) == @untaught_lessons(start, end)
+  claim result.count(event => event.outcome.had_no_teacher()) == @no_teacher_lessons(start, end)
+  claim every attendance: Attendance {
+    result.count(event => event.outcome.is_taught(attendance))
+      == @lessons_given(start, end, attendance)
   }
 
-  claim every id: Int, pupil: Attendance {
-    result.sum(event => event.outcome.part_of(id, pupil)) == @parts_with(id, start, end, pupil)
+  claim every id: Int, attendance: Attendance {
+    result.sum(event => event.outcome.part_of(id, attendance))
+      == @parts_with(id, start, end, attendance)
   }
 
-  claim every id: Int, pupil: Attendance {
-    result.count(event => event.outcome.is_taught_by(id, pupil)) == start.through(end).sum(day => {
-      if day == end { 0 } else { lessons_with(@enrolments, id, day, pupil) }
-    })
+  claim every id: Int, attendance: Attendance {
+    result.count(event => event.outcome.is_taught_by(id, attendance))
+      == start.through(end).sum(day => {
+        if day == end { 0 } else { lessons_with(@enrolments, id, day, attendance) }
+      })
   }
 
   days = start.through(end)
   var events = List<Event>()
   for at, day in days {
-    invariant every id: Int, pupil: Attendance {
-      events.sum(event => event.outcome.part_of(id, pupil)) == days[..at].sum(done => {
-        if done == end { 0 } else { parts_on(@enrolments, id, done, pupil) }
+    invariant every id: Int, attendance: Attendance {
+      events.sum(event => event.outcome.part_of(id, attendance)) == days[..at].sum(done => {
+        if done == end { 0 } else { parts_on(@enrolments, id, done, attendance) }
       })
     }
 
-    invariant every id: Int, pupil: Attendance {
-      events.count(event => event.outcome.is_taught_by(id, pupil)) == days[..at].sum(done => {
-        if done == end { 0 } else { lessons_with(@enrolments, id, done, pupil) }
+    invariant every id: Int, attendance: Attendance {
+      events.count(event => event.outcome.is_taught_by(id, attendance)) == days[..at].sum(done => {
+        if done == end { 0 } else { lessons_with(@enrolments, id, done, attendance) }
       })
     }
 
@@ -256,19 +263,19 @@ pub fn Pupil.history(self, start: Date, end: Date) -> List<Event> {
   events
 }
 
-fn taught_lessons(events: [Event], pupil: Attendance) -> List<Teachers> {
-  claim result.size == events.count(event => event.outcome.is_taught(pupil))
+fn taught_lessons(events: [Event], attendance: Attendance) -> List<Teachers> {
+  claim result.size == events.count(event => event.outcome.is_taught(attendance))
   claim every id: Int {
-    parts_taught(result, id) == events.sum(event => event.outcome.part_of(id, pupil))
+    parts_taught(result, id) == events.sum(event => event.outcome.part_of(id, attendance))
   }
 
   claim every id: Int {
     result.count(teachers => teachers.has(id))
-      == events.count(event => event.outcome.is_taught_by(id, pupil))
+      == events.count(event => event.outcome.is_taught_by(id, attendance))
   }
 
   events.filter_map(event => {
-    if event.outcome is :taught(teachers, attendance) and attendance == pupil {
+    if event.outcome is :taught(teachers, actual) and actual == attendance {
       teachers
     } else {
       none
@@ -282,21 +289,21 @@ spec fn Pupil.are_lessons(
   lessons: [Teachers],
   start: Date,
   end: Date,
-  pupil: Attendance,
+  attendance: Attendance,
 ) -> Bool {
-  lessons.size == @lessons_given(start, end, pupil)
+  lessons.size == @lessons_given(start, end, attendance)
     and every id: Int {
-      parts_taught(lessons, id) == @parts_with(id, start, end, pupil)
+      parts_taught(lessons, id) == @parts_with(id, start, end, attendance)
     }
     and every id: Int {
-      lessons.any(teachers => teachers.has(id)) == @was_taught_by(id, start, end, pupil)
+      lessons.any(teachers => teachers.has(id)) == @was_taught_by(id, start, end, attendance)
     }
 }
 
 pub fn Pupil.lessons_between(self, start: Date, end: Date) -> Register {
   claim @are_lessons(result.had, start, end, :present)
   claim @are_lessons(result.absent_from, start, end, :absent)
-  claim result.unstaffed == @lessons_unstaffed(start, end)
+  claim result.no_teacher == @no_teacher_lessons(start, end)
 
   events = @history(start, end)
   (had, absent_from) = (taught_lessons(events, :present), taught_lessons(events, :absent))
@@ -308,7 +315,7 @@ pub fn Pupil.lessons_between(self, start: Date, end: Date) -> Register {
     (absent_from.count(teachers => teachers.has(id)) > 0) == @was_taught_by(id, start, end, :absent)
   }
 
-  Register { had, absent_from, unstaffed: events.count(event => event.outcome.is_unstaffed()) }
+  Register { had, absent_from, no_teacher: events.count(event => event.outcome.had_no_teacher()) }
 }
 
 pub fn Pupil.is_measured(self) -> Bool { @before is not none and @after is not none }
@@ -349,11 +356,17 @@ pub fn Pupil.progress(self) -> Progress? {
 
   claim if result is some(progress) and @before is some(before) and @after is some(after) {
     @are_lessons(progress.absent_from, before.taken_on, after.taken_on, :absent)
-      and progress.unstaffed == @lessons_unstaffed(before.taken_on, after.taken_on)
+      and progress.no_teacher == @no_teacher_lessons(before.taken_on, after.taken_on)
   }
 
   (before, after) = (try @before, try @after)
   change: Points = after.points - before.points
-  Register { had, absent_from, unstaffed } = @lessons_between(before.taken_on, after.taken_on)
-  Progress { change, lessons: had.size, shares: shares.divide(change, had), absent_from, unstaffed }
+  Register { had, absent_from, no_teacher } = @lessons_between(before.taken_on, after.taken_on)
+  Progress {
+    change,
+    lessons: had.size,
+    shares: shares.divide(change, had),
+    absent_from,
+    no_teacher,
+  }
 }

@@ -7,7 +7,7 @@ import time { Date }
 import ./calendar { Day, is_during }
 import ./lessons { Attendance, Duty, Reason }
 import ./progress {
-  Enrolment, Pupil, Score, lessons_on, lessons_with, missed_on, parts_on, unstaffed_on,
+  Enrolment, Pupil, Score, lessons_on, lessons_with, untaught_on, parts_on, no_teacher_on,
 }
 import ./results { Contribution, Result }
 import ./shares { Points, Teachers, parts_per_lesson, parts_taught }
@@ -117,7 +117,7 @@ pub fn of_pupil(pupil: Pupil, span: Span) -> PupilLine {
   spec start = span.start_for(pupil)
   spec end = span.end_for(pupil)
   claim untaught.absent_lessons(result.untaught) == pupil.lessons_given(start, end, :absent)
-  claim untaught.untaught_lessons(result.untaught) == pupil.lessons_missed(start, end)
+  claim untaught.untaught_lessons(result.untaught) == pupil.untaught_lessons(start, end)
 
   // A pupil is never shown without a class or a timetable on a day when they had one.
   claim every stretch in result.untaught {
@@ -381,8 +381,8 @@ spec fn tally_of(pupil: Pupil, span: Span, teacher_id: Int) -> Tally {
     weighted = (after.points.units - before.points.units) * parts
     had = pupil.lessons_given(before.taken_on, after.taken_on, :present)
     absent = pupil.lessons_given(before.taken_on, after.taken_on, :absent)
-    unstaffed = pupil.lessons_unstaffed(before.taken_on, after.taken_on)
-    counted = if 5 * parts >= (had + absent + unstaffed) * parts_per_lesson { 1 } else { 0 }
+    no_teacher = pupil.no_teacher_lessons(before.taken_on, after.taken_on)
+    counted = if 5 * parts >= (had + absent + no_teacher) * parts_per_lesson { 1 } else { 0 }
     Tally { measured: 1, counted, parts, weighted, credited: credit(pupil, teacher_id) }
   } else {
     Tally { unmeasured: 1 }
@@ -494,7 +494,7 @@ fn add_pupil(edit groups: Map<Int, Group>, pupil: Pupil, span: Span) {
       id = share.teacher_id else continue
       contribution = Contribution {
         change: found.change,
-        lessons: found.lessons + found.absent_from.size + found.unstaffed,
+        lessons: found.lessons + found.absent_from.size + found.no_teacher,
         parts: share.parts,
         points: share.points,
       }
@@ -529,18 +529,18 @@ fn add_pupil(edit groups: Map<Int, Group>, pupil: Pupil, span: Span) {
   }
 }
 
-// Whoever gave a lesson that the pupil missed has a line, but it only totals a measured pupil's.
-fn add_absences(edit groups: Map<Int, Group>, missed: [Teachers], is_measured: Bool) {
+// Whoever gave a lesson without the pupil has a line, but it only totals a measured pupil's.
+fn add_absences(edit groups: Map<Int, Group>, absent_from: [Teachers], is_measured: Bool) {
   claim every id: Int {
-    groups.has(id) == ((old groups).has(id) or missed.any(teachers => teachers.has(id)))
+    groups.has(id) == ((old groups).has(id) or absent_from.any(teachers => teachers.has(id)))
   }
 
   claim every id: Int {
-    absent_parts = if is_measured { parts_taught(missed, id) } else { 0 }
+    absent_parts = if is_measured { parts_taught(absent_from, id) } else { 0 }
     tally_in(groups, id) == tally_in(old groups, id).plus(Tally { absent_parts })
   }
 
-  for id, parts in shares.count_parts(missed) {
+  for id, parts in shares.count_parts(absent_from) {
     groups.get_or_insert(id, Group {}).absent_parts += if is_measured { parts } else { 0 }
   }
 }

@@ -62,7 +62,7 @@ fn Stretch.runs_on_to(self, day: Date, class_id: Int?, reason: Reason) -> Bool {
 // A stretch ends at a lesson that the pupil had, or when its class or its reason changes.
 pub fn stretches(events: [Event]) -> List<Stretch> {
   // No missed lesson goes unreported, or is reported twice.
-  claim untaught_lessons(result) == events.count(event => event.outcome.is_missed())
+  claim untaught_lessons(result) == events.count(event => event.outcome.is_untaught_lesson())
   claim absent_lessons(result) == events.count(event => event.outcome.is_taught(:absent))
 
   // A stretch that's of days, and not of missed lessons, has no day that wasn't like that.

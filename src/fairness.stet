@@ -89,7 +89,7 @@ pub proof fn each_lesson_is_counted_once(pupil: Pupil, span: Span) {
   spec due =
     start.through(end).sum(day => if day == end { 0 } else { lessons_due(pupil.enrolments, day) })
   claim if of_pupil(pupil, span) returns line and pupil.progress() returns some(found) {
-    found.lessons + line.untaught.sum(stretch => stretch.missed_lessons) == due
+    found.lessons.had.size + line.untaught.sum(stretch => stretch.missed_lessons) == due
   }
 
   prove every day: Date {
@@ -304,7 +304,7 @@ pub proof fn no_result_from_one_lesson(pupils: [Pupil], span: Span, teacher_id: 
 }
 
 // The lessons on the pupil's timetable on this day, unless their class was closed.
-spec fn open_lessons(enrolments: [Enrolment], day: Date) -> Int {
+spec fn open_on(enrolments: [Enrolment], day: Date) -> Int {
   enrolments.sum(enrolment => {
     class = enrolment.class
     if not is_during(day, enrolment.days) { return 0 }
@@ -314,7 +314,7 @@ spec fn open_lessons(enrolments: [Enrolment], day: Date) -> Int {
 }
 
 spec fn open_between(pupil: Pupil, start: Date, end: Date) -> Int {
-  start.through(end).sum(day => if day == end { 0 } else { open_lessons(pupil.enrolments, day) })
+  start.through(end).sum(day => if day == end { 0 } else { open_on(pupil.enrolments, day) })
 }
 
 spec fn gave_a_fifth(teacher_id: Int, pupil: Pupil, span: Span) -> Bool {
@@ -352,7 +352,7 @@ proof fn count_open_lessons(pupil: Pupil, start: Date, end: Date) {
       + pupil.no_teacher_lessons(start, end)
 
   prove every day: Date {
-    open_lessons(pupil.enrolments, day)
+    open_on(pupil.enrolments, day)
       == lessons_on(pupil.enrolments, day, :present)
         + lessons_on(pupil.enrolments, day, :absent)
         + no_teacher_on(pupil.enrolments, day)

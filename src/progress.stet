@@ -22,16 +22,10 @@ pub data Event { day: Date, class_id: Int?, outcome: Outcome }
 
 // Who taught each of the lessons that a pupil had, and each that they were absent from.
 // `no_teacher` is how many they missed because there was no teacher.
-pub data Register { had: List<Teachers>, absent_from: List<Teachers>, no_teacher: Size }
+pub data PupilLessons { had: List<Teachers>, absent_from: List<Teachers>, no_teacher: Size }
 
-// `lessons` is how many the pupil had between their two scores, with anyone.
-pub data Progress {
-  change: Points,
-  lessons: Size,
-  shares: List<Share>,
-  absent_from: List<Teachers>,
-  no_teacher: Size,
-}
+// `lessons` are those between the pupil's two scores.
+pub data Progress { change: Points, lessons: PupilLessons, shares: List<Share> }
 
 // How many lessons a teacher gave on this day, while a pupil with these enrolments was present, or
 // while they were absent.
@@ -300,7 +294,7 @@ spec fn Pupil.are_lessons(
     }
 }
 
-pub fn Pupil.lessons_between(self, start: Date, end: Date) -> Register {
+pub fn Pupil.lessons_between(self, start: Date, end: Date) -> PupilLessons {
   claim @are_lessons(result.had, start, end, :present)
   claim @are_lessons(result.absent_from, start, end, :absent)
   claim result.no_teacher == @no_teacher_lessons(start, end)
@@ -315,7 +309,11 @@ pub fn Pupil.lessons_between(self, start: Date, end: Date) -> Register {
     (absent_from.count(teachers => teachers.has(id)) > 0) == @was_taught_by(id, start, end, :absent)
   }
 
-  Register { had, absent_from, no_teacher: events.count(event => event.outcome.had_no_teacher()) }
+  PupilLessons {
+    had,
+    absent_from,
+    no_teacher: events.count(event => event.outcome.had_no_teacher()),
+  }
 }
 
 pub fn Pupil.is_measured(self) -> Bool { @before is not none and @after is not none }
@@ -339,12 +337,12 @@ pub fn Pupil.progress(self) -> Progress? {
   // They have only one, and it follows their part of the pupil's lessons.
   claim if result is some(progress) { progress.shares.all_distinct(share => share.teacher_id) }
   claim if result is some(progress) {
-    every share in progress.shares { share.parts <= progress.lessons * parts_per_lesson }
+    every share in progress.shares { share.parts <= progress.lessons.had.size * parts_per_lesson }
   }
 
   claim if result is some(progress) and @before is some(before) and @after is some(after) {
     had = @lessons_given(before.taken_on, after.taken_on, :present)
-    progress.lessons == had and every share in progress.shares {
+    progress.lessons.had.size == had and every share in progress.shares {
       if share.teacher_id is some(id) {
         share.parts == @parts_with(id, before.taken_on, after.taken_on, :present)
           and shares.is_in_proportion(share.points, progress.change, share.parts, had)
@@ -355,18 +353,13 @@ pub fn Pupil.progress(self) -> Progress? {
   }
 
   claim if result is some(progress) and @before is some(before) and @after is some(after) {
-    @are_lessons(progress.absent_from, before.taken_on, after.taken_on, :absent)
-      and progress.no_teacher == @no_teacher_lessons(before.taken_on, after.taken_on)
+    @are_lessons(progress.lessons.absent_from, before.taken_on, after.taken_on, :absent)
+      and progress.lessons.no_teacher == @no_teacher_lessons(before.taken_on, after.taken_on)
   }
 
   (before, after) = (try @before, try @after)
   change: Points = after.points - before.points
-  Register { had, absent_from, no_teacher } = @lessons_between(before.taken_on, after.taken_on)
-  Progress {
-    change,
-    lessons: had.size,
-    shares: shares.divide(change, had),
-    absent_from,
-    no_teacher,
-  }
+  between = @lessons_between(before.taken_on, after.taken_on)
+  divided = shares.divide(change, between.had)
+  Progress { change, lessons: between, shares: divided }
 }

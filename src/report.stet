@@ -307,10 +307,9 @@ fn number_repeats(stretches: [Stretch]) -> Set<(Stretch, Int)> {
 
 pub type GroupStatus = reported | too_small
 
-// `counted_pupils` are the measured ones who had with this teacher at least a fifth of the lessons
-// that they had, were absent from or had no teacher for. `lessons` adds up those that each measured
-// pupil had with the teacher, and `absent_lessons` those that the teacher gave without each pupil
-// who has both scores.
+// `counted_pupils` are the measured ones who had with this teacher at least a fifth of their open
+// lessons. `lessons` adds up those that each measured pupil had with the teacher, and
+// `absent_lessons` those that the teacher gave without each pupil who has both scores.
 pub data TeacherLine {
   teacher_id: Int,
   status: GroupStatus,
@@ -492,22 +491,15 @@ fn add_pupil(edit groups: Map<Int, Group>, pupil: Pupil, span: Span) {
       }
 
       id = share.teacher_id else continue
-      contribution = Contribution {
-        change: found.change,
-        lessons: found.lessons + found.absent_from.size + found.no_teacher,
-        parts: share.parts,
-        points: share.points,
-      }
-
       prove not found.shares[..at].any(done => done.teacher_id == id)
       prove credit(pupil, id) == share.points.units
-      groups.get_or_insert(id, Group {}).measured.push(contribution)
+      groups.get_or_insert(id, Group {}).measured.push(Contribution(found, share))
     }
 
-    add_absences(edit groups, found.absent_from, is_measured: true)
+    add_absences(edit groups, found.lessons.absent_from, is_measured: true)
   } else {
-    register = pupil.lessons_between(span.start_for(pupil), span.end_for(pupil))
-    ids = teachers_of(register.had)
+    between = pupil.lessons_between(span.start_for(pupil), span.end_for(pupil))
+    ids = teachers_of(between.had)
     for id in ids {
       invariant every other: Int {
         groups.has(other) == ((old groups).has(other) or (ids.has(other) and not _rest.has(other)))
@@ -525,7 +517,7 @@ fn add_pupil(edit groups: Map<Int, Group>, pupil: Pupil, span: Span) {
       groups.get_or_insert(id, Group {}).unmeasured += 1
     }
 
-    add_absences(edit groups, register.absent_from, is_measured: false)
+    add_absences(edit groups, between.absent_from, is_measured: false)
   }
 }
 

@@ -1,16 +1,35 @@
 // Sums up each teacher's pupils, and holds back the results of groups that are too small.
 import json { Json }
-import ./shares { Points, parts_per_lesson }
+import ./progress { Progress }
+import ./shares { Points, Share, parts_per_lesson }
 
 pub const min_group_size = 10
 
-// What one measured pupil adds to one teacher's result. The pupil had, was absent from or had no
-// teacher for `lessons`, and had `parts` of them with that teacher, whose share of `change` is
-// `points`.
-pub data Contribution { change: Points, lessons: Size, parts: Int where it > 0, points: Points }
+// What one measured pupil adds to one teacher's result. Of their `open_lessons`, they had `parts`
+// with that teacher, whose share of `change` is `points`.
+pub data Contribution {
+  change: Points,
+  open_lessons: Size,
+  parts: Int where it > 0,
+  points: Points,
+}
 
-// A pupil counts toward the size of a group if they had at least a fifth of those with its teacher.
-pub fn Contribution.counts(self) -> Bool { 5 * i128(@parts) >= i128(@lessons) * parts_per_lesson }
+// `share` is a teacher's, from this pupil's progress.
+pub fn Contribution.new(progress: Progress, share: Share) -> Contribution {
+  lessons = progress.lessons
+  Contribution {
+    change: progress.change,
+    open_lessons: lessons.had.size + lessons.absent_from.size + lessons.no_teacher,
+    parts: share.parts,
+    points: share.points,
+  }
+}
+
+// A pupil counts toward the size of a group if they had at least a fifth of their open lessons with
+// its teacher.
+pub fn Contribution.counts(self) -> Bool {
+  5 * i128(@parts) >= i128(@open_lessons) * parts_per_lesson
+}
 
 // `weighted_change` is the pupils' mean change, with each weighted by the lessons that they had
 // with this teacher. `credited` is the total of the teacher's shares.

@@ -300,7 +300,22 @@ pub proof fn no_result_from_one_lesson(pupils: [Pupil], span: Span, teacher_id: 
 
   claim if by_teacher(pupils, span) returns lines { not has_result(lines, teacher_id) }
 
-  prove every pupil in pupils { tally_of(pupil, span, teacher_id).counted == 0 }
+  prove every pupil in pupils { tally_of(pupil, span, teacher_id).counted == 0 } by {
+    one_lesson_does_not_count(pupil, span, teacher_id)
+  }
+}
+
+proof fn one_lesson_does_not_count(pupil: Pupil, span: Span, teacher_id: Int) {
+  require of_pupil(pupil, span) returns _ and of_pupil(pupil, span).hardly_had(teacher_id)
+
+  claim tally_of(pupil, span, teacher_id).counted == 0
+
+  if pupil.is_measured() and taught(teacher_id, pupil, span) {
+    (start, end) = (span.start_for(pupil), span.end_for(pupil))
+    prove 5 * pupil.parts_with(teacher_id, start, end, :present) < 6 * parts_per_lesson
+    prove pupil.lessons_given(start, end, :present) >= 6
+    prove pupil.lessons_given(start, end, :absent) >= 0
+  }
 }
 
 // The lessons on the pupil's timetable on this day, unless their class was closed.

@@ -8,10 +8,11 @@ import time { Date }
 import ./calendar { Day, is_during }
 import ./lessons { Attendance, Duty, Reason }
 import ./progress {
-  Enrolment, Pupil, Score, lessons_on, lessons_with, no_teacher_on, parts_on, untaught_on,
+  Enrolment, Progress, Pupil, PupilLessons, Score, lessons_on, lessons_with, no_teacher_on,
+  parts_on, untaught_on,
 }
 import ./results { Contribution, Result }
-import ./shares { Points, Teachers, parts_per_lesson, parts_taught }
+import ./shares { Points, Share, Teachers, parts_per_lesson, parts_taught }
 import ./untaught { Stretch }
 
 // The last day of the first assessment and the first day of the second. These stand in for a

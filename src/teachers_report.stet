@@ -21,6 +21,8 @@ pub TeacherLine is Json { writes_null = true }
 
 type Group { measured: List<Contribution> = [], unmeasured: Int = 0, absent_parts: Int = 0 }
 
+// ## The rules, for claims
+
 // What some pupils add up to for one teacher. Only `unmeasured` counts those who lack a score.
 // `weighted` is the total of each one's change times their `parts`. It and `credited` are in
 // hundredths.
@@ -56,31 +58,29 @@ spec fn held_lesson(teacher_id: Int, pupil: Pupil, span: Span) -> Bool {
     or pupil.was_taught_by(teacher_id, span.start_for(pupil), span.end_for(pupil), :absent)
 }
 
-spec fn absent_parts_of(pupil: Pupil, teacher_id: Int) -> Int {
-  opaque
-  if pupil.before is some(before) and pupil.after is some(after) {
-    pupil.parts_with(teacher_id, before.taken_on, after.taken_on, :absent)
-  } else {
-    0
-  }
-}
-
-// This leaves out `absent_parts`, which a teacher may have for a pupil whom they never taught.
 spec fn tally_of(pupil: Pupil, span: Span, teacher_id: Int) -> Tally {
   opaque
 
-  if not taught(teacher_id, pupil, span) { return Tally {} }
-
+  is_taught = taught(teacher_id, pupil, span)
   if pupil.before is some(before) and pupil.after is some(after) {
-    parts = pupil.parts_with(teacher_id, before.taken_on, after.taken_on, :present)
-    weighted = (after.points.units - before.points.units) * parts
-    had = pupil.lessons_given(before.taken_on, after.taken_on, :present)
-    absent = pupil.lessons_given(before.taken_on, after.taken_on, :absent)
-    no_teacher = pupil.no_teacher_lessons(before.taken_on, after.taken_on)
-    counted = if 5 * parts >= (had + absent + no_teacher) * parts_per_lesson { 1 } else { 0 }
-    Tally { measured: 1, counted, parts, weighted, credited: credit(pupil, teacher_id) }
+    (start, end) = (before.taken_on, after.taken_on)
+    absent_parts = pupil.parts_with(teacher_id, start, end, :absent)
+    if not is_taught { return Tally { absent_parts } }
+
+    parts = pupil.parts_with(teacher_id, start, end, :present)
+    open = pupil.lessons_given(start, end, :present)
+      + pupil.lessons_given(start, end, :absent)
+      + pupil.no_teacher_lessons(start, end)
+    Tally {
+      measured: 1,
+      counted: if 5 * parts >= open * parts_per_lesson { 1 } else { 0 },
+      parts,
+      absent_parts,
+      weighted: (after.points.units - before.points.units) * parts,
+      credited: credit(pupil, teacher_id),
+    }
   } else {
-    Tally { unmeasured: 1 }
+    Tally { unmeasured: if is_taught { 1 } else { 0 } }
   }
 }
 
@@ -90,7 +90,7 @@ spec fn tally(pupils: [Pupil], span: Span, teacher_id: Int) -> Tally {
     counted: pupils.sum(pupil => tally_of(pupil, span, teacher_id).counted),
     unmeasured: pupils.sum(pupil => tally_of(pupil, span, teacher_id).unmeasured),
     parts: pupils.sum(pupil => tally_of(pupil, span, teacher_id).parts),
-    absent_parts: pupils.sum(pupil => absent_parts_of(pupil, teacher_id)),
+    absent_parts: pupils.sum(pupil => tally_of(pupil, span, teacher_id).absent_parts),
     weighted: pupils.sum(pupil => tally_of(pupil, span, teacher_id).weighted),
     credited: pupils.sum(pupil => tally_of(pupil, span, teacher_id).credited),
   }
@@ -105,6 +105,18 @@ spec fn Group.tally(self) -> Tally {
     absent_parts: @absent_parts,
     weighted: @measured.sum(pupil => pupil.change.units * pupil.parts),
     credited: @measured.sum(pupil => pupil.points.units),
+  }
+}
+
+// What one of a measured pupil's shares adds for its teacher.
+spec fn tally_of_share(found: Progress, share: Share) -> Tally {
+  open = found.lessons.had.size + found.lessons.absent_from.size + found.lessons.no_teacher
+  Tally {
+    measured: 1,
+    counted: if 5 * share.parts >= open * parts_per_lesson { 1 } else { 0 },
+    parts: share.parts,
+    weighted: found.change.units * share.parts,
+    credited: share.points.units,
   }
 }
 
@@ -128,6 +140,8 @@ spec fn TeacherLine.reports(self, pupils: Tally) -> Bool {
       @status == :too_small and pupils.counted < 10
     }
 }
+
+// ## The code
 
 // The lines are in order of id.
 pub fn by_teacher(pupils: [Pupil], span: Span) -> List<TeacherLine> {
@@ -165,79 +179,117 @@ fn add_pupil(edit groups: Map<Int, Group>, pupil: Pupil, span: Span) {
   }
 
   claim every id: Int {
-    tally_in(groups, id) == tally_in(old groups, id)
-      .plus(tally_of(pupil, span, id))
-      .plus(Tally { absent_parts: absent_parts_of(pupil, id) })
+    tally_in(groups, id) == tally_in(old groups, id).plus(tally_of(pupil, span, id))
   }
 
   if pupil.progress() is some(found) {
-    for at, share in found.shares {
-      invariant every id: Int {
-        groups.has(id)
-          == ((old groups).has(id) or found.shares[..at].any(done => done.teacher_id == id))
-      }
-
-      invariant every id: Int {
-        tally_in(groups, id)
-          == if found.shares[..at].any(done => done.teacher_id == id) {
-            tally_in(old groups, id).plus(tally_of(pupil, span, id))
-          } else {
-            tally_in(old groups, id)
-          }
-      }
-
-      id = share.teacher_id else continue
-      prove not found.shares[..at].any(done => done.teacher_id == id)
-      prove credit(pupil, id) == share.points.units
-      groups.get_or_insert(id, Group {}).measured.push(Contribution(found, share))
+    prove every share in found.shares {
+      if share.teacher_id is some(id) { credit(pupil, id) == share.points.units }
     }
 
-    add_absences(edit groups, found.lessons.absent_from, is_measured: true)
+    add_shares(edit groups, found)
+    add_absent_lessons(edit groups, found.lessons.absent_from)
   } else {
-    between = pupil.lessons_between(span.start_for(pupil), span.end_for(pupil))
-    ids = teachers_of(between.had)
-    for id in ids {
-      invariant every other: Int {
-        groups.has(other) == ((old groups).has(other) or (ids.has(other) and not _rest.has(other)))
-      }
-
-      invariant every other: Int {
-        tally_in(groups, other)
-          == if ids.has(other) and not _rest.has(other) {
-            tally_in(old groups, other).plus(tally_of(pupil, span, other))
-          } else {
-            tally_in(old groups, other)
-          }
-      }
-
-      groups.get_or_insert(id, Group {}).unmeasured += 1
-    }
-
-    add_absences(edit groups, between.absent_from, is_measured: false)
+    add_unmeasured(edit groups, pupil.lessons_between(span.start_for(pupil), span.end_for(pupil)))
   }
 }
 
-// Whoever gave a lesson without the pupil has a line, but it only totals a measured pupil's.
-fn add_absences(edit groups: Map<Int, Group>, absent_from: [Teachers], is_measured: Bool) {
+// Adds a measured pupil to the group of each teacher who has a share of their change.
+fn add_shares(edit groups: Map<Int, Group>, found: Progress) {
+  proved require found.shares.all_distinct(share => share.teacher_id)
+  claim every id: Int {
+    groups.has(id) == ((old groups).has(id) or found.shares.any(share => share.teacher_id == id))
+  }
+
+  claim every share in found.shares {
+    if share.teacher_id is some(id) {
+      tally_in(groups, id) == tally_in(old groups, id).plus(tally_of_share(found, share))
+    }
+  }
+
+  claim every id: Int {
+    found.shares.any(share => share.teacher_id == id)
+      or tally_in(groups, id) == tally_in(old groups, id)
+  }
+
+  for at, share in found.shares {
+    invariant every id: Int {
+      groups.has(id)
+        == ((old groups).has(id) or found.shares[..at].any(done => done.teacher_id == id))
+    }
+
+    invariant every done in found.shares[..at] {
+      if done.teacher_id is some(id) {
+        tally_in(groups, id) == tally_in(old groups, id).plus(tally_of_share(found, done))
+      }
+    }
+
+    invariant every id: Int {
+      found.shares[..at].any(done => done.teacher_id == id)
+        or tally_in(groups, id) == tally_in(old groups, id)
+    }
+
+    id = share.teacher_id else continue
+    prove not found.shares[..at].any(done => done.teacher_id == id)
+    groups.get_or_insert(id, Group {}).measured.push(Contribution(found, share))
+  }
+}
+
+// Adds the lessons that a measured pupil was absent from to the totals of those who gave them.
+fn add_absent_lessons(edit groups: Map<Int, Group>, absent_from: [Teachers]) {
   claim every id: Int {
     groups.has(id) == ((old groups).has(id) or absent_from.any(teachers => teachers.has(id)))
   }
 
   claim every id: Int {
-    absent_parts = if is_measured { parts_taught(absent_from, id) } else { 0 }
-    tally_in(groups, id) == tally_in(old groups, id).plus(Tally { absent_parts })
+    tally_in(groups, id)
+      == tally_in(old groups, id).plus(Tally { absent_parts: parts_taught(absent_from, id) })
   }
 
   for id, parts in shares.count_parts(absent_from) {
-    groups.get_or_insert(id, Group {}).absent_parts += if is_measured { parts } else { 0 }
+    groups.get_or_insert(id, Group {}).absent_parts += parts
   }
 }
 
-fn teachers_of(had: [Teachers]) -> Set<Int> {
-  claim every id: Int { result.has(id) == had.any(teachers => teachers.has(id)) }
+// Counts an unmeasured pupil for each teacher whom they had. One who only gave lessons that the
+// pupil was absent from gets a line, and nothing in it.
+fn add_unmeasured(edit groups: Map<Int, Group>, between: PupilLessons) {
+  claim every id: Int {
+    groups.has(id)
+      == ((old groups).has(id)
+        or between.had.any(teachers => teachers.has(id))
+        or between.absent_from.any(teachers => teachers.has(id)))
+  }
+
+  claim every id: Int {
+    unmeasured = if between.had.any(teachers => teachers.has(id)) { 1 } else { 0 }
+    tally_in(groups, id) == tally_in(old groups, id).plus(Tally { unmeasured })
+  }
+
+  ids = teachers_of(between.had)
+  for id in ids {
+    invariant every other: Int {
+      groups.has(other) == ((old groups).has(other) or (ids.has(other) and not _rest.has(other)))
+    }
+
+    invariant every other: Int {
+      unmeasured = if ids.has(other) and not _rest.has(other) { 1 } else { 0 }
+      tally_in(groups, other) == tally_in(old groups, other).plus(Tally { unmeasured })
+    }
+
+    groups.get_or_insert(id, Group {}).unmeasured += 1
+  }
+
+  for id in teachers_of(between.absent_from) {
+    if not groups.has(id) { groups[id] = Group {} }
+  }
+}
+
+fn teachers_of(given: [Teachers]) -> Set<Int> {
+  claim every id: Int { result.has(id) == given.any(teachers => teachers.has(id)) }
 
   var ids = Set<Int>()
-  for teachers in had { ids.add_all(teachers) }
+  for teachers in given { ids.add_all(teachers) }
 
   ids
 }

@@ -172,21 +172,18 @@ pub fn check_own_enrolment(edit tx: Tx, clerk: Clerk, id: Int) {
     else fail error.not_found("your school has no such enrolment")
 }
 
+pub data ListedEnrolment is Json, Row { id: Int, class_id: Int, pupil_id: Int, days: Flat<Days> }
+
 // A teacher sees those who were in a class while they had it.
-pub fn visible_enrolments(user: User) -> Rows<Enrolments> {
-  all = Enrolments.rows().read_only()
+pub fn visible_enrolments(user: User) -> Rows<ListedEnrolment> {
+  all: Rows<ListedEnrolment> =
+    "select id, class_id, pupil_id, first_day, last_day from {Enrolments.rows()}"
   match user.profile.role {
     :adviser => all
     :clerk => all.where(
       "class_id in (select id from {classes()} where school_id = {user.profile.school_id})"
     )
-    :teacher => all.where("""
-      exists (
-        select 1 from {postings(user.profile.id)} posting
-        where posting.class_id = enrolment.class_id
-          and daterange(posting.first_day, posting.last_day, '[]')
-            && daterange(enrolment.first_day, enrolment.last_day, '[]'))
-      """)
+    :teacher => during_postings(all, user.profile.id)
   }
 }
 
@@ -252,16 +249,7 @@ pub fn visible_absences(user: User) -> Rows<ListedAbsence> {
     select a.id, a.enrolment_id, e.class_id, e.pupil_id, a.period, a.first_day, a.last_day
     from {Absences.rows()} a join {visible_enrolments(user)} e on e.id = a.enrolment_id
     """
-  if user.profile.role is not :teacher { return listed }
-
-  """
-    select * from {listed} listed
-    where exists (
-      select 1 from {postings(user.profile.id)} posting
-      where posting.class_id = listed.class_id
-        and daterange(posting.first_day, posting.last_day, '[]')
-          && daterange(listed.first_day, listed.last_day, '[]'))
-    """
+  if user.profile.role is :teacher { during_postings(listed, user.profile.id) } else { listed }
 }
 
 // ## Timetables, closures and who teaches
@@ -319,8 +307,13 @@ pub fn own_covers(clerk: Clerk) -> Editable<Covers> {
   Covers.rows().restrict_to("assignment_id in (select id from {own_assignments(clerk)})")
 }
 
-// `away` is a datemultirange of the days on which the whole of an assignment was covered.
-data Posting is Row { class_id: Int, days: Days, away: Text }
+// Postgres's daterange and datemultirange. Stet has no type for them, but any column may be
+// declared as Text. Only SQL looks at these, so they're never read as text.
+type DateRange = Text
+type DateRanges = Text
+
+// `away` is the days on which the whole of an assignment was covered.
+data Posting is Row { class_id: Int, days: Days, away: DateRanges }
 
 // When a teacher has had each class, by an assignment or as a substitute.
 fn postings(teacher_id: Int) -> Rows<Posting> {
@@ -334,6 +327,22 @@ fn postings(teacher_id: Int) -> Rows<Posting> {
     select a.class_id, c.first_day, c.last_day, datemultirange()
     from {covers()} c join {assignments()} a on a.id = c.assignment_id
     where c.substitute_id = {teacher_id}
+    """
+}
+
+// Keeps the records that include a day when the teacher had their class. T needs a `class_id` and
+// days.
+fn during_postings<T: sql.Named + Row + record of Row>(
+  records: Rows<T>,
+  teacher_id: Int,
+) -> Rows<T> {
+  """
+    select * from {records} dated
+    where exists (
+      select 1 from {postings(teacher_id)} posting
+      where posting.class_id = dated.class_id
+        and daterange(posting.first_day, posting.last_day, '[]')
+          && daterange(dated.first_day, dated.last_day, '[]'))
     """
 }
 
@@ -353,9 +362,9 @@ Scores is tables.Shared {
   fixed = ["assessment_id", "pupil_id"]
 }
 
-data Contact is Row { pupil_id: Int, days: Text, away: Text }
+data Contact is Row { pupil_id: Int, days: DateRange, away: DateRanges }
 
-// The days, as a daterange, on which a teacher has had each pupil's class.
+// The days on which a teacher has had each pupil's class.
 fn contacts(teacher_id: Int) -> Rows<Contact> {
   """
     select e.pupil_id, p.away,
@@ -394,8 +403,14 @@ pub fn as_scorer(edit tx: Tx, assessor: Assessor, assessment_id: Int) -> Scorer 
   Scorer { assessor, assessment_id }
 }
 
-// A teacher may change a score if they had the class on its day, and weren't away. So to move a
-// score to another day, they need both days.
+data ScoringDays is Row { pupil_id: Int, days: DateRanges }
+
+// A teacher may change a pupil's score of a day when they had the class, and weren't away.
+fn scoring_days(teacher_id: Int) -> Rows<ScoringDays> {
+  "select pupil_id, datemultirange(days) - away as days from {contacts(teacher_id)} contact"
+}
+
+// To move a score to another day, a teacher needs the right on both days.
 pub fn own_scores(scorer: Scorer) -> Editable<Scores> {
   assessor = scorer.assessor
   all = Scores.rows().restrict_to("assessment_id = {scorer.assessment_id}")
@@ -403,9 +418,8 @@ pub fn own_scores(scorer: Scorer) -> Editable<Scores> {
 
   all.restrict_to("""
     exists (
-      select 1 from {contacts(assessor.id())} contact
-      where contact.pupil_id = score.pupil_id and contact.days @> score.taken_on
-        and not contact.away @> score.taken_on)
+      select 1 from {scoring_days(assessor.id())} scoring
+      where scoring.pupil_id = score.pupil_id and scoring.days @> score.taken_on)
     """)
 }
 
@@ -415,8 +429,8 @@ pub fn check_may_assess(edit tx: Tx, assessor: Assessor, pupil_id: Int, day: Day
   if assessor.profile.role is :adviser { return }
 
   _ = tx.one<Int>("""
-    select pupil_id from {contacts(assessor.id())} contact
-    where pupil_id = {pupil_id} and days @> {day}::date and not away @> {day}::date limit 1
+    select pupil_id from {scoring_days(assessor.id())} scoring
+    where pupil_id = {pupil_id} and days @> {day}::date limit 1
     """)
     else fail error.forbidden("you didn't have this pupil's class on that day")
 }

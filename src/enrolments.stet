@@ -1,11 +1,10 @@
 // Dated class lists. A transfer is one enrolment that ends, and another that begins.
 import format { Flat }
 import json { Json }
-import sql { Row }
 import server/db { Page, Tx }
 import server/http { Created }
 import server/verbs { Verbs }
-import ./access { Clerk, User }
+import ./access { Clerk, ListedEnrolment, User }
 import ./api { Added, Only, Paging }
 import ./calendar { Day, Days }
 
@@ -38,7 +37,6 @@ fn remove(clerk: Clerk, edit tx: Tx, id: Int) {
 }
 
 data Filter is http.Query { class_id: Int?, pupil_id: Int?, on: Day? }
-data ListedEnrolment is Json, Row { id: Int, class_id: Int, pupil_id: Int, days: Flat<Days> }
 
 fn list_enrolments(
   user: User,

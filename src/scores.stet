@@ -51,7 +51,7 @@ fn enter(assessor: Assessor, edit tx: Tx, id: Int, pupil_id: Int, new: NewScore)
 
   corrected = tx.execute_and_count("""
     update {scores} set taken_on = {new.taken_on}, points = {new.points}, entered_by = {assessor.id()}
-    where assessment_id = {id} and pupil_id = {pupil_id}
+    where pupil_id = {pupil_id}
     """)
   if corrected == 0 {
     fail error.forbidden("only the adviser or that day's teacher can change this score")
@@ -60,7 +60,7 @@ fn enter(assessor: Assessor, edit tx: Tx, id: Int, pupil_id: Int, new: NewScore)
 
 fn remove(assessor: Assessor, edit tx: Tx, id: Int, pupil_id: Int) {
   scores = access.own_scores(access.as_scorer(edit tx, assessor, id))
-  tx.must_change("delete from {scores} where assessment_id = {id} and pupil_id = {pupil_id}")
+  tx.must_change("delete from {scores} where pupil_id = {pupil_id}")
 }
 
 data ListedScore is Json, Row { pupil_id: Int, taken_on: Day, points: Mark, entered_by: Int }

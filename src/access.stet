@@ -73,19 +73,19 @@ pub User is verbs.Caller<Text> {
   }
 }
 
-// A teacher or an adviser. Clerks have no business with scores.
-pub check Assessor { profile: Profile }
+// Whoever may use the routes for scores. Clerks have no business with those.
+pub check AdviserOrTeacher { profile: Profile }
 
-pub Assessor is verbs.Caller<Text> {
+pub AdviserOrTeacher is verbs.Caller<Text> {
   checks = ["teacher or adviser"]
-  fn admit(take by: SignedIn<Text>, _given: (), edit tx: Tx) -> Assessor {
+  fn admit(take by: SignedIn<Text>, _given: (), edit tx: Tx) -> AdviserOrTeacher {
     profile = profile_of(edit tx, by)
     if profile.role is :clerk { fail error.forbidden() }
-    Assessor { profile }
+    AdviserOrTeacher { profile }
   }
 }
 
-pub fn Assessor.id(self) -> Int { @profile.id }
+pub fn AdviserOrTeacher.id(self) -> Int { @profile.id }
 
 // Whoever may read the untaught report.
 pub type Reader = adviser(Adviser) | clerk(Clerk)
@@ -375,23 +375,24 @@ fn contacts(teacher_id: Int) -> Rows<Contact> {
 
 // A teacher sees a score if they had the pupil's class on the day that it was taken, even if they
 // were away.
-pub fn visible_scores(assessor: Assessor) -> Rows<Scores> {
+pub fn visible_scores(caller: AdviserOrTeacher) -> Rows<Scores> {
   all = Scores.rows().read_only()
-  if assessor.profile.role is :adviser { return all }
+  if caller.profile.role is :adviser { return all }
 
   all.where("""
     exists (
-      select 1 from {contacts(assessor.id())} contact
+      select 1 from {contacts(caller.id())} contact
       where contact.pupil_id = score.pupil_id and contact.days @> score.taken_on)
     """)
 }
 
-// An adviser, or a teacher who has found that this assessment isn't locked.
-pub check Scorer { pub readonly assessor: Assessor, assessment_id: Int }
+// Lets the caller past one assessment's lock. An adviser always gets one, and a teacher while the
+// assessment isn't locked.
+pub check ScorePermit { pub readonly caller: AdviserOrTeacher, assessment_id: Int }
 
 // It looks at no pupil and no score, so its refusal is the same for all of them.
-pub fn as_scorer(edit tx: Tx, assessor: Assessor, assessment_id: Int) -> Scorer {
-  if assessor.profile.role is not :adviser {
+pub fn score_permit(edit tx: Tx, caller: AdviserOrTeacher, assessment_id: Int) -> ScorePermit {
+  if caller.profile.role is not :adviser {
     // A lock waits for `for share`, so this write can't be saved after one has been answered.
     locked =
       tx.one<Bool>("select locked from {Assessments.rows()} where id = {assessment_id} for share")
@@ -400,7 +401,7 @@ pub fn as_scorer(edit tx: Tx, assessor: Assessor, assessment_id: Int) -> Scorer 
     }
   }
 
-  Scorer { assessor, assessment_id }
+  ScorePermit { caller, assessment_id }
 }
 
 data ScoringDays is Row { pupil_id: Int, days: DateRanges }
@@ -411,25 +412,25 @@ fn scoring_days(teacher_id: Int) -> Rows<ScoringDays> {
 }
 
 // To move a score to another day, a teacher needs the right on both days.
-pub fn own_scores(scorer: Scorer) -> Editable<Scores> {
-  assessor = scorer.assessor
-  all = Scores.rows().restrict_to("assessment_id = {scorer.assessment_id}")
-  if assessor.profile.role is :adviser { return all }
+pub fn own_scores(permit: ScorePermit) -> Editable<Scores> {
+  caller = permit.caller
+  all = Scores.rows().restrict_to("assessment_id = {permit.assessment_id}")
+  if caller.profile.role is :adviser { return all }
 
   all.restrict_to("""
     exists (
-      select 1 from {scoring_days(assessor.id())} scoring
+      select 1 from {scoring_days(caller.id())} scoring
       where scoring.pupil_id = score.pupil_id and scoring.days @> score.taken_on)
     """)
 }
 
 // Fails unless a score on this day would be one of `own_scores`. It reads no score, so its refusal
 // can't tell whether there is one.
-pub fn check_may_assess(edit tx: Tx, assessor: Assessor, pupil_id: Int, day: Day) {
-  if assessor.profile.role is :adviser { return }
+pub fn check_may_assess(edit tx: Tx, caller: AdviserOrTeacher, pupil_id: Int, day: Day) {
+  if caller.profile.role is :adviser { return }
 
   _ = tx.one<Int>("""
-    select pupil_id from {scoring_days(assessor.id())} scoring
+    select pupil_id from {scoring_days(caller.id())} scoring
     where pupil_id = {pupil_id} and days @> {day}::date limit 1
     """)
     else fail error.forbidden("you didn't have this pupil's class on that day")

@@ -5,7 +5,7 @@ import sql { Row }
 import server/db { Page, Tx }
 import server/http
 import server/verbs { Verbs }
-import ./access { Assessor }
+import ./access { AdviserOrTeacher }
 import ./api { Only, Paging }
 import ./assessments
 import ./calendar { Day }
@@ -19,21 +19,17 @@ pub fn add_routes(edit router: http.Router<Text>) {
 
 data NewScore is Json { taken_on: Day, points: Mark }
 
-fn enter(assessor: Assessor, edit tx: Tx, id: Int, pupil_id: Int, new: NewScore) {
+fn enter(caller: AdviserOrTeacher, edit tx: Tx, id: Int, pupil_id: Int, new: NewScore) {
   // No score is touched until the caller has been checked against this pupil and day.
-  claim before access.own_scores(who) {
-    access.check_may_assess(
-      assessor: who.assessor,
-      pupil_id: pupil_id,
-      day: new.taken_on,
-    ) returned _
+  claim before access.own_scores(used) {
+    access.check_may_assess(caller: used.caller, pupil_id: pupil_id, day: new.taken_on) returned _
   }
 
   assessment = assessments.find(edit tx, id)
-  scorer = access.as_scorer(edit tx, assessor, id)
+  permit = access.score_permit(edit tx, caller, id)
   access.check_pupil(edit tx, pupil_id)
   error.check(new.taken_on <= calendar.today(), "a score can't be taken in the future")
-  access.check_may_assess(edit tx, assessor, pupil_id, new.taken_on)
+  access.check_may_assess(edit tx, caller, pupil_id, new.taken_on)
 
   // The database refuses this too, but only if a row is written. So its refusal would tell someone
   // who had the pupil at another time that there's no score.
@@ -41,16 +37,16 @@ fn enter(assessor: Assessor, edit tx: Tx, id: Int, pupil_id: Int, new: NewScore)
     fail error.conflict("a score has to be taken within the days of its assessment")
   }
 
-  scores = access.own_scores(scorer)
+  scores = access.own_scores(permit)
   added = tx.execute_and_count("""
     insert into {scores} (assessment_id, pupil_id, taken_on, points, entered_by)
-    values ({id}, {pupil_id}, {new.taken_on}, {new.points}, {assessor.id()})
+    values ({id}, {pupil_id}, {new.taken_on}, {new.points}, {caller.id()})
     on conflict (assessment_id, pupil_id) do nothing
     """)
   if added > 0 { return }
 
   corrected = tx.execute_and_count("""
-    update {scores} set taken_on = {new.taken_on}, points = {new.points}, entered_by = {assessor.id()}
+    update {scores} set taken_on = {new.taken_on}, points = {new.points}, entered_by = {caller.id()}
     where pupil_id = {pupil_id}
     """)
   if corrected == 0 {
@@ -58,21 +54,21 @@ fn enter(assessor: Assessor, edit tx: Tx, id: Int, pupil_id: Int, new: NewScore)
   }
 }
 
-fn remove(assessor: Assessor, edit tx: Tx, id: Int, pupil_id: Int) {
-  scores = access.own_scores(access.as_scorer(edit tx, assessor, id))
+fn remove(caller: AdviserOrTeacher, edit tx: Tx, id: Int, pupil_id: Int) {
+  scores = access.own_scores(access.score_permit(edit tx, caller, id))
   tx.must_change("delete from {scores} where pupil_id = {pupil_id}")
 }
 
 data ListedScore is Json, Row { pupil_id: Int, taken_on: Day, points: Mark, entered_by: Int }
 
 fn list_scores(
-  assessor: Assessor,
+  caller: AdviserOrTeacher,
   edit tx: Tx,
   id: Int,
   _only: Only<Paging>,
   paging: Paging,
 ) -> Page<ListedScore> {
   _ = assessments.find(edit tx, id)
-  rows = access.visible_scores(assessor).where("assessment_id = {id}")
+  rows = access.visible_scores(caller).where("assessment_id = {id}")
   tx.page<ListedScore>(rows, "pupil_id", paging.page())
 }

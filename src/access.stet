@@ -104,12 +104,16 @@ pub AdviserOrClerk is verbs.Caller<Text> {
 
 pub type Editable<T> = sql.Writable<T, sql.Everyone>
 
+data Found is Row { id: Int }
+
 pub type Schools {}
 Schools is tables.Shared { name = "school" }
 
 pub fn editable_schools(_: Adviser) -> Editable<Schools> { Schools.rows() }
 
 pub fn schools(_: SignedIn<Text>) -> Rows<Schools> { Schools.rows().read_only() }
+
+pub fn check_school(edit tx: Tx, id: Int) { _ = error.found(tx.find<Found>(Schools.rows(), id)) }
 
 pub type Accounts {}
 
@@ -145,8 +149,6 @@ pub fn classes() -> Rows<Classes> { Classes.rows().read_only() }
 pub fn own_classes(clerk: Clerk) -> Editable<Classes> {
   Classes.rows().restrict_to("school_id = {clerk.school_id}")
 }
-
-data Found is Row { id: Int }
 
 // Another school's class gets 404, before a constraint can give away anything about its records.
 pub fn check_own_class(edit tx: Tx, clerk: Clerk, class_id: Int) {

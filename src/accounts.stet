@@ -1,5 +1,4 @@
 // The adviser adds and renames accounts, and hands out their tokens.
-import error
 import json { Json }
 import sql { Row }
 import server/auth
@@ -25,9 +24,7 @@ data NewAccount is Json { name: Name, role: Role, school_id: Int? }
     "must have a school_id for a clerk, and only then"
 
 fn add_account(adviser: Adviser, edit tx: Tx, new: NewAccount) -> Created<Added> {
-  if new.school_id is some(id) {
-    _ = error.found(tx.find<Added>(access.editable_schools(adviser), id))
-  }
+  if new.school_id is some(id) { access.check_school(edit tx, id) }
 
   api.add(edit tx, """
     insert into {access.editable_accounts(adviser)} (name, role, school_id)

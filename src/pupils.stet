@@ -13,7 +13,8 @@ pub fn add_routes(edit router: http.Router<Text>) {
   router.query("GET /pupils", list_pupils)
 }
 
-// The district's own number for a pupil. It has one spelling, so a second entry is always noticed.
+// The district's own number for a pupil. Refusing spaces and small letters catches some second
+// entries, but numbers are compared as text, so `3-0` and `03-0` are two pupils.
 type Number = Text
   where 1 <= it.size <= 40 and it.bytes.all(byte => byte is '0'..='9' | 'A'..='Z' | '-'),
     "must be 1 to 40 digits, capitals or hyphens"

@@ -47,15 +47,24 @@ pub fn load_pupils(edit tx: Tx, adviser: Adviser, pair: Pair, ids: [Int]) -> Lis
   pupils
 }
 
-// Returns the school's classes, and the pupils who were on their lists at the time. Those have no
-// scores, or the days on which their stretches begin and end would tell the clerk who has one.
-pub fn load_school(edit tx: Tx, clerk: Clerk, pair: Pair) -> (Set<Int>, List<Pupil>) {
-  class_ids = tx.all<Int>("select id from {access.own_classes(clerk)}")
+// Returns every pupil of the roll.
+pub fn load_district(edit tx: Tx, adviser: Adviser, pair: Pair) -> List<Pupil> {
+  ids = tx.all<Int>("select id from {roll(adviser, pair)} roll order by id")
+  load_pupils(edit tx, adviser, pair, ids)
+}
+
+// Returns the pupils who were on the school's lists at the time. They have no scores, or the days
+// on which their stretches begin and end would tell the clerk who has one.
+pub fn load_school(edit tx: Tx, clerk: Clerk, pair: Pair) -> List<Pupil> {
   ids = tx.all<Int>("""
     select distinct pupil_id from {access.own_enrolments(clerk)}
     where {pair.in_force()} order by pupil_id
     """)
-  (Set.of(class_ids), load_without_scores(edit tx, :clerk(clerk), pair, ids))
+  load_without_scores(edit tx, :clerk(clerk), pair, ids)
+}
+
+pub fn load_class_ids(edit tx: Tx, clerk: Clerk) -> Set<Int> {
+  Set.of(tx.all<Int>("select id from {access.own_classes(clerk)}"))
 }
 
 data EnrolmentRow is Row { id: Int, pupil_id: Int, class_id: Int, days: Days }

@@ -11,7 +11,6 @@ import ./api { Only, Paging }
 import ./assessments
 import ./calendar
 import ./lessons { Reason }
-import ./progress { Pupil }
 import ./records { Pair, RegisterEntry }
 import ./report { PupilLine, StretchLine, TeacherLine }
 import ./results
@@ -36,12 +35,6 @@ fn find_pair(edit tx: Tx, between: Between) -> Pair {
   Pair { from, to }
 }
 
-fn load_district(edit tx: Tx, adviser: Adviser, between: Between) -> (Pair, List<Pupil>) {
-  pair = find_pair(edit tx, between)
-  ids = tx.all<Int>("select id from {records.roll(adviser, pair)} roll order by id")
-  (pair, records.load_pupils(edit tx, adviser, pair, ids))
-}
-
 data NamedTeacher is Json { name: Text, line: Flat<TeacherLine> }
 
 data TeachersReport is Json {
@@ -57,9 +50,11 @@ fn report_teachers(
   _only: Only<Between>,
   between: Between,
 ) -> TeachersReport {
-  ((pair, pupils), teachers) = db.snapshot(tx => {
+  (pair, pupils, teachers) = db.snapshot(tx => {
+    found = find_pair(edit tx, between)
     (
-      load_district(edit tx, adviser, between),
+      found,
+      records.load_district(edit tx, adviser, found),
       tx.all<Teacher>("select * from {access.teachers()} t"),
     )
   })
@@ -122,13 +117,17 @@ fn report_untaught(
 
   stretches = match caller.reader {
     :adviser(adviser) => {
-      (pair, pupils) = db.snapshot(tx => load_district(edit tx, adviser, between))
+      (pair, pupils) = db.snapshot(tx => {
+        found = find_pair(edit tx, between)
+        (found, records.load_district(edit tx, adviser, found))
+      })
+
       request.compute(() => report.by_stretch(pupils, pair.span(), filter.reason))
     }
     :clerk(clerk) => {
-      (pair, (class_ids, pupils)) = db.snapshot(tx => {
+      (pair, class_ids, pupils) = db.snapshot(tx => {
         found = find_pair(edit tx, between)
-        (found, records.load_school(edit tx, clerk, found))
+        (found, records.load_class_ids(edit tx, clerk), records.load_school(edit tx, clerk, found))
       })
 
       request.compute(() => report.by_stretch_in(class_ids, pupils, pair.span(), filter.reason))

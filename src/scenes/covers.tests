@@ -94,7 +94,7 @@ test "cover for one period is taken exactly when a random timetable has a lesson
   with_server(() => random_district.check_cover_for_periods(seed))
 }
 
-test "cover that has no lesson and another fault is refused for that one, as it was" {
+test "cover that has no lesson and another fault is refused for that other fault" {
   with_server(() => {
     Autumn { anna, sona, room } = set_up_autumn("'weekday':1,{dated("09-01", "12-31")}")
     (school, id, no_lesson) = (room.school, room.assignment, in_period(3, "10-06", "10-27"))

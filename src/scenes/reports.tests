@@ -110,10 +110,10 @@ test "the adviser sees the untaught stretches, and the pupils in each" {
     expect (reply.text_at("stretches.1.reason"), reply.int_at("stretches.1.pupil_ids.size"))
       == ("closed", 11)
 
-    absences = report("untaught", "&reason=no_teacher")
-    expect absences.int_at("stretches.size") == 1
-      and absences.int_at("stretches.0.pupil_ids.size") == 12
-    expect absences.text_at("stretches.0.first_day") == "2025-11-03"
+    no_teacher = report("untaught", "&reason=no_teacher")
+    expect no_teacher.int_at("stretches.size") == 1
+      and no_teacher.int_at("stretches.0.pupil_ids.size") == 12
+    expect no_teacher.text_at("stretches.0.first_day") == "2025-11-03"
   })
 }
 

@@ -25,6 +25,9 @@ pub data District {
   is_first_locked: Bool = false,
 }
 
+// This is 31 October. A record that ends does so by then, and every record has begun.
+pub const final_day = 61
+
 // The two assessments' days.
 pub const first_opens = 8
 pub const first_closes = 12
@@ -35,7 +38,7 @@ pub fn date(day: Int) -> Text {
   if day <= 30 { "2026-09-{day.zero_pad(2)}" } else { "2026-10-{(day - 30).zero_pad(2)}" }
 }
 
-fn Range.has(self, day: Int) -> Bool { @first <= day <= (@last else 999) }
+fn Range.has(self, day: Int) -> Bool { @first <= day and not (@last is some(last) and day > last) }
 
 pub fn District.is_reported(self, pupil: Int) -> Bool {
   for day in first_opens..=second_closes {
@@ -66,7 +69,7 @@ pub fn District.has_pupil(self, teacher: Int, pupil: Int, day: Int) -> Bool {
 
 // The absence includes a day when the teacher was assigned to its class, or stood in there.
 pub fn District.may_see(self, teacher: Int, absence: Absence) -> Bool {
-  for day in absence.range.first..=(absence.range.last else 61) {
+  for day in absence.range.first..=(absence.range.last else final_day) {
     if @has_pupil(teacher, absence.listing.pupil, day) { return true }
   }
 
@@ -93,7 +96,8 @@ pub fn District.may_score(self, teacher: Int, pupil: Int, day: Int) -> Bool {
 // The class has a lesson in this period on one of these days, and on the post's weekday if it has
 // one.
 pub fn District.has_lesson(self, post: Post, period: Int, range: Range) -> Bool {
-  for day in range.first..=(range.last else 99) {
+  // Every week after the final day is like the first.
+  for day in range.first..=(range.last else final_day + 7) {
     weekday = day % 7 + 1
     if (post.weekday else weekday) != weekday { continue }
 

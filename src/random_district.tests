@@ -4,7 +4,9 @@ import json { Json }
 import random { Rng }
 import server/scenarios { Reply, TestClient }
 import ./clients { Person, School, add_assessment, adviser, delete_score, list_scores, report }
-import ./model { Absence, Leave, District, Gap, Listing, Post, Range, Shut, Sitting, Weekly, date }
+import ./model {
+  Absence, Leave, District, Gap, Listing, Post, Range, Shut, Sitting, Weekly, date, final_day,
+}
 import ./replies { ids_listed }
 
 type Amount = Decimal(2)
@@ -13,7 +15,7 @@ type Amount = Decimal(2)
 
 fn random_range(edit rng: Rng, longest: Int) -> Range {
   first = 1 + rng.below(45)
-  Range { first, last: min(first + rng.below(longest), 61) }
+  Range { first, last: min(first + rng.below(longest), final_day) }
 }
 
 fn maybe(edit rng: Rng, value: Int) -> Int? {
@@ -106,10 +108,10 @@ fn add_pupil(edit district: District, edit rng: Rng, schools: [School]) {
     class = district.school_of.keys()[rng.below(district.school_of.size)]
     school = schools.first_where(each_school => each_school.id == district.school_of[class])
       else panic("its school")
-    range = Range { first, last: min(first + rng.below(50), 61) }
+    range = Range { first, last: min(first + rng.below(50), final_day) }
     id = school.enrol(pupil, class, fields(range)).int_at("id")
     district.listings.push(Listing { id, pupil, class, range })
-    first = (range.last else 61) + 1 + rng.below(3)
+    first = (range.last else final_day) + 1 + rng.below(3)
   }
 
   if sit(edit rng, 1, pupil, model.first_opens) is some(sitting) {
@@ -145,7 +147,7 @@ fn add_absences(edit district: District, schools: [School], seed: Int) {
   for listing in copy district.listings {
     school = schools.first_where(each_school => each_school.id == district.school_of[listing.class])
       else panic("its school")
-    (joined, left) = (listing.range.first, listing.range.last else 61)
+    (joined, left) = (listing.range.first, listing.range.last else final_day)
     for _ in 0..rng.below(4) {
       first = joined + rng.below(left - joined + 1)
       range = Range {
@@ -358,6 +360,27 @@ pub fn check_deleting_scores(district: District, schools: [School]) {
   }
 }
 
+// ## Checking the pupils and absences that teachers see
+
+fn check_list_of_pupils(district: District, teacher: Person) {
+  days = List.filled_by(final_day, n => n + 1)
+  theirs =
+    district.pupils.filter(pupil => days.any(day => district.has_pupil(teacher.id, pupil, day)))
+  expect ids_listed(teacher.client, "/pupils") == theirs
+}
+
+fn check_list_of_absences(district: District, teacher: Person) {
+  theirs = district.absences.filter(absence => district.may_see(teacher.id, absence))
+  expect ids_listed(teacher.client, "/absences") == theirs.map(absence => absence.id)
+}
+
+pub fn check_lists(district: District, teachers: [Person]) {
+  for teacher in teachers {
+    check_list_of_pupils(district, teacher)
+    check_list_of_absences(district, teacher)
+  }
+}
+
 // ## Checking who has each score
 
 fn may_see(district: District, teacher: Person, pupil: Int) -> Bool {
@@ -413,25 +436,10 @@ fn check_list_of_scores(district: District, teacher: Person) {
   expect json.decode<SentScores>(list_scores(teacher.client, 1).body).items == theirs
 }
 
-fn check_list_of_pupils(district: District, teacher: Person) {
-  days = List.filled_by(61, n => n + 1)
-  theirs =
-    district.pupils.filter(pupil => days.any(day => district.has_pupil(teacher.id, pupil, day)))
-  expect ids_listed(teacher.client, "/pupils") == theirs
-}
-
-fn check_list_of_absences(district: District, teacher: Person) {
-  theirs = district.absences.filter(absence => district.may_see(teacher.id, absence))
-  expect ids_listed(teacher.client, "/absences") == theirs.map(absence => absence.id)
-}
-
-// Each teacher lists their pupils, absences and first scores, and tries to enter or delete every
-// pupil's.
+// Each teacher lists their first scores, and tries to enter or delete every pupil's.
 pub fn check_scores(edit district: District, teachers: [Person], seed: Int) {
   var rng = random.new(u64(seed))
   for teacher in teachers {
-    check_list_of_pupils(district, teacher)
-    check_list_of_absences(district, teacher)
     check_list_of_scores(district, teacher)
     for pupil in copy district.pupils {
       if rng.below(4) == 0 {

@@ -135,7 +135,7 @@ The proofs about reports start from the loaded records, and stop at the reports'
 **Only tested:**
 - Choosing a report's pupils, loading their records, the order of lines, the district's counts of pupils, the JSON that's sent, and a stretch's days, class and reason beyond what's said above. All three reports are compared with a separate model on random districts, without absences and then with. Those runs also check that absences change no other pupil's line, and no stretch of another reason. Each clerk's report is compared with the model too, and with the adviser's once every score has been deleted. Examples test who gets a hundredth that's left over.
 - Who may see and change what. A teacher's pupils, the absences and scores that they see and the scores that they may change, with or without cover, are compared with that model, and a search tries one school's requests on another's records. Correcting a pupil is tried with two schools' past, present and future lists.
-- Locks. In the random districts, every teacher tries to enter or delete every pupil's score while its assessment is locked. A simulation races a teacher's write with the lock, and test/absences.py locks 15,000 scores while 30 teachers are writing.
+- Locks. In the random districts, every teacher tries to enter or delete every pupil's score while its assessment is locked. A simulation races a teacher's write with the lock, and test/reports_and_lock.py locks 15,000 scores while 30 teachers are writing.
 - Which cover for one period is taken, which is compared with the model on random timetables.
 - That a clerk, or a teacher who didn't have a pupil during an assessment, can't tell whether the pupil has a score in it. Their replies from each route are compared with and without the score. How long a reply takes isn't compared, and over many tries that may give it away.
-- Races, retries, restarts and size. test/district.py runs a school year through the built program. With 30,000 pupils, a report on a year took about a second, and one on 27 years took 12. test/absences.py has 15,000 pupils with ten absences each, and each report took about a second. A clerk's took under a tenth of that for a school of 150, and about as long as the adviser's for a school that had them all. A scene tries one school with 2,000 classes and as many closures.
+- Races, retries, restarts and size. test/district.py runs a school year through the built program. With 30,000 pupils, a report on a year took about a second, and one on 27 years took 12. test/reports_and_lock.py has 15,000 pupils with ten absences each, and each report took about a second. A clerk's took under a tenth of that for a school of 150, and about as long as the adviser's for a school that had them all. A scene tries one school with 2,000 classes and as many closures.

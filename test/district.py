@@ -3,32 +3,15 @@
 
 SCHOOLS sets the size. Each school has 6 classes of 25 pupils.
 """
-import http.client
-import json
 import os
-import subprocess
-import threading
-import time
 from concurrent.futures import ThreadPoolExecutor
 from decimal import Decimal
 
+from program import ADVISER, call, issue_token, report, running
+
 SCHOOLS = int(os.environ.get("SCHOOLS", "10"))
 CLASSES, PUPILS = 6, 25
-ADVISER = "a token that is only for this test"
 YEAR = {"first_day": "2024-09-02", "last_day": "2025-05-30"}
-
-local = threading.local()
-
-
-def call(token, method, path, body=None):
-    if not hasattr(local, "connection"):
-        local.connection = http.client.HTTPConnection("127.0.0.1", int(os.environ["PORT"]))
-    headers = {"authorization": f"Bearer {token}", "content-type": "application/json"}
-    local.connection.request(method, path, body and json.dumps(body), headers)
-    reply = local.connection.getresponse()
-    text = reply.read()
-    assert reply.status < 300, (method, path, reply.status, text)
-    return json.loads(text, parse_float=Decimal) if text else None
 
 
 def add(token, path, **fields):
@@ -37,21 +20,7 @@ def add(token, path, **fields):
 
 def add_account(**fields):
     account = add(ADVISER, "/accounts", **fields)
-    return account, call(ADVISER, "POST", f"/accounts/{account}/token")["token"]
-
-
-def start():
-    server = subprocess.Popen(
-        [os.environ["PROGRAM"]], env={**os.environ, "ADMIN_TOKEN": ADVISER}, stderr=open("log", "a"))
-    for _ in range(600):
-        vars(local).clear()
-        try:
-            call(ADVISER, "GET", "/schools")
-            return server
-        except OSError:
-            time.sleep(0.1)
-    server.kill()
-    raise SystemExit("the server didn't start:\n" + open("log").read())
+    return account, issue_token(account)
 
 
 def add_school(number, autumn, spring, substitute):
@@ -82,15 +51,8 @@ def add_school(number, autumn, spring, substitute):
     return changes
 
 
-def report(path):
-    began = time.monotonic()
-    reply = call(ADVISER, "GET", f"/reports/{path}")
-    return reply, time.monotonic() - began
-
-
-def check_reports(between, changes):
-    summary, seconds = report(f"teachers?{between}")
-    print(f"{len(changes)} pupils: the teachers' report took {seconds:.2f} s")
+def check_reports(changes):
+    summary = report("teachers")
     assert summary["unmeasured_pupils"] == SCHOOLS * CLASSES
     assert len(summary["teachers"]) == SCHOOLS + 1
 
@@ -102,14 +64,13 @@ def check_reports(between, changes):
     results = [teacher["result"] for teacher in regulars]
     assert all(result["weighted_change"] == Decimal("7.5") for result in results)
 
-    untaught, seconds = report(f"untaught?{between}")
-    print(f"the untaught stretches took {seconds:.2f} s")
+    untaught = report("untaught")
     assert len(untaught["stretches"]) == SCHOOLS * CLASSES
     assert all((s["reason"], s["missed_lessons"]) == ("closed", 3) for s in untaught["stretches"])
 
     seen, after, stand_in_share = {}, "", 0
     while after is not None:
-        page, _ = report(f"pupils?{between}&after={after}")
+        page = report("pupils", f"&after={after}")
         after = page.get("next")
         for pupil in page["items"]:
             seen[pupil["pupil_id"]] = pupil["change"]
@@ -122,8 +83,7 @@ def check_reports(between, changes):
     assert credited + stand_in_share == sum(c or 0 for c in changes.values())
 
 
-server = start()
-try:
+with running():
     autumn = add(ADVISER, "/assessments", name="Autumn", first_day="2024-09-09", last_day="2024-09-13")
     spring = add(ADVISER, "/assessments", name="Spring", first_day="2025-05-19", last_day="2025-05-23")
     substitute, _ = add_account(name="Substitute", role="teacher")
@@ -133,10 +93,5 @@ try:
         for school in pool.map(lambda n: add_school(n, autumn, spring, substitute), range(SCHOOLS)):
             changes.update(school)
 
-    server.kill()
-    server.wait()
-    server = start()
-    check_reports(f"from={autumn}&to={spring}", changes)
-finally:
-    server.kill()
-    server.wait()
+with running():
+    check_reports(changes)

@@ -1,20 +1,17 @@
 #!/usr/bin/env python3
-"""Runs the reports on a year of 15,000 pupils with ten absences each, through the built program.
-Then it locks their assessment while teachers are writing to it.
+"""Runs the adviser's reports and a clerk's through the built program, on a year of 15,000 pupils
+with ten absences each. Then it locks their assessment while teachers are writing to it.
 
 The records are stored by psql, since sending them would take minutes.
 """
-import json
 import os
 import subprocess
 import time
-import urllib.error
-import urllib.request
 from concurrent.futures import ThreadPoolExecutor
-from decimal import Decimal
+
+from program import ADVISER, Refused, call, issue_token, report, running, timed_report
 
 PUPILS, TEACHERS = 15_000, 100
-ADVISER = "a token that is only for this test"
 
 # Each school has a teacher, and 6 classes of 25 with lessons on Mondays and Thursdays. There are 72
 # between the scores. Each absence lasts a week, and so is from two of them. They're three weeks
@@ -48,36 +45,6 @@ def store(statements):
         input=statements.encode(), check=True)
 
 
-def call(path, token=ADVISER, method="GET", body=None):
-    request = urllib.request.Request(
-        os.environ["URL"] + path, body and json.dumps(body).encode(),
-        {"authorization": f"Bearer {token}"}, method=method)
-    with urllib.request.urlopen(request) as reply:
-        return None if reply.status == 204 else json.load(reply, parse_float=Decimal)
-
-
-def timed_report(name, query, token):
-    began = time.monotonic()
-    reply = call(f"/reports/{name}?from=1&to=2{query}", token)
-    seconds = time.monotonic() - began
-    print(f"{name}{query} took {seconds:.2f} s for {'the adviser' if token == ADVISER else 'a clerk'}")
-    assert seconds < 10
-    return reply, seconds
-
-
-def report(name, query="", token=ADVISER):
-    return timed_report(name, query, token)[0]
-
-
-def wait_for_server():
-    for _ in range(600):
-        try:
-            return call("/schools")
-        except OSError:
-            time.sleep(0.1)
-    raise SystemExit("the server didn't start:\n" + open("log").read())
-
-
 def check_reports():
     teachers = report("teachers")["teachers"]
     assert len(teachers) == TEACHERS
@@ -96,14 +63,14 @@ def check_reports():
         assert [(share["lessons"], share["points"]) for share in pupil["shares"]] == [(52, 30)]
         assert [stretch["reason"] for stretch in pupil["untaught"]] == 10 * ["absent"]
 
-    assert len(call(f"/absences?pupil_id={PUPILS}")["items"]) == 10
+    assert len(call(ADVISER, "GET", f"/absences?pupil_id={PUPILS}")["items"]) == 10
 
 
 def check_clerks_report():
     # One pupil's first absence is from just the lessons of the first assessment's week, and a clerk's
     # report begins after those.
     per_class = 10 * 25 - 1
-    clerk = call(f"/accounts/{TEACHERS + 2}/token", method="POST")["token"]
+    clerk = issue_token(TEACHERS + 2)
     _, advisers_seconds = timed_report("untaught", "&reason=absent", ADVISER)
     reply, seconds = timed_report("untaught", "&reason=absent", clerk)
     assert seconds < advisers_seconds
@@ -119,13 +86,13 @@ def check_clerks_report():
 
 def raise_score_until_refused(school):
     """Has the school's teacher add to one pupil's score. Returns the last that was taken."""
-    token = call(f"/accounts/{school + 1}/token", method="POST")["token"]
+    token = issue_token(school + 1)
     for points in range(61, 10_001):
         try:
-            call(f"/assessments/2/scores/{150 * school}", token, "PUT",
+            call(token, "PUT", f"/assessments/2/scores/{150 * school}",
                  {"taken_on": "2025-05-19", "points": points})
-        except urllib.error.HTTPError as refusal:
-            assert refusal.code == 409, refusal.code
+        except Refused as refusal:
+            assert refusal.status == 409, refusal
             return points - 1
 
 
@@ -135,7 +102,7 @@ def check_lock():
         last_taken = pool.map(raise_score_until_refused, schools)
         time.sleep(2)
         began = time.monotonic()
-        call("/assessments/2/lock", method="PUT")
+        call(ADVISER, "PUT", "/assessments/2/lock")
         seconds = time.monotonic() - began
         print(f"the lock took {seconds:.2f} s")
         assert seconds < 10
@@ -145,14 +112,8 @@ def check_lock():
         assert list(last_taken) == when_locked
 
 
-server = subprocess.Popen(
-    [os.environ["PROGRAM"]], env={**os.environ, "ADMIN_TOKEN": ADVISER}, stderr=open("log", "a"))
-try:
-    wait_for_server()
+with running():
     store(RECORDS)
     check_reports()
     check_clerks_report()
     check_lock()
-finally:
-    server.kill()
-    server.wait()

@@ -1,45 +1,83 @@
 # Whose Chess Pupils Improved
 
-An HTTP service on Postgres for a school district. Clerks record class lists, pupils' absences, timetables, closures and who teaches, and teachers enter scores. The service counts the lessons that each pupil had with each teacher between two assessments, and divides the change in score accordingly. The adviser sees each teacher's weighted result, the untaught stretches, and the groups that are too small to report. A clerk sees their own school's untaught stretches. NOTES.md has the rules, and what was decided where the brief was silent.
+Chess teachers in a school district travel among schools and often cover for one another, so it's hard to say whose pupils improved. This HTTP service works that out. School clerks record class lists, timetables, closures, absences and who teaches, and teachers enter scores. The service then divides each pupil's change in score between two assessments among the teachers who really taught them. The district's adviser sees each teacher's result, and the stretches in which pupils went without lessons.
 
-## Running it
+## An example
 
-Build it with `stet build`, and give it a database on Postgres 14 or later. It creates its own tables, and listens on 127.0.0.1:8080 unless HOST and PORT say otherwise. ADMIN_TOKEN signs in the first adviser. When you upgrade from a build that had no locks, stop its copies, since they'd ignore a lock. They won't start again on the upgraded database.
-
-    export ADMIN_TOKEN=$(openssl rand -hex 16)
-    DATABASE_URL=postgres://localhost/chess tmp/main
-
-To try it on a development database, run `kit/bin/with-database tmp/main` in place of the second line. Then, with the same ADMIN_TOKEN and an empty database:
+You need Stet and Postgres 14 or later. This starts the service on a development database, where ADMIN_TOKEN signs in the first adviser:
 
 ```sh
-call() { curl -s "127.0.0.1:8080$3" -X "$2" -H "Authorization: Bearer $1" ${4:+--json "$4"}; echo; }
-token() { call $ADMIN_TOKEN POST /accounts/$1/token | cut -d '"' -f 4; }
-
-call $ADMIN_TOKEN POST /schools '{"name":"Goris 1"}'
-call $ADMIN_TOKEN POST /accounts '{"name":"Karine","role":"clerk","school_id":1}'
-call $ADMIN_TOKEN POST /accounts '{"name":"Anna","role":"teacher"}'
-call $ADMIN_TOKEN POST /accounts '{"name":"Sona","role":"teacher"}'
-call $ADMIN_TOKEN POST /assessments '{"name":"September","first_day":"2026-09-07","last_day":"2026-09-11"}'
-call $ADMIN_TOKEN POST /assessments '{"name":"October","first_day":"2026-10-05","last_day":"2026-10-09"}'
-CLERK=$(token 2) ANNA=$(token 3)
-
-call $CLERK POST /classes '{"name":"2A"}'
-call $CLERK POST /pupils '{"number":"1001","name":"Aram"}'
-call $CLERK POST /enrolments '{"class_id":1,"pupil_id":1,"first_day":"2026-09-01"}'
-call $CLERK POST /slots '{"class_id":1,"weekday":1,"period":2,"first_day":"2026-09-01"}'
-call $CLERK POST /assignments '{"class_id":1,"teacher_id":3,"first_day":"2026-09-01"}'
-call $CLERK POST /covers '{"assignment_id":1,"substitute_id":4,"first_day":"2026-09-14","last_day":"2026-09-18"}'
-
-call $ANNA PUT /assessments/1/scores/1 '{"taken_on":"2026-09-07","points":40}'
-call $ANNA PUT /assessments/2/scores/1 '{"taken_on":"2026-10-05","points":52}'
-call $ADMIN_TOKEN GET '/reports/pupils?from=1&to=2'
+ADMIN_TOKEN=only-for-this-example stet run
 ```
 
-Aram gained 12 points over four Mondays, so the report gives 9 to Anna and 3 to Sona.
+Once it's listening, run the following in another terminal, with curl and jq. It needs an empty database, so to run it again, stop the service and remove the database's folder, which it names as it starts.
+
+```sh
+call() { curl -sS "127.0.0.1:8080$3" -X "$2" -H "Authorization: Bearer $1" "${@:4}"; }
+send() { call "$1" "$2" "$3" --json "$4" --fail --output /dev/null; }
+ADVISER=only-for-this-example
+
+# The adviser adds a school, its clerk, two teachers and two assessments.
+send $ADVISER POST /schools '{"name":"Goris 1"}'
+send $ADVISER POST /accounts '{"name":"Karine","role":"clerk","school_id":1}'
+send $ADVISER POST /accounts '{"name":"Anna","role":"teacher"}'
+send $ADVISER POST /accounts '{"name":"Sona","role":"teacher"}'
+send $ADVISER POST /assessments '{"name":"September","first_day":"2025-09-08","last_day":"2025-09-12"}'
+send $ADVISER POST /assessments '{"name":"October","first_day":"2025-10-06","last_day":"2025-10-10"}'
+CLERK=$(call $ADVISER POST /accounts/2/token | jq -r .token)
+ANNA=$(call $ADVISER POST /accounts/3/token | jq -r .token)
+
+# The clerk records that Anna teaches Aram's class on Mondays, and that Sona covered one week.
+send $CLERK POST /classes '{"name":"2A"}'
+send $CLERK POST /pupils '{"number":"1001","name":"Aram"}'
+send $CLERK POST /enrolments '{"class_id":1,"pupil_id":1,"first_day":"2025-09-01"}'
+send $CLERK POST /slots '{"class_id":1,"weekday":1,"period":2,"first_day":"2025-09-01"}'
+send $CLERK POST /assignments '{"class_id":1,"teacher_id":3,"first_day":"2025-09-01"}'
+send $CLERK POST /covers '{"assignment_id":1,"substitute_id":4,"first_day":"2025-09-15","last_day":"2025-09-19"}'
+
+# Anna enters his scores, and the adviser reads the reports.
+send $ANNA PUT /assessments/1/scores/1 '{"taken_on":"2025-09-08","points":40}'
+send $ANNA PUT /assessments/2/scores/1 '{"taken_on":"2025-10-06","points":52}'
+call $ADVISER GET '/reports/pupils?from=1&to=2' |
+  jq -r '.items[] | "\(.name) gained \(.change + 0)", (.shares[] | "  teacher \(.teacher_id): lessons \(.lessons + 0), points \(.points + 0)")'
+call $ADVISER GET '/reports/teachers?from=1&to=2' | jq -r '.teachers[] | "\(.name): \(.status)"'
+```
+
+It prints:
+
+```text
+Aram gained 12
+  teacher 3: lessons 3, points 9
+  teacher 4: lessons 1, points 3
+Anna: too_small
+Sona: too_small
+```
+
+Anna gave three of Aram's four lessons, so she gets 9 of his 12 points, and Sona gets 3. One pupil is too few to give either of them a result.
+
+## How a change is divided
+
+A pupil who has a score in both assessments is *measured*. Their change is the second score less the first, so both assessments have to use one scale. A pupil who lacks either score is *unmeasured*, and has no change to divide.
+
+The change is divided in proportion to the lessons that the pupil had with each teacher, from the day of their first score to the day before their second. A pupil had a lesson if they were on the class list and not absent, it was on the timetable, the class wasn't closed, and someone taught it. A substitute is credited in place of the teacher who was away, and a lesson that's taught together is divided equally.
+
+Lessons that the pupil missed take no part of the change, and are reported as *stretches*. If the pupil had no lessons at all, the whole change is one share that belongs to no teacher.
+
+## Who gets a result
+
+A teacher gets a result when at least 10 measured pupils *count* for them. A pupil counts if the teacher gave them at least a fifth of their *open* lessons. Those are the lessons that the pupil had, was absent from or had no teacher for, so only closed ones are left out. Any other teacher is shown as `too_small`. That's for fairness and not for secrecy, and the adviser still sees each pupil's shares.
+
+A result has two figures, and both use all of the teacher's measured pupils, whether they count or not. `weighted_change` is their mean change, with each pupil weighted by the lessons that they had with that teacher. `credited` is the total of the teacher's shares.
+
+## Running it for a district
+
+`stet build` writes the program to tmp/main. Give it a Postgres database in DATABASE_URL, and a secret of at least 16 bytes in ADMIN_TOKEN. It creates its own tables, and listens on 127.0.0.1:8080 unless HOST and PORT say otherwise.
+
+When you upgrade from a build that had no locks, stop its copies, since they'd ignore a lock. They won't start again on the upgraded database.
 
 ## Routes
 
-Bodies are JSON, and `?` marks a field that may be left out. *Days* are `first_day` and `last_day?`, both included, and with no last day a record lasts until further notice.
+Every route but `GET /healthz` needs a bearer token. An adviser issues or replaces one by `POST /accounts/:id/token`, and revokes it by `DELETE`. Bodies are JSON, and below, `?` marks a field that may be left out. *Days* are `first_day` and `last_day?`, both included, and a record with no last day lasts until further notice.
 
 | `POST` to | With | By | `GET` lists them for | Filtered by |
 |-|-|-|-|-|
@@ -55,31 +93,27 @@ Bodies are JSON, and `?` marks a field that may be left out. *Days* are `first_d
 | /assignments | `class_id`, `teacher_id`, `weekday?`, `period?`, days | The school's clerk | Everyone | `class_id`, `teacher_id` |
 | /covers | `assignment_id`, `substitute_id?` (else nobody stood in), `period?`, days | The school's clerk | Everyone | `assignment_id`, `substitute_id` |
 
-- **Signing in.** Every route but `GET /healthz` needs a bearer token. An adviser issues or replaces one by `POST /accounts/:id/token`, and revokes it by `DELETE`.
-- **Corrections.** For a record that has days, `PUT /…/:id/days` replaces them both, and `DELETE /…/:id` removes it. `PUT /classes/:id` and `PUT /pupils/:id` take the fields of their `POST`. An adviser's `PUT /accounts/:id` and `PUT /schools/:id` take `name` alone, and leave tokens, roles and records as they are.
-- **A transfer** is two steps: the old enrolment is given a last day, and then the new one is added.
-- **An absent pupil** didn't have the lessons that were taught without them, so their whole change is divided over the rest. An enrolment can't be shortened past one of its absences, or deleted while it has any, so correct those first.
-- **Cover that names a period** gets 409 unless the class has a lesson timetabled in that period on one of its days, and on the assignment's weekday if it has one. Closures don't matter. That's checked when the cover is added or its days are corrected, and not when the timetable changes later.
-- **A shared class** has an assignment for each teacher. **An extra lesson** is a slot that lasts one day.
-- **Scores.** `PUT /assessments/:id/scores/:pupil_id` takes `taken_on` and `points` (0 to 10,000, with two decimals). `DELETE` removes one, and `GET /assessments/:id/scores` lists them. A score is open to advisers, and to teachers who had the pupil's class on its day. Moving it to another day needs the right on both days.
-- **Locking.** An adviser locks an assessment by `PUT /assessments/:id/lock`, with no body, and unlocks it by `DELETE`. `GET /assessments` shows which are `locked`. While one is, a teacher's `PUT` or `DELETE` of a score in it gets 409, whoever the pupil is and whether or not there's a score. Advisers still correct its scores, and locking changes no report and nobody's right to see them.
-- **An absent teacher** still sees their pupils and scores. But an assignment gives no right to enter, change or delete the scores of a day when it's *wholly covered*: by cover with no period or with the assignment's own, with or without a substitute. The teacher is refused as a stranger is, with 403 for `PUT` and 404 for `DELETE`, unless on that day they're standing in for someone in that class, or have another assignment in it that isn't wholly covered.
-- **Lists** have up to 200 `items`. If there's a `next`, pass it as `after`. `limit` asks for fewer.
-- **A query parameter** that a list or report doesn't take gets 400, with an `error` that names it. That includes `after` and `limit` on the teachers' and untaught reports, which aren't paged.
-- **Replies.** A `POST` returns the new `id`, and is safe to retry with an `idempotency-key` header. A record that contradicts another gets 409, with an `error` that says why.
+A `POST` returns the new `id`, and is safe to retry with an `idempotency-key` header. A record that contradicts another gets 409, with an `error` that says why. A list has up to 200 `items`, or fewer if you pass `limit`. If it has a `next`, pass that as `after`. A query parameter that a list or report doesn't take gets 400.
 
-The reports take the ids of two assessments as `from` and `to`. Advisers get all three, and clerks their school's part of the untaught one.
+To correct a record that has days, `PUT /…/:id/days` replaces them both, and `DELETE /…/:id` removes it. `PUT /classes/:id` and `PUT /pupils/:id` take the fields of their `POST`, and an adviser's `PUT /accounts/:id` and `PUT /schools/:id` take `name` alone.
 
-| `GET` | Shows |
-|-|-|
-| /reports/teachers | Each teacher's measured and unmeasured pupils, the `lessons` that the measured ones had with them, the `absent_lessons` that they gave while a pupil with both scores was away, and a `result`. That has `weighted_change`, all the measured pupils' mean change weighted by those lessons, and `credited`, the total of the teacher's shares. `counted_pupils` are the measured ones whose lessons with that teacher are at least a fifth of those that they had, were absent from, or missed as `no_teacher`. `closed` ones are left out. With fewer than 10 of those, the `status` is `too_small` and the result is null |
-| /reports/pupils | A list of pupils, each `measured` or `unmeasured`, with their scores, `change`, `shares` and `untaught` stretches. `pupil_id` picks one |
-| /reports/untaught | Each stretch, with its days, class, missed lessons and pupils. Its `reason` is `no_teacher`, `closed`, `no_timetable`, `no_class` or `absent`, and you can filter by that. `absent` ones, of lessons that were taught while the pupil was away, are shown only with `reason=absent` |
+To transfer a pupil, give the old enrolment a last day, and then add the new one. A shared class has an assignment for each teacher, and an extra lesson is a slot that lasts one day.
 
-**A clerk's untaught report** takes the same `from`, `to` and `reason`, and has the same form and order.
-- It has just the stretches in their own school's classes, or an empty list. A pupil who has since moved away is still listed for what they missed there.
-- It never has a `no_class` stretch, since those belong to no school.
-- It runs from the first assessment's last day to the day before the second begins, for every pupil. The adviser's runs between the days of each pupil's scores, which would tell a clerk who has one. So a stretch that reaches into an assessment's own days may be shorter for the clerk, or missing, and pupils who have separate lines for the adviser may share one.
+### Scores
+
+`PUT /assessments/:id/scores/:pupil_id` takes `taken_on` and `points`, which go from 0 to 10,000 with two decimals. `DELETE` removes a score, and `GET /assessments/:id/scores` lists them. A score is open to advisers, and to teachers who had the pupil's class on its day. A teacher who was away on that day still sees it, but can't change it, with the exceptions under Limits.
+
+An adviser locks an assessment by `PUT /assessments/:id/lock`, and unlocks it by `DELETE`. `GET /assessments` shows which are `locked`. A teacher's `PUT` or `DELETE` of a score in one of those gets 409, but advisers can still correct its scores.
+
+### Reports
+
+Each report takes the ids of two assessments as `from` and `to`. Advisers get all three.
+
+- `GET /reports/teachers` shows each teacher's `status` and `result`, and how many measured, counted and unmeasured pupils had a lesson with them. It also has the `lessons` that the measured ones had with them, and the `absent_lessons` that they gave while a measured pupil was away.
+- `GET /reports/pupils` lists each pupil's scores, `change`, `shares` and `untaught` stretches, and `pupil_id` picks one. It's the only report that's paged.
+- `GET /reports/untaught` shows each stretch, with its days, class, missed lessons and pupils. You can filter by `reason`, which is `no_teacher`, `closed`, `no_timetable`, `no_class` or `absent`. The `absent` ones are shown only if you ask for them.
+
+A clerk gets the untaught report too, with just the stretches in their own school's classes, even those of pupils who have since left. A `no_class` stretch is no school's. The days of a pupil's scores would tell a clerk who has one, so a clerk's stretches all run from the first assessment's last day to the day before the second begins. One that reaches into an assessment's own days may therefore be shorter for the clerk, or missing.
 
 ## Limits
 
@@ -87,55 +121,44 @@ The reports take the ids of two assessments as `from` and `to`. Advisers get all
 - An assignment for one weekday gives the right to the scores on all of its days. So a teacher who has one for Mondays and one for Thursdays loses a day's scores only if both are covered on it, and keeps them when away for a Monday alone.
 - A substitute who is also recorded as away keeps the right to the scores, though they get no credit for that lesson.
 - A slot that's ended by mistake shows no stretch while the class has another, since the class still has a timetable.
-- A pupil who is registered twice can't be merged. Their enrolment and score can be entered again by hand, but the spare entry stays.
+- A pupil who is registered twice can't be merged. Numbers are compared as text, so `3-0` and `03-0` are both taken. The enrolment and score can be entered again by hand, but the spare entry stays.
 - An assessment's name can't be corrected, and one that has scores can't be deleted and added again. No report shows the name.
-- Clerks are trusted. Any clerk can gain the right to correct the name and number of a pupil who is on no list today, as in the summer, by enrolling them on a free day.
-- A teacher who is recorded in two schools at once is credited in both, so a clerk has to record that they were away.
+- Clerks are trusted. Any clerk can gain the right to correct the name and number of a pupil who is on no list today, as in the summer, by enrolling them on a free day. Nothing limits what a school records, so one that made up 12,000 pupils who each miss every other lesson would make the adviser's untaught report fail with 507.
+- A teacher who is recorded in two schools at once is credited in both, since schools may number their periods differently. A clerk has to record that they were away.
+- How long a reply takes may, over many tries, give away whether a pupil has a score.
 - A lock waits for teachers' writes that are under way. With 1,300 of those a second it took over a second, and meanwhile some got 503, as Postgres ran out of room for predicate locks. Those can be sent again.
 - `/healthz` doesn't check the database. It answers 200 while that is down.
 
-## What's proved, and what isn't
+## What's proved
 
-**Proved,** for any records that the calculation is given, whenever it gives an answer. Here a teacher *gave a pupil a lesson* if the pupil was on the class list and not absent, the lesson was timetabled, the class was open, and the teacher was assigned or standing in, and not away. If all of that holds except that the pupil was absent, it's an *absent lesson*. Only lessons from the day of the pupil's first score to the day before their second are counted. Where a score is missing, the first assessment's last day or the second's first day stands in for it.
+These hold for any records that a report is given, whenever it gives an answer. The proofs start from the loaded records and stop at the report's lines. They don't rule out a panic, which would fail that request.
 
-In the pupils' report:
-- A pupil is unmeasured, with no change and no shares, exactly when they lack a score. Otherwise their shares add up to exactly their change in score.
-- Each teacher who gave a measured pupil a lesson between the two scores has one share, and no other teacher has any. A share is nobody's only if there were no lessons.
-- Each share is less than 0.01 from that teacher's exact proportion of the lessons that the pupil had, with a lesson taught together divided equally. The lessons beside it are right to the nearest hundredth.
-- The missed lessons in a pupil's `absent` stretches add up to their absent lessons. Those in their other stretches add up to their timetabled lessons that nobody taught.
-- The lessons that a measured pupil had and those that they missed add up to all that were on their timetable.
-- On every day of a `no_class` stretch the pupil was on no list, and on every day of a `no_timetable` one they were in that class and it had no timetable. That every such day is reported is only tested.
+- **Shares.** A pupil is unmeasured exactly when they lack a score. Otherwise their shares add up to exactly their change. Each teacher who gave them a lesson has one share, which is less than 0.01 from the exact proportion, and no other teacher has any.
+- **Lessons.** The lessons that a measured pupil had, and those in their stretches, add up to all that were on their timetable. Their `absent` stretches count just the lessons that were taught without them, and their other stretches just those that nobody taught. No pupil is shown without a class or a timetable on a day when they had one.
+- **Results.** Each teacher who gave a lesson has one line, even if their pupils were all absent. Its counts of pupils and lessons, whether it has a result, and that result's figures are as described above. `credited` is exactly the total of their shares in the pupils' report.
+- **Fairness.** Leaving out an unmeasured pupil changes nobody's result. One more pupil never leaves a teacher without a result, and more absences never give one to a teacher who had none. Whether a teacher has one doesn't depend on who gave their pupils' other lessons, or on whether anyone did. Standing in for one lesson of each pupil, beside a colleague's six or more, gives none.
+- **The untaught report.** It has a line for each of the pupils' stretches that was asked for, and no other. Each line lists just the pupils who had it. A clerk's lines are made in the same way, and only those in the classes that were loaded for their school are kept.
 
-In the teachers' report:
-- There's one line for each teacher who gave any pupil a lesson, or an absent lesson.
-- Its measured and unmeasured pupils are just those to whom the teacher gave a lesson. Its `lessons` and `absent_lessons` are the teacher's totals over the pupils who have both scores.
-- Its `counted_pupils` are just the measured ones to whom the teacher gave at least a fifth of the lessons that they had, were absent from, or had no teacher for, before any rounding. It has a result exactly when there are 10 or more.
-- So whether a teacher has a result depends only on their own lessons with each measured pupil, and on how many that pupil's timetable had while the class was open. It doesn't matter who gave the others, or whether anyone did.
-- `weighted_change` is the weighted mean of all its measured pupils to the nearest hundredth, and `credited` is exactly the total of the teacher's shares in the pupils' report.
-- Leaving out an unmeasured pupil changes nobody's result.
-- One more pupil may change a teacher's result, but never leaves them without one.
-- Adding absences may change a teacher's result or take it away, but never gives one to a teacher who had none. The same teachers have lines.
-- A teacher has no result if each of their measured pupils had at most one lesson with them, and six or more with one colleague.
+Three things are proved of the routes. A score is entered only after the caller has passed the check for that pupil and day. A clerk's report never uses the adviser's way of reading scores. No paged list or report is read until the names in its query have been checked.
 
-In the untaught report:
-- The adviser gets a line for each stretch in the pupils' report that has the `reason` asked for, or with no `reason`, for each that isn't `absent`. It lists just the pupils who had that stretch, and there are no other lines.
-- A clerk's lines are made in the same way, and then just those in their classes are kept, in the same order. Finding their school's classes and pupils, and sending them no other lines, are only tested.
+## What the database checks
 
-Of scores:
-- A clerk's untaught report never uses the adviser's way of reading scores. That it gives no score away by any other means is only tested.
-- A score is entered or replaced only after the caller has passed the check for that pupil and day. Who passes that check, who may delete a score, and that a lock stops teachers, are only tested.
+The database refuses a write that would break one of these rules, and tests try to break each. It's the first, and no proof, that keeps a lesson from being counted twice.
 
-Of queries:
-- No paged list or report is read until the names in its query have been checked. Which names each route takes, and that it refuses the others, are only tested.
+- A pupil is on one class list at a time, and a class has one lesson in a period.
+- A class has at most 16 assignments on a day.
+- Cover lies within its assignment, and each lesson of an assignment has at most one cover.
+- Cover that names a period has a lesson in that period on one of its days.
+- A slot, an assignment or cover that's for one weekday has a day on it.
+- An absence lies within its enrolment, and shares a day with another only for different periods.
+- Assessments don't overlap, and a score lies within its assessment.
 
-The proofs about reports start from the loaded records, and stop at the reports' lines. They don't rule out a panic, which would fail that request.
+## What's only tested
 
-**Checked by the database** at each write: a pupil is on one class list at a time, a class has one lesson in a period, a lesson of an assignment has one cover, cover lies within its assignment, an absence lies within its enrolment and shares a day with another only for different periods, a slot, an assignment or cover that's for one weekday has a day on it, cover that's written for one period has a lesson in it, a class has at most 16 assignments on a day, assessments don't overlap, and a score lies within its assessment. Tests try to break each of these. It's the first two, and no proof, that keep a lesson from being counted twice.
+- **The rest of the reports.** That's choosing their pupils and a clerk's classes, loading the records, a stretch's days and reason beyond what's said above, the district's totals, the order of lines and the JSON. Every report is compared with a separate model on random districts. Examples test who gets a hundredth that's left over.
+- **Who may see and change what.** A teacher's pupils, absences and scores are compared with that model, and a search tries one school's requests on another's records. Scenes try each list's query parameters.
+- **That scores stay private.** The replies to a clerk, and to a teacher who didn't have the pupil, are compared with and without a score.
+- **That a lock stops teachers,** even when a write is already under way.
+- **Races, retries, restarts and size.** The scripts in test/ run a school year through the built program. A report on a year took about a second, both for 30,000 pupils and for 15,000 with ten absences each. One on 27 years took 12 seconds.
 
-**Only tested:**
-- Choosing a report's pupils, loading their records, the order of lines, the district's counts of pupils, the JSON that's sent, and a stretch's days, class and reason beyond what's said above. All three reports are compared with a separate model on random districts, without absences and then with. Those runs also check that absences change no other pupil's line, and no stretch of another reason. Each clerk's report is compared with the model too, and with the adviser's once every score has been deleted. Examples test who gets a hundredth that's left over.
-- Who may see and change what. A teacher's pupils, the absences and scores that they see and the scores that they may change, with or without cover, are compared with that model, and a search tries one school's requests on another's records. Correcting a pupil is tried with two schools' past, present and future lists.
-- Locks. In the random districts, every teacher tries to enter or delete every pupil's score while its assessment is locked. A simulation races a teacher's write with the lock, and test/reports_and_lock.py locks 15,000 scores while 30 teachers are writing.
-- Which cover for one period is taken, which is compared with the model on random timetables.
-- That a clerk, or a teacher who didn't have a pupil during an assessment, can't tell whether the pupil has a score in it. Their replies from each route are compared with and without the score. How long a reply takes isn't compared, and over many tries that may give it away.
-- Races, retries, restarts and size. test/district.py runs a school year through the built program. With 30,000 pupils, a report on a year took about a second, and one on 27 years took 12. test/reports_and_lock.py has 15,000 pupils with ten absences each, and each report took about a second. A clerk's took under a tenth of that for a school of 150, and about as long as the adviser's for a school that had them all. A scene tries one school with 2,000 classes and as many closures.
+`stet prove` checks the proofs, and `stet test --scripts` runs the tests. NOTES.md has the rules that must always hold, and the finer ones that this page leaves out.

@@ -1,5 +1,5 @@
-// A plain model of a district, written from SPEC.md and NOTES.md. It shares no code with the
-// server. A day is a number, and day 1 is Tuesday, 2026-09-01. A score is in hundredths.
+// A plain model of a district, written from SPEC.md, README.md and NOTES.md. It shares no code with
+// the server. A day is a number, and day 1 is Tuesday, 2026-09-01. A score is in hundredths.
 
 pub data Range { first: Int, last: Int? }
 
